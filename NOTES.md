@@ -1,0 +1,16 @@
+# Notes
+
+## Open questions
+- May a wild card stand for a card that the hand already holds? SPEC.md doesn't say. It may, and the
+  designer's combinations decide whether that helps, as five of a kind does.
+- Does "best legal selection" cover Omaha's "two from the hand and three from the board"? It's taken
+  not to, since a strength would then depend on where a card came in the order.
+
+## What must always hold
+1. My hand is as strong in whatever order I get its cards.
+2. My hand is exactly as strong as the best selection that the rules let me make from it, and the
+   cards that I'm shown are such a selection.
+3. A wild card never stands in for anything that the designer didn't allow.
+4. Only the best hands take any of the prize, and those that tie take equal parts.
+5. The players' shares count each way to deal the undealt cards once, and add up to exactly one.
+6. The table takes one lookup for each card, and never keeps two states with the same future.
