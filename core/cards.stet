@@ -1,0 +1,86 @@
+// A designer's deck, and the numbers that its cards go by.
+import ./errors { DealError, RulesError }
+import ./names { Names }
+
+// A set of suits is one u64, and a card is one u16.
+const max_suits = 64
+const max_kinds = 1 << 16
+
+// Has a card for each rank in each suit. Its name is the rank's and then the suit's, as in "Qh".
+pub data Deck {
+  // From the lowest to the highest.
+  ranks: List<Text>,
+  // From the lowest to the highest, which only matters if a suit breaks ties.
+  suits: List<Text>,
+  // The names of further cards, which have no rank or suit.
+  jokers: List<Text> = [],
+  // How many there are of each card.
+  copies: Size = 1,
+  // The cards that have some other number of copies. With 0, a card is left out of the deck.
+  exceptions: List<(Text, Size)> = [],
+}
+
+// One kind of card. It only has a meaning for the table that it came from, or one of the same deck.
+pub type Card { pub readonly index: u16 }
+
+Card is Equal
+
+// A deck that has been checked. Its cards are numbered a suit at a time, and the jokers come last.
+pub type Catalog {
+  pub readonly ranks: Names,
+  pub readonly suits: Names,
+  pub readonly names: Names,
+  pub readonly copies: List<Size>,
+}
+
+pub fn Catalog.new(deck: Deck) -> Catalog {
+  if deck.ranks.is_empty() or deck.suits.is_empty() {
+    fail RulesError.bad_deck("needs a rank and a suit")
+  }
+
+  if deck.suits.size > max_suits { fail RulesError.bad_deck("has more than {max_suits} suits") }
+  if deck.ranks.size * deck.suits.size + deck.jokers.size > max_kinds {
+    fail RulesError.bad_deck("has more than {max_kinds} different cards")
+  }
+
+  ranks = Names(deck.ranks)
+  suits = Names(deck.suits)
+  names = Names(deck.suits.flat_map(suit => deck.ranks.map(rank => "{rank}{suit}")) + deck.jokers)
+
+  _ = Names(deck.exceptions.map(((name, _)) => copy name))  // Two counts for a card would conflict.
+  var copies = List.filled(names.count(), deck.copies)
+  for (name, count) in deck.exceptions { copies[names.position(name)] = count }
+
+  Catalog { ranks, suits, names, copies }
+}
+
+// The number of different cards, including any that have no copies.
+pub fn Catalog.kind_count(self) -> Size { @copies.size }
+
+pub fn Catalog.card(self, name: Str) -> Card {
+  if @names.find(name) is some(index) and @copies[index] > 0 { return Card { index: u16(index) } }
+  fail DealError.unknown_card(name)
+}
+
+pub fn Catalog.name(self, card: Card) -> Str { @names.list[card.index] }
+
+// Lists the whole deck, with each card as many times as it has copies.
+pub fn Catalog.all_cards(self) -> List<Card> {
+  var cards = List<Card>()
+  for index, count in @copies { cards.grow_by(count, Card { index: u16(index) }) }
+  cards
+}
+
+// Fails unless the deck has enough copies to supply all of these cards at once.
+pub fn Catalog.check_supply(self, cards: [Card]) {
+  require every card in cards { card.index < @copies.size }
+
+  claim succeeds
+    == every card in cards { cards.count(other => other == card) <= @copies[card.index] }
+
+  for card in cards {
+    if cards.count(other => other == card) > @copies[card.index] {
+      fail DealError.too_many_copies(@name(card))
+    }
+  }
+}

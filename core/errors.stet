@@ -1,0 +1,26 @@
+// The two ways in which the package refuses what it's given.
+
+// Why a set of rules can't be compiled.
+pub type RulesError = unknown_name(Text) | repeated_name(Text) | bad_deck(Text)
+
+RulesError is Shown {
+  fn text(self) -> Text {
+    match self {
+      :unknown_name(name) => "the rules use the name \"{name}\", but don't define it there"
+      :repeated_name(name) => "the rules list \"{name}\" twice"
+      :bad_deck(reason) => "the deck {reason}"
+    }
+  }
+}
+
+// Why some cards can't be looked up or dealt.
+pub type DealError = unknown_card(Text) | too_many_copies(Text)
+
+DealError is Shown {
+  fn text(self) -> Text {
+    match self {
+      :unknown_card(name) => "the deck has no card named \"{name}\""
+      :too_many_copies(name) => "{name} is used more often than the deck has it"
+    }
+  }
+}

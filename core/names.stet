@@ -1,0 +1,22 @@
+// Turns the names that a designer writes into positions.
+import ./errors { RulesError }
+
+// A list of names, no two of which are the same.
+pub type Names { pub readonly list: List<Text>, positions: Map<Text, Int> }
+
+pub fn Names.new(list: [Text]) -> Names {
+  var positions = Map<Text, Int>()
+  for position, name in list {
+    if positions.put(name, position) is not none { fail RulesError.repeated_name(name) }
+  }
+
+  Names { list, positions }
+}
+
+pub fn Names.count(self) -> Size { @list.size }
+
+pub fn Names.find(self, name: Str) -> Int? { @positions.get(name) }
+
+pub fn Names.position(self, name: Str) -> Int {
+  @find(name) else fail RulesError.unknown_name(name)
+}
