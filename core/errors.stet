@@ -1,7 +1,14 @@
 // The two ways in which the package refuses what it's given.
 
 // Why a set of rules can't be compiled.
-pub type RulesError = unknown_name(Text) | repeated_name(Text) | bad_deck(Text)
+pub type RulesError =
+  | unknown_name(Text)
+  | repeated_name(Text)
+  | bad_deck(Text)
+  // Holds the combination's name, and what's wrong with it.
+  | bad_combination(Text, Text)
+  // Holds the memory limit that compiling would have passed.
+  | too_large(Int)
 
 RulesError is Shown {
   fn text(self) -> Text {
@@ -9,6 +16,8 @@ RulesError is Shown {
       :unknown_name(name) => "the rules use the name \"{name}\", but don't define it there"
       :repeated_name(name) => "the rules list \"{name}\" twice"
       :bad_deck(reason) => "the deck {reason}"
+      :bad_combination(name, reason) => "the combination \"{name}\" {reason}"
+      :too_large(limit) => "these rules need more than the memory_limit of {limit} bytes"
     }
   }
 }

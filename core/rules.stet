@@ -1,0 +1,80 @@
+// What a designer writes to say which hands beat which.
+import ./cards { Deck }
+import ./names { Names }
+
+// Compiling and dealing both recurse once for each card, so this bounds their stack.
+pub type HandSize = Int where 1 <= it <= 64
+
+pub data Rules {
+  deck: Deck,
+  // How many cards a finished hand has. It counts as the best combination among them.
+  hand_size: HandSize,
+  // From the best to the worst.
+  combinations: List<Combination>,
+  // The order of the ranks in a run, from low to high, if it isn't the deck's. A rank may be listed
+  // twice, as an ace that's both low and high is, but no run uses it twice.
+  run_order: List<Text>? = none,
+}
+
+// A kind of hand, such as a full house. A card can be in only one of its parts.
+pub data Combination {
+  name: Text,
+  parts: List<Part>,
+  // These are tried in order, and two hands tie if none of them tells the two apart.
+  tie_breakers: List<TieBreaker>,
+  // A rule for all of the combination's cards together.
+  suits: Suits = :unrestricted,
+}
+
+// Some ranks, with the same number of cards of each.
+pub data Part {
+  rank_count: HandSize,
+  cards_per_rank: HandSize = 1,
+  arrangement: Arrangement = :different,
+  ranks: Allowed = :all,
+  suits: Suits = :unrestricted,
+}
+
+// How a part's ranks relate. Unless they're unrestricted, they differ from each other, and from
+// those of every other part that isn't unrestricted.
+pub type Arrangement = different | consecutive | unrestricted
+
+// With `one_of`, the cards' suits all have to be in the same one of the groups, such as the colors.
+pub type Suits = unrestricted | same | different | one_of(List<List<Text>>)
+
+// Which names of ranks, suits or combinations are allowed.
+pub type Allowed = all | only(List<Text>)
+
+// Each holds the position of a part, counting from 0. `high` and `low` compare its ranks from the
+// top down, and say which wins. A run's top is its last rank in the run order. With `suit`, the
+// higher suit of the part's top card wins.
+pub type TieBreaker = high(Size) | low(Size) | suit(Size)
+
+// Cards of one rank, such as a pair.
+pub fn Part.of_a_kind(cards: HandSize) -> Part { Part { rank_count: 1, cards_per_rank: cards } }
+
+// Sets of different ranks that are compared together. Two pair is `sets(2, 2)`.
+pub fn Part.sets(count: HandSize, cards_per_set: HandSize) -> Part {
+  Part { rank_count: count, cards_per_rank: cards_per_set }
+}
+
+// Cards of different ranks, such as poker's kickers.
+pub fn Part.singles(cards: HandSize) -> Part { Part { rank_count: cards } }
+
+// Cards of consecutive ranks.
+pub fn Part.run(cards: HandSize) -> Part { Part { rank_count: cards, arrangement: :consecutive } }
+
+// Cards that may repeat any rank in the combination.
+pub fn Part.any_cards(cards: HandSize) -> Part {
+  Part { rank_count: cards, arrangement: :unrestricted }
+}
+
+pub fn Part.card_count(self) -> Int { @rank_count * @cards_per_rank }
+
+// Says for each of the names whether it's allowed.
+internal fn Allowed.flags(self, names: Names) -> List<Bool> {
+  :only(listed) = self else return List.filled(names.count(), true)
+  var flags = List.filled(names.count(), false)
+  for name in listed { flags[names.position(name)] = true }
+  flags
+}
