@@ -1,0 +1,152 @@
+// Builds the diagram of a game from its patterns.
+//
+// There are far too many hands to visit, but most patterns can't tell most cards apart. A pair only
+// sees ranks, and a flush in hearts only sees which hearts there are. So patterns that ask for the
+// same sets of suits form a view, in which cards that look alike are one symbol. Each view has few
+// enough hands to visit them all, and the game is then the best of its views.
+import ./budget { Budget }
+import ./cards { Catalog }
+import ./diagram { Diagram, Node }
+import ./multisets { Multisets }
+import ./patterns { Pattern, Slot, SuitSet }
+
+// How the cards look to one view. `fillers` has the symbols that can fill each of its slots.
+type Alphabet { symbol_of: List<Int>, supply: List<Int>, fillers: Map<Slot, List<Int>> }
+
+// Returns the diagram, and its state for a hand that has no cards yet.
+pub fn build_diagram(
+  patterns: [Pattern],
+  catalog: Catalog,
+  hand_size: Size,
+  edit budget: Budget,
+) -> (Diagram, Node) {
+  var diagram = Diagram(catalog.kind_count(), hand_size), root: Node = 0
+  for level in 1..=hand_size {
+    root = diagram.node(level, List.filled(diagram.width, root), edit budget)
+  }
+
+  for view in group_into_views(patterns) {
+    node = add_view(edit diagram, view, catalog, hand_size, edit budget)
+    root = diagram.better_of(hand_size, root, node, edit budget)
+  }
+
+  (diagram, root)
+}
+
+// The views of the fewest suits come first. Their diagrams are small, so merging them with each
+// other is cheaper than merging each with a large one.
+fn group_into_views(patterns: [Pattern]) -> List<List<Pattern>> {
+  var views = Map<List<SuitSet>, List<Pattern>>()
+  for pattern in patterns {
+    var sets = pattern.slots.map(slot => slot.suits).sorted()
+    sets.dedup()
+    views.get_or_insert(sets, []).push(pattern)
+  }
+
+  var in_order = views.into_list()
+  in_order.sort_by(((sets, _)) => sets.sum(suits => suits.count_ones()))
+  in_order.map(((_, view)) => copy view)
+}
+
+fn add_view(
+  edit diagram: Diagram,
+  view: [Pattern],
+  catalog: Catalog,
+  hand_size: Size,
+  edit budget: Budget,
+) -> Node {
+  alphabet = Alphabet(view, catalog, edit budget)
+  hands = Multisets(alphabet.supply.size, hand_size, 4, edit budget)
+
+  // Every hand's strength is at level 0, and each level above is made from the one below.
+  var below = best_strengths(view, alphabet, hands, hand_size)
+  var row = List.filled(diagram.width, Node(0))
+  for level in 1..=hand_size {
+    var nodes = List<Node>()
+    hands.each(hand_size - level, (_, successors) => {
+      for card, symbol in alphabet.symbol_of { row[card] = below[successors[symbol]] }
+      nodes.push(diagram.node(level, row, edit budget))
+    })
+
+    below = nodes
+  }
+
+  below[0]
+}
+
+fn Alphabet.new(view: [Pattern], catalog: Catalog, edit budget: Budget) -> Alphabet {
+  var fillers = Map<Slot, List<Int>>()
+  for pattern in view {
+    for slot in pattern.slots { _ = fillers.get_or_insert(slot, []) }
+  }
+
+  // Two cards are one symbol if they can fill the same slots.
+  var symbols = Map<List<Bool>, Int>(), symbol_of = List<Int>()
+  for card, copies in catalog.copies {
+    budget.spend(fillers.size)
+    fits = fillers.map((slot, _) => copies > 0 and can_fill(catalog, card, slot))
+    symbol = symbols.position_or_insert(fits, 0)
+    symbols.value_at(symbol) += copies
+    symbol_of.push(symbol)
+  }
+
+  for symbol in 0..symbols.size {
+    for at, fits in symbols.key_at(symbol) {
+      if fits { fillers.value_at(at).push(symbol) }
+    }
+  }
+
+  Alphabet { symbol_of, supply: symbols.values(), fillers }
+}
+
+fn can_fill(catalog: Catalog, card: Int, slot: Slot) -> Bool {
+  (suit, rank) = (card / catalog.ranks.count(), card % catalog.ranks.count())
+  suit < catalog.suits.count() and rank == slot.rank and (slot.suits >> suit) & 1 == 1
+}
+
+// Returns the strength of each full hand of the view's symbols.
+fn best_strengths(
+  view: [Pattern],
+  alphabet: Alphabet,
+  hands: Multisets,
+  hand_size: Size,
+) -> List<u32> {
+  var best = List.filled_by(hand_size + 1, size => List.filled(hands.count(size), u32(0)))
+  for pattern in view {
+    edit exact = best[pattern.slots.size]
+    for symbols in alphabet.fillings(pattern) {
+      number = hands.number(symbols)
+      exact[number] = max(exact[number], pattern.strength)
+    }
+  }
+
+  // A hand is at least as strong as it is without any one of its cards.
+  for size in 0..hand_size {
+    hands.each(size, (number, successors) => {
+      strength = best[size][number]
+      edit larger = best[size + 1]
+      for successor in successors { larger[successor] = max(larger[successor], strength) }
+    })
+  }
+
+  best.remove(hand_size)
+}
+
+// Returns each multiset that fills the pattern's slots, and that the deck can supply.
+fn Alphabet.fillings(self, pattern: Pattern) -> List<List<Int>> {
+  var fillings: List<List<Int>> = [[]]
+  for slot in pattern.slots {
+    var larger = Set<List<Int>>()
+    for filling in fillings {
+      for symbol in @fillers[slot] {
+        if filling.count(used => used == symbol) < @supply[symbol] {
+          larger.add((filling + [symbol]).sorted())
+        }
+      }
+    }
+
+    fillings = larger.keys()
+  }
+
+  fillings
+}
