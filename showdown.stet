@@ -2,9 +2,13 @@
 
 pub module
 
-import ./core/cards
+import ./core/budget { Budget }
+import ./core/cards { Catalog }
 import ./core/errors
+import ./core/machine { Machine }
+import ./core/patterns
 import ./core/rules
+import ./core/views
 
 pub type Card = cards.Card
 pub type Deck = cards.Deck
@@ -18,5 +22,62 @@ pub type Rules = rules.Rules
 pub type Suits = rules.Suits
 pub type TieBreaker = rules.TieBreaker
 
+pub type State = machine.State
+pub type Strength = machine.Strength
+
 pub type DealError = errors.DealError
 pub type RulesError = errors.RulesError
+
+pub const default_memory_limit: Size = 1 << 30
+
+// A game's compiled rules. Nothing changes it, so any number of threads can read it at once.
+pub type Table { catalog: Catalog, machine: Machine }
+
+// Fails with `too_large` once its work has taken about `memory_limit` bytes. The table itself is
+// always smaller than that.
+pub fn compile(game: Rules, memory_limit: Size = default_memory_limit) -> Table fails RulesError {
+  var spending = Budget(memory_limit)
+  catalog = Catalog(game.deck)
+  ranked = patterns.list_patterns(game, catalog, edit spending)
+  (diagram, root) = views.build_diagram(ranked, catalog, game.hand_size, edit spending)
+  Table { catalog, machine: Machine(diagram, root, game.hand_size) }
+}
+
+// Finds a card by its name, such as "Qh".
+pub fn Table.card(self, name: Str) -> Card fails DealError { @catalog.card(name) }
+
+// Finds cards by their names, with spaces between them, as in "Qh Jh".
+pub fn Table.cards(self, names: Str) -> List<Card> fails DealError {
+  names.words().map(name => @card(name))
+}
+
+pub fn Table.name(self, card: Card) -> Str { @catalog.name(card) }
+
+// Lists the whole deck, with each card as many times as it has copies.
+pub fn Table.deck(self) -> List<Card> { @catalog.all_cards() }
+
+pub fn Table.hand_size(self) -> Size { @machine.hand_size }
+
+// Returns the strength of the best selection from a full hand.
+pub fn Table.strength(self, hand: [Card]) -> Strength fails DealError {
+  if hand.size != @hand_size() { fail :wrong_hand_size(hand.size) }
+  @catalog.check_supply(hand)
+  @machine.add_all(@start(), hand).strength()
+}
+
+// Returns the state of a hand that has no cards yet.
+pub fn Table.start(self) -> State { @machine.start() }
+
+// Deals a hand one more card, in one lookup. A state doesn't remember its cards, so it's up to the
+// caller not to use one more often than the deck has it.
+pub inline fn Table.add(self, state: State, card: Card) -> State {
+  require state.missing > 0
+
+  @machine.add(state, card)
+}
+
+// How many rows the lookup table has.
+pub fn Table.row_count(self) -> Int { @machine.row_count() }
+
+// How many bytes those rows take.
+pub fn Table.byte_count(self) -> Int { @machine.byte_count() }

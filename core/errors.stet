@@ -23,13 +23,18 @@ RulesError is Shown {
 }
 
 // Why some cards can't be looked up or dealt.
-pub type DealError = unknown_card(Text) | too_many_copies(Text)
+pub type DealError =
+  | unknown_card(Text)
+  | too_many_copies(Text)
+  // Holds how many cards the hand has, or would have with the board.
+  | wrong_hand_size(Int)
 
 DealError is Shown {
   fn text(self) -> Text {
     match self {
       :unknown_card(name) => "the deck has no card named \"{name}\""
       :too_many_copies(name) => "{name} is used more often than the deck has it"
+      :wrong_hand_size(size) => "the rules don't allow a hand of {size.with_noun("card", "cards")}"
     }
   }
 }
