@@ -1,0 +1,80 @@
+// Makes up small games that use every feature of the rules.
+import random { Rng }
+import showdown { Allowed, Arrangement, Combination, Deck, Part, Rules, Suits, TieBreaker }
+
+pub fn random_rules(edit rng: Rng) -> Rules {
+  deck = random_deck(edit rng)
+  hand_size = 1 + rng.below(4)
+  var combinations = List<Combination>()
+  for at in 0..1 + rng.below(4) {
+    combinations.push(random_combination(edit rng, "combination {at}", deck, hand_size))
+  }
+
+  var rules = Rules { deck, hand_size, combinations }
+  if rng.chance(0.5) {
+    rules.run_order = [deck.ranks[rng.below(deck.ranks.size)]] + deck.ranks
+  }
+
+  rules
+}
+
+fn random_deck(edit rng: Rng) -> Deck {
+  var deck = Deck {
+    ranks: List.filled_by(1 + rng.below(4), rank => "{rank}"),
+    suits: List.filled_by(1 + rng.below(4), suit => "{Char(u8('a' + suit))}"),
+    jokers: List.filled_by(rng.below(3), joker => "*{joker}"),
+    copies: 1 + rng.below(2),
+  }
+
+  if rng.chance(0.3) {
+    for name in rng.sample(card_names(deck), 1) { deck.exceptions.push((name, rng.below(4))) }
+  }
+
+  deck
+}
+
+fn card_names(deck: Deck) -> List<Text> {
+  deck.ranks.flat_map(rank => deck.suits.map(suit => rank + suit)) + deck.jokers
+}
+
+fn random_combination(edit rng: Rng, name: Str, deck: Deck, hand_size: Int) -> Combination {
+  var parts = List<Part>(), room = hand_size
+  while room > 0 and (parts.is_empty() or rng.chance(0.6)) {
+    cards_per_rank = 1 + rng.below(min(room, 2))
+    rank_count = 1 + rng.below(room / cards_per_rank)
+    room -= rank_count * cards_per_rank
+    parts.push(Part {
+      rank_count,
+      cards_per_rank,
+      arrangement: Arrangement.all[rng.below(3)],
+      ranks: random_allowed(edit rng, deck.ranks, 0.2),
+      suits: random_suits(edit rng, deck, 0.2),
+    })
+  }
+
+  var tie_breakers = List<TieBreaker>()
+  for _ in 0..rng.below(4) {
+    part = rng.below(parts.size)
+    tie_breakers.push([TieBreaker.high(part), :high(part), :low(part), :suit(part)][rng.below(4)])
+  }
+
+  Combination { name, parts, tie_breakers, suits: random_suits(edit rng, deck, 0.4) }
+}
+
+fn random_suits(edit rng: Rng, deck: Deck, chance: F64) -> Suits {
+  if not rng.chance(chance) { return :unrestricted }
+  match rng.below(4) {
+    0 | 1 => :same
+    2 => :different
+    else => :one_of([some_of(edit rng, deck.suits), some_of(edit rng, deck.suits)])
+  }
+}
+
+fn random_allowed(edit rng: Rng, names: [Text], chance: F64) -> Allowed {
+  if rng.chance(chance) { :only(some_of(edit rng, names)) } else { :all }
+}
+
+fn some_of(edit rng: Rng, names: [Text]) -> List<Text> {
+  count = rng.below(names.size + 1)
+  rng.sample(names, count)
+}

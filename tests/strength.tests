@@ -1,0 +1,41 @@
+import random
+import showdown { Card, Strength, Table }
+import ./games
+import ./model { Value }
+
+fn names_of(table: Table, cards: [Card]) -> List<Text> { cards.map(card => copy table.name(card)) }
+
+test "in any game, hands compare as their best selections do" (seed: u32) {
+  var rng = random.new(seed)
+  rules = games.random_rules(edit rng)
+  table = showdown.compile(rules)
+  if table.deck().size < rules.hand_size { return }
+
+  var seen = List<(Strength, Value)>()
+  for _ in 0..12 {
+    hand = rng.sample(table.deck(), rules.hand_size)
+    (strength, value) = (table.strength(hand), model.best_value(rules, names_of(table, hand)))
+    expect (strength == 0) == value.is_empty()
+    for (other_strength, other_value) in seen {
+      expect (strength < other_strength) == (value < other_value)
+      expect (strength == other_strength) == (value == other_value)
+    }
+
+    seen.push((strength, value))
+  }
+}
+
+test "in any game, the order of a hand's cards doesn't matter" (seed: u32) {
+  var rng = random.new(seed)
+  table = showdown.compile(games.random_rules(edit rng))
+  if table.deck().size < table.hand_size() { return }
+
+  for _ in 0..20 {
+    var hand = rng.sample(table.deck(), table.hand_size())
+    strength = table.strength(hand)
+    for _ in 0..6 {
+      rng.shuffle(edit hand)
+      expect table.strength(hand) == strength
+    }
+  }
+}
