@@ -6,9 +6,11 @@ import ./core/budget { Budget }
 import ./core/cards { Catalog }
 import ./core/errors
 import ./core/machine { Machine }
+import ./core/names { Names }
 import ./core/patterns
 import ./core/rules
 import ./core/views
+import ./core/wilds { StandIns }
 
 pub type Card = cards.Card
 pub type Deck = cards.Deck
@@ -21,6 +23,7 @@ pub type Part = rules.Part
 pub type Rules = rules.Rules
 pub type Suits = rules.Suits
 pub type TieBreaker = rules.TieBreaker
+pub type Wild = rules.Wild
 
 pub type State = machine.State
 pub type Strength = machine.Strength
@@ -38,8 +41,10 @@ pub type Table { catalog: Catalog, machine: Machine }
 pub fn compile(game: Rules, memory_limit: Size = default_memory_limit) -> Table fails RulesError {
   var spending = Budget(memory_limit)
   catalog = Catalog(game.deck)
+  combinations = Names(game.combinations.map(combination => copy combination.name))
+  stand_ins = StandIns(game, catalog, combinations)
   ranked = patterns.list_patterns(game, catalog, edit spending)
-  (diagram, root) = views.build_diagram(ranked, catalog, game.hand_size, edit spending)
+  (diagram, root) = views.build_diagram(ranked, catalog, stand_ins, game.hand_size, edit spending)
   Table { catalog, machine: Machine(diagram, root, game.hand_size) }
 }
 
@@ -47,8 +52,8 @@ pub fn compile(game: Rules, memory_limit: Size = default_memory_limit) -> Table 
 pub fn Table.card(self, name: Str) -> Card fails DealError { @catalog.card(name) }
 
 // Finds cards by their names, with spaces between them, as in "Qh Jh".
-pub fn Table.cards(self, names: Str) -> List<Card> fails DealError {
-  names.words().map(name => @card(name))
+pub fn Table.cards(self, text: Str) -> List<Card> fails DealError {
+  text.words().map(name => @card(name))
 }
 
 pub fn Table.name(self, card: Card) -> Str { @catalog.name(card) }

@@ -55,3 +55,46 @@ test "rules that would take too much memory are refused" {
   expect compile(short_poker(7), memory_limit: 100_000) fails :too_large(100_000)
   expect compile(short_poker(64)) fails :too_large(default_memory_limit)
 }
+
+fn with_joker(wilds: [Wild]) -> Table {
+  rules = short_poker(5)
+  compile(Rules { ..rules, deck: Deck { ..rules.deck, jokers: ["*"] }, wilds })
+}
+
+test "a wild card is whatever helps most, even a card that the hand has" {
+  table = with_joker([Wild { cards: ["*", "9c"] }])
+  expect table.strength_of("* Kh Qh Jh Th") == table.strength_of("Ah Kh Qh Jh Th")
+  expect table.strength_of("* 9c Qd Kh Kd") == table.strength_of("Kc Ks Qd Kh Kd")
+  expect table.strength_of("* Tc Td Th Ts") > table.strength_of("Ah Kh Qh Jh Th")
+}
+
+test "a wild card keeps to its ranks, suits and combinations" {
+  // This is the bug of California draw poker: an ace, or any card in a straight or a flush.
+  fills = Allowed.only(["straight flush", "flush", "straight"])
+  bug = with_joker([
+    Wild { cards: ["*"], ranks: :only(["A"]) },
+    Wild { cards: ["*"], combinations: fills },
+  ])
+  expect bug.strength_of("* Kh Kd Jh Th") == bug.strength_of("Ac Kh Kd Jh Th")
+  expect bug.strength_of("* Ad Kh Jh Th") == bug.strength_of("Qc Ad Kh Jh Th")
+
+  red = with_joker([Wild { cards: ["*"], suits: :only(["d", "h"]) }])
+  expect red.strength_of("* Kh Qh Jh Th") == red.strength_of("Ah Kh Qh Jh Th")
+  expect red.strength_of("* Ks Qs Js Ts") == red.strength_of("Ah Ks Qs Js Ts")
+}
+
+test "a joker that isn't wild stands for nothing" {
+  expect with_joker([]).strength_of("* Kh Qh Jh Th") == 0
+}
+
+test "a wild card's misspelled name is refused" {
+  expect with_joker([Wild { cards: ["?"] }]) fails :unknown_name("?")
+  expect with_joker([Wild { cards: ["*"], combinations: :only(["flash"]) }]) fails :unknown_name(
+    "flash"
+  )
+}
+
+test "two combinations can't share a name" {
+  rules = Rules { ..short_poker(5), combinations: poker.combinations() + poker.combinations() }
+  expect compile(rules) fails :repeated_name("five of a kind")
+}

@@ -21,7 +21,14 @@ pub data Deck {
 }
 
 // One kind of card. It only has a meaning for the table that it came from, or one of the same deck.
-pub type Card { pub readonly index: u16 }
+pub type Card {
+  // Numbers the deck's kinds of card from 0.
+  pub readonly index: u16,
+  // The position of its rank, or for a joker, a position after the ranks.
+  pub readonly place: u16,
+  // The position of its suit, or for a joker, 0.
+  pub readonly suit: u8,
+}
 
 Card is Equal
 
@@ -57,8 +64,20 @@ pub fn Catalog.new(deck: Deck) -> Catalog {
 // The number of different cards, including any that have no copies.
 pub fn Catalog.kind_count(self) -> Size { @copies.size }
 
+pub fn Catalog.card_at(self, index: Int) -> Card {
+  require 0 <= index < @copies.size
+
+  suit = index / @ranks.count()
+  if suit < @suits.count() {
+    return Card { index: u16(index), place: u16(index % @ranks.count()), suit: u8(suit) }
+  }
+
+  joker = index - @ranks.count() * @suits.count()
+  Card { index: u16(index), place: u16(@ranks.count() + joker), suit: 0 }
+}
+
 pub fn Catalog.card(self, name: Str) -> Card {
-  if @names.find(name) is some(index) and @copies[index] > 0 { return Card { index: u16(index) } }
+  if @names.find(name) is some(index) and @copies[index] > 0 { return @card_at(index) }
   fail DealError.unknown_card(name)
 }
 
@@ -67,7 +86,7 @@ pub fn Catalog.name(self, card: Card) -> Str { @names.list[card.index] }
 // Lists the whole deck, with each card as many times as it has copies.
 pub fn Catalog.all_cards(self) -> List<Card> {
   var cards = List<Card>()
-  for index, count in @copies { cards.grow_by(count, Card { index: u16(index) }) }
+  for index, count in @copies { cards.grow_by(count, @card_at(index)) }
   cards
 }
 

@@ -69,6 +69,7 @@ pub fn Diagram.better_of(edit self, level: Int, a: Node, b: Node, edit budget: B
 }
 
 // The scratch has an item for each level up to this one.
+// allow(deep-input): it recurses once for each level, and a hand has at most 64.
 fn Diagram.merge(
   edit self,
   level: Int,

@@ -14,6 +14,8 @@ pub type SuitSet = u64
 // A place for one card, of this rank and any of these suits.
 pub data Slot { rank: Int, suits: SuitSet }
 
+pub fn Slot.takes(self, suit: Int) -> Bool { (@suits >> suit) & 1 == 1 }
+
 // Strengths start at 1, which leaves 0 for a hand that makes no combination.
 pub data Pattern { combination: Int, slots: List<Slot>, strength: u32 }
 

@@ -14,6 +14,16 @@ pub data Rules {
   // The order of the ranks in a run, from low to high, if it isn't the deck's. A rank may be listed
   // twice, as an ace that's both low and high is, but no run uses it twice.
   run_order: List<Text>? = none,
+  wilds: List<Wild> = [],
+}
+
+// Lets some cards stand in for any card of these ranks and suits, within these combinations. A card
+// may be in several Wilds, and can still be played as itself. A joker that's in none is a blank.
+pub data Wild {
+  cards: List<Text>,
+  ranks: Allowed = :all,
+  suits: Allowed = :all,
+  combinations: Allowed = :all,
 }
 
 // A kind of hand, such as a full house. A card can be in only one of its parts.

@@ -9,14 +9,17 @@ import ./cards { Catalog }
 import ./diagram { Diagram, Node }
 import ./multisets { Multisets }
 import ./patterns { Pattern, Slot, SuitSet }
+import ./wilds { StandIns }
 
-// How the cards look to one view. `fillers` has the symbols that can fill each of its slots.
-type Alphabet { symbol_of: List<Int>, supply: List<Int>, fillers: Map<Slot, List<Int>> }
+// How the cards look to one view. `fillers` has the symbols that can fill each of its slots,
+// in each combination, since a wild card may be allowed in only some.
+type Alphabet { symbol_of: List<Int>, supply: List<Int>, fillers: Map<(Int, Slot), List<Int>> }
 
 // Returns the diagram, and its state for a hand that has no cards yet.
 pub fn build_diagram(
   patterns: [Pattern],
   catalog: Catalog,
+  stand_ins: StandIns,
   hand_size: Size,
   edit budget: Budget,
 ) -> (Diagram, Node) {
@@ -26,7 +29,8 @@ pub fn build_diagram(
   }
 
   for view in group_into_views(patterns) {
-    node = add_view(edit diagram, view, catalog, hand_size, edit budget)
+    alphabet = Alphabet(view, catalog, stand_ins, edit budget)
+    node = add_view(edit diagram, view, alphabet, hand_size, edit budget)
     root = diagram.better_of(hand_size, root, node, edit budget)
   }
 
@@ -51,11 +55,10 @@ fn group_into_views(patterns: [Pattern]) -> List<List<Pattern>> {
 fn add_view(
   edit diagram: Diagram,
   view: [Pattern],
-  catalog: Catalog,
+  alphabet: Alphabet,
   hand_size: Size,
   edit budget: Budget,
 ) -> Node {
-  alphabet = Alphabet(view, catalog, edit budget)
   hands = Multisets(alphabet.supply.size, hand_size, 4, edit budget)
 
   // Every hand's strength is at level 0, and each level above is made from the one below.
@@ -74,17 +77,25 @@ fn add_view(
   below[0]
 }
 
-fn Alphabet.new(view: [Pattern], catalog: Catalog, edit budget: Budget) -> Alphabet {
-  var fillers = Map<Slot, List<Int>>()
+fn Alphabet.new(
+  view: [Pattern],
+  catalog: Catalog,
+  stand_ins: StandIns,
+  edit budget: Budget,
+) -> Alphabet {
+  var fillers = Map<(Int, Slot), List<Int>>()
   for pattern in view {
-    for slot in pattern.slots { _ = fillers.get_or_insert(slot, []) }
+    for slot in pattern.slots { _ = fillers.get_or_insert((pattern.combination, slot), []) }
   }
 
   // Two cards are one symbol if they can fill the same slots.
   var symbols = Map<List<Bool>, Int>(), symbol_of = List<Int>()
-  for card, copies in catalog.copies {
+  for index, copies in catalog.copies {
+    card = catalog.card_at(index)
     budget.spend(fillers.size)
-    fits = fillers.map((slot, _) => copies > 0 and can_fill(catalog, card, slot))
+    fits = fillers.map(
+      ((combination, slot), _) => copies > 0 and stand_ins.can_fill(card, slot, combination)
+    )
     symbol = symbols.position_or_insert(fits, 0)
     symbols.value_at(symbol) += copies
     symbol_of.push(symbol)
@@ -97,11 +108,6 @@ fn Alphabet.new(view: [Pattern], catalog: Catalog, edit budget: Budget) -> Alpha
   }
 
   Alphabet { symbol_of, supply: symbols.values(), fillers }
-}
-
-fn can_fill(catalog: Catalog, card: Int, slot: Slot) -> Bool {
-  (suit, rank) = (card / catalog.ranks.count(), card % catalog.ranks.count())
-  suit < catalog.suits.count() and rank == slot.rank and (slot.suits >> suit) & 1 == 1
 }
 
 // Returns the strength of each full hand of the view's symbols.
@@ -138,9 +144,9 @@ fn Alphabet.fillings(self, pattern: Pattern) -> List<List<Int>> {
   for slot in pattern.slots {
     var larger = Set<List<Int>>()
     for filling in fillings {
-      for symbol in @fillers[slot] {
+      for symbol in @fillers[(pattern.combination, slot)] {
         if filling.count(used => used == symbol) < @supply[symbol] {
-          larger.add((filling + [symbol]).sorted())
+          larger.add(((copy filling) + [symbol]).sorted())
         }
       }
     }

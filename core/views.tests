@@ -1,10 +1,13 @@
 import ./cards { Deck }
+import ./names { Names }
+import ./rules { Rules }
 
 // The cards are 1a 2a 1b 2b, in that order.
 fn build(patterns: [Pattern], hand_size: Size) -> (Diagram, Node) {
   var budget = Budget(100_000)
-  catalog = Catalog(Deck { ranks: ["1", "2"], suits: ["a", "b"] })
-  build_diagram(patterns, catalog, hand_size, edit budget)
+  rules = Rules { deck: Deck { ranks: ["1", "2"], suits: ["a", "b"] }, hand_size, combinations: [] }
+  catalog = Catalog(rules.deck)
+  build_diagram(patterns, catalog, StandIns(rules, catalog, Names([])), hand_size, edit budget)
 }
 
 fn state_after(diagram: Diagram, root: Node, hand_size: Int, cards: [Int]) -> Node {

@@ -1,6 +1,6 @@
 // Makes up small games that use every feature of the rules.
 import random { Rng }
-import showdown { Allowed, Arrangement, Combination, Deck, Part, Rules, Suits, TieBreaker }
+import showdown { Allowed, Arrangement, Combination, Deck, Part, Rules, Suits, TieBreaker, Wild }
 
 pub fn random_rules(edit rng: Rng) -> Rules {
   deck = random_deck(edit rng)
@@ -13,6 +13,15 @@ pub fn random_rules(edit rng: Rng) -> Rules {
   var rules = Rules { deck, hand_size, combinations }
   if rng.chance(0.5) {
     rules.run_order = [deck.ranks[rng.below(deck.ranks.size)]] + deck.ranks
+  }
+
+  for _ in 0..rng.below(3) {
+    rules.wilds.push(Wild {
+      cards: rng.sample(card_names(deck), 1) + some_of(edit rng, deck.jokers),
+      ranks: random_allowed(edit rng, deck.ranks, 0.5),
+      suits: random_allowed(edit rng, deck.suits, 0.5),
+      combinations: random_allowed(edit rng, combinations.map(each => copy each.name), 0.4),
+    })
   }
 
   rules

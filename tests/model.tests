@@ -29,7 +29,7 @@ fn best_completion(
 
   var best = Value()
   for at, card in unused {
-    for face in faces_of(rules, card) {
+    for face in faces_of(rules, combination, card) {
       others = unused[..at] + unused[at + 1..]
       best = max(best, best_completion(rules, combination, chosen + [face], others))
     }
@@ -39,8 +39,15 @@ fn best_completion(
 }
 
 // Everything that a card may be played as.
-pub fn faces_of(rules: Rules, card: Str) -> List<Face> {
-  all_faces(rules.deck).filter(face => card == face.rank + face.suit)
+pub fn faces_of(rules: Rules, combination: Combination, card: Text) -> List<Face> {
+  all_faces(rules.deck).filter(face => {
+    card == face.rank + face.suit or rules.wilds.any(wild => {
+      wild.cards.has(card)
+        and allows(wild.ranks, face.rank)
+        and allows(wild.suits, face.suit)
+        and allows(wild.combinations, combination.name)
+    })
+  })
 }
 
 fn all_faces(deck: Deck) -> List<Face> {

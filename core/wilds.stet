@@ -1,0 +1,39 @@
+// Decides what each card may be played as.
+import ./cards { Card, Catalog }
+import ./names { Names }
+import ./patterns { Slot }
+import ./rules { Rules }
+
+// One of the designer's Wilds, with a flag for each rank, suit and combination.
+data Permit { cards: List<Card>, ranks: List<Bool>, suits: List<Bool>, combinations: List<Bool> }
+
+pub type StandIns { permits: List<Permit>, suit_count: Size }
+
+pub fn StandIns.new(rules: Rules, catalog: Catalog, combinations: Names) -> StandIns {
+  permits = rules.wilds.map(wild => Permit {
+    cards: wild.cards.map(name => catalog.card_at(catalog.names.position(name))),
+    ranks: wild.ranks.flags(catalog.ranks),
+    suits: wild.suits.flags(catalog.suits),
+    combinations: wild.combinations.flags(combinations),
+  })
+
+  StandIns { permits, suit_count: catalog.suits.count() }
+}
+
+// A joker's place is past the last rank, so it's never itself.
+pub fn StandIns.may_play_as(self, card: Card, rank: Int, suit: Int, combination: Int) -> Bool {
+  (card.place == rank and card.suit == suit) or @permits.any(permit => {
+    permit.ranks[rank]
+      and permit.suits[suit]
+      and permit.combinations[combination]
+      and permit.cards.has(card)
+  })
+}
+
+pub fn StandIns.can_fill(self, card: Card, slot: Slot, combination: Int) -> Bool {
+  for suit in 0..@suit_count {
+    if slot.takes(suit) and @may_play_as(card, slot.rank, suit, combination) { return true }
+  }
+
+  false
+}
