@@ -4,9 +4,19 @@
 // strength. Above that, it's a row that has the next state for each card. Rows are built from the
 // bottom up, and equal rows are stored once, so two states are the same number exactly when every
 // way of finishing the hand gives both the same strength.
+//
+// Most games treat their suits alike, so that three clubs have the future of three hearts with the
+// suits renamed. Such states share a row too. A state is a stored row and a turn, which says to
+// move each later card that many suits along, wrapping around, before it's looked up. That's true
+// of any game, and one that favors a suit just shares less.
 import ./budget { Budget }
+import ./errors { RulesError }
 
+// Above level 0, this has a stored row's id, and below that its turn.
 pub type Node = u32
+
+const turn_bits = 6
+const max_rows = 1 << (32 - turn_bits)
 
 // The weakest and the strongest hand that a state can end in.
 data Bounds { lowest: u32, highest: u32 }
@@ -14,56 +24,132 @@ data Bounds { lowest: u32, highest: u32 }
 type Layer {
   rows: List<Node> = [],
   bounds: List<Bounds> = [],
+  // The smallest turn that leaves each row's future as it is. A node's turn is always less.
+  periods: List<u8> = [],
   // A hash table with open addressing, which is at most half full. An entry has a row's hash in its
-  // top half and one more than its node in its bottom half, so that 0 is free to mean empty.
+  // top half and one more than its id in its bottom half, so that 0 is free to mean empty.
   index: List<u64> = List.filled(16, u64(0)),
 }
 
-// layers[0] stays empty.
-pub type Diagram { pub readonly width: Size, layers: List<Layer> }
+// A row has a block for each suit, and a block has an entry for each place. layers[0] stays empty.
+pub type Diagram {
+  pub readonly suit_count: Size,
+  pub readonly block_size: Size,
+  pub readonly width: Size,
+  layers: List<Layer>,
+}
 
 // What one call of `better_of` keeps for a level: the pairs that it has merged, and a row to fill.
 type Scratch { merged: Map<u64, Node>, row: List<Node> }
 
-const bytes_per_node = 40
+const bytes_per_row = 40
 const bytes_per_pair = 32
 
-pub fn Diagram.new(width: Size, top_level: Size) -> Diagram {
-  Diagram { width, layers: List.filled(top_level + 1, Layer {}) }
+pub fn id_of(node: Node) -> Int { node >> turn_bits }
+
+pub fn turn_of(node: Node) -> Int { node & ((1 << turn_bits) - 1) }
+
+inline fn node_of(id: Int, turn: Int) -> Node { u32((id << turn_bits) | turn) }
+
+pub fn Diagram.new(suit_count: Size, block_size: Size, top_level: Size) -> Diagram {
+  require suit_count <= 1 << turn_bits
+
+  layers = List.filled(top_level + 1, Layer {})
+  Diagram { suit_count, block_size, width: suit_count * block_size, layers }
 }
 
-pub fn Diagram.node_count(self, level: Int) -> Size { @layers[level].bounds.size }
+pub fn Diagram.row_count(self, level: Int) -> Size { @layers[level].bounds.size }
 
-pub fn Diagram.row(self, level: Int, node: Node) -> [Node] {
-  @layers[level].rows[Int(node) * @width..][..@width]
+inline fn Diagram.stored_row(self, level: Int, id: Int) -> [Node] {
+  @layers[level].rows[id * @width..][..@width]
 }
 
-// Returns the state that has this row, and adds it if it's new.
-pub fn Diagram.node(edit self, level: Int, row: [Node], edit budget: Budget) -> Node {
+// Returns the state that's like this one after each later card has moved `turn` suits along.
+pub inline fn Diagram.turned(self, level: Int, node: Node, turn: Int) -> Node {
+  if level == 0 { return node }
+
+  period = @layers[level].periods[id_of(node)]
+  node_of(id_of(node), u32(turn_of(node) + turn) % period)
+}
+
+// Writes the state that each card leads to.
+pub fn Diagram.read_row(self, level: Int, node: Node, edit row: [Node]) {
+  row.copy_from(@stored_row(level, id_of(node)))
+  @turn_row(level, edit row, turn_of(node))
+}
+
+fn Diagram.turn_row(self, level: Int, edit row: [Node], turn: Int) {
+  if turn == 0 { return }
+
+  row.rotate_left(turn * @block_size)
+  if level == 1 { return }
+  for edit next in row { next = @turned(level - 1, next, turn) }
+}
+
+// Returns the state that has this row, and adds it if it's new. The row may be left turned.
+pub fn Diagram.node(edit self, level: Int, edit row: [Node], edit budget: Budget) -> Node {
   require level >= 1, row.size == @width
 
+  // Of all the row's turns, the one that's stored is the first in dictionary order.
+  var first = 0, period = @suit_count
+  for turn in 1..@suit_count {
+    order = @compare_turns(level, row, turn, first)
+    if order < 0 { first = turn }
+    if order == 0 {
+      period = turn - first
+      break
+    }
+  }
+
+  @turn_row(level, edit row, first)
+  id = @store(level, row, u8(period), edit budget)
+  node_of(id, if first == 0 { 0 } else { period - first })
+}
+
+// Compares the row after one turn with the row after another, and returns the sign of the result.
+fn Diagram.compare_turns(self, level: Int, row: [Node], a: Int, b: Int) -> Int {
+  var at_a = a * @block_size, at_b = b * @block_size
+  for _ in 0..row.size {
+    (left, right) = (@turned(level - 1, row[at_a], a), @turned(level - 1, row[at_b], b))
+    if left != right {
+      return if left < right { -1 } else { 1 }
+    }
+
+    at_a = if at_a + 1 == row.size { 0 } else { at_a + 1 }
+    at_b = if at_b + 1 == row.size { 0 } else { at_b + 1 }
+  }
+
+  0
+}
+
+// Returns the row's id.
+fn Diagram.store(edit self, level: Int, row: [Node], period: u8, edit budget: Budget) -> Int {
   hash = hash_of(row)
   mask = @layers[level].index.size - 1
   var at = Int(hash) & mask
   while @layers[level].index[at] != 0 {
     entry = @layers[level].index[at]
-    node = u32.wrap(entry) - 1
-    if entry >> 32 == hash and @row(level, node) == row { return node }
+    id = Int(u32.wrap(entry)) - 1
+    if entry >> 32 == hash and @stored_row(level, id) == row { return id }
     at = (at + 1) & mask
   }
 
-  budget.spend(4 * @width + bytes_per_node)
+  if @row_count(level) == max_rows { fail RulesError.too_many_states }
+  budget.spend(4 * @width + bytes_per_row)
   bounds = @row_bounds(level, row)
   edit layer = @layers[level]
   layer.rows.extend(row)
   layer.bounds.push(bounds)
+  layer.periods.push(period)
   layer.index[at] = (hash << 32) | u64(layer.bounds.size)
   if 2 * layer.bounds.size > layer.index.size { layer.grow_index() }
-  u32(layer.bounds.size - 1)
+  layer.bounds.size - 1
 }
 
 // Returns the state that ends every hand with the greater of the strengths that a and b give it.
 pub fn Diagram.better_of(edit self, level: Int, a: Node, b: Node, edit budget: Budget) -> Node {
+  require level >= 1
+
   var scratch = List.filled(level + 1, Scratch { merged: Map(), row: List.filled(@width, Node(0)) })
   @merge(level, a, b, edit scratch, edit budget)
 }
@@ -78,39 +164,46 @@ fn Diagram.merge(
   edit scratch: [Scratch],
   edit budget: Budget,
 ) -> Node {
+  require level >= 1
   decreases level
 
-  if level == 0 or a == b { return max(a, b) }
+  if a == b { return a }
 
   // This is where suits are forgotten: once a flush can't come or can't win, only the other is
   // left.
-  (first, second) = (@layers[level].bounds[a], @layers[level].bounds[b])
-  if first.lowest >= second.highest { return a }
-  if second.lowest >= first.highest { return b }
+  (bounds_a, bounds_b) = (@layers[level].bounds[id_of(a)], @layers[level].bounds[id_of(b)])
+  if bounds_a.lowest >= bounds_b.highest { return a }
+  if bounds_b.lowest >= bounds_a.highest { return b }
 
-  pair = (u64(a) << 32) | u64(b)
-  if scratch[level].merged.get(pair) is some(known) { return known }
+  // Both are turned back until the less symmetric one is as it's stored, so that the work on a pair
+  // serves for all of its turns.
+  leads_a = @layers[level].periods[id_of(a)] >= @layers[level].periods[id_of(b)]
+  lead = if leads_a { a } else { b }
+  other = @turned(level, if leads_a { b } else { a }, @suit_count - turn_of(lead))
+  pair = (u64(id_of(lead)) << 32) | u64(other)
+  if scratch[level].merged.get(pair) is some(known) { return @turned(level, known, turn_of(lead)) }
 
+  @read_row(level, other, edit scratch[level].row)
   if level == 1 {
-    greater_items(@row(1, a), @row(1, b), edit scratch[1].row)
+    raise_to(edit scratch[1].row, @stored_row(1, id_of(lead)))
   } else {
     for card in 0..@width {
-      (next_a, next_b) = (@row(level, a)[card], @row(level, b)[card])
-      next = @merge(level - 1, next_a, next_b, edit scratch[..level], edit budget)
+      (next_lead, next_other) = (@stored_row(level, id_of(lead))[card], scratch[level].row[card])
+      next = @merge(level - 1, next_lead, next_other, edit scratch[..level], edit budget)
       scratch[level].row[card] = next
     }
   }
 
-  node = @node(level, scratch[level].row, edit budget)
+  node = @node(level, edit scratch[level].row, edit budget)
   budget.spend(bytes_per_pair)
   scratch[level].merged[pair] = node
-  node
+  @turned(level, node, turn_of(lead))
 }
 
-simd fn greater_items(a: [Node], b: [Node], edit out: [Node]) {
-  require a.size == out.size, b.size == out.size
+simd fn raise_to(edit strengths: [u32], others: [u32]) {
+  require others.size == strengths.size
 
-  for at in 0..out.size { out[at] = max(a[at], b[at]) }
+  for at in 0..strengths.size { strengths[at] = max(strengths[at], others[at]) }
 }
 
 fn Diagram.row_bounds(self, level: Int, row: [Node]) -> Bounds {
@@ -119,7 +212,7 @@ fn Diagram.row_bounds(self, level: Int, row: [Node]) -> Bounds {
     bounds = if level == 1 {
       Bounds { lowest: next, highest: next }
     } else {
-      @layers[level - 1].bounds[next]
+      @layers[level - 1].bounds[id_of(next)]
     }
 
     lowest = min(lowest, bounds.lowest)

@@ -9,6 +9,8 @@ pub type RulesError =
   | bad_combination(Text, Text)
   // Holds the memory limit that compiling would have passed.
   | too_large(Int)
+  // Only a memory limit of several gigabytes lets compiling get this far.
+  | too_many_states
 
 RulesError is Shown {
   fn text(self) -> Text {
@@ -18,6 +20,7 @@ RulesError is Shown {
       :bad_deck(reason) => "the deck {reason}"
       :bad_combination(name, reason) => "the combination \"{name}\" {reason}"
       :too_large(limit) => "these rules need more than the memory_limit of {limit} bytes"
+      :too_many_states => "these rules need more states than a table can number"
     }
   }
 }

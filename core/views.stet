@@ -11,9 +11,10 @@ import ./multisets { Multisets }
 import ./patterns { Pattern, Slot, SuitSet }
 import ./wilds { StandIns }
 
-// How the cards look to one view. `fillers` has the symbols that can fill each of its slots,
-// in each combination, since a wild card may be allowed in only some.
-type Alphabet { symbol_of: List<Int>, supply: List<Int>, fillers: Map<(Int, Slot), List<Int>> }
+// How the cards look to one view. `columns` has the symbol for each entry of a row. `fillers` has
+// the symbols that can fill each slot in each combination, since a wild card may be allowed in only
+// some.
+type Alphabet { columns: List<Int>, supply: List<Int>, fillers: Map<(Int, Slot), List<Int>> }
 
 // Returns the diagram, and its state for a hand that has no cards yet.
 pub fn build_diagram(
@@ -23,9 +24,10 @@ pub fn build_diagram(
   hand_size: Size,
   edit budget: Budget,
 ) -> (Diagram, Node) {
-  var diagram = Diagram(catalog.kind_count(), hand_size), root: Node = 0
+  var diagram = Diagram(catalog.suits.count(), catalog.place_count(), hand_size), root: Node = 0
   for level in 1..=hand_size {
-    root = diagram.node(level, List.filled(diagram.width, root), edit budget)
+    var row = List.filled(diagram.width, root)
+    root = diagram.node(level, edit row, edit budget)
   }
 
   for view in group_into_views(patterns) {
@@ -67,8 +69,8 @@ fn add_view(
   for level in 1..=hand_size {
     var nodes = List<Node>()
     hands.each(hand_size - level, (_, successors) => {
-      for card, symbol in alphabet.symbol_of { row[card] = below[successors[symbol]] }
-      nodes.push(diagram.node(level, row, edit budget))
+      for column, symbol in alphabet.columns { row[column] = below[successors[symbol]] }
+      nodes.push(diagram.node(level, edit row, edit budget))
     })
 
     below = nodes
@@ -107,7 +109,8 @@ fn Alphabet.new(
     }
   }
 
-  Alphabet { symbol_of, supply: symbols.values(), fillers }
+  columns = catalog.columns().map(card => symbol_of[card.index])
+  Alphabet { columns, supply: symbols.values(), fillers }
 }
 
 // Returns the strength of each full hand of the view's symbols.

@@ -10,9 +10,15 @@ fn build(patterns: [Pattern], hand_size: Size) -> (Diagram, Node) {
   build_diagram(patterns, catalog, StandIns(rules, catalog, Names([])), hand_size, edit budget)
 }
 
+fn row_of(diagram: Diagram, level: Int, node: Node) -> List<Node> {
+  var row = List.filled(diagram.width, Node(0))
+  diagram.read_row(level, node, edit row)
+  row
+}
+
 fn state_after(diagram: Diagram, root: Node, hand_size: Int, cards: [Int]) -> Node {
   var node = root
-  for dealt, card in cards { node = diagram.row(hand_size - dealt, node)[card] }
+  for dealt, card in cards { node = row_of(diagram, hand_size - dealt, node)[card] }
   node
 }
 
@@ -33,7 +39,7 @@ test "suits are remembered only while they can matter" {
   (diagram, root) = build([pattern_of(1, [0, 1], 0b01), pattern_of(2, [1, 1], 0b11)], 3)
   expect state_after(diagram, root, 3, [1]) != state_after(diagram, root, 3, [3])
   expect state_after(diagram, root, 3, [0, 1]) != state_after(diagram, root, 3, [2, 3])
-  expect diagram.row(1, state_after(diagram, root, 3, [1, 3])) == [2, 2, 2, 2]
+  expect row_of(diagram, 1, state_after(diagram, root, 3, [1, 3])) == [2, 2, 2, 2]
 }
 
 test "with no patterns, every hand has a strength of 0" {
