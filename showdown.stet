@@ -82,7 +82,7 @@ pub inline fn Table.add(self, state: State, card: Card) -> State {
 }
 
 // How many rows the lookup table has.
-pub fn Table.row_count(self) -> Int { @machine.row_count() }
+pub fn Table.row_count(self) -> Int { @machine.row_count }
 
 // How many bytes those rows take.
 pub fn Table.byte_count(self) -> Int { @machine.byte_count() }

@@ -60,6 +60,10 @@ pub fn Diagram.new(suit_count: Size, block_size: Size, top_level: Size) -> Diagr
 
 pub fn Diagram.row_count(self, level: Int) -> Size { @layers[level].bounds.size }
 
+pub fn Diagram.highest_strength(self, level: Int, node: Node) -> Int {
+  @layers[level].bounds[id_of(node)].highest
+}
+
 inline fn Diagram.stored_row(self, level: Int, id: Int) -> [Node] {
   @layers[level].rows[id * @width..][..@width]
 }
