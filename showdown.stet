@@ -65,9 +65,20 @@ pub fn Table.hand_size(self) -> Size { @machine.hand_size }
 
 // Returns the strength of the best selection from a full hand.
 pub fn Table.strength(self, hand: [Card]) -> Strength fails DealError {
+  @check_hand(hand)
+  @machine.add_all(@start(), hand).strength()
+}
+
+// Returns the strengths of full hands that follow each other in one list. For many unrelated hands,
+// this is several times faster than a call for each.
+pub fn Table.strengths(self, hands: [Card]) -> List<Strength> fails DealError {
+  for hand in hands.chunks(@hand_size()) { @check_hand(hand) }
+  @machine.strengths(hands)
+}
+
+fn Table.check_hand(self, hand: [Card]) fails DealError {
   if hand.size != @hand_size() { fail :wrong_hand_size(hand.size) }
   @catalog.check_supply(hand)
-  @machine.add_all(@start(), hand).strength()
 }
 
 // Returns the state of a hand that has no cards yet.

@@ -49,6 +49,8 @@ test "a hand that the deck can't deal is refused" {
   expect table.strength_of("Ac Kd Ah 9s 9c Tc") fails :wrong_hand_size(6)
   expect table.strength_of("Ac Kd Ah 9s Ac") fails :too_many_copies("Ac")
   expect table.strength_of("Ac Kd Ah 9s 2c") fails :unknown_card("2c")
+  expect table.strengths(table.cards("Ac Kd Ah 9s 9c Ac Kd")) fails :wrong_hand_size(2)
+  expect table.strengths(table.cards("Ac Kd Ah 9s 9c Kd Kd Ah 9s 9c")) fails :too_many_copies("Kd")
 }
 
 test "rules that would take too much memory are refused" {

@@ -111,9 +111,19 @@ pub fn Catalog.check_supply(self, cards: [Card]) {
   claim succeeds
     == every card in cards { cards.count(other => other == card) <= @copies[card.index] }
 
-  for card in cards {
-    if cards.count(other => other == card) > @copies[card.index] {
-      fail DealError.too_many_copies(@name(card))
+  // Most hands repeat no card, so a card is only counted if its bit says that it may be a repeat.
+  var seen = u64(0)
+  for at, card in cards {
+    invariant every earlier in cards[..at] { seen & bit_of(earlier) != 0 }
+    invariant every earlier in cards[..at] {
+      cards[..at].count(other => other == earlier) <= @copies[earlier.index]
     }
+
+    may_repeat = seen & bit_of(card) != 0
+    used = if may_repeat { cards[..at].count(other => other == card) } else { 0 }
+    if used >= @copies[card.index] { fail DealError.too_many_copies(@name(card)) }
+    seen |= bit_of(card)
   }
 }
+
+inline fn bit_of(card: Card) -> u64 { u64(1) << (card.index % 64) }

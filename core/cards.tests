@@ -45,3 +45,8 @@ test "a deck that's empty or too large is refused" {
   ranks = List.filled_by(1025, i => "{i}")
   expect Catalog(Deck { ranks, suits: suits[..64] }) fails :bad_deck(_)
 }
+
+test "a card from a fuller deck is refused where it was left out" {
+  stripped = Catalog(Deck { ..small_deck(), exceptions: [("2a", 0)] })
+  expect stripped.check_supply([Catalog(small_deck()).card("2a")]) fails :too_many_copies("2a")
+}

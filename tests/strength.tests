@@ -39,3 +39,13 @@ test "in any game, the order of a hand's cards doesn't matter" (seed: u32) {
     }
   }
 }
+
+test "looking up many hands at once gives each its own strength" (seed: u32, count: u8) {
+  var rng = random.new(seed)
+  table = showdown.compile(games.random_rules(edit rng))
+  if table.deck().size < table.hand_size() { return }
+
+  var hands = List<List<Card>>()
+  for _ in 0..count { hands.push(rng.sample(table.deck(), table.hand_size())) }
+  expect table.strengths(hands.join([])) == hands.map(hand => table.strength(hand))
+}
