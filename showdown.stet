@@ -9,6 +9,7 @@ import ./core/machine { Machine }
 import ./core/names { Names }
 import ./core/patterns
 import ./core/rules
+import ./core/selections { Selector }
 import ./core/views
 import ./core/wilds { StandIns }
 
@@ -25,6 +26,8 @@ pub type Suits = rules.Suits
 pub type TieBreaker = rules.TieBreaker
 pub type Wild = rules.Wild
 
+pub type Play = selections.Play
+pub type Selection = selections.Selection
 pub type State = machine.State
 pub type Strength = machine.Strength
 
@@ -34,7 +37,7 @@ pub type RulesError = errors.RulesError
 pub const default_memory_limit: Size = 1 << 30
 
 // A game's compiled rules. Nothing changes it, so any number of threads can read it at once.
-pub type Table { catalog: Catalog, machine: Machine }
+pub type Table { catalog: Catalog, machine: Machine, selector: Selector }
 
 // Fails with `too_large` once its work has taken about `memory_limit` bytes. The table itself is
 // always smaller than that.
@@ -45,7 +48,8 @@ pub fn compile(game: Rules, memory_limit: Size = default_memory_limit) -> Table 
   stand_ins = StandIns(game, catalog, combinations)
   ranked = patterns.list_patterns(game, catalog, edit spending)
   (diagram, root) = views.build_diagram(ranked, catalog, stand_ins, game.hand_size, edit spending)
-  Table { catalog, machine: Machine(diagram, root, game.hand_size) }
+  selector = Selector { patterns: ranked, combinations: combinations.list, stand_ins }
+  Table { catalog, machine: Machine(diagram, root, game.hand_size), selector }
 }
 
 // Finds a card by its name, such as "Qh".
@@ -74,6 +78,12 @@ pub fn Table.strength(self, hand: [Card]) -> Strength fails DealError {
 pub fn Table.strengths(self, hands: [Card]) -> List<Strength> fails DealError {
   for hand in hands.chunks(@hand_size()) { @check_hand(hand) }
   @machine.strengths(hands)
+}
+
+// Returns the cards that give a full hand its strength, or none if it makes no combination.
+pub fn Table.best_selection(self, hand: [Card]) -> Selection? fails DealError {
+  strength = @strength(hand)
+  if strength == 0 { none } else { @selector.select(@catalog, hand, strength) }
 }
 
 fn Table.check_hand(self, hand: [Card]) fails DealError {

@@ -100,3 +100,33 @@ test "two combinations can't share a name" {
   rules = Rules { ..short_poker(5), combinations: poker.combinations() + poker.combinations() }
   expect compile(rules) fails :repeated_name("five of a kind")
 }
+
+fn Table.shown(self, names: Str) -> Text {
+  selection = @best_selection(@cards(names)) else return "nothing"
+  plays = selection.plays.map(play => {
+    (name, face) = (@name(play.card), play.rank + play.suit)
+    if name == face { face } else { "{name}={face}" }
+  })
+
+  "{selection.combination}: {plays.join(" ")}"
+}
+
+test "a selection lists its cards part by part" {
+  table = compile(short_poker(7))
+  expect table.shown("9c 9d Tc Td Jc Jd As") == "two pair: Jc Jd Tc Td As"
+  expect table.shown("9c 9d 9h Ac Ad Th Js") == "full house: 9c 9d 9h Ac Ad"
+  expect table.shown("9c Tc Jc Qc Kc Ad Kd") == "straight flush: Kc Qc Jc Tc 9c"
+}
+
+test "a selection says what each wild card stands for" {
+  table = with_joker([Wild { cards: ["*", "9c"] }])
+  expect table.shown("* Kc Kd Jh Th") == "three of a kind: Kc Kd *=Kh Jh Th"
+  expect table.shown("* 9c Kc Qc Jc") == "straight flush: 9c=Ac Kc Qc Jc *=Tc"
+  expect table.shown("9c 9d 9h 9s *") == "five of a kind: 9d 9h 9s 9c *=9c"
+  expect with_joker([]).shown("* Kh Qh Jh Th") == "nothing"
+}
+
+test "a wild card gives up a slot that only another can fill" {
+  table = with_joker([Wild { cards: ["9c"] }, Wild { cards: ["*"], ranks: :only(["A"]) }])
+  expect table.shown("* 9c Kh Qh Jh") == "straight flush: *=Ah Kh Qh Jh 9c=Th"
+}

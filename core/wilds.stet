@@ -37,3 +37,12 @@ pub fn StandIns.can_fill(self, card: Card, slot: Slot, combination: Int) -> Bool
 
   false
 }
+
+// Lists the suits that a card may be played as in a slot.
+pub fn StandIns.suits_for(self, card: Card, slot: Slot, combination: Int) -> List<Int> {
+  List
+    .filled_by(@suit_count, suit => suit)
+    .filter(suit => slot.takes(suit) and @may_play_as(card, slot.rank, suit, combination))
+}
+
+pub fn StandIns.is_wild(self, card: Card) -> Bool { @permits.any(permit => permit.cards.has(card)) }

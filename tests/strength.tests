@@ -1,7 +1,7 @@
 import random
 import showdown { Card, Strength, Table }
 import ./games
-import ./model { Value }
+import ./model { Face, Value }
 
 fn names_of(table: Table, cards: [Card]) -> List<Text> { cards.map(card => copy table.name(card)) }
 
@@ -48,4 +48,32 @@ test "looking up many hands at once gives each its own strength" (seed: u32, cou
   var hands = List<List<Card>>()
   for _ in 0..count { hands.push(rng.sample(table.deck(), table.hand_size())) }
   expect table.strengths(hands.join([])) == hands.map(hand => table.strength(hand))
+}
+
+test "in any game, the cards that are shown are a best legal selection" (seed: u32) {
+  var rng = random.new(seed)
+  rules = games.random_rules(edit rng)
+  table = showdown.compile(rules)
+  if table.deck().size < rules.hand_size { return }
+
+  for _ in 0..6 {
+    hand = rng.sample(table.deck(), rules.hand_size)
+    best = model.best_value(rules, names_of(table, hand))
+    expect table.best_selection(hand.reversed()) == table.best_selection(hand)
+    selection = table.best_selection(hand) else {
+      expect best.is_empty()
+      continue
+    }
+
+    combination = rules.combinations.first_where(each => each.name == selection.combination)
+      else panic("the combination is one of the game's")
+    faces = selection.plays.map(play => Face { rank: play.rank, suit: play.suit })
+    expect model.value_of(rules, combination, faces) == best
+    expect selection.strength == table.strength(hand)
+    for at, play in selection.plays {
+      expect model.faces_of(rules, combination, table.name(play.card)).has(faces[at])
+      expect selection.plays.count(each => each.card == play.card)
+        <= hand.count(card => card == play.card)
+    }
+  }
 }

@@ -1,0 +1,91 @@
+// Finds the cards that give a hand its strength. The table has forgotten those, but the strength
+// says which few patterns to try.
+import ./cards { Card, Catalog }
+import ./machine { Strength }
+import ./patterns { Pattern, Slot }
+import ./wilds { StandIns }
+
+// The cards follow the order of the combination's parts, and each part's go from its top down.
+pub data Selection { combination: Text, strength: Strength, plays: List<Play> }
+
+// A card of the hand, and the rank and suit that it counts as.
+pub data Play { card: Card, rank: Text, suit: Text }
+
+// The patterns are in order of strength.
+pub data Selector { patterns: List<Pattern>, combinations: List<Text>, stand_ins: StandIns }
+
+// Gives each slot a different card of the hand. Both are held by position.
+type Matching {
+  // The slots that each card can fill, with any that it fills as itself first.
+  options: List<List<Int>>,
+  card_in: List<Int?>,
+}
+
+// The strength has to be the hand's own, and not 0.
+pub fn Selector.select(self, catalog: Catalog, hand: [Card], strength: Strength) -> Selection {
+  // Sorting makes the answer the same for any order, and uses a wild card only where it's needed.
+  cards = hand.sorted_by(card => (@stand_ins.is_wild(card), card.index))
+  for pattern in @patterns[@patterns.partition_point(each => each.strength < strength)..] {
+    if pattern.strength != strength { break }
+    chosen = @fill(pattern, cards) else continue
+    plays = List.filled_by(chosen.size, at => {
+      (card, slot) = (chosen[at], pattern.slots[at])
+      suit = @suit_to_play(card, slot, pattern.combination, cards)
+      Play { card, rank: catalog.ranks.list[slot.rank], suit: catalog.suits.list[suit] }
+    })
+
+    return Selection { combination: @combinations[pattern.combination], strength, plays }
+  }
+
+  panic("a hand's strength comes from a pattern that it can fill")
+}
+
+// Returns a card for each of the pattern's slots, and prefers the earlier cards.
+fn Selector.fill(self, pattern: Pattern, cards: [Card]) -> List<Card>? {
+  slots = List.filled_by(pattern.slots.size, at => at)
+  options = cards.map(card => {
+    slots
+      .filter(at => @stand_ins.can_fill(card, pattern.slots[at], pattern.combination))
+      .sorted_by(at => not is_itself(card, pattern.slots[at]))
+  })
+
+  var matching = Matching { options, card_in: List<Int?>.filled(slots.size, none) }
+  for card in 0..cards.size {
+    var is_tried = List.filled(slots.size, false)
+    _ = matching.place(card, edit is_tried)
+  }
+
+  chosen = matching.card_in.filter_map(card => cards[try card])
+  if chosen.size == slots.size { chosen } else { none }
+}
+
+// Finds a slot for one more card, by moving others along if it has to.
+// allow(deep-input): each call is for a different card, and a hand has at most 64.
+fn Matching.place(edit self, card: Int, edit is_tried: [Bool]) -> Bool {
+  options = copy @options[card]
+  if options.first_where(slot => @card_in[slot] is none) is some(free) {
+    @card_in[free] = card
+    return true
+  }
+
+  for slot in options {
+    if replace(edit is_tried[slot], true) { continue }
+    if @card_in[slot] is some(holder) and @place(holder, edit is_tried) {
+      @card_in[slot] = card
+      return true
+    }
+  }
+
+  false
+}
+
+fn is_itself(card: Card, slot: Slot) -> Bool { card.place == slot.rank and slot.takes(card.suit) }
+
+// Where a wild card has a choice, it's shown as a card that the hand doesn't hold.
+fn Selector.suit_to_play(self, card: Card, slot: Slot, combination: Int, hand: [Card]) -> Int {
+  if is_itself(card, slot) { return card.suit }
+
+  @stand_ins.suits_for(card, slot, combination)
+      .min_by(suit => hand.any(held => held.place == slot.rank and held.suit == suit))
+    else panic("a card is only matched with a slot that it can fill")
+}
