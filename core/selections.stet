@@ -60,7 +60,7 @@ fn Selector.fill(self, pattern: Pattern, cards: [Card]) -> List<Card>? {
 }
 
 // Finds a slot for one more card, by moving others along if it has to.
-// allow(deep-input): each call is for a different card, and a hand has at most 64.
+// allow(may-not-terminate): each deeper call marks another slot as tried, and there are at most 64.
 fn Matching.place(edit self, card: Int, edit is_tried: [Bool]) -> Bool {
   options = copy @options[card]
   if options.first_where(slot => @card_in[slot] is none) is some(free) {

@@ -1,0 +1,144 @@
+// Keeps count of who wins each deal, and then divides the prize.
+import big { Nat }
+import ./fractions { Fraction }
+import ./machine { Strength }
+
+// One player's result over all of the deals.
+pub data Share {
+  // The player's part of the prize, on average. All of the players' parts add up to exactly 1.
+  fraction: Fraction,
+  // How many deals the player wins alone, and in how many they're one of several winners.
+  wins: Int,
+  ties: Int,
+}
+
+// The deals that have one particular number of winners, and how many of them each player is in.
+data Tally { deals: Size, won: List<Size> }
+
+// tallies[n] is for the deals that have n + 1 winners. Nothing is divided until the end.
+pub type Pot { tallies: List<Tally> }
+  claim every n, tally in @tallies {
+    tally.won.size == @tallies.size and tally.won.sum() == (n + 1) * tally.deals
+  }
+
+pub fn Pot.new(player_count: Size) -> Pot {
+  Pot { tallies: List.filled(player_count, Tally { deals: 0, won: List.filled(player_count, 0) }) }
+}
+
+// Counts some deals, in all of which the players have these strengths.
+pub inline fn Pot.record(edit self, strengths: [Strength], deals: Size) {
+  require strengths.size == @tallies.size, strengths.size > 0
+
+  // Just the players whom nobody beats are credited, and all of them alike.
+  claim every n, tally in @tallies {
+    every player, won in tally.won {
+      won
+        == (old @tallies)[n].won[player]
+          + if is_unbeaten(strengths, strengths[player]) and n + 1 == winner_count(strengths) {
+            deals
+          } else {
+            0
+          }
+    }
+  }
+
+  best = best_of(strengths)
+  winners = strengths.count(strength => strength == best)
+  proof count_same(
+    strengths,
+    strength => strength == best,
+    strength => is_unbeaten(strengths, strength),
+  )
+
+  edit tally = @tallies[winners - 1]
+  tally.deals += deals
+  credit(edit tally.won, strengths, best, deals)
+}
+
+inline fn best_of(strengths: [Strength]) -> Strength {
+  require strengths.size > 0
+
+  claim strengths.has(result) and is_unbeaten(strengths, result)
+
+  var best = strengths[0]
+  for strength in strengths { best = max(best, strength) }
+  best
+}
+
+// Who wins is hard to predict, so this multiplies where it could have branched.
+inline fn credit(edit won: [Size], strengths: [Strength], best: Strength, deals: Size) {
+  require won.size == strengths.size
+
+  claim won.sum() == (old won).sum() + deals * strengths.count(strength => strength == best)
+  claim every player, strength in strengths {
+    won[player] == (old won)[player] + if strength == best { deals } else { 0 }
+  }
+
+  for player, strength in strengths {
+    invariant won.sum() == (old won).sum() + deals * strengths[..player].count(each => each == best)
+
+    won[player] += deals * Int(strength == best)
+  }
+}
+
+spec fn is_unbeaten(strengths: [Strength], strength: Strength) -> Bool {
+  every other in strengths { other <= strength }
+}
+
+spec fn winner_count(strengths: [Strength]) -> Int {
+  strengths.count(strength => is_unbeaten(strengths, strength))
+}
+
+// At least one deal has to have been counted.
+pub fn Pot.shares(self) -> List<Share> {
+  (parts, whole) = @divide()
+  List.filled_by(parts.size, player => Share {
+    fraction: Fraction(parts[player], whole),
+    wins: @tallies[0].won[player],
+    ties: @tallies[1..].sum(tally => tally.won[player]),
+  })
+}
+
+// Returns each player's part of the prize, and the whole prize, in a unit that makes all of them
+// whole numbers.
+fn Pot.divide(self) -> (List<Nat>, Nat) {
+  claim result.0.size == @tallies.size
+  claim result.0.sum(part => part.value()) == result.1.value()
+
+  // One deal's prize is `units`, which is multiplied by each number of winners that turns up.
+  var parts = List.filled(@tallies.size, Nat.zero()), whole = Nat.zero(), units = nat(1)
+  for n, tally in @tallies {
+    invariant parts.size == @tallies.size and parts.sum(part => part.value()) == whole.value()
+
+    if tally.deals == 0 { continue }
+    winners = nat(n + 1)
+    parts = scale_and_add(parts, winners, tally.won, units)
+    whole = whole.add(units.mul(nat(tally.deals))).mul(winners)
+    units = units.mul(winners)
+  }
+
+  (parts, whole)
+}
+
+// Multiplies each part by `scale`, and adds `each_win` for each of that player's wins.
+fn scale_and_add(parts: [Nat], scale: Nat, won: [Size], each_win: Nat) -> List<Nat> {
+  require won.size == parts.size
+
+  claim result.size == parts.size
+  claim result.sum(part => part.value())
+    == parts.sum(part => part.value()) * scale.value() + won.sum() * each_win.value()
+
+  var sums = List<Nat>()
+  for player, part in parts {
+    invariant sums.size == player
+    invariant sums.sum(each => each.value())
+      == parts[..player].sum(each => each.value()) * scale.value()
+        + won[..player].sum() * each_win.value()
+
+    sums.push(part.mul(scale).add(each_win.mul(nat(won[player]))))
+  }
+
+  sums
+}
+
+fn nat(number: Size) -> Nat { Nat.from_u64(u64(number)) }
