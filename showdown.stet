@@ -4,10 +4,13 @@ pub module
 
 import ./core/budget { Budget }
 import ./core/cards { Catalog }
+import ./core/deals
 import ./core/errors
+import ./core/fractions
 import ./core/machine { Machine }
 import ./core/names { Names }
 import ./core/patterns
+import ./core/pot
 import ./core/rules
 import ./core/selections { Selector }
 import ./core/views
@@ -30,6 +33,11 @@ pub type Play = selections.Play
 pub type Selection = selections.Selection
 pub type State = machine.State
 pub type Strength = machine.Strength
+
+pub type Deal = deals.Deal
+pub type Fraction = fractions.Fraction
+pub type Outcome = deals.Outcome
+pub type Share = pot.Share
 
 pub type DealError = errors.DealError
 pub type RulesError = errors.RulesError
@@ -100,6 +108,16 @@ pub inline fn Table.add(self, state: State, card: Card) -> State {
   require state.missing > 0
 
   @machine.add(state, card)
+}
+
+// Returns each player's exact share of the prize, over every way to deal the cards still to come.
+pub fn Table.shares(self, deal: Deal) -> Outcome fails DealError {
+  deals.play_out(deal, @catalog, @machine)
+}
+
+// Says at once how many deals `shares` would count, which bounds how long it would take.
+pub fn Table.deal_count(self, deal: Deal) -> Int fails DealError {
+  deals.count(deal, @catalog, @machine)
 }
 
 // How many rows the lookup table has.

@@ -130,3 +130,59 @@ test "a wild card gives up a slot that only another can fill" {
   table = with_joker([Wild { cards: ["9c"] }, Wild { cards: ["*"], ranks: :only(["A"]) }])
   expect table.shown("* 9c Kh Qh Jh") == "straight flush: *=Ah Kh Qh Jh 9c=Th"
 }
+
+fn Table.deal_of(self, hands: [Str], board: Str, board_size: Size, dead: Str = "") -> Deal {
+  Deal {
+    hands: hands.map(hand => @cards(hand)),
+    board: @cards(board),
+    board_size,
+    dead: @cards(dead),
+  }
+}
+
+fn Table.fractions(self, deal: Deal) -> Text {
+  @shares(deal).shares.map(share => "{share.fraction}").join(" ")
+}
+
+test "a share is over the cards that nobody has seen" {
+  // Of the 16 cards that are left, only the last two kings save the second hand.
+  table = compile(short_poker(7))
+  expect table.fractions(table.deal_of(["Ac Ad", "Kc Kd"], "9c 9d Th Ts", 5)) == "7/8 1/8"
+  expect table.fractions(table.deal_of(["Ac Ad", "Kc Kd"], "9c 9d Th Ts", 5, "Kh")) == "14/15 1/15"
+}
+
+test "players who all play the board split the prize" {
+  table = compile(short_poker(7))
+  deal = table.deal_of(["Ac Ad", "Kc Kd", "9c 9d"], "Ah Kh Qh Jh Th", 5)
+  expect table.fractions(deal) == "1/3 1/3 1/3"
+  expect table.deal_count(deal) == 1
+}
+
+test "a deal that can't be finished is refused" {
+  table = compile(short_poker(5))
+  expect table.shares(table.deal_of([], "", 0)) fails :no_players
+  expect table.shares(table.deal_of(["Ac"], "Kc Kd", 1)) fails :board_too_large
+  expect table.shares(table.deal_of(["Ac", "Kc Kd"], "", 4)) fails :wrong_hand_size(6)
+  expect table.shares(table.deal_of(["Ac", "Ac"], "", 4)) fails :too_many_copies("Ac")
+  expect table.shares(table.deal_of(["Ac"], "Kc", 4, "Kc")) fails :too_many_copies("Kc")
+  expect table.shares(table.deal_of(["", "", "", "", ""], "", 0)) fails :too_few_cards
+}
+
+// The higher of two ranks wins, however many cards a hand has.
+fn high_card(hand_size: HandSize, suit_count: Size, copies: Size) -> Table {
+  deck = Deck { ranks: ["L", "H"], suits: List.filled_by(suit_count, suit => "{suit}"), copies }
+  compile(Rules { deck, hand_size, combinations: [poker.high("high card", [Part.singles(1)])] })
+}
+
+test "copies of a card are counted without being dealt one by one" {
+  table = high_card(1, 1, 1_000_000)
+  outcome = table.shares(table.deal_of(["H0", ""], "", 0))
+  expect outcome.deal_count == 1_999_999 and outcome.shares[0].ties == 999_999
+  expect "{outcome.shares[1].fraction}" == "999999/3999998"
+  expect table.shares(table.deal_of(["", "", ""], "", 0)) fails :too_many_deals
+}
+
+test "dealing out the whole deck doesn't try the sets that would run short" {
+  table = high_card(40, 20, 1)
+  expect table.fractions(table.deal_of(["", ""], "", 40)) == "1/2 1/2"
+}

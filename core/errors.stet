@@ -31,6 +31,10 @@ pub type DealError =
   | too_many_copies(Text)
   // Holds how many cards the hand has, or would have with the board.
   | wrong_hand_size(Int)
+  | board_too_large
+  | no_players
+  | too_few_cards
+  | too_many_deals
 
 DealError is Shown {
   fn text(self) -> Text {
@@ -38,6 +42,10 @@ DealError is Shown {
       :unknown_card(name) => "the deck has no card named \"{name}\""
       :too_many_copies(name) => "{name} is used more often than the deck has it"
       :wrong_hand_size(size) => "the rules don't allow a hand of {size.with_noun("card", "cards")}"
+      :board_too_large => "the board has more cards than its board_size"
+      :no_players => "there's no hand to give the prize to"
+      :too_few_cards => "the deck has too few cards left to finish the deal"
+      :too_many_deals => "there are more than 2^56 ways to finish the deal"
     }
   }
 }

@@ -1,0 +1,88 @@
+import big { Nat }
+import random { Rng }
+import showdown { Card, Deal, Table }
+import ./games
+
+// With at most three players, every share of one deal is a whole number of sixths.
+const sixths = 6
+
+data Totals {
+  deals: Int = 0,
+  sixths: [Int; 3] = [0; 3],
+  wins: [Int; 3] = [0; 3],
+  ties: [Int; 3] = [0; 3],
+}
+
+// Deals the physical cards one at a time, in every order.
+fn Totals.add_deals(edit self, table: Table, deal: Deal, undealt: [Card]) {
+  short = deal.hands.find_where(hand => hand.size + deal.board_size < table.hand_size())
+  if deal.board.size == deal.board_size and short is none {
+    return @add_showdown(deal.hands.map(hand => table.strength(hand + deal.board)))
+  }
+
+  for at, card in undealt {
+    var next = copy deal
+    if short is some(player) { next.hands[player].push(card) } else { next.board.push(card) }
+    @add_deals(table, next, undealt[..at] + undealt[at + 1..])
+  }
+}
+
+fn Totals.add_showdown(edit self, strengths: [u32]) {
+  @deals += 1
+  for player, strength in strengths {
+    if strengths.any(other => other > strength) { continue }
+    equals = strengths.count(other => other == strength)
+    @sixths[player] += sixths / equals
+    if equals == 1 { @wins[player] += 1 } else { @ties[player] += 1 }
+  }
+}
+
+// Returns a deal that's a few cards short, and the cards that aren't in it.
+fn random_deal(edit rng: Rng, table: Table, players: Int, board_size: Int) -> (Deal, List<Card>) {
+  var undealt = table.deck()
+  rng.shuffle(edit undealt)
+  var deal = Deal { hands: [], board: undealt.split_off(undealt.size - board_size), board_size }
+  for _ in 0..players {
+    deal.hands.push(undealt.split_off(undealt.size - (table.hand_size() - board_size)))
+  }
+
+  deal.dead = undealt.split_off(min(undealt.size, rng.below(5)))
+  for _ in 0..rng.below(5) {
+    holder = rng.below(players + 1)
+    edit cards = if holder == players { deal.board } else { deal.hands[holder] }
+    if cards.pop() is some(card) { undealt.push(card) }
+  }
+
+  (deal, undealt)
+}
+
+fn factorial(n: Int) -> Int {
+  if n == 0 { 1 } else { n * factorial(n - 1) }
+}
+
+fn nat(n: Int) -> Nat { Nat.from_u64(u64(n)) }
+
+test "in any game, shares are those of dealing every card in turn" (seed: u32) {
+  var rng = random.new(seed)
+  table = showdown.compile(games.random_rules(edit rng))
+  (players, board_size) = (1 + rng.below(3), rng.below(table.hand_size() + 1))
+  if table.deck().size < board_size + players * (table.hand_size() - board_size) { return }
+
+  (deal, undealt) = random_deal(edit rng, table, players, board_size)
+  var totals = Totals {}, orders = factorial(board_size - deal.board.size)
+  totals.add_deals(table, deal, undealt)
+  for hand in deal.hands {
+    orders *= factorial(table.hand_size() - board_size - hand.size)
+  }
+
+  outcome = table.shares(deal)
+  expect outcome.deal_count * orders == totals.deals
+    and table.deal_count(deal) == outcome.deal_count
+  expect outcome.shares.size == players
+  for player, share in outcome.shares {
+    expect (share.wins * orders, share.ties * orders) == (totals.wins[player], totals.ties[player])
+    common = totals.sixths[player].gcd(sixths * totals.deals)
+    expect share.fraction.numerator == nat(totals.sixths[player] / common)
+    expect share.fraction.denominator == nat(sixths * totals.deals / common)
+  }
+}
