@@ -41,6 +41,9 @@ data Pile { card: Card, left: Size }
 // from that pile on.
 data Cursor { pile: Int, taken: Int, available: Int }
 
+// How the first of just two players has done, in deals that aren't in the pot yet.
+data Duel { ahead: Int = 0, behind: Int = 0, level: Int = 0 }
+
 type Dealer {
   draws: List<Draw>,
   piles: List<Pile>,
@@ -50,6 +53,7 @@ type Dealer {
   // The states to go back to after each draw.
   saved: List<State> = [],
   pot: Pot,
+  duel: Duel = Duel {},
 }
 
 pub fn count(deal: Deal, catalog: Catalog, machine: Machine) -> Int {
@@ -69,6 +73,12 @@ pub fn play_out(deal: Deal, catalog: Catalog, machine: Machine) -> Outcome {
     dealer.deal_from(machine, 0, first.fresh_cursor(), 1)
   } else {
     dealer.pot.record(states.map(state => state.strength()), 1)
+  }
+
+  if states.size == 2 {
+    dealer.pot.record([1, 0], dealer.duel.ahead)
+    dealer.pot.record([0, 1], dealer.duel.behind)
+    dealer.pot.record([0, 0], dealer.duel.level)
   }
 
   Outcome { deal_count, shares: dealer.pot.shares() }
@@ -129,11 +139,14 @@ fn Draw.fresh_cursor(self) -> Cursor { Cursor { pile: 0, taken: 0, available: @u
 // earlier draws with the same cards, which is more than 1 only if cards have copies.
 // allow(deep-input): a group has at most 64 draws, and each group but the last at least doubles the
 // count of deals, which fits in a Size.
-simd fn Dealer.deal_from(edit self, machine: Machine, step: Int, cursor: Cursor, ways: Int) {
+fn Dealer.deal_from(edit self, machine: Machine, step: Int, cursor: Cursor, ways: Int) {
   decreases @draws.size - step
 
   draw = @draws[step]
-  if step + 1 == @draws.size { return @deal_last(machine, draw, cursor, ways) }
+  if step + 1 == @draws.size {
+    if @states.size == 2 { return @deal_last_to_two(machine, cursor, ways) }
+    return @deal_last(machine, draw, cursor, ways)
+  }
 
   base = @saved.size
   @saved.extend(@states[draw.from..draw.to])
@@ -180,6 +193,29 @@ inline fn Dealer.deal_last(edit self, machine: Machine, draw: Draw, cursor: Curs
 
     @pot.record(@strengths, with_copy(ways, pile.left, cursor.taken_from(at) + 1))
   }
+}
+
+// With two players a deal can only end in three ways, so those are counted here in registers.
+inline fn Dealer.deal_last_to_two(edit self, machine: Machine, cursor: Cursor, ways: Int) {
+  (first, second) = (@states[0], @states[1])
+  var all = 0, ahead = 0, behind = 0
+  for at in cursor.pile..@piles.size {
+    pile = @piles[at]
+    deals = with_copy(ways, pile.left, cursor.taken_from(at) + 1)
+    (a, b) = (final_strength(machine, first, pile.card), final_strength(machine, second, pile.card))
+    all += deals
+    ahead += deals * Int(a > b)
+    behind += deals * Int(a < b)
+  }
+
+  @duel.ahead += ahead
+  @duel.behind += behind
+  @duel.level += all - ahead - behind
+}
+
+// A hand that's already full doesn't get the card.
+inline fn final_strength(machine: Machine, state: State, card: Card) -> Strength {
+  if state.missing == 0 { state.strength() } else { machine.add(state, card).strength() }
 }
 
 inline fn Cursor.taken_from(self, pile: Int) -> Int {
