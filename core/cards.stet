@@ -79,6 +79,15 @@ pub fn Catalog.card_at(self, index: Int) -> Card {
 // The number of ranks and jokers.
 pub fn Catalog.place_count(self) -> Int { @kind_count() - @ranks.count() * (@suits.count() - 1) }
 
+// The most copies that any suit has of a rank, or the copies of a joker.
+pub fn Catalog.most_copies(self, place: Int) -> Size {
+  if place >= @ranks.count() { return @copies[@kind_count() - @place_count() + place] }
+
+  var most: Size = 0
+  for suit in 0..@suits.count() { most = max(most, @copies[suit * @ranks.count() + place]) }
+  most
+}
+
 // Lists each place of each suit. A joker is in every suit, so that renaming suits leaves it alone.
 pub fn Catalog.columns(self) -> List<Card> {
   var columns = List<Card>()

@@ -92,8 +92,11 @@ fn Alphabet.new(
 
   // Two cards are one symbol if they can fill the same slots.
   var symbols = Map<List<Bool>, Int>(), symbol_of = List<Int>()
-  for index, copies in catalog.copies {
+  for index in 0..catalog.kind_count() {
+    // Every suit is taken to have as many of a rank as any has. That changes no hand that can be
+    // dealt, and lets the suits of an uneven deck still share rows.
     card = catalog.card_at(index)
+    copies = catalog.most_copies(card.place)
     budget.spend(fillers.size)
     fits = fillers.map(
       ((combination, slot), _) => copies > 0 and stand_ins.can_fill(card, slot, combination)
