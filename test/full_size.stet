@@ -1,0 +1,125 @@
+// Checks tables of real size against published counts, and against each other.
+import random
+import showdown { Card, Combination, Deal, Deck, Part, Rules, State, Table, Wild }
+import ../poker
+
+// How many hands have one strength, and the first of them.
+data Class { count: Int = 0, example: List<Card> = [] }
+
+fn main() {
+  holdem = showdown.compile(poker.rules(7))
+  check("hold'em's size", "{holdem.row_count()} {holdem.byte_count()}", "153383 11914351")
+  check(
+    "seven cards",
+    census(holdem),
+    "4824: 41584 224848 3473184 4047644 6180020 6461620 31433400 58627800 23294460",
+  )
+
+  five = poker.rules(5)
+  check(
+    "five cards",
+    census(showdown.compile(five)),
+    "7462: 40 624 3744 5108 10200 54912 123552 1098240 1302540",
+  )
+
+  deuces = Rules { ..five, wilds: [Wild { cards: ["2c", "2d", "2h", "2s"] }] }
+  check(
+    "deuces wild",
+    census(showdown.compile(deuces)).cut(' ').1 else "",
+    "672 2552 31552 12672 14472 62232 355080 95040 1225008 799680",
+  )
+
+  check("badugi", census(showdown.compile(badugi())), "1092: 17160 154440 96252 2873")
+
+  hands = [holdem.cards("Ac Ad"), holdem.cards("Kh Ks")]
+  outcome = holdem.shares(Deal { hands, board_size: 5 })
+  aces = outcome.shares[0]
+  check(
+    "aces against kings",
+    "{outcome.deal_count} {aces.wins} {aces.ties}",
+    "1712304 1388072 6538",
+  )
+
+  check_best_five_of_seven()
+}
+
+fn check(what: Str, found: Str, expected: Str) {
+  if found != expected { panic("{what}: found {found}, but expected {expected}") }
+}
+
+// Looks up every hand, and returns the number of strengths, and then how many hands make each
+// combination, from the best down.
+fn census(table: Table) -> Text {
+  var classes = List<Class>(), hand = List<Card>()
+  count_hands(table, table.deck(), table.start(), edit hand, edit classes)
+  classes.retain(class => class.count > 0)
+
+  var counts = Map<Text, Int>()
+  for class in reverse classes {
+    name = table.best_selection(class.example)?.combination else "nothing"
+    counts.get_or_insert(name, 0) += class.count
+  }
+
+  "{classes.size}: {counts.values().map(count => "{count}").join(" ")}"
+}
+
+// allow(may-not-terminate): each call deals one more card of a hand.
+fn count_hands(
+  table: Table,
+  undealt: [Card],
+  state: State,
+  edit hand: List<Card>,
+  edit classes: List<Class>,
+) {
+  for at, card in undealt {
+    next = table.add(state, card)
+    hand.push(card)
+    if next.missing > 0 {
+      count_hands(table, undealt[at + 1..], next, edit hand, edit classes)
+    } else {
+      if next.strength() >= classes.size { classes.grow_to(next.strength() + 1, Class {}) }
+      edit class = classes[next.strength()]
+      if class.count == 0 { class.example = hand }
+      class.count += 1
+    }
+
+    _ = hand.pop()
+  }
+}
+
+// The most cards that share no rank or suit win, and then the lowest.
+fn badugi() -> Rules {
+  deck = poker.rules(5).deck
+  combinations = [4, 3, 2, 1].map(size => Combination {
+    name: "{size} cards",
+    parts: [Part.singles(size)],
+    tie_breakers: [:low(0)],
+    suits: :different,
+  })
+
+  Rules { deck: Deck { ..deck, ranks: ["A"] + deck.ranks[..12] }, hand_size: 4, combinations }
+}
+
+// This uses five suits and a joker, and deals each hand in a random order.
+fn check_best_five_of_seven() {
+  usual = poker.rules(7)
+  deck = Deck { ..usual.deck, suits: ["c", "d", "h", "s", "x"], jokers: ["*"] }
+  rules = Rules { ..usual, deck, wilds: [Wild { cards: ["*"] }] }
+  (seven, five) = (showdown.compile(rules), showdown.compile(Rules { ..rules, hand_size: 5 }))
+
+  var rng = random.new(1)
+  cards = seven.deck()
+  for _ in 0..300_000 {
+    hand = rng.sample(cards, 7)
+    var fives = List<Card>()
+    for second in 0..7 {
+      for first in 0..second {
+        fives.append(hand[..first] + hand[first + 1..second] + hand[second + 1..])
+      }
+    }
+
+    if five.strengths(fives).max() != seven.strength(hand) {
+      panic("{hand.map(card => seven.name(card))} isn't as strong as its best five cards")
+    }
+  }
+}
