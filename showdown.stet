@@ -17,6 +17,7 @@ import ./core/views
 import ./core/wilds { StandIns }
 
 pub type Card = cards.Card
+pub type Copies = cards.Copies
 pub type Deck = cards.Deck
 
 pub type Allowed = rules.Allowed
@@ -47,8 +48,8 @@ pub const default_memory_limit: Size = 1 << 30
 // A game's compiled rules. Nothing changes it, so any number of threads can read it at once.
 pub type Table { catalog: Catalog, machine: Machine, selector: Selector }
 
-// Fails with `too_large` once its work has taken about `memory_limit` bytes. The table itself is
-// always smaller than that.
+// Fails with `too_large` once its work has taken about `memory_limit` bytes. The finished table is
+// usually a small part of that.
 pub fn compile(game: Rules, memory_limit: Size = default_memory_limit) -> Table fails RulesError {
   var spending = Budget(memory_limit)
   catalog = Catalog(game.deck)

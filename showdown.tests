@@ -169,7 +169,7 @@ test "a deal that can't be finished is refused" {
 }
 
 // The higher of two ranks wins, however many cards a hand has.
-fn high_card(hand_size: HandSize, suit_count: Size, copies: Size) -> Table {
+fn high_card(hand_size: HandSize, suit_count: Size, copies: Copies) -> Table {
   deck = Deck { ranks: ["L", "H"], suits: List.filled_by(suit_count, suit => "{suit}"), copies }
   compile(Rules { deck, hand_size, combinations: [poker.high("high card", [Part.singles(1)])] })
 }
@@ -180,6 +180,12 @@ test "copies of a card are counted without being dealt one by one" {
   expect outcome.deal_count == 1_999_999 and outcome.shares[0].ties == 999_999
   expect "{outcome.shares[1].fraction}" == "999999/3999998"
   expect table.shares(table.deal_of(["", "", ""], "", 0)) fails :too_many_deals
+}
+
+test "the most copies that a deck can have don't overflow a count" {
+  table = high_card(2, 64, (1 << 32) - 1)
+  expect table.deal_count(table.deal_of(["H0"], "", 0)) == 128 * ((1 << 32) - 1) - 1
+  expect table.shares(table.deal_of([""], "", 0)) fails :too_many_deals
 }
 
 test "dealing out the whole deck doesn't try the sets that would run short" {

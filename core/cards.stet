@@ -6,6 +6,9 @@ import ./names { Names }
 const max_suits = 64
 const max_kinds = 1 << 16
 
+// With this many at most, a whole deck's cards can be counted without overflow.
+pub type Copies = Int where 0 <= it < 1 << 32
+
 // Has a card for each rank in each suit. Its name is the rank's and then the suit's, as in "Qh".
 pub data Deck {
   // From the lowest to the highest.
@@ -15,9 +18,9 @@ pub data Deck {
   // The names of further cards, which have no rank or suit.
   jokers: List<Text> = [],
   // How many there are of each card.
-  copies: Size = 1,
+  copies: Copies = 1,
   // The cards that have some other number of copies. With 0, a card is left out of the deck.
-  exceptions: List<(Text, Size)> = [],
+  exceptions: List<(Text, Copies)> = [],
 }
 
 // One kind of card. It only has a meaning for the table that it came from, or one of the same deck.
@@ -37,7 +40,7 @@ pub type Catalog {
   pub readonly ranks: Names,
   pub readonly suits: Names,
   pub readonly names: Names,
-  pub readonly copies: List<Size>,
+  pub readonly copies: List<Copies>,
 }
 
 pub fn Catalog.new(deck: Deck) -> Catalog {
@@ -80,10 +83,10 @@ pub fn Catalog.card_at(self, index: Int) -> Card {
 pub fn Catalog.place_count(self) -> Int { @kind_count() - @ranks.count() * (@suits.count() - 1) }
 
 // The most copies that any suit has of a rank, or the copies of a joker.
-pub fn Catalog.most_copies(self, place: Int) -> Size {
+pub fn Catalog.most_copies(self, place: Int) -> Copies {
   if place >= @ranks.count() { return @copies[@kind_count() - @place_count() + place] }
 
-  var most: Size = 0
+  var most: Copies = 0
   for suit in 0..@suits.count() { most = max(most, @copies[suit * @ranks.count() + place]) }
   most
 }

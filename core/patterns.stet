@@ -3,7 +3,7 @@
 // After this stage, nothing needs to know about runs, flushes or tie-breakers. A hand's strength is
 // just that of the best pattern whose slots its cards can fill.
 import ./budget { Budget }
-import ./cards { Catalog }
+import ./cards { Card, Catalog }
 import ./errors { RulesError }
 import ./names { Names }
 import ./rules { Allowed, Combination, Part, Rules, Suits }
@@ -15,6 +15,8 @@ pub type SuitSet = u64
 pub data Slot { rank: Int, suits: SuitSet }
 
 pub fn Slot.takes(self, suit: Int) -> Bool { (@suits >> suit) & 1 == 1 }
+
+pub fn Slot.takes_as_itself(self, card: Card) -> Bool { card.place == @rank and @takes(card.suit) }
 
 // Strengths start at 1, which leaves 0 for a hand that makes no combination.
 pub data Pattern { combination: Int, slots: List<Slot>, strength: u32 }

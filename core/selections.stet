@@ -46,7 +46,7 @@ fn Selector.fill(self, pattern: Pattern, cards: [Card]) -> List<Card>? {
   options = cards.map(card => {
     slots
       .filter(at => @stand_ins.can_fill(card, pattern.slots[at], pattern.combination))
-      .sorted_by(at => not is_itself(card, pattern.slots[at]))
+      .sorted_by(at => not pattern.slots[at].takes_as_itself(card))
   })
 
   var matching = Matching { options, card_in: List<Int?>.filled(slots.size, none) }
@@ -79,11 +79,9 @@ fn Matching.place(edit self, card: Int, edit is_tried: [Bool]) -> Bool {
   false
 }
 
-fn is_itself(card: Card, slot: Slot) -> Bool { card.place == slot.rank and slot.takes(card.suit) }
-
 // Where a wild card has a choice, it's shown as a card that the hand doesn't hold.
 fn Selector.suit_to_play(self, card: Card, slot: Slot, combination: Int, hand: [Card]) -> Int {
-  if is_itself(card, slot) { return card.suit }
+  if slot.takes_as_itself(card) { return card.suit }
 
   @stand_ins.suits_for(card, slot, combination)
       .min_by(suit => hand.any(held => held.place == slot.rank and held.suit == suit))

@@ -31,6 +31,8 @@ pub fn StandIns.may_play_as(self, card: Card, rank: Int, suit: Int, combination:
 }
 
 pub fn StandIns.can_fill(self, card: Card, slot: Slot, combination: Int) -> Bool {
+  if not @is_wild(card) { return slot.takes_as_itself(card) }
+
   for suit in 0..@suit_count {
     if slot.takes(suit) and @may_play_as(card, slot.rank, suit, combination) { return true }
   }

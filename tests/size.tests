@@ -1,5 +1,5 @@
 import random
-import showdown { Card, Deck, Rules, State, Strength, Table }
+import showdown { Card, Copies, Deck, Rules, State, Strength, Table }
 import ../poker
 import ./games
 
@@ -33,7 +33,7 @@ test "in any game, there's one row for each future, up to moving the suits along
   expect table.row_count() == future_count
 }
 
-fn five_card_poker(ranks: [Text], exceptions: [(Text, Size)] = []) -> Table {
+fn five_card_poker(ranks: [Text], exceptions: [(Text, Copies)] = []) -> Table {
   deck = Deck { ranks, suits: ["c", "d", "h", "s"], exceptions }
   showdown.compile(Rules { deck, hand_size: 5, combinations: poker.combinations() })
 }
