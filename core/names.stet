@@ -3,6 +3,10 @@ import ./errors { RulesError }
 
 // A list of names, no two of which are the same.
 pub type Names { pub readonly list: List<Text>, positions: Map<Text, Int> }
+  claim every name, position in @positions {
+    0 <= position < @list.size and @list[position] == name
+  }
+  claim every position, name in @list { @positions.get(name) == position }
 
 pub fn Names.new(list: [Text]) -> Names {
   var positions = Map<Text, Int>()

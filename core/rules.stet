@@ -83,8 +83,22 @@ pub fn Part.card_count(self) -> Int { @rank_count * @cards_per_rank }
 
 // Says for each of the names whether it's allowed.
 internal fn Allowed.flags(self, names: Names) -> List<Bool> {
+  claim if succeeds { @is_flagged_by(result, names) }
+
   :only(listed) = self else return List.filled(names.count(), true)
   var flags = List.filled(names.count(), false)
   for name in listed { flags[names.position(name)] = true }
   flags
+}
+
+internal spec fn Allowed.is_flagged_by(self, flags: [Bool], names: Names) -> Bool {
+  flags.size == names.list.size
+    and every position, name in names.list { flags[position] == @allows(name) }
+}
+
+internal spec fn Allowed.allows(self, name: Text) -> Bool {
+  match self {
+    :all => true
+    :only(listed) => listed.has(name)
+  }
 }

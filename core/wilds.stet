@@ -2,7 +2,7 @@
 import ./cards { Card, Catalog }
 import ./names { Names }
 import ./patterns { Slot }
-import ./rules { Rules }
+import ./rules { Rules, Wild }
 
 // One of the designer's Wilds, with a flag for each rank, suit and combination.
 data Permit { cards: List<Card>, ranks: List<Bool>, suits: List<Bool>, combinations: List<Bool> }
@@ -10,14 +10,46 @@ data Permit { cards: List<Card>, ranks: List<Bool>, suits: List<Bool>, combinati
 pub type StandIns { permits: List<Permit>, suit_count: Size }
 
 pub fn StandIns.new(rules: Rules, catalog: Catalog, combinations: Names) -> StandIns {
-  permits = rules.wilds.map(wild => Permit {
-    cards: wild.cards.map(name => catalog.card_at(catalog.names.position(name))),
+  permits = rules.wilds.map(wild => Permit(wild, catalog, combinations))
+  StandIns { permits, suit_count: catalog.suits.count() }
+}
+
+fn Permit.new(wild: Wild, catalog: Catalog, combinations: Names) -> Permit {
+  // It allows just the ranks, suits and combinations that the designer named.
+  claim if succeeds { wild.ranks.is_flagged_by(result.ranks, catalog.ranks) }
+  claim if succeeds { wild.suits.is_flagged_by(result.suits, catalog.suits) }
+  claim if succeeds {
+    wild.combinations.is_flagged_by(result.combinations, combinations)
+  }
+
+  // And it makes just the named cards wild.
+  claim if succeeds { are_named(result.cards, wild.cards, catalog.names) }
+
+  Permit {
+    cards: cards_named(wild.cards, catalog),
     ranks: wild.ranks.flags(catalog.ranks),
     suits: wild.suits.flags(catalog.suits),
     combinations: wild.combinations.flags(combinations),
-  })
+  }
+}
 
-  StandIns { permits, suit_count: catalog.suits.count() }
+fn cards_named(names: [Text], catalog: Catalog) -> List<Card> {
+  claim if succeeds { are_named(result, names, catalog.names) }
+
+  var cards = List<Card>()
+  for at, name in names {
+    invariant are_named(cards, names[..at], catalog.names)
+
+    cards.push(catalog.card_at(catalog.names.position(name)))
+  }
+
+  cards
+}
+
+spec fn are_named(cards: [Card], names: [Text], deck: Names) -> Bool {
+  cards.size == names.size and every at, card in cards {
+    card.index < deck.list.size and deck.list[card.index] == names[at]
+  }
 }
 
 // A joker's place is past the last rank, so it's never itself.
