@@ -14,3 +14,17 @@
 4. Only the best hands take any of the prize, and those that tie take equal parts.
 5. The players' shares count each way to deal the undealt cards once, and add up to exactly one.
 6. The table takes one lookup for each card, and never keeps two states with the same future.
+
+## Other rules
+- Hands that make no combination tie with each other, so they split the prize if nobody makes one.
+- Strengths have gaps, and mean nothing outside their rules. Tables whose rules differ only in
+  `hand_size` give a selection the same strength.
+- A combination that the deck can never make is accepted, such as five of a kind without wild cards.
+  One with more cards than a hand is refused, and so is a misspelled or repeated name.
+- A wild card may stand for a card that was left out of the deck, but that card can't itself be named
+  in a hand.
+- A joker that isn't wild is a blank. It can't even be a kicker.
+- `best_selection` gives the same cards for any order of the hand. It prefers cards that aren't wild,
+  and where a wild card has a choice of suits, one that the hand doesn't hold.
+- Rule 6 compares futures over all further cards, even repeats that the deck couldn't deal, and the
+  table has rows for those.
