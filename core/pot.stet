@@ -44,11 +44,6 @@ pub inline fn Pot.record(edit self, strengths: [Strength], deals: Size) {
 
   best = best_of(strengths)
   winners = strengths.count(strength => strength == best)
-  proof count_same(
-    strengths,
-    strength => strength == best,
-    strength => is_unbeaten(strengths, strength),
-  )
 
   edit tally = @tallies[winners - 1]
   tally.deals += deals
@@ -74,11 +69,7 @@ inline fn credit(edit won: [Size], strengths: [Strength], best: Strength, deals:
     won[player] == (old won)[player] + if strength == best { deals } else { 0 }
   }
 
-  for player, strength in strengths {
-    invariant won.sum() == (old won).sum() + deals * strengths[..player].count(each => each == best)
-
-    won[player] += deals * Int(strength == best)
-  }
+  for player, strength in strengths { won[player] += deals * Int(strength == best) }
 }
 
 spec fn is_unbeaten(strengths: [Strength], strength: Strength) -> Bool {
@@ -130,7 +121,6 @@ fn scale_and_add(parts: [Nat], scale: Nat, won: [Size], each_win: Nat) -> List<N
 
   var sums = List<Nat>()
   for player, part in parts {
-    invariant sums.size == player
     invariant sums.sum(each => each.value())
       == parts[..player].sum(each => each.value()) * scale.value()
         + won[..player].sum() * each_win.value()

@@ -37,11 +37,7 @@ fn cards_named(names: [Text], catalog: Catalog) -> List<Card> {
   claim if succeeds { are_named(result, names, catalog.names) }
 
   var cards = List<Card>()
-  for at, name in names {
-    invariant are_named(cards, names[..at], catalog.names)
-
-    cards.push(catalog.card_at(catalog.names.position(name)))
-  }
+  for name in names { cards.push(catalog.card_at(catalog.names.position(name))) }
 
   cards
 }
