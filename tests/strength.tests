@@ -6,6 +6,7 @@ import ./model { Face, Value }
 fn names_of(table: Table, cards: [Card]) -> List<Text> { cards.map(card => copy table.name(card)) }
 
 test "in any game, hands compare as their best selections do" (seed: u32) {
+  set_time_limit(120s)  // The model is slow on a hand of wild cards.
   var rng = random.new(seed)
   rules = games.random_rules(edit rng)
   table = showdown.compile(rules)
@@ -51,6 +52,7 @@ test "looking up many hands at once gives each its own strength" (seed: u32, cou
 }
 
 test "in any game, the cards that are shown are a best legal selection" (seed: u32) {
+  set_time_limit(120s)  // The model is slow on a hand of wild cards.
   var rng = random.new(seed)
   rules = games.random_rules(edit rng)
   table = showdown.compile(rules)
