@@ -13,7 +13,7 @@ import ./core/patterns
 import ./core/pot
 import ./core/rules
 import ./core/selections { Selector }
-import ./core/views
+import ./core/merging
 import ./core/wilds { StandIns }
 
 pub type Card = cards.Card
@@ -56,9 +56,9 @@ pub fn compile(game: Rules, memory_limit: Size = default_memory_limit) -> Table 
   combinations = Names(game.combinations.map(combination => copy combination.name))
   stand_ins = StandIns(game, catalog, combinations)
   ranked = patterns.list_patterns(game, catalog, edit spending)
-  (diagram, root) = views.build_diagram(ranked, catalog, stand_ins, game.hand_size, edit spending)
+  table = merging.build(ranked, catalog, stand_ins, game.hand_size, edit spending)
   selector = Selector { patterns: ranked, combinations: combinations.list, stand_ins }
-  Table { catalog, machine: Machine(diagram, root, game.hand_size), selector }
+  Table { catalog, machine: table, selector }
 }
 
 // Finds a card by its name, such as "Qh".

@@ -6,6 +6,8 @@ import ./names { Names }
 const max_suits = 64
 const max_kinds = 1 << 16
 
+pub const lane_count = max_suits + 1
+
 // With this many at most, a whole deck's cards can be counted without overflow.
 pub type Copies = Int where 0 <= it < 1 << 32
 
@@ -31,6 +33,8 @@ pub type Card {
   pub readonly place: u16,
   // The position of its suit, or for a joker, 0.
   pub readonly suit: u8,
+  // One more than the position of its suit, or for a joker, 0.
+  internal readonly lane: u8 where it < lane_count,
 }
 
 Card is Equal
@@ -72,11 +76,16 @@ pub fn Catalog.card_at(self, index: Int) -> Card {
 
   suit = index / @ranks.count()
   if suit < @suits.count() {
-    return Card { index: u16(index), place: u16(index % @ranks.count()), suit: u8(suit) }
+    return Card {
+      index: u16(index),
+      place: u16(index % @ranks.count()),
+      suit: u8(suit),
+      lane: u8(suit + 1),
+    }
   }
 
   joker = index - @ranks.count() * @suits.count()
-  Card { index: u16(index), place: u16(@ranks.count() + joker), suit: 0 }
+  Card { index: u16(index), place: u16(@ranks.count() + joker), suit: 0, lane: 0 }
 }
 
 // The number of ranks and jokers.

@@ -49,7 +49,7 @@ pub fn id_of(node: Node) -> Int { node >> turn_bits }
 
 pub fn turn_of(node: Node) -> Int { node & ((1 << turn_bits) - 1) }
 
-inline fn node_of(id: Int, turn: Int) -> Node { u32((id << turn_bits) | turn) }
+pub inline fn node_of(id: Int, turn: Int) -> Node { u32((id << turn_bits) | turn) }
 
 pub fn Diagram.new(suit_count: Size, block_size: Size, top_level: Size) -> Diagram {
   require suit_count <= 1 << turn_bits

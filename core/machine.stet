@@ -1,184 +1,122 @@
 // The finished table: a state machine that takes one lookup for each card.
 //
-// A row has a block of entries for each suit, but suits that can't matter any more have equal
-// blocks. Each row is turned so that those come last, and only the first of them is stored. So a
-// hand that could still be a flush usually takes two blocks, and one that can't takes one.
-import ./cards { Card }
-import ./diagram { Diagram, Node, id_of, turn_of }
-import ./errors { RulesError }
+// Nearly all of a lookup's time is spent waiting for memory, so the table is packed tightly, as
+// rows.stet describes. Two small tables say how to rename a card's suit and unpack an entry.
+import ./cards { Card, lane_count }
+import ./renamings { Renaming, max_renamings }
+import ./rows { Entry, Shape }
 
 // The higher strength wins, and equal ones tie. A hand that makes no combination has 0.
 pub type Strength = u32
 
 // A hand that has been partly dealt.
-pub type State { position: Position, pub readonly missing: Size }
+pub type State {
+  // Its high bits may hold the start of the next entry in the table.
+  entry: Entry,
+  // Numbers the entry's pose among those of all levels. Once no cards are missing, it's the hand's
+  // strength.
+  pose: Int where 0 <= it < 1 << 33,
+  // Takes the deck's suits to those of the row that the entry was in.
+  renaming: Renaming,
+  pub readonly missing: Size,
+}
 
-// A row starts at `block`. A card moves `turn` suits along before it's looked up, and the suits
-// from `last_suit` on share a block. Once no cards are missing, `block` is the hand's strength.
-data Position { block: Entry, last_suit: Suit, turn: Suit }
+// How to look up a card of one lane, from a state in one pose. The ranges keep overflow checks out
+// of a lookup.
+pub data Step {
+  // The state's entry has a record's number, under this shift and mask. The card's entry is at
+  // `start + number * stride + place * width`.
+  start: Int where -(1 << 32) < it < 1 << 56 = 0,
+  stride: u32 where it < 1 << 30 = 0,
+  mask: u32 = 0,
+  shift: u8 where it < 64 = 0,
+  width: u8,
+  renaming: Renaming,
+  // The next state's pose is `next_pose + (entry & next_mask)`.
+  next_pose: u32,
+  next_mask: u32,
+}
 
-// An entry is a Position, in as few bytes as this table's largest one needs. Its turn is added to
-// the turn so far.
+// For one renaming: where each lane's steps start, and what each further renaming makes of it.
+data Frame { steps: [u32; lane_count], next: [Renaming; max_renamings] }
+
 pub type Machine {
   entries: List<u8>,
-  entry_bytes: Int where 1 <= it <= max_entry_bytes,
-  entry_mask: Entry,
-  suit_bits: Int where 0 <= it <= 6,
-  suit_mask: Suit,
-  suit_count: Int where 1 <= it <= 64,
-  block_size: Int where 1 <= it <= 1 << 16,
-  first: Position,
+  steps: List<Step>,
+  frames: [Frame; max_renamings],
+  place_count: Int,
+  first: State,
   pub readonly hand_size: Size,
   pub readonly row_count: Size,
 }
 
-// These ranges, and those of Machine's fields, keep overflow checks out of a lookup.
-const max_entry_bytes = 5
-type Entry = Int where 0 <= it < 1 << (8 * max_entry_bytes)
-type Suit = Int where 0 <= it < 64
-
-// Where the rows of one level go. `stored` lists them in order, each with the turn that it's stored
-// in, and `positions` says for a row's id how to reach it with a turn of 0.
-type Level { stored: List<Node> = [], positions: List<Position?> }
-
-// Every entry is read as a u64, so the last one needs this many bytes after it.
-const padding = 7
-
 const batch_size = 64
 
-// Copies out the rows that a hand can reach. The diagram also has those of each view and merge.
-pub fn Machine.new(source: Diagram, root: Node, hand_size: Size) -> Machine {
-  (levels, block_count) = lay_out(source, root, hand_size)
-  suit_bits = (source.suit_count - 1).bit_width()
-  largest = max(block_count, source.highest_strength(hand_size, root))
-  entry_bytes = (largest.bit_width() + 2 * suit_bits).ceil_div(8)
-  if entry_bytes > max_entry_bytes { fail RulesError.too_many_states }
+internal fn state_of(entry: Entry, pose: u32, missing: Size) -> State {
+  State { entry, pose, renaming: 0, missing }
+}
 
-  var entries = List.filled(block_count * source.block_size * entry_bytes + padding, u8(0)), at = 0
-  var row = List.filled(source.width, Node(0))
-  for level in reverse 1..=hand_size {
-    for node in levels[level].stored {
-      source.read_row(level, node, edit row)
-      kept = levels[level].position_of(node, source).last_suit + 1
-      for next in row[..kept * source.block_size] {
-        to = if level == 1 {
-          Position { block: next, last_suit: 0, turn: 0 }
-        } else {
-          levels[level - 1].position_of(next, source)
-        }
+// `steps` has a list for each lane.
+pub fn Machine.new(
+  shape: Shape,
+  take entries: List<u8>,
+  steps: [List<Step>],
+  first: State,
+  row_count: Size,
+) -> Machine {
+  renamings = shape.renamings
 
-        entries.store_le64(
-          at,
-          u64((((to.block << suit_bits) | to.last_suit) << suit_bits) | to.turn),
-        )
-        at += entry_bytes
-      }
+  // A suit that this deck doesn't have is left pointing past the steps, so that its cards panic.
+  var frames =
+    [Frame { steps: [u32.max_value(); lane_count], next: [0; max_renamings] }; max_renamings]
+  for renaming in 0..u8(renamings.count) {
+    edit frame = frames[renaming]
+    frame.steps[0] = 0
+    for suit in 0..renamings.suit_count {
+      frame.steps[suit + 1] = u32((renamings.image(renaming, suit) + 1) * steps[0].size)
     }
+
+    for next in 0..u8(renamings.count) { frame.next[next] = renamings.then(renaming, next) }
   }
 
   Machine {
     entries,
-    entry_bytes,
-    entry_mask: (1 << (8 * entry_bytes)) - 1,
-    suit_bits,
-    suit_mask: (1 << suit_bits) - 1,
-    suit_count: source.suit_count,
-    block_size: source.block_size,
-    first: levels[hand_size].position_of(root, source),
-    hand_size,
-    row_count: levels.sum(level => level.stored.size),
+    steps: steps.flatten(),
+    frames,
+    place_count: shape.row_size(1),
+    first,
+    hand_size: first.missing,
+    row_count,
   }
-}
-
-// Gives each row that can be reached its blocks, and also returns how many there are in all.
-fn lay_out(source: Diagram, root: Node, hand_size: Size) -> (List<Level>, Int) {
-  var levels = List.filled_by(hand_size + 1, level => {
-    Level { positions: List<Position?>.filled(source.row_count(level), none) }
-  })
-
-  var block_count = 0, row = List.filled(source.width, Node(0)), reached: List<Node> = [root]
-  for level in reverse 1..=hand_size {
-    var is_reached = List.filled(source.row_count(level - 1), false), below = List<Node>()
-    for node in reached {
-      source.read_row(level, node, edit row)
-      (turn, kept) = shortest_turn(row, source.block_size)
-      stored = source.turned(level, node, turn)
-      back = (source.suit_count - turn_of(stored)) % source.suit_count
-      levels[level].stored.push(stored)
-      levels[level].positions[id_of(node)] = Position {
-        block: block_count,
-        last_suit: kept - 1,
-        turn: back,
-      }
-
-      block_count += kept
-
-      if level == 1 { continue }
-      for next in row {
-        if not replace(edit is_reached[id_of(next)], true) { below.push(next) }
-      }
-    }
-
-    reached = below
-  }
-
-  (levels, block_count)
-}
-
-// Returns the turn that puts the longest run of equal blocks last, and how many blocks are then
-// needed.
-fn shortest_turn(row: [Node], block_size: Int) -> (Int, Int) {
-  suit_count = row.size / block_size
-  var best = (0, suit_count), run = 1
-
-  // A run may wrap around, so this goes around twice.
-  for step in 1..2 * suit_count {
-    (before, suit) = ((step - 1) % suit_count, step % suit_count)
-    is_same = row[before * block_size..][..block_size] == row[suit * block_size..][..block_size]
-    run = if is_same { run + 1 } else { 1 }
-    if run >= suit_count { return (0, 1) }
-    if suit_count - run + 1 < best.1 { best = ((suit + 1) % suit_count, suit_count - run + 1) }
-  }
-
-  best
-}
-
-fn Level.position_of(self, node: Node, source: Diagram) -> Position {
-  position = @positions[id_of(node)] else panic("every row that can be reached was laid out")
-  Position { ..position, turn: wrapped(position.turn + turn_of(node), source.suit_count) }
-}
-
-// Takes the sum of two suits or turns back into range.
-inline fn wrapped(sum: Int, suit_count: Int) -> Int {
-  if sum < suit_count { sum } else { sum - suit_count }
 }
 
 pub fn Machine.byte_count(self) -> Int { @entries.size }
 
-pub fn Machine.start(self) -> State { State { position: @first, missing: @hand_size } }
+pub inline fn Machine.start(self) -> State { @first }
 
 pub inline fn Machine.add(self, state: State, card: Card) -> State {
   require state.missing > 0
 
-  position = @follow(state.position, @locate(state.position, card))
-  State { position, missing: state.missing - 1 }
+  step = @step_for(state, card)
+  entry = @entries.load_le64(@locate(step, state.entry, card))
+  State {
+    entry,
+    pose: Int(step.next_pose) + (u32.wrap(entry) & step.next_mask),
+    renaming: @frames[state.renaming].next[step.renaming],
+    missing: state.missing - 1,
+  }
+}
+
+inline fn Machine.step_for(self, state: State, card: Card) -> read Step {
+  @steps[state.pose + @frames[state.renaming].steps[card.lane]]
 }
 
 // Returns where a card's entry starts.
-inline fn Machine.locate(self, from: Position, card: Card) -> Int {
-  require card.suit < @suit_count, card.place < @block_size
+inline fn Machine.locate(self, step: Step, entry: Entry, card: Card) -> Int {
+  require card.place < @place_count
 
-  block = from.block + min(wrapped(from.turn + card.suit, @suit_count), from.last_suit)
-  (block * @block_size + card.place) * @entry_bytes
-}
-
-inline fn Machine.follow(self, from: Position, at: Int) -> Position {
-  entry = Int(@entries.load_le64(at) & u64(@entry_mask))
-  Position {
-    block: entry >> (2 * @suit_bits),
-    last_suit: (entry >> @suit_bits) & @suit_mask,
-    turn: wrapped(from.turn + (entry & @suit_mask), @suit_count),
-  }
+  number = u32.wrap(entry >> step.shift) & step.mask
+  step.start + Int(card.place) * step.width + Int(number) * step.stride
 }
 
 pub inline fn Machine.add_all(self, state: State, cards: [Card]) -> State {
@@ -189,23 +127,25 @@ pub inline fn Machine.add_all(self, state: State, cards: [Card]) -> State {
 
 // Returns the strength of each hand. `cards` has the hands one after another.
 pub simd fn Machine.strengths(self, cards: [Card]) -> List<Strength> {
-  var strengths = List<Strength>(), starts = [0; batch_size]
+  var strengths = List<Strength>()
 
   // A large table isn't in the cache, and each of a hand's lookups has to wait for the last. So the
   // hands of a batch take turns, and their waits overlap.
   for batch in cards.chunks(batch_size * @hand_size) {
     count = batch.size / @hand_size
-    var positions = [@first; batch_size]
+    var states = [@first; batch_size]
     for dealt in 0..@hand_size {
       for hand in 0..count {
-        starts[hand] = @locate(positions[hand], batch[hand * @hand_size + dealt])
-        @entries.prefetch(starts[hand])
+        card = batch[hand * @hand_size + dealt]
+        @entries.prefetch(@locate(@step_for(states[hand], card), states[hand].entry, card))
       }
 
-      for hand in 0..count { positions[hand] = @follow(positions[hand], starts[hand]) }
+      for hand in 0..count {
+        states[hand] = @add(states[hand], batch[hand * @hand_size + dealt])
+      }
     }
 
-    for position in positions[..count] { strengths.push(u32(position.block)) }
+    for state in states[..count] { strengths.push(state.strength()) }
   }
 
   strengths
@@ -214,5 +154,5 @@ pub simd fn Machine.strengths(self, cards: [Card]) -> List<Strength> {
 pub inline fn State.strength(self) -> Strength {
   require @missing == 0
 
-  u32(@position.block)
+  u32(@pose)
 }

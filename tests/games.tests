@@ -2,8 +2,8 @@
 import random { Rng }
 import showdown { Allowed, Arrangement, Combination, Deck, Part, Rules, Suits, TieBreaker, Wild }
 
-pub fn random_rules(edit rng: Rng) -> Rules {
-  deck = random_deck(edit rng)
+pub fn random_rules(edit rng: Rng, most_suits: Int = 4) -> Rules {
+  deck = random_deck(edit rng, most_suits)
   hand_size = 1 + rng.below(4)
   var combinations = List<Combination>()
   for at in 0..1 + rng.below(4) {
@@ -27,10 +27,10 @@ pub fn random_rules(edit rng: Rng) -> Rules {
   rules
 }
 
-fn random_deck(edit rng: Rng) -> Deck {
+fn random_deck(edit rng: Rng, most_suits: Int) -> Deck {
   var deck = Deck {
     ranks: List.filled_by(1 + rng.below(4), rank => "{rank}"),
-    suits: List.filled_by(1 + rng.below(4), suit => "{Char(u8('a' + suit))}"),
+    suits: List.filled_by(1 + rng.below(most_suits), suit => "{Char(u8('a' + suit))}"),
     jokers: List.filled_by(rng.below(3), joker => "*{joker}"),
     copies: 1 + rng.below(2),
   }

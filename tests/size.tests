@@ -9,25 +9,29 @@ fn future(table: Table, state: State, cards: [Card]) -> List<Strength> {
   cards.flat_map(card => future(table, table.add(state, card), cards))
 }
 
-// Lists each card once, with its suit moved `turn` along.
-fn turned_cards(table: Table, deck: Deck, turn: Int) -> List<Card> {
-  suits = deck.suits[turn..] + deck.suits[..turn]
+fn orders(suits: [Text]) -> List<List<Text>> {
+  if suits.is_empty() { return [[]] }
+  suits.flat_map(first => orders(suits.filter(suit => suit != first)).map(rest => [first] + rest))
+}
+
+// Lists each card once, with the suits in this order.
+fn cards_in_order(table: Table, deck: Deck, suits: [Text]) -> List<Card> {
   names = suits.flat_map(suit => deck.ranks.map(rank => rank + suit)) + deck.jokers
   names.map(name => table.card(name))
 }
 
-test "in any game, there's one row for each future, up to moving the suits along" (seed: u32) {
+test "in any game, there's one row for each future, up to renaming the suits" (seed: u32) {
   var rng = random.new(seed), rules = games.random_rules(edit rng)
   rules.deck.exceptions = []  // A card that's left out has no name to look it up by.
   table = showdown.compile(rules)
-  turns = List.filled_by(rules.deck.suits.size, turn => turned_cards(table, rules.deck, turn))
-  if turns[0].size.pow(rules.hand_size) > 5000 { return }
+  decks = orders(rules.deck.suits).map(suits => cards_in_order(table, rules.deck, suits))
+  if decks[0].size.pow(rules.hand_size) > 5000 { return }
 
   var states: List<State> = [table.start()], future_count = 0
   for _ in 0..rules.hand_size {
-    futures = states.map(state => turns.map(cards => future(table, state, cards)).sorted()[0])
+    futures = states.map(state => decks.map(cards => future(table, state, cards)).sorted()[0])
     future_count += Set.of(futures).size
-    states = states.flat_map(state => turns[0].map(card => table.add(state, card)))
+    states = states.flat_map(state => decks[0].map(card => table.add(state, card)))
   }
 
   expect table.row_count() == future_count

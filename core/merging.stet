@@ -1,0 +1,92 @@
+// Builds the table for any game, by merging the diagrams of its views.
+import ./budget { Budget }
+import ./builder { Builder }
+import ./cards { Catalog }
+import ./diagram { Diagram, Node, id_of, node_of, turn_of }
+import ./machine { Machine }
+import ./patterns { Pattern }
+import ./renamings { Renamings }
+import ./rows { Entry, Shape }
+import ./views
+import ./wilds { StandIns }
+
+pub fn build(
+  patterns: [Pattern],
+  catalog: Catalog,
+  stand_ins: StandIns,
+  hand_size: Size,
+  edit budget: Budget,
+) -> Machine {
+  (diagram, root) = views.build_diagram(patterns, catalog, stand_ins, hand_size, edit budget)
+  rank_count = catalog.ranks.count()
+  shape = Shape {
+    rank_count: u32(rank_count),
+    joker_count: u16(catalog.place_count() - rank_count),
+    renamings: Renamings(catalog.suits.count()),
+  }
+
+  copy_out(diagram, root, shape, hand_size)
+}
+
+// Copies out the rows that a hand can reach. The diagram also has those of each view and merge.
+fn copy_out(diagram: Diagram, root: Node, shape: Shape, hand_size: Size) -> Machine {
+  // The table is usually a small part of the diagram, whose memory has been counted.
+  var uncounted = Budget(1 << 56)
+  var builder = Builder(shape, u32(diagram.highest_strength(hand_size, root)))
+  turns = List.filled_by(diagram.suit_count, steps => shape.renamings.turn(steps))
+  reached = reachable_nodes(diagram, root, hand_size)
+
+  // The entries for the last level's rows, by their ids.
+  var entries = List<Entry>()
+  for level in 1..=hand_size {
+    nodes = reached[level]
+    added = builder.add_level(
+      nodes.size,
+      nodes.size,
+      edit uncounted,
+      (from, to, below, edit batch) => {
+        var nexts = List.filled(diagram.width, Node(0)), row = List<Entry>()
+        for node in nodes[from..to] {
+          diagram.read_row(level, node, edit nexts)
+          row.clear()
+          for next in nexts[shape.rank_count..diagram.block_size] { row.push(next) }
+          for block in nexts.chunks(diagram.block_size) {
+            for next in block[..shape.rank_count] { row.push(next) }
+          }
+
+          if level > 1 {
+            for edit next in row {
+              next = below.renamed(entries[id_of(u32(next))], turns[turn_of(u32(next))])
+            }
+          }
+
+          batch.push(shape, below, row, diagram.suit_count)
+        }
+      },
+    )
+
+    entries = List.filled(diagram.row_count(level), 0)
+    for at, node in nodes { entries[id_of(node)] = added[at] }
+  }
+
+  builder.finish(entries[id_of(root)], hand_size)
+}
+
+// Lists each level's nodes. Apart from the root, they're as they are stored, with no turn.
+fn reachable_nodes(diagram: Diagram, root: Node, hand_size: Size) -> List<List<Node>> {
+  var reached = List.filled(hand_size + 1, List<Node>()), row = List.filled(diagram.width, Node(0))
+  reached[hand_size] = [root]
+  for level in reverse 2..=hand_size {
+    var is_reached = List.filled(diagram.row_count(level - 1), false), below = List<Node>()
+    for node in reached[level] {
+      diagram.read_row(level, node, edit row)
+      for next in row {
+        if not replace(edit is_reached[id_of(next)], true) { below.push(node_of(id_of(next), 0)) }
+      }
+    }
+
+    reached[level - 1] = below
+  }
+
+  reached
+}
