@@ -14,6 +14,8 @@ import ./core/pot
 import ./core/rules
 import ./core/selections { Selector }
 import ./core/merging
+import ./core/dense
+import ./core/views { View }
 import ./core/wilds { StandIns }
 
 pub type Card = cards.Card
@@ -56,9 +58,26 @@ pub fn compile(game: Rules, memory_limit: Size = default_memory_limit) -> Table 
   combinations = Names(game.combinations.map(combination => copy combination.name))
   stand_ins = StandIns(game, catalog, combinations)
   ranked = patterns.list_patterns(game, catalog, edit spending)
-  table = merging.build(ranked, catalog, stand_ins, game.hand_size, edit spending)
+  all_views = views.list_views(ranked, catalog, stand_ins, edit spending)
+  table = build_machine(all_views, catalog, stand_ins, game.hand_size, spending)
   selector = Selector { patterns: ranked, combinations: combinations.list, stand_ins }
   Table { catalog, machine: table, selector }
+}
+
+// Uses the fastest way that suits the game. They all give the same strengths.
+fn build_machine(
+  all_views: [View],
+  catalog: Catalog,
+  stand_ins: StandIns,
+  hand_size: Size,
+  left: Budget,
+) -> Machine fails RulesError {
+  // If a quick way runs out of memory, merging may still fit.
+  var spending = copy left
+  quick = dense.build(all_views, catalog, stand_ins, hand_size, edit spending) catch _ { none }
+
+  spending = left
+  quick else merging.build(all_views, catalog, hand_size, edit spending)
 }
 
 // Finds a card by its name, such as "Qh".

@@ -1,31 +1,64 @@
-// Builds the table for any game, by merging the diagrams of its views.
+// Builds the table for any game, by making a diagram for each view and merging them. That's slower
+// than the other two ways, but it never has to visit all of the game's hands.
 import ./budget { Budget }
 import ./builder { Builder }
 import ./cards { Catalog }
 import ./diagram { Diagram, Node, id_of, node_of, turn_of }
+import ./hands { Hands }
 import ./machine { Machine }
-import ./patterns { Pattern }
-import ./renamings { Renamings }
 import ./rows { Entry, Shape }
-import ./views
-import ./wilds { StandIns }
+import ./views { View }
 
-pub fn build(
-  patterns: [Pattern],
+pub fn build(views: [View], catalog: Catalog, hand_size: Size, edit budget: Budget) -> Machine {
+  (diagram, root) = build_diagram(views, catalog, hand_size, edit budget)
+  copy_out(diagram, root, Shape.of(catalog), hand_size)
+}
+
+// Returns the diagram, and its state for a hand that has no cards yet.
+fn build_diagram(
+  views: [View],
   catalog: Catalog,
-  stand_ins: StandIns,
   hand_size: Size,
   edit budget: Budget,
-) -> Machine {
-  (diagram, root) = views.build_diagram(patterns, catalog, stand_ins, hand_size, edit budget)
-  rank_count = catalog.ranks.count()
-  shape = Shape {
-    rank_count: u32(rank_count),
-    joker_count: u16(catalog.place_count() - rank_count),
-    renamings: Renamings(catalog.suits.count()),
+) -> (Diagram, Node) {
+  var diagram = Diagram(catalog.suits.count(), catalog.place_count(), hand_size), root: Node = 0
+  for level in 1..=hand_size {
+    var row = List.filled(diagram.width, root)
+    root = diagram.node(level, edit row, edit budget)
   }
 
-  copy_out(diagram, root, shape, hand_size)
+  for at, view in views {
+    columns = catalog.columns().map(card => view.alphabet.symbol_of[card.index])
+    hands = Hands(views[at..][..1], view.alphabet, hand_size, edit budget)
+    node = add_view(edit diagram, hands, columns, hand_size, edit budget)
+    root = diagram.better_of(hand_size, root, node, edit budget)
+  }
+
+  (diagram, root)
+}
+
+// `columns` has the symbol for each entry of a row.
+fn add_view(
+  edit diagram: Diagram,
+  take hands: Hands,
+  columns: [u16],
+  hand_size: Size,
+  edit budget: Budget,
+) -> Node {
+  // Every hand's strength is at level 0, and each level above is made from the one below.
+  var below = take hands.strengths, row = List.filled(diagram.width, Node(0))
+  for level in 1..=hand_size {
+    size = hand_size - level
+    var nodes = List<Node>()
+    hands.numbers.each(size, 0, hands.numbers.count(size), (_, successors) => {
+      for column, symbol in columns { row[column] = below[successors[symbol]] }
+      nodes.push(diagram.node(level, edit row, edit budget))
+    })
+
+    below = nodes
+  }
+
+  below[0]
 }
 
 // Copies out the rows that a hand can reach. The diagram also has those of each view and merge.

@@ -6,7 +6,7 @@
 import ./budget { Budget }
 
 // counts[size][n] is how many multisets of that size can be made from the first n symbols.
-pub type Multisets { symbol_count: Size, counts: List<List<Int>> }
+pub type Multisets { pub readonly symbol_count: Size, counts: List<List<Int>> }
 
 // The budget is charged for a value for each multiset of up to `largest` items.
 pub fn Multisets.new(
@@ -32,20 +32,45 @@ pub fn Multisets.new(
 
 pub fn Multisets.count(self, size: Int) -> Int { @counts[size][@symbol_count] }
 
-pub fn Multisets.number(self, sorted: [Int]) -> Int {
-  var number = 0
-  for at, symbol in sorted { number += @counts[at + 1][symbol] }
-  number
+// The term for a multiset's last symbol, which is also the number of the first that ends in it.
+pub inline fn Multisets.term(self, size: Int, symbol: Int) -> Int { @counts[size][symbol] }
+
+// Has that term for each symbol, and then the count.
+pub fn Multisets.terms(self, size: Int) -> [Int] { @counts[size] }
+
+fn Multisets.items_of(self, size: Int, number: Int) -> List<Int> {
+  var items = List.filled(size, 0), left = number
+  for at in reverse 0..size {
+    items[at] = @counts[at + 1].partition_point(term => term <= left) - 1
+    left -= @counts[at + 1][items[at]]
+  }
+
+  items
 }
 
-// Visits each multiset of this size in order. `visit` gets its number, and for each symbol, the
-// number of the multiset that also has that symbol.
-pub fn Multisets.each<E>(self, size: Int, visit: fn(Int, [Int]) fails E) fails E {
-  var items = List.filled(size, 0), successors = List.filled(@symbol_count, 0)
-  for number in 0..@count(size) {
-    @find_successors(items, edit successors)
+// Visits the multisets of this size whose numbers are in from..to. `visit` gets each one's number,
+// and for each symbol, the number of the multiset that also has that symbol.
+pub inline fn Multisets.each<E>(self, size: Int, from: Int, to: Int, visit: fn(Int, [Int]) fails E)
+    fails E {
+  var items = @items_of(size, from), successors = List.filled(@symbol_count, 0)
+  @find_successors(items, edit successors)
+  for number in from..to {
     visit(number, successors)
-    advance(edit items)
+    if size >= 2 and items[0] < items[1] {
+      items[0] += 1
+      raise_first_item(edit successors, items[0])
+    } else if number + 1 < to {
+      advance(edit items)
+      @find_successors(items, edit successors)
+    }
+  }
+}
+
+// Most steps only raise the first item by one. It's the second item of a successor whose new symbol
+// is lower, and the first of any other.
+simd fn raise_first_item(edit successors: [Int], raised: Int) {
+  for symbol, edit successor in successors {
+    successor += if symbol < raised { raised } else { 1 }
   }
 }
 

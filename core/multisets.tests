@@ -1,3 +1,9 @@
+fn Multisets.number(self, sorted: [Int]) -> Int {
+  var number = 0
+  for at, symbol in sorted { number += @term(at + 1, symbol) }
+  number
+}
+
 test "multisets are numbered without gaps, and each leads to the right successors" {
   symbol_count = each(1..6)
   var budget = Budget(10_000)
@@ -6,8 +12,9 @@ test "multisets are numbered without gaps, and each leads to the right successor
   var lists: List<List<Int>> = [[]]
   for size in 0..4 {
     var larger = List.filled(multisets.count(size + 1), List<Int>())
-    multisets.each(size, (number, successors) => {
+    multisets.each(size, 0, multisets.count(size), (number, successors) => {
       expect multisets.number(lists[number]) == number
+      expect multisets.items_of(size, number) == lists[number]
       for symbol, successor in successors {
         larger[successor] = (lists[number] + [symbol]).sorted()
         expect multisets.number(larger[successor]) == successor

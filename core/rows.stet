@@ -4,6 +4,7 @@
 // A row has an entry for each joker, and then a block for each suit, with an entry for each rank.
 // Suits that can't matter any more have equal blocks. The standard form puts those last and keeps
 // one of them, which is called the rest. What comes before that is the row's own part.
+import ./cards { Catalog }
 import ./pools { mixed }
 import ./renamings { Renaming, Renamings, max_shuffled_suits }
 
@@ -14,7 +15,21 @@ pub type Entry = u64
 
 pub data Shape { rank_count: u32, joker_count: u16, renamings: Renamings }
 
-pub fn Shape.row_size(self, blocks: Int) -> Int { @joker_count + blocks * @rank_count }
+pub fn Shape.of(catalog: Catalog) -> Shape {
+  Shape {
+    rank_count: u32(catalog.ranks.count()),
+    joker_count: u16(catalog.place_count() - catalog.ranks.count()),
+    renamings: Renamings(catalog.suits.count()),
+  }
+}
+
+// Returns the index of the card for each entry of a row that has all of its blocks.
+pub fn Shape.columns(self) -> List<Int> {
+  kind_count = @row_size(@renamings.suit_count)
+  List.filled_by(kind_count, column => (column + kind_count - @joker_count) % kind_count)
+}
+
+pub inline fn Shape.row_size(self, blocks: Int) -> Int { @joker_count + blocks * @rank_count }
 
 // How the entries for one level's states are written.
 pub data Encoding {

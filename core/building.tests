@@ -1,0 +1,76 @@
+// Compares each way to build a table with a plain reading of the patterns.
+import random { Rng }
+import ../tests/games
+import ./budget { Budget }
+import ./cards { Card, Catalog }
+import ./dense
+import ./machine { Machine }
+import ./merging
+import ./names { Names }
+import ./patterns { Pattern, Slot, list_patterns }
+import ./rules { Rules }
+import ./views { View, list_views }
+import ./wilds { StandIns }
+
+data Game {
+  catalog: Catalog,
+  stand_ins: StandIns,
+  patterns: List<Pattern>,
+  views: List<View>,
+  hand_size: Size,
+}
+
+fn Game.new(rules: Rules, edit budget: Budget) -> Game {
+  catalog = Catalog(rules.deck)
+  stand_ins = StandIns(rules, catalog, Names(rules.combinations.map(each => copy each.name)))
+  patterns = list_patterns(rules, catalog, edit budget)
+  views = list_views(patterns, catalog, stand_ins, edit budget)
+  Game { catalog, stand_ins, patterns, views, hand_size: rules.hand_size }
+}
+
+fn Game.fills(self, cards: [Card], slots: [Slot], combination: Int) -> Bool {
+  slot = slots.first() else return true
+  for at, card in cards {
+    if @stand_ins.can_fill(card, slot, combination)
+        and @fills(cards[..at] + cards[at + 1..], slots[1..], combination) {
+      return true
+    }
+  }
+
+  false
+}
+
+fn Game.plain_strength(self, hand: [Card]) -> u32 {
+  @patterns.last_where(pattern => @fills(hand, pattern.slots, pattern.combination))?.strength else 0
+}
+
+fn strength_in(table: Machine, hand: [Card]) -> u32 {
+  table.add_all(table.start(), hand).strength()
+}
+
+// The two tables also have to agree on cards that the deck couldn't deal.
+fn Game.compare(self, edit rng: Rng, merged: Machine, quick: Machine) {
+  deck = @catalog.all_cards()
+  for _ in 0..if deck.size < @hand_size { 0 } else { 10 } {
+    hand = rng.sample(deck, @hand_size)
+    expect strength_in(merged, hand) == @plain_strength(hand)
+    expect strength_in(quick, hand) == strength_in(merged, hand)
+  }
+
+  for _ in 0..200 {
+    hand = List.filled_by(@hand_size, _ => @catalog.card_at(rng.below(@catalog.kind_count())))
+    expect strength_in(quick, hand) == strength_in(merged, hand)
+  }
+}
+
+test "visiting every hand makes the table that merging does" (seed: u32) {
+  set_time_limit(120s)
+  var rng = random.new(seed), budget = Budget(1 << 30)
+  game = Game(games.random_rules(edit rng, most_suits: 7), edit budget)
+  merged = merging.build(game.views, game.catalog, game.hand_size, edit budget)
+  quick = dense.build(game.views, game.catalog, game.stand_ins, game.hand_size, edit budget)
+    else panic("a made-up game is small")
+
+  expect (quick.row_count, quick.hand_size) == (merged.row_count, game.hand_size)
+  game.compare(edit rng, merged, quick)
+}

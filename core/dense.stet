@@ -1,0 +1,78 @@
+// Builds the table by visiting every hand, for a game that has few enough of them. It takes no
+// longer if the game has many views.
+import ./budget { Budget }
+import ./builder { Builder }
+import ./cards { Catalog }
+import ./hands { Hands }
+import ./machine { Machine }
+import ./multisets { Multisets }
+import ./rows { Entry, Shape }
+import ./views { View, joint_alphabet }
+import ./wilds { StandIns }
+
+// Merging gets slower with each view, so a game that has more is worth more hands. Past six of 54
+// cards, the hands would take far more memory than merging does.
+const hands_per_view = 2_000_000
+const max_hands = 50_000_000
+
+// Returns none if the game has too many hands.
+pub fn build(
+  views: [View],
+  catalog: Catalog,
+  stand_ins: StandIns,
+  hand_size: Size,
+  edit budget: Budget,
+) -> Machine? {
+  alphabet = joint_alphabet(views, catalog, stand_ins)
+  limit = min(views.size * hands_per_view, max_hands)
+  if views.size > 1 and not has_few_hands(alphabet.examples.size, hand_size, limit) { return none }
+
+  var hands = Hands(views, alphabet, hand_size, edit budget)
+  var builder = Builder(Shape.of(catalog), hands.highest)
+  columns = builder.shape.columns().map(card => alphabet.symbol_of[card])
+  var entries = add_level(
+    edit builder,
+    hands.numbers,
+    hand_size - 1,
+    columns,
+    edit budget,
+    hand => hands.strengths[hand],
+  )
+  hands.strengths = []
+  for size in reverse 0..hand_size - 1 {
+    entries =
+      add_level(edit builder, hands.numbers, size, columns, edit budget, hand => entries[hand])
+  }
+
+  builder.finish(entries[0], hand_size)
+}
+
+fn has_few_hands(symbol_count: Int, hand_size: Int, limit: Int) -> Bool {
+  var count = 1
+  for size in 1..=hand_size {
+    count = count * (symbol_count + size - 1) / size
+    if count > limit { return false }
+  }
+
+  true
+}
+
+// Adds a state for each hand of this size. `entry_of` is for the hands that have one card more.
+fn add_level(
+  edit builder: Builder,
+  numbers: Multisets,
+  size: Int,
+  columns: [u16],
+  edit budget: Budget,
+  entry_of: pure fn(Int) -> Entry,
+) -> List<Entry> {
+  shape = copy builder.shape
+  count = numbers.count(size)
+  builder.add_level(count, count, edit budget, (from, to, below, edit batch) => {
+    var row = List.filled(columns.size, Entry(0))
+    numbers.each(size, from, to, (_, successors) => {
+      for column, edit entry in row { entry = entry_of(successors[columns[column]]) }
+      batch.push(shape, below, row, shape.renamings.suit_count)
+    })
+  })
+}
