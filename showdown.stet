@@ -6,6 +6,7 @@ import ./core/budget { Budget }
 import ./core/cards { Catalog }
 import ./core/deals
 import ./core/errors
+import ./core/flushes
 import ./core/fractions
 import ./core/machine { Machine }
 import ./core/names { Names }
@@ -72,12 +73,17 @@ fn build_machine(
   hand_size: Size,
   left: Budget,
 ) -> Machine fails RulesError {
-  // If a quick way runs out of memory, merging may still fit.
+  // If a quick way runs out of memory, the next one may still fit.
   var spending = copy left
-  quick = dense.build(all_views, catalog, stand_ins, hand_size, edit spending) catch _ { none }
+  quick = flushes.build(all_views, catalog, hand_size, edit spending) catch _ { none }
+  if take quick is some(built) { return built }
 
   spending = left
-  quick else merging.build(all_views, catalog, hand_size, edit spending)
+  visited = dense.build(all_views, catalog, stand_ins, hand_size, edit spending) catch _ { none }
+  if take visited is some(built) { return built }
+
+  spending = left
+  merging.build(all_views, catalog, hand_size, edit spending)
 }
 
 // Finds a card by its name, such as "Qh".

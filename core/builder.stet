@@ -14,7 +14,7 @@ import ./rows { Batch, Encoding, Entry, Kind, Shape, Symmetry, padding, width_fo
 pub type Builder {
   pub readonly shape: Shape,
   // For the last level that was added.
-  below: Encoding,
+  pub readonly below: Encoding,
   link: Link,
   bytes: List<u8> = [],
   // For each lane, the step from each pose of each level.

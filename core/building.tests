@@ -4,6 +4,7 @@ import ../tests/games
 import ./budget { Budget }
 import ./cards { Card, Catalog }
 import ./dense
+import ./flushes
 import ./machine { Machine }
 import ./merging
 import ./names { Names }
@@ -72,5 +73,24 @@ test "visiting every hand makes the table that merging does" (seed: u32) {
     else panic("a made-up game is small")
 
   expect (quick.row_count, quick.hand_size) == (merged.row_count, game.hand_size)
+  game.compare(edit rng, merged, quick)
+}
+
+test "following ranks and flushes makes the table that merging does" (seed: u32) {
+  set_time_limit(120s)
+  compare_flush_game(seed)
+}
+
+test "a prospect of many suits has one number, even where two of its tracks are equal" {
+  compare_flush_game(1586027571)
+}
+
+fn compare_flush_game(seed: u32) {
+  var rng = random.new(seed), budget = Budget(1 << 30)
+  game = Game(games.random_flush_rules(edit rng, most_suits: 7), edit budget)
+  merged = merging.build(game.views, game.catalog, game.hand_size, edit budget)
+  quick = flushes.build(game.views, game.catalog, game.hand_size, edit budget) else return
+
+  expect quick.row_count == merged.row_count
   game.compare(edit rng, merged, quick)
 }

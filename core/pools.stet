@@ -20,7 +20,7 @@ pub inline fn Pool.record(self, number: u32) -> [T] {
 
 // Returns the record's number, and adds it if it's new.
 pub inline fn Pool.add(edit self, record: [T], hash: u32) -> u32 {
-  at = @probe(hash, number => @record(number) == record)
+  at = @probe(record, hash)
   if @index[at] != 0 { return u32.wrap(@index[at]) - 1 }
 
   @items.extend(record)
@@ -30,17 +30,16 @@ pub inline fn Pool.add(edit self, record: [T], hash: u32) -> u32 {
   u32(@count - 1)
 }
 
-// Returns the number of a record that has this hash and passes the test.
-pub inline fn Pool.find(self, hash: u32, is_it: fn(u32) -> Bool) -> u32? {
-  u32.wrap(@index[@probe(hash, is_it)]).checked_sub(1)
+pub inline fn Pool.find(self, record: [T], hash: u32) -> u32? {
+  u32.wrap(@index[@probe(record, hash)]).checked_sub(1)
 }
 
-inline fn Pool.probe(self, hash: u32, is_it: fn(u32) -> Bool) -> Int {
+inline fn Pool.probe(self, record: [T], hash: u32) -> Int {
   mask = @index.size - 1
   var at = Int(hash) & mask
   loop {
     entry = @index[at]
-    if entry == 0 or (entry >> 32 == hash and is_it(u32.wrap(entry) - 1)) { return at }
+    if entry == 0 or (entry >> 32 == hash and @record(u32.wrap(entry) - 1) == record) { return at }
     at = (at + 1) & mask
   }
 }

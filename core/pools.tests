@@ -7,9 +7,9 @@ test "each record keeps its number, as the index grows and however hashes collid
       hash = hash_of(record) % hash_count
       pool.prefetch_record(hash)
       expect pool.add(record, hash) == n and pool.record(n) == record
-      expect pool.find(hash, number => pool.record(number) == record) == n
+      expect pool.find(record, hash) == n
     }
   }
 
-  expect pool.count == 300 and pool.find(0, _ => false) is none
+  expect pool.count == 300 and pool.find([7, 0], 0) is none
 }

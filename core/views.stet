@@ -26,6 +26,14 @@ pub data View {
   fillers: List<List<u16>>,
 }
 
+// Whether the two views give each hand of symbols the same strength.
+pub fn View.scores_like(self, other: View) -> Bool {
+  @supply == other.supply
+    and @goals == other.goals
+    and @slots == other.slots
+    and @fillers == other.fillers
+}
+
 // A view before it has symbols. The same slot is another demand in each combination, since a wild
 // card may be allowed in only some.
 data Group { goals: List<Goal> = [], slots: List<u32> = [], demands: Map<Demand, ()> = Map() }

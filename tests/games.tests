@@ -27,6 +27,35 @@ pub fn random_rules(edit rng: Rng, most_suits: Int = 4) -> Rules {
   rules
 }
 
+// Each combination either ignores suits or needs one, and whole ranks are wild, as in poker.
+pub fn random_flush_rules(edit rng: Rng, most_suits: Int = 4) -> Rules {
+  var rules = random_rules(edit rng, most_suits)
+  for name in ["one more", "and another"] {
+    rules.combinations.push(random_combination(edit rng, name, rules.deck, rules.hand_size))
+  }
+
+  parity = rng.below(2)
+  for at, edit combination in rules.combinations {
+    combination.suits = if at % 2 == parity { :same } else { :unrestricted }
+    if at % 2 == parity and rng.chance(0.2) {
+      combination.suits = :one_of([rng.sample(rules.deck.suits, 1)])
+    }
+
+    combination.tie_breakers.retain(by => at % 2 == parity or by is not :suit(_))
+    for edit part in combination.parts { part.suits = :unrestricted }
+  }
+
+  for edit wild in rules.wilds {
+    wild.cards = some_of(edit rng, rules.deck.jokers)
+    if rng.chance(0.5) {
+      wild.cards.append(rules.deck.suits.map(suit => rules.deck.ranks[0] + suit))
+    }
+  }
+
+  rules.hand_size += rng.below(2)
+  rules
+}
+
 fn random_deck(edit rng: Rng, most_suits: Int) -> Deck {
   var deck = Deck {
     ranks: List.filled_by(1 + rng.below(4), rank => "{rank}"),

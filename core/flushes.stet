@@ -1,0 +1,216 @@
+// Builds the table for a game like poker, in which each combination either ignores suits or needs
+// all of its cards in one. A state is then a hand of ranks and a prospect, and there are hardly
+// more of those than the table has rows.
+import parallel
+import ./budget { Budget }
+import ./builder { Builder }
+import ./cards { Catalog }
+import ./hands { Hands }
+import ./machine { Machine }
+import ./multisets { Multisets }
+import ./prospects { Prospects, prospect_of, renaming_of }
+import ./rows { Batch, Encoding, Entry, Shape }
+import ./tracks
+import ./views { View }
+
+// One level's states. Hand n's prospects are in starts[n]..starts[n + 1].
+data States { starts: List<Int>, prospects: List<u32> }
+
+inline fn States.of_hand(self, hand: Int) -> [u32] { @prospects[@starts[hand]..@starts[hand + 1]] }
+
+// `symbols` has the symbol for each entry of a row of one block.
+data Ranks { shape: Shape, numbers: Multisets, symbols: List<u16> }
+
+// Returns none if the game isn't of this kind.
+pub fn build(views: [View], catalog: Catalog, hand_size: Size, edit budget: Budget) -> Machine? {
+  suit_count = catalog.suits.count()
+  if views.size < 2 { return none }
+  (suited, by_rank) = (views[..views.size - 1], views.last_items(1))
+  if not suited.all(view => asks_for(view, 1)) or not asks_for(by_rank[0], suit_count) {
+    return none
+  }
+
+  shape = Shape.of(catalog)
+  symbols = try symbols_by_place(by_rank[0], shape)
+  by_suit = try tracks.follow(suited, shape, hand_size, edit budget)
+  var (levels, first_moves) = prospects.follow(by_suit, [by_suit.first_by_suit], shape, edit budget)
+  Hands { numbers, strengths, highest } =
+    Hands(by_rank, by_rank[0].alphabet, hand_size, edit budget)
+  ranks = Ranks { shape, numbers, symbols }
+
+  var states: List<States> = [
+    States { starts: [0, first_moves.size], prospects: first_moves.map(prospect_of) },
+  ]
+  for size in 1..hand_size {
+    states.push(
+      ranks.next_states(
+        states[size - 1],
+        levels[hand_size - size + 1],
+        levels[hand_size - size].blocks.size,
+        size,
+      )
+    )
+    budget.spend(4 * states[size].prospects.size + 8 * states[size].starts.size)
+  }
+
+  var builder = Builder(shape, max(highest, by_suit.highest))
+  var below = Below {
+    states: States { starts: [], prospects: [] },
+    prospect_count: 0,
+    entries: strengths.map(strength => Entry(strength)),
+  }
+
+  for size in reverse 0..hand_size {
+    level = Level { size, states: states.remove(size), prospects: levels.remove(1) }
+    entries = builder.add_level(
+      level.states.prospects.size,
+      numbers.count(size),
+      edit budget,
+      (from, to, encoding, edit batch) => {
+        if size + 1 == hand_size {
+          ranks.push_last_rows(level, below.entries, from, to, encoding, edit batch)
+        } else {
+          ranks.push_rows(level, below, from, to, encoding, edit batch)
+        }
+      },
+    )
+
+    below = Below {
+      prospect_count: level.prospects.blocks.size,
+      states: take level.states,
+      entries,
+    }
+  }
+
+  root = builder.below.renamed(below.entries[0], renaming_of(first_moves[0]))
+  builder.finish(root, hand_size)
+}
+
+// Whether all of the view's slots take the same suits, and this many.
+fn asks_for(view: View, suit_count: Int) -> Bool {
+  view.suit_sets is [suits] and suits.count_ones() == suit_count
+}
+
+// Returns none if the view tells two suits apart, as it does if only one of their cards is wild.
+fn symbols_by_place(view: View, shape: Shape) -> List<u16>? {
+  symbols = shape.columns().map(card => view.alphabet.symbol_of[card])
+  blocks = symbols[shape.joker_count..]
+  if not blocks.chunks(shape.rank_count).all(block => blocks.starts_with(block)) { return none }
+  symbols[..shape.row_size(1)]
+}
+
+// Lists the states whose hands have this size. Each can be reached by dealing its last symbol last.
+fn Ranks.next_states(
+  self,
+  smaller: States,
+  moves: Prospects,
+  prospect_count: Int,
+  size: Int,
+) -> States {
+  parts = parallel.filled_by(@numbers.symbol_count, symbol => {
+    places =
+      List.filled_by(@symbols.size, place => place).filter(place => @symbols[place] == symbol)
+    var ends = List<Int>()
+    var reached = List<u32>()
+    var last_seen_in = List.filled(prospect_count, u32(0))
+    for hand in 0..@numbers.term(size - 1, symbol + 1) {
+      for prospect in smaller.of_hand(hand) {
+        row = moves.moves[Int(prospect) * moves.stride..]
+        for place in places {
+          for suit in 0..if place < @shape.joker_count { 1 } else { Int(moves.blocks[prospect]) } {
+            next = prospect_of(row[suit * @shape.rank_count + place])
+            if replace(edit last_seen_in[next], u32(hand + 1)) <= hand { reached.push(next) }
+          }
+        }
+      }
+
+      ends.push(reached.size)
+    }
+
+    (ends, reached)
+  })
+
+  var states = States { starts: [0], prospects: [] }
+  for (ends, reached) in parts {
+    for end in ends { states.starts.push(states.prospects.size + end) }
+    states.prospects.extend(reached)
+  }
+
+  states
+}
+
+// The level that's being added, whose hands have `size` cards, and the one below it.
+data Level { size: Int, states: States, prospects: Prospects }
+data Below { states: States, prospect_count: Size, entries: List<Entry> }
+
+// With one card to come, an entry is the better of what the ranks and the suits make.
+simd fn Ranks.push_last_rows(
+  self,
+  level: Level,
+  strengths: [Entry],
+  from: Int,
+  to: Int,
+  encoding: Encoding,
+  edit batch: Batch,
+) {
+  stride = Int(level.prospects.stride)
+  var by_rank = List.filled(stride, Entry(0)), row = List.filled(stride, Entry(0))
+  @numbers.each(level.size, from, to, (hand, successors) => {
+    for place, symbol in @symbols { by_rank[place] = strengths[successors[symbol]] }
+    for column in @symbols.size..stride { by_rank[column] = by_rank[column - @shape.rank_count] }
+
+    for prospect in level.states.of_hand(hand) {
+      by_suit = level.prospects.moves[prospect * stride..][..stride]
+      for column in 0..stride {
+        row[column] = max(u32.wrap(by_rank[column]), by_suit[column])
+      }
+
+      batch.push(@shape, encoding, row, level.prospects.blocks[prospect])
+    }
+  })
+}
+
+// Fills all of a hand's rows together, a place at a time. Each place leads to one larger hand,
+// whose few states can then be found directly by their prospects.
+simd fn Ranks.push_rows(
+  self,
+  level: Level,
+  below: Below,
+  from: Int,
+  to: Int,
+  encoding: Encoding,
+  edit batch: Batch,
+) {
+  (stride, moves) = (Int(level.prospects.stride), level.prospects.moves[..])
+  var by_prospect = List.filled(below.prospect_count, u32(0)), rows = List<Entry>()
+  @numbers.each(level.size, from, to, (hand, successors) => {
+    own = level.states.of_hand(hand)
+    rows.grow_to(own.size * stride, 0)
+    for place, symbol in @symbols {
+      entries = below.entries[below.states.starts[successors[symbol]]..]
+      for at, prospect in below.states.of_hand(successors[symbol]) {
+        by_prospect[prospect] = u32(at)
+      }
+
+      for at, prospect in own {
+        var column = place
+        end = if place < @shape.joker_count {
+          place + 1
+        } else {
+          @shape.row_size(level.prospects.blocks[prospect])
+        }
+
+        while column < end {
+          move = moves[prospect * stride + column]
+          rows[at * stride + column] =
+            encoding.renamed(entries[by_prospect[prospect_of(move)]], renaming_of(move))
+          column += @shape.rank_count
+        }
+      }
+    }
+
+    for at, prospect in own {
+      batch.push(@shape, encoding, rows[at * stride..], level.prospects.blocks[prospect])
+    }
+  })
+}
