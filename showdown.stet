@@ -3,7 +3,7 @@
 pub module
 
 import ./core/budget { Budget }
-import ./core/cards { Catalog }
+import ./core/cards { Catalog, Screen }
 import ./core/deals
 import ./core/errors
 import ./core/flushes
@@ -48,8 +48,11 @@ pub type RulesError = errors.RulesError
 
 pub const default_memory_limit: Size = 1 << 30
 
+// How many of a batch's hands one thread takes at a time.
+const hands_in_chunk = 256
+
 // A game's compiled rules. Nothing changes it, so any number of threads can read it at once.
-pub type Table { catalog: Catalog, machine: Machine, selector: Selector }
+pub type Table { catalog: Catalog, screen: Screen, machine: Machine, selector: Selector }
 
 // Fails with `too_large` once its work has taken about `memory_limit` bytes. The finished table is
 // usually a small part of that.
@@ -62,7 +65,7 @@ pub fn compile(game: Rules, memory_limit: Size = default_memory_limit) -> Table 
   all_views = views.list_views(ranked, catalog, stand_ins, edit spending)
   table = build_machine(all_views, catalog, stand_ins, game.hand_size, spending)
   selector = Selector { patterns: ranked, combinations: combinations.list, stand_ins }
-  Table { catalog, machine: table, selector }
+  Table { screen: Screen(catalog), catalog, machine: table, selector }
 }
 
 // Uses the fastest way that suits the game. They all give the same strengths.
@@ -102,16 +105,23 @@ pub fn Table.deck(self) -> List<Card> { @catalog.all_cards() }
 pub fn Table.hand_size(self) -> Size { @machine.hand_size }
 
 // Returns the strength of the best selection from a full hand.
-pub fn Table.strength(self, hand: [Card]) -> Strength fails DealError {
+pub inline fn Table.strength(self, hand: [Card]) -> Strength fails DealError {
   @check_hand(hand)
-  @machine.add_all(@start(), hand).strength()
+  @machine.strength(hand)
 }
 
 // Returns the strengths of full hands that follow each other in one list. For many unrelated hands,
 // this is several times faster than a call for each.
 pub fn Table.strengths(self, hands: [Card]) -> List<Strength> fails DealError {
-  for hand in hands.chunks(@hand_size()) { @check_hand(hand) }
-  @machine.strengths(hands)
+  size = @hand_size()
+  var strengths = List.filled(hands.size.ceil_div(size), Strength(0))
+  strengths.parallel_chunks(hands_in_chunk, (first, edit chunk) => {
+    part = hands[first * size..].first_items(chunk.size * size)
+    for hand in part.chunks(size) { @check_hand(hand) }
+    @machine.write_strengths(part, edit chunk)
+  })
+
+  strengths
 }
 
 // Returns the cards that give a full hand its strength, or none if it makes no combination.
@@ -120,9 +130,9 @@ pub fn Table.best_selection(self, hand: [Card]) -> Selection? fails DealError {
   if strength == 0 { none } else { @selector.select(@catalog, hand, strength) }
 }
 
-fn Table.check_hand(self, hand: [Card]) fails DealError {
+inline fn Table.check_hand(self, hand: [Card]) fails DealError {
   if hand.size != @hand_size() { fail :wrong_hand_size(hand.size) }
-  @catalog.check_supply(hand)
+  if not @screen.passes(hand) { @catalog.check_supply(hand) }
 }
 
 // Returns the state of a hand that has no cards yet.

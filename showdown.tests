@@ -1,4 +1,6 @@
+import random
 import ./poker
+import ./tests/games
 
 fn Table.strength_of(self, names: Str) -> Strength { @strength(@cards(names)) }
 
@@ -191,4 +193,64 @@ test "the most copies that a deck can have don't overflow a count" {
 test "dealing out the whole deck doesn't try the sets that would run short" {
   table = high_card(40, 20, 1)
   expect table.fractions(table.deal_of(["", ""], "", 40)) == "1/2 1/2"
+}
+
+// Lists the strength that each sequence of further cards leads to.
+fn future(table: Table, state: State, deck: [Card]) -> List<Strength> {
+  if state.missing == 0 { return [state.strength()] }
+  deck.flat_map(card => future(table, table.add(state, card), deck))
+}
+
+fn orders(suits: [Text]) -> List<List<Text>> {
+  if suits.is_empty() { return [[]] }
+  suits.flat_map(first => orders(suits.filter(suit => suit != first)).map(rest => [first] + rest))
+}
+
+// Lists each card once, with the suits in this order.
+fn cards_in_order(table: Table, deck: Deck, suits: [Text]) -> List<Card> {
+  faces = suits.flat_map(suit => deck.ranks.map(rank => rank + suit)) + deck.jokers
+  faces.map(name => table.card(name))
+}
+
+test "in any game, there's one row for each future, up to renaming the suits" (
+  seed: u32,
+  has_flushes: Bool,
+) {
+  set_time_limit(120s)
+  var rng = random.new(seed)
+  var game = if has_flushes {
+    games.random_flush_rules(edit rng)
+  } else {
+    games.random_rules(edit rng)
+  }
+
+  game.deck.exceptions = []  // A card that's left out has no name to look it up by.
+  table = compile(game)
+  decks = orders(game.deck.suits).map(suits => cards_in_order(table, game.deck, suits))
+  if decks[0].size.pow(game.hand_size) > 5000 { return }
+
+  var states: List<State> = [table.start()], future_count = 0
+  if table.machine.suitless is some(suitless) { states.push(suitless.first) }
+  for _ in 0..game.hand_size {
+    futures = states.map(state => decks.map(deck => future(table, state, deck)).sorted()[0])
+    future_count += Set.of(futures).size
+    states = states.flat_map(state => decks[0].map(card => table.add(state, card)))
+  }
+
+  expect table.row_count() == future_count
+}
+
+test "a large batch gives each hand its strength, and fails at its first bad hand" {
+  table = compile(short_poker(5))
+  var rng = random.new(1)
+  var hands = List.filled_by(3 * hands_in_chunk + 1, _ => {
+    rng.sample(table.deck()[..if rng.chance(0.5) { 6 } else { 24 }], 5)
+  })
+
+  expect table.strengths(hands.flatten())
+    == hands.map(hand => table.machine.add_all(table.start(), hand).strength())
+
+  hands[hands_in_chunk + 1] = table.cards("Kd Kd Ah 9s 9c")
+  hands[3 * hands_in_chunk] = table.cards("Ac Ac")
+  expect table.strengths(hands.flatten()) fails :too_many_copies("Kd")
 }

@@ -6,10 +6,11 @@
 import parallel
 import ./budget { Budget }
 import ./errors { RulesError }
-import ./machine { Machine, Step }
+import ./machine { Machine, Step, state_of }
 import ./pools { Pool }
 import ./renamings { Renaming, Renamings }
 import ./rows { Batch, Encoding, Entry, Kind, Shape, Symmetry, padding, width_for }
+import ./suitless { SuitCounter }
 
 pub type Builder {
   pub readonly shape: Shape,
@@ -102,14 +103,26 @@ pub fn Builder.add_level(
   @lay_out(level)
 }
 
-// `root` is the entry for a hand that has no cards yet.
-pub fn Builder.finish(take self, root: Entry, hand_size: Size) -> Machine {
+// `root` is the entry for a hand that has no cards yet, and `suitless` for one whose suits won't
+// matter.
+pub fn Builder.finish(
+  take self,
+  root: Entry,
+  hand_size: Size,
+  take suitless: (Entry, SuitCounter)? = none,
+) -> Machine {
   @bytes.grow_by(padding, 0)
-  Machine(@shape, take @bytes, @steps, @link.state_of(root, hand_size), @row_count)
-}
+  first = state_of(root, @link.wide_pose + (u32.wrap(root) & @link.wide_mask), hand_size)
+  var machine = Machine(@shape, take @bytes, @steps, first, @row_count)
+  if take suitless is some((entry, counter)) {
+    machine.set_suitless_start(
+      @shape,
+      state_of(entry >> @below.pose_bits, @link.narrow_pose, hand_size),
+      counter,
+    )
+  }
 
-fn Link.state_of(self, entry: Entry, missing: Size) -> machine.State {
-  machine.state_of(entry, @wide_pose + (u32.wrap(entry) & @wide_mask), missing)
+  machine
 }
 
 fn Level.new(shape: Shape, below: Encoding) -> Level {

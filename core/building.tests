@@ -56,11 +56,13 @@ fn Game.compare(self, edit rng: Rng, merged: Machine, quick: Machine) {
     hand = rng.sample(deck, @hand_size)
     expect strength_in(merged, hand) == @plain_strength(hand)
     expect strength_in(quick, hand) == strength_in(merged, hand)
+    expect quick.strength(hand) == strength_in(merged, hand)
   }
 
   for _ in 0..200 {
     hand = List.filled_by(@hand_size, _ => @catalog.card_at(rng.below(@catalog.kind_count())))
     expect strength_in(quick, hand) == strength_in(merged, hand)
+    expect quick.strength(hand) == strength_in(merged, hand)
   }
 }
 
@@ -91,6 +93,8 @@ fn compare_flush_game(seed: u32) {
   merged = merging.build(game.views, game.catalog, game.hand_size, edit budget)
   quick = flushes.build(game.views, game.catalog, game.hand_size, edit budget) else return
 
+  // Only the quick table may have a second start. showdown.tests counts its rows too.
   expect quick.row_count == merged.row_count
+    or (quick.suitless is not none and quick.row_count > merged.row_count)
   game.compare(edit rng, merged, quick)
 }

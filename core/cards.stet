@@ -148,3 +148,30 @@ pub fn Catalog.check_supply(self, cards: [Card]) {
 }
 
 inline fn bit_of(card: Card) -> u64 { u64(1) << (card.index % 64) }
+
+// Passes most hands that the deck can supply, without a branch for each card. It counts each card's
+// bit up to three, and starts higher for the cards that have fewer than two copies.
+pub type Screen { kind_count: Size, once: u64, twice: u64 }
+
+pub fn Screen.new(catalog: Catalog) -> Screen {
+  var screen = Screen { kind_count: catalog.kind_count(), once: 0, twice: 0 }
+  for index, copies in catalog.copies {
+    if copies < 2 { screen.once |= bit_of(catalog.card_at(index)) }
+    if copies < 1 { screen.twice |= bit_of(catalog.card_at(index)) }
+  }
+
+  screen
+}
+
+// If this is false, `check_supply` has to decide.
+pub inline fn Screen.passes(self, cards: [Card]) -> Bool {
+  var once = @once, twice = @twice, thrice = u64(0)
+  for card in cards {
+    if card.index >= @kind_count { return false }
+    thrice |= twice & bit_of(card)
+    twice |= once & bit_of(card)
+    once |= bit_of(card)
+  }
+
+  thrice == 0
+}

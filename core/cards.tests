@@ -50,3 +50,14 @@ test "a card from a fuller deck is refused where it was left out" {
   stripped = Catalog(Deck { ..small_deck(), exceptions: [("2a", 0)] })
   expect stripped.check_supply([Catalog(small_deck()).card("2a")]) fails :too_many_copies("2a")
 }
+
+test "the screen only passes cards that the deck can supply" (picks: [u8; 4], copies: [u8; 2]) {
+  // Cards 0 and 64 share a bit.
+  exceptions: List<(Text, Copies)> = [(each("0a", "64a"), copies[0] % 4)]
+  ranks = List.filled_by(65, rank => "{rank}")
+  catalog = Catalog(Deck { ranks, suits: ["a"], copies: copies[1] % 4, exceptions })
+  cards = picks.map(pick => catalog.card_at([0, 1, 2, 3, 63, 64][pick % 6]))
+  for size in 0..=cards.size {
+    if Screen(catalog).passes(cards[..size]) { expect catalog.check_supply(cards[..size]) succeeds }
+  }
+}

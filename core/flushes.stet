@@ -10,7 +10,8 @@ import ./machine { Machine }
 import ./multisets { Multisets }
 import ./prospects { Prospects, prospect_of, renaming_of }
 import ./rows { Batch, Encoding, Entry, Shape }
-import ./tracks
+import ./suitless { SuitCounter }
+import ./tracks { Track }
 import ./views { View }
 
 // One level's states. Hand n's prospects are in starts[n]..starts[n + 1].
@@ -33,7 +34,10 @@ pub fn build(views: [View], catalog: Catalog, hand_size: Size, edit budget: Budg
   shape = Shape.of(catalog)
   symbols = try symbols_by_place(by_rank[0], shape)
   by_suit = try tracks.follow(suited, shape, hand_size, edit budget)
-  var (levels, first_moves) = prospects.follow(by_suit, [by_suit.first_by_suit], shape, edit budget)
+  var starts: List<List<Track>> = [by_suit.first_by_suit]
+  if suit_count <= suitless.max_suits { starts.push(List.filled(suit_count, tracks.dead)) }
+
+  var (levels, first_moves) = prospects.follow(by_suit, starts, shape, edit budget)
   Hands { numbers, strengths, highest } =
     Hands(by_rank, by_rank[0].alphabet, hand_size, edit budget)
   ranks = Ranks { shape, numbers, symbols }
@@ -83,7 +87,8 @@ pub fn build(views: [View], catalog: Catalog, hand_size: Size, edit budget: Budg
   }
 
   root = builder.below.renamed(below.entries[0], renaming_of(first_moves[0]))
-  builder.finish(root, hand_size)
+  second = below.entries.get(1).map(entry => (entry, SuitCounter(suited, catalog.kind_count())))
+  builder.finish(root, hand_size, second)
 }
 
 // Whether all of the view's slots take the same suits, and this many.

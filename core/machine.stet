@@ -5,6 +5,7 @@
 import ./cards { Card, lane_count }
 import ./renamings { Renaming, max_renamings }
 import ./rows { Entry, Shape }
+import ./suitless { SuitCounter, any_suit_matters }
 
 // The higher strength wins, and equal ones tie. A hand that makes no combination has 0.
 pub type Strength = u32
@@ -46,9 +47,16 @@ pub type Machine {
   frames: [Frame; max_renamings],
   place_count: Int,
   first: State,
+  pub readonly suitless: Suitless? = none,
   pub readonly hand_size: Size,
   pub readonly row_count: Size,
 }
+
+// The start for hands whose suits don't matter. Every state after it has one pose for its level, so
+// `hops` can have the step ready for each position in a hand and each card.
+pub data Suitless { first: State, counter: SuitCounter, hops: List<Hop> }
+
+pub data Hop { start: Size, stride: u32 where it < 1 << 30, mask: u32, shift: u8 where it < 64 }
 
 const batch_size = 64
 
@@ -90,6 +98,30 @@ pub fn Machine.new(
   }
 }
 
+internal fn Machine.set_suitless_start(
+  edit self,
+  shape: Shape,
+  first: State,
+  take counter: SuitCounter,
+) {
+  var hops = List<Hop>(), pose = first.pose
+  for _ in 0..@hand_size {
+    (for_jokers, for_suits) = (@steps[pose], @steps[pose + @frames[0].steps[1]])
+    for _ in 0..shape.renamings.suit_count {
+      for place in 0..shape.rank_count { hops.push(for_suits.hop(place)) }
+    }
+
+    for place in shape.rank_count..@place_count { hops.push(for_jokers.hop(place)) }
+    pose = for_suits.next_pose
+  }
+
+  @suitless = Suitless { first, counter, hops }
+}
+
+fn Step.hop(self, place: Int) -> Hop {
+  Hop { start: @start + place * @width, stride: @stride, mask: @mask, shift: @shift }
+}
+
 pub fn Machine.byte_count(self) -> Int { @entries.size }
 
 pub inline fn Machine.start(self) -> State { @first }
@@ -125,30 +157,59 @@ pub inline fn Machine.add_all(self, state: State, cards: [Card]) -> State {
   next
 }
 
-// Returns the strength of each hand. `cards` has the hands one after another.
-pub simd fn Machine.strengths(self, cards: [Card]) -> List<Strength> {
-  var strengths = List<Strength>()
+// The hand has to be full.
+pub inline fn Machine.strength(self, hand: [Card]) -> Strength {
+  @suitless_strength(hand) else @add_all(@first, hand).strength()
+}
 
-  // A large table isn't in the cache, and each of a hand's lookups has to wait for the last. So the
-  // hands of a batch take turns, and their waits overlap.
-  for batch in cards.chunks(batch_size * @hand_size) {
-    count = batch.size / @hand_size
-    var states = [@first; batch_size]
-    for dealt in 0..@hand_size {
-      for hand in 0..count {
-        card = batch[hand * @hand_size + dealt]
-        @entries.prefetch(@locate(@step_for(states[hand], card), states[hand].entry, card))
-      }
+// Returns none if the hand's suits might matter.
+inline fn Machine.suitless_strength(self, hand: [Card]) -> Strength? {
+  suitless = try @suitless
+  if any_suit_matters(suitless.counter.count(hand)) { return none }
 
-      for hand in 0..count {
-        states[hand] = @add(states[hand], batch[hand * @hand_size + dealt])
-      }
-    }
-
-    for state in states[..count] { strengths.push(state.strength()) }
+  var entry = suitless.first.entry, first_hop = 0
+  for card in hand {
+    hop = suitless.hops[first_hop + card.index]
+    entry =
+      @entries.load_le64(hop.start + Int(u32.wrap(entry >> hop.shift) & hop.mask) * hop.stride)
+    first_hop += suitless.counter.by_card.size
   }
 
-  strengths
+  // The first step is for the last card.
+  u32.wrap(entry) & @steps[0].next_mask
+}
+
+// Writes the strength of each hand. `cards` has the hands one after another.
+pub simd fn Machine.write_strengths(self, cards: [Card], edit strengths: [Strength]) {
+  var waiting = [0; batch_size], count = 0
+  for hand in 0..strengths.size {
+    if @suitless_strength(cards.chunk(hand, @hand_size)) is some(strength) {
+      strengths[hand] = strength
+      continue
+    }
+
+    waiting[count] = hand
+    count += 1
+    if count == batch_size {
+      @look_up_together(cards, waiting, edit strengths)
+      count = 0
+    }
+  }
+
+  if count > 0 { @look_up_together(cards, waiting[..count], edit strengths) }
+}
+
+// A large table isn't in the cache, and each of a hand's lookups has to wait for the last. So these
+// hands take turns, and their waits overlap.
+simd fn Machine.look_up_together(self, cards: [Card], hands: [Int], edit strengths: [Strength]) {
+  var states = [@first; batch_size]
+  for dealt in 0..@hand_size {
+    for at, hand in hands {
+      states[at] = @add(states[at], cards[hand * @hand_size + dealt])
+    }
+  }
+
+  for at, hand in hands { strengths[hand] = states[at].strength() }
 }
 
 pub inline fn State.strength(self) -> Strength {

@@ -35,8 +35,8 @@ pub fn follow(views: [View], shape: Shape, hand_size: Size, edit budget: Budget)
     var twin = 0
     while not (columns[twin] == columns[at] and views[twin].scores_like(view)) { twin += 1 }
 
-    tracks.first_by_suit[suit_of(view)] = if twin < at {
-      tracks.first_by_suit[suit_of(views[twin])]
+    tracks.first_by_suit[view.suit()] = if twin < at {
+      tracks.first_by_suit[views[twin].suit()]
     } else {
       hands = Hands(views[at..][..1], view.alphabet, hand_size, edit budget)
       tracks.add_view(hands, columns[at], hand_size, edit budget)
@@ -46,17 +46,15 @@ pub fn follow(views: [View], shape: Shape, hand_size: Size, edit budget: Budget)
   tracks
 }
 
-pub fn suit_of(view: View) -> Int { view.suit_sets[0].trailing_zeros() }
-
 fn symbols_by_column(view: View, shape: Shape) -> List<u16>? {
   symbols = view.alphabet.symbol_of[..]
   blocks = symbols[..symbols.size - shape.joker_count].chunks(shape.rank_count).list()
-  other = blocks[(suit_of(view) + 1) % blocks.size]
+  other = blocks[(view.suit() + 1) % blocks.size]
   for suit, block in blocks {
-    if suit != suit_of(view) and block != other { return none }
+    if suit != view.suit() and block != other { return none }
   }
 
-  symbols.last_items(shape.joker_count) + blocks[suit_of(view)] + other
+  symbols.last_items(shape.joker_count) + blocks[view.suit()] + other
 }
 
 // Returns the view's track for a hand that has no cards yet.

@@ -26,6 +26,9 @@ pub data View {
   fillers: List<List<u16>>,
 }
 
+// For a view that only asks for one suit, returns that suit.
+pub fn View.suit(self) -> Int { @suit_sets[0].trailing_zeros() }
+
 // Whether the two views give each hand of symbols the same strength.
 pub fn View.scores_like(self, other: View) -> Bool {
   @supply == other.supply

@@ -8,7 +8,7 @@ data Class { count: Int = 0, example: List<Card> = [] }
 
 fn main() {
   holdem = showdown.compile(poker.rules(7))
-  check("hold'em's size", "{holdem.row_count()} {holdem.byte_count()}", "143035 6692771")
+  check("hold'em's size", "{holdem.row_count()} {holdem.byte_count()}", "143595 6700441")
   check(
     "seven cards",
     census(holdem),
