@@ -39,6 +39,9 @@ pub type Card {
 
 Card is Equal
 
+// The undealt copies of a card.
+pub data Pile { card: Card, left: Size }
+
 // A deck that has been checked. Its cards are numbered a suit at a time, and the jokers come last.
 pub type Catalog {
   pub readonly ranks: Names,

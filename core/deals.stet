@@ -1,6 +1,8 @@
 // Goes through every way to deal the rest of the cards.
-import ./cards { Card, Catalog }
+import parallel
+import ./cards { Card, Catalog, Pile }
 import ./errors { DealError }
+import ./last_hand { Pairs, Results, with_one_card }
 import ./machine { Machine, State, Strength }
 import ./pot { Pot, Share }
 
@@ -33,16 +35,10 @@ data Draw {
   undealt: Int,
 }
 
-// The undealt copies of a card.
-data Pile { card: Card, left: Size }
-
 // A group takes its cards in the order of the piles, so that each set of cards comes up once. This
 // has the pile that it last took from, how many it has taken from that, and how many cards are left
 // from that pile on.
 data Cursor { pile: Int, taken: Int, available: Int }
-
-// How the first of just two players has done, in deals that aren't in the pot yet.
-data Duel { ahead: Int = 0, behind: Int = 0, level: Int = 0 }
 
 type Dealer {
   draws: List<Draw>,
@@ -50,11 +46,24 @@ type Dealer {
   // Each player's state now, and each player's strength in the deal that's being counted.
   states: List<State>,
   strengths: List<Strength>,
-  // The states to go back to after each draw.
+  // The states to go back to after each draw, and the pile that each draw took from.
   saved: List<State> = [],
+  taken: List<Int>,
   pot: Pot,
-  duel: Duel = Duel {},
+  // The first draws after the board's, and for the last hand that needs any.
+  hands_start: Int,
+  last_start: Int,
+  // How many ways there are to finish that hand.
+  last_ways: Size,
+  pairs: Pairs?,
 }
+
+// Fewer deals than this aren't worth sharing among threads.
+const parallel_deals = 20_000
+const parallel_parts = 64
+
+// `Pairs` takes four bytes for each two piles, which should fit in the cache.
+const max_paired_piles = 512
 
 pub fn count(deal: Deal, catalog: Catalog, machine: Machine) -> Int {
   count_ways(plan_draws(deal, machine.hand_size, undealt_piles(deal, catalog)))
@@ -67,21 +76,14 @@ pub fn play_out(deal: Deal, catalog: Catalog, machine: Machine) -> Outcome {
 
   board = machine.add_all(machine.start(), deal.board)
   states = deal.hands.map(hand => machine.add_all(board, hand))
-  strengths = List.filled(states.size, Strength(0))
-  var dealer = Dealer { draws, piles, states, strengths, pot: Pot(states.size) }
-  if draws.first() is some(first) {
-    dealer.deal_from(machine, 0, first.fresh_cursor(), 1)
-  } else {
-    dealer.pot.record(states.map(state => state.strength()), 1)
+  Outcome {
+    deal_count,
+    shares: deal_all(
+      Dealer(draws, piles, states, deal.board_size - deal.board.size),
+      machine,
+      deal_count,
+    ).shares(),
   }
-
-  if states.size == 2 {
-    dealer.pot.record([1, 0], dealer.duel.ahead)
-    dealer.pot.record([0, 1], dealer.duel.behind)
-    dealer.pot.record([0, 0], dealer.duel.level)
-  }
-
-  Outcome { deal_count, shares: dealer.pot.shares() }
 }
 
 fn undealt_piles(deal: Deal, catalog: Catalog) -> List<Pile> {
@@ -135,23 +137,78 @@ fn count_ways(draws: [Draw]) -> Size {
 
 fn Draw.fresh_cursor(self) -> Cursor { Cursor { pile: 0, taken: 0, available: @undealt } }
 
-// Makes this draw and all later ones in every way. `ways` is how many ways there were to make the
-// earlier draws with the same cards, which is more than 1 only if cards have copies.
+fn Dealer.new(
+  take draws: List<Draw>,
+  take piles: List<Pile>,
+  take states: List<State>,
+  board_draws: Int,
+) -> Dealer {
+  hand_draws = draws[board_draws..]
+  last_draws = hand_draws.count(draw => draw.from == hand_draws.last()?.from)
+  has_pairs = last_draws == 2 and hand_draws.size > 2 and piles.size <= max_paired_piles
+  Dealer {
+    strengths: List.filled(states.size, 0),
+    taken: List.filled(draws.size, 0),
+    pot: Pot(states.size),
+    hands_start: board_draws,
+    last_start: draws.size - last_draws,
+    last_ways: count_ways(draws.last_items(last_draws)),
+    pairs: if has_pairs { Pairs() } else { none },
+    draws,
+    piles,
+    states,
+  }
+}
+
+// Threads divide the piles for the first draw among them.
+fn deal_all(take dealer: Dealer, machine: Machine, deal_count: Int) -> Pot {
+  dealer.look_up_pairs(machine, 0)
+  if dealer.last_start == 0 {
+    dealer.finish_deal(machine, 1)
+    return take dealer.pot
+  }
+
+  pile_count = dealer.piles.size
+  parts = if deal_count < parallel_deals { 1 } else { min(parallel_parts, pile_count) }
+  pots = parallel.filled_by(parts, part => {
+    var own = copy dealer
+    (from, to) = (pile_count * part / parts, pile_count * (part + 1) / parts)
+    available = own.piles[from..].sum(pile => pile.left)
+    own.deal_from(machine, 0, Cursor { pile: from, taken: 0, available }, to, 1)
+    take own.pot
+  })
+
+  for pot in pots { dealer.pot.add(pot) }
+  take dealer.pot
+}
+
+// The pairs are looked up as soon as the board is finished.
+inline fn Dealer.look_up_pairs(edit self, machine: Machine, step: Int) {
+  if step == @hands_start and edit @pairs is some(pairs) {
+    pairs.look_up(machine, @states[@draws[@last_start].from], @piles)
+  }
+}
+
+// Makes this draw from each pile before `end`, and all later ones in every way. `ways` is how many
+// ways there were to make the earlier draws with the same cards, which is more than 1 only if cards
+// have copies.
 // allow(deep-input): a group has at most 64 draws, and each group but the last at least doubles the
 // count of deals, which fits in a Size.
-fn Dealer.deal_from(edit self, machine: Machine, step: Int, cursor: Cursor, ways: Int) {
+simd fn Dealer.deal_from(
+  edit self,
+  machine: Machine,
+  step: Int,
+  cursor: Cursor,
+  end: Int,
+  ways: Int,
+) {
   decreases @draws.size - step
 
   draw = @draws[step]
-  if step + 1 == @draws.size {
-    if @states.size == 2 { return @deal_last_to_two(machine, cursor, ways) }
-    return @deal_last(machine, draw, cursor, ways)
-  }
-
   base = @saved.size
   @saved.extend(@states[draw.from..draw.to])
   var available = cursor.available
-  for at in cursor.pile..@piles.size {
+  for at in cursor.pile..end {
     if available < draw.needed { break }
     pile = @piles[at]
     if pile.left == 0 { continue }
@@ -161,14 +218,22 @@ fn Dealer.deal_from(edit self, machine: Machine, step: Int, cursor: Cursor, ways
     }
 
     taken = cursor.taken_from(at) + 1
-    next = if draw.needed == 1 {
-      @draws[step + 1].fresh_cursor()
+    next_ways = with_copy(ways, pile.left, taken)
+    @taken[step] = at
+    @piles[at].left -= 1
+    if step + 1 == @last_start {
+      @finish_deal(machine, next_ways)
     } else {
-      Cursor { pile: at, taken, available: available - 1 }
+      next = if draw.needed == 1 {
+        @draws[step + 1].fresh_cursor()
+      } else {
+        Cursor { pile: at, taken, available: available - 1 }
+      }
+
+      @look_up_pairs(machine, step + 1)
+      @deal_from(machine, step + 1, next, @piles.size, next_ways)
     }
 
-    @piles[at].left -= 1
-    @deal_from(machine, step + 1, next, with_copy(ways, pile.left, taken))
     @piles[at].left += 1
     available -= pile.left
   }
@@ -177,45 +242,72 @@ fn Dealer.deal_from(edit self, machine: Machine, step: Int, cursor: Cursor, ways
   @saved.truncate(base)
 }
 
-// Nearly all of the time goes here.
-inline fn Dealer.deal_last(edit self, machine: Machine, draw: Draw, cursor: Cursor, ways: Int) {
+// At most one hand is still short. Its deals can only end in three ways, so they're added up before
+// they go in the pot.
+simd fn Dealer.finish_deal(edit self, machine: Machine, ways: Int) {
   for player, state in @states {
-    if state.missing == 0 { @strengths[player] = state.strength() }
+    @strengths[player] = if state.missing == 0 { state.strength() } else { 0 }
   }
 
-  for at in cursor.pile..@piles.size {
-    pile = @piles[at]
-    if pile.left == 0 { continue }
+  draw = @draws.get(@last_start) else return @pot.record(@strengths, ways)
 
-    for player in draw.from..draw.to {
-      @strengths[player] = machine.add(@states[player], pile.card).strength()
+  best = @strengths.max() else 0
+  results = if edit @pairs is some(pairs) {
+    pairs.results(@taken[@hands_start..@last_start], best)
+  } else {
+    finish_hand(machine, @states[draw.from], @piles, draw.fresh_cursor(), best)
+  }
+
+  // Only the order of the strengths matters, so the best of the others is called 1.
+  for edit strength in @strengths { strength = u32(strength == best) }
+  ahead = @last_ways - results.behind - results.level
+  for strength, count in [results.behind, results.level, ahead] {
+    @strengths[draw.from] = u32(strength)
+    @pot.record(@strengths, ways * count)
+  }
+}
+
+// allow(deep-input): it recurses once for each card, and a hand has at most 64.
+simd fn finish_hand(
+  machine: Machine,
+  state: State,
+  piles: [Pile],
+  cursor: Cursor,
+  best: Strength,
+  ways: Int = 1,
+) -> Results {
+  decreases state.missing
+
+  var results = Results {}, available = cursor.available
+  if state.missing == 1 {
+    same = piles[cursor.pile]
+    if same.left > cursor.taken {
+      results.add(
+        machine.add(state, same.card).strength(),
+        best,
+        with_copy(ways, same.left - cursor.taken, cursor.taken + 1),
+      )
     }
 
-    @pot.record(@strengths, with_copy(ways, pile.left, cursor.taken_from(at) + 1))
-  }
-}
-
-// With two players a deal can only end in three ways, so those are counted here in registers.
-inline fn Dealer.deal_last_to_two(edit self, machine: Machine, cursor: Cursor, ways: Int) {
-  (first, second) = (@states[0], @states[1])
-  var all = 0, ahead = 0, behind = 0
-  for at in cursor.pile..@piles.size {
-    pile = @piles[at]
-    deals = with_copy(ways, pile.left, cursor.taken_from(at) + 1)
-    (a, b) = (final_strength(machine, first, pile.card), final_strength(machine, second, pile.card))
-    all += deals
-    ahead += deals * Int(a > b)
-    behind += deals * Int(a < b)
+    results.add_times(with_one_card(machine, state, piles[cursor.pile + 1..], best), ways)
+    return results
   }
 
-  @duel.ahead += ahead
-  @duel.behind += behind
-  @duel.level += all - ahead - behind
-}
+  for at in cursor.pile..piles.size {
+    if available < state.missing { break }
+    left = piles[at].left - cursor.taken_from(at)
+    if left == 0 { continue }
 
-// A hand that's already full doesn't get the card.
-inline fn final_strength(machine: Machine, state: State, card: Card) -> Strength {
-  if state.missing == 0 { state.strength() } else { machine.add(state, card).strength() }
+    next = Cursor { pile: at, taken: cursor.taken_from(at) + 1, available: available - 1 }
+    after = machine.add(state, piles[at].card)
+    results.add_times(
+      finish_hand(machine, after, piles, next, best, with_copy(ways, left, next.taken)),
+      1,
+    )
+    available -= left
+  }
+
+  results
 }
 
 inline fn Cursor.taken_from(self, pile: Int) -> Int {

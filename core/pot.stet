@@ -50,6 +50,24 @@ pub inline fn Pot.record(edit self, strengths: [Strength], deals: Size) {
   credit(edit tally.won, strengths, best, deals)
 }
 
+// Adds the deals that another pot has counted, for the same players.
+pub fn Pot.add(edit self, other: Pot) {
+  require other.tallies.size == @tallies.size
+
+  for n, more in other.tallies {
+    @tallies[n] = Tally {
+      deals: @tallies[n].deals + more.deals,
+      won: added(@tallies[n].won, more.won),
+    }
+  }
+}
+
+fn added(first: [Size], second: [Size]) -> List<Size> {
+  require first.size == second.size
+
+  List.filled_by(first.size, player => first[player] + second[player])
+}
+
 inline fn best_of(strengths: [Strength]) -> Strength {
   require strengths.size > 0
 

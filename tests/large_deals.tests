@@ -1,0 +1,88 @@
+// Tries deals that are large enough for each shortcut that `shares` has, against a plain dealer.
+import random { Rng }
+import showdown { Card, Deal, State, Table }
+import ../core/pot { Pot }
+import ./games
+
+// A card that's still to come, for the players in from..to.
+data Draw { from: Int, to: Int, starts_group: Bool }
+
+// Deals the physical cards. Each group takes its own in the deck's order, from `first` on.
+fn deal_plainly(
+  table: Table,
+  states: [State],
+  draws: [Draw],
+  edit undealt: [Card?],
+  first: Int,
+  edit pot: Pot,
+) {
+  draw = draws.first() else return pot.record(states.map(state => state.strength()), 1)
+  for at in (if draw.starts_group { 0 } else { first })..undealt.size {
+    card = undealt[at].take() else continue
+    var next = copy states
+    for edit state in next[draw.from..draw.to] { state = table.add(state, card) }
+    deal_plainly(table, next, draws[1..], edit undealt, at + 1, edit pot)
+    undealt[at] = card
+  }
+}
+
+// Deals everything, and then takes cards back while there are at most `most` ways to deal them.
+fn compare(
+  edit rng: Rng,
+  table: Table,
+  players: Int,
+  board_size: Int,
+  hand_chance: F64,
+  most: Int,
+) {
+  var undealt = table.deck()
+  own_size = table.hand_size() - board_size
+  if undealt.size < board_size + players * own_size { return }
+
+  rng.shuffle(edit undealt)
+  var deal = Deal { hands: [], board: undealt.split_off(undealt.size - board_size), board_size }
+  for _ in 0..players { deal.hands.push(undealt.split_off(undealt.size - own_size)) }
+  if hand_chance > 0.0 {
+    deal.dead = undealt.split_off(min(undealt.size, 3 + rng.below(10)))
+  }
+
+  for _ in 0..12 {
+    var shorter = copy deal
+    player = players - 1 - rng.below(min(players, 3))
+    edit cards = if rng.chance(hand_chance) { shorter.hands[player] } else { shorter.board }
+    card = cards.pop() else continue
+    if table.deal_count(shorter) > most { break }
+    deal = shorter
+    undealt.push(card)
+  }
+
+  var draws = List.filled_by(board_size - deal.board.size, at => Draw {
+    from: 0,
+    to: players,
+    starts_group: at == 0,
+  })
+
+  for player, hand in deal.hands {
+    for at in 0..own_size - hand.size {
+      draws.push(Draw { from: player, to: player + 1, starts_group: at == 0 })
+    }
+  }
+
+  states = deal.hands.map(hand => {
+    var state = table.start()
+    for card in hand + deal.board { state = table.add(state, card) }
+    state
+  })
+
+  var pot = Pot(players), left: List<Card?> = undealt.map(card => card)
+  deal_plainly(table, states, draws, edit left, 0, edit pot)
+  expect table.shares(deal).shares == pot.shares()
+}
+
+test "hands that are short get the plain dealer's shares" (seed: u32) {
+  set_time_limit(120s)
+  var rng = random.new(seed)
+  table = showdown.compile(games.random_flush_rules(edit rng))
+  (players, board_size) = (2 + rng.below(3), rng.below(table.hand_size()))
+  compare(edit rng, table, players, board_size, 0.8, 40_000)
+}
