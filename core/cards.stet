@@ -42,6 +42,12 @@ Card is Equal
 // The undealt copies of a card.
 pub data Pile { card: Card, left: Size }
 
+// Counts the ways after a group takes its nth copy of a card, from the `left` that there were. The
+// division undoes the order of those copies, and is exact.
+pub inline fn with_copy(ways: Int, left: Int, nth: Int) -> Int {
+  if nth == 1 { ways * left } else { ways * left / nth }
+}
+
 // A deck that has been checked. Its cards are numbered a suit at a time, and the jokers come last.
 pub type Catalog {
   pub readonly ranks: Names,

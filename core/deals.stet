@@ -1,6 +1,8 @@
 // Goes through every way to deal the rest of the cards.
 import parallel
-import ./cards { Card, Catalog, Pile }
+import ./boards
+import ./cards { Card, Catalog, Pile, with_copy }
+import ./known_hands
 import ./errors { DealError }
 import ./last_hand { Pairs, Results, with_one_card }
 import ./machine { Machine, State, Strength }
@@ -74,16 +76,16 @@ pub fn play_out(deal: Deal, catalog: Catalog, machine: Machine) -> Outcome {
   draws = plan_draws(deal, machine.hand_size, piles)
   deal_count = count_ways(draws)
 
-  board = machine.add_all(machine.start(), deal.board)
-  states = deal.hands.map(hand => machine.add_all(board, hand))
-  Outcome {
-    deal_count,
-    shares: deal_all(
-      Dealer(draws, piles, states, deal.board_size - deal.board.size),
-      machine,
-      deal_count,
-    ).shares(),
+  board_draws = deal.board_size - deal.board.size
+  held = deal.hands.map(hand => hand + deal.board)
+  pot = if 0 < draws.size and draws.size == board_draws and held.size <= boards.max_players {
+    known_hands.deal_boards(machine, held, piles, deal_count)
+  } else {
+    states = held.map(cards => machine.add_all(machine.start(), cards))
+    deal_all(Dealer(draws, piles, states, board_draws), machine, deal_count)
   }
+
+  Outcome { deal_count, shares: pot.shares() }
 }
 
 fn undealt_piles(deal: Deal, catalog: Catalog) -> List<Pile> {
@@ -312,10 +314,4 @@ simd fn finish_hand(
 
 inline fn Cursor.taken_from(self, pile: Int) -> Int {
   if pile == @pile { @taken } else { 0 }
-}
-
-// Counts the ways after a group takes its nth copy of a card, from the `left` that there were. The
-// division undoes the order of those copies, and is exact.
-inline fn with_copy(ways: Int, left: Int, nth: Int) -> Int {
-  if nth == 1 { ways * left } else { ways * left / nth }
 }

@@ -45,7 +45,7 @@ pub type Machine {
   entries: List<u8>,
   steps: List<Step>,
   frames: [Frame; max_renamings],
-  place_count: Int,
+  pub readonly place_count: Int,
   first: State,
   pub readonly suitless: Suitless? = none,
   pub readonly hand_size: Size,

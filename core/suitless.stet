@@ -18,7 +18,7 @@ pub data SuitCounter { empty: SuitCounts, by_card: List<SuitCounts> }
 pub fn SuitCounter.new(views: [View], kind_count: Size) -> SuitCounter {
   var counter = SuitCounter { empty: 0, by_card: List.filled(kind_count, 0) }
   for view in views {
-    one = u64(1) << (8 * view.suit())
+    one = one_of(view.suit())
     fewest = view.goals.map(goal => goal.to - goal.from).min() else enough
     counter.empty += one * u64(enough - fewest)
 
@@ -37,5 +37,11 @@ pub inline fn SuitCounter.count(self, cards: [Card]) -> SuitCounts {
   for card in cards { counts += @by_card[card.index] }
   counts
 }
+
+// What a card adds if it only counts toward this suit.
+pub fn one_of(suit: Int) -> SuitCounts { u64(1) << (8 * suit) }
+
+// Has a one for each suit that matters.
+pub fn suits_that_matter(counts: SuitCounts) -> SuitCounts { (counts & top_bits) / enough }
 
 pub inline fn any_suit_matters(counts: SuitCounts) -> Bool { counts & top_bits != 0 }

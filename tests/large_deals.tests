@@ -1,6 +1,7 @@
 // Tries deals that are large enough for each shortcut that `shares` has, against a plain dealer.
 import random { Rng }
-import showdown { Card, Deal, State, Table }
+import showdown { Card, Deal, Deck, Part, Rules, State, Table, Wild }
+import ../poker
 import ../core/pot { Pot }
 import ./games
 
@@ -85,4 +86,37 @@ test "hands that are short get the plain dealer's shares" (seed: u32) {
   table = showdown.compile(games.random_flush_rules(edit rng))
   (players, board_size) = (2 + rng.below(3), rng.below(table.hand_size()))
   compare(edit rng, table, players, board_size, 0.8, 40_000)
+}
+
+test "known hands get the plain dealer's shares" (seed: u32, has_flushes: Bool) {
+  set_time_limit(120s)
+  var rng = random.new(seed)
+  rules = if has_flushes {
+    games.random_flush_rules(edit rng, 6)
+  } else {
+    games.random_rules(edit rng, 6)
+  }
+
+  table = showdown.compile(rules)
+  board_size = max(1, table.hand_size() - 1 - rng.below(2))
+  players = if rng.chance(0.1) { 12 + rng.below(2) } else { 1 + rng.below(4) }
+  compare(edit rng, table, players, board_size, 0.0, 40_000)
+}
+
+test "boards on which several suits matter are each counted once" {
+  set_time_limit(120s)
+  ranks: List<Text> = ["1", "2", "3", "4", "5"]
+  table = showdown.compile(Rules {
+    deck: Deck { ranks, suits: ["a", "b", "c", "d"], jokers: ["*", "-"], exceptions: [("5a", 2)] },
+    hand_size: 6,
+    combinations: [
+      poker.high("three", [Part.of_a_kind(3)]),
+      poker.high("flush", [Part.singles(each(3, 4))], :same),
+      poker.high("high card", [Part.singles(2)]),
+    ],
+    wilds: [Wild { cards: ["*"], suits: :only(["a", "b"]) }],
+  })
+
+  var rng = random.new(each(0..3))
+  compare(edit rng, table, 3, 4, 0.0, 40_000)
 }
