@@ -64,7 +64,7 @@ pub fn compile(game: Rules, memory_limit: Size = default_memory_limit) -> Table 
   ranked = patterns.list_patterns(game, catalog, edit spending)
   all_views = views.list_views(ranked, catalog, stand_ins, edit spending)
   table = build_machine(all_views, catalog, stand_ins, game.hand_size, spending)
-  selector = Selector { patterns: ranked, combinations: combinations.list, stand_ins }
+  selector = Selector(ranked, combinations.list, catalog, stand_ins)
   Table { screen: Screen(catalog), catalog, machine: table, selector }
 }
 

@@ -32,7 +32,7 @@ pub type Card {
   // The position of its rank, or for a joker, a position after the ranks.
   pub readonly place: u16,
   // The position of its suit, or for a joker, 0.
-  pub readonly suit: u8,
+  pub readonly suit: u8 where it < max_suits,
   // One more than the position of its suit, or for a joker, 0.
   internal readonly lane: u8 where it < lane_count,
 }

@@ -241,7 +241,7 @@ fn narrowed(
   results
 }
 
-fn suit_set(has_suit: [Bool]) -> SuitSet {
+pub fn suit_set(has_suit: [Bool]) -> SuitSet {
   var suits: SuitSet = 0
   for suit, is_in in has_suit {
     if is_in { suits |= u64(1) << suit }

@@ -1,17 +1,27 @@
 // Decides what each card may be played as.
 import ./cards { Card, Catalog }
 import ./names { Names }
-import ./patterns { Slot }
+import ./patterns { Slot, SuitSet, suit_set }
 import ./rules { Rules, Wild }
 
 // One of the designer's Wilds, with a flag for each rank, suit and combination.
 data Permit { cards: List<Card>, ranks: List<Bool>, suits: List<Bool>, combinations: List<Bool> }
 
-pub type StandIns { permits: List<Permit>, suit_count: Size }
+pub type StandIns {
+  permits: List<Permit>,
+  // Each permit's suits, and by each card's index, the positions of its permits.
+  suit_sets: List<SuitSet>,
+  permits_by_card: List<List<Int>>,
+}
 
 pub fn StandIns.new(rules: Rules, catalog: Catalog, combinations: Names) -> StandIns {
   permits = rules.wilds.map(wild => Permit(wild, catalog, combinations))
-  StandIns { permits, suit_count: catalog.suits.count() }
+  var permits_by_card = List.filled(catalog.kind_count(), List<Int>())
+  for at, permit in permits {
+    for card in permit.cards { permits_by_card[card.index].push(at) }
+  }
+
+  StandIns { suit_sets: permits.map(permit => suit_set(permit.suits)), permits, permits_by_card }
 }
 
 fn Permit.new(wild: Wild, catalog: Catalog, combinations: Names) -> Permit {
@@ -48,31 +58,21 @@ spec fn are_named(cards: [Card], names: [Text], deck: Names) -> Bool {
   }
 }
 
-// A joker's place is past the last rank, so it's never itself.
-pub fn StandIns.may_play_as(self, card: Card, rank: Int, suit: Int, combination: Int) -> Bool {
-  (card.place == rank and card.suit == suit) or @permits.any(permit => {
-    permit.ranks[rank]
-      and permit.suits[suit]
-      and permit.combinations[combination]
-      and permit.cards.has(card)
-  })
+pub fn StandIns.can_fill(self, card: Card, slot: Slot, combination: Int) -> Bool {
+  @suits_for(card, slot, combination) != 0
 }
 
-pub fn StandIns.can_fill(self, card: Card, slot: Slot, combination: Int) -> Bool {
-  if not @is_wild(card) { return slot.takes_as_itself(card) }
-
-  for suit in 0..@suit_count {
-    if slot.takes(suit) and @may_play_as(card, slot.rank, suit, combination) { return true }
+// Returns the suits that a card may be played as in a slot. A joker's place is past the last rank,
+// so it's never itself.
+pub inline fn StandIns.suits_for(self, card: Card, slot: Slot, combination: Int) -> SuitSet {
+  var suits = u64(card.place == slot.rank) << card.suit
+  for at in @permits_by_card[card.index] {
+    if @permits[at].ranks[slot.rank] and @permits[at].combinations[combination] {
+      suits |= @suit_sets[at]
+    }
   }
 
-  false
+  suits & slot.suits
 }
 
-// Lists the suits that a card may be played as in a slot.
-pub fn StandIns.suits_for(self, card: Card, slot: Slot, combination: Int) -> List<Int> {
-  List
-    .filled_by(@suit_count, suit => suit)
-    .filter(suit => slot.takes(suit) and @may_play_as(card, slot.rank, suit, combination))
-}
-
-pub fn StandIns.is_wild(self, card: Card) -> Bool { @permits.any(permit => permit.cards.has(card)) }
+pub fn StandIns.is_wild(self, card: Card) -> Bool { not @permits_by_card[card.index].is_empty() }
