@@ -106,21 +106,20 @@ pub fn Table.hand_size(self) -> Size { @machine.hand_size }
 
 // Returns the strength of the best selection from a full hand.
 pub inline fn Table.strength(self, hand: [Card]) -> Strength fails DealError {
-  @check_hand(hand)
-  @machine.strength(hand)
+  if hand.size != @hand_size() { fail :wrong_hand_size(hand.size) }
+  @machine.strength(hand, held => @check_supply(held))
 }
 
 // Returns the strengths of full hands that follow each other in one list. For many unrelated hands,
 // this is several times faster than a call for each.
 pub fn Table.strengths(self, hands: [Card]) -> List<Strength> fails DealError {
   size = @hand_size()
-  var strengths = List.filled(hands.size.ceil_div(size), Strength(0))
+  var strengths = List.filled(hands.size / size, Strength(0))
   strengths.parallel_chunks(hands_in_chunk, (first, edit chunk) => {
-    part = hands[first * size..].first_items(chunk.size * size)
-    for hand in part.chunks(size) { @check_hand(hand) }
-    @machine.write_strengths(part, edit chunk)
+    @machine.write_strengths(hands[first * size..], edit chunk, held => @check_supply(held))
   })
 
+  if hands.size % size != 0 { fail :wrong_hand_size(hands.size % size) }
   strengths
 }
 
@@ -130,8 +129,7 @@ pub fn Table.best_selection(self, hand: [Card]) -> Selection? fails DealError {
   if strength == 0 { none } else { @selector.select(@catalog, hand, strength) }
 }
 
-inline fn Table.check_hand(self, hand: [Card]) fails DealError {
-  if hand.size != @hand_size() { fail :wrong_hand_size(hand.size) }
+inline fn Table.check_supply(self, hand: [Card]) fails DealError {
   if not @screen.passes(hand) { @catalog.check_supply(hand) }
 }
 

@@ -6,11 +6,10 @@
 import parallel
 import ./budget { Budget }
 import ./errors { RulesError }
-import ./machine { Machine, Step, state_of }
+import ./machine { Machine, State, Step, state_of }
 import ./pools { Pool }
 import ./renamings { Renaming, Renamings }
 import ./rows { Batch, Encoding, Entry, Kind, Shape, Symmetry, padding, width_for }
-import ./suitless { SuitCounter }
 
 pub type Builder {
   pub readonly shape: Shape,
@@ -103,26 +102,16 @@ pub fn Builder.add_level(
   @lay_out(level)
 }
 
-// `root` is the entry for a hand that has no cards yet, and `suitless` for one whose suits won't
-// matter.
-pub fn Builder.finish(
-  take self,
-  root: Entry,
-  hand_size: Size,
-  take suitless: (Entry, SuitCounter)? = none,
-) -> Machine {
+// `root` is the entry for a hand that has no cards yet.
+pub fn Builder.finish(take self, root: Entry, hand_size: Size) -> Machine {
   @bytes.grow_by(padding, 0)
   first = state_of(root, @link.wide_pose + (u32.wrap(root) & @link.wide_mask), hand_size)
-  var machine = Machine(@shape, take @bytes, @steps, first, @row_count)
-  if take suitless is some((entry, counter)) {
-    machine.set_suitless_start(
-      @shape,
-      state_of(entry >> @below.pose_bits, @link.narrow_pose, hand_size),
-      counter,
-    )
-  }
+  Machine(@shape, take @bytes, @steps, first, @row_count)
+}
 
-  machine
+// Returns the state for an entry of the last level that has forgotten all suits.
+pub fn Builder.suitless_state(self, entry: Entry, missing: Size) -> State {
+  state_of(entry >> @below.pose_bits, @link.narrow_pose, missing)
 }
 
 fn Level.new(shape: Shape, below: Encoding) -> Level {

@@ -56,13 +56,13 @@ fn Game.compare(self, edit rng: Rng, merged: Machine, quick: Machine) {
     hand = rng.sample(deck, @hand_size)
     expect strength_in(merged, hand) == @plain_strength(hand)
     expect strength_in(quick, hand) == strength_in(merged, hand)
-    expect quick.strength(hand) == strength_in(merged, hand)
+    expect quick.strength(hand, _ => {}) == strength_in(merged, hand)
   }
 
   for _ in 0..200 {
     hand = List.filled_by(@hand_size, _ => @catalog.card_at(rng.below(@catalog.kind_count())))
     expect strength_in(quick, hand) == strength_in(merged, hand)
-    expect quick.strength(hand) == strength_in(merged, hand)
+    expect quick.strength(hand, _ => {}) == strength_in(merged, hand)
   }
 }
 

@@ -156,7 +156,7 @@ pub fn Catalog.check_supply(self, cards: [Card]) {
   }
 }
 
-inline fn bit_of(card: Card) -> u64 { u64(1) << (card.index % 64) }
+pub inline fn bit_of(card: Card) -> u64 { u64(1) << (card.index % 64) }
 
 // Passes most hands that the deck can supply, without a branch for each card. It counts each card's
 // bit up to three, and starts higher for the cards that have fewer than two copies.

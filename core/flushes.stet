@@ -87,8 +87,13 @@ pub fn build(views: [View], catalog: Catalog, hand_size: Size, edit budget: Budg
   }
 
   root = builder.below.renamed(below.entries[0], renaming_of(first_moves[0]))
-  second = below.entries.get(1).map(entry => (entry, SuitCounter(suited, catalog.kind_count())))
-  builder.finish(root, hand_size, second)
+  second = below.entries.get(1).map(entry => builder.suitless_state(entry, hand_size))
+  var machine = builder.finish(root, hand_size)
+  if second is some(state) {
+    machine.set_suitless_start(catalog, state, SuitCounter(suited, catalog.kind_count()))
+  }
+
+  machine
 }
 
 // Whether all of the view's slots take the same suits, and this many.

@@ -2,10 +2,10 @@
 //
 // Nearly all of a lookup's time is spent waiting for memory, so the table is packed tightly, as
 // rows.stet describes. Two small tables say how to rename a card's suit and unpack an entry.
-import ./cards { Card, lane_count }
+import ./cards { Card, Catalog, bit_of, lane_count }
 import ./renamings { Renaming, max_renamings }
 import ./rows { Entry, Shape }
-import ./suitless { SuitCounter, any_suit_matters }
+import ./suitless { SuitCounter, SuitCounts, any_suit_matters, suits_that_matter }
 
 // The higher strength wins, and equal ones tie. A hand that makes no combination has 0.
 pub type Strength = u32
@@ -53,10 +53,27 @@ pub type Machine {
 }
 
 // The start for hands whose suits don't matter. Every state after it has one pose for its level, so
-// `hops` can have the step ready for each position in a hand and each card.
-pub data Suitless { first: State, counter: SuitCounter, hops: List<Hop> }
+// `hops` can have the step ready for each card at each position in a hand.
+pub data Suitless {
+  first: State,
+  counter: SuitCounter,
+  hops: List<Hop>,
+  left_out: u64,
+  strength_mask: u32,
+}
 
-pub data Hop { start: Size, stride: u32 where it < 1 << 30, mask: u32, shift: u8 where it < 64 }
+// It also has what the card adds to a Glance, so that a hand takes just one pass.
+pub data Hop {
+  card_bit: u64,
+  suit_counts: SuitCounts,
+  start: Size,
+  mask: u32,
+  // These share a field to keep a Hop to 32 bytes. A suitless record is at most a block.
+  stride_and_shift: u32,
+}
+
+// What a hand would be worth without its suits.
+pub data Glance { strength: Strength, suit_counts: SuitCounts, may_repeat: Bool }
 
 const batch_size = 64
 
@@ -100,26 +117,33 @@ pub fn Machine.new(
 
 internal fn Machine.set_suitless_start(
   edit self,
-  shape: Shape,
+  catalog: Catalog,
   first: State,
   take counter: SuitCounter,
 ) {
-  var hops = List<Hop>(), pose = first.pose
-  for _ in 0..@hand_size {
-    (for_jokers, for_suits) = (@steps[pose], @steps[pose + @frames[0].steps[1]])
-    for _ in 0..shape.renamings.suit_count {
-      for place in 0..shape.rank_count { hops.push(for_suits.hop(place)) }
-    }
+  var poses: List<Int> = [first.pose]
+  for dealt in 1..@hand_size { poses.push(@steps[poses[dealt - 1]].next_pose) }
 
-    for place in shape.rank_count..@place_count { hops.push(for_jokers.hop(place)) }
-    pose = for_suits.next_pose
+  var hops = List<Hop>(), left_out = u64(0)
+  for index, suit_counts in counter.by_card {
+    card = catalog.card_at(index)
+    if catalog.copies[index] == 0 { left_out |= bit_of(card) }
+    for pose in poses {
+      step = @steps[pose + @frames[0].steps[card.lane]]
+      start = step.start + Int(card.place) * step.width
+      stride_and_shift = (step.stride << 8) | step.shift
+      hops.push(Hop {
+        card_bit: bit_of(card),
+        suit_counts,
+        start,
+        mask: step.mask,
+        stride_and_shift,
+      })
+    }
   }
 
-  @suitless = Suitless { first, counter, hops }
-}
-
-fn Step.hop(self, place: Int) -> Hop {
-  Hop { start: @start + place * @width, stride: @stride, mask: @mask, shift: @shift }
+  // The first step is for the last card.
+  @suitless = Suitless { first, counter, hops, left_out, strength_mask: @steps[0].next_mask }
 }
 
 pub fn Machine.byte_count(self) -> Int { @entries.size }
@@ -157,35 +181,84 @@ pub inline fn Machine.add_all(self, state: State, cards: [Card]) -> State {
   next
 }
 
-// The hand has to be full.
-pub inline fn Machine.strength(self, hand: [Card]) -> Strength {
-  @suitless_strength(hand) else @add_all(@first, hand).strength()
-}
-
-// Returns none if the hand's suits might matter.
-inline fn Machine.suitless_strength(self, hand: [Card]) -> Strength? {
-  suitless = try @suitless
-  if any_suit_matters(suitless.counter.count(hand)) { return none }
-
-  var entry = suitless.first.entry, first_hop = 0
-  for card in hand {
-    hop = suitless.hops[first_hop + card.index]
-    entry =
-      @entries.load_le64(hop.start + Int(u32.wrap(entry >> hop.shift) & hop.mask) * hop.stride)
-    first_hop += suitless.counter.by_card.size
+// The hand has to be full. `check` is called on it, unless the deck plainly has all of its cards.
+pub inline fn Machine.strength<E>(self, hand: [Card], check: fn([Card]) fails E) -> Strength
+    fails E {
+  suitless = @suitless else {
+    check(hand)
+    return @add_all(@first, hand).strength()
   }
 
-  // The first step is for the last card.
-  u32.wrap(entry) & @steps[0].next_mask
+  glance = @glance(suitless, hand)
+  if glance.may_repeat { check(hand) }
+  if any_suit_matters(glance.suit_counts) {
+    @suited_strength(suitless.counter, hand, glance.suit_counts)
+  } else {
+    glance.strength
+  }
 }
 
-// Writes the strength of each hand. `cards` has the hands one after another.
-pub simd fn Machine.write_strengths(self, cards: [Card], edit strengths: [Strength]) {
+inline fn Machine.glance(self, suitless: Suitless, hand: [Card]) -> Glance {
+  var entry = suitless.first.entry, suit_counts = suitless.counter.empty
+  var seen = suitless.left_out, repeats = u64(0)
+  size = u8(hand.size)
+  for dealt, card in hand {
+    hop = suitless.hops[Int(card.index) * size + dealt]
+    number = u32.wrap(entry >> (hop.stride_and_shift % 64)) & hop.mask
+    entry = @entries.load_le64(hop.start + Int(number) * (hop.stride_and_shift >> 8))
+    suit_counts += hop.suit_counts
+    repeats |= seen & hop.card_bit
+    seen |= hop.card_bit
+  }
+
+  Glance {
+    strength: u32.wrap(entry) & suitless.strength_mask,
+    suit_counts,
+    may_repeat: repeats != 0,
+  }
+}
+
+// Deals the cards of the suits that matter first. Far fewer rows have those alone than have them
+// mixed with others, so they're likelier to be in the cache.
+simd fn Machine.suited_strength(
+  self,
+  counter: SuitCounter,
+  hand: [Card],
+  counts: SuitCounts,
+) -> Strength {
+  var early = u64(0), late = u64(0), state = @first
+  for at, card in hand {
+    matters = counter.by_card[card.index] & suits_that_matter(counts) != 0
+    early |= u64(matters) << at
+    late |= u64(not matters) << at
+  }
+
+  for _ in hand {
+    at = (early | (late * u64(early == 0))).trailing_zeros()
+    (early, late) = (early & ~(u64(1) << at), late & ~(u64(1) << at))
+    state = @add(state, hand[at])
+  }
+
+  state.strength()
+}
+
+// Does what `strength` does for each hand. `cards` has the hands one after another.
+pub simd fn Machine.write_strengths<E>(
+  self,
+  cards: [Card],
+  edit strengths: [Strength],
+  check: fn([Card]) fails E,
+) fails E {
   var waiting = [0; batch_size], count = 0
   for hand in 0..strengths.size {
-    if @suitless_strength(cards.chunk(hand, @hand_size)) is some(strength) {
-      strengths[hand] = strength
-      continue
+    held = cards.chunk(hand, @hand_size)
+    if @suitless is some(suitless) {
+      glance = @glance(suitless, held)
+      if glance.may_repeat { check(held) }
+      strengths[hand] = glance.strength
+      if not any_suit_matters(glance.suit_counts) { continue }
+    } else {
+      check(held)
     }
 
     waiting[count] = hand
