@@ -13,7 +13,7 @@ import ./rules { Rules }
 import ./views { View, list_views }
 import ./wilds { StandIns }
 
-data Game {
+pub data Game {
   catalog: Catalog,
   stand_ins: StandIns,
   patterns: List<Pattern>,
@@ -21,7 +21,7 @@ data Game {
   hand_size: Size,
 }
 
-fn Game.new(rules: Rules, edit budget: Budget) -> Game {
+pub fn Game.new(rules: Rules, edit budget: Budget) -> Game {
   catalog = Catalog(rules.deck)
   stand_ins = StandIns(rules, catalog, Names(rules.combinations.map(each => copy each.name)))
   patterns = list_patterns(rules, catalog, edit budget)

@@ -77,6 +77,10 @@ pub data Glance { strength: Strength, suit_counts: SuitCounts, may_repeat: Bool 
 
 const batch_size = 64
 
+// Sorting a hand only pays if it fits in one vector, and the table doesn't fit in the cache.
+const max_sorted_cards = 8
+const cached_bytes = 4 << 20
+
 internal fn state_of(entry: Entry, pose: u32, missing: Size) -> State {
   State { entry, pose, renaming: 0, missing }
 }
@@ -186,7 +190,11 @@ pub inline fn Machine.strength<E>(self, hand: [Card], check: fn([Card]) fails E)
     fails E {
   suitless = @suitless else {
     check(hand)
-    return @add_all(@first, hand).strength()
+    return if hand.size <= max_sorted_cards and @entries.size > cached_bytes {
+      @sorted_strength(hand)
+    } else {
+      @add_all(@first, hand).strength()
+    }
   }
 
   glance = @glance(suitless, hand)
@@ -216,6 +224,24 @@ inline fn Machine.glance(self, suitless: Suitless, hand: [Card]) -> Glance {
     suit_counts,
     may_repeat: repeats != 0,
   }
+}
+
+// Deals the cards from the highest place down. Hands in one order reach far fewer entries than
+// hands in any, so those are likelier to be in the cache.
+simd fn Machine.sorted_strength(self, hand: [Card]) -> Strength {
+  require hand.size <= max_sorted_cards
+
+  var keys = [i32(0); max_sorted_cards]
+  for at, card in hand {
+    key = (i32(card.place) << 10) | (i32(card.lane) << 3) | i32(at)
+    var above = [i32.max_value(); max_sorted_cards]
+    for k in 1..max_sorted_cards { above[k] = keys[k - 1] }
+    for k in 0..max_sorted_cards { keys[k] = max(keys[k], min(above[k], key)) }
+  }
+
+  var state = @first
+  for key in keys[..hand.size] { state = @add(state, hand[key & 7]) }
+  state.strength()
 }
 
 // Deals the cards of the suits that matter first. Far fewer rows have those alone than have them
