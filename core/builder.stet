@@ -26,7 +26,7 @@ pub type Builder {
 data Link { wide_pose: u32, wide_mask: u32, narrow_pose: u32, narrow_mask: u32 }
 
 // The level that's being added.
-type Level {
+pub type Level {
   // The narrow rests, the wide rests, and then the own parts by their number of blocks.
   pools: List<Pool<u8>>,
   // The pose of each kind of row, under each renaming.
@@ -35,9 +35,6 @@ type Level {
   // For each state, its own part's number over its rest's, and its pose.
   parts: List<u64> = [],
   state_poses: List<u16> = [],
-  // These only serve to count the rows. Most own parts go with just one rest.
-  first_rests: List<List<u32>>,
-  other_rows: List<Set<u64>>,
 }
 
 data Pose { own_blocks: u8, rest_pool: u8, renaming: Renaming }
@@ -47,8 +44,8 @@ const wide_rests = 1
 const first_own_pool = 2
 
 // Threads fill one wave of batches while the last is being stored.
-const batches_in_wave = 24
-const entries_in_batch = 32_000
+const batches_in_wave = 12
+const entries_in_batch = 24_000
 
 const bytes_per_state = 12
 const bytes_per_record = 28
@@ -65,15 +62,15 @@ pub fn Builder.new(take shape: Shape, highest_strength: u32) -> Builder {
   }
 }
 
-// Adds the next level up, and returns an entry for each of its states, in order. The states come in
-// groups, and `fill` pushes the rows for the groups in a range.
-pub fn Builder.add_level(
-  edit self,
+// Collects the rows of the next level up. Its states come in groups, and `fill` pushes the rows for
+// the groups in a range. The caller can free what that needed before it adds the level.
+pub fn Builder.gather(
+  self,
   state_count: Int,
   group_count: Int,
   edit budget: Budget,
-  fill: pure fn(Int, Int, Encoding, edit Batch),
-) -> List<Entry> {
+  fill: pure fn(Int, Int, edit Batch),
+) -> Level {
   budget.spend(state_count * bytes_per_state)
   var level = Level(@shape, @below)
   level.parts.reserve_exact(state_count)
@@ -90,7 +87,7 @@ pub fn Builder.add_level(
         batch.clear()
         from = first + number * groups_in_batch
         if from < group_count {
-          fill(from, min(from + groups_in_batch, group_count), @below, edit batch)
+          fill(from, min(from + groups_in_batch, group_count), edit batch)
         }
       }),
     )
@@ -99,7 +96,7 @@ pub fn Builder.add_level(
   }
 
   level.store_all(full, @shape.renamings, edit budget)
-  @lay_out(level)
+  level
 }
 
 // `root` is the entry for a hand that has no cards yet.
@@ -121,12 +118,7 @@ fn Level.new(shape: Shape, below: Encoding) -> Level {
     pools.push(Pool<u8>.new(shape.row_size(blocks) * below.width(blocks == 0)))
   }
 
-  Level {
-    pools,
-    poses: [Pose { own_blocks: 0, rest_pool: narrow_rests, renaming: 0 }],
-    first_rests: List.filled(suit_count, List<u32>()),
-    other_rows: List.filled(suit_count, Set<u64>()),
-  }
+  Level { pools, poses: [Pose { own_blocks: 0, rest_pool: narrow_rests, renaming: 0 }] }
 }
 
 // Returns the kind's position, and gives it its poses if it's new.
@@ -195,17 +187,27 @@ simd fn Level.store(edit self, batch: Batch, renamings: Renamings) {
 
     @parts.push((u64(own) << 32) | rest)
     @state_poses.push(@kinds.value_at(positions[row.kind])[row.renaming])
-    @count_row(kind, own, 2 * rest + rest_pool(kind))
   }
 }
 
-inline fn Level.count_row(edit self, kind: Kind, own: u32, rest: u32) {
-  edit first_rests = @first_rests[kind.own_blocks]
-  if own == first_rests.size {
-    first_rests.push(rest)
-  } else if first_rests[own] != rest {
-    @other_rows[kind.own_blocks].add((u64(own) << 32) | rest)
+// A row is an own part and a rest. Most own parts go with just one rest.
+fn count_rows(parts: [u64], state_poses: [u16], poses: [Pose], suit_count: Int) -> Int {
+  var first_rests = List.filled(suit_count, List<u32>())
+  var others = List.filled(suit_count, List<Int>())
+  for state, numbers in parts {
+    pose = poses[state_poses[state]]
+    (own, rest) = (Int(numbers >> 32), 2 * u32.wrap(numbers) + pose.rest_pool)
+    edit firsts = first_rests[pose.own_blocks]
+    if own == firsts.size { firsts.push(rest) }
+    if firsts[own] != rest { others[pose.own_blocks].push((own << 32) | rest) }
   }
+
+  for edit rows in others {
+    rows.sort_by_int(row => row)
+    rows.dedup()
+  }
+
+  first_rests.sum(rests => rests.size) + others.sum(rows => rows.size)
 }
 
 // Where the two numbers are in an entry that has a certain pose.
@@ -225,8 +227,9 @@ fn Level.fields(self, pose: Pose, pose_bits: Int) -> Fields {
 
 fn bits_to_number(count: Int) -> u8 { u8(max(count - 1, 0).bit_width()) }
 
-// Moves a finished level into the table, now that it's known how wide its numbers are.
-fn Builder.lay_out(edit self, take level: Level) -> List<Entry> {
+// Moves a finished level into the table, now that it's known how wide its numbers are. Returns
+// an entry for each of its states, in order.
+pub fn Builder.add_level(edit self, take level: Level) -> List<Entry> {
   pose_bits = bits_to_number(level.poses.size)
   fields = level.poses.map(pose => level.fields(pose, pose_bits))
   narrow_fields = level.fields(level.poses[0], 0)
@@ -252,13 +255,17 @@ fn Builder.lay_out(edit self, take level: Level) -> List<Entry> {
     narrow: width_for(narrow_fields.end()),
   }
 
-  @row_count += level.first_rests.take().sum(rests => rests.size)
-  @row_count += level.other_rows.take().sum(rows => rows.size)
-
   var records = List<List<u8>>()
   for pool in level.pools.take() { records.push(pool.into_items()) }
-  @bytes.reserve_exact(records.sum(bytes => bytes.size) + padding)
-  for bytes in take records { @bytes.extend(bytes) }
+  (_, row_count) = parallel.both_complete(
+    () => {
+      @bytes.reserve_exact(records.sum(bytes => bytes.size) + padding)
+      for edit bytes in records { @bytes.extend(bytes.take()) }
+    },
+    () => count_rows(level.parts, level.state_poses, level.poses, @shape.renamings.suit_count),
+  )
+
+  @row_count += row_count
 
   var entries = level.parts.take()
   for state, edit entry in entries {

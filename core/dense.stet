@@ -35,13 +35,13 @@ pub fn build(
     hands.numbers,
     hand_size - 1,
     columns,
+    hands.strengths.take(),
+    strength => strength,
     edit budget,
-    hand => hands.strengths[hand],
   )
-  hands.strengths = []
   for size in reverse 0..hand_size - 1 {
     entries =
-      add_level(edit builder, hands.numbers, size, columns, edit budget, hand => entries[hand])
+      add_level(edit builder, hands.numbers, size, columns, entries, entry => entry, edit budget)
   }
 
   builder.finish(entries[0], hand_size)
@@ -57,22 +57,28 @@ fn has_few_hands(symbol_count: Int, hand_size: Int, limit: Int) -> Bool {
   true
 }
 
-// Adds a state for each hand of this size. `entry_of` is for the hands that have one card more.
-fn add_level(
+// Adds a state for each hand of this size. `larger` has an item for each hand of one card more.
+fn add_level<T: Plain>(
   edit builder: Builder,
   numbers: Multisets,
   size: Int,
   columns: [u16],
+  take larger: List<T>,
+  entry_of: pure fn(T) -> Entry,
   edit budget: Budget,
-  entry_of: pure fn(Int) -> Entry,
 ) -> List<Entry> {
-  shape = copy builder.shape
   count = numbers.count(size)
-  builder.add_level(count, count, edit budget, (from, to, below, edit batch) => {
+  level = builder.gather(count, count, edit budget, (from, to, edit batch) => {
     var row = List.filled(columns.size, Entry(0))
-    numbers.each(size, from, to, (_, successors) => {
-      for column, edit entry in row { entry = entry_of(successors[columns[column]]) }
-      batch.push(shape, below, row, shape.renamings.suit_count)
+    numbers.each(size, from, to, (hand, successors) => {
+      // Each symbol's successors mostly come one after another, but there are too many symbols for
+      // the processor to notice.
+      for symbol in hand % 8..successors.size by 8 { larger.prefetch(successors[symbol] + 24) }
+      for column, edit entry in row { entry = entry_of(larger[successors[columns[column]]]) }
+      batch.push(builder.shape, builder.below, row, builder.shape.renamings.suit_count)
     })
   })
+
+  larger = []
+  builder.add_level(level)
 }

@@ -19,6 +19,10 @@ data States { starts: List<Int>, prospects: List<u32> }
 
 inline fn States.of_hand(self, hand: Int) -> [u32] { @prospects[@starts[hand]..@starts[hand + 1]] }
 
+inline fn States.of_next_hand(self, hand: Int) -> [u32] {
+  if hand + 2 < @starts.size { @of_hand(hand + 1) } else { [] }
+}
+
 // `symbols` has the symbol for each entry of a row of one block.
 data Ranks { shape: Shape, numbers: Multisets, symbols: List<u16> }
 
@@ -65,25 +69,29 @@ pub fn build(views: [View], catalog: Catalog, hand_size: Size, edit budget: Budg
   }
 
   for size in reverse 0..hand_size {
-    level = Level { size, states: states.remove(size), prospects: levels.remove(1) }
-    entries = builder.add_level(
+    var level = Level { size, states: states.remove(size), prospects: levels.remove(1) }
+    gathered = builder.gather(
       level.states.prospects.size,
       numbers.count(size),
       edit budget,
-      (from, to, encoding, edit batch) => {
+      (from, to, edit batch) => {
         if size + 1 == hand_size {
-          ranks.push_last_rows(level, below.entries, from, to, encoding, edit batch)
+          ranks.push_last_rows(level, below.entries, from, to, builder.below, edit batch)
         } else {
-          ranks.push_rows(level, below, from, to, encoding, edit batch)
+          ranks.push_rows(level, below, from, to, builder.below, edit batch)
         }
       },
     )
 
+    // What's finished with is freed first, since memory peaks as a level is added.
+    level.prospects.moves = []
     below = Below {
       prospect_count: level.prospects.blocks.size,
       states: take level.states,
-      entries,
+      entries: [],
     }
+
+    below.entries = builder.add_level(gathered)
   }
 
   root = builder.below.renamed(below.entries[0], renaming_of(first_moves[0]))
@@ -124,6 +132,11 @@ fn Ranks.next_states(
     var reached = List<u32>()
     var last_seen_in = List.filled(prospect_count, u32(0))
     for hand in 0..@numbers.term(size - 1, symbol + 1) {
+      moves.prefetch(
+        smaller.of_next_hand(hand),
+        places[0],
+        places[0] + moves.stride - @symbols.size + 1,
+      )
       for prospect in smaller.of_hand(hand) {
         row = moves.moves[Int(prospect) * moves.stride..]
         for place in places {
@@ -169,6 +182,7 @@ simd fn Ranks.push_last_rows(
     for place, symbol in @symbols { by_rank[place] = strengths[successors[symbol]] }
     for column in @symbols.size..stride { by_rank[column] = by_rank[column - @shape.rank_count] }
 
+    level.prospects.prefetch(level.states.of_next_hand(hand), 0, stride)
     for prospect in level.states.of_hand(hand) {
       by_suit = level.prospects.moves[prospect * stride..][..stride]
       for column in 0..stride {
@@ -219,6 +233,7 @@ simd fn Ranks.push_rows(
       }
     }
 
+    level.prospects.prefetch(level.states.of_next_hand(hand), 0, stride)
     for at, prospect in own {
       batch.push(@shape, encoding, rows[at * stride..], level.prospects.blocks[prospect])
     }

@@ -73,31 +73,27 @@ fn copy_out(diagram: Diagram, root: Node, shape: Shape, hand_size: Size) -> Mach
   var entries = List<Entry>()
   for level in 1..=hand_size {
     nodes = reached[level]
-    added = builder.add_level(
-      nodes.size,
-      nodes.size,
-      edit uncounted,
-      (from, to, below, edit batch) => {
-        var nexts = List.filled(diagram.width, Node(0)), row = List<Entry>()
-        for node in nodes[from..to] {
-          diagram.read_row(level, node, edit nexts)
-          row.clear()
-          for next in nexts[shape.rank_count..diagram.block_size] { row.push(next) }
-          for block in nexts.chunks(diagram.block_size) {
-            for next in block[..shape.rank_count] { row.push(next) }
-          }
-
-          if level > 1 {
-            for edit next in row {
-              next = below.renamed(entries[id_of(u32(next))], turns[turn_of(u32(next))])
-            }
-          }
-
-          batch.push(shape, below, row, diagram.suit_count)
+    gathered = builder.gather(nodes.size, nodes.size, edit uncounted, (from, to, edit batch) => {
+      var nexts = List.filled(diagram.width, Node(0)), row = List<Entry>()
+      for node in nodes[from..to] {
+        diagram.read_row(level, node, edit nexts)
+        row.clear()
+        for next in nexts[shape.rank_count..diagram.block_size] { row.push(next) }
+        for block in nexts.chunks(diagram.block_size) {
+          for next in block[..shape.rank_count] { row.push(next) }
         }
-      },
-    )
 
+        if level > 1 {
+          for edit next in row {
+            next = builder.below.renamed(entries[id_of(u32(next))], turns[turn_of(u32(next))])
+          }
+        }
+
+        batch.push(shape, builder.below, row, diagram.suit_count)
+      }
+    })
+
+    added = builder.add_level(gathered)
     entries = List.filled(diagram.row_count(level), 0)
     for at, node in nodes { entries[id_of(node)] = added[at] }
   }

@@ -39,9 +39,23 @@ inline fn Pool.probe(self, record: [T], hash: u32) -> Int {
   var at = Int(hash) & mask
   loop {
     entry = @index[at]
-    if entry == 0 or (entry >> 32 == hash and @record(u32.wrap(entry) - 1) == record) { return at }
+    if entry == 0 or (entry >> 32 == hash and are_equal(@record(u32.wrap(entry) - 1), record)) {
+      return at
+    }
+
     at = (at + 1) & mask
   }
+}
+
+// `==` would make a call, and read a short record back from memory that has only just been written.
+inline fn are_equal<T: Plain + Equal>(stored: [T], record: [T]) -> Bool {
+  if record.size > 8 { return stored == record }
+
+  for at, item in record {
+    if stored[at] != item { return false }
+  }
+
+  true
 }
 
 pub inline fn Pool.prefetch_index(self, hash: u32) {

@@ -21,6 +21,14 @@ pub inline fn renaming_of(move: Move) -> Renaming { u8(move & ((1 << renaming_bi
 // of the dead ones. The rows are `stride` apart.
 pub data Prospects { blocks: List<u8> = [], stride: u32 = 0, moves: List<Move> = [] }
 
+pub inline fn Prospects.prefetch(self, prospects: [u32], from_column: Int, to_column: Int) {
+  for prospect in prospects {
+    row = Int(prospect) * @stride
+    for column in from_column..to_column - 1 by 16 { @moves.prefetch(row + column) }
+    @moves.prefetch(row + to_column - 1)
+  }
+}
+
 const prospects_in_chunk = 128
 
 // Returns the prospects at each level. Those at the top are for `starts`, and each one's move is
@@ -32,11 +40,9 @@ pub fn follow(
   edit budget: Budget,
 ) -> (List<Prospects>, List<Move>) {
   var levels = List.filled(tracks.levels.size, Prospects {})
-  var found = Found(shape), sorter = Sorter(shape), first_moves = List<Move>()
+  var found = Found(shape), first_moves = List<Move>()
   for start in starts {
-    sorter.tracks.copy_from(start)
-    renaming = sorter.sort(shape.renamings)
-    first_moves.push((found.add(sorter.sorted, 0) << renaming_bits) | renaming)
+    first_moves.push(move_to(shape.renamings, suit => start[suit], sorted => found.add(sorted, 0)))
   }
 
   for level in reverse 1..levels.size {
@@ -53,7 +59,14 @@ pub fn follow(
 // its places. `first_places` has the lowest place that may follow each prospect.
 data Found { pool: Pool<Track>, first_places: List<u16> = [] }
 
-fn Found.new(shape: Shape) -> Found { Found { pool: Pool<Track>.new(shape.renamings.suit_count) } }
+// A prospect of fewer than five suits is padded with dead tracks.
+fn Found.new(shape: Shape) -> Found {
+  Found { pool: Pool<Track>.new(max(shape.renamings.suit_count, max_shuffled_suits)) }
+}
+
+inline fn prospect_in(pool: Pool<Track>, number: Int, shape: Shape) -> [Track] {
+  pool.record(u32(number))[..shape.renamings.suit_count]
+}
 
 inline fn Found.add(edit self, prospect: [Track], place: u16) -> u32 {
   number = @pool.add(prospect, hash_of(prospect))
@@ -63,15 +76,13 @@ inline fn Found.add(edit self, prospect: [Track], place: u16) -> u32 {
 }
 
 simd fn find_next(found: Found, rows: Pool<Track>, shape: Shape, edit budget: Budget) -> Found {
-  var next = Found(shape), sorter = Sorter(shape)
+  var next = Found(shape)
   for number, first_place in found.first_places {
-    prospect = found.pool.record(u32(number))
+    prospect = prospect_in(found.pool, number, shape)
     (blocks, count_before) = (block_count(prospect), next.pool.count)
     for place in first_place..shape.row_size(1) {
       for suit in 0..if place < shape.joker_count { 1 } else { blocks } {
-        sorter.deal(prospect, rows, shape, suit, place)
-        _ = sorter.sort(shape.renamings)
-        _ = next.add(sorter.sorted, u16(place))
+        _ = deal(prospect, rows, shape, suit, place, sorted => next.add(sorted, u16(place)))
       }
     }
 
@@ -96,30 +107,20 @@ fn list_moves(
   shape: Shape,
   is_last_card: Bool,
 ) -> Prospects {
-  blocks = List.filled_by(pool.count, number => u8(block_count(pool.record(u32(number)))))
+  blocks = List.filled_by(pool.count, number => u8(block_count(prospect_in(pool, number, shape))))
   stride = shape.row_size(blocks.max() else 1)
   var moves = List.filled(pool.count * stride, Move(0))
   moves.parallel_chunks(prospects_in_chunk * stride, (start, edit chunk) => {
-    var sorter = Sorter(shape)
     for at in 0..chunk.size / stride {
-      prospect = pool.record(u32(start / stride + at))
-      sorter.write_moves(prospect, below, rows, shape, is_last_card, edit chunk.chunk(at, stride))
+      prospect = prospect_in(pool, start / stride + at, shape)
+      write_moves(prospect, below, rows, shape, is_last_card, edit chunk.chunk(at, stride))
     }
   })
 
   Prospects { blocks, stride: u32(stride), moves }
 }
 
-// Room for each suit's track, before and after they're put in order.
-data Sorter { tracks: List<Track>, sorted: List<Track> }
-
-fn Sorter.new(shape: Shape) -> Sorter {
-  tracks = List.filled(shape.renamings.suit_count, dead)
-  Sorter { tracks, sorted: tracks }
-}
-
-simd fn Sorter.write_moves(
-  edit self,
+simd fn write_moves(
   prospect: [Track],
   below: Pool<Track>,
   rows: Pool<Track>,
@@ -129,67 +130,103 @@ simd fn Sorter.write_moves(
 ) {
   for suit in 0..block_count(prospect) {
     for place in (if suit == 0 { 0 } else { Int(shape.joker_count) })..shape.row_size(1) {
-      @deal(prospect, rows, shape, suit, place)
       moves[suit * shape.rank_count + place] = if is_last_card {
-        @tracks.max() else dead
+        var best = dead
+        for at, track in prospect {
+          best = max(best, next_track(track, rows, shape, place, at == suit))
+        }
+
+        best
       } else {
-        renaming = @sort(shape.renamings)
-        next = below.find(@sorted, hash_of(@sorted))
-          else panic("every prospect that can be reached was found")
-        (next << renaming_bits) | renaming
+        deal(prospect, rows, shape, suit, place, sorted => {
+          below.find(sorted, hash_of(sorted))
+            else panic("every prospect that can be reached was found")
+        })
       }
     }
   }
 }
 
 // A place here is a position in a row of one block, so the jokers come first.
-inline fn Sorter.deal(
-  edit self,
+inline fn next_track(
+  track: Track,
+  rows: Pool<Track>,
+  shape: Shape,
+  place: Int,
+  is_own_suit: Bool,
+) -> Track {
+  column = if is_own_suit or place < shape.joker_count { place } else { place + shape.rank_count }
+  rows.items[Int(track) * rows.record_size + column]
+}
+
+inline fn deal(
   prospect: [Track],
   rows: Pool<Track>,
   shape: Shape,
   suit: Int,
   place: Int,
-) {
-  as_other = if place < shape.joker_count { place } else { place + shape.rank_count }
-  for at, edit track in @tracks {
-    track = rows.items[Int(prospect[at]) * rows.record_size + as_other]
-  }
-
-  @tracks[suit] = rows.record(prospect[suit])[place]
+  number_of: fn([Track]) -> u32,
+) -> Move {
+  move_to(
+    shape.renamings,
+    at => next_track(prospect[at], rows, shape, place, at == suit),
+    number_of,
+  )
 }
 
-// Returns the renaming that takes each suit to its position in `sorted`.
-inline fn Sorter.sort(edit self, renamings: Renamings) -> Renaming {
-  if not renamings.has_every_order() { return @turn(renamings) }
+// Puts the suits' tracks in order, and returns the move to the prospect that they make.
+inline fn move_to(
+  renamings: Renamings,
+  track_of: fn(Int) -> Track,
+  number_of: fn([Track]) -> u32,
+) -> Move {
+  if not renamings.has_every_order() {
+    var turned = List.filled_by(renamings.suit_count, track_of)
+    first = best_first(turned)
+    turned.rotate_left(first)
+    return (number_of(turned) << renaming_bits) | renamings.turn(turned.size - first)
+  }
 
+  // With a fixed count, all of this stays in registers.
   var keys = [u64(0); max_shuffled_suits]
   for suit in 0..max_shuffled_suits {
-    if suit < @tracks.size { keys[suit] = (u64(@tracks[suit]) << 3) | u64(7 - suit) }
+    if suit < renamings.suit_count { keys[suit] = (u64(track_of(suit)) << 3) | u64(7 - suit) }
   }
 
-  var slots = [0; max_shuffled_suits]
-  for suit in 0..max_shuffled_suits {
-    for other in 0..max_shuffled_suits { slots[suit] += Int(keys[other] > keys[suit]) }
-    if suit < @tracks.size { @sorted[slots[suit]] = @tracks[suit] }
-  }
-
-  renamings.find(suit => slots[suit])
+  (a, b, c, d, e) = falling(keys[0], keys[1], keys[2], keys[3], keys[4])
+  suits = [~a & 7, ~b & 7, ~c & 7, ~d & 7, ~e & 7]
+  number = number_of([u32(a >> 3), u32(b >> 3), u32(c >> 3), u32(d >> 3), u32(e >> 3)])
+  (number << renaming_bits) | renamings.inverse(renamings.find(slot => Int(suits[slot])))
 }
 
-// Where suits can only be moved along, this takes the turn that's last in dictionary order.
-fn Sorter.turn(edit self, renamings: Renamings) -> Renaming {
-  count = @tracks.size
+// A sorting network.
+inline fn falling(
+  first: u64,
+  second: u64,
+  third: u64,
+  fourth: u64,
+  fifth: u64,
+) -> (u64, u64, u64, u64, u64) {
+  var (a, b, c, d, e) = (first, second, third, fourth, fifth)
+  (a, d, b, e) = (max(a, d), min(a, d), max(b, e), min(b, e))
+  (a, c, b, d) = (max(a, c), min(a, c), max(b, d), min(b, d))
+  (a, b, c, e) = (max(a, b), min(a, b), max(c, e), min(c, e))
+  (b, c, d, e) = (max(b, c), min(b, c), max(d, e), min(d, e))
+  (a, b, max(c, d), min(c, d), e)
+}
+
+// Where suits can only be moved along, the order starts at the one that makes it last in dictionary
+// order.
+fn best_first(by_suit: [Track]) -> Int {
+  count = by_suit.size
   var first = 0
   for other in 1..count {
     for at in 0..count {
-      (best, rival) = (@tracks[(first + at) % count], @tracks[(other + at) % count])
+      (best, rival) = (by_suit[(first + at) % count], by_suit[(other + at) % count])
       if rival > best { first = other }
       if rival != best { break }
     }
   }
 
-  @sorted[..count - first].copy_from(@tracks[first..])
-  @sorted[count - first..].copy_from(@tracks[..first])
-  renamings.turn(count - first)
+  first
 }

@@ -63,7 +63,10 @@ inline fn code_of(suit_count: Int, image_of: fn(Int) -> Int) -> Int {
   if suit_count > max_shuffled_suits { return image_of(0) }
 
   var code = 0
-  for suit in 0..suit_count { code = code * max_shuffled_suits + image_of(suit) }
+  for suit in 0..max_shuffled_suits {
+    if suit < suit_count { code = code * max_shuffled_suits + image_of(suit) }
+  }
+
   code
 }
 

@@ -104,7 +104,7 @@ pub simd fn Batch.push(edit self, shape: Shape, below: Encoding, row: [Entry], b
   order = sort_suits(shape, below, row, blocks) else search_orders(shape, below, row, blocks)
   back = shape.renamings.inverse(order.renaming)
   room = shape.row_size(order.own_blocks + 1) * below.wide + padding
-  if @bytes.size < @used + room { @bytes.grow_to(2 * (@used + room), 0) }
+  if @bytes.size < @used + room { @bytes.grow_to(@used + @used / 4 + room, 0) }
 
   is_suitless = order.own_blocks == 0
   var own_hash = @pack(below, row[..shape.joker_count], back, is_suitless)
