@@ -138,17 +138,19 @@ fn Search.mark(
     slot = left.trailing_zeros()
     left &= left - 1
 
-    // Equal slots, and equal symbols, are only tried in one order.
+    // Equal slots are only tried in one order.
     if slot > 0 and (open >> (slot - 1)) & 1 == 1 and @slots[slot - 1] == @slots[slot] { continue }
-    ceiling = previous.0 - Int(slot < previous.1)
     fillers = @fillers[@slots[slot]]
     if fillers[fillers.size - 1].symbol < floor { continue }
 
+    // So are two symbols that could take each other's slots, as wild cards can.
+    may_swap = slot < previous.1 and fillers.any(filler => filler.symbol == previous.0)
     others = open ^ (u64(1) << slot)
     next_floor = lowest_last_symbol(@slots, @fillers, others)
     for filler in fillers {
-      if filler.symbol > ceiling { break }
+      if filler.symbol > previous.0 { break }
       if filler.symbol < floor or used[filler.seen_as] >= @supply[filler.seen_as] { continue }
+      if may_swap and @fillers[@slots[previous.1]].has(filler) { continue }
 
       sum = number + terms[filler.symbol]
       if others == 0 {
