@@ -27,4 +27,5 @@
 - `best_selection` gives the same cards for any order of the hand. It prefers cards that aren't wild,
   and where a wild card has a choice of suits, one that the hand doesn't hold.
 - Rule 6 compares futures over all further cards, even repeats that the deck couldn't deal, and the
-  table has rows for those.
+  table has rows for those. A poker-like game's table also has a few rows for whole hands whose
+  suits can't matter, and `row_count` includes them.

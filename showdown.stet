@@ -55,7 +55,7 @@ const hands_in_chunk = 256
 pub type Table { catalog: Catalog, screen: Screen, machine: Machine, selector: Selector }
 
 // Fails with `too_large` once its work has taken about `memory_limit` bytes. The finished table is
-// usually a small part of that.
+// only a part of that.
 pub fn compile(game: Rules, memory_limit: Size = default_memory_limit) -> Table fails RulesError {
   var spending = Budget(memory_limit)
   catalog = Catalog(game.deck)
@@ -110,8 +110,8 @@ pub inline fn Table.strength(self, hand: [Card]) -> Strength fails DealError {
   @machine.strength(hand, held => @check_supply(held))
 }
 
-// Returns the strengths of full hands that follow each other in one list. For many unrelated hands,
-// this is several times faster than a call for each.
+// Returns the strengths of full hands that follow each other in one list. Their waits for memory
+// overlap, so with a large table this is faster than a call for each.
 pub fn Table.strengths(self, hands: [Card]) -> List<Strength> fails DealError {
   size = @hand_size()
   var strengths = List.filled(hands.size / size, Strength(0))
