@@ -1,6 +1,6 @@
 // Compares each way to build a table with a plain reading of the patterns.
 import random { Rng }
-import ../tests/games
+import ../tests/games { Limits, Scale }
 import ./budget { Budget }
 import ./cards { Card, Catalog }
 import ./dense
@@ -69,7 +69,7 @@ fn Game.compare(self, edit rng: Rng, merged: Machine, quick: Machine) {
 test "visiting every hand makes the table that merging does" (seed: u32) {
   set_time_limit(120s)
   var rng = random.new(seed), budget = Budget(1 << 30)
-  game = Game(games.random_rules(edit rng, most_suits: 7), edit budget)
+  game = Game(games.random_rules(edit rng, Limits { suits: (1, 7) }), edit budget)
   merged = merging.build(game.views, game.catalog, game.hand_size, edit budget)
   quick = dense.build(game.views, game.catalog, game.stand_ins, game.hand_size, edit budget)
     else panic("a made-up game is small")
@@ -89,7 +89,7 @@ test "a prospect of many suits has one number, even where two of its tracks are 
 
 fn compare_flush_game(seed: u32) {
   var rng = random.new(seed), budget = Budget(1 << 30)
-  game = Game(games.random_flush_rules(edit rng, most_suits: 7), edit budget)
+  game = Game(games.random_flush_rules(edit rng, Limits { suits: (1, 7) }), edit budget)
   merged = merging.build(game.views, game.catalog, game.hand_size, edit budget)
   quick = flushes.build(game.views, game.catalog, game.hand_size, edit budget) else return
 
@@ -97,4 +97,24 @@ fn compare_flush_game(seed: u32) {
   expect quick.row_count == merged.row_count
     or (quick.suitless is not none and quick.row_count > merged.row_count)
   game.compare(edit rng, merged, quick)
+}
+
+test "in larger games too, each way to build a table gives the patterns' strengths" (
+  seed: u32,
+  is_like_poker: Bool,
+) {
+  set_time_limit(120s)
+  var rng = random.new(seed), budget = Budget(1 << 30)
+  scale = each(Scale.long_hands, :many_ranks, :many_suits)
+  game = Game(games.random_game(edit rng, scale, is_like_poker), edit budget)
+  merged = merging.build(game.views, game.catalog, game.hand_size, edit budget)
+  if dense.build(game.views, game.catalog, game.stand_ins, game.hand_size, edit budget)
+      is some(quick) {
+    expect quick.row_count == merged.row_count
+    game.compare(edit rng, merged, quick)
+  }
+
+  if flushes.build(game.views, game.catalog, game.hand_size, edit budget) is some(quick) {
+    game.compare(edit rng, merged, quick)
+  }
 }

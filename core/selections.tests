@@ -1,6 +1,6 @@
 // Compares the selector with a plain one, which has to show the very same cards.
 import random
-import ../tests/games
+import ../tests/games { Scale }
 import ./budget { Budget }
 import ./names { Names }
 import ./patterns { list_patterns }
@@ -96,12 +96,7 @@ test "in any game, the cards that are shown are the plain selector's" (
 ) {
   set_time_limit(120s)
   var rng = random.new(seed), budget = Budget(1 << 30)
-  var rules = if has_flushes {
-    games.random_flush_rules(edit rng)
-  } else {
-    games.random_rules(edit rng)
-  }
-
+  var rules = games.random_game(edit rng, each(Scale.all), has_flushes)
   rules.hand_size += rng.below(3)
   catalog = Catalog(rules.deck)
   if catalog.all_cards().size < rules.hand_size { return }

@@ -1,13 +1,51 @@
-// Makes up small games that use every feature of the rules.
+// Makes up games that use every feature of the rules.
 import random { Rng }
 import showdown { Allowed, Arrangement, Combination, Deck, Part, Rules, Suits, TieBreaker, Wild }
 
-pub fn random_rules(edit rng: Rng, most_suits: Int = 4) -> Rules {
-  deck = random_deck(edit rng, most_suits)
-  hand_size = 1 + rng.below(4)
+// The least and the most of each thing that a game may have. A game that's like poker may have one
+// more card in a hand.
+pub data Limits {
+  ranks: (Int, Int) = (1, 4),
+  suits: (Int, Int) = (1, 4),
+  copies: (Int, Int) = (1, 2),
+  hand_size: (Int, Int) = (1, 4),
+  cards_per_rank: Int = 2,
+  combination_size: Int = 4,
+}
+
+// A game that's large in every way would take too long, so each of these is large in one.
+const long_hands = Limits {
+  ranks: (2, 3),
+  suits: (2, 3),
+  copies: (2, 3),
+  hand_size: (5, 9),
+  cards_per_rank: 5,
+  combination_size: 5,
+}
+
+const many_ranks = Limits { ranks: (5, 17), suits: (2, 3), hand_size: (2, 3) }
+const many_suits = Limits { ranks: (1, 3), suits: (5, 10), hand_size: (2, 3), cards_per_rank: 3 }
+
+// A test takes one of these, so that a failure says what kind of game it was.
+pub type Scale = small | long_hands | many_ranks | many_suits
+
+pub fn random_game(edit rng: Rng, scale: Scale, is_like_poker: Bool) -> Rules {
+  limits = match scale {
+    :small => Limits {}
+    :long_hands => long_hands
+    :many_ranks => many_ranks
+    :many_suits => many_suits
+  }
+
+  if is_like_poker { random_flush_rules(edit rng, limits) } else { random_rules(edit rng, limits) }
+}
+
+pub fn random_rules(edit rng: Rng, limits: Limits = Limits {}) -> Rules {
+  deck = random_deck(edit rng, limits)
+  hand_size = between(edit rng, limits.hand_size)
   var combinations = List<Combination>()
   for at in 0..1 + rng.below(4) {
-    combinations.push(random_combination(edit rng, "combination {at}", deck, hand_size))
+    combinations.push(random_combination(edit rng, "combination {at}", deck, hand_size, limits))
   }
 
   var rules = Rules { deck, hand_size, combinations }
@@ -28,10 +66,10 @@ pub fn random_rules(edit rng: Rng, most_suits: Int = 4) -> Rules {
 }
 
 // Each combination either ignores suits or needs one, and whole ranks are wild, as in poker.
-pub fn random_flush_rules(edit rng: Rng, most_suits: Int = 4) -> Rules {
-  var rules = random_rules(edit rng, most_suits)
+pub fn random_flush_rules(edit rng: Rng, limits: Limits = Limits {}) -> Rules {
+  var rules = random_rules(edit rng, limits)
   for name in ["one more", "and another"] {
-    rules.combinations.push(random_combination(edit rng, name, rules.deck, rules.hand_size))
+    rules.combinations.push(random_combination(edit rng, name, rules.deck, rules.hand_size, limits))
   }
 
   parity = rng.below(2)
@@ -56,12 +94,12 @@ pub fn random_flush_rules(edit rng: Rng, most_suits: Int = 4) -> Rules {
   rules
 }
 
-fn random_deck(edit rng: Rng, most_suits: Int) -> Deck {
+fn random_deck(edit rng: Rng, limits: Limits) -> Deck {
   var deck = Deck {
-    ranks: List.filled_by(1 + rng.below(4), rank => "{rank}"),
-    suits: List.filled_by(1 + rng.below(most_suits), suit => "{Char(u8('a' + suit))}"),
+    ranks: List.filled_by(between(edit rng, limits.ranks), rank => "{rank}"),
+    suits: List.filled_by(between(edit rng, limits.suits), suit => "{Char(u8('a' + suit))}"),
     jokers: List.filled_by(rng.below(3), joker => "*{joker}"),
-    copies: 1 + rng.below(2),
+    copies: between(edit rng, limits.copies),
   }
 
   if rng.chance(0.3) {
@@ -75,10 +113,16 @@ fn card_names(deck: Deck) -> List<Text> {
   deck.ranks.flat_map(rank => deck.suits.map(suit => rank + suit)) + deck.jokers
 }
 
-fn random_combination(edit rng: Rng, name: Str, deck: Deck, hand_size: Int) -> Combination {
-  var parts = List<Part>(), room = hand_size
+fn random_combination(
+  edit rng: Rng,
+  name: Str,
+  deck: Deck,
+  hand_size: Int,
+  limits: Limits,
+) -> Combination {
+  var parts = List<Part>(), room = min(hand_size, limits.combination_size)
   while room > 0 and (parts.is_empty() or rng.chance(0.6)) {
-    cards_per_rank = 1 + rng.below(min(room, 2))
+    cards_per_rank = 1 + rng.below(min(room, limits.cards_per_rank))
     rank_count = 1 + rng.below(room / cards_per_rank)
     room -= rank_count * cards_per_rank
     parts.push(Part {
@@ -115,4 +159,9 @@ fn random_allowed(edit rng: Rng, names: [Text], chance: F64) -> Allowed {
 fn some_of(edit rng: Rng, names: [Text]) -> List<Text> {
   count = rng.below(names.size + 1)
   rng.sample(names, count)
+}
+
+fn between(edit rng: Rng, limits: (Int, Int)) -> Int {
+  (least, most) = limits
+  least + rng.below(most - least + 1)
 }

@@ -3,7 +3,7 @@ import random { Rng }
 import showdown { Card, Deal, Deck, Part, Rules, State, Table, Wild }
 import ../poker
 import ../core/pot { Pot }
-import ./games
+import ./games { Limits, Scale }
 
 // A card that's still to come, for the players in from..to.
 data Draw { from: Int, to: Int, starts_group: Bool }
@@ -92,9 +92,9 @@ test "known hands get the plain dealer's shares" (seed: u32, has_flushes: Bool) 
   set_time_limit(120s)
   var rng = random.new(seed)
   rules = if has_flushes {
-    games.random_flush_rules(edit rng, 6)
+    games.random_flush_rules(edit rng, Limits { suits: (1, 6) })
   } else {
-    games.random_rules(edit rng, 6)
+    games.random_rules(edit rng, Limits { suits: (1, 6) })
   }
 
   table = showdown.compile(rules)
@@ -119,4 +119,14 @@ test "boards on which several suits matter are each counted once" {
 
   var rng = random.new(each(0..3))
   compare(edit rng, table, 3, 4, 0.0, 40_000)
+}
+
+test "deals of larger games get the plain dealer's shares" (seed: u32, is_like_poker: Bool) {
+  set_time_limit(120s)
+  var rng = random.new(seed)
+  scale = each(Scale.long_hands, :many_ranks, :many_suits)
+  table = showdown.compile(games.random_game(edit rng, scale, is_like_poker))
+  board_size = max(0, table.hand_size() - 1 - rng.below(3))
+  (players, hand_chance) = (1 + rng.below(4), if rng.chance(0.5) { 0.0 } else { 0.6 })
+  compare(edit rng, table, players, board_size, hand_chance, 10_000)
 }

@@ -11,31 +11,53 @@ pub type Value = List<Int>
 pub fn best_value(rules: Rules, hand: [Text]) -> Value {
   var best = Value()
   for combination in rules.combinations {
-    best = max(best, best_completion(rules, combination, [], hand))
+    options = hand.map(card => faces_of(rules, combination, card))
+    best = max(best, best_completion(rules, combination, [], options))
   }
 
   best
 }
 
+// `unused` has the faces that each card that's left may be played as.
 fn best_completion(
   rules: Rules,
   combination: Combination,
   chosen: [Face],
-  unused: [Text],
+  unused: [List<Face>],
 ) -> Value {
   if chosen.size == combination.parts.sum(part => part.rank_count * part.cards_per_rank) {
     return value_of(rules, combination, chosen) else []
   }
 
   var best = Value()
-  for at, card in unused {
-    for face in faces_of(rules, combination, card) {
-      others = unused[..at] + unused[at + 1..]
+  for at, faces in unused {
+    if unused[..at].has(faces) { continue }
+    others = unused[..at] + unused[at + 1..]
+    for face in faces {
+      if not may_follow(rules, combination, chosen, face) { continue }
       best = max(best, best_completion(rules, combination, chosen + [face], others))
     }
   }
 
   best
+}
+
+// `value_of` refuses a part whose ranks split a set or rise, so it saves time not to go on with
+// one.
+fn may_follow(rules: Rules, combination: Combination, chosen: [Face], face: Face) -> Bool {
+  var at = chosen.size
+  for part in combination.parts {
+    if at == 0 { break }
+    if at < part.rank_count * part.cards_per_rank {
+      last = chosen[chosen.size - 1]
+      if at % part.cards_per_rank != 0 { return face.rank == last.rank }
+      return heights_of(rules, part, [last.rank, face.rank], false) is not none
+    }
+
+    at -= part.rank_count * part.cards_per_rank
+  }
+
+  true
 }
 
 // Everything that a card may be played as.

@@ -1,14 +1,20 @@
 import random
 import showdown { Card, Strength, Table }
-import ./games
+import ./games { Scale }
 import ./model { Face, Value }
 
 fn names_of(table: Table, cards: [Card]) -> List<Text> { cards.map(card => copy table.name(card)) }
 
-test "in any game, hands compare as their best selections do" (seed: u32) {
+fn by_card(table: Table, hand: [Card]) -> Strength {
+  var state = table.start()
+  for card in hand { state = table.add(state, card) }
+  state.strength()
+}
+
+test "in any game, hands compare as their best selections do" (seed: u32, is_like_poker: Bool) {
   set_time_limit(120s)  // The model is slow on a hand of wild cards.
   var rng = random.new(seed)
-  rules = games.random_rules(edit rng)
+  rules = games.random_game(edit rng, each(Scale.all), is_like_poker)
   table = showdown.compile(rules)
   if table.deck().size < rules.hand_size { return }
 
@@ -26,9 +32,10 @@ test "in any game, hands compare as their best selections do" (seed: u32) {
   }
 }
 
-test "in any game, the order of a hand's cards doesn't matter" (seed: u32) {
+test "in any game, the order of a hand's cards doesn't matter" (seed: u32, is_like_poker: Bool) {
+  set_time_limit(120s)
   var rng = random.new(seed)
-  table = showdown.compile(games.random_rules(edit rng))
+  table = showdown.compile(games.random_game(edit rng, each(Scale.all), is_like_poker))
   if table.deck().size < table.hand_size() { return }
 
   for _ in 0..20 {
@@ -37,13 +44,19 @@ test "in any game, the order of a hand's cards doesn't matter" (seed: u32) {
     for _ in 0..6 {
       rng.shuffle(edit hand)
       expect table.strength(hand) == strength
+      expect by_card(table, hand) == strength
     }
   }
 }
 
-test "looking up many hands at once gives each its own strength" (seed: u32, count: u8) {
+test "looking up many hands at once gives each its own strength" (
+  seed: u32,
+  is_like_poker: Bool,
+  count: u8,
+) {
+  set_time_limit(120s)
   var rng = random.new(seed)
-  table = showdown.compile(games.random_rules(edit rng))
+  table = showdown.compile(games.random_game(edit rng, each(Scale.all), is_like_poker))
   if table.deck().size < table.hand_size() { return }
 
   var hands = List<List<Card>>()
@@ -51,10 +64,13 @@ test "looking up many hands at once gives each its own strength" (seed: u32, cou
   expect table.strengths(hands.join([])) == hands.map(hand => table.strength(hand))
 }
 
-test "in any game, the cards that are shown are a best legal selection" (seed: u32) {
+test "in any game, the cards that are shown are a best legal selection" (
+  seed: u32,
+  is_like_poker: Bool,
+) {
   set_time_limit(120s)  // The model is slow on a hand of wild cards.
   var rng = random.new(seed)
-  rules = games.random_rules(edit rng)
+  rules = games.random_game(edit rng, each(Scale.all), is_like_poker)
   table = showdown.compile(rules)
   if table.deck().size < rules.hand_size { return }
 
