@@ -1,6 +1,6 @@
 import random
 import ./poker
-import ./tests/games
+import ./tests/games { Scale }
 
 fn Table.strength_of(self, names: Str) -> Strength { @strength(@cards(names)) }
 
@@ -206,6 +206,12 @@ fn orders(suits: [Text]) -> List<List<Text>> {
   suits.flat_map(first => orders(suits.filter(suit => suit != first)).map(rest => [first] + rest))
 }
 
+// More than five suits can only be moved along.
+fn renamed_suits(suits: [Text]) -> List<List<Text>> {
+  if suits.size <= 5 { return orders(suits) }
+  List.filled_by(suits.size, first => suits[first..] + suits[..first])
+}
+
 // Lists each card once, with the suits in this order.
 fn cards_in_order(table: Table, deck: Deck, suits: [Text]) -> List<Card> {
   faces = suits.flat_map(suit => deck.ranks.map(rank => rank + suit)) + deck.jokers
@@ -218,23 +224,23 @@ test "in any game, there's one row for each future, up to renaming the suits" (
 ) {
   set_time_limit(120s)
   var rng = random.new(seed)
-  var game = if has_flushes {
-    games.random_flush_rules(edit rng)
-  } else {
-    games.random_rules(edit rng)
-  }
-
+  var game = games.random_game(edit rng, each(Scale.all), has_flushes)
   game.deck.exceptions = []  // A card that's left out has no name to look it up by.
   table = compile(game)
-  decks = orders(game.deck.suits).map(suits => cards_in_order(table, game.deck, suits))
-  if decks[0].size.pow(game.hand_size) > 5000 { return }
+  decks = renamed_suits(game.deck.suits).map(suits => cards_in_order(table, game.deck, suits))
+  if decks.size * decks[0].size.pow(game.hand_size) > 120_000 { return }
 
   var states: List<State> = [table.start()], future_count = 0
   if table.machine.suitless is some(suitless) { states.push(suitless.first) }
   for _ in 0..game.hand_size {
     futures = states.map(state => decks.map(deck => future(table, state, deck)).sorted()[0])
     future_count += Set.of(futures).size
-    states = states.flat_map(state => decks[0].map(card => table.add(state, card)))
+
+    // States that have the same future lead to the same futures, so one can stand for the others.
+    states = Map
+      .of(states, state => (future(table, state, decks[0]), state))
+      .values()
+      .flat_map(state => decks[0].map(card => table.add(state, card)))
   }
 
   expect table.row_count() == future_count

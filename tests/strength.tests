@@ -1,5 +1,5 @@
 import random
-import showdown { Card, Strength, Table }
+import showdown { Card, State, Strength, Table }
 import ./games { Scale }
 import ./model { Face, Value }
 
@@ -94,4 +94,36 @@ test "in any game, the cards that are shown are a best legal selection" (
         <= hand.count(card => card == play.card)
     }
   }
+}
+
+// Deals every sequence of cards, and keeps the strength of each hand by its sorted cards.
+fn deal_every_order(
+  table: Table,
+  kinds: [Card],
+  state: State,
+  dealt: [u16],
+  edit seen: Map<List<u16>, Strength>,
+) {
+  if state.missing == 0 {
+    expect seen.get_or_insert(dealt.sorted(), state.strength()) == state.strength()
+    return
+  }
+
+  for card in kinds {
+    deal_every_order(table, kinds, table.add(state, card), dealt + [card.index], edit seen)
+  }
+}
+
+test "in a game that has few hands, every order of every hand is as strong" (
+  seed: u32,
+  is_like_poker: Bool,
+) {
+  set_time_limit(120s)
+  var rng = random.new(seed)
+  table = showdown.compile(games.random_game(edit rng, each(Scale.all), is_like_poker))
+  var kinds = table.deck(), seen = Map<List<u16>, Strength>()
+  kinds.dedup()
+  if kinds.size.pow(table.hand_size()) > 20_000 { return }
+
+  deal_every_order(table, kinds, table.start(), [], edit seen)
 }
