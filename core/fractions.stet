@@ -16,11 +16,16 @@ Fraction is Shown {
 pub fn Fraction.new(numerator: Nat, denominator: Nat) -> Fraction {
   require not denominator.is_zero()
 
-  claim result.numerator.value() * denominator.value()
-    == numerator.value() * result.denominator.value()
+  claim result.equals(numerator.value(), denominator.value())
 
   common = numerator.gcd(denominator)
   Fraction { numerator: divided(numerator, common), denominator: divided(denominator, common) }
+}
+
+pub spec fn Fraction.equals(self, numerator: Int, denominator: Int) -> Bool {
+  denominator > 0
+    and @denominator.value() > 0
+    and @numerator.value() * denominator == numerator * @denominator.value()
 }
 
 fn divided(number: Nat, divisor: Nat) -> Nat {

@@ -1,4 +1,6 @@
 // Keeps count of who wins each deal, and then divides the prize.
+part proofs/pot
+
 import big { Nat }
 import ./fractions { Fraction }
 import ./machine { Strength }
@@ -21,7 +23,25 @@ pub type Pot { tallies: List<Tally> }
     tally.won.size == @tallies.size and tally.won.sum() == (n + 1) * tally.deals
   }
 
+// In how many deals the player is one of this many winners.
+pub spec fn Pot.won(self, winners: Int, player: Int) -> Int {
+  if 1 <= winners <= @tallies.size and 0 <= player < @tallies.size {
+    @tallies[winners - 1].won[player]
+  } else {
+    0
+  }
+}
+
+pub spec fn Pot.deals(self) -> Int { @tallies.sum(tally => tally.deals) }
+
+pub spec fn Pot.player_count(self) -> Int { @tallies.size }
+
 pub fn Pot.new(player_count: Size) -> Pot {
+  claim result.tallies.size == player_count
+  claim every tally in result.tallies {
+    tally.deals == 0 and every won in tally.won { won == 0 }
+  }
+
   Pot { tallies: List.filled(player_count, Tally { deals: 0, won: List.filled(player_count, 0) }) }
 }
 
@@ -53,6 +73,13 @@ pub inline fn Pot.record(edit self, strengths: [Strength], deals: Size) {
 // Adds the deals that another pot has counted, for the same players.
 pub fn Pot.add(edit self, other: Pot) {
   require other.tallies.size == @tallies.size
+
+  claim @tallies.size == other.tallies.size
+  claim every n, tally in @tallies {
+    every player, won in tally.won {
+      won == (old @tallies)[n].won[player] + other.tallies[n].won[player]
+    }
+  }
 
   for n, more in other.tallies {
     @tallies[n] = Tally {
@@ -100,6 +127,19 @@ spec fn winner_count(strengths: [Strength]) -> Int {
 
 // At least one deal has to have been counted.
 pub fn Pot.shares(self) -> List<Share> {
+  spec size = @tallies.size
+  claim result.size == size
+
+  // Each deal's prize is split evenly among its winners, and each deal counts alike.
+  claim every player, share in result {
+    share.fraction.equals(@chips_won(player, size), chips_in_prize(size) * @deals())
+  }
+
+  claim every player, share in result {
+    share.wins == @tallies[0].won[player]
+      and share.ties == @tallies[1..].sum(tally => tally.won[player])
+  }
+
   (parts, whole) = @divide()
   List.filled_by(parts.size, player => Share {
     fraction: Fraction(parts[player], whole),
@@ -108,16 +148,50 @@ pub fn Pot.shares(self) -> List<Share> {
   })
 }
 
+// A prize of this many chips can be split evenly among any number of winners, up to `most`.
+spec fn chips_in_prize(most: Int) -> Int {
+  claim result > 0
+
+  if most <= 0 { 1 } else { most * chips_in_prize(most - 1) }
+}
+
+// How many of those a player takes, in the deals that have at most that many winners.
+spec fn Pot.chips_won(self, player: Int, most: Int) -> Int {
+  if most <= 0 { return 0 }
+  @chips_won(player, most - 1) * most + @won(most, player) * (chips_in_prize(most) / most)
+}
+
 // Returns each player's part of the prize, and the whole prize, in a unit that makes all of them
 // whole numbers.
 fn Pot.divide(self) -> (List<Nat>, Nat) {
   claim result.0.size == @tallies.size
   claim result.0.sum(part => part.value()) == result.1.value()
+  claim every player, part in result.0 {
+    part.value() * (chips_in_prize(@tallies.size) * @deals())
+      == @chips_won(player, @tallies.size) * result.1.value()
+  }
+
+  claim (result.1.value() > 0) == (@deals() > 0)
 
   // One deal's prize is `units`, which is multiplied by each number of winners that turns up.
   var parts = List.filled(@tallies.size, Nat.zero()), whole = Nat.zero(), units = nat(1)
   for n, tally in @tallies {
     invariant parts.size == @tallies.size and parts.sum(part => part.value()) == whole.value()
+    invariant units.value() > 0
+      and whole.value() == units.value() * @tallies[..n].sum(done => done.deals)
+    invariant every player, part in parts {
+      part.value() * chips_in_prize(n) == @chips_won(player, n) * units.value()
+    }
+
+    prove chips_in_prize(n + 1) == (n + 1) * chips_in_prize(n)
+    prove chips_in_prize(n + 1) / (n + 1) == chips_in_prize(n)
+    prove every player, won in tally.won {
+      @chips_won(player, n + 1) == @chips_won(player, n) * (n + 1) + won * chips_in_prize(n)
+    }
+
+    prove if tally.deals == 0 {
+      every won in tally.won { won == 0 }
+    }
 
     if tally.deals == 0 { continue }
     winners = nat(n + 1)
@@ -136,6 +210,9 @@ fn scale_and_add(parts: [Nat], scale: Nat, won: [Size], each_win: Nat) -> List<N
   claim result.size == parts.size
   claim result.sum(part => part.value())
     == parts.sum(part => part.value()) * scale.value() + won.sum() * each_win.value()
+  claim every player, part in result {
+    part.value() == parts[player].value() * scale.value() + won[player] * each_win.value()
+  }
 
   var sums = List<Nat>()
   for player, part in parts {
