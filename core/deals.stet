@@ -253,6 +253,7 @@ simd fn Dealer.finish_deal(edit self, machine: Machine, ways: Int) {
 
   draw = @draws.get(@last_start) else return @pot.record(@strengths, ways)
 
+  if @states[draw.from].missing == 0 { panic("the last draws are for a hand that's short") }
   best = @strengths.max() else 0
   results = if edit @pairs is some(pairs) {
     pairs.results(@taken[@hands_start..@last_start], best)
@@ -260,13 +261,15 @@ simd fn Dealer.finish_deal(edit self, machine: Machine, ways: Int) {
     finish_hand(machine, @states[draw.from], @piles, draw.fresh_cursor(), best)
   }
 
-  // Only the order of the strengths matters, so the best of the others is called 1.
-  for edit strength in @strengths { strength = u32(strength == best) }
   ahead = @last_ways - results.behind - results.level
-  for strength, count in [results.behind, results.level, ahead] {
-    @strengths[draw.from] = u32(strength)
-    @pot.record(@strengths, ways * count)
-  }
+  @pot.record_last_hand(
+    edit @strengths,
+    draw.from,
+    best,
+    ways * results.behind,
+    ways * results.level,
+    ways * ahead,
+  )
 }
 
 // allow(deep-input): it recurses once for each card, and a hand has at most 64.

@@ -52,15 +52,11 @@ pub inline fn Pot.record(edit self, strengths: [Strength], deals: Size) {
   // Just the players whom nobody beats are credited, and all of them alike.
   claim every n, tally in @tallies {
     every player, won in tally.won {
-      won
-        == (old @tallies)[n].won[player]
-          + if is_unbeaten(strengths, strengths[player]) and n + 1 == winner_count(strengths) {
-            deals
-          } else {
-            0
-          }
+      won == (old @tallies)[n].won[player] + deals * credit_for(strengths, n + 1, player)
     }
   }
+
+  claim @tallies.size == strengths.size
 
   best = best_of(strengths)
   winners = strengths.count(strength => strength == best)
@@ -68,6 +64,51 @@ pub inline fn Pot.record(edit self, strengths: [Strength], deals: Size) {
   edit tally = @tallies[winners - 1]
   tally.deals += deals
   credit(edit tally.won, strengths, best, deals)
+}
+
+// Counts deals that differ only in the strength of the player `last`, which is behind the best of
+// the others in `behind` of them, and so on. `strengths` has 0 for that player, and is overwritten.
+pub inline fn Pot.record_last_hand(
+  edit self,
+  edit strengths: [Strength],
+  last: Int,
+  best: Strength,
+  behind: Size,
+  level: Size,
+  ahead: Size,
+) {
+  require strengths.size == @tallies.size, 0 <= last < strengths.size
+  proved require strengths[last] == 0 and strengths.has(best) and is_unbeaten(strengths, best)
+
+  // It's as if each deal were recorded with the real strengths, whatever the last one is.
+  claim every lower: Strength {
+    every higher: Strength {
+      if (behind == 0 or lower < best) and (ahead == 0 or higher > best) {
+        every n, tally in @tallies {
+          every player, won in tally.won {
+            won
+              == (old @tallies)[n].won[player]
+                + behind * credit_for((old strengths).with_item_at(last, lower), n + 1, player)
+                + level * credit_for((old strengths).with_item_at(last, best), n + 1, player)
+                + ahead * credit_for((old strengths).with_item_at(last, higher), n + 1, player)
+          }
+        }
+      }
+    }
+  }
+
+  // Only the order of the strengths matters, so the best of the others is called 1.
+  spec real = strengths
+  for edit strength in strengths { strength = u32(strength == best) }
+  strengths[last] = 0
+  proof same_winners(real, strengths, last, best, 0)
+  @record(strengths, behind)
+  strengths[last] = 1
+  proof same_winners(real, strengths, last, best, 1)
+  @record(strengths, level)
+  strengths[last] = 2
+  proof same_winners(real, strengths, last, best, 2)
+  @record(strengths, ahead)
 }
 
 // Adds the deals that another pot has counted, for the same players.
@@ -117,7 +158,18 @@ inline fn credit(edit won: [Size], strengths: [Strength], best: Strength, deals:
   for player, strength in strengths { won[player] += deals * Int(strength == best) }
 }
 
-spec fn is_unbeaten(strengths: [Strength], strength: Strength) -> Bool {
+// Is 1 if the player is one of exactly this many winners, and otherwise 0.
+pub spec fn credit_for(strengths: [Strength], winners: Int, player: Int) -> Int {
+  if strengths.get(player) is some(own)
+      and is_unbeaten(strengths, own)
+      and winners == winner_count(strengths) {
+    1
+  } else {
+    0
+  }
+}
+
+pub spec fn is_unbeaten(strengths: [Strength], strength: Strength) -> Bool {
   every other in strengths { other <= strength }
 }
 

@@ -34,3 +34,36 @@ proof fn chips_add_up(pot: Pot, most: Int, count: Int) {
 
   if count > 0 { chips_add_up(pot, most, count - 1) }
 }
+
+// `marks` has 1 for the best of the other players, and 0, 1 or 2 for the last.
+proof fn same_winners(
+  real: [Strength],
+  marks: [Strength],
+  last: Int,
+  best: Strength,
+  mark: Strength,
+) {
+  require marks.size == real.size, 0 <= last < real.size, marks[last] == mark, mark <= 2
+  require real[last] == 0, real.has(best), is_unbeaten(real, best)
+  require every player, strength in real {
+    player == last or marks[player] == u32(strength == best)
+  }
+
+  claim every own: Strength {
+    if (own < best) == (mark == 0) and (own > best) == (mark == 2) {
+      every winners in 1..=real.size {
+        every player in 0..real.size {
+          credit_for(marks, winners, player)
+            == credit_for(real.with_item_at(last, own), winners, player)
+        }
+      }
+    }
+  } by {
+    spec actual = real.with_item_at(last, own)
+    prove every player in 0..real.size {
+      is_unbeaten(marks, marks[player]) == is_unbeaten(actual, actual[player])
+    }
+
+    prove winner_count(marks) == winner_count(actual)
+  }
+}
