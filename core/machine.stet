@@ -167,6 +167,19 @@ pub inline fn Machine.add(self, state: State, card: Card) -> State {
   }
 }
 
+// What `add` returns, for proofs that have to name a state whether or not that call would panic.
+pub spec fn Machine.after(self, state: State, card: Card) -> State {
+  @try_add(state, card) else state
+}
+
+fn Machine.try_add(self, state: State, card: Card) -> State? {
+  if state.missing > 0 { @add(state, card) } else { none }
+}
+
+pub spec fn Machine.strength_with(self, state: State, card: Card) -> Int {
+  @after(state, card).pose
+}
+
 inline fn Machine.step_for(self, state: State, card: Card) -> read Step {
   @steps[state.pose + @frames[state.renaming].steps[card.lane]]
 }
