@@ -1,7 +1,9 @@
 // Goes through every way to deal the rest of the cards.
+part proofs/deals
+
 import parallel
 import ./boards
-import ./cards { Card, Catalog, Pile, with_copy }
+import ./cards { Card, Catalog, Pile, choose, one_more_copy, with_copy }
 import ./known_hands
 import ./errors { DealError }
 import ./last_hand { Pairs, Results, with_one_card }
@@ -67,11 +69,33 @@ const parallel_parts = 64
 // `Pairs` takes four bytes for each two piles, which should fit in the cache.
 const max_paired_piles = 512
 
+// Each group of draws takes any set of the cards that the groups before it left.
+spec fn Deal.ways_to_finish(self, catalog: Catalog, hand_size: Int) -> Int {
+  undealt = catalog.copies.sum() - @hands.sum(hand => hand.size) - @board.size - @dead.size
+  ways_to_draw(@group_sizes(hand_size), undealt)
+}
+
+spec fn Deal.group_sizes(self, hand_size: Int) -> [Int] {
+  [@board_size - @board.size] + @hands.map(hand => hand_size - @board_size - hand.size)
+}
+
+spec fn ways_to_draw(sizes: [Int], undealt: Int) -> Int {
+  size = sizes.last() else return 1
+  earlier = sizes[..sizes.size - 1]
+  ways_to_draw(earlier, undealt) * choose(undealt - earlier.sum(), size)
+}
+
 pub fn count(deal: Deal, catalog: Catalog, machine: Machine) -> Int {
+  claim if succeeds { result == deal.ways_to_finish(catalog, machine.hand_size) }
+
   count_ways(plan_draws(deal, machine.hand_size, undealt_piles(deal, catalog)))
 }
 
 pub fn play_out(deal: Deal, catalog: Catalog, machine: Machine) -> Outcome {
+  claim if succeeds {
+    result.deal_count == deal.ways_to_finish(catalog, machine.hand_size)
+  }
+
   piles = undealt_piles(deal, catalog)
   draws = plan_draws(deal, machine.hand_size, piles)
   deal_count = count_ways(draws)
@@ -85,23 +109,42 @@ pub fn play_out(deal: Deal, catalog: Catalog, machine: Machine) -> Outcome {
     deal_all(Dealer(draws, piles, states, board_draws), machine, deal_count)
   }
 
+  // The dealers' loops aren't proved, and a share of the wrong deals would look as good as any.
+  if pot.deal_count() != deal_count { panic("each deal is counted once") }
   Outcome { deal_count, shares: pot.shares() }
 }
 
 fn undealt_piles(deal: Deal, catalog: Catalog) -> List<Pile> {
-  known = deal.hands.join([]) + deal.board + deal.dead
+  claim if succeeds {
+    result.sum(pile => pile.left)
+      == catalog.copies.sum() - deal.hands.sum(hand => hand.size) - deal.board.size - deal.dead.size
+  }
+
+  known = deal.hands.flatten() + deal.board + deal.dead
   catalog.check_supply(known)
 
   var piles = List.filled_by(catalog.kind_count(), index => {
     Pile { card: catalog.card_at(index), left: catalog.copies[index] }
   })
 
-  for card in known { piles[card.index].left -= 1 }
+  for at, card in known {
+    invariant piles.sum(pile => pile.left) == catalog.copies.sum() - at
+
+    piles[card.index].left -= 1
+  }
+
+  prove known.size == deal.hands.sum(hand => hand.size) + deal.board.size + deal.dead.size
+  spec all = piles
   piles.retain(pile => pile.left > 0)
+  prove piles.sum(pile => pile.left) == all.sum(pile => pile.left)
   piles
 }
 
 fn plan_draws(deal: Deal, hand_size: Int, piles: [Pile]) -> List<Draw> {
+  claim if succeeds {
+    counted(result).ways == ways_to_draw(deal.group_sizes(hand_size), piles.sum(pile => pile.left))
+  }
+
   if deal.hands.is_empty() { fail DealError.no_players }
   if deal.board.size > deal.board_size { fail DealError.board_too_large }
 
@@ -113,12 +156,28 @@ fn plan_draws(deal: Deal, hand_size: Int, piles: [Pile]) -> List<Draw> {
   }
 
   var draws = List<Draw>(), undealt = piles.sum(pile => pile.left)
-  for (from, to, size) in groups {
+  spec sizes = deal.group_sizes(hand_size)
+  spec total = undealt
+  prove sizes.size == groups.size
+    and every at, group in groups { group.2 == sizes[at] and group.2 >= 0 }
+  for at, (from, to, size) in groups {
+    invariant undealt == total - sizes[..at].sum()
+    invariant counted(draws).drawn == 0 and counted(draws).ways == ways_to_draw(sizes[..at], total)
+
     if size > undealt { fail DealError.too_few_cards }
-    for needed in reverse 1..=size {
-      draws.push(Draw { from, to, needed, undealt })
+    spec earlier = counted(draws).ways
+    spec available = undealt
+    for drawn in 0..size {
+      invariant undealt == available - drawn
+      invariant counted(draws).drawn == if drawn == size { 0 } else { drawn }
+      invariant counted(draws).ways == earlier * choose(available, drawn)
+
+      proof one_more_copy(earlier, available, drawn)
+      draws.push(Draw { from, to, needed: size - drawn, undealt })
       undealt -= 1
     }
+
+    prove sizes[..at + 1][..at] == sizes[..at]
   }
 
   draws
@@ -127,8 +186,12 @@ fn plan_draws(deal: Deal, hand_size: Int, piles: [Pile]) -> List<Draw> {
 // No count along the way to one deal is larger than the count along the way here, so once this has
 // succeeded, dealing can't overflow.
 fn count_ways(draws: [Draw]) -> Size {
+  claim if succeeds { result == counted(draws).ways }
+
   var ways: Size = 1, drawn = 0
-  for draw in draws {
+  for at, draw in draws {
+    invariant ways == counted(draws[..at]).ways and drawn == counted(draws[..at]).drawn
+
     drawn += 1
     ways = Size.of(i128(ways) * draw.undealt / drawn) else fail DealError.too_many_deals
     if draw.needed == 1 { drawn = 0 }

@@ -22,7 +22,7 @@ pub fn Fraction.new(numerator: Nat, denominator: Nat) -> Fraction {
   Fraction { numerator: divided(numerator, common), denominator: divided(denominator, common) }
 }
 
-pub spec fn Fraction.equals(self, numerator: Int, denominator: Int) -> Bool {
+internal spec fn Fraction.equals(self, numerator: Int, denominator: Int) -> Bool {
   denominator > 0
     and @denominator.value() > 0
     and @numerator.value() * denominator == numerator * @denominator.value()

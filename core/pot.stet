@@ -34,6 +34,8 @@ pub spec fn Pot.won(self, winners: Int, player: Int) -> Int {
 
 pub spec fn Pot.deals(self) -> Int { @tallies.sum(tally => tally.deals) }
 
+pub fn Pot.deal_count(self) -> Int { @tallies.sum(tally => tally.deals) }
+
 pub spec fn Pot.player_count(self) -> Int { @tallies.size }
 
 pub fn Pot.new(player_count: Size) -> Pot {
