@@ -6,7 +6,7 @@ import ./boards
 import ./cards { Card, Catalog, Pile, choose, one_more_copy, with_copy }
 import ./known_hands
 import ./errors { DealError }
-import ./last_hand { Pairs, Results, with_one_card }
+import ./last_hand { Pairs, Results, Standing, stands, with_one_card }
 import ./machine { Machine, State, Strength }
 import ./pot { Pot, Share }
 
@@ -335,6 +335,23 @@ simd fn Dealer.finish_deal(edit self, machine: Machine, ways: Int) {
   )
 }
 
+// Asks how many sets of undealt cards give a hand one standing.
+spec data Finish { machine: Machine, piles: List<Pile>, standing: Standing, best: Strength }
+
+// Counts the sets that have at least `taken` copies from this pile, and otherwise only later cards.
+// The state has those copies already, and needs `missing` cards more.
+spec fn Finish.sets(self, state: State, missing: Int, pile: Int, taken: Int) -> Int {
+  decreases (missing, @piles.size - pile)
+
+  Pile { card, left } = @piles.get(pile) else return 0
+  if missing <= 0 {
+    return choose(left, taken) * stands(state.final_strength(), @standing, @best)
+  }
+
+  @sets(@machine.after(state, card), missing - 1, pile, taken + 1)
+    + choose(left, taken) * @sets(state, missing, pile + 1, 0)
+}
+
 // allow(deep-input): it recurses once for each card, and a hand has at most 64.
 simd fn finish_hand(
   machine: Machine,
@@ -344,8 +361,29 @@ simd fn finish_hand(
   best: Strength,
   ways: Int = 1,
 ) -> Results {
+  require state.missing > 0,
+    0 <= cursor.pile < piles.size,
+    0 <= cursor.taken <= piles[cursor.pile].left
+
+  // `ways` includes the choice of the copies that the cursor has taken.
+  spec copies = choose(piles[cursor.pile].left, cursor.taken)
+  spec earlier = ways / copies
+  spec is_valid = ways == earlier * copies
+    and cursor.available == piles[cursor.pile..].sum(pile => pile.left) - cursor.taken
+  claim every standing: Standing {
+    if is_valid {
+      result.of(standing)
+        == earlier * Finish { machine, piles, standing, best }.sets(
+          state, state.missing, cursor.pile, cursor.taken,
+        )
+    }
+  }
+
   decreases state.missing
 
+  spec behind = Finish { machine, piles, standing: :behind, best }
+  spec level = Finish { machine, piles, standing: :level, best }
+  proof one_more_copy(earlier, piles[cursor.pile].left, cursor.taken)
   var results = Results {}, available = cursor.available
   if state.missing == 1 {
     same = piles[cursor.pile]
@@ -358,16 +396,63 @@ simd fn finish_hand(
     }
 
     results.add_times(with_one_card(machine, state, piles[cursor.pile + 1..], best), ways)
+    proof last_card(behind, state, cursor.pile, cursor.taken)
+    proof last_card(level, state, cursor.pile, cursor.taken)
     return results
   }
 
   for at in cursor.pile..piles.size {
+    invariant if is_valid {
+      available == piles[at..].sum(pile => pile.left) - cursor.taken_from(at)
+    }
+
+    invariant if is_valid {
+      results.behind
+          + (if at == cursor.pile { earlier } else { ways }) * behind.sets(
+            state,
+            state.missing,
+            at,
+            cursor.taken_from(at),
+          )
+        == earlier * behind.sets(state, state.missing, cursor.pile, cursor.taken)
+    }
+
+    invariant if is_valid {
+      results.level
+          + (if at == cursor.pile { earlier } else { ways }) * level.sets(
+            state,
+            state.missing,
+            at,
+            cursor.taken_from(at),
+          )
+        == earlier * level.sets(state, state.missing, cursor.pile, cursor.taken)
+    }
+
+    proof too_few_cards(behind, state, state.missing, at, cursor.taken_from(at))
+    proof too_few_cards(level, state, state.missing, at, cursor.taken_from(at))
     if available < state.missing { break }
     left = piles[at].left - cursor.taken_from(at)
+    proof too_many_copies(
+      behind,
+      machine.after(state, piles[at].card),
+      state.missing - 1,
+      at,
+      cursor.taken_from(at) + 1,
+    )
+    proof too_many_copies(
+      level,
+      machine.after(state, piles[at].card),
+      state.missing - 1,
+      at,
+      cursor.taken_from(at) + 1,
+    )
     if left == 0 { continue }
 
     next = Cursor { pile: at, taken: cursor.taken_from(at) + 1, available: available - 1 }
     after = machine.add(state, piles[at].card)
+    spec before = if at == cursor.pile { earlier } else { ways }
+    proof one_more_copy(before, piles[at].left, cursor.taken_from(at))
+    prove before * choose(piles[at].left, next.taken) / choose(piles[at].left, next.taken) == before
     results.add_times(
       finish_hand(machine, after, piles, next, best, with_copy(ways, left, next.taken)),
       1,

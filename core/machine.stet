@@ -157,6 +157,8 @@ pub inline fn Machine.start(self) -> State { @first }
 pub inline fn Machine.add(self, state: State, card: Card) -> State {
   require state.missing > 0
 
+  claim result == @after(state, card) and result.missing == state.missing - 1
+
   step = @step_for(state, card)
   entry = @entries.load_le64(@locate(step, state.entry, card))
   State {
@@ -167,17 +169,30 @@ pub inline fn Machine.add(self, state: State, card: Card) -> State {
   }
 }
 
-// What `add` returns, for proofs that have to name a state whether or not that call would panic.
+// What `add` returns, which depends on just one entry. Unlike `add` it can't panic, so proofs can
+// use it to name a state that the code never reaches.
 pub spec fn Machine.after(self, state: State, card: Card) -> State {
-  @try_add(state, card) else state
+  opaque
+
+  frame = @frames[state.renaming]
+  step = @steps.get(state.pose + frame.steps[card.lane]) else return state
+  number = u32.wrap(state.entry >> step.shift) & step.mask
+  at = step.start + card.place * step.width + number * step.stride
+  if state.missing == 0 or at < 0 or at + 8 > @entries.size { return state }
+
+  entry = @entries.load_le64(at)
+  State {
+    entry,
+    pose: step.next_pose + (u32.wrap(entry) & step.next_mask),
+    renaming: frame.next[step.renaming],
+    missing: state.missing - 1,
+  }
 }
 
-fn Machine.try_add(self, state: State, card: Card) -> State? {
-  if state.missing > 0 { @add(state, card) } else { none }
-}
+internal spec fn State.final_strength(self) -> Int { @pose }
 
 pub spec fn Machine.strength_with(self, state: State, card: Card) -> Int {
-  @after(state, card).pose
+  @after(state, card).final_strength()
 }
 
 inline fn Machine.step_for(self, state: State, card: Card) -> read Step {
