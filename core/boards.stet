@@ -2,6 +2,8 @@
 //
 // Boards are dealt a card at a time, many side by side. That leaves loops with no branches, whose
 // lookups don't wait for each other.
+part proofs/boards
+
 import parallel
 import ./cards { Card, Pile, with_copy }
 import ./machine { Machine, State, Strength }
@@ -12,17 +14,48 @@ pub const max_players = 12
 // The best strength so far, and below it a bit for each player who has that.
 pub type Lead = u64
 
+// Has a bit for each of some players.
+pub type Seats = u16 where it < 1 << max_players
+
 pub inline fn winners(lead: Lead) -> Int { Int(lead & ((1 << max_players) - 1)) }
 
-inline fn challenged(lead: Lead, strength: Strength, player_bit: u64) -> Lead {
+spec fn best_of(lead: Lead) -> Int { lead >> max_players }
+
+// Whether a lead is what the first one becomes once these players have shown these strengths: its
+// winners are just those whom nobody beats.
+spec fn is_lead_after(lead: Lead, first: Lead, players: [Player], strengths: [Int]) -> Bool {
+  strengths.size == players.size
+    and best_of(lead) >= best_of(first)
+    and (every strength in strengths { strength <= best_of(lead) })
+    and (best_of(lead) == best_of(first) or strengths.has(best_of(lead)))
+    and every seat in 0..max_players {
+      has_bit(lead, seat)
+        == ((has_bit(first, seat) and best_of(first) == best_of(lead))
+          or any at, player in players {
+            has_bit(player.bit, seat) and strengths[at] == best_of(lead)
+          })
+    }
+}
+
+spec fn is_challenged(next: Lead, lead: Lead, strength: Strength, player_bit: Seats) -> Bool {
+  best_of(next) == max(best_of(lead), strength) and every seat in 0..max_players {
+    has_bit(next, seat)
+      == ((has_bit(lead, seat) and strength <= best_of(lead))
+        or (has_bit(player_bit, seat) and strength >= best_of(lead)))
+  }
+}
+
+inline fn challenged(lead: Lead, strength: Strength, player_bit: Seats) -> Lead {
+  claim is_challenged(result, lead, strength, player_bit)
+
   own = u64(strength) << max_players
-  max(lead, own) | (player_bit * u64(lead >> max_players <= strength))
+  max(lead, own) | (u64(player_bit) * u64(lead >> max_players <= strength))
 }
 
 // Some boards: those that take `count` cards from each group's piles.
 pub data Family { groups: List<Group>, players: List<Player> }
 pub data Group { piles: List<Pile>, count: Size }
-pub data Player { bit: u16, state: State }
+pub data Player { bit: Seats, state: State }
 
 // A board so far, which stands for `ways` deals. It took its last `taken` cards from `pile`.
 // `number` is for the set of its cards' places.
@@ -171,14 +204,67 @@ simd fn Walk.score<S: Scorer + Copy>(self, smaller: Layer, finished: [Board], ed
   var leads = [Lead(0); layer_size + 64]
   for boards in finished.chunks(leads.size) {
     for at, board in boards { leads[at] = scorer.first_lead(board) }
-    for number, player in @players {
-      before = smaller.states.chunk(number, smaller.boards.size)
-      for at, board in boards {
-        strength = @machine.add(before[board.parent], board.card).strength()
-        leads[at] = challenged(leads[at], strength, player.bit)
-      }
-    }
-
+    @show_hands(smaller, boards, edit leads)
     for at, board in boards { scorer.score(board, leads[at]) }
   }
+}
+
+// Has each player challenge each board's lead.
+inline fn Walk.show_hands(self, smaller: Layer, boards: [Board], edit leads: [Lead]) {
+  require boards.size <= leads.size
+
+  claim every at, board in boards {
+    is_lead_after(
+      leads[at],
+      (old leads)[at],
+      @players,
+      @strengths_on(smaller, board, @players.size),
+    )
+  }
+
+  for number, player in @players {
+    invariant every at, board in boards {
+      is_lead_after(
+        leads[at],
+        (old leads)[at],
+        @players[..number],
+        @strengths_on(smaller, board, number),
+      )
+    }
+
+    before = smaller.states.chunk(number, smaller.boards.size)
+    for at, board in boards {
+      invariant every other, each in boards {
+        is_lead_after(
+          leads[other],
+          (old leads)[other],
+          @players[..if other < at { number + 1 } else { number }],
+          @strengths_on(smaller, each, if other < at { number + 1 } else { number }),
+        )
+      }
+
+      strength = @machine.add(before[board.parent], board.card).strength()
+      prove @strengths_on(smaller, board, number + 1)
+        == @strengths_on(smaller, board, number) + [Int(strength)]
+      prove @players[..number + 1] == @players[..number] + [player]
+      spec lead = leads[at]
+      leads[at] = challenged(leads[at], strength, player.bit)
+      proof one_more_player(
+        leads[at],
+        lead,
+        (old leads)[at],
+        @players[..number],
+        @strengths_on(smaller, board, number),
+        player,
+        strength,
+      )
+    }
+  }
+}
+
+// The strengths of the first `count` players on a finished board.
+spec fn Walk.strengths_on(self, smaller: Layer, board: Board, count: Int) -> [Int] {
+  if count <= 0 { return [] }
+  state = smaller.states.get((count - 1) * smaller.boards.size + board.parent) else return []
+  @strengths_on(smaller, board, count - 1) + [@machine.strength_with(state, board.card)]
 }

@@ -1,4 +1,6 @@
 // A designer's deck, and the numbers that its cards go by.
+part proofs/cards
+
 import ./errors { DealError, RulesError }
 import ./names { Names }
 
@@ -49,29 +51,6 @@ pub spec fn choose(count: Int, size: Int) -> Int {
   if size == 0 { return 1 }
   if size < 0 or count <= 0 { return 0 }
   choose(count - 1, size - 1) + choose(count - 1, size)
-}
-
-// This is the step that `with_copy` takes.
-pub proof fn one_more_copy(earlier: Int, count: Int, taken: Int) {
-  require 0 <= taken, 0 <= count
-
-  claim earlier * choose(count, taken) * (count - taken) / (taken + 1)
-    == earlier * choose(count, taken + 1)
-
-  next_choice(count, taken)
-  prove earlier * choose(count, taken) * (count - taken)
-    == earlier * choose(count, taken + 1) * (taken + 1)
-}
-
-proof fn next_choice(count: Int, size: Int) {
-  require 0 <= size, 0 <= count
-
-  claim choose(count, size + 1) * (size + 1) == choose(count, size) * (count - size)
-
-  if count > 0 {
-    next_choice(count - 1, size)
-    if size > 0 { next_choice(count - 1, size - 1) }
-  }
 }
 
 // Counts the ways after a group takes its nth copy of a card, from the `left` that there were. The

@@ -3,12 +3,14 @@
 // In a game like poker, suits don't matter on most boards. So each set of ranks is first played
 // once without suits, and counted for all of its boards. Then just the boards on which some suit
 // matters are dealt, and their counts are moved to their true winners.
+part proofs/known_hands
+
 import ./boards { Board, Family, Group, Lead, Numbering, Player, Scorer, winners }
 import ./budget { Budget }
 import ./cards { Card, Pile }
 import ./machine { Machine, State, Suitless }
 import ./multisets { Multisets }
-import ./pot { Pot }
+import ./pot { Pot, is_unbeaten, winner_count }
 import ./suitless { SuitCounts, max_suits, one_of, suits_that_matter }
 
 // With fewer boards, it's as fast to deal them all.
@@ -24,13 +26,51 @@ pub fn deal_boards(machine: Machine, held: [List<Card>], piles: [Pile], board_co
     count(machine, [family], Numbering {}, [0], held.size, board_count)
   }
 
-  var pot = Pot(held.size)
+  pot_of(counts, held.size)
+}
+
+// `counts` has how many deals each set of players wins.
+fn pot_of(counts: [Int], player_count: Size) -> Pot {
+  require player_count <= boards.max_players, counts.size == 1 << player_count
+
+  // Just the players in a set are credited with its deals, and all of them alike.
+  claim every size in 1..=player_count {
+    every player in 0..player_count {
+      result.won(size, player) == range_list(1, counts.size)
+        .sum(set => counts[set] * credit_in(set, player_count, size, player))
+    }
+  }
+
+  var pot = Pot(player_count)
   for set in 1..counts.size {
+    invariant pot.player_count() == player_count
+    invariant every size in 1..=player_count {
+      every player in 0..player_count {
+        pot.won(size, player) == range_list(1, set)
+          .sum(done => counts[done] * credit_in(done, player_count, size, player))
+      }
+    }
+
     if counts[set] == 0 { continue }
-    pot.record(List.filled_by(held.size, player => u32((set >> player) & 1)), counts[set])
+    marks = List.filled_by(player_count, player => u32((set >> player) & 1))
+    prove any player in 0..player_count { marks[player] == 1 } by { some_player(set, player_count) }
+    prove every player, mark in marks { is_unbeaten(marks, mark) == is_in(set, player) }
+    prove winner_count(marks) == range_list(0, player_count).count(player => is_in(set, player))
+    pot.record(marks, counts[set])
   }
 
   pot
+}
+
+spec fn is_in(set: Int, player: Int) -> Bool { 0 <= player < 64 and (set >> player) & 1 == 1 }
+
+// Is 1 if the set has this player and this size, and otherwise 0.
+spec fn credit_in(set: Int, player_count: Int, size: Int, player: Int) -> Int {
+  if is_in(set, player) and range_list(0, player_count).count(each => is_in(set, each)) == size {
+    1
+  } else {
+    0
+  }
 }
 
 fn whole_family(machine: Machine, start: State, held: [List<Card>], piles: [Pile]) -> Family {

@@ -175,7 +175,7 @@ pub spec fn is_unbeaten(strengths: [Strength], strength: Strength) -> Bool {
   every other in strengths { other <= strength }
 }
 
-spec fn winner_count(strengths: [Strength]) -> Int {
+pub spec fn winner_count(strengths: [Strength]) -> Int {
   strengths.count(strength => is_unbeaten(strengths, strength))
 }
 
