@@ -3,7 +3,7 @@
 pub module
 
 import ./core/budget { Budget }
-import ./core/cards { Catalog, Screen }
+import ./core/cards { Catalog, Screen, can_supply }
 import ./core/deals
 import ./core/errors
 import ./core/flushes
@@ -53,6 +53,7 @@ const hands_in_chunk = 256
 
 // A game's compiled rules. Nothing changes it, so any number of threads can read it at once.
 pub type Table { catalog: Catalog, screen: Screen, machine: Machine, selector: Selector }
+  claim @screen.copies == @catalog.copies and @machine.is_for(@catalog)
 
 // Fails with `too_large` once its work has taken about `memory_limit` bytes. The finished table is
 // only a part of that.
@@ -76,6 +77,8 @@ fn build_machine(
   hand_size: Size,
   left: Budget,
 ) -> Machine fails RulesError {
+  claim if succeeds { result.is_for(catalog) and result.hand_size == hand_size }
+
   // If a quick way runs out of memory, the next one may still fit.
   var spending = copy left
   quick = flushes.build(all_views, catalog, hand_size, edit spending) catch _ { none }
@@ -104,8 +107,14 @@ pub fn Table.deck(self) -> List<Card> { @catalog.all_cards() }
 
 pub fn Table.hand_size(self) -> Size { @machine.hand_size }
 
+spec fn Table.can_deal(self, hand: [Card]) -> Bool {
+  hand.size == @machine.hand_size and can_supply(@catalog.copies, hand)
+}
+
 // Returns the strength of the best selection from a full hand.
 pub inline fn Table.strength(self, hand: [Card]) -> Strength fails DealError {
+  claim succeeds == @can_deal(hand)
+
   if hand.size != @hand_size() { fail :wrong_hand_size(hand.size) }
   @machine.strength(hand, held => @check_supply(held))
 }
@@ -116,20 +125,34 @@ pub fn Table.strengths(self, hands: [Card]) -> List<Strength> fails DealError {
   size = @hand_size()
   var strengths = List.filled(hands.size / size, Strength(0))
   strengths.parallel_chunks(hands_in_chunk, (first, edit chunk) => {
-    @machine.write_strengths(hands[first * size..], edit chunk, held => @check_supply(held))
+    @write_strengths(hands[first * size..], edit chunk)
   })
 
   if hands.size % size != 0 { fail :wrong_hand_size(hands.size % size) }
   strengths
 }
 
+// Does one thread's part of `strengths`.
+inline fn Table.write_strengths(self, hands: [Card], edit strengths: [Strength]) fails DealError {
+  require strengths.size * @machine.hand_size <= hands.size
+
+  claim succeeds
+    == every number in 0..strengths.size { @can_deal(hands.chunk(number, @machine.hand_size)) }
+
+  @machine.write_strengths(hands, edit strengths, held => @check_supply(held))
+}
+
 // Returns the cards that give a full hand its strength, or none if it makes no combination.
 pub fn Table.best_selection(self, hand: [Card]) -> Selection? fails DealError {
+  claim succeeds == @can_deal(hand)
+
   strength = @strength(hand)
   if strength == 0 { none } else { @selector.select(@catalog, hand, strength) }
 }
 
 inline fn Table.check_supply(self, hand: [Card]) fails DealError {
+  claim succeeds == can_supply(@catalog.copies, hand)
+
   if not @screen.passes(hand) { @catalog.check_supply(hand) }
 }
 

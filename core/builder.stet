@@ -101,6 +101,8 @@ pub fn Builder.gather(
 
 // `root` is the entry for a hand that has no cards yet.
 pub fn Builder.finish(take self, root: Entry, hand_size: Size) -> Machine {
+  claim result.hand_size == hand_size and result.suitless is none
+
   @bytes.grow_by(padding, 0)
   first = state_of(root, @link.wide_pose + (u32.wrap(root) & @link.wide_mask), hand_size)
   Machine(@shape, take @bytes, @steps, first, @row_count)

@@ -145,12 +145,18 @@ pub fn Catalog.all_cards(self) -> List<Card> {
   cards
 }
 
+pub spec fn can_supply(copies: [Copies], cards: [Card]) -> Bool {
+  every card in cards {
+    card.index < copies.size and cards.count(other => other == card) <= copies[card.index]
+  }
+}
+
 // Fails unless the deck has enough copies to supply all of these cards at once.
 pub fn Catalog.check_supply(self, cards: [Card]) {
   require every card in cards { card.index < @copies.size }
 
-  claim succeeds
-    == every card in cards { cards.count(other => other == card) <= @copies[card.index] }
+  claim succeeds == can_supply(@copies, cards)
+  claim if fails { fails DealError.too_many_copies(_) }
 
   // Most hands repeat no card, so a card is only counted if its bit says that it may be a repeat.
   var seen = u64(0)
@@ -171,22 +177,61 @@ pub inline fn bit_of(card: Card) -> u64 { u64(1) << (card.index % 64) }
 
 // Passes most hands that the deck can supply, without a branch for each card. It counts each card's
 // bit up to three, and starts higher for the cards that have fewer than two copies.
-pub type Screen { kind_count: Size, once: u64, twice: u64 }
+pub type Screen {
+  kind_count: Size,
+  once: u64,
+  twice: u64,
+  pub readonly copies: ProofOnly<List<Copies>>,
+}
+  claim @kind_count == @copies.size
+    and marks_fewer(@once, @copies, 2)
+    and marks_fewer(@twice, @copies, 1)
+
+// Whether each card that has fewer than `count` copies has its bit set.
+pub spec fn marks_fewer(bits: u64, copies: [Copies], count: Int) -> Bool {
+  every index, each in copies { each >= count or has_bit(bits, index % 64) }
+}
 
 pub fn Screen.new(catalog: Catalog) -> Screen {
-  var screen = Screen { kind_count: catalog.kind_count(), once: 0, twice: 0 }
-  for index, copies in catalog.copies {
-    if copies < 2 { screen.once |= bit_of(catalog.card_at(index)) }
-    if copies < 1 { screen.twice |= bit_of(catalog.card_at(index)) }
+  claim result.copies == catalog.copies
+
+  Screen {
+    kind_count: catalog.kind_count(),
+    once: catalog.bits_of_fewer(2),
+    twice: catalog.bits_of_fewer(1),
+    copies: proof_only(catalog.copies),
+  }
+}
+
+pub fn Catalog.bits_of_fewer(self, count: Int) -> u64 {
+  claim marks_fewer(result, @copies, count)
+
+  var bits = u64(0)
+  for index, copies in @copies {
+    invariant marks_fewer(bits, @copies[..index], count)
+
+    if copies < count { bits |= bit_of(@card_at(index)) }
   }
 
-  screen
+  bits
 }
 
 // If this is false, `check_supply` has to decide.
 pub inline fn Screen.passes(self, cards: [Card]) -> Bool {
+  claim if result { can_supply(@copies, cards) }
+
   var once = @once, twice = @twice, thrice = u64(0)
-  for card in cards {
+  for at, card in cards {
+    invariant every earlier in cards[..at] { earlier.index < @kind_count }
+    invariant every kind: Card {
+      if kind.index < @kind_count {
+        spec left = min(@copies[kind.index], 2) - cards[..at].count(other => other == kind)
+        (left >= 2 or has_bit(once, kind.index % 64))
+          and (left >= 1 or has_bit(twice, kind.index % 64))
+          and (left >= 0 or has_bit(thrice, kind.index % 64))
+      }
+    }
+
     if card.index >= @kind_count { return false }
     thrice |= twice & bit_of(card)
     twice |= once & bit_of(card)

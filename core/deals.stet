@@ -3,7 +3,7 @@ part proofs/deals
 
 import parallel
 import ./boards
-import ./cards { Card, Catalog, Pile, choose, one_more_copy, with_copy }
+import ./cards { Card, Catalog, Pile, can_supply, choose, one_more_copy, with_copy }
 import ./known_hands
 import ./errors { DealError }
 import ./last_hand { Pairs, Results, Standing, stands, with_one_card }
@@ -114,7 +114,27 @@ pub fn play_out(deal: Deal, catalog: Catalog, machine: Machine) -> Outcome {
   Outcome { deal_count, shares: pot.shares() }
 }
 
+spec fn Deal.known_cards(self) -> [Card] { @hands.flat_map(hand => hand) + @board + @dead }
+
+spec fn Deal.unseen(self, catalog: Catalog, index: Int) -> Int {
+  (catalog.copies.get(index) else 0) - @known_cards().count(card => card.index == index)
+}
+
 fn undealt_piles(deal: Deal, catalog: Catalog) -> List<Pile> {
+  claim succeeds == can_supply(catalog.copies, deal.known_cards())
+
+  // Each card that's undealt has a pile, with just the copies that nobody has seen.
+  claim if succeeds {
+    every pile in result { pile.left == deal.unseen(catalog, pile.card.index) }
+  }
+
+  claim if succeeds {
+    every index in 0..catalog.copies.size {
+      result.count(pile => pile.card.index == index)
+        == if deal.unseen(catalog, index) > 0 { 1 } else { 0 }
+    }
+  }
+
   claim if succeeds {
     result.sum(pile => pile.left)
       == catalog.copies.sum() - deal.hands.sum(hand => hand.size) - deal.board.size - deal.dead.size
@@ -129,6 +149,10 @@ fn undealt_piles(deal: Deal, catalog: Catalog) -> List<Pile> {
 
   for at, card in known {
     invariant piles.sum(pile => pile.left) == catalog.copies.sum() - at
+    invariant piles.size == catalog.copies.size and every index, pile in piles {
+      pile.card.index == index
+        and pile.left == catalog.copies[index] - known[..at].count(seen => seen.index == index)
+    }
 
     piles[card.index].left -= 1
   }

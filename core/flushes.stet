@@ -28,6 +28,10 @@ data Ranks { shape: Shape, numbers: Multisets, symbols: List<u16> }
 
 // Returns none if the game isn't of this kind.
 pub fn build(views: [View], catalog: Catalog, hand_size: Size, edit budget: Budget) -> Machine? {
+  claim if succeeds and result is some(machine) {
+    machine.is_for(catalog) and machine.hand_size == hand_size
+  }
+
   suit_count = catalog.suits.count()
   if views.size < 2 { return none }
   (suited, by_rank) = (views[..views.size - 1], views.last_items(1))

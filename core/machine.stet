@@ -2,9 +2,10 @@
 //
 // Nearly all of a lookup's time is spent waiting for memory, so the table is packed tightly, as
 // rows.stet describes. Two small tables say how to rename a card's suit and unpack an entry.
-import ./cards { Card, Catalog, bit_of, lane_count }
+import ./cards { Card, Catalog, Copies, bit_of, can_supply, lane_count, marks_fewer }
 import ./renamings { Renaming, max_renamings }
 import ./rows { Entry, Shape }
+import ./rules { HandSize }
 import ./suitless { SuitCounter, SuitCounts, any_suit_matters, suits_that_matter }
 
 // The higher strength wins, and equal ones tie. A hand that makes no combination has 0.
@@ -45,21 +46,36 @@ pub type Machine {
   entries: List<u8>,
   steps: List<Step>,
   frames: [Frame; max_renamings],
-  pub readonly place_count: Int,
+  pub readonly place_count: Int where 1 <= it <= 1 << 16,
   first: State,
   pub readonly suitless: Suitless? = none,
-  pub readonly hand_size: Size,
+  pub readonly hand_size: HandSize,
   pub readonly row_count: Size,
 }
+  claim @first.missing == @hand_size
+  claim if @suitless is some(suitless) { suitless.hand_size == @hand_size }
 
 // The start for hands whose suits don't matter. Every state after it has one pose for its level, so
 // `hops` can have the step ready for each card at each position in a hand.
-pub data Suitless {
-  first: State,
-  counter: SuitCounter,
+pub type Suitless {
+  pub readonly first: State,
+  pub readonly counter: SuitCounter,
   hops: List<Hop>,
   left_out: u64,
   strength_mask: u32,
+  copies: ProofOnly<List<Copies>>,
+  hand_size: ProofOnly<HandSize>,
+}
+  claim marks_fewer(@left_out, @copies, 1)
+  claim @hops.size == @copies.size * @hand_size and has_card_bits(@hops, @hand_size)
+
+spec fn has_card_bits(hops: [Hop], hand_size: HandSize) -> Bool {
+  every at, hop in hops { hop.card_bit == u64(1) << (at / hand_size % 64) }
+}
+
+// Whether the table's quick check of a hand is for this deck.
+pub spec fn Machine.is_for(self, catalog: Catalog) -> Bool {
+  if @suitless is some(suitless) { suitless.copies == catalog.copies } else { true }
 }
 
 // It also has what the card adds to a Glance, so that a hand takes just one pass.
@@ -125,14 +141,22 @@ internal fn Machine.set_suitless_start(
   first: State,
   take counter: SuitCounter,
 ) {
+  require counter.by_card.size == catalog.kind_count()
+
+  claim @is_for(catalog) and @hand_size == old @hand_size
+
   var poses: List<Int> = [first.pose]
   for dealt in 1..@hand_size { poses.push(@steps[poses[dealt - 1]].next_pose) }
 
-  var hops = List<Hop>(), left_out = u64(0)
+  var hops = List<Hop>()
   for index, suit_counts in counter.by_card {
+    invariant hops.size == index * @hand_size and has_card_bits(hops, @hand_size)
+
     card = catalog.card_at(index)
-    if catalog.copies[index] == 0 { left_out |= bit_of(card) }
-    for pose in poses {
+    for dealt, pose in poses {
+      invariant hops.size == index * @hand_size + dealt and has_card_bits(hops, @hand_size)
+
+      prove hops.size / @hand_size == index
       step = @steps[pose + @frames[0].steps[card.lane]]
       start = step.start + Int(card.place) * step.width
       stride_and_shift = (step.stride << 8) | step.shift
@@ -146,8 +170,15 @@ internal fn Machine.set_suitless_start(
     }
   }
 
-  // The first step is for the last card.
-  @suitless = Suitless { first, counter, hops, left_out, strength_mask: @steps[0].next_mask }
+  @suitless = Suitless {
+    first,
+    counter,
+    hops,
+    left_out: catalog.bits_of_fewer(1),
+    strength_mask: @steps[0].next_mask,  // The first step is for the last card.
+    copies: proof_only(catalog.copies),
+    hand_size: proof_only(@hand_size),
+  }
 }
 
 pub fn Machine.byte_count(self) -> Int { @entries.size }
@@ -235,11 +266,29 @@ pub inline fn Machine.strength<E>(self, hand: [Card], check: fn([Card]) fails E)
 }
 
 inline fn Machine.glance(self, suitless: Suitless, hand: [Card]) -> Glance {
+  claim if hand.size == suitless.hand_size and not result.may_repeat {
+    can_supply(suitless.copies, hand)
+  }
+
   var entry = suitless.first.entry, suit_counts = suitless.counter.empty
   var seen = suitless.left_out, repeats = u64(0)
   size = u8(hand.size)
   for dealt, card in hand {
+    invariant marks_fewer(seen, suitless.copies, 1)
+    invariant if hand.size == suitless.hand_size {
+      every earlier in hand[..dealt] { has_bit(seen, earlier.index % 64) }
+    }
+
+    invariant if hand.size == suitless.hand_size and repeats == 0 {
+      can_supply(suitless.copies, hand[..dealt])
+    }
+
     hop = suitless.hops[Int(card.index) * size + dealt]
+    prove (card.index * size + dealt) / size == card.index
+    prove if hand.size == suitless.hand_size {
+      hop.card_bit == bit_of(card) and card.index < suitless.copies.size
+    }
+
     number = u32.wrap(entry >> (hop.stride_and_shift % 64)) & hop.mask
     entry = @entries.load_le64(hop.start + Int(number) * (hop.stride_and_shift >> 8))
     suit_counts += hop.suit_counts
