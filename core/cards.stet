@@ -66,8 +66,45 @@ pub type Catalog {
   pub readonly names: Names,
   pub readonly copies: List<Copies>,
 }
+  claim 0 < @ranks.list.size and 0 < @suits.list.size <= max_suits
+  claim @ranks.list.size * @suits.list.size <= @copies.size <= max_kinds
+  claim @names.list.size == @copies.size
+    and are_suited_names(@names.list, @ranks.list.size * @suits.list.size, @ranks.list, @suits.list)
+
+// Whether each of the first `count` names is a rank's and then a suit's, a suit at a time.
+spec fn are_suited_names(names: [Text], count: Int, ranks: [Text], suits: [Text]) -> Bool {
+  ranks.size > 0 and count <= names.size and every index in 0..count {
+    index / ranks.size < suits.size
+      and names[index] == ranks[index % ranks.size] + suits[index / ranks.size]
+  }
+}
+
+// Whether this is one of the deck's kinds of card.
+pub spec fn Catalog.has(self, card: Card) -> Bool {
+  suited = @ranks.list.size * @suits.list.size
+  card.index < @copies.size
+    and if card.index < suited {
+      card.suit == card.index / @ranks.list.size
+        and card.place == card.index % @ranks.list.size
+        and card.lane == card.suit + 1
+    } else {
+      card.place == @ranks.list.size + card.index - suited and card.suit == 0 and card.lane == 0
+    }
+}
 
 pub fn Catalog.new(deck: Deck) -> Catalog {
+  claim if succeeds {
+    result.ranks.list == deck.ranks and result.suits.list == deck.suits
+  }
+
+  claim if succeeds {
+    every index, name in result.names.list {
+      deck.exceptions.has((name, result.copies[index]))
+        or (result.copies[index] == deck.copies
+          and every exception in deck.exceptions { exception.0 != name })
+    }
+  }
+
   if deck.ranks.is_empty() or deck.suits.is_empty() {
     fail RulesError.bad_deck("needs a rank and a suit")
   }
@@ -79,7 +116,7 @@ pub fn Catalog.new(deck: Deck) -> Catalog {
 
   ranks = Names(deck.ranks)
   suits = Names(deck.suits)
-  names = Names(deck.suits.flat_map(suit => deck.ranks.map(rank => "{rank}{suit}")) + deck.jokers)
+  names = Names(suited_names(deck.ranks, deck.suits) + deck.jokers)
 
   _ = Names(deck.exceptions.map(((name, _)) => copy name))  // Two counts for a card would conflict.
   var copies = List.filled(names.count(), deck.copies)
@@ -88,11 +125,26 @@ pub fn Catalog.new(deck: Deck) -> Catalog {
   Catalog { ranks, suits, names, copies }
 }
 
+fn suited_names(ranks: [Text], suits: [Text]) -> List<Text> {
+  require ranks.size > 0
+
+  claim result.size == ranks.size * suits.size
+    and are_suited_names(result, result.size, ranks, suits)
+
+  List.filled_by(
+    ranks.size * suits.size,
+    index => ranks[index % ranks.size] + suits[index / ranks.size],
+  )
+}
+
 // The number of different cards, including any that have no copies.
 pub fn Catalog.kind_count(self) -> Size { @copies.size }
 
 pub fn Catalog.card_at(self, index: Int) -> Card {
   require 0 <= index < @copies.size
+
+  claim never panics
+  claim result.index == index and @has(result)
 
   suit = index / @ranks.count()
   if suit < @suits.count() {
@@ -113,10 +165,21 @@ pub fn Catalog.place_count(self) -> Int { @kind_count() - @ranks.count() * (@sui
 
 // The most copies that any suit has of a rank, or the copies of a joker.
 pub fn Catalog.most_copies(self, place: Int) -> Copies {
+  claim every card: Card {
+    if @has(card) and card.place == place { result >= @copies[card.index] }
+  }
+
   if place >= @ranks.count() { return @copies[@kind_count() - @place_count() + place] }
 
   var most: Copies = 0
-  for suit in 0..@suits.count() { most = max(most, @copies[suit * @ranks.count() + place]) }
+  for suit in 0..@suits.count() {
+    invariant every card: Card {
+      if @has(card) and card.place == place and card.suit < suit { most >= @copies[card.index] }
+    }
+
+    most = max(most, @copies[suit * @ranks.count() + place])
+  }
+
   most
 }
 

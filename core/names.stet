@@ -9,6 +9,8 @@ pub type Names { pub readonly list: List<Text>, positions: Map<Text, Int> }
   claim every position, name in @list { @positions.get(name) == position }
 
 pub fn Names.new(list: [Text]) -> Names {
+  claim if succeeds { result.list == list }
+
   var positions = Map<Text, Int>()
   for position, name in list {
     if positions.put(name, position) is not none { fail RulesError.repeated_name(name) }

@@ -241,9 +241,17 @@ fn narrowed(
   results
 }
 
+pub spec fn is_set_of(suits: SuitSet, has_suit: [Bool]) -> Bool {
+  every suit in 0..64 { has_bit(suits, suit) == (has_suit.get(suit) == true) }
+}
+
 pub fn suit_set(has_suit: [Bool]) -> SuitSet {
+  claim is_set_of(result, has_suit)
+
   var suits: SuitSet = 0
   for suit, is_in in has_suit {
+    invariant is_set_of(suits, has_suit[..suit])
+
     if is_in { suits |= u64(1) << suit }
   }
 

@@ -83,7 +83,7 @@ pub fn Part.card_count(self) -> Int { @rank_count * @cards_per_rank }
 
 // Says for each of the names whether it's allowed.
 internal fn Allowed.flags(self, names: Names) -> List<Bool> {
-  claim if succeeds { @is_flagged_by(result, names) }
+  claim if succeeds { @is_flagged_by(result, names.list) }
 
   :only(listed) = self else return List.filled(names.count(), true)
   var flags = List.filled(names.count(), false)
@@ -91,9 +91,8 @@ internal fn Allowed.flags(self, names: Names) -> List<Bool> {
   flags
 }
 
-internal spec fn Allowed.is_flagged_by(self, flags: [Bool], names: Names) -> Bool {
-  flags.size == names.list.size
-    and every position, name in names.list { flags[position] == @allows(name) }
+internal spec fn Allowed.is_flagged_by(self, flags: [Bool], names: [Text]) -> Bool {
+  flags.size == names.size and every position, name in names { flags[position] == @allows(name) }
 }
 
 internal spec fn Allowed.allows(self, name: Text) -> Bool {

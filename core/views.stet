@@ -88,22 +88,42 @@ fn view_of(
   stand_ins: StandIns,
   edit budget: Budget,
 ) -> View {
+  // The table only sees a card as its symbol, and that fills just the slots that the card may fill.
+  spec listed = (old group).demands.keys()
+  claim if succeeds {
+    result.fillers.size == listed.size and result.alphabet.symbol_of.size == catalog.kind_count()
+  }
+
+  claim if succeeds {
+    every card: Card {
+      if catalog.has(card) {
+        every at, demand in listed {
+          demand.is_judged(
+            result.fillers[at].has(result.alphabet.symbol_of[card.index]),
+            card,
+            catalog,
+            stand_ins,
+          )
+        }
+      }
+    }
+  }
+
   budget.spend(catalog.kind_count() * group.demands.size)
 
   // Two cards are one symbol if they can fill the same slots. Every suit is taken to have as many
   // of a rank as any has. That changes no hand that can be dealt, and lets the suits of an uneven
   // deck still share rows.
-  (alphabet, fits) = alphabet_by(catalog, stand_ins, suit_sets[0], card => {
-    is_in_deck = catalog.most_copies(card.place) > 0
-    group.demands.map((demand, _) => {
-      is_in_deck
-        and stand_ins.can_fill(
-          card,
-          Slot { rank: demand.rank, suits: demand.suits },
-          demand.combination,
-        )
-    })
-  })
+  demands = group.demands.keys()
+  met = List.filled_by(
+    catalog.kind_count(),
+    index => demands_met(catalog.card_at(index), demands, catalog, stand_ins),
+  )
+  prove every card: Card {
+    if catalog.has(card) { card == catalog.card_at(card.index) }
+  }
+
+  (alphabet, fits) = alphabet_by(catalog, stand_ins, suit_sets[0], met)
 
   var supply = List.filled(fits.size, 0), fillers = List.filled(group.demands.size, List<u16>())
   for index, symbol in alphabet.symbol_of {
@@ -111,7 +131,21 @@ fn view_of(
   }
 
   for symbol, flags in fits {
+    invariant fillers.size == demands.size and every at, symbols in fillers {
+      every other: u16 {
+        symbols.has(other) == (other < symbol and fits[other].get(at) == true)
+      }
+    }
+
     for demand, can_fill in flags {
+      invariant fillers.size == demands.size and every at, symbols in fillers {
+        every other: u16 {
+          symbols.has(other)
+            == ((other < symbol or (other == symbol and at < demand))
+              and fits[other].get(at) == true)
+        }
+      }
+
       if can_fill { fillers[demand].push(u16(symbol)) }
     }
   }
@@ -119,32 +153,69 @@ fn view_of(
   View { suit_sets, alphabet, supply, goals: take group.goals, slots: take group.slots, fillers }
 }
 
-// Tells two cards apart if any of the views does.
-pub fn joint_alphabet(views: [View], catalog: Catalog, stand_ins: StandIns) -> Alphabet {
-  alphabet_by(
-    catalog,
-    stand_ins,
-    0,
-    card => views.map(view => view.alphabet.symbol_of[card.index]),
-  ).0
+// A card that's left out of the deck is never dealt, so it needn't meet any demand.
+spec fn Demand.is_judged(
+  self,
+  is_met: Bool,
+  card: Card,
+  catalog: Catalog,
+  stand_ins: StandIns,
+) -> Bool {
+  fits = stand_ins.fits(card, Slot { rank: @rank, suits: @suits }, @combination)
+  if is_met { fits } else { not fits or catalog.copies.get(card.index) == 0 }
 }
 
-// Makes a symbol for each key, and also returns the keys. The symbols follow the ranks, with wild
-// cards last, which is the fastest order for hands.stet. Within a rank, `first_suits` come first,
-// so that the views of two suits can come out equal.
+fn demands_met(card: Card, demands: [Demand], catalog: Catalog, stand_ins: StandIns) -> List<Bool> {
+  claim result.size == demands.size
+  claim if catalog.has(card) {
+    every at, demand in demands { demand.is_judged(result[at], card, catalog, stand_ins) }
+  }
+
+  is_in_deck = catalog.most_copies(card.place) > 0
+  demands.map(demand => {
+    is_in_deck
+      and stand_ins.can_fill(
+        card,
+        Slot { rank: demand.rank, suits: demand.suits },
+        demand.combination,
+      )
+  })
+}
+
+// Tells two cards apart if any of the views does.
+pub fn joint_alphabet(views: [View], catalog: Catalog, stand_ins: StandIns) -> Alphabet {
+  keys =
+    List.filled_by(catalog.kind_count(), index => views.map(view => view.alphabet.symbol_of[index]))
+  alphabet_by(catalog, stand_ins, 0, keys).0
+}
+
+// `keys` has one for each card's index. This makes a symbol for each different key, and also
+// returns each symbol's key. The symbols follow the ranks, with wild cards last, which is the
+// fastest order for hands.stet. Within a rank, `first_suits` come first, so that the views of two
+// suits can come out equal.
 fn alphabet_by<K: Key + Copy + Owned>(
   catalog: Catalog,
   stand_ins: StandIns,
   first_suits: SuitSet,
-  key_of: fn(Card) -> K,
+  keys: [K],
 ) -> (Alphabet, List<K>) {
+  require keys.size == catalog.kind_count()
+
+  claim result.0.symbol_of.size == keys.size
+  claim every index, symbol in result.0.symbol_of { result.1.get(symbol) == keys[index] }
+
   cards = List
     .filled_by(catalog.kind_count(), index => catalog.card_at(index))
     .sorted_by(card => (stand_ins.is_wild(card), card.place, (first_suits >> card.suit) & 1 == 0))
+  prove every index in 0..keys.size { cards.has(catalog.card_at(index)) }
 
   var examples = Map<K, u16>(), symbol_of = List.filled(cards.size, u16(0))
-  for card in cards {
-    symbol_of[card.index] = u16(examples.position_or_insert(key_of(card), card.index))
+  for at, card in cards {
+    invariant every done in cards[..at] {
+      examples.keys().get(symbol_of[done.index]) == keys[done.index]
+    }
+
+    symbol_of[card.index] = u16(examples.position_or_insert(keys[card.index], card.index))
   }
 
   (Alphabet { symbol_of, examples: examples.values() }, examples.keys())
