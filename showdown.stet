@@ -13,7 +13,7 @@ import ./core/names { Names }
 import ./core/patterns
 import ./core/pot
 import ./core/rules
-import ./core/selections { Selector }
+import ./core/selections { Selector, is_legal }
 import ./core/merging
 import ./core/dense
 import ./core/views { View }
@@ -52,12 +52,25 @@ pub const default_memory_limit: Size = 1 << 30
 const hands_in_chunk = 256
 
 // A game's compiled rules. Nothing changes it, so any number of threads can read it at once.
-pub type Table { catalog: Catalog, screen: Screen, machine: Machine, selector: Selector }
+pub type Table {
+  catalog: Catalog,
+  screen: Screen,
+  machine: Machine,
+  selector: Selector,
+  wilds: ProofOnly<List<Wild>>,
+}
   claim @screen.copies == @catalog.copies and @machine.is_for(@catalog)
+  claim @selector.follows(@wilds, @catalog)
 
 // Fails with `too_large` once its work has taken about `memory_limit` bytes. The finished table is
 // only a part of that.
 pub fn compile(game: Rules, memory_limit: Size = default_memory_limit) -> Table fails RulesError {
+  claim if succeeds {
+    result.wilds == game.wilds and result.hand_size() == game.hand_size
+  }
+
+  claim if succeeds { result.catalog.lists(game.deck) }
+
   var spending = Budget(memory_limit)
   catalog = Catalog(game.deck)
   combinations = Names(game.combinations.map(combination => copy combination.name))
@@ -66,7 +79,13 @@ pub fn compile(game: Rules, memory_limit: Size = default_memory_limit) -> Table 
   all_views = views.list_views(ranked, catalog, stand_ins, edit spending)
   table = build_machine(all_views, catalog, stand_ins, game.hand_size, spending)
   selector = Selector(ranked, combinations.list, catalog, stand_ins)
-  Table { screen: Screen(catalog), catalog, machine: table, selector }
+  Table {
+    screen: Screen(catalog),
+    catalog,
+    machine: table,
+    selector,
+    wilds: proof_only(game.wilds),
+  }
 }
 
 // Uses the fastest way that suits the game. They all give the same strengths.
@@ -145,6 +164,7 @@ inline fn Table.write_strengths(self, hands: [Card], edit strengths: [Strength])
 // Returns the cards that give a full hand its strength, or none if it makes no combination.
 pub fn Table.best_selection(self, hand: [Card]) -> Selection? fails DealError {
   claim succeeds == @can_deal(hand)
+  claim if succeeds and result is some(selection) { is_legal(selection, hand, @wilds, @catalog) }
 
   strength = @strength(hand)
   if strength == 0 { none } else { @selector.select(@catalog, hand, strength) }

@@ -92,18 +92,17 @@ pub spec fn Catalog.has(self, card: Card) -> Bool {
     }
 }
 
-pub fn Catalog.new(deck: Deck) -> Catalog {
-  claim if succeeds {
-    result.ranks.list == deck.ranks and result.suits.list == deck.suits
+// Whether it has the deck's ranks and suits, and as many copies of each card as the deck does.
+pub spec fn Catalog.lists(self, deck: Deck) -> Bool {
+  @ranks.list == deck.ranks and @suits.list == deck.suits and every index, name in @names.list {
+    deck.exceptions.has((name, @copies[index]))
+      or (@copies[index] == deck.copies
+        and every exception in deck.exceptions { exception.0 != name })
   }
+}
 
-  claim if succeeds {
-    every index, name in result.names.list {
-      deck.exceptions.has((name, result.copies[index]))
-        or (result.copies[index] == deck.copies
-          and every exception in deck.exceptions { exception.0 != name })
-    }
-  }
+pub fn Catalog.new(deck: Deck) -> Catalog {
+  claim if succeeds { result.lists(deck) }
 
   if deck.ranks.is_empty() or deck.suits.is_empty() {
     fail RulesError.bad_deck("needs a rank and a suit")

@@ -26,6 +26,22 @@ pub data Wild {
   combinations: Allowed = :all,
 }
 
+// Whether the designer lets the card of this name be played as this rank and suit.
+pub spec fn may_play_as(
+  wilds: [Wild],
+  card: Text,
+  rank: Text,
+  suit: Text,
+  combination: Text,
+) -> Bool {
+  card == rank + suit or any wild in wilds {
+    wild.cards.has(card)
+      and wild.ranks.allows(rank)
+      and wild.suits.allows(suit)
+      and wild.combinations.allows(combination)
+  }
+}
+
 // A kind of hand, such as a full house. A card can be in only one of its parts.
 pub data Combination {
   name: Text,

@@ -1,9 +1,12 @@
 // Finds the cards that give a hand its strength. The table has forgotten those, but the strength
 // says which few patterns to try.
+part proofs/selections
+
 import ./cards { Card, Catalog }
 import ./machine { Strength }
 import ./patterns { Pattern, Slot }
-import ./wilds { StandIns }
+import ./rules { Wild, may_play_as }
+import ./wilds { StandIns, allowed_by_name }
 
 // The cards follow the order of the combination's parts, and each part's go from its top down.
 pub data Selection { combination: Text, strength: Strength, plays: List<Play> }
@@ -41,6 +44,8 @@ pub fn Selector.new(
   catalog: Catalog,
   take stand_ins: StandIns,
 ) -> Selector {
+  claim result.combinations == old combinations and identical(result.stand_ins, old stand_ins)
+
   sort_keys = List.filled_by(catalog.kind_count(), index => {
     u32(index + if stand_ins.is_wild(catalog.card_at(index)) { first_wild_key } else { 0 })
   })
@@ -66,10 +71,37 @@ pub fn Selector.new(
   selector
 }
 
+pub spec fn Selector.follows(self, wilds: [Wild], catalog: Catalog) -> Bool {
+  @stand_ins.follows(wilds, catalog, @combinations)
+}
+
+// Whether each card is one of the hand's, is used just once, and is played as the designer allows.
+pub spec fn is_legal(selection: Selection, hand: [Card], wilds: [Wild], catalog: Catalog) -> Bool {
+  every play in selection.plays {
+    selection.plays.count(other => other.card == play.card) <= hand.count(card => card == play.card)
+      and if catalog.has(play.card) {
+        may_play_as(
+          wilds,
+          catalog.names.list[play.card.index],
+          play.rank,
+          play.suit,
+          selection.combination,
+        )
+      } else {
+        true
+      }
+  }
+}
+
 // The strength has to be the hand's own, and not 0. Cards are tried in the order of their keys,
 // which makes the answer the same for any order of the hand, and uses a wild card only where it's
 // needed.
 pub simd fn Selector.select(self, catalog: Catalog, hand: [Card], strength: Strength) -> Selection {
+  claim result.strength == strength
+  claim every wilds: List<Wild> {
+    if @follows(wilds, catalog) { is_legal(result, hand, wilds, catalog) }
+  }
+
   var all_keys = u32(0), chosen: Chosen = [0; max_cards]
   for card in hand { all_keys |= @sort_keys[card.index] }
 
@@ -82,16 +114,17 @@ pub simd fn Selector.select(self, catalog: Catalog, hand: [Card], strength: Stre
     }
 
     if not is_filled { continue }
-    plays = List.filled_by(slots.size, at => {
-      (card, slot) = (hand[chosen[at]], slots[at])
-      suit = if slot.takes_as_itself(card) {
-        Int(card.suit)
-      } else {
-        @wild_suit(card, slot, entry.combination, hand)
-      }
-
-      Play { card, rank: catalog.ranks.list[slot.rank], suit: catalog.suits.list[suit] }
-    })
+    prove are_different(chosen, slots.size, hand.size)
+    prove every at, slot in slots { @stand_ins.fits(hand[chosen[at]], slot, entry.combination) }
+    plays = List.filled_by(
+      slots.size,
+      at => @play(catalog, hand[chosen[at]], slots[at], entry.combination, hand),
+    )
+    prove every play in plays {
+      plays.count(other => other.card == play.card) <= hand.count(card => card == play.card)
+    } by {
+      used_once(plays, chosen, hand, play.card)
+    }
 
     return Selection { combination: @combinations[entry.combination], strength, plays }
   }
@@ -99,15 +132,85 @@ pub simd fn Selector.select(self, catalog: Catalog, hand: [Card], strength: Stre
   panic("a hand's strength comes from a pattern that it can fill")
 }
 
+inline fn Selector.play(
+  self,
+  catalog: Catalog,
+  card: Card,
+  slot: Slot,
+  combination: Int,
+  hand: [Card],
+) -> Play {
+  require 0 <= combination < @combinations.size
+
+  claim result.card == card
+  claim every wilds: List<Wild> {
+    if @follows(wilds, catalog) and catalog.has(card) and @stand_ins.fits(card, slot, combination) {
+      may_play_as(
+        wilds,
+        catalog.names.list[card.index],
+        result.rank,
+        result.suit,
+        @combinations[combination],
+      )
+    }
+  }
+
+  suit = if slot.takes_as_itself(card) {
+    Int(card.suit)
+  } else {
+    @wild_suit(card, slot, combination, hand)
+  }
+
+  play = Play { card, rank: catalog.ranks.list[slot.rank], suit: catalog.suits.list[suit] }
+  prove every wilds: List<Wild> {
+    if @follows(wilds, catalog) and catalog.has(card) and @stand_ins.fits(card, slot, combination) {
+      may_play_as(
+        wilds,
+        catalog.names.list[card.index],
+        play.rank,
+        play.suit,
+        @combinations[combination],
+      )
+    }
+  } by {
+    allowed_by_name(@stand_ins, wilds, catalog, @combinations, card, slot.rank, suit, combination)
+  }
+
+  play
+}
+
+// Whether the first `count` slots have different cards of a hand of this size.
+spec fn are_different(chosen: Chosen, count: Int, hand_size: Int) -> Bool {
+  count <= max_cards and every at in 0..count {
+    chosen[at] < hand_size and every earlier in 0..at { chosen[earlier] != chosen[at] }
+  }
+}
+
 // Gives each slot the lowest card that fits and is free. Which cards fit is hard to predict, so
 // this takes the least of some keys where it could have branched.
 inline fn fill_simply(slots: [Slot], hand: [Card], edit chosen: Chosen) -> Bool {
   require hand.size <= max_cards, slots.size <= max_cards
 
+  claim if result {
+    are_different(chosen, slots.size, hand.size)
+      and every at, slot in slots { is_own(hand[chosen[at]], slot) }
+  }
+
   var free = u64.max_value()
   for at, slot in slots {
+    invariant are_different(chosen, at, hand.size)
+    invariant every done in 0..at {
+      is_own(hand[chosen[done]], slots[done]) and not has_bit(free, chosen[done])
+    }
+
     var least = u64.max_value()
     for position, card in hand {
+      invariant if least >> 16 == 0 {
+        u8.wrap(least) < position
+          and has_bit(free, u8.wrap(least))
+          and is_own(hand[u8.wrap(least)], slot)
+      }
+
       fits = u64(card.place == slot.rank) & (slot.suits >> card.suit) & (free >> position)
       least = min(least, ((fits ^ 1) << 16) | (u64(card.suit) << 8) | u64(position))
     }
@@ -118,6 +221,10 @@ inline fn fill_simply(slots: [Slot], hand: [Card], edit chosen: Chosen) -> Bool 
   }
 
   true
+}
+
+spec fn is_own(card: Card, slot: Slot) -> Bool {
+  card.place == slot.rank and has_bit(slot.suits, card.suit)
 }
 
 // Gives each slot a different card of the hand.
@@ -137,17 +244,44 @@ simd fn Selector.fill(
 ) -> Bool {
   require hand.size <= max_cards, slots.size <= max_cards
 
+  claim if result {
+    are_different(chosen, slots.size, hand.size)
+      and every at, slot in slots { @stand_ins.fits(hand[chosen[at]], slot, combination) }
+  }
+
   var matching = Matching {}, fillable = u64(0)
   for position, card in hand {
+    invariant matching.filled == 0
+      and every at in slots.size..max_cards { not has_bit(fillable, at) }
+    invariant every other in 0..max_cards {
+      every at in 0..max_cards {
+        if may_take(matching.options, other, at) {
+          other < position
+            and at < slots.size
+            and @stand_ins.fits(hand[other], slots[at], combination)
+        }
+      }
+    }
+
     var own = u64(0)
     for at, slot in slots {
+      invariant every bit in 0..max_cards {
+        if has_bit(own, bit) { bit < at and is_own(card, slots[bit]) }
+      }
+
       own |= (u64(card.place == slot.rank) & (slot.suits >> card.suit)) << at
     }
 
     var all = own
     if @sort_keys[card.index] >= first_wild_key {
       for at, slot in slots {
-        all |= u64(@stand_ins.suits_for(card, slot, combination) != 0) << at
+        invariant every bit in 0..max_cards {
+          if has_bit(all, bit) {
+            bit < slots.size and @stand_ins.fits(card, slots[bit], combination)
+          }
+        }
+
+        all |= u64(@stand_ins.can_fill(card, slot, combination)) << at
       }
     }
 
@@ -156,6 +290,7 @@ simd fn Selector.fill(
   }
 
   if fillable.count_ones() < slots.size { return false }
+  prove every at in 0..slots.size { has_bit(fillable, at) } by { all_bits(fillable, slots.size) }
 
   var in_order = [u8(0); max_cards]
   for position, card in hand {
@@ -168,7 +303,16 @@ simd fn Selector.fill(
     in_order[earlier] = u8(position)
   }
 
+  spec options = matching.options
+  var placed = u64(0)
   for position in in_order[..hand.size] {
+    invariant matching.options == options and matching.is_sound(chosen, 0)
+    invariant every slot in 0..max_cards {
+      if has_bit(matching.filled, slot) { has_bit(placed, chosen[slot]) }
+    }
+
+    if (placed >> position) & 1 == 1 { panic("the cards' keys differ") }
+    placed |= u64(1) << position
     matching.tried = 0
     _ = matching.place(position, edit chosen)
     if matching.filled == fillable { return true }
@@ -177,11 +321,61 @@ simd fn Selector.fill(
   false
 }
 
+spec fn may_take(options: [[u64; 2]; max_cards], card: Int, slot: Int) -> Bool {
+  0 <= card < max_cards and (has_bit(options[card][0], slot) or has_bit(options[card][1], slot))
+}
+
+// Whether each filled slot has a card that may take it, and those that aren't `skipped` differ.
+spec fn Matching.is_sound(self, chosen: Chosen, skipped: u64) -> Bool {
+  every slot in 0..max_cards {
+    if has_bit(@filled, slot) {
+      may_take(@options, chosen[slot], slot) and every other in 0..max_cards {
+        if other != slot
+            and has_bit(@filled, other)
+            and not has_bit(skipped, slot)
+            and not has_bit(skipped, other) {
+          chosen[other] != chosen[slot]
+        }
+      }
+    }
+  }
+}
+
+// Whether a card is in a filled slot that isn't `skipped`.
+spec fn Matching.holds(self, chosen: Chosen, skipped: u64, card: u8) -> Bool {
+  any slot in 0..max_cards {
+    has_bit(@filled, slot) and not has_bit(skipped, slot) and chosen[slot] == card
+  }
+}
+
 // Finds a slot for one more card, by moving others along if it has to.
 // allow(may-not-terminate): each deeper call marks another slot as tried, and there are at most 64.
 fn Matching.place(edit self, card: u8, edit chosen: Chosen) -> Bool {
+  proved require @is_sound(chosen, @tried) and not @holds(chosen, @tried, card)
+  proved require @tried & ~@filled == 0
+
+  spec skipped = old @tried
+  spec before = old chosen
+  claim @options == old @options
+    and skipped & ~@tried == 0
+    and @tried & ~@filled == 0
+    and old @filled & ~@filled == 0
+  claim result or (@filled == old @filled and chosen == before)
+  claim @is_sound(chosen, skipped)
+  claim every slot in 0..max_cards {
+    if has_bit(skipped, slot) {
+      chosen[slot] == before[slot]
+    } else if has_bit(@filled, slot) {
+      chosen[slot] == card or (old self).holds(before, skipped, chosen[slot])
+    } else {
+      true
+    }
+  }
+
   options = @options[card]
-  for slots in options {
+  for at, slots in options {
+    invariant every done in 0..at { options[done] & ~@filled == 0 }
+
     free = slots & ~@filled
     if free == 0 { continue }
     chosen[free.trailing_zeros()] = card
@@ -190,7 +384,13 @@ fn Matching.place(edit self, card: u8, edit chosen: Chosen) -> Bool {
   }
 
   for slots in options {
+    invariant @options == old @options and @filled == old @filled and chosen == before
+    invariant skipped & ~@tried == 0 and @tried & ~@filled == 0
+
     while slots & ~@tried != 0 {
+      invariant @options == old @options and @filled == old @filled and chosen == before
+      invariant skipped & ~@tried == 0 and @tried & ~@filled == 0
+
       slot = (slots & ~@tried).trailing_zeros()
       @tried |= u64(1) << slot
       if @place(chosen[slot], edit chosen) {
@@ -205,8 +405,17 @@ fn Matching.place(edit self, card: u8, edit chosen: Chosen) -> Bool {
 
 // Where a wild card has a choice, it's shown as a card that the hand doesn't hold.
 fn Selector.wild_suit(self, card: Card, slot: Slot, combination: Int, hand: [Card]) -> Int {
+  claim if @stand_ins.fits(card, slot, combination) {
+    @stand_ins.allows(card, slot.rank, result, combination)
+  }
+
   allowed = @stand_ins.suits_for(card, slot, combination)
   var unheld = allowed
-  for held in hand { unheld &= ~(u64(held.place == slot.rank) << held.suit) }
+  for held in hand {
+    invariant unheld & ~allowed == 0
+
+    unheld &= ~(u64(held.place == slot.rank) << held.suit)
+  }
+
   (if unheld != 0 { unheld } else { allowed }).trailing_zeros()
 }

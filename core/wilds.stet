@@ -1,8 +1,10 @@
 // Decides what each card may be played as.
+part proofs/wilds
+
 import ./cards { Card, Catalog }
 import ./names { Names }
 import ./patterns { Slot, SuitSet, is_set_of, suit_set }
-import ./rules { Rules, Wild }
+import ./rules { Rules, Wild, may_play_as }
 
 // One of the designer's Wilds, with a flag for each rank, suit and combination.
 data Permit { cards: List<Card>, ranks: List<Bool>, suits: List<Bool>, combinations: List<Bool> }
@@ -115,7 +117,7 @@ spec fn are_named(cards: [Card], names: [Text], deck: Names) -> Bool {
   }
 }
 
-pub fn StandIns.can_fill(self, card: Card, slot: Slot, combination: Int) -> Bool {
+pub inline fn StandIns.can_fill(self, card: Card, slot: Slot, combination: Int) -> Bool {
   claim result == @fits(card, slot, combination)
 
   suits = @suits_for(card, slot, combination)

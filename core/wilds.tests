@@ -1,7 +1,7 @@
 import random
 import ../tests/games
 
-fn StandIns.may_play_as(self, card: Card, rank: Int, suit: Int, combination: Int) -> Bool {
+fn StandIns.has_permit(self, card: Card, rank: Int, suit: Int, combination: Int) -> Bool {
   (card.place == rank and card.suit == suit) or @permits.any(permit => {
     permit.ranks[rank]
       and permit.suits[suit]
@@ -19,7 +19,7 @@ test "a card's suits in a slot are those that its permits allow" (seed: u32, sui
   combination = rng.below(game.combinations.size)
   for card in catalog.columns() {
     allowed = List.filled_by(catalog.suits.count(), suit => {
-      slot.takes(suit) and stand_ins.may_play_as(card, slot.rank, suit, combination)
+      slot.takes(suit) and stand_ins.has_permit(card, slot.rank, suit, combination)
     })
 
     expect stand_ins.suits_for(card, slot, combination) == suit_set(allowed)
