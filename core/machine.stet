@@ -2,6 +2,8 @@
 //
 // Nearly all of a lookup's time is spent waiting for memory, so the table is packed tightly, as
 // rows.stet describes. Two small tables say how to rename a card's suit and unpack an entry.
+part proofs/machine
+
 import ./cards { Card, Catalog, Copies, bit_of, can_supply, lane_count, marks_fewer }
 import ./renamings { Renaming, max_renamings }
 import ./rows { Entry, Shape }
@@ -239,9 +241,45 @@ inline fn Machine.locate(self, step: Step, entry: Entry, card: Card) -> Int {
 }
 
 pub inline fn Machine.add_all(self, state: State, cards: [Card]) -> State {
+  claim result == @after_all(state, cards)
+
   var next = state
-  for card in cards { next = @add(next, card) }
+  for at, card in cards {
+    invariant next == @after_all(state, cards[..at])
+
+    next = @add(next, card)
+  }
+
   next
+}
+
+pub spec fn Machine.after_all(self, state: State, cards: [Card]) -> State {
+  card = cards.last() else return state
+  @after(@after_all(state, cards[..cards.size - 1]), card)
+}
+
+// The positions in a hand of the cards that have been dealt, in the order that they were.
+spec data Order { positions: List<Int> }
+
+spec fn Order.has_no_repeats(self, hand_size: Int) -> Bool {
+  every at, position in @positions {
+    0 <= position < hand_size and every earlier in 0..at { @positions[earlier] != position }
+  }
+}
+
+spec fn Machine.after_order(self, hand: [Card], positions: [Int]) -> State {
+  position = positions.last() else return @first
+  card = hand.get(position) else return @first
+  @after(@after_order(hand, positions[..positions.size - 1]), card)
+}
+
+// Whether dealing each of the hand's cards just once gives this strength, in some order.
+spec fn Machine.gives(self, hand: [Card], strength: Strength) -> Bool {
+  any order: Order {
+    order.positions.size == hand.size
+      and order.has_no_repeats(hand.size)
+      and @after_order(hand, order.positions).final_strength() == strength
+  }
 }
 
 // The hand has to be full. `check` is called on it, unless the deck plainly has all of its cards.
@@ -308,16 +346,32 @@ inline fn Machine.glance(self, suitless: Suitless, hand: [Card]) -> Glance {
 simd fn Machine.sorted_strength(self, hand: [Card]) -> Strength {
   require hand.size <= max_sorted_cards
 
+  claim @gives(hand, result)
+
   var keys = [i32(0); max_sorted_cards]
   for at, card in hand {
+    invariant are_sorted(keys, at)
+
     key = (i32(card.place) << 10) | (i32(card.lane) << 3) | i32(at)
     var above = [i32.max_value(); max_sorted_cards]
+    spec before = keys
+    prove key >= 0 and key & 7 == at
     for k in 1..max_sorted_cards { above[k] = keys[k - 1] }
     for k in 0..max_sorted_cards { keys[k] = max(keys[k], min(above[k], key)) }
+    proof inserted(before, keys, key, at)
   }
 
   var state = @first
-  for key in keys[..hand.size] { state = @add(state, hand[key & 7]) }
+  spec var order = Order { positions: [] }
+  for at, key in keys[..hand.size] {
+    invariant order.positions.size == at and every k in 0..at { order.positions[k] == keys[k] & 7 }
+    invariant state == @after_order(hand, order.positions)
+
+    state = @add(state, hand[key & 7])
+    spec order = Order { positions: order.positions + [Int(key & 7)] }
+  }
+
+  proof in_this_order(self, hand, order)
   state.strength()
 }
 
@@ -329,19 +383,31 @@ simd fn Machine.suited_strength(
   hand: [Card],
   counts: SuitCounts,
 ) -> Strength {
+  claim @gives(hand, result)
+
   var early = u64(0), late = u64(0), state = @first
   for at, card in hand {
+    invariant every position in 0..64 { has_bit(early | late, position) == (position < at) }
+
     matters = counter.by_card[card.index] & suits_that_matter(counts) != 0
     early |= u64(matters) << at
     late |= u64(not matters) << at
   }
 
-  for _ in hand {
+  spec var order = Order { positions: [] }
+  for count in 0..hand.size {
+    invariant order.positions.size == count and order.has_no_repeats(hand.size)
+    invariant every position in order.positions { not has_bit(early | late, position) }
+    invariant state == @after_order(hand, order.positions)
+
     at = (early | (late * u64(early == 0))).trailing_zeros()
+    prove at == 64 or has_bit(early | late, at)
     (early, late) = (early & ~(u64(1) << at), late & ~(u64(1) << at))
     state = @add(state, hand[at])
+    spec order = Order { positions: order.positions + [at] }
   }
 
+  proof in_this_order(self, hand, order)
   state.strength()
 }
 
@@ -378,14 +444,50 @@ pub simd fn Machine.write_strengths<E>(
 // A large table isn't in the cache, and each of a hand's lookups has to wait for the last. So these
 // hands take turns, and their waits overlap.
 simd fn Machine.look_up_together(self, cards: [Card], hands: [Int], edit strengths: [Strength]) {
+  claim every hand, strength in strengths {
+    strength
+      == if hands.has(hand) {
+        @after_first(cards, hand, @hand_size).final_strength()
+      } else {
+        (old strengths)[hand]
+      }
+  }
+
   var states = [@first; batch_size]
   for dealt in 0..@hand_size {
+    invariant every at, hand in hands {
+      at >= batch_size or states[at] == @after_first(cards, hand, dealt)
+    }
+
     for at, hand in hands {
+      invariant every other, each in hands {
+        other >= batch_size
+          or states[other] == @after_first(cards, each, if other < at { dealt + 1 } else { dealt })
+      }
+
       states[at] = @add(states[at], cards[hand * @hand_size + dealt])
     }
   }
 
-  for at, hand in hands { strengths[hand] = states[at].strength() }
+  for at, hand in hands {
+    invariant every each, strength in strengths {
+      strength
+        == if hands[..at].has(each) {
+          @after_first(cards, each, @hand_size).final_strength()
+        } else {
+          (old strengths)[each]
+        }
+    }
+
+    strengths[hand] = states[at].strength()
+  }
+}
+
+// The state after the first `count` cards of the hand that has this number.
+spec fn Machine.after_first(self, cards: [Card], hand: Int, count: Int) -> State {
+  if count <= 0 { return @first }
+  card = cards.get(hand * @hand_size + count - 1) else return @first
+  @after(@after_first(cards, hand, count - 1), card)
 }
 
 pub inline fn State.strength(self) -> Strength {
