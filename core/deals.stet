@@ -8,7 +8,7 @@ import ./known_hands
 import ./errors { DealError }
 import ./last_hand { Pairs, Results, Standing, stands, with_one_card }
 import ./machine { Machine, State, Strength }
-import ./pot { Pot, Share }
+import ./pot { Pot, Share, credit_for, is_unbeaten }
 
 // A game in progress. Each player ends with a full hand, made of the board and their own cards.
 pub data Deal {
@@ -334,10 +334,16 @@ simd fn Dealer.deal_from(
 // At most one hand is still short. Its deals can only end in three ways, so they're added up before
 // they go in the pot.
 simd fn Dealer.finish_deal(edit self, machine: Machine, ways: Int) {
+  require @strengths.size == @states.size
+
+  spec before = old self
+  claim before.is_recorded_in(@pot, machine, ways)
+
   for player, state in @states {
     @strengths[player] = if state.missing == 0 { state.strength() } else { 0 }
   }
 
+  prove @strengths == before.known_strengths()
   draw = @draws.get(@last_start) else return @pot.record(@strengths, ways)
 
   if @states[draw.from].missing == 0 { panic("the last draws are for a hand that's short") }
@@ -357,6 +363,57 @@ simd fn Dealer.finish_deal(edit self, machine: Machine, ways: Int) {
     ways * results.level,
     ways * ahead,
   )
+}
+
+spec fn Dealer.known_strengths(self) -> [Strength] {
+  @states.map(state => if state.missing == 0 { u32.wrap(state.final_strength()) } else { u32(0) })
+}
+
+// Whether a pot is this dealer's, with every way to finish its deal credited to the real winners.
+spec fn Dealer.is_recorded_in(self, pot: Pot, machine: Machine, ways: Int) -> Bool {
+  strengths = @known_strengths()
+  draw = @draws.get(@last_start) else return every winners in 1..=strengths.size {
+    every player in 0..strengths.size {
+      pot.won(winners, player)
+        == @pot.won(winners, player) + ways * credit_for(strengths, winners, player)
+    }
+  }
+
+  state = @states.get(draw.from) else return false
+  if @pairs is none and draw.undealt != @piles.sum(pile => pile.left) { return true }
+  every best in strengths {
+    if is_unbeaten(strengths, best) {
+      behind = @last_hands(machine, state, :behind, best)
+      level = @last_hands(machine, state, :level, best)
+      pot.adds_last_hand(
+        @pot,
+        strengths,
+        draw.from,
+        best,
+        ways * behind,
+        ways * level,
+        ways * (@last_ways - behind - level),
+      )
+    } else {
+      true
+    }
+  }
+}
+
+spec fn Dealer.last_hands(
+  self,
+  machine: Machine,
+  state: State,
+  standing: Standing,
+  best: Strength,
+) -> Int {
+  pairs = @pairs
+    else return Finish { machine, piles: @piles, standing, best }.sets(state, state.missing, 0, 0)
+  if 0 <= @hands_start <= @last_start <= @taken.size {
+    pairs.count(@taken[@hands_start..@last_start], standing, best)
+  } else {
+    0
+  }
 }
 
 // Asks how many sets of undealt cards give a hand one standing.
@@ -428,48 +485,14 @@ simd fn finish_hand(
   for at in cursor.pile..piles.size {
     invariant if is_valid {
       available == piles[at..].sum(pile => pile.left) - cursor.taken_from(at)
+        and behind.has_reached(at, results, state, cursor, earlier, ways)
+        and level.has_reached(at, results, state, cursor, earlier, ways)
     }
 
-    invariant if is_valid {
-      results.behind
-          + (if at == cursor.pile { earlier } else { ways }) * behind.sets(
-            state,
-            state.missing,
-            at,
-            cursor.taken_from(at),
-          )
-        == earlier * behind.sets(state, state.missing, cursor.pile, cursor.taken)
-    }
-
-    invariant if is_valid {
-      results.level
-          + (if at == cursor.pile { earlier } else { ways }) * level.sets(
-            state,
-            state.missing,
-            at,
-            cursor.taken_from(at),
-          )
-        == earlier * level.sets(state, state.missing, cursor.pile, cursor.taken)
-    }
-
-    proof too_few_cards(behind, state, state.missing, at, cursor.taken_from(at))
-    proof too_few_cards(level, state, state.missing, at, cursor.taken_from(at))
+    proof no_sets(behind, state, at, cursor.taken_from(at))
+    proof no_sets(level, state, at, cursor.taken_from(at))
     if available < state.missing { break }
     left = piles[at].left - cursor.taken_from(at)
-    proof too_many_copies(
-      behind,
-      machine.after(state, piles[at].card),
-      state.missing - 1,
-      at,
-      cursor.taken_from(at) + 1,
-    )
-    proof too_many_copies(
-      level,
-      machine.after(state, piles[at].card),
-      state.missing - 1,
-      at,
-      cursor.taken_from(at) + 1,
-    )
     if left == 0 { continue }
 
     next = Cursor { pile: at, taken: cursor.taken_from(at) + 1, available: available - 1 }

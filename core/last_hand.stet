@@ -113,6 +113,11 @@ spec fn Pairs.grid(self, standing: Standing, best: Strength) -> Grid {
   Grid { left: @left, strengths: @strengths, standing, best }
 }
 
+// How many pairs have this standing, once these cards have been taken.
+pub spec fn Pairs.count(self, taken: [Int], standing: Standing, best: Strength) -> Int {
+  @grid(standing, best).pairs(taken, @left.size)
+}
+
 pub fn Pairs.new() -> Pairs { Pairs {} }
 
 pub simd fn Pairs.look_up(edit self, machine: Machine, state: State, piles: [Pile]) {
@@ -162,7 +167,7 @@ spec fn has_pairs(
 pub simd fn Pairs.results(edit self, taken: [Int], best: Strength) -> Results {
   claim @left == old @left and @strengths == old @strengths
   claim every standing: Standing {
-    result.of(standing) == @grid(standing, best).pairs(taken, @left.size)
+    result.of(standing) == (old self).count(taken, standing, best)
   }
 
   var results = @totals.get(best) else @count_all(best)

@@ -82,22 +82,7 @@ pub inline fn Pot.record_last_hand(
   require strengths.size == @tallies.size, 0 <= last < strengths.size
   proved require strengths[last] == 0 and strengths.has(best) and is_unbeaten(strengths, best)
 
-  // It's as if each deal were recorded with the real strengths, whatever the last one is.
-  claim every lower: Strength {
-    every higher: Strength {
-      if (behind == 0 or lower < best) and (ahead == 0 or higher > best) {
-        every n, tally in @tallies {
-          every player, won in tally.won {
-            won
-              == (old @tallies)[n].won[player]
-                + behind * credit_for((old strengths).with_item_at(last, lower), n + 1, player)
-                + level * credit_for((old strengths).with_item_at(last, best), n + 1, player)
-                + ahead * credit_for((old strengths).with_item_at(last, higher), n + 1, player)
-          }
-        }
-      }
-    }
-  }
+  claim @adds_last_hand(old self, old strengths, last, best, behind, level, ahead)
 
   // Only the order of the strengths matters, so the best of the others is called 1.
   spec real = strengths
@@ -111,6 +96,35 @@ pub inline fn Pot.record_last_hand(
   strengths[last] = 2
   proof same_winners(real, strengths, last, best, 2)
   @record(strengths, ahead)
+}
+
+// Whether it's as if each of those deals were recorded with the real strengths, whatever the last
+// one is.
+pub spec fn Pot.adds_last_hand(
+  self,
+  before: Pot,
+  strengths: [Strength],
+  last: Int,
+  best: Strength,
+  behind: Int,
+  level: Int,
+  ahead: Int,
+) -> Bool {
+  0 <= last < strengths.size and every lower: Strength {
+    every higher: Strength {
+      if (behind == 0 or lower < best) and (ahead == 0 or higher > best) {
+        every winners in 1..=strengths.size {
+          every player in 0..strengths.size {
+            @won(winners, player)
+              == before.won(winners, player)
+                + behind * credit_for(strengths.with_item_at(last, lower), winners, player)
+                + level * credit_for(strengths.with_item_at(last, best), winners, player)
+                + ahead * credit_for(strengths.with_item_at(last, higher), winners, player)
+          }
+        }
+      }
+    }
+  }
 }
 
 // Adds the deals that another pot has counted, for the same players.

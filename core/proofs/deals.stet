@@ -84,3 +84,40 @@ proof fn last_card(finish: Finish, state: State, pile: Int, taken: Int) {
     )
   }
 }
+
+// Whether the results have just the sets whose next card is from a pile before `at`.
+spec fn Finish.has_reached(
+  self,
+  at: Int,
+  results: Results,
+  state: State,
+  cursor: Cursor,
+  earlier: Int,
+  ways: Int,
+) -> Bool {
+  to_come = if at == cursor.pile {
+    earlier * @sets(state, state.missing, at, cursor.taken)
+  } else {
+    ways * @sets(state, state.missing, at, 0)
+  }
+
+  results.of(@standing) + to_come
+    == earlier * @sets(state, state.missing, cursor.pile, cursor.taken)
+}
+
+// Nothing is lost by stopping once too few cards are left, or by skipping an empty pile.
+proof fn no_sets(finish: Finish, state: State, pile: Int, taken: Int) {
+  require 0 <= pile < finish.piles.size, 0 <= taken
+
+  spec next = finish.machine.after(state, finish.piles[pile].card)
+  claim if finish.piles[pile..].sum(each => each.left) - taken < state.missing {
+    finish.sets(state, state.missing, pile, taken) == 0
+  }
+
+  claim if taken == finish.piles[pile].left {
+    finish.sets(next, state.missing - 1, pile, taken + 1) == 0
+  }
+
+  too_few_cards(finish, state, state.missing, pile, taken)
+  too_many_copies(finish, next, state.missing - 1, pile, taken + 1)
+}
