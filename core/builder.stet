@@ -219,6 +219,27 @@ fn Fields.own_shift(self) -> u8 { @rest_shift + @rest_bits }
 
 fn Fields.end(self) -> Int { @own_shift() + @own_bits }
 
+// An Entry has no range of its own, since a lookup also loads the start of the next one. So this is
+// where each is kept within its width.
+inline fn Fields.entry(self, own: u32, rest: u32, pose: u16) -> Entry {
+  require @end() < 64, u64(own) >> @own_bits == 0
+
+  // A shift and a mask get each of the numbers back.
+  claim result >> @own_shift() == own
+  claim (result >> @rest_shift) & ((u64(1) << @rest_bits) - 1) == rest
+  claim result & ((u64(1) << @rest_shift) - 1) == pose
+
+  joined(joined(own, rest, @rest_bits), pose, @rest_shift)
+}
+
+inline fn joined(high: u64, low: u64, low_bits: u8) -> u64 {
+  require low_bits < 64, low >> low_bits == 0
+
+  claim result >> low_bits == high and result & ((u64(1) << low_bits) - 1) == low
+
+  (high << low_bits) | low
+}
+
 fn Level.fields(self, pose: Pose, pose_bits: Int) -> Fields {
   Fields {
     rest_shift: u8(pose_bits),
@@ -272,8 +293,7 @@ pub fn Builder.add_level(edit self, take level: Level) -> List<Entry> {
   var entries = level.parts.take()
   for state, edit entry in entries {
     pose = level.state_poses[state]
-    (own, rest) = (entry >> 32, u64(u32.wrap(entry)))
-    entry = (own << fields[pose].own_shift()) | (rest << pose_bits) | pose
+    entry = fields[pose].entry(u32(entry >> 32), u32.wrap(entry), pose)
   }
 
   entries

@@ -52,7 +52,14 @@ pub fn Encoding.of_strengths(highest: u32, renamings: Renamings) -> Encoding {
   }
 }
 
-pub fn width_for(bits: Int) -> u8 { u8(max(1, bits.ceil_div(8))) }
+// Returns the fewest bytes that hold this many bits. A lookup loads at most eight.
+pub fn width_for(bits: Int) -> u8 {
+  require 0 <= bits <= 64
+
+  claim 1 <= result <= 8 and bits <= 8 * result and (result == 1 or bits > 8 * (result - 1))
+
+  u8(max(1, bits.ceil_div(8)))
+}
 
 pub inline fn Encoding.width(self, is_narrow: Bool) -> u8 {
   if is_narrow { @narrow } else { @wide }
