@@ -195,6 +195,12 @@ test "dealing out the whole deck doesn't try the sets that would run short" {
   expect table.fractions(table.deal_of(["", ""], "", 40)) == "1/2 1/2"
 }
 
+test "a deal is too large if part of its board can be dealt in too many ways" {
+  // The whole deck is one board, but there are more than 2^56 ways to deal half of it.
+  table = high_card(60, 30, 1)
+  expect table.shares(table.deal_of([""], "", 60)) fails :too_many_deals
+}
+
 // Lists the strength that each sequence of further cards leads to.
 fn future(table: Table, state: State, deck: [Card]) -> List<Strength> {
   if state.missing == 0 { return [state.strength()] }

@@ -7,6 +7,7 @@ import ./dense
 import ./flushes
 import ./machine { Machine }
 import ./merging
+import ./multisets { Multisets }
 import ./names { Names }
 import ./patterns { Pattern, Slot, list_patterns }
 import ./rules { Rules }
@@ -96,6 +97,11 @@ fn compare_flush_game(seed: u32) {
   // Only the quick table may have a second start. showdown.tests counts its rows too.
   expect quick.row_count == merged.row_count
     or (quick.suitless is not none and quick.row_count > merged.row_count)
+
+  // That start has at most one row for each unfinished hand of ranks and jokers.
+  by_rank = Multisets(quick.place_count, game.hand_size, 0, edit budget)
+  expect quick.row_count - merged.row_count
+    <= List.filled_by(game.hand_size, size => by_rank.count(size)).sum()
   game.compare(edit rng, merged, quick)
 }
 

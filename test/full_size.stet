@@ -1,6 +1,8 @@
 // Checks tables of real size against published counts, and against each other.
 import random
-import showdown { Card, Combination, Deal, Deck, Part, Rules, State, Suits, Table, Wild }
+import showdown {
+  Card, Combination, Deal, Deck, Part, Rules, RulesError, State, Suits, Table, Wild,
+}
 import ../poker
 
 // How many hands have one strength, and the first of them.
@@ -39,6 +41,11 @@ fn main() {
     "{outcome.deal_count} {aces.wins} {aces.ties}",
     "1712304 1388072 6538",
   )
+
+  var unlike = poker.rules(7)
+  unlike.combinations.insert(6, poker.high("unlike run", [Part.run(4)], :different))
+  refusal = "{showdown.compile(unlike).row_count()}" catch e { "{e}" }
+  check("a run of unlike suits", refusal, "{RulesError.too_large(showdown.default_memory_limit)}")
 
   check_best_five_of_seven(five_suits_and_a_joker())
 

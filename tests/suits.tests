@@ -65,6 +65,8 @@ test "a suit can have all 64 cards of a hand" {
 }
 
 test "the start for hands whose suits don't matter can double a table's rows" {
-  var rules = flush_game(2, 300, 2, 2)
-  expect showdown.compile(rules).row_count() == 602
+  expect showdown.compile(flush_game(each(2, 8), 300, 2, 2)).row_count() == 2 * 301
+
+  // Nine suits have no such start.
+  expect showdown.compile(flush_game(9, 300, 2, 2)).row_count() == 301
 }
