@@ -17,7 +17,12 @@ pub type Lead = u64
 // Has a bit for each of some players.
 pub type Seats = u16 where it < 1 << max_players
 
-pub inline fn winners(lead: Lead) -> Int { Int(lead & ((1 << max_players) - 1)) }
+pub inline fn winners(lead: Lead) -> Int {
+  claim 0 <= result < 1 << max_players
+  claim every seat in 0..max_players { has_bit(u64(result), seat) == has_bit(lead, seat) }
+
+  Int(lead & ((1 << max_players) - 1))
+}
 
 spec fn best_of(lead: Lead) -> Int { lead >> max_players }
 

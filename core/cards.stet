@@ -92,13 +92,17 @@ pub spec fn Catalog.has(self, card: Card) -> Bool {
     }
 }
 
-// Whether it has the deck's ranks and suits, and as many copies of each card as the deck does.
+// Whether it has the deck's ranks, suits and jokers, and as many copies of each card as the deck
+// does.
 pub spec fn Catalog.lists(self, deck: Deck) -> Bool {
-  @ranks.list == deck.ranks and @suits.list == deck.suits and every index, name in @names.list {
-    deck.exceptions.has((name, @copies[index]))
-      or (@copies[index] == deck.copies
-        and every exception in deck.exceptions { exception.0 != name })
-  }
+  @ranks.list == deck.ranks
+    and @suits.list == deck.suits
+    and @names.list[deck.ranks.size * deck.suits.size..] == deck.jokers
+    and every index, name in @names.list {
+      deck.exceptions.has((name, @copies[index]))
+        or (@copies[index] == deck.copies
+          and every exception in deck.exceptions { exception.0 != name })
+    }
 }
 
 pub fn Catalog.new(deck: Deck) -> Catalog {
