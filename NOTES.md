@@ -27,5 +27,10 @@
 - `best_selection` gives the same cards for any order of the hand. It prefers cards that aren't wild,
   and where a wild card has a choice of suits, one that the hand doesn't hold.
 - Rule 6 compares futures over all further cards, even repeats that the deck couldn't deal, and the
-  table has rows for those. A poker-like game's table also has a few rows for whole hands whose
-  suits can't matter, and `row_count` includes them.
+  table has rows for those.
+- A poker-like game of up to eight suits also has rows for whole hands whose suits can't matter, and
+  `row_count` includes them. There's at most one for each unfinished hand of ranks and jokers. That
+  can double a table, or more: a two-card flush game of 300 ranks and two suits has 602 rows where 301
+  would do.
+- The limit of 2^56 deals also applies partway through a board or a hand, since the counts on the way
+  have to fit too. So a board of all 60 cards of a deck is `too_many_deals`, though there's only one.
