@@ -228,15 +228,6 @@ inline fn Walk.show_hands(self, smaller: Layer, boards: [Board], edit leads: [Le
   }
 
   for number, player in @players {
-    invariant every at, board in boards {
-      is_lead_after(
-        leads[at],
-        (old leads)[at],
-        @players[..number],
-        @strengths_on(smaller, board, number),
-      )
-    }
-
     before = smaller.states.chunk(number, smaller.boards.size)
     for at, board in boards {
       invariant every other, each in boards {
@@ -249,9 +240,6 @@ inline fn Walk.show_hands(self, smaller: Layer, boards: [Board], edit leads: [Le
       }
 
       strength = @machine.add(before[board.parent], board.card).strength()
-      prove @strengths_on(smaller, board, number + 1)
-        == @strengths_on(smaller, board, number) + [Int(strength)]
-      prove @players[..number + 1] == @players[..number] + [player]
       spec lead = leads[at]
       leads[at] = challenged(leads[at], strength, player.bit)
       proof one_more_player(

@@ -175,13 +175,7 @@ pub fn Catalog.most_copies(self, place: Int) -> Copies {
   if place >= @ranks.count() { return @copies[@kind_count() - @place_count() + place] }
 
   var most: Copies = 0
-  for suit in 0..@suits.count() {
-    invariant every card: Card {
-      if @has(card) and card.place == place and card.suit < suit { most >= @copies[card.index] }
-    }
-
-    most = max(most, @copies[suit * @ranks.count() + place])
-  }
+  for suit in 0..@suits.count() { most = max(most, @copies[suit * @ranks.count() + place]) }
 
   most
 }
@@ -274,8 +268,6 @@ pub fn Catalog.bits_of_fewer(self, count: Int) -> u64 {
 
   var bits = u64(0)
   for index, copies in @copies {
-    invariant marks_fewer(bits, @copies[..index], count)
-
     if copies < count { bits |= bit_of(@card_at(index)) }
   }
 
@@ -288,7 +280,6 @@ pub inline fn Screen.passes(self, cards: [Card]) -> Bool {
 
   var once = @once, twice = @twice, thrice = u64(0)
   for at, card in cards {
-    invariant every earlier in cards[..at] { earlier.index < @kind_count }
     invariant every kind: Card {
       if kind.index < @kind_count {
         spec left = min(@copies[kind.index], 2) - cards[..at].count(other => other == kind)

@@ -159,6 +159,13 @@ fn undealt_piles(deal: Deal, catalog: Catalog) -> List<Pile> {
 
   prove known.size == deal.hands.sum(hand => hand.size) + deal.board.size + deal.dead.size
   spec all = piles
+
+  // Before the empty piles go, there's one for each index.
+  prove every index in 0..all.size {
+    all.count(pile => pile.left > 0 and pile.card.index == index)
+      == if all[index].left > 0 { 1 } else { 0 }
+  }
+
   piles.retain(pile => pile.left > 0)
   prove piles.sum(pile => pile.left) == all.sum(pile => pile.left)
   piles
@@ -200,8 +207,6 @@ fn plan_draws(deal: Deal, hand_size: Int, piles: [Pile]) -> List<Draw> {
       draws.push(Draw { from, to, needed: size - drawn, undealt })
       undealt -= 1
     }
-
-    prove sizes[..at + 1][..at] == sizes[..at]
   }
 
   draws

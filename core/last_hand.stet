@@ -42,13 +42,7 @@ pub inline fn with_one_card(
   }
 
   var results = Results {}
-  for at, pile in piles {
-    invariant every standing: Standing {
-      results.of(standing) == piles[..at].sum(
-        done => done.left * stands(machine.strength_with(state, done.card), standing, best)
-      )
-    }
-
+  for pile in piles {
     results.add(machine.add(state, pile.card).strength(), best, pile.left)
   }
 
@@ -212,7 +206,10 @@ simd fn Pairs.count_all(edit self, best: Strength) -> Results {
     twice.add(@strengths[pile * @left.size + pile], best, -Int(left))
   }
 
+  // Each pair has been counted in both of its orders, so halving is exact.
   proof each_pair_has_two_orders(@grid(:behind, best), @left.size)
+
+  // The same goes for those that are level.
   proof each_pair_has_two_orders(@grid(:level, best), @left.size)
   results = Results { behind: twice.behind / 2, level: twice.level / 2 }
   @totals[best] = results
@@ -229,10 +226,6 @@ inline fn Pairs.with_any_card(self, pile: Int, best: Strength) -> Results {
   row = @strengths.chunk(pile, @left.size)
   var behind = 0, level = 0
   for other, left in @left {
-    invariant behind == @grid(:behind, best).partners(pile, [], other)
-    invariant level == @grid(:level, best).partners(pile, [], other)
-
-    prove row[other] == cell(@strengths, @left.size, pile, other)
     behind += if row[other] < best { left } else { 0 }
     level += if row[other] == best { left } else { 0 }
   }

@@ -158,7 +158,6 @@ internal fn Machine.set_suitless_start(
     for dealt, pose in poses {
       invariant hops.size == index * @hand_size + dealt and has_card_bits(hops, @hand_size)
 
-      prove hops.size / @hand_size == index
       step = @steps[pose + @frames[0].steps[card.lane]]
       start = step.start + Int(card.place) * step.width
       stride_and_shift = (step.stride << 8) | step.shift
@@ -244,11 +243,7 @@ pub inline fn Machine.add_all(self, state: State, cards: [Card]) -> State {
   claim result == @after_all(state, cards)
 
   var next = state
-  for at, card in cards {
-    invariant next == @after_all(state, cards[..at])
-
-    next = @add(next, card)
-  }
+  for card in cards { next = @add(next, card) }
 
   next
 }
@@ -354,11 +349,9 @@ simd fn Machine.sorted_strength(self, hand: [Card]) -> Strength {
 
     key = (i32(card.place) << 10) | (i32(card.lane) << 3) | i32(at)
     var above = [i32.max_value(); max_sorted_cards]
-    spec before = keys
     prove key >= 0 and key & 7 == at
     for k in 1..max_sorted_cards { above[k] = keys[k - 1] }
     for k in 0..max_sorted_cards { keys[k] = max(keys[k], min(above[k], key)) }
-    proof inserted(before, keys, key, at)
   }
 
   var state = @first
@@ -371,7 +364,6 @@ simd fn Machine.sorted_strength(self, hand: [Card]) -> Strength {
     spec order = Order { positions: order.positions + [Int(key & 7)] }
   }
 
-  proof in_this_order(self, hand, order)
   state.strength()
 }
 
@@ -387,8 +379,6 @@ simd fn Machine.suited_strength(
 
   var early = u64(0), late = u64(0), state = @first
   for at, card in hand {
-    invariant every position in 0..64 { has_bit(early | late, position) == (position < at) }
-
     matters = counter.by_card[card.index] & suits_that_matter(counts) != 0
     early |= u64(matters) << at
     late |= u64(not matters) << at
@@ -455,10 +445,6 @@ simd fn Machine.look_up_together(self, cards: [Card], hands: [Int], edit strengt
 
   var states = [@first; batch_size]
   for dealt in 0..@hand_size {
-    invariant every at, hand in hands {
-      at >= batch_size or states[at] == @after_first(cards, hand, dealt)
-    }
-
     for at, hand in hands {
       invariant every other, each in hands {
         other >= batch_size
@@ -469,18 +455,7 @@ simd fn Machine.look_up_together(self, cards: [Card], hands: [Int], edit strengt
     }
   }
 
-  for at, hand in hands {
-    invariant every each, strength in strengths {
-      strength
-        == if hands[..at].has(each) {
-          @after_first(cards, each, @hand_size).final_strength()
-        } else {
-          (old strengths)[each]
-        }
-    }
-
-    strengths[hand] = states[at].strength()
-  }
+  for at, hand in hands { strengths[hand] = states[at].strength() }
 }
 
 // The state after the first `count` cards of the hand that has this number.

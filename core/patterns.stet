@@ -250,8 +250,6 @@ pub fn suit_set(has_suit: [Bool]) -> SuitSet {
 
   var suits: SuitSet = 0
   for suit, is_in in has_suit {
-    invariant is_set_of(suits, has_suit[..suit])
-
     if is_in { suits |= u64(1) << suit }
   }
 

@@ -114,8 +114,6 @@ pub simd fn Selector.select(self, catalog: Catalog, hand: [Card], strength: Stre
     }
 
     if not is_filled { continue }
-    prove are_different(chosen, slots.size, hand.size)
-    prove every at, slot in slots { @stand_ins.fits(hand[chosen[at]], slot, entry.combination) }
     plays = List.filled_by(
       slots.size,
       at => @play(catalog, hand[chosen[at]], slots[at], entry.combination, hand),
@@ -198,7 +196,6 @@ inline fn fill_simply(slots: [Slot], hand: [Card], edit chosen: Chosen) -> Bool 
 
   var free = u64.max_value()
   for at, slot in slots {
-    invariant are_different(chosen, at, hand.size)
     invariant every done in 0..at {
       is_own(hand[chosen[done]], slots[done]) and not has_bit(free, chosen[done])
     }
@@ -251,8 +248,6 @@ simd fn Selector.fill(
 
   var matching = Matching {}, fillable = u64(0)
   for position, card in hand {
-    invariant matching.filled == 0
-      and every at in slots.size..max_cards { not has_bit(fillable, at) }
     invariant every other in 0..max_cards {
       every at in 0..max_cards {
         if may_take(matching.options, other, at) {
@@ -303,10 +298,8 @@ simd fn Selector.fill(
     in_order[earlier] = u8(position)
   }
 
-  spec options = matching.options
   var placed = u64(0)
   for position in in_order[..hand.size] {
-    invariant matching.options == options and matching.is_sound(chosen, 0)
     invariant every slot in 0..max_cards {
       if has_bit(matching.filled, slot) { has_bit(placed, chosen[slot]) }
     }
@@ -384,9 +377,6 @@ fn Matching.place(edit self, card: u8, edit chosen: Chosen) -> Bool {
   }
 
   for slots in options {
-    invariant @options == old @options and @filled == old @filled and chosen == before
-    invariant skipped & ~@tried == 0 and @tried & ~@filled == 0
-
     while slots & ~@tried != 0 {
       invariant @options == old @options and @filled == old @filled and chosen == before
       invariant skipped & ~@tried == 0 and @tried & ~@filled == 0

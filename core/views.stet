@@ -207,7 +207,6 @@ fn alphabet_by<K: Key + Copy + Owned>(
   cards = List
     .filled_by(catalog.kind_count(), index => catalog.card_at(index))
     .sorted_by(card => (stand_ins.is_wild(card), card.place, (first_suits >> card.suit) & 1 == 0))
-  prove every index in 0..keys.size { cards.has(catalog.card_at(index)) }
 
   var examples = Map<K, u16>(), symbol_of = List.filled(cards.size, u16(0))
   for at, card in cards {

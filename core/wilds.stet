@@ -120,9 +120,7 @@ spec fn are_named(cards: [Card], names: [Text], deck: Names) -> Bool {
 pub inline fn StandIns.can_fill(self, card: Card, slot: Slot, combination: Int) -> Bool {
   claim result == @fits(card, slot, combination)
 
-  suits = @suits_for(card, slot, combination)
-  prove if suits != 0 { has_bit(suits, suits.trailing_zeros()) }
-  suits != 0
+  @suits_for(card, slot, combination) != 0
 }
 
 // Returns the suits that a card may be played as in a slot. A joker's place is past the last rank,

@@ -8,8 +8,6 @@ pub proof fn one_more_copy(earlier: Int, count: Int, taken: Int) {
     == earlier * choose(count, taken + 1)
 
   next_choice(count, taken)
-  prove earlier * choose(count, taken) * (count - taken)
-    == earlier * choose(count, taken + 1) * (taken + 1)
 }
 
 proof fn next_choice(count: Int, size: Int) {

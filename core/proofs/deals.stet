@@ -70,18 +70,9 @@ proof fn last_card(finish: Finish, state: State, pile: Int, taken: Int) {
 
   decreases finish.piles.size - pile
 
-  prove finish.sets(finish.machine.after(state, same.card), 0, pile, taken + 1)
-    == choose(same.left, taken + 1)
-      * stands(finish.machine.strength_with(state, same.card), finish.standing, finish.best)
   if pile + 1 < finish.piles.size {
     last_card(finish, state, pile + 1, 0)
     one_more_copy(1, finish.piles[pile + 1].left, 0)
-    next = finish.piles[pile + 1]
-    prove choose(next.left, 0) == 1 and choose(next.left, 1) == next.left
-    prove finish.sets(state, 1, pile + 1, 0) == finish.piles[pile + 1..].sum(
-      each => each.left
-        * stands(finish.machine.strength_with(state, each.card), finish.standing, finish.best)
-    )
   }
 }
 

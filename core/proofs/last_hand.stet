@@ -39,7 +39,6 @@ proof fn pairs_lost(grid: Grid, taken: [Int], pile: Int, end: Int) {
     last = end - 1
     pairs_lost(grid, taken, pile, last)
     partner_lost(grid, last, taken, pile, last)
-    one_more(grid.left_in(last, taken) - 1)
     prove grid.counts(last, pile) == grid.counts(pile, last)
     prove grid.left_in(last, taken + [pile])
       == grid.left_in(last, taken) - if pile == last { 1 } else { 0 }
@@ -66,7 +65,6 @@ proof fn partners_left(grid: Grid, pile: Int, taken: [Int]) {
 
   if taken.last() is some(gone) {
     earlier = taken[..taken.size - 1]
-    prove taken == earlier + [gone]
     partners_left(grid, pile, earlier)
     partner_lost(grid, pile, earlier, gone, grid.left.size)
   }

@@ -14,19 +14,6 @@ spec fn are_sorted(keys: [i32; max_sorted_cards], count: Int) -> Bool {
   }
 }
 
-proof fn inserted(
-  before: [i32; max_sorted_cards],
-  keys: [i32; max_sorted_cards],
-  key: i32,
-  count: Int,
-) {
-  require 0 <= count < max_sorted_cards, are_sorted(before, count), key >= 0, key & 7 == count
-  require keys[0] == max(before[0], key)
-  require every at in 1..max_sorted_cards { keys[at] == max(before[at], min(before[at - 1], key)) }
-
-  claim are_sorted(keys, count + 1)
-}
-
 proof fn in_this_order(machine: Machine, hand: [Card], order: Order) {
   require order.positions.size == hand.size, order.has_no_repeats(hand.size)
 

@@ -58,12 +58,5 @@ proof fn same_winners(
         }
       }
     }
-  } by {
-    spec actual = real.with_item_at(last, own)
-    prove every player in 0..real.size {
-      is_unbeaten(marks, marks[player]) == is_unbeaten(actual, actual[player])
-    }
-
-    prove winner_count(marks) == winner_count(actual)
   }
 }
