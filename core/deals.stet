@@ -125,7 +125,9 @@ fn undealt_piles(deal: Deal, catalog: Catalog) -> List<Pile> {
 
   // Each card that's undealt has a pile, with just the copies that nobody has seen.
   claim if succeeds {
-    every pile in result { pile.left == deal.unseen(catalog, pile.card.index) }
+    every pile in result {
+      catalog.has(pile.card) and pile.left == deal.unseen(catalog, pile.card.index)
+    }
   }
 
   claim if succeeds {
@@ -151,6 +153,7 @@ fn undealt_piles(deal: Deal, catalog: Catalog) -> List<Pile> {
     invariant piles.sum(pile => pile.left) == catalog.copies.sum() - at
     invariant piles.size == catalog.copies.size and every index, pile in piles {
       pile.card.index == index
+        and catalog.has(pile.card)
         and pile.left == catalog.copies[index] - known[..at].count(seen => seen.index == index)
     }
 
