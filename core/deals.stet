@@ -161,7 +161,19 @@ fn undealt_piles(deal: Deal, catalog: Catalog) -> List<Pile> {
   }
 
   prove known.size == deal.hands.sum(hand => hand.size) + deal.board.size + deal.dead.size
-  spec all = piles
+  without_empty(piles)
+}
+
+fn without_empty(take piles: List<Pile>) -> List<Pile> {
+  spec all = old piles
+  proved require every index, pile in piles { pile.card.index == index }
+
+  claim every pile in result { pile.card.index < all.size and pile == all[pile.card.index] }
+  claim every index, each in all {
+    result.count(pile => pile.card.index == index) == if each.left > 0 { 1 } else { 0 }
+  }
+
+  claim result.sum(pile => pile.left) == all.sum(pile => pile.left)
 
   // Before the empty piles go, there's one for each index.
   prove every index in 0..all.size {
@@ -170,7 +182,6 @@ fn undealt_piles(deal: Deal, catalog: Catalog) -> List<Pile> {
   }
 
   piles.retain(pile => pile.left > 0)
-  prove piles.sum(pile => pile.left) == all.sum(pile => pile.left)
   piles
 }
 
