@@ -133,6 +133,21 @@ test "a wild card gives up a slot that only another can fill" {
   expect table.shown("* 9c Kh Qh Jh") == "straight flush: *=Ah Kh Qh Jh 9c=Th"
 }
 
+test "a selection leaves out a wild card that it can do without" {
+  table = compile(Rules {
+    deck: Deck { ..short_poker(4).deck, jokers: ["*"] },
+    hand_size: 4,
+    combinations: [
+      poker.high("rainbow", [Part.of_a_kind(3)], :different),
+      Combination { name: "run", parts: [Part.run(3)], tie_breakers: [] },
+    ],
+    wilds: [Wild { cards: ["*"] }],
+  })
+
+  expect table.shown("Kd Kh Ks *") == "rainbow: Kd Kh Ks"
+  expect table.shown("Ac Kd Qh *") == "run: Ac Kd Qh"
+}
+
 fn Table.deal_of(self, hands: [Str], board: Str, board_size: Size, dead: Str = "") -> Deal {
   Deal {
     hands: hands.map(hand => @cards(hand)),
