@@ -1,5 +1,5 @@
 import random
-import showdown { Card, State, Strength, Table }
+import showdown { Card, Rules, State, Strength, Table }
 import ./games { Scale }
 import ./model { Face, Value }
 
@@ -92,6 +92,46 @@ test "in any game, the cards that are shown are a best legal selection" (
       expect model.faces_of(rules, combination, table.name(play.card)).has(faces[at])
       expect selection.plays.count(each => each.card == play.card)
         <= hand.count(card => card == play.card)
+    }
+  }
+}
+
+fn is_wild(rules: Rules, card: Text) -> Bool { rules.wilds.any(wild => wild.cards.has(card)) }
+
+// Lists each different way to choose this many of the cards, which have to be sorted.
+fn choices_of(cards: [Text], count: Int) -> List<List<Text>> {
+  if count == 0 { return [[]] }
+
+  var choices = List<List<Text>>()
+  for at, card in cards {
+    if at > 0 and cards[at - 1] == card { continue }
+    for rest in choices_of(cards[at + 1..], count - 1) { choices.push([card] + rest) }
+  }
+
+  choices
+}
+
+test "in any game, no best selection has fewer wild cards than the one that's shown" (
+  seed: u32,
+  is_like_poker: Bool,
+) {
+  set_time_limit(120s)  // The model is slow on a hand of wild cards.
+  var rng = random.new(seed)
+  rules = games.random_game(edit rng, each(Scale.all), is_like_poker)
+  table = showdown.compile(rules)
+  if table.deck().size < rules.hand_size { return }
+
+  for _ in 0..12 {
+    hand = rng.sample(table.deck(), rules.hand_size)
+    selection = table.best_selection(hand) else continue
+    used = selection.plays.count(play => is_wild(rules, table.name(play.card)))
+    if used == 0 { continue }
+
+    names = names_of(table, hand).sorted()
+    (best, others) =
+      (model.best_value(rules, names), names.filter(card => not is_wild(rules, card)))
+    for fewer in choices_of(names.filter(card => is_wild(rules, card)), used - 1) {
+      expect model.best_value(rules, others + fewer) < best
     }
   }
 }
