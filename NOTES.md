@@ -24,8 +24,8 @@
 - A wild card may stand for a card that was left out of the deck, but that card can't itself be named
   in a hand.
 - A joker that isn't wild is a blank. It can't even be a kicker.
-- `best_selection` gives the same cards for any order of the hand. It prefers cards that aren't wild,
-  and where a wild card has a choice of suits, one that the hand doesn't hold.
+- `best_selection` gives the same cards for any order of the hand. No best selection has fewer wild
+  cards than those. Where a wild card has a choice of suits, it prefers one that the hand doesn't hold.
 - Rule 6 compares futures over all further cards, even repeats that the deck couldn't deal, and the
   table has rows for those.
 - A poker-like game of up to eight suits also has rows for whole hands whose suits can't matter, and

@@ -94,8 +94,8 @@ pub spec fn is_legal(selection: Selection, hand: [Card], wilds: [Wild], catalog:
 }
 
 // The strength has to be the hand's own, and not 0. Cards are tried in the order of their keys,
-// which makes the answer the same for any order of the hand, and uses a wild card only where it's
-// needed.
+// which makes the answer the same for any order of the hand, and fills a pattern with the fewest
+// wild cards. Several patterns may have the same strength, and the one that needs fewest is shown.
 pub simd fn Selector.select(self, catalog: Catalog, hand: [Card], strength: Strength) -> Selection {
   claim result.strength == strength
   claim every wilds: List<Wild> {
@@ -105,6 +105,7 @@ pub simd fn Selector.select(self, catalog: Catalog, hand: [Card], strength: Stre
   var all_keys = u32(0), chosen: Chosen = [0; max_cards]
   for card in hand { all_keys |= @sort_keys[card.index] }
 
+  var best: Selection? = none, fewest_wilds = max_cards + 1
   for entry in @entries[@first_of[strength]..@first_of[Int(strength) + 1]] {
     slots = @slots[entry.from..][..entry.size]
     is_filled = if entry.is_simple and all_keys < first_wild_key {
@@ -114,6 +115,9 @@ pub simd fn Selector.select(self, catalog: Catalog, hand: [Card], strength: Stre
     }
 
     if not is_filled { continue }
+    wild_count = chosen[..slots.size].count(at => @sort_keys[hand[at].index] >= first_wild_key)
+    if wild_count >= fewest_wilds { continue }
+
     plays = List.filled_by(
       slots.size,
       at => @play(catalog, hand[chosen[at]], slots[at], entry.combination, hand),
@@ -124,10 +128,12 @@ pub simd fn Selector.select(self, catalog: Catalog, hand: [Card], strength: Stre
       used_once(plays, chosen, hand, play.card)
     }
 
-    return Selection { combination: @combinations[entry.combination], strength, plays }
+    best = Selection { combination: @combinations[entry.combination], strength, plays }
+    fewest_wilds = wild_count
+    if wild_count == 0 { break }
   }
 
-  panic("a hand's strength comes from a pattern that it can fill")
+  best else panic("a hand's strength comes from a pattern that it can fill")
 }
 
 inline fn Selector.play(

@@ -19,6 +19,7 @@ type PlainMatching {
 fn PlainSelector.select(self, catalog: Catalog, hand: [Card], strength: Strength) -> Selection {
   // Sorting makes the answer the same for any order, and uses a wild card only where it's needed.
   cards = hand.sorted_by(card => (@stand_ins.is_wild(card), card.index))
+  var found = List<Selection>()
   for pattern in @patterns[@patterns.partition_point(each => each.strength < strength)..] {
     if pattern.strength != strength { break }
     chosen = @fill(pattern, cards) else continue
@@ -28,10 +29,11 @@ fn PlainSelector.select(self, catalog: Catalog, hand: [Card], strength: Strength
       Play { card, rank: catalog.ranks.list[slot.rank], suit: catalog.suits.list[suit] }
     })
 
-    return Selection { combination: @combinations[pattern.combination], strength, plays }
+    found.push(Selection { combination: @combinations[pattern.combination], strength, plays })
   }
 
-  panic("a hand's strength comes from a pattern that it can fill")
+  found.min_by(selection => selection.plays.count(play => @stand_ins.is_wild(play.card)))
+    else panic("a hand's strength comes from a pattern that it can fill")
 }
 
 // Returns a card for each of the pattern's slots, and prefers the earlier cards.

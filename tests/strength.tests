@@ -127,11 +127,18 @@ test "in any game, no best selection has fewer wild cards than the one that's sh
     used = selection.plays.count(play => is_wild(rules, table.name(play.card)))
     if used == 0 { continue }
 
+    // No other combination could be as strong, so the model needn't try them.
+    alone = Rules {
+      ..rules,
+      combinations: rules.combinations.filter(each => each.name == selection.combination),
+    }
+
+    faces = selection.plays.map(play => Face { rank: play.rank, suit: play.suit })
+    best = model.value_of(alone, alone.combinations[0], faces) else panic("it's a combination")
     names = names_of(table, hand).sorted()
-    (best, others) =
-      (model.best_value(rules, names), names.filter(card => not is_wild(rules, card)))
+    others = names.filter(card => not is_wild(rules, card))
     for fewer in choices_of(names.filter(card => is_wild(rules, card)), used - 1) {
-      expect model.best_value(rules, others + fewer) < best
+      expect model.best_value(alone, others + fewer) < best
     }
   }
 }
