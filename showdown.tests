@@ -210,10 +210,16 @@ test "dealing out the whole deck doesn't try the sets that would run short" {
   expect table.fractions(table.deal_of(["", ""], "", 40)) == "1/2 1/2"
 }
 
-test "a deal is too large if part of its board can be dealt in too many ways" {
-  // The whole deck is one board, but there are more than 2^56 ways to deal half of it.
-  table = high_card(60, 30, 1)
-  expect table.shares(table.deal_of([""], "", 60)) fails :too_many_deals
+test "a deal isn't too large just because part of it could be dealt in too many ways" {
+  // The whole deck is one board, though there are more than 2^56 ways to deal half of it.
+  whole = high_card(60, 30, 1)
+  expect whole.shares(whole.deal_of([""], "", 60)).deal_count == 1
+
+  // Two players split a deck of 48. One only loses if the other gets all 24 high cards.
+  halves = high_card(24, 1, 24)
+  outcome = halves.shares(halves.deal_of(["", ""], "", 0))
+  expect outcome.deal_count == 32_247_603_683_100
+  expect outcome.shares.all(share => share.wins == 1 and "{share.fraction}" == "1/2")
 }
 
 // Lists the strength that each sequence of further cards leads to.
