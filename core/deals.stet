@@ -85,13 +85,21 @@ spec fn ways_to_draw(sizes: [Int], undealt: Int) -> Int {
   ways_to_draw(earlier, undealt) * choose(undealt - earlier.sum(), size)
 }
 
+spec fn Deal.can_be_counted(self, catalog: Catalog, hand_size: Int) -> Bool {
+  @hands.size > 0
+    and can_supply(catalog.copies, @known_cards())
+    and 0 < @ways_to_finish(catalog, hand_size) <= 1 << 56
+}
+
 pub fn count(deal: Deal, catalog: Catalog, machine: Machine) -> Int {
+  claim succeeds == deal.can_be_counted(catalog, machine.hand_size)
   claim if succeeds { result == deal.ways_to_finish(catalog, machine.hand_size) }
 
   count_ways(plan_draws(deal, machine.hand_size, undealt_piles(deal, catalog)))
 }
 
 pub fn play_out(deal: Deal, catalog: Catalog, machine: Machine) -> Outcome {
+  claim succeeds == deal.can_be_counted(catalog, machine.hand_size)
   claim if succeeds {
     result.deal_count == deal.ways_to_finish(catalog, machine.hand_size)
   }

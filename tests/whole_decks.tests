@@ -1,0 +1,55 @@
+// A deal that takes nearly all of a deck has far fewer ways than half of it does. That's too many
+// to deal one by one, so these are compared with a formula.
+import big { Nat }
+import random
+import showdown { Deal, Deck, Part, Rules }
+import ../poker
+
+fn nat(number: Int) -> Nat { Nat.from_u64(u64(number)) }
+
+fn factorial(number: Int) -> Nat {
+  var product = nat(1)
+  for factor in 1..=number { product = product.mul(nat(factor)) }
+  product
+}
+
+// How many ways there are to deal groups of these sizes from this many cards.
+fn ways(sizes: [Int], cards: Int) -> Nat {
+  if sizes.sum() > cards { return nat(0) }
+
+  var orders = factorial(cards - sizes.sum())
+  for size in sizes { orders = orders.mul(factorial(size)) }
+  factorial(cards).div_rem(orders)?.quotient else panic("a factorial isn't 0")
+}
+
+test "any deal of up to 2^56 ways is counted, however little of the deck it leaves" (seed: u32) {
+  set_time_limit(120s)
+  var rng = random.new(seed)
+  (players, hand_size) = (1 + rng.below(3), 1 + rng.below(64))
+  own_size = [0, min(hand_size, 2), hand_size, rng.below(hand_size + 1)][rng.below(4)]
+  board_size = hand_size - own_size
+  cards = board_size + players * own_size + rng.below(3) * rng.below(10)
+  highs = rng.below(cards + 1)
+  table = showdown.compile(Rules {
+    deck: Deck { ranks: ["L", "H"], suits: [""], exceptions: [("L", cards - highs), ("H", highs)] },
+    hand_size,
+    combinations: [poker.high("high card", [Part.singles(1)])],
+  })
+
+  deal = Deal { hands: List.filled(players, []), board_size }
+  sizes = [board_size] + List.filled(players, own_size)
+  all = ways(sizes, cards)
+  if all.compare(nat(1 << 56)) > 0 {
+    expect table.shares(deal) fails :too_many_deals
+    return
+  }
+
+  outcome = table.shares(deal)
+  expect nat(outcome.deal_count) == all and table.deal_count(deal) == outcome.deal_count
+
+  // A player whose cards are all low loses, unless everyone's are.
+  lows = ways(sizes[..2], cards - highs).mul(ways(sizes[2..], cards - hand_size))
+  for share in outcome.shares {
+    expect nat(share.wins + share.ties).add(lows) == all.add(ways(sizes, cards - highs))
+  }
+}
