@@ -32,5 +32,3 @@
   `row_count` includes them. There's at most one for each unfinished hand of ranks and jokers. That
   can double a table, or more: a two-card flush game of 300 ranks and two suits has 602 rows where 301
   would do.
-- The limit of 2^56 deals also applies partway through a board or a hand, since the counts on the way
-  have to fit too. So a board of all 60 cards of a deck is `too_many_deals`, though there's only one.

@@ -11,6 +11,10 @@ import ./machine { Machine, State, Strength }
 // The counts below have an item for each set of players.
 pub const max_players = 12
 
+// Part of a board only has more ways than the whole if that takes over half of the cards. With this
+// many to deal, there are then fewer than 56 cards, so the ways still fit in a Size.
+pub const max_draws = 28
+
 // The best strength so far, and below it a bit for each player who has that.
 pub type Lead = u64
 
@@ -186,7 +190,7 @@ inline fn push_larger(
   for at in from..draw.end {
     pile = draw.piles[at]
     if pile.left >= taken {
-      ways = with_copy(board.ways, pile.left - taken + 1, taken)
+      ways = Int(with_copy(board.ways, pile.left - taken + 1, taken))
       number = if numbers.is_empty() { 0 } else { numbers[pile.card.place] }
       boards.push(Board { ways, card: pile.card, taken, pile: u16(at), parent, number })
     }

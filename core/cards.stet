@@ -53,9 +53,14 @@ pub spec fn choose(count: Int, size: Int) -> Int {
   choose(count - 1, size - 1) + choose(count - 1, size)
 }
 
+// How many ways there are to make some of a deal's draws. That can be more than the whole deal has,
+// as with half of a pile that's all going to be taken. A group has at most 64 cards, so it's less
+// than 2^61 times as many.
+pub type Ways = i128
+
 // Counts the ways after a group takes its nth copy of a card, from the `left` that there were. The
 // division undoes the order of those copies, and is exact.
-pub inline fn with_copy(ways: Int, left: Int, nth: Int) -> Int {
+pub inline fn with_copy(ways: Ways, left: Int, nth: Int) -> Ways {
   if nth == 1 { ways * left } else { ways * left / nth }
 }
 

@@ -3,7 +3,9 @@ part proofs/deals
 
 import parallel
 import ./boards
-import ./cards { Card, Catalog, Pile, can_supply, choose, one_more_copy, with_copy }
+import ./cards {
+  Card, Catalog, Pile, Ways, can_supply, choose, one_more_card, one_more_copy, with_copy,
+}
 import ./known_hands
 import ./errors { DealError }
 import ./last_hand { Pairs, Results, Standing, stands, with_one_card }
@@ -37,7 +39,7 @@ data Draw {
   // How many cards its group still needs, and how many the deck still has, both counting this one.
   needed: Int,
   undealt: Int,
-}
+} where 1 <= needed <= undealt
 
 // A group takes its cards in the order of the piles, so that each set of cards comes up once. This
 // has the pile that it last took from, how many it has taken from that, and how many cards are left
@@ -80,9 +82,13 @@ spec fn Deal.group_sizes(self, hand_size: Int) -> [Int] {
 }
 
 spec fn ways_to_draw(sizes: [Int], undealt: Int) -> Int {
-  size = sizes.last() else return 1
-  earlier = sizes[..sizes.size - 1]
-  ways_to_draw(earlier, undealt) * choose(undealt - earlier.sum(), size)
+  claim result >= 0
+  claim if result > 0 {
+    every size in sizes { size >= 0 }
+  }
+
+  size = sizes.first() else return 1
+  choose(undealt, size) * ways_to_draw(sizes[1..], undealt - size)
 }
 
 spec fn Deal.can_be_counted(self, catalog: Catalog, hand_size: Int) -> Bool {
@@ -110,7 +116,8 @@ pub fn play_out(deal: Deal, catalog: Catalog, machine: Machine) -> Outcome {
 
   board_draws = deal.board_size - deal.board.size
   held = deal.hands.map(hand => hand + deal.board)
-  pot = if 0 < draws.size and draws.size == board_draws and held.size <= boards.max_players {
+  is_only_board = 0 < draws.size and draws.size == board_draws
+  pot = if is_only_board and held.size <= boards.max_players and draws.size <= boards.max_draws {
     known_hands.deal_boards(machine, held, piles, deal_count)
   } else {
     states = held.map(cards => machine.add_all(machine.start(), cards))
@@ -194,9 +201,10 @@ fn without_empty(take piles: List<Pile>) -> List<Pile> {
 }
 
 fn plan_draws(deal: Deal, hand_size: Int, piles: [Pile]) -> List<Draw> {
-  claim if succeeds {
-    counted(result).ways == ways_to_draw(deal.group_sizes(hand_size), piles.sum(pile => pile.left))
-  }
+  spec sizes = deal.group_sizes(hand_size)
+  spec ways = ways_to_draw(sizes, piles.sum(pile => pile.left))
+  claim succeeds == (deal.hands.size > 0 and ways > 0)
+  claim if succeeds { counted(result, 1) == ways }
 
   if deal.hands.is_empty() { fail DealError.no_players }
   if deal.board.size > deal.board_size { fail DealError.board_too_large }
@@ -209,23 +217,20 @@ fn plan_draws(deal: Deal, hand_size: Int, piles: [Pile]) -> List<Draw> {
   }
 
   var draws = List<Draw>(), undealt = piles.sum(pile => pile.left)
-  spec sizes = deal.group_sizes(hand_size)
-  spec total = undealt
   prove sizes.size == groups.size
     and every at, group in groups { group.2 == sizes[at] and group.2 >= 0 }
   for at, (from, to, size) in groups {
-    invariant undealt == total - sizes[..at].sum()
-    invariant counted(draws).drawn == 0 and counted(draws).ways == ways_to_draw(sizes[..at], total)
+    invariant undealt >= 0 and counted(draws, ways_to_draw(sizes[at..], undealt)) == ways
+    invariant (ways > 0) == (ways_to_draw(sizes[at..], undealt) > 0)
 
     if size > undealt { fail DealError.too_few_cards }
-    spec earlier = counted(draws).ways
     spec available = undealt
+    spec later = ways_to_draw(sizes[at + 1..], undealt - size)
     for drawn in 0..size {
       invariant undealt == available - drawn
-      invariant counted(draws).drawn == if drawn == size { 0 } else { drawn }
-      invariant counted(draws).ways == earlier * choose(available, drawn)
+      invariant counted(draws, later * choose(undealt, size - drawn)) == ways
 
-      proof one_more_copy(earlier, available, drawn)
+      proof one_more_card(later, undealt, size - drawn)
       draws.push(Draw { from, to, needed: size - drawn, undealt })
       undealt -= 1
     }
@@ -234,18 +239,17 @@ fn plan_draws(deal: Deal, hand_size: Int, piles: [Pile]) -> List<Draw> {
   draws
 }
 
-// No count along the way to one deal is larger than the count along the way here, so once this has
-// succeeded, dealing can't overflow.
+// This starts from the last draw, since the count then only grows, and so can't pass the limit
+// unless the whole does.
 fn count_ways(draws: [Draw]) -> Size {
-  claim if succeeds { result == counted(draws).ways }
+  claim succeeds == (counted(draws, 1) <= 1 << 56)
+  claim if succeeds { result == counted(draws, 1) }
 
-  var ways: Size = 1, drawn = 0
-  for at, draw in draws {
-    invariant ways == counted(draws[..at]).ways and drawn == counted(draws[..at]).drawn
+  var ways: Size = 1
+  for at, draw in reverse draws {
+    invariant counted(draws[..at], ways) == counted(draws, 1)
 
-    drawn += 1
-    ways = Size.of(i128(ways) * draw.undealt / drawn) else fail DealError.too_many_deals
-    if draw.needed == 1 { drawn = 0 }
+    ways = Size.of(i128(ways) * draw.undealt / draw.needed) else fail DealError.too_many_deals
   }
 
   ways
@@ -268,7 +272,9 @@ fn Dealer.new(
     pot: Pot(states.size),
     hands_start: board_draws,
     last_start: draws.size - last_draws,
-    last_ways: count_ways(draws.last_items(last_draws)),
+    last_ways: count_ways(draws.last_items(last_draws)) catch _ {
+      panic("the last hand has no more ways than the whole deal")
+    },
     pairs: if has_pairs { Pairs() } else { none },
     draws,
     piles,
@@ -316,7 +322,7 @@ simd fn Dealer.deal_from(
   step: Int,
   cursor: Cursor,
   end: Int,
-  ways: Int,
+  ways: Ways,
 ) {
   decreases @draws.size - step
 
@@ -338,7 +344,7 @@ simd fn Dealer.deal_from(
     @taken[step] = at
     @piles[at].left -= 1
     if step + 1 == @last_start {
-      @finish_deal(machine, next_ways)
+      @finish_deal(machine, Int(next_ways))
     } else {
       next = if draw.needed == 1 {
         @draws[step + 1].fresh_cursor()
@@ -467,7 +473,7 @@ simd fn finish_hand(
   piles: [Pile],
   cursor: Cursor,
   best: Strength,
-  ways: Int = 1,
+  ways: Ways = 1,
 ) -> Results {
   require state.missing > 0,
     0 <= cursor.pile < piles.size,
@@ -499,11 +505,11 @@ simd fn finish_hand(
       results.add(
         machine.add(state, same.card).strength(),
         best,
-        with_copy(ways, same.left - cursor.taken, cursor.taken + 1),
+        Int(with_copy(ways, same.left - cursor.taken, cursor.taken + 1)),
       )
     }
 
-    results.add_times(with_one_card(machine, state, piles[cursor.pile + 1..], best), ways)
+    results.add_times(with_one_card(machine, state, piles[cursor.pile + 1..], best), Int(ways))
     proof last_card(behind, state, cursor.pile, cursor.taken)
     proof last_card(level, state, cursor.pile, cursor.taken)
     return results

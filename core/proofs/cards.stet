@@ -10,6 +10,16 @@ pub proof fn one_more_copy(earlier: Int, count: Int, taken: Int) {
   next_choice(count, taken)
 }
 
+// This is the step that counting a deal takes.
+pub proof fn one_more_card(later: Int, count: Int, size: Int) {
+  require 1 <= size <= count
+
+  claim later * choose(count - 1, size - 1) * count / size == later * choose(count, size)
+
+  next_choice(count - 1, size - 1)
+  prove choose(count, size) * size == choose(count - 1, size - 1) * count
+}
+
 proof fn next_choice(count: Int, size: Int) {
   require 0 <= size, 0 <= count
 

@@ -1,17 +1,11 @@
 part of deals
 
-// What `count_ways` has after some draws, of which `drawn` are in a group that isn't finished.
-spec data Count { ways: Int, drawn: Int }
+// What `count_ways` ends with, if it has `later` when it gets back to these draws.
+spec fn counted(draws: [Draw], later: Int) -> Int {
+  claim if later >= 0 { result >= later }
 
-spec fn counted(draws: [Draw]) -> Count {
-  claim result.drawn >= 0
-
-  draw = draws.last() else return Count { ways: 1, drawn: 0 }
-  before = counted(draws[..draws.size - 1])
-  Count {
-    ways: before.ways * draw.undealt / (before.drawn + 1),
-    drawn: if draw.needed == 1 { 0 } else { before.drawn + 1 },
-  }
+  draw = draws.last() else return later
+  counted(draws[..draws.size - 1], later * draw.undealt / draw.needed)
 }
 
 proof fn too_many_copies(finish: Finish, state: State, missing: Int, pile: Int, taken: Int) {
