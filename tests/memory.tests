@@ -1,12 +1,13 @@
 // Compiles games under a real cap on memory, which fails the test if it's passed.
-import showdown { Combination, Deck, Part, Rules }
+import random { Rng }
+import showdown { Combination, Deck, Part, Rules, Wild }
 import tasks
 import ../poker
 
-const memory_limit = 1 << 20
+const memory_limit = 4 << 20
 
-// Lists double their room as they grow, and threads have some batches whose size is fixed.
-const cap = 3 * memory_limit + (2 << 20)
+// This leaves room for the threads' batches, and for a list that has just doubled.
+const cap = 5 * memory_limit / 2
 
 // It doesn't matter whether the game is refused.
 fn compile_under_cap(rules: Rules) {
@@ -31,5 +32,48 @@ fn high_card() -> Combination { poker.high("high card", [Part.singles(1)]) }
 
 test "a flush game of many suits keeps to the memory limit" {
   combinations = [of_one_suit(2), high_card()]
-  compile_under_cap(Rules { deck: deck_of(13, 8), hand_size: 6, combinations })
+  compile_under_cap(Rules { deck: deck_of(13, 8), hand_size: 7, combinations })
+}
+
+// Each size up to the most is about as likely as its double.
+fn size_up_to(edit rng: Rng, most: Int) -> Int {
+  F64(most + 1).pow(rng.float()).to_int_clamped(1, most)
+}
+
+// Each of these makes another stage of the compiler the one that takes the most.
+type Growth = suits | ranks | long_combinations | wild_cards
+
+fn large_game(edit rng: Rng, growth: Growth) -> Rules {
+  match growth {
+    :suits => Rules {
+      deck: deck_of(5 + rng.below(20), 2 + rng.below(15)),
+      hand_size: 4 + rng.below(5),
+      combinations: [of_one_suit(2 + rng.below(2)), high_card()],
+    }
+    :ranks => Rules {
+      deck: deck_of(size_up_to(edit rng, 3000), 1 + rng.below(2)),
+      hand_size: size_up_to(edit rng, 4),
+      combinations: [of_one_suit(1), high_card()][rng.below(2)..],
+    }
+    :long_combinations => {
+      parts = [Part.any_cards(1 + rng.below(16)), Part.any_cards(32), Part.any_cards(16)]
+      Rules { deck: deck_of(2, 1), hand_size: 64, combinations: [poker.high("all", parts)] }
+    }
+    :wild_cards => {
+      // A card may be played as any rank whose number shares a bit with its own.
+      deck = deck_of(1 + rng.below(2000), 1)
+      wilds = List.filled_by(11, bit => {
+        ranks = deck.ranks.filter(rank => ((rank.to_int() else 0) >> bit) & 1 == 1)
+        Wild { cards: ranks.map(rank => "{rank}/0"), ranks: :only(ranks) }
+      })
+
+      Rules { deck, hand_size: 1, combinations: [high_card()], wilds }
+    }
+  }
+}
+
+test "however a game grows, compiling it keeps to the memory limit" (seed: u32) {
+  set_time_limit(120s)
+  var rng = random.new(seed)
+  compile_under_cap(large_game(edit rng, each(Growth.all)))
 }
