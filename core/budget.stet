@@ -2,7 +2,7 @@
 // compiler counts what it's about to store, and stops before the machine runs out of memory.
 import ./errors { RulesError }
 
-pub type Budget { limit: Size, left: Size }
+pub type Budget { limit: Size, pub readonly left: Size }
 
 pub fn Budget.new(limit: Size) -> Budget { Budget { limit, left: limit } }
 

@@ -78,7 +78,12 @@ pub fn Builder.gather(
 
   entry_count = state_count * @shape.row_size(@shape.renamings.suit_count)
   groups_in_batch = group_count.ceil_div(entry_count.ceil_div(entries_in_batch))
-  wave_size = min(batches_in_wave, group_count.ceil_div(groups_in_batch))
+  batch_count = group_count.ceil_div(groups_in_batch)
+
+  // A batch has at least one group, however large that is, so there may only be room for a few.
+  // Each entry is filled in as a u64, and then takes its own width in each of the two waves.
+  bytes_in_batch = entry_count.ceil_div(batch_count) * (8 + 2 * Int(@below.wide))
+  wave_size = (budget.left / bytes_in_batch).clamp(1, min(batches_in_wave, batch_count))
   var filling = List.filled(wave_size, Batch.new()), full = List.filled(wave_size, Batch.new())
   for first in 0..group_count by wave_size * groups_in_batch {
     _ = parallel.both_complete(

@@ -46,7 +46,7 @@ pub fn build(views: [View], catalog: Catalog, hand_size: Size, edit budget: Budg
   if suit_count <= suitless.max_suits { starts.push(List.filled(suit_count, tracks.dead)) }
 
   var (levels, first_moves) = prospects.follow(by_suit, starts, shape, edit budget)
-  Hands { numbers, strengths, highest } =
+  var Hands { numbers, strengths, highest } =
     Hands(by_rank, by_rank[0].alphabet, hand_size, edit budget)
   ranks = Ranks { shape, numbers, symbols }
 
@@ -60,17 +60,13 @@ pub fn build(views: [View], catalog: Catalog, hand_size: Size, edit budget: Budg
         levels[hand_size - size + 1],
         levels[hand_size - size].blocks.size,
         size,
+        edit budget,
       )
     )
-    budget.spend(4 * states[size].prospects.size + 8 * states[size].starts.size)
   }
 
   var builder = Builder(shape, max(highest, by_suit.highest))
-  var below = Below {
-    states: States { starts: [], prospects: [] },
-    prospect_count: 0,
-    entries: strengths.map(strength => Entry(strength)),
-  }
+  var below = Below { states: States { starts: [], prospects: [] }, prospect_count: 0, entries: [] }
 
   for size in reverse 0..hand_size {
     var level = Level { size, states: states.remove(size), prospects: levels.remove(1) }
@@ -80,7 +76,7 @@ pub fn build(views: [View], catalog: Catalog, hand_size: Size, edit budget: Budg
       edit budget,
       (from, to, edit batch) => {
         if size + 1 == hand_size {
-          ranks.push_last_rows(level, below.entries, from, to, builder.below, edit batch)
+          ranks.push_last_rows(level, strengths, from, to, builder.below, edit batch)
         } else {
           ranks.push_rows(level, below, from, to, builder.below, edit batch)
         }
@@ -89,6 +85,7 @@ pub fn build(views: [View], catalog: Catalog, hand_size: Size, edit budget: Budg
 
     // What's finished with is freed first, since memory peaks as a level is added.
     level.prospects.moves = []
+    strengths = []
     below = Below {
       prospect_count: level.prospects.blocks.size,
       states: take level.states,
@@ -121,49 +118,68 @@ fn symbols_by_place(view: View, shape: Shape) -> List<u16>? {
   symbols[..shape.row_size(1)]
 }
 
-// Lists the states whose hands have this size. Each can be reached by dealing its last symbol last.
+// Lists the states whose hands have this size. They may be many times as many as the smaller ones,
+// so they're counted before any is stored.
 fn Ranks.next_states(
   self,
   smaller: States,
   moves: Prospects,
   prospect_count: Int,
   size: Int,
+  edit budget: Budget,
 ) -> States {
-  parts = parallel.filled_by(@numbers.symbol_count, symbol => {
-    places =
-      List.filled_by(@symbols.size, place => place).filter(place => @symbols[place] == symbol)
-    var ends = List<Int>()
-    var reached = List<u32>()
-    var last_seen_in = List.filled(prospect_count, u32(0))
-    for hand in 0..@numbers.term(size - 1, symbol + 1) {
-      moves.prefetch(
-        smaller.of_next_hand(hand),
-        places[0],
-        places[0] + moves.stride - @symbols.size + 1,
-      )
-      for prospect in smaller.of_hand(hand) {
-        row = moves.moves[Int(prospect) * moves.stride..]
-        for place in places {
-          for suit in 0..if place < @shape.joker_count { 1 } else { Int(moves.blocks[prospect]) } {
-            next = prospect_of(row[suit * @shape.rank_count + place])
-            if replace(edit last_seen_in[next], u32(hand + 1)) <= hand { reached.push(next) }
-          }
-        }
-      }
-
-      ends.push(reached.size)
-    }
-
-    (ends, reached)
+  budget.spend(8 * @numbers.count(size))
+  var starts = List.filled(@numbers.count(size) + 1, 0)
+  parallel.parts(edit starts[1..], @numbers.terms(size), (symbol, edit counts) => {
+    @each_next(smaller, moves, prospect_count, size, symbol, (hand, _) => { counts[hand] += 1 })
   })
 
-  var states = States { starts: [0], prospects: [] }
-  for (ends, reached) in parts {
-    for end in ends { states.starts.push(states.prospects.size + end) }
-    states.prospects.extend(reached)
-  }
+  for hand in 1..starts.size { starts[hand] += starts[hand - 1] }
 
-  states
+  state_count = starts[starts.size - 1]
+  budget.spend(4 * state_count)
+  var prospects = List.filled(state_count, u32(0))
+  bounds = @numbers.terms(size).map(hand => starts[hand])
+  parallel.parts(edit prospects, bounds, (symbol, edit part) => {
+    var count = 0
+    @each_next(smaller, moves, prospect_count, size, symbol, (_, prospect) => {
+      part[count] = prospect
+      count += 1
+    })
+  })
+
+  States { starts, prospects }
+}
+
+// Visits each state whose hand ends in this symbol, and so can be reached by dealing it last.
+// `visit` gets the number of the hand without it, in order, and the state's prospect.
+inline fn Ranks.each_next(
+  self,
+  smaller: States,
+  moves: Prospects,
+  prospect_count: Int,
+  size: Int,
+  symbol: Int,
+  visit: fn(Int, u32),
+) {
+  places = List.filled_by(@symbols.size, place => place).filter(place => @symbols[place] == symbol)
+  var last_seen_in = List.filled(prospect_count, u32(0))
+  for hand in 0..@numbers.term(size - 1, symbol + 1) {
+    moves.prefetch(
+      smaller.of_next_hand(hand),
+      places[0],
+      places[0] + moves.stride - @symbols.size + 1,
+    )
+    for prospect in smaller.of_hand(hand) {
+      row = moves.moves[Int(prospect) * moves.stride..]
+      for place in places {
+        for suit in 0..if place < @shape.joker_count { 1 } else { Int(moves.blocks[prospect]) } {
+          next = prospect_of(row[suit * @shape.rank_count + place])
+          if replace(edit last_seen_in[next], u32(hand + 1)) <= hand { visit(hand, next) }
+        }
+      }
+    }
+  }
 }
 
 // The level that's being added, whose hands have `size` cards, and the one below it.
@@ -174,14 +190,14 @@ data Below { states: States, prospect_count: Size, entries: List<Entry> }
 simd fn Ranks.push_last_rows(
   self,
   level: Level,
-  strengths: [Entry],
+  strengths: [u32],
   from: Int,
   to: Int,
   encoding: Encoding,
   edit batch: Batch,
 ) {
   stride = Int(level.prospects.stride)
-  var by_rank = List.filled(stride, Entry(0)), row = List.filled(stride, Entry(0))
+  var by_rank = List.filled(stride, u32(0)), row = List.filled(stride, Entry(0))
   @numbers.each(level.size, from, to, (hand, successors) => {
     for place, symbol in @symbols { by_rank[place] = strengths[successors[symbol]] }
     for column in @symbols.size..stride { by_rank[column] = by_rank[column - @shape.rank_count] }
@@ -189,9 +205,7 @@ simd fn Ranks.push_last_rows(
     level.prospects.prefetch(level.states.of_next_hand(hand), 0, stride)
     for prospect in level.states.of_hand(hand) {
       by_suit = level.prospects.moves[prospect * stride..][..stride]
-      for column in 0..stride {
-        row[column] = max(u32.wrap(by_rank[column]), by_suit[column])
-      }
+      for column in 0..stride { row[column] = max(by_rank[column], by_suit[column]) }
 
       batch.push(@shape, encoding, row, level.prospects.blocks[prospect])
     }

@@ -15,11 +15,12 @@ data GoalId { view: u32, goal: u32 }
 // The alphabet has to tell cards apart wherever one of the views does.
 pub fn Hands.new(views: [View], alphabet: Alphabet, hand_size: Size, edit budget: Budget) -> Hands {
   numbers = Multisets(alphabet.examples.size, hand_size, 4, edit budget)
-  fillers = views.map(view => fillers_of(view, alphabet))
+  var fillers = List<List<List<Filler>>>()
+  for view in views { fillers.push(fillers_of(view, alphabet, edit budget)) }
 
   var strengths: List<u32> = [0], highest = u32(0)
   for size in 1..=hand_size {
-    goals = goals_by_last_symbol(views, fillers, size, numbers.symbol_count)
+    goals = goals_by_last_symbol(views, fillers, size, numbers.symbol_count, edit budget)
     var larger = List.filled(numbers.count(size), u32(0))
     tops = parallel.map_parts(edit larger, numbers.terms(size), (last, edit part) => {
       var top = u32(0), used = List.filled(numbers.symbol_count, u8(0))
@@ -49,13 +50,14 @@ pub fn Hands.new(views: [View], alphabet: Alphabet, hand_size: Size, edit budget
 }
 
 // Each list is in order of its symbols.
-fn fillers_of(view: View, alphabet: Alphabet) -> List<List<Filler>> {
+fn fillers_of(view: View, alphabet: Alphabet, edit budget: Budget) -> List<List<Filler>> {
   var alike = List.filled(view.supply.size, List<Filler>())
   for symbol, card in alphabet.examples {
     seen_as = view.alphabet.symbol_of[card]
     alike[seen_as].push(Filler { symbol: u16(symbol), seen_as })
   }
 
+  budget.spend(4 * view.fillers.sum(seen => seen.sum(symbol => alike[symbol].size)))
   view.fillers.map(
     seen => seen.flat_map(symbol => copy alike[symbol]).sorted_by(filler => filler.symbol)
   )
@@ -67,6 +69,7 @@ fn goals_by_last_symbol(
   fillers: [List<List<Filler>>],
   size: Int,
   symbol_count: Int,
+  edit budget: Budget,
 ) -> List<List<GoalId>> {
   var lists = List.filled(symbol_count, List<GoalId>())
   for view_number, view in views {
@@ -80,6 +83,7 @@ fn goals_by_last_symbol(
       for slot in slots {
         for filler in fillers[view_number][slot] {
           if filler.symbol >= floor and lists[filler.symbol].last() != id {
+            budget.spend(8)
             lists[filler.symbol].push(id)
           }
         }

@@ -112,7 +112,7 @@ fn rank_layouts(
   run_order: [Int],
   edit budget: Budget,
 ) -> List<List<Choice>> {
-  var layouts: List<List<Choice>> = [[]]
+  var layouts: List<List<Choice>> = [[]], layout_bytes = 0
   for part in combination.parts {
     is_allowed = part.ranks.flags(ranks)
     choices = match part.arrangement {
@@ -120,11 +120,12 @@ fn rank_layouts(
       :different | :unrestricted => rank_sets(part, is_allowed, edit budget)
     }
 
+    layout_bytes += 3 * list_bytes + 16 * part.rank_count
     var longer = List<List<Choice>>()
     for layout in layouts {
       for choice in choices {
         if clashes(combination.parts, layout, choice) { continue }
-        budget.spend((layout.size + 1) * 3 * list_bytes)
+        budget.spend(layout_bytes)
         longer.push(layout + [choice])
       }
     }

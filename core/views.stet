@@ -109,7 +109,8 @@ fn view_of(
     }
   }
 
-  budget.spend(catalog.kind_count() * group.demands.size)
+  // Each card has a flag for each demand, and each symbol has two more copies of one card's.
+  budget.spend((catalog.kind_count() + 2 * catalog.place_count()) * group.demands.size)
 
   // Two cards are one symbol if they can fill the same slots. Every suit is taken to have as many
   // of a rank as any has. That changes no hand that can be dealt, and lets the suits of an uneven
@@ -125,6 +126,7 @@ fn view_of(
 
   (alphabet, fits) = alphabet_by(catalog, stand_ins, suit_sets[0], met)
 
+  budget.spend(2 * fits.sum(flags => flags.count(can_fill => can_fill)))
   var supply = List.filled(fits.size, 0), fillers = List.filled(group.demands.size, List<u16>())
   for index, symbol in alphabet.symbol_of {
     supply[symbol] += catalog.most_copies(catalog.card_at(index).place)

@@ -35,6 +35,11 @@ test "a flush game of many suits keeps to the memory limit" {
   compile_under_cap(Rules { deck: deck_of(13, 8), hand_size: 7, combinations })
 }
 
+test "a game that has many rows for each hand of ranks keeps to the memory limit" {
+  combinations = [of_one_suit(3), high_card()]
+  compile_under_cap(Rules { deck: deck_of(5, 16), hand_size: 7, combinations })
+}
+
 // Each size up to the most is about as likely as its double.
 fn size_up_to(edit rng: Rng, most: Int) -> Int {
   F64(most + 1).pow(rng.float()).to_int_clamped(1, most)
