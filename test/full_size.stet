@@ -3,6 +3,7 @@ import random
 import showdown {
   Card, Combination, Deal, Deck, Part, Rules, RulesError, State, Suits, Table, Wild,
 }
+import tasks
 import ../poker
 
 // How many hands have one strength, and the first of them.
@@ -46,6 +47,8 @@ fn main() {
   unlike.combinations.insert(6, poker.high("unlike run", [Part.run(4)], :different))
   refusal = "{showdown.compile(unlike).row_count()}" catch e { "{e}" }
   check("a run of unlike suits", refusal, "{RulesError.too_large(showdown.default_memory_limit)}")
+
+  check("six cards of 64 suits", "{rows_within_seconds(with_64_suits(poker.rules(6)))}", "30213")
 
   check_best_five_of_seven(five_suits_and_a_joker())
 
@@ -117,6 +120,17 @@ fn five_suits_and_a_joker() -> Rules {
   usual = poker.rules(7)
   deck = Deck { ..usual.deck, suits: ["c", "d", "h", "s", "x"], jokers: ["*"] }
   Rules { ..usual, deck, wilds: [Wild { cards: ["*"] }] }
+}
+
+fn with_64_suits(rules: Rules) -> Rules {
+  Rules { ..rules, deck: Deck { ..rules.deck, suits: List.filled_by(64, suit => "/{suit}") } }
+}
+
+// The limit is about ten times what the work should take.
+fn rows_within_seconds(rules: Rules) -> Int {
+  tasks.isolated(limits: tasks.Limits { cpu: :total(15s) }, () => {
+    showdown.compile(rules).row_count()
+  })
 }
 
 fn short_deck() -> Deck {
