@@ -1,5 +1,6 @@
 // Follows all of the suits at once. A prospect is a track for each suit, with the suits renamed so
 // that the highest track comes first and the dead ones come last.
+import cost
 import ./budget { Budget }
 import ./errors { RulesError }
 import ./pools { Pool, hash_of }
@@ -218,6 +219,9 @@ inline fn falling(
 // Where suits can only be moved along, the order starts at the one that makes it last in dictionary
 // order.
 fn best_first(by_suit: [Track]) -> Int {
+  // This runs for each move of each prospect, and most of the suits are alike.
+  claim cost.steps() <= 4 * by_suit.size
+
   count = by_suit.size
   var first = 0
   for other in 1..count {
