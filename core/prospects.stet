@@ -223,14 +223,32 @@ fn best_first(by_suit: [Track]) -> Int {
   claim cost.steps() <= 4 * by_suit.size
 
   count = by_suit.size
-  var first = 0
-  for other in 1..count {
-    for at in 0..count {
-      (best, rival) = (by_suit[(first + at) % count], by_suit[(other + at) % count])
-      if rival > best { first = other }
-      if rival != best { break }
+  var first = 0, rival = 1, matched = 0
+  while rival < count and matched < count {
+    invariant cost.steps() <= first + rival + matched
+    decreases 4 * count - first - rival - matched
+
+    (best, other) = (track_at(by_suit, first + matched), track_at(by_suit, rival + matched))
+    if other == best {
+      matched += 1
+      continue
     }
+
+    // Each start in the loser's matched tracks would lose to its twin in the winner's.
+    if other > best {
+      first = max(first + matched + 1, rival)
+      rival = first + 1
+    } else {
+      rival += matched + 1
+    }
+
+    matched = 0
   }
 
   first
+}
+
+// Wraps around once, without dividing.
+inline fn track_at(by_suit: [Track], at: Int) -> Track {
+  by_suit[if at < by_suit.size { at } else { at - by_suit.size }]
 }
