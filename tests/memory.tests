@@ -1,6 +1,6 @@
-// Compiles games under a real cap on memory, which fails the test if it's passed.
+// Runs the package under a real cap on memory, which fails the test if it's passed.
 import random { Rng }
-import showdown { Combination, Deck, Part, Rules, Wild }
+import showdown { Combination, Deal, Deck, Part, Rules, Wild }
 import tasks
 import ../poker
 
@@ -81,4 +81,12 @@ test "however a game grows, compiling it keeps to the memory limit" (seed: u32) 
   set_time_limit(120s)
   var rng = random.new(seed)
   compile_under_cap(large_game(edit rng, each(Growth.all)))
+}
+
+test "a deal of many players takes little memory" {
+  table =
+    showdown.compile(Rules { deck: deck_of(13, 4), hand_size: 3, combinations: [high_card()] })
+  deal = Deal { hands: table.deck()[..1000].map(card => [card]), board_size: 2 }
+  outcome = tasks.isolated(limits: tasks.Limits { memory: 32 << 20 }, () => table.shares(deal))
+  expect outcome.shares.size == 1000
 }
