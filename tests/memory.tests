@@ -90,3 +90,19 @@ test "a deal of many players takes little memory" {
   outcome = tasks.isolated(limits: tasks.Limits { memory: 32 << 20 }, () => table.shares(deal))
   expect outcome.shares.size == 1000
 }
+
+test "whatever is left to deal, the memory only grows in step with the players" {
+  set_time_limit(120s)
+  table =
+    showdown.compile(Rules { deck: deck_of(4, 16), hand_size: 2, combinations: [high_card()] })
+  (players, board_size) = (each(300, 1500), each(0, 1))
+  var deal = Deal {
+    hands: table.deck().chunks(2).list()[..players].map(cards => copy cards[board_size..]),
+    board_size,
+  }
+
+  for edit hand in deal.hands[..each(0, 1)] { _ = hand.pop() }
+
+  limits = tasks.Limits { memory: players * 8000 }
+  expect tasks.isolated(limits, () => table.shares(deal)).shares.size == players
+}
