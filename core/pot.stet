@@ -15,18 +15,24 @@ pub data Share {
 }
 
 // The deals that have one particular number of winners, and how many of them each player is in.
-data Tally { deals: Size, won: List<Size> }
+// With many players, most numbers never come up, so `won` stays empty until its number does.
+data Tally { deals: Size = 0, won: List<Size> = [] }
+
+fn Tally.of(self, player: Int) -> Size {
+  if @won.is_empty() { 0 } else { @won[player] }
+}
 
 // tallies[n] is for the deals that have n + 1 winners. Nothing is divided until the end.
 pub type Pot { tallies: List<Tally> }
   claim every n, tally in @tallies {
-    tally.won.size == @tallies.size and tally.won.sum() == (n + 1) * tally.deals
+    (tally.won.is_empty() or tally.won.size == @tallies.size)
+      and tally.won.sum() == (n + 1) * tally.deals
   }
 
 // In how many deals the player is one of this many winners.
 pub spec fn Pot.won(self, winners: Int, player: Int) -> Int {
   if 1 <= winners <= @tallies.size and 0 <= player < @tallies.size {
-    @tallies[winners - 1].won[player]
+    @tallies[winners - 1].won.get(player) else 0
   } else {
     0
   }
@@ -40,11 +46,9 @@ pub spec fn Pot.player_count(self) -> Int { @tallies.size }
 
 pub fn Pot.new(player_count: Size) -> Pot {
   claim result.tallies.size == player_count
-  claim every tally in result.tallies {
-    tally.deals == 0 and every won in tally.won { won == 0 }
-  }
+  claim every tally in result.tallies { tally.deals == 0 and tally.won.is_empty() }
 
-  Pot { tallies: List.filled(player_count, Tally { deals: 0, won: List.filled(player_count, 0) }) }
+  Pot { tallies: List.filled(player_count, Tally {}) }
 }
 
 // Counts some deals, in all of which the players have these strengths.
@@ -52,9 +56,10 @@ pub inline fn Pot.record(edit self, strengths: [Strength], deals: Size) {
   require strengths.size == @tallies.size, strengths.size > 0
 
   // Just the players whom nobody beats are credited, and all of them alike.
-  claim every n, tally in @tallies {
-    every player, won in tally.won {
-      won == (old @tallies)[n].won[player] + deals * credit_for(strengths, n + 1, player)
+  claim every count in 1..=strengths.size {
+    every player in 0..strengths.size {
+      @won(count, player)
+        == (old self).won(count, player) + deals * credit_for(strengths, count, player)
     }
   }
 
@@ -64,6 +69,7 @@ pub inline fn Pot.record(edit self, strengths: [Strength], deals: Size) {
   winners = strengths.count(strength => strength == best)
 
   edit tally = @tallies[winners - 1]
+  if tally.won.is_empty() { tally.won = List.filled(strengths.size, 0) }
   tally.deals += deals
   credit(edit tally.won, strengths, best, deals)
 }
@@ -132,9 +138,9 @@ pub fn Pot.add(edit self, other: Pot) {
   require other.tallies.size == @tallies.size
 
   claim @tallies.size == other.tallies.size
-  claim every n, tally in @tallies {
-    every player, won in tally.won {
-      won == (old @tallies)[n].won[player] + other.tallies[n].won[player]
+  claim every winners in 1..=@tallies.size {
+    every player in 0..@tallies.size {
+      @won(winners, player) == (old self).won(winners, player) + other.won(winners, player)
     }
   }
 
@@ -147,8 +153,8 @@ pub fn Pot.add(edit self, other: Pot) {
 }
 
 fn added(first: [Size], second: [Size]) -> List<Size> {
-  require first.size == second.size
-
+  if first.is_empty() { return second }
+  if second.is_empty() { return first }
   List.filled_by(first.size, player => first[player] + second[player])
 }
 
@@ -204,15 +210,15 @@ pub fn Pot.shares(self) -> List<Share> {
   }
 
   claim every player, share in result {
-    share.wins == @tallies[0].won[player]
-      and share.ties == @tallies[1..].sum(tally => tally.won[player])
+    share.wins == @won(1, player)
+      and share.ties == @tallies[1..].sum(tally => tally.won.get(player) else 0)
   }
 
   (parts, whole) = @divide()
   List.filled_by(parts.size, player => Share {
     fraction: Fraction(parts[player], whole),
-    wins: @tallies[0].won[player],
-    ties: @tallies[1..].sum(tally => tally.won[player]),
+    wins: @tallies[0].of(player),
+    ties: @tallies[1..].sum(tally => tally.of(player)),
   })
 }
 
@@ -253,8 +259,9 @@ fn Pot.divide(self) -> (List<Nat>, Nat) {
 
     prove chips_in_prize(n + 1) == (n + 1) * chips_in_prize(n)
     prove chips_in_prize(n + 1) / (n + 1) == chips_in_prize(n)
-    prove every player, won in tally.won {
-      @chips_won(player, n + 1) == @chips_won(player, n) * (n + 1) + won * chips_in_prize(n)
+    prove every player in 0..@tallies.size {
+      @chips_won(player, n + 1)
+        == @chips_won(player, n) * (n + 1) + @won(n + 1, player) * chips_in_prize(n)
     }
 
     prove if tally.deals == 0 {
