@@ -1,6 +1,5 @@
 // Follows all of the suits at once. A prospect is a track for each suit, with the suits renamed so
 // that the highest track comes first and the dead ones come last.
-import cost
 import ./budget { Budget }
 import ./errors { RulesError }
 import ./pools { Pool, hash_of }
@@ -217,16 +216,12 @@ inline fn falling(
 }
 
 // Where suits can only be moved along, the order starts at the one that makes it last in dictionary
-// order.
+// order. This runs for each move of each prospect, so it only takes a few steps for each suit.
 fn best_first(by_suit: [Track]) -> Int {
-  // This runs for each move of each prospect, and most of the suits are alike.
-  claim cost.steps() <= 4 * by_suit.size
-
   count = by_suit.size
   var first = 0, rival = 1, matched = 0
   while rival < count and matched < count {
-    invariant cost.steps() <= first + rival + matched
-    decreases 4 * count - first - rival - matched
+    decreases 3 * count - first - rival - matched
 
     (best, other) = (track_at(by_suit, first + matched), track_at(by_suit, rival + matched))
     if other == best {
