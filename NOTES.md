@@ -5,6 +5,24 @@
   designer's combinations decide whether that helps, as five of a kind does.
 - Does "best legal selection" cover Omaha's "two from the hand and three from the board"? It's taken
   not to, since a strength would then depend on where a card came in the order.
+- Should a hand that's short of kickers still make its combination? It doesn't. A joker can't be a
+  kicker unless it's wild in that combination, so four aces and a joker that only fills straights and
+  flushes make nothing in five-card poker, and lose to seven high.
+- Should two parts be able to share a rank? Only `any_cards` can, so three sevens and a run of 6-7-8
+  aren't "a set and a run", as they would be in rummy. A part would need a new option for that.
+- Is a hand like Ah Ah 9h 7h 3h a flush? `poker` counts it as a pair. A designer who wants the flush
+  can write it with `any_cards(5)`.
+- Should states be merged if they differ only on hands that the deck can't deal? They aren't, which
+  costs most where ranks don't break a suit's ties. With seven of 52 cards, "any three of one suit" and
+  "high card" take 196,670 rows and 16 MB, where five decks' table has the same strengths in 240 rows.
+  The alternative is to let such hands have whatever strength keeps the table small.
+- Should a game be refused if only compiling it is large? It is, since every hand of its ranks is
+  visited. The highest of ten cards numbered 1 to 104 is `too_large`, though under 1,000 rows would do.
+- Should `compile` have a limit on time? It has none. Seven-card poker of 32 or 64 suits takes a minute
+  or more to be refused, and some combinations of 40 cards or more with wild cards take as long to
+  compile.
+- Should a card from another deck be refused? It isn't noticed, to keep lookups short, and may give a
+  wrong answer or a panic. Four aces from a 36-card deck look like a weak hand to a 52-card table.
 
 ## What must always hold
 1. My hand is as strong in whatever order I get its cards.
@@ -24,8 +42,10 @@
 - A wild card may stand for a card that was left out of the deck, but that card can't itself be named
   in a hand.
 - A joker that isn't wild is a blank. It can't even be a kicker.
-- `best_selection` gives the same cards for any order of the hand. No best selection has fewer wild
-  cards than those. Where a wild card has a choice of suits, it prefers one that the hand doesn't hold.
+- `best_selection` gives the same cards for any order of the hand, and no best selection has fewer wild
+  cards. It prefers to show a wild card in a suit that the hand doesn't hold, but may miss one under a
+  rule about suits, and may show two wild cards as the same card.
+- `cards` splits at spaces, so a name such as "Red Joker" can only be found by `card`.
 - Rule 6 compares futures over all further cards, even repeats that the deck couldn't deal, and the
   table has rows for those.
 - A poker-like game of up to eight suits also has rows for whole hands whose suits can't matter, and
