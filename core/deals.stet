@@ -247,6 +247,7 @@ fn count_ways(draws: [Draw]) -> Size {
 
   var ways: Size = 1
   for at, draw in reverse draws {
+    // The earlier draws take what's been counted so far to the whole.
     invariant counted(draws[..at], ways) == counted(draws, 1)
 
     ways = Size.of(i128(ways) * draw.undealt / draw.needed) else fail DealError.too_many_deals

@@ -259,10 +259,6 @@ fn Pot.divide(self) -> (List<Nat>, Nat) {
 
     prove chips_in_prize(n + 1) == (n + 1) * chips_in_prize(n)
     prove chips_in_prize(n + 1) / (n + 1) == chips_in_prize(n)
-    prove every player in 0..@tallies.size {
-      @chips_won(player, n + 1)
-        == @chips_won(player, n) * (n + 1) + @won(n + 1, player) * chips_in_prize(n)
-    }
 
     prove if tally.deals == 0 {
       every won in tally.won { won == 0 }

@@ -17,7 +17,6 @@ pub proof fn one_more_card(later: Int, count: Int, size: Int) {
   claim later * choose(count - 1, size - 1) * count / size == later * choose(count, size)
 
   next_choice(count - 1, size - 1)
-  prove choose(count, size) * size == choose(count - 1, size - 1) * count
 }
 
 proof fn next_choice(count: Int, size: Int) {
