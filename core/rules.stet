@@ -59,6 +59,9 @@ pub data Part {
   arrangement: Arrangement = :different,
   ranks: Allowed = :all,
   suits: Suits = :unrestricted,
+  // Whether the combination can do without any or all of these ranks, so long as it has a card.
+  // Those that are there obey the part's rules, and each has all of its cards.
+  is_kickers: Bool = false,
 }
 
 // How a part's ranks relate. Unless they're unrestricted, they differ from each other, and from
@@ -74,6 +77,9 @@ pub type Allowed = all | only(List<Text>)
 // Each holds the position of a part, counting from 0. `high` and `low` compare its ranks from the
 // top down, and say which wins. A run's top is its last rank in the run order. With `suit`, the
 // higher suit of the part's top card wins.
+//
+// A missing kicker counts as below every rank for `high`, and above every rank for `low`. For
+// `suit`, a part that has no cards loses to any that has.
 pub type TieBreaker = high(Size) | low(Size) | suit(Size)
 
 // Cards of one rank, such as a pair.
@@ -84,8 +90,11 @@ pub fn Part.sets(count: HandSize, cards_per_set: HandSize) -> Part {
   Part { rank_count: count, cards_per_rank: cards_per_set }
 }
 
-// Cards of different ranks, such as poker's kickers.
+// Cards of different ranks.
 pub fn Part.singles(cards: HandSize) -> Part { Part { rank_count: cards } }
+
+// Cards of different ranks, which a hand may be short of.
+pub fn Part.kickers(cards: HandSize) -> Part { Part { rank_count: cards, is_kickers: true } }
 
 // Cards of consecutive ranks.
 pub fn Part.run(cards: HandSize) -> Part { Part { rank_count: cards, arrangement: :consecutive } }

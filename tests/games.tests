@@ -37,7 +37,19 @@ pub fn random_game(edit rng: Rng, scale: Scale, is_like_poker: Bool) -> Rules {
     :many_suits => many_suits
   }
 
-  if is_like_poker { random_flush_rules(edit rng, limits) } else { random_rules(edit rng, limits) }
+  var rules = if is_like_poker {
+    random_flush_rules(edit rng, limits)
+  } else {
+    random_rules(edit rng, limits)
+  }
+
+  if rng.chance(0.5) {
+    for edit combination in rules.combinations {
+      for edit part in combination.parts { part.is_kickers = rng.chance(0.5) }
+    }
+  }
+
+  rules
 }
 
 pub fn random_rules(edit rng: Rng, limits: Limits = Limits {}) -> Rules {

@@ -1,5 +1,5 @@
 // A hand that's short of kickers still makes its combination.
-import showdown { Deal, Deck, Rules, Table, Wild }
+import showdown { Combination, Deal, Deck, Part, Rules, Table, TieBreaker, Wild }
 import ../poker
 
 // The joker can't be a kicker, since it's only wild where there are none.
@@ -47,4 +47,57 @@ test "drawing a joker that can't be a kicker doesn't lose the prize" {
   outcome = table.shares(Deal { hands, board_size: 0 })
   expect outcome.deal_count == 44
   expect outcome.shares.map(share => "{share.fraction}") == ["1", "0"]
+}
+
+// A pair and then this part, from a deck whose two jokers aren't wild.
+fn pair_and(part: Part, tie_breakers: [TieBreaker]) -> Table {
+  showdown.compile(Rules {
+    deck: Deck { ranks: ["1", "2", "3", "4", "5"], suits: ["r", "g"], jokers: ["x", "y"] },
+    hand_size: 4,
+    combinations: [Combination { name: "pair", parts: [Part.of_a_kind(2), part], tie_breakers }],
+  })
+}
+
+test "where lower kickers win, a missing one is above every rank" {
+  expect_falling(pair_and(Part.kickers(2), [:high(0), :low(1)]), [
+    "4r 4g x y", "3r 3g 2r 1r", "3r 3g 5r 4r", "3r 3g 1r x", "3r 3g 2r x", "3r 3g x y",
+  ])
+}
+
+test "a part that isn't marked as kickers needs all of its cards" {
+  table = pair_and(Part.singles(2), [:high(0), :low(1)])
+  expect shown(table, each("4r 4g x y", "3r 3g 1r x", "3r 3g 2r x", "3r 3g x y")) == "nothing"
+}
+
+test "a tie goes to the suit of the top kicker that's there, and none loses to any" {
+  table = pair_and(Part.kickers(2), [:suit(1)])
+  expect_falling(table, ["3r 3g 1g x", "3r 3g 5r 4r", "3r 3g x y"])
+}
+
+test "a kicker is left out if the hand is stronger without it" {
+  expect shown(pair_and(Part.kickers(2), [:suit(1)]), "3r 3g 5r 1g") == "pair: 3r 3g 1g"
+}
+
+test "kickers that break no tie are still shown" {
+  expect shown(pair_and(Part.kickers(2), [:high(0)]), "3r 3g 5r 1g") == "pair: 3r 3g 5r 1g"
+}
+
+test "kickers in a run stay in a row, and those in a set stay whole" {
+  runs = pair_and(Part { ..Part.run(2), is_kickers: true }, [:high(1)])
+  expect shown(runs, "1r 1g 5r 3r") == "pair: 1r 1g 5r"
+  expect_falling(runs, ["1r 1g 5r 4r", "1r 1g 5r 3r", "1r 1g 4r 3r"])
+
+  sets = pair_and(Part { ..Part.of_a_kind(2), is_kickers: true }, [:high(1)])
+  expect shown(sets, "1r 1g 5r 3r") == "pair: 1r 1g"
+}
+
+test "a combination that's all kickers still takes a card" {
+  table = showdown.compile(Rules {
+    deck: Deck { ranks: ["1", "2"], suits: ["r"], jokers: ["x", "y"] },
+    hand_size: 2,
+    combinations: [poker.high("high card", [Part.kickers(2)])],
+  })
+
+  expect shown(table, "1r x") == "high card: 1r"
+  expect shown(table, "x y") == "nothing" and table.strength(table.cards("x y")) == 0
 }

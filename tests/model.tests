@@ -8,25 +8,44 @@ pub data Face { rank: Text, suit: Text }
 // The greater value wins. It's empty for a hand that makes nothing.
 pub type Value = List<Int>
 
+// How many ranks a selection has in each part.
+type Counts = List<Int>
+
 pub fn best_value(rules: Rules, hand: [Text]) -> Value {
   var best = Value()
   for combination in rules.combinations {
     options = hand.map(card => faces_of(rules, combination, card))
-    best = max(best, best_completion(rules, combination, [], options))
+    for counts in allowed_counts(combination.parts) {
+      best = max(best, best_completion(rules, combination, counts, [], options))
+    }
   }
 
   best
+}
+
+// Only kickers may be left out.
+fn allowed_counts(parts: [Part]) -> List<Counts> {
+  part = parts.first() else return [[]]
+  List
+    .filled_by(part.rank_count + 1, count => count)
+    .filter(count => part.is_kickers or count == part.rank_count)
+    .flat_map(count => allowed_counts(parts[1..]).map(rest => [count] + rest))
+}
+
+fn card_count(combination: Combination, counts: Counts) -> Int {
+  List.filled_by(counts.size, at => counts[at] * combination.parts[at].cards_per_rank).sum()
 }
 
 // `unused` has the faces that each card that's left may be played as.
 fn best_completion(
   rules: Rules,
   combination: Combination,
+  counts: Counts,
   chosen: [Face],
   unused: [List<Face>],
 ) -> Value {
-  if chosen.size == combination.parts.sum(part => part.rank_count * part.cards_per_rank) {
-    return value_of(rules, combination, chosen) else []
+  if chosen.size == card_count(combination, counts) {
+    return value_with(rules, combination, counts, chosen) else []
   }
 
   var best = Value()
@@ -34,27 +53,33 @@ fn best_completion(
     if unused[..at].has(faces) { continue }
     others = unused[..at] + unused[at + 1..]
     for face in faces {
-      if not may_follow(rules, combination, chosen, face) { continue }
-      best = max(best, best_completion(rules, combination, chosen + [face], others))
+      if not may_follow(rules, combination, counts, chosen, face) { continue }
+      best = max(best, best_completion(rules, combination, counts, chosen + [face], others))
     }
   }
 
   best
 }
 
-// `value_of` refuses a part whose ranks split a set or rise, so it saves time not to go on with
+// `value_with` refuses a part whose ranks split a set or rise, so it saves time not to go on with
 // one.
-fn may_follow(rules: Rules, combination: Combination, chosen: [Face], face: Face) -> Bool {
+fn may_follow(
+  rules: Rules,
+  combination: Combination,
+  counts: Counts,
+  chosen: [Face],
+  face: Face,
+) -> Bool {
   var at = chosen.size
-  for part in combination.parts {
+  for position, part in combination.parts {
     if at == 0 { break }
-    if at < part.rank_count * part.cards_per_rank {
+    if at < counts[position] * part.cards_per_rank {
       last = chosen[chosen.size - 1]
       if at % part.cards_per_rank != 0 { return face.rank == last.rank }
       return heights_of(rules, part, [last.rank, face.rank], false) is not none
     }
 
-    at -= part.rank_count * part.cards_per_rank
+    at -= counts[position] * part.cards_per_rank
   }
 
   true
@@ -78,37 +103,59 @@ fn all_faces(deck: Deck) -> List<Face> {
 
 // Returns none unless the faces make the combination, part by part and each from its top card down.
 pub fn value_of(rules: Rules, combination: Combination, faces: [Face]) -> Value? {
+  allowed_counts(combination.parts)
+    .filter_map(counts => value_with(rules, combination, counts, faces))
+    .max_by(value => copy value)
+}
+
+fn value_with(rules: Rules, combination: Combination, counts: Counts, faces: [Face]) -> Value? {
+  if faces.is_empty() or faces.size != card_count(combination, counts) { return none }
   if not obeys(combination.suits, faces) { return none }
 
-  var rest = copy faces, reserved = List<Text>(), heights = List<List<Int>>(), tops = List<Face>()
+  var rest = copy faces
+  var reserved = List<Text>()
+  var heights = List<List<Int>>()
+  var top_suits = List<Int>()
   for position, part in combination.parts {
-    own = copy rest[..part.rank_count * part.cards_per_rank]
+    own = copy rest[..counts[position] * part.cards_per_rank]
     rest = rest.split_off(own.size)
-    ranks = List.filled_by(part.rank_count, at => copy own[at * part.cards_per_rank].rank)
+    ranks = List.filled_by(counts[position], at => copy own[at * part.cards_per_rank].rank)
     for at, face in own {
       if face.rank != ranks[at / part.cards_per_rank] or not allows(part.ranks, face.rank) {
         return none
       }
     }
 
-    if not obeys(part.suits, own) { return none }
+    if not own.is_empty() and not obeys(part.suits, own) { return none }
     if part.arrangement != :unrestricted { reserved.extend(ranks) }
     heights.push(try heights_of(rules, part, ranks, prefers_low(combination, position)))
-    tops.push(own[0])
+    top_suits.push(
+      if own.first() is some(top) { try rules.deck.suits.find(top.suit) } else { -far }
+    )
   }
 
-  if not rest.is_empty() or Set.of(reserved).size != reserved.size { return none }
+  if Set.of(reserved).size != reserved.size { return none }
 
   var value: Value = [-(try rules.combinations.find_where(other => other.name == combination.name))]
   for tie_breaker in combination.tie_breakers {
     match tie_breaker {
-      :high(part) => value.extend(heights[part])
-      :low(part) => value.append(heights[part].map(height => -height))
-      :suit(part) => value.push(try rules.deck.suits.find(tops[part].suit))
+      :high(part) => value.append(from_the_top(combination.parts[part], heights[part], -far))
+      :low(part) => value.append(
+        from_the_top(combination.parts[part], heights[part], far).map(height => -height)
+      )
+      :suit(part) => value.push(top_suits[part])
     }
   }
 
   value
+}
+
+// No rank or suit is this far from 0.
+const far = 1_000_000
+
+// Lists the heights of all of a part's ranks, with each missing kicker at this height.
+fn from_the_top(part: Part, heights: [Int], missing: Int) -> List<Int> {
+  (heights + List.filled(part.rank_count - heights.size, missing)).sorted().reversed()
 }
 
 fn heights_of(rules: Rules, part: Part, ranks: [Text], is_low: Bool) -> List<Int>? {
@@ -122,7 +169,8 @@ fn heights_of(rules: Rules, part: Part, ranks: [Text], is_low: Bool) -> List<Int
   places = List
     .filled_by(order.size, at => at)
     .filter(at => order[at..].first_items(ranks.size) == ranks.reversed())
-  [try if is_low { places.first() } else { places.last() }]
+  bottom = try if is_low { places.first() } else { places.last() }
+  List.filled_by(ranks.size, step => bottom + step).reversed()
 }
 
 fn prefers_low(combination: Combination, part: Size) -> Bool {
