@@ -5,9 +5,6 @@
   designer's combinations decide whether that helps, as five of a kind does.
 - Does "best legal selection" cover Omaha's "two from the hand and three from the board"? It's taken
   not to, since a strength would then depend on where a card came in the order.
-- Should a hand that's short of kickers still make its combination? It doesn't. A joker can't be a
-  kicker unless it's wild in that combination, so four aces and a joker that only fills straights and
-  flushes make nothing in five-card poker, and lose to seven high.
 - Should two parts be able to share a rank? Only `any_cards` can, so three sevens and a run of 6-7-8
   aren't "a set and a run", as they would be in rummy. A part would need a new option for that.
 - Is a hand like Ah Ah 9h 7h 3h a flush? `poker` counts it as a pair. A designer who wants the flush
@@ -26,8 +23,8 @@
 
 ## What must always hold
 1. My hand is as strong in whatever order I get its cards.
-2. My hand is exactly as strong as the best selection that the rules let me make from it, and the
-   cards that I'm shown are such a selection.
+2. My hand is exactly as strong as the best selection that the rules let me make from it, with or
+   without its kickers, and the cards that I'm shown are such a selection.
 3. A wild card never stands in for anything that the designer didn't allow.
 4. Only the best hands take any of the prize, and those that tie take equal parts.
 5. The players' shares count each way to deal the undealt cards once, and add up to exactly one.
@@ -38,10 +35,15 @@
 - Strengths have gaps, and mean nothing outside their rules. Tables whose rules differ only in
   `hand_size` give a selection the same strength.
 - A combination that the deck can never make is accepted, such as five of a kind without wild cards.
-  One with more cards than a hand is refused, and so is a misspelled or repeated name.
+  One with more cards than a hand is refused, even if some are kickers, and so is a misspelled or
+  repeated name.
 - A wild card may stand for a card that was left out of the deck, but that card can't itself be named
   in a hand.
 - A joker that isn't wild is a blank. It can't even be a kicker.
+- Any part can be marked as kickers. It may then have fewer ranks, but those that are there obey its
+  rules: a set is whole or missing, and a run is a shorter run, which is compared from its top down.
+- A kicker that the hand holds is left out if that makes it stronger, as it can where a suit breaks
+  ties. One that breaks no tie is still shown, unless it's a wild card.
 - `best_selection` gives the same cards for any order of the hand, and no best selection has fewer wild
   cards. It prefers to show a wild card in a suit that the hand doesn't hold, but may miss one under a
   rule about suits, and may show two wild cards as the same card.

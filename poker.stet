@@ -21,14 +21,14 @@ pub fn combinations() -> List<Combination> {
   [
     high("five of a kind", [Part.of_a_kind(5)]),
     high("straight flush", [Part.run(5)], :same),
-    high("four of a kind", [Part.of_a_kind(4), Part.singles(1)]),
+    high("four of a kind", [Part.of_a_kind(4), Part.kickers(1)]),
     high("full house", [Part.of_a_kind(3), Part.of_a_kind(2)]),
     high("flush", [Part.singles(5)], :same),
     high("straight", [Part.run(5)]),
-    high("three of a kind", [Part.of_a_kind(3), Part.singles(2)]),
-    high("two pair", [Part.sets(2, 2), Part.singles(1)]),
-    high("pair", [Part.of_a_kind(2), Part.singles(3)]),
-    high("high card", [Part.singles(5)]),
+    high("three of a kind", [Part.of_a_kind(3), Part.kickers(2)]),
+    high("two pair", [Part.sets(2, 2), Part.kickers(1)]),
+    high("pair", [Part.of_a_kind(2), Part.kickers(3)]),
+    high("high card", [Part.kickers(5)]),
   ]
 }
 

@@ -88,7 +88,9 @@ test "a wild card keeps to its ranks, suits and combinations" {
 }
 
 test "a joker that isn't wild stands for nothing" {
-  expect with_joker([]).strength_of("* Kh Qh Jh Th") == 0
+  table = with_joker([])
+  expect table.strength_of("* Kh Qh Jh Th") < table.strength_of("Ac Kd Qh Jh 9s")
+  expect table.shown("* Kh Qh Jh Th") == "high card: Kh Qh Jh Th"
 }
 
 test "a wild card's misspelled name is refused" {
@@ -125,7 +127,6 @@ test "a selection says what each wild card stands for" {
   expect table.shown("* Kc Kd Jh Th") == "three of a kind: Kc Kd *=Kh Jh Th"
   expect table.shown("* 9c Kc Qc Jc") == "straight flush: 9c=Ac Kc Qc Jc *=Tc"
   expect table.shown("9c 9d 9h 9s *") == "five of a kind: 9d 9h 9s 9c *=9c"
-  expect with_joker([]).shown("* Kh Qh Jh Th") == "nothing"
 }
 
 test "a wild card gives up a slot that only another can fill" {

@@ -1,7 +1,7 @@
 // Spells out every way to make each combination, and numbers their strengths.
 //
-// After this stage, nothing needs to know about runs, flushes or tie-breakers. A hand's strength is
-// just that of the best pattern whose slots its cards can fill.
+// After this stage, nothing needs to know about runs, flushes, kickers or tie-breakers. A hand's
+// strength is just that of the best pattern whose slots its cards can fill.
 import ./budget { Budget }
 import ./cards { Card, Catalog }
 import ./errors { RulesError }
@@ -24,16 +24,26 @@ pub data Pattern { combination: Int, slots: List<Slot>, strength: u32 }
 // The ranks that one part uses, from its top down, and the numbers that tie-breakers compare.
 data Choice { ranks: List<Int>, score: List<Int> }
 
+// How many ranks each of a combination's parts has, once any kickers have been left out.
+type Counts = List<Int>
+
+// In a key, this loses to any rank or suit.
+const missing = Int.min_value()
+
 // Roughly what a small list takes besides its items.
 const list_bytes = 48
 
-// Returns the patterns in order, from the weakest.
+// Returns the patterns in order, from the weakest. Of those that tie, the longest come first.
 pub fn list_patterns(rules: Rules, catalog: Catalog, edit budget: Budget) -> List<Pattern> {
   run_order = (rules.run_order else rules.deck.ranks).map(name => catalog.ranks.position(name))
   var patterns = List<Pattern>(), strength = u32(0)
   for index, combination in reverse rules.combinations {
     check(combination, rules.hand_size)
-    var ways = keyed_slots(combination, catalog, run_order, edit budget)
+    var ways = List<(List<Int>, List<Slot>)>()
+    for counts in rank_counts(combination, edit budget) {
+      ways.append(keyed_slots(combination, counts, catalog, run_order, edit budget))
+    }
+
     ways.sort_with((a, b) => a.0 < b.0)
     for at, (key, slots) in ways {
       if at == 0 or key != ways[at - 1].0 { strength += 1 }
@@ -47,7 +57,7 @@ pub fn list_patterns(rules: Rules, catalog: Catalog, edit budget: Budget) -> Lis
 fn check(combination: Combination, hand_size: Int) {
   name = combination.name
   if combination.parts.is_empty() { fail RulesError.bad_combination(name, "has no parts") }
-  if first_slot(combination, combination.parts.size) > hand_size {
+  if combination.parts.sum(part => part.card_count()) > hand_size {
     fail RulesError.bad_combination(name, "has more cards than a hand")
   }
 
@@ -62,28 +72,52 @@ fn check(combination: Combination, hand_size: Int) {
   }
 }
 
+// Returns each way to leave out kickers that keeps a card, from the most cards to the fewest.
+fn rank_counts(combination: Combination, edit budget: Budget) -> List<Counts> {
+  var all: List<Counts> = [[]]
+  for part in combination.parts {
+    fewest = if part.is_kickers { 0 } else { part.rank_count }
+    var longer = List<Counts>()
+    for counts in all {
+      for count in reverse fewest..=part.rank_count {
+        budget.spend(list_bytes + 16 * counts.size)
+        longer.push(counts + [count])
+      }
+    }
+
+    all = longer
+  }
+
+  all.retain(counts => counts.sum() > 0)
+  all.sort_by(counts => -first_slot(combination, counts, counts.size))
+  all
+}
+
 // The slots follow the order of the parts, and each part's begin with its top card.
-fn first_slot(combination: Combination, part: Int) -> Int {
-  combination.parts[..part].sum(earlier => earlier.card_count())
+fn first_slot(combination: Combination, counts: Counts, part: Int) -> Int {
+  var slot = 0
+  for at, earlier in combination.parts[..part] { slot += counts[at] * earlier.cards_per_rank }
+  slot
 }
 
 // Returns each way to make the combination, with a key that's larger for the way that wins.
 fn keyed_slots(
   combination: Combination,
+  counts: Counts,
   catalog: Catalog,
   run_order: [Int],
   edit budget: Budget,
 ) -> List<(List<Int>, List<Slot>)> {
-  plans = suit_plans(combination, catalog.suits, edit budget)
+  plans = suit_plans(combination, counts, catalog.suits, edit budget)
   var ways = List<(List<Int>, List<Slot>)>()
-  for layout in rank_layouts(combination, catalog.ranks, run_order, edit budget) {
+  for layout in rank_layouts(combination, counts, catalog.ranks, run_order, edit budget) {
     var ranks = List<Int>()
     for at, part in combination.parts {
       for rank in layout[at].ranks { ranks.grow_by(part.cards_per_rank, rank) }
     }
 
     for plan in plans {
-      key = tie_key(combination, layout, plan)
+      key = tie_key(combination, counts, layout, plan)
       budget.spend(3 * list_bytes + 8 * key.size + 32 * ranks.size)
       ways.push((key, List.filled_by(ranks.size, at => Slot { rank: ranks[at], suits: plan[at] })))
     }
@@ -92,13 +126,27 @@ fn keyed_slots(
   ways
 }
 
-fn tie_key(combination: Combination, layout: [Choice], plan: [SuitSet]) -> List<Int> {
+fn tie_key(
+  combination: Combination,
+  counts: Counts,
+  layout: [Choice],
+  plan: [SuitSet],
+) -> List<Int> {
   var key = List<Int>()
   for tie_breaker in combination.tie_breakers {
+    // Ranks are compared from the top down, so missing kickers come last where they're below every
+    // rank, and first where they're above.
     match tie_breaker {
-      :high(part) => key.extend(layout[part].score)
-      :low(part) => key.append(layout[part].score.map(number => -number))
-      :suit(part) => key.push(plan[first_slot(combination, part)].trailing_zeros())
+      :high(part) => {
+        key.extend(layout[part].score)
+        key.grow_by(combination.parts[part].rank_count - counts[part], missing)
+      }
+      :low(part) => {
+        key.grow_by(combination.parts[part].rank_count - counts[part], missing)
+        key.append(layout[part].score.map(number => -number))
+      }
+      :suit(part) if counts[part] == 0 => key.push(missing)
+      :suit(part) => key.push(plan[first_slot(combination, counts, part)].trailing_zeros())
     }
   }
 
@@ -108,19 +156,20 @@ fn tie_key(combination: Combination, layout: [Choice], plan: [SuitSet]) -> List<
 // Returns each way to choose ranks for all of the parts.
 fn rank_layouts(
   combination: Combination,
+  counts: Counts,
   ranks: Names,
   run_order: [Int],
   edit budget: Budget,
 ) -> List<List<Choice>> {
   var layouts: List<List<Choice>> = [[]], layout_bytes = 0
-  for part in combination.parts {
+  for at, part in combination.parts {
     is_allowed = part.ranks.flags(ranks)
     choices = match part.arrangement {
-      :consecutive => runs(part, is_allowed, run_order)
-      :different | :unrestricted => rank_sets(part, is_allowed, edit budget)
+      :consecutive if counts[at] > 0 => runs(counts[at], is_allowed, run_order)
+      else => rank_sets(counts[at], part.arrangement == :unrestricted, is_allowed, edit budget)
     }
 
-    layout_bytes += 3 * list_bytes + 16 * part.rank_count
+    layout_bytes += 3 * list_bytes + 16 * counts[at]
     var longer = List<List<Choice>>()
     for layout in layouts {
       for choice in choices {
@@ -147,30 +196,35 @@ fn clashes(parts: [Part], layout: [Choice], choice: Choice) -> Bool {
   false
 }
 
-fn runs(part: Part, is_allowed: [Bool], run_order: [Int]) -> List<Choice> {
+fn runs(count: Int, is_allowed: [Bool], run_order: [Int]) -> List<Choice> {
   var choices = List<Choice>()
-  for end in part.rank_count..=run_order.size {
-    ranks = run_order[end - part.rank_count..end].reversed()
+  for end in count..=run_order.size {
+    ranks = run_order[end - count..end].reversed()
     if ranks.all(rank => is_allowed[rank]) and Set.of(ranks).size == ranks.size {
-      choices.push(Choice { ranks, score: [end] })
+      choices.push(Choice { ranks, score: List.filled_by(count, step => end - step) })
     }
   }
 
   choices
 }
 
-fn rank_sets(part: Part, is_allowed: [Bool], edit budget: Budget) -> List<Choice> {
+fn rank_sets(
+  count: Int,
+  may_repeat: Bool,
+  is_allowed: [Bool],
+  edit budget: Budget,
+) -> List<Choice> {
   allowed = List.filled_by(is_allowed.size, rank => rank).filter(rank => is_allowed[rank])
-  gap = if part.arrangement == :unrestricted { 0 } else { 1 }
+  gap = if may_repeat { 0 } else { 1 }
 
   // Each set is a falling list of positions in `allowed`, which leaves room below for the rest.
   var sets: List<List<Int>> = [[]]
-  for still_to_come in reverse 0..part.rank_count {
+  for still_to_come in reverse 0..count {
     var longer = List<List<Int>>()
     for set in sets {
       highest = if set.last() is some(last) { last - gap } else { allowed.size - 1 }
       for next in still_to_come * gap..=highest {
-        budget.spend(list_bytes + 16 * part.rank_count)
+        budget.spend(list_bytes + 16 * count)
         longer.push(set + [next])
       }
     }
@@ -186,17 +240,23 @@ fn rank_sets(part: Part, is_allowed: [Bool], edit budget: Budget) -> List<Choice
 
 // Returns lists that have a set of suits for each slot. Cards obey the combination's rules about
 // suits exactly when they fit one of those lists.
-fn suit_plans(combination: Combination, suits: Names, edit budget: Budget) -> List<List<SuitSet>> {
-  size = first_slot(combination, combination.parts.size)
+fn suit_plans(
+  combination: Combination,
+  counts: Counts,
+  suits: Names,
+  edit budget: Budget,
+) -> List<List<SuitSet>> {
+  starts = List.filled_by(counts.size + 1, part => first_slot(combination, counts, part))
+  size = starts[counts.size]
   var demands: List<(Suits, Int, Int)> = [(combination.suits, 0, size)]
   for at, part in combination.parts {
-    demands.push((part.suits, first_slot(combination, at), first_slot(combination, at + 1)))
+    if counts[at] > 0 { demands.push((part.suits, starts[at], starts[at + 1])) }
   }
 
   // A card whose suit breaks ties needs a plan for each suit, so that each has its own strength.
   for tie_breaker in combination.tie_breakers {
     :suit(part) = tie_breaker else continue
-    demands.push((:same, first_slot(combination, part), first_slot(combination, part) + 1))
+    if counts[part] > 0 { demands.push((:same, starts[part], starts[part] + 1)) }
   }
 
   every_suit = suit_set(List.filled(suits.count(), true))

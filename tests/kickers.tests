@@ -1,4 +1,5 @@
 // A hand that's short of kickers still makes its combination.
+import random
 import showdown { Combination, Deal, Deck, Part, Rules, Table, TieBreaker, Wild }
 import ../poker
 
@@ -47,6 +48,26 @@ test "drawing a joker that can't be a kicker doesn't lose the prize" {
   outcome = table.shares(Deal { hands, board_size: 0 })
   expect outcome.deal_count == 44
   expect outcome.shares.map(share => "{share.fraction}") == ["1", "0"]
+}
+
+test "without jokers, poker ranks hands as it would if it needed every kicker" {
+  var rules = poker.rules(each(5, 7)), rng = random.new(1)
+  rules.deck = Deck { ..rules.deck, ranks: rules.deck.ranks[..each(2, 6)], copies: each(1, 2) }
+  rules.run_order = none
+  marked = showdown.compile(rules)
+  for edit combination in rules.combinations {
+    for edit part in combination.parts { part.is_kickers = false }
+  }
+
+  unmarked = showdown.compile(rules)
+  deck = marked.deck()
+  for _ in 0..1000 {
+    hand = rng.sample(deck, rules.hand_size)
+    other = rng.sample(deck, rules.hand_size)
+    expect marked.best_selection(hand)?.plays == unmarked.best_selection(hand)?.plays
+    expect (marked.strength(hand) < marked.strength(other))
+      == (unmarked.strength(hand) < unmarked.strength(other))
+  }
 }
 
 // A pair and then this part, from a deck whose two jokers aren't wild.

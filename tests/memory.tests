@@ -46,7 +46,7 @@ fn size_up_to(edit rng: Rng, most: Int) -> Int {
 }
 
 // Each of these makes another stage of the compiler the one that takes the most.
-type Growth = suits | ranks | long_combinations | wild_cards
+type Growth = suits | ranks | long_combinations | kickers | wild_cards
 
 fn large_game(edit rng: Rng, growth: Growth) -> Rules {
   match growth {
@@ -63,6 +63,11 @@ fn large_game(edit rng: Rng, growth: Growth) -> Rules {
     :long_combinations => {
       parts = [Part.any_cards(1 + rng.below(16)), Part.any_cards(32), Part.any_cards(16)]
       Rules { deck: deck_of(2, 1), hand_size: 64, combinations: [poker.high("all", parts)] }
+    }
+    :kickers => {
+      // Each of these parts doubles the ways to leave kickers out.
+      parts = List.filled(size_up_to(edit rng, 64), Part.kickers(1))
+      Rules { deck: deck_of(2, 1), hand_size: parts.size, combinations: [poker.high("all", parts)] }
     }
     :wild_cards => {
       // A card may be played as any rank whose number shares a bit with its own.
