@@ -28,6 +28,7 @@ RulesError is Shown {
 // Why some cards can't be looked up or dealt.
 pub type DealError =
   | unknown_card(Text)
+  | from_another_deck
   | too_many_copies(Text)
   // Holds how many cards the hand has, or would have with the board.
   | wrong_hand_size(Int)
@@ -40,6 +41,7 @@ DealError is Shown {
   fn text(self) -> Text {
     match self {
       :unknown_card(name) => "the deck has no card named \"{name}\""
+      :from_another_deck => "a card is from another deck"
       :too_many_copies(name) => "{name} is used more often than the deck has it"
       :wrong_hand_size(size) => "the rules don't allow a hand of {size.with_noun("card", "cards")}"
       :board_too_large => "the board has more cards than its board_size"
