@@ -1,6 +1,8 @@
 // A card only has a meaning in its own deck.
+import random { Rng }
 import showdown { Card, Deal, Deck, Rules, Table }
 import ../poker
+import ./games { Scale }
 
 // Each of the five calls has to refuse a full hand.
 fn expect_refused(table: Table, hand: [Card]) {
@@ -42,4 +44,56 @@ test "cards work in any table of their deck, whatever its hands and copies" {
   hand = five.cards(names)[..rules.hand_size]
   expect table.strength(hand) == table.strength(table.cards(names)[..rules.hand_size])
   expect table.best_selection(hand)?.combination == "four of a kind"
+}
+
+// Each of these makes another deck, though some leave its cards with the same numbers.
+type Change = rename | reorder | add | move_a_letter | rank_to_suit
+
+fn changed(edit rng: Rng, take deck: Deck, change: Change) -> Deck {
+  if change == :rank_to_suit and deck.ranks.size > 1 {
+    deck.suits.insert(0, deck.ranks.remove(deck.ranks.size - 1))
+    return deck
+  }
+
+  which = rng.below(3)
+  edit names = if which == 0 { deck.ranks } else if which == 1 { deck.suits } else { deck.jokers }
+  match change {
+    :rename if not names.is_empty() => names[rng.below(names.size)] += "?"
+    :reorder if names.size > 1 => names.rotate_left(1)
+    :move_a_letter if names.size > 1 => {
+      names[1] = names[0] + names[1]
+      names[0] = ""
+    }
+    else => names.push("new")
+  }
+
+  deck
+}
+
+fn cards_of(deck: Deck) -> List<Card> {
+  whole = Deck { ..deck, copies: 1, exceptions: [] }
+  showdown.compile(Rules { deck: whole, hand_size: 1, combinations: [] }).deck()
+}
+
+test "in any game, one card from any other deck is refused, wherever it is" (
+  seed: u32,
+  is_like_poker: Bool,
+) {
+  set_time_limit(120s)
+  var rng = random.new(seed)
+  rules = games.random_game(edit rng, each(Scale.all), is_like_poker)
+  (table, size) = (showdown.compile(rules), rules.hand_size)
+  if table.deck().size < size { return }
+
+  for change in Change.all {
+    other = rng.sample(cards_of(changed(edit rng, copy rules.deck, change)), 1)
+    own = rng.sample(table.deck(), size)
+    var hand = own[1..] + other
+    rng.shuffle(edit hand)
+    expect_refused(table, hand)
+    expect table.strengths(own + hand + own) fails :from_another_deck
+    expect_deal_refused(table, Deal { hands: [[], other], board_size: 0 })
+    expect_deal_refused(table, Deal { hands: [own[1..]], board: other, board_size: 1 })
+    expect_deal_refused(table, Deal { hands: [own], board_size: 0, dead: other })
+  }
 }
