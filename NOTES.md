@@ -18,8 +18,6 @@
 - Should `compile` have a limit on time? It has none. Seven-card poker of 32 or 64 suits takes a minute
   or more to be refused, and some combinations of 40 cards or more with wild cards take as long to
   compile.
-- Should a card from another deck be refused? It isn't noticed, to keep lookups short, and may give a
-  wrong answer or a panic. Four aces from a 36-card deck look like a weak hand to a 52-card table.
 
 ## What must always hold
 1. My hand is as strong in whatever order I get its cards.
@@ -29,6 +27,7 @@
 4. Only the best hands take any of the prize, and those that tie take equal parts.
 5. The players' shares count each way to deal the undealt cards once, and add up to exactly one.
 6. The table takes one lookup for each card, and never keeps two states with the same future.
+7. A call that checks my cards never reads one as a different card.
 
 ## Other rules
 - Hands that make no combination tie with each other, so they split the prize if nobody makes one.
@@ -47,6 +46,8 @@
 - `best_selection` gives the same cards for any order of the hand, and no best selection has fewer wild
   cards. It prefers to show a wild card in a suit that the hand doesn't hold, but may miss one under a
   rule about suits, and may show two wild cards as the same card.
+- A hand or a deal that has both a card from another deck and too many copies of a card is refused for
+  the first reason. A hand of the wrong size is refused for its size.
 - `cards` splits at spaces, so a name such as "Red Joker" can only be found by `card`.
 - Rule 6 compares futures over all further cards, even repeats that the deck couldn't deal, and the
   table has rows for those.

@@ -3,7 +3,7 @@
 pub module
 
 import ./core/budget { Budget }
-import ./core/cards { Catalog, Screen, can_supply }
+import ./core/cards { Catalog, Screen, are_from, can_supply }
 import ./core/deals
 import ./core/errors
 import ./core/flushes
@@ -59,7 +59,9 @@ pub type Table {
   selector: Selector,
   wilds: ProofOnly<List<Wild>>,
 }
-  claim @screen.copies == @catalog.copies and @machine.is_for(@catalog)
+  claim @screen.deck == @catalog.id
+    and @screen.copies == @catalog.copies
+    and @machine.is_for(@catalog)
   claim @selector.follows(@wilds, @catalog)
 
 // Fails with `too_large` once its work has taken about `memory_limit` bytes. The finished table is
@@ -119,6 +121,7 @@ pub fn Table.cards(self, text: Str) -> List<Card> fails DealError {
   text.words().map(name => @card(name))
 }
 
+// The card has to be from this deck, which isn't checked.
 pub fn Table.name(self, card: Card) -> Str { @catalog.name(card) }
 
 // Lists the whole deck, with each card as many times as it has copies.
@@ -127,7 +130,9 @@ pub fn Table.deck(self) -> List<Card> { @catalog.all_cards() }
 pub fn Table.hand_size(self) -> Size { @machine.hand_size }
 
 spec fn Table.can_deal(self, hand: [Card]) -> Bool {
-  hand.size == @machine.hand_size and can_supply(@catalog.copies, hand)
+  hand.size == @machine.hand_size
+    and are_from(@catalog.id, hand)
+    and can_supply(@catalog.copies, hand)
 }
 
 // Returns the strength of the best selection from a full hand.
@@ -171,7 +176,7 @@ pub fn Table.best_selection(self, hand: [Card]) -> Selection? fails DealError {
 }
 
 inline fn Table.check_supply(self, hand: [Card]) fails DealError {
-  claim succeeds == can_supply(@catalog.copies, hand)
+  claim succeeds == (are_from(@catalog.id, hand) and can_supply(@catalog.copies, hand))
 
   if not @screen.passes(hand) { @catalog.check_supply(hand) }
 }
@@ -180,7 +185,8 @@ inline fn Table.check_supply(self, hand: [Card]) fails DealError {
 pub fn Table.start(self) -> State { @machine.start() }
 
 // Deals a hand one more card, in one lookup. A state doesn't remember its cards, so it's up to the
-// caller not to use one more often than the deck has it.
+// caller not to use one more often than the deck has it. Nor does this check that it's from this
+// deck.
 pub inline fn Table.add(self, state: State, card: Card) -> State {
   require state.missing > 0
 

@@ -1,6 +1,7 @@
 // A designer's deck, and the numbers that its cards go by.
 part proofs/cards
 
+import siphash
 import ./errors { DealError, RulesError }
 import ./names { Names }
 
@@ -27,8 +28,26 @@ pub data Deck {
   exceptions: List<(Text, Copies)> = [],
 }
 
+// A hash of a deck's ranks, suits and jokers, which are all that its cards' numbers depend on.
+pub type DeckId = u64
+
+fn Deck.id(self) -> DeckId {
+  // The sizes keep two decks from having the same bytes.
+  var bytes = List<u8>()
+  for names in [@ranks[..], @suits[..], @jokers[..]] {
+    bytes.put_le64(u64(names.size))
+    for name in names {
+      bytes.put_le64(u64(name.size))
+      bytes.extend(name)
+    }
+  }
+
+  siphash.siphash([0; 16], bytes)
+}
+
 // One kind of card. It only has a meaning for the table that it came from, or one of the same deck.
 pub type Card {
+  internal readonly deck: DeckId,
   // Numbers the deck's kinds of card from 0.
   pub readonly index: u16,
   // The position of its rank, or for a joker, a position after the ranks.
@@ -66,6 +85,7 @@ pub inline fn with_copy(ways: Ways, left: Int, nth: Int) -> Ways {
 
 // A deck that has been checked. Its cards are numbered a suit at a time, and the jokers come last.
 pub type Catalog {
+  pub readonly id: DeckId,
   pub readonly ranks: Names,
   pub readonly suits: Names,
   pub readonly names: Names,
@@ -87,7 +107,8 @@ spec fn are_suited_names(names: [Text], count: Int, ranks: [Text], suits: [Text]
 // Whether this is one of the deck's kinds of card.
 pub spec fn Catalog.has(self, card: Card) -> Bool {
   suited = @ranks.list.size * @suits.list.size
-  card.index < @copies.size
+  card.deck == @id
+    and card.index < @copies.size
     and if card.index < suited {
       card.suit == card.index / @ranks.list.size
         and card.place == card.index % @ranks.list.size
@@ -130,7 +151,7 @@ pub fn Catalog.new(deck: Deck) -> Catalog {
   var copies = List.filled(names.count(), deck.copies)
   for (name, count) in deck.exceptions { copies[names.position(name)] = count }
 
-  Catalog { ranks, suits, names, copies }
+  Catalog { id: deck.id(), ranks, suits, names, copies }
 }
 
 fn suited_names(ranks: [Text], suits: [Text]) -> List<Text> {
@@ -157,6 +178,7 @@ pub fn Catalog.card_at(self, index: Int) -> Card {
   suit = index / @ranks.count()
   if suit < @suits.count() {
     return Card {
+      deck: @id,
       index: u16(index),
       place: u16(index % @ranks.count()),
       suit: u8(suit),
@@ -165,7 +187,7 @@ pub fn Catalog.card_at(self, index: Int) -> Card {
   }
 
   joker = index - @ranks.count() * @suits.count()
-  Card { index: u16(index), place: u16(@ranks.count() + joker), suit: 0, lane: 0 }
+  Card { deck: @id, index: u16(index), place: u16(@ranks.count() + joker), suit: 0, lane: 0 }
 }
 
 // The number of ranks and jokers.
@@ -216,12 +238,17 @@ pub spec fn can_supply(copies: [Copies], cards: [Card]) -> Bool {
   }
 }
 
-// Fails unless the deck has enough copies to supply all of these cards at once.
-pub fn Catalog.check_supply(self, cards: [Card]) {
-  require every card in cards { card.index < @copies.size }
+pub spec fn are_from(deck: DeckId, cards: [Card]) -> Bool {
+  every card in cards { card.deck == deck }
+}
 
-  claim succeeds == can_supply(@copies, cards)
-  claim if fails { fails DealError.too_many_copies(_) }
+// Fails unless these are the deck's own cards, and it has enough copies to supply them all at once.
+pub fn Catalog.check_supply(self, cards: [Card]) {
+  claim succeeds == (are_from(@id, cards) and can_supply(@copies, cards))
+  claim if not are_from(@id, cards) { fails DealError.from_another_deck }
+  claim if fails and are_from(@id, cards) { fails DealError.too_many_copies(_) }
+
+  if cards.any(card => card.deck != @id) { fail DealError.from_another_deck }
 
   // Most hands repeat no card, so a card is only counted if its bit says that it may be a repeat.
   var seen = u64(0)
@@ -243,6 +270,7 @@ pub inline fn bit_of(card: Card) -> u64 { u64(1) << (card.index % 64) }
 // Passes most hands that the deck can supply, without a branch for each card. It counts each card's
 // bit up to three, and starts higher for the cards that have fewer than two copies.
 pub type Screen {
+  pub readonly deck: DeckId,
   kind_count: Size,
   once: u64,
   twice: u64,
@@ -258,9 +286,10 @@ pub spec fn marks_fewer(bits: u64, copies: [Copies], count: Int) -> Bool {
 }
 
 pub fn Screen.new(catalog: Catalog) -> Screen {
-  claim result.copies == catalog.copies
+  claim result.deck == catalog.id and result.copies == catalog.copies
 
   Screen {
+    deck: catalog.id,
     kind_count: catalog.kind_count(),
     once: catalog.bits_of_fewer(2),
     twice: catalog.bits_of_fewer(1),
@@ -281,7 +310,7 @@ pub fn Catalog.bits_of_fewer(self, count: Int) -> u64 {
 
 // If this is false, `check_supply` has to decide.
 pub inline fn Screen.passes(self, cards: [Card]) -> Bool {
-  claim if result { can_supply(@copies, cards) }
+  claim if result { are_from(@deck, cards) and can_supply(@copies, cards) }
 
   var once = @once, twice = @twice, thrice = u64(0)
   for at, card in cards {
@@ -294,7 +323,7 @@ pub inline fn Screen.passes(self, cards: [Card]) -> Bool {
       }
     }
 
-    if card.index >= @kind_count { return false }
+    if card.deck != @deck or card.index >= @kind_count { return false }
     thrice |= twice & bit_of(card)
     twice |= once & bit_of(card)
     once |= bit_of(card)

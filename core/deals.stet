@@ -4,7 +4,7 @@ part proofs/deals
 import parallel
 import ./boards
 import ./cards {
-  Card, Catalog, Pile, Ways, can_supply, choose, one_more_card, one_more_copy, with_copy,
+  Card, Catalog, Pile, Ways, are_from, can_supply, choose, one_more_card, one_more_copy, with_copy,
 }
 import ./known_hands
 import ./errors { DealError }
@@ -93,6 +93,7 @@ spec fn ways_to_draw(sizes: [Int], undealt: Int) -> Int {
 
 spec fn Deal.can_be_counted(self, catalog: Catalog, hand_size: Int) -> Bool {
   @hands.size > 0
+    and are_from(catalog.id, @known_cards())
     and can_supply(catalog.copies, @known_cards())
     and 0 < @ways_to_finish(catalog, hand_size) <= 1 << 56
 }
@@ -136,7 +137,8 @@ spec fn Deal.unseen(self, catalog: Catalog, index: Int) -> Int {
 }
 
 fn undealt_piles(deal: Deal, catalog: Catalog) -> List<Pile> {
-  claim succeeds == can_supply(catalog.copies, deal.known_cards())
+  claim succeeds
+    == (are_from(catalog.id, deal.known_cards()) and can_supply(catalog.copies, deal.known_cards()))
 
   // Each card that's undealt has a pile, with just the copies that nobody has seen.
   claim if succeeds {

@@ -4,7 +4,9 @@
 // rows.stet describes. Two small tables say how to rename a card's suit and unpack an entry.
 part proofs/machine
 
-import ./cards { Card, Catalog, Copies, bit_of, can_supply, lane_count, marks_fewer }
+import ./cards {
+  Card, Catalog, Copies, DeckId, are_from, bit_of, can_supply, lane_count, marks_fewer,
+}
 import ./renamings { Renaming, max_renamings }
 import ./rows { Entry, Shape }
 import ./rules { HandSize }
@@ -63,6 +65,7 @@ pub type Suitless {
   pub readonly first: State,
   pub readonly counter: SuitCounter,
   hops: List<Hop>,
+  deck: DeckId,
   left_out: u64,
   strength_mask: u32,
   copies: ProofOnly<List<Copies>>,
@@ -77,7 +80,11 @@ spec fn has_card_bits(hops: [Hop], hand_size: HandSize) -> Bool {
 
 // Whether the table's quick check of a hand is for this deck.
 pub spec fn Machine.is_for(self, catalog: Catalog) -> Bool {
-  if @suitless is some(suitless) { suitless.copies == catalog.copies } else { true }
+  if @suitless is some(suitless) {
+    suitless.deck == catalog.id and suitless.copies == catalog.copies
+  } else {
+    true
+  }
 }
 
 // It also has what the card adds to a Glance, so that a hand takes just one pass.
@@ -91,7 +98,7 @@ pub data Hop {
 }
 
 // What a hand would be worth without its suits.
-pub data Glance { strength: Strength, suit_counts: SuitCounts, may_repeat: Bool }
+pub data Glance { strength: Strength, suit_counts: SuitCounts, needs_check: Bool }
 
 const batch_size = 64
 
@@ -175,6 +182,7 @@ internal fn Machine.set_suitless_start(
     first,
     counter,
     hops,
+    deck: catalog.id,
     left_out: catalog.bits_of_fewer(1),
     strength_mask: @steps[0].next_mask,  // The first step is for the last card.
     copies: proof_only(catalog.copies),
@@ -290,7 +298,7 @@ pub inline fn Machine.strength<E>(self, hand: [Card], check: fn([Card]) fails E)
   }
 
   glance = @glance(suitless, hand)
-  if glance.may_repeat { check(hand) }
+  if glance.needs_check { check(hand) }
   if any_suit_matters(glance.suit_counts) {
     @suited_strength(suitless.counter, hand, glance.suit_counts)
   } else {
@@ -299,8 +307,8 @@ pub inline fn Machine.strength<E>(self, hand: [Card], check: fn([Card]) fails E)
 }
 
 inline fn Machine.glance(self, suitless: Suitless, hand: [Card]) -> Glance {
-  claim if hand.size == suitless.hand_size and not result.may_repeat {
-    can_supply(suitless.copies, hand)
+  claim if hand.size == suitless.hand_size and not result.needs_check {
+    are_from(suitless.deck, hand) and can_supply(suitless.copies, hand)
   }
 
   var entry = suitless.first.entry, suit_counts = suitless.counter.empty
@@ -314,6 +322,10 @@ inline fn Machine.glance(self, suitless: Suitless, hand: [Card]) -> Glance {
 
     invariant if hand.size == suitless.hand_size and repeats == 0 {
       can_supply(suitless.copies, hand[..dealt])
+    }
+
+    if card.deck != suitless.deck {
+      return Glance { strength: 0, suit_counts, needs_check: true }
     }
 
     hop = suitless.hops[Int(card.index) * size + dealt]
@@ -332,7 +344,7 @@ inline fn Machine.glance(self, suitless: Suitless, hand: [Card]) -> Glance {
   Glance {
     strength: u32.wrap(entry) & suitless.strength_mask,
     suit_counts,
-    may_repeat: repeats != 0,
+    needs_check: repeats != 0,
   }
 }
 
@@ -413,7 +425,7 @@ pub simd fn Machine.write_strengths<E>(
     held = cards.chunk(hand, @hand_size)
     if @suitless is some(suitless) {
       glance = @glance(suitless, held)
-      if glance.may_repeat { check(held) }
+      if glance.needs_check { check(held) }
       strengths[hand] = glance.strength
       if not any_suit_matters(glance.suit_counts) { continue }
     } else {
