@@ -39,8 +39,8 @@ fn main() {
   aces = outcome.shares[0]
   check(
     "aces against kings",
-    "{outcome.deal_count} {aces.wins} {aces.ties}",
-    "1712304 1388072 6538",
+    "{outcome.deal_count} {aces.wins} {aces.ties} {aces.fraction}",
+    "1712304 1388072 6538 29603/36432",
   )
 
   var unlike = poker.rules(7)

@@ -1,4 +1,4 @@
-import showdown { Copies, Deck, Rules, Table }
+import showdown { Combination, Copies, Deal, Deck, Part, Rules, Table }
 import ../poker
 
 fn five_card_poker(ranks: [Text], exceptions: [(Text, Copies)] = []) -> Table {
@@ -12,10 +12,33 @@ test "leaving a card out of the deck doesn't make the table larger" {
 }
 
 test "a game that ignores suits takes no more room for having them" {
-  pairs = poker.high("pair", [showdown.Part.of_a_kind(2)])
+  pairs = poker.high("pair", [Part.of_a_kind(2)])
   deck = Deck { ranks: ["1", "2", "3"], suits: ["a", "b", "c"] }
   table = showdown.compile(Rules { deck, hand_size: 2, combinations: [pairs] })
 
   // There's a row for no cards and for each rank, of three one-byte entries, and then the padding.
   expect table.row_count() == 4 and table.byte_count() == 4 * 3 + 7
+}
+
+test "hands that the deck can't deal don't make a table keep each suit's ranks" {
+  set_time_limit(120s)
+  table = showdown.compile(Rules {
+    ..poker.rules(7),
+    combinations: [
+      Combination { name: "one suit", parts: [Part.any_cards(3)], suits: :same, tie_breakers: [] },
+      poker.high("high card", [Part.singles(1)]),
+    ],
+  })
+
+  expect table.row_count() <= 240
+
+  three_clubs = table.strength(table.cards("2c 5c 9c Ad Kh Qs Js"))
+  expect three_clubs == table.strength(table.cards("2d 3d 4d 5h 6h 7s 8s"))
+  expect three_clubs > table.strength(table.cards("Ac Kc Qd Jd 9h 8h 7s"))
+  expect table.strength(table.cards("2c 2c 9c Ad Kh Qs Js")) fails :too_many_copies("2c")
+
+  hands = [table.cards("2c 5c"), table.cards("Ad Kh")]
+  outcome = table.shares(Deal { hands, board: table.cards("9c 8d 7h 3s"), board_size: 5 })
+  expect outcome.deal_count == 44
+  expect outcome.shares.map(share => "{share.fraction}") == ["3/4", "1/4"]
 }
