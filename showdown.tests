@@ -1,4 +1,5 @@
 import random
+import ./core/building { Game }
 import ./poker
 import ./tests/games { Scale }
 
@@ -272,6 +273,18 @@ test "in any game, there's one row for each future, up to renaming the suits" (
   }
 
   expect table.row_count() == future_count
+}
+
+test "in any game, a table has no more rows than if a card that's one too many made nothing" (
+  seed: u32,
+  has_flushes: Bool,
+) {
+  set_time_limit(120s)
+  var rng = random.new(seed), spending = Budget(default_memory_limit)
+  drawn = games.random_game(edit rng, each(Scale.all), has_flushes)
+  game = Game(drawn, edit spending)
+  scarce = build_machine(game.views, game.catalog, game.stand_ins, game.hand_size, spending)
+  expect compile(drawn).row_count() <= scarce.row_count
 }
 
 test "a large batch gives each hand its strength, and fails at its first bad hand" {

@@ -1,5 +1,7 @@
+import random
 import showdown { Combination, Copies, Deal, Deck, Part, Rules, Table }
 import ../poker
+import ./games { Scale }
 
 fn five_card_poker(ranks: [Text], exceptions: [(Text, Copies)] = []) -> Table {
   deck = Deck { ranks, suits: ["c", "d", "h", "s"], exceptions }
@@ -41,4 +43,32 @@ test "hands that the deck can't deal don't make a table keep each suit's ranks" 
   outcome = table.shares(Deal { hands, board: table.cards("9c 8d 7h 3s"), board_size: 5 })
   expect outcome.deal_count == 44
   expect outcome.shares.map(share => "{share.fraction}") == ["3/4", "1/4"]
+}
+
+// Each card that's in the deck gets this many copies.
+fn with_copies(take rules: Rules, copies: Copies) -> Rules {
+  rules.deck.copies = copies
+  rules.deck.exceptions.retain(((_, count)) => count == 0)
+  rules
+}
+
+test "in any game, a table has no more rows than with a hand's worth of each card" (
+  seed: u32,
+  is_like_poker: Bool,
+) {
+  set_time_limit(120s)
+  var rng = random.new(seed)
+  var rules = games.random_game(edit rng, each(Scale.all), is_like_poker)
+  if rng.chance(0.5) { rules.deck.copies = 1 }
+
+  // The lower limits decide which way a table is built, and whether it is at all.
+  limit = if rng.chance(0.5) { 1 << 30 } else { 4000 << rng.below(8) }
+  plenty = showdown.compile(
+    with_copies(copy rules, rules.hand_size + rng.below(3)),
+    limit,
+  ) catch :too_large(_) {
+    return
+  }
+
+  expect showdown.compile(rules, limit).row_count() <= plenty.row_count()
 }
