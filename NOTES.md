@@ -9,10 +9,6 @@
   aren't "a set and a run", as they would be in rummy. A part would need a new option for that.
 - Is a hand like Ah Ah 9h 7h 3h a flush? `poker` counts it as a pair. A designer who wants the flush
   can write it with `any_cards(5)`.
-- Should states be merged if they differ only on hands that the deck can't deal? They aren't, which
-  costs most where ranks don't break a suit's ties. With seven of 52 cards, "any three of one suit" and
-  "high card" take 196,670 rows and 16 MB, where five decks' table has the same strengths in 240 rows.
-  The alternative is to let such hands have whatever strength keeps the table small.
 - Should a game be refused if only compiling it is large? It is, since every hand of its ranks is
   visited. The highest of ten cards numbered 1 to 104 is `too_large`, though under 1,000 rows would do.
 - Should `compile` have a limit on time? It has none. Seven-card poker of 32 or 64 suits takes a minute
@@ -28,6 +24,8 @@
 5. The players' shares count each way to deal the undealt cards once, and add up to exactly one.
 6. The table takes one lookup for each card, and never keeps two states with the same future.
 7. A call that checks my cards never reads one as a different card.
+8. My table has no more rows than it would if each card in the deck had a hand's worth of copies, so
+   long as that version compiles within the same memory limit.
 
 ## Other rules
 - Hands that make no combination tie with each other, so they split the prize if nobody makes one.
@@ -50,7 +48,9 @@
   the first reason. A hand of the wrong size is refused for its size.
 - `cards` splits at spaces, so a name such as "Red Joker" can only be found by `card`.
 - Rule 6 compares futures over all further cards, even repeats that the deck couldn't deal, and the
-  table has rows for those.
+  table may have rows for those.
+- For rule 8, a card that has no copies isn't in the deck, and stays out. A game that's `too_large`
+  with its own copies is accepted if that version compiles.
 - A poker-like game of up to eight suits also has rows for whole hands whose suits can't matter, and
   `row_count` includes them. There's at most one for each unfinished hand of ranks and jokers. That
   can double a table, or more: a two-card flush game of 300 ranks and two suits has 602 rows where 301

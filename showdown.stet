@@ -79,7 +79,7 @@ pub fn compile(game: Rules, memory_limit: Size = default_memory_limit) -> Table 
   stand_ins = StandIns(game, catalog, combinations)
   ranked = patterns.list_patterns(game, catalog, edit spending)
   all_views = views.list_views(ranked, catalog, stand_ins, edit spending)
-  table = build_machine(all_views, catalog, stand_ins, game.hand_size, spending)
+  table = smaller_machine(all_views, catalog, stand_ins, game.hand_size, spending)
   selector = Selector(ranked, combinations.list, catalog, stand_ins)
   Table {
     screen: Screen(catalog),
@@ -88,6 +88,33 @@ pub fn compile(game: Rules, memory_limit: Size = default_memory_limit) -> Table 
     selector,
     wilds: proof_only(game.wilds),
   }
+}
+
+// A hand that the deck can't deal may have any strength. If its extra cards fill no slot, the table
+// is spared the combinations that they would make. If they count like any other, it needn't
+// remember which cards it has seen. Either may be smaller, and only building both tells which.
+fn smaller_machine(
+  take all_views: List<View>,
+  catalog: Catalog,
+  stand_ins: StandIns,
+  hand_size: Size,
+  left: Budget,
+) -> Machine fails RulesError {
+  claim if succeeds { result.is_for(catalog) and result.hand_size == hand_size }
+
+  if not all_views.any(view => view.runs_short()) {
+    return build_machine(all_views, catalog, stand_ins, hand_size, left)
+  }
+
+  first: Machine? = build_machine(all_views, catalog, stand_ins, hand_size, left) catch _ { none }
+  for edit view in all_views { view.supply.fill(hand_size) }
+
+  scarce = take first else return build_machine(all_views, catalog, stand_ins, hand_size, left)
+  plentiful = build_machine(all_views, catalog, stand_ins, hand_size, left) catch _ {
+    return scarce
+  }
+
+  if plentiful.row_count < scarce.row_count { plentiful } else { scarce }
 }
 
 // Uses the fastest way that suits the game. They all give the same strengths.

@@ -18,7 +18,7 @@ pub data Goal { from: Size, to: Size, strength: u32 }
 pub data View {
   suit_sets: List<SuitSet>,
   alphabet: Alphabet,
-  // How many cards the deck has for each symbol.
+  // How many cards the deck has for each symbol. Any more in a hand fill no slot.
   supply: List<Int>,
   goals: List<Goal>,
   // Each of these is a position in `fillers`, which has the symbols that can fill it.
@@ -35,6 +35,27 @@ pub fn View.scores_like(self, other: View) -> Bool {
     and @goals == other.goals
     and @slots == other.slots
     and @fillers == other.fillers
+}
+
+// Whether some goal could use more of a symbol than the supply. If not, a larger supply would give
+// every hand the same strength.
+pub fn View.runs_short(self) -> Bool {
+  var left = copy @supply
+  for goal in @goals {
+    slots = @slots[goal.from..goal.to]
+    for slot in slots {
+      for symbol in @fillers[slot] {
+        if left[symbol] == 0 { return true }
+        left[symbol] -= 1
+      }
+    }
+
+    for slot in slots {
+      for symbol in @fillers[slot] { left[symbol] += 1 }
+    }
+  }
+
+  false
 }
 
 // A view before it has symbols. The same slot is another demand in each combination, since a wild
