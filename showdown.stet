@@ -2,6 +2,7 @@
 
 pub module
 
+import parallel
 import ./core/budget { Budget }
 import ./core/cards { Catalog, Screen, are_from, can_supply }
 import ./core/deals
@@ -94,7 +95,7 @@ pub fn compile(game: Rules, memory_limit: Size = default_memory_limit) -> Table 
 // is spared the combinations that they would make. If they count like any other, it needn't
 // remember which cards it has seen. Either may be smaller, and only building both tells which.
 fn smaller_machine(
-  take all_views: List<View>,
+  all_views: [View],
   catalog: Catalog,
   stand_ins: StandIns,
   hand_size: Size,
@@ -106,15 +107,42 @@ fn smaller_machine(
     return build_machine(all_views, catalog, stand_ins, hand_size, left)
   }
 
-  first: Machine? = build_machine(all_views, catalog, stand_ins, hand_size, left) catch _ { none }
-  for edit view in all_views { view.supply.fill(hand_size) }
+  var plenty = copy all_views
+  for edit view in plenty { view.supply.fill(hand_size) }
 
-  scarce = take first else return build_machine(all_views, catalog, stand_ins, hand_size, left)
-  plentiful = build_machine(all_views, catalog, stand_ins, hand_size, left) catch _ {
-    return scarce
+  var (first, second) = parallel.both_complete(
+    () => small_flush_machine(all_views, catalog, hand_size, left),
+    () => small_flush_machine(plenty, catalog, hand_size, left),
+  )
+
+  // A table that needs more room is built by itself.
+  if first is none {
+    first = build_machine(all_views, catalog, stand_ins, hand_size, left) catch _ { none }
   }
 
-  if plentiful.row_count < scarce.row_count { plentiful } else { scarce }
+  plentiful = take second else (build_machine(plenty, catalog, stand_ins, hand_size, left) catch e {
+    return take first else fail e
+  })
+
+  if take first is some(scarce) and scarce.row_count <= plentiful.row_count {
+    scarce
+  } else {
+    plentiful
+  }
+}
+
+// Returns what `build_machine` would, if the game is like poker and fits in half of the memory, so
+// that two can be built at once.
+fn small_flush_machine(
+  all_views: [View],
+  catalog: Catalog,
+  hand_size: Size,
+  left: Budget,
+) -> Machine? {
+  claim if result is some(machine) { machine.is_for(catalog) and machine.hand_size == hand_size }
+
+  var spending = Budget(left.left / 2)
+  flushes.build(all_views, catalog, hand_size, edit spending) catch _ { none }
 }
 
 // Uses the fastest way that suits the game. They all give the same strengths.

@@ -88,6 +88,15 @@ test "however a game grows, compiling it keeps to the memory limit" (seed: u32) 
   compile_under_cap(large_game(edit rng, each(Growth.all)))
 }
 
+test "a game whose table is built two ways keeps to the memory limit" (seed: u32) {
+  set_time_limit(120s)
+  var rng = random.new(seed)
+  var rules = large_game(edit rng, :suits)
+  rules.deck = Deck { ..deck_of(2 + rng.below(12), 2 + rng.below(5)), copies: 1 }
+  if rng.chance(0.5) { rules.combinations[0].tie_breakers = [:high(0)] }
+  compile_under_cap(rules)
+}
+
 test "a deal of many players takes little memory" {
   table =
     showdown.compile(Rules { deck: deck_of(13, 4), hand_size: 3, combinations: [high_card()] })
