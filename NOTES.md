@@ -1,19 +1,20 @@
 # Notes
 
 ## Open questions
-- May a wild card stand for a card that the hand already holds? SPEC.md doesn't say. It may, and the
-  designer's combinations decide whether that helps, as five of a kind does.
-- Does "best legal selection" cover Omaha's "two from the hand and three from the board"? It's taken
-  not to, since a strength would then depend on where a card came in the order.
-- Should two parts be able to share a rank? Only `any_cards` can, so three sevens and a run of 6-7-8
-  aren't "a set and a run", as they would be in rummy. A part would need a new option for that.
-- Is a hand like Ah Ah 9h 7h 3h a flush? `poker` counts it as a pair. A designer who wants the flush
-  can write it with `any_cards(5)`.
-- Should a game be refused if only compiling it is large? It is, since every hand of its ranks is
-  visited. The highest of ten cards numbered 1 to 104 is `too_large`, though under 1,000 rows would do.
-- Should `compile` have a limit on time? It has none. Seven-card poker of 32 or 64 suits takes a minute
-  or more to be refused, and some combinations of 40 cards or more with wild cards take as long to
-  compile.
+- Is a table's size its rows, where rows and bytes disagree? It's taken to be, for rule 8. Eight-card
+  poker saves 2 rows that way, and takes 2,548 more bytes in 51 MB.
+- Does rule 8 outrank the time to compile? It's taken to. A game that can run short of a card is built
+  both ways, even if it gains nothing, which usually takes 1.2 to 3 times as long. It takes far longer
+  if spare copies make a far larger game: with a suited pair, which one deck can't make, seven-card
+  poker takes about 2 s where it would take 0.04 s. The alternative is to give up on the second table
+  early, and sometimes miss a smaller one.
+
+The owner has settled these, and README.md gives each as a limit:
+- A wild card may stand for a card that the hand holds.
+- "Best legal selection" doesn't cover Omaha's rule.
+- A set and a run don't share a rank.
+- The supplied flush needs five ranks.
+- A game may be refused because compiling it is large, and compiling has no time limit.
 
 ## What must always hold
 1. My hand is as strong in whatever order I get its cards.

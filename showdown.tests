@@ -35,6 +35,15 @@ test "a larger hand is as strong as its best five cards" {
   expect seven.strength_of("9c Tc Jc Qc Kc Ad Kd") == five.strength_of("9c Tc Jc Qc Kc")
 }
 
+test "the supplied flush needs five ranks, and README.md's flush for two decks doesn't" {
+  var rules = short_poker(5)
+  rules.deck.copies = 2
+  expect compile(rules).shown("Ah Ah Qh Jh 9h") == "pair: Ah Ah Qh Jh 9h"
+
+  rules.combinations[4] = poker.high("flush", [Part.any_cards(5)], :same)
+  expect compile(rules).shown("Ah Ah Qh Jh 9h") == "flush: Ah Ah Qh Jh 9h"
+}
+
 test "a hand can be dealt a card at a time" {
   table = compile(short_poker(5))
   var state = table.start()
