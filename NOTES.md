@@ -1,13 +1,7 @@
 # Notes
 
 ## Open questions
-- Is a table's size its rows, where rows and bytes disagree? It's taken to be, for rule 8. Eight-card
-  poker saves 2 rows that way, and takes 2,548 more bytes in 51 MB.
-- Does rule 8 outrank the time to compile? It's taken to. A game that can run short of a card is built
-  both ways, even if it gains nothing, which usually takes 1.2 to 3 times as long. It takes far longer
-  if spare copies make a far larger game: with a suited pair, which one deck can't make, seven-card
-  poker takes about 2 s where it would take 0.04 s. The alternative is to give up on the second table
-  early, and sometimes miss a smaller one.
+None.
 
 The owner has settled these, and README.md gives each as a limit:
 - A wild card may stand for a card that the hand holds.
@@ -15,6 +9,8 @@ The owner has settled these, and README.md gives each as a limit:
 - A set and a run don't share a rank.
 - The supplied flush needs five ranks.
 - A game may be refused because compiling it is large, and compiling has no time limit.
+- A table's size is its rows, even where fewer rows take more bytes.
+- Rule 8 outranks the time to compile.
 
 ## What must always hold
 1. My hand is as strong in whatever order I get its cards.
@@ -27,11 +23,22 @@ The owner has settled these, and README.md gives each as a limit:
 7. A call that checks my cards never reads one as a different card.
 8. My table has no more rows than it would if each card in the deck had a hand's worth of copies, so
    long as that version compiles within the same memory limit.
+9. In the odds of a hand and at a showdown, each way to finish is counted once, under the combination
+   that I'd be shown for it.
+10. My parts by combination add up to exactly my share, my wins and my ties.
+11. The ways in which I can make a combination are those that it would get if it were listed first.
+12. The odds of a hand, and what wins at a showdown, refuse just what the same deal's shares would,
+    with the same errors. The ways to make each combination may also be `too_large`.
+13. No answer depends on the number of cores.
 
 ## Other rules
 - Hands that make no combination tie with each other, so they split the prize if nobody makes one.
 - Strengths have gaps, and mean nothing outside their rules. Tables whose rules differ only in
   `hand_size` give a selection the same strength.
+- A number that's in one of those gaps may be named as a combination. One above them all has no name.
+- When the ways to make each combination are counted, bad cards are refused before `too_large` is. The
+  memory limit is for one combination at a time, and isn't the one that the table was compiled with.
+- At a showdown, a lone player wins every deal, even with a hand that makes nothing.
 - A combination that the deck can never make is accepted, such as five of a kind without wild cards.
   One with more cards than a hand is refused, even if some are kickers, and so is a misspelled or
   repeated name.
