@@ -221,10 +221,21 @@ inline fn Table.write_strengths(self, hands: [Card], edit strengths: [Strength])
   @machine.write_strengths(hands, edit strengths, held => @check_supply(held))
 }
 
+// Returns the name of the combination that hands of this strength make, or none for strength 0. A
+// number that no hand has may get any answer.
+pub fn Table.combination(self, strength: Strength) -> Str? {
+  claim never panics
+
+  @selector.name_of(strength)
+}
+
 // Returns the cards that give a full hand its strength, or none if it makes no combination.
 pub fn Table.best_selection(self, hand: [Card]) -> Selection? fails DealError {
   claim succeeds == @can_deal(hand)
   claim if succeeds and result is some(selection) { is_legal(selection, hand, @wilds, @catalog) }
+  claim if succeeds and result is some(selection) {
+    @combination(selection.strength) == selection.combination
+  }
 
   strength = @strength(hand)
   if strength == 0 { none } else { @selector.select(@catalog, hand, strength) }

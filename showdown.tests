@@ -125,6 +125,15 @@ fn Table.shown(self, names: Str) -> Text {
   "{selection.combination}: {plays.join(" ")}"
 }
 
+test "a strength alone gives its combination's name" {
+  table = with_joker([])
+  expect table.combination(table.strength_of("Ac Kc Qc Jc Tc")) == "straight flush"
+  expect table.combination(table.strength_of("Ac Ad * Jc Tc")) == "pair"
+  expect table.combination(1) == "high card"
+  expect table.combination(0) is none and table.combination(u32.max_value()) is none
+  expect compile(Rules { ..short_poker(5), combinations: [] }).combination(each(0, 1)) is none
+}
+
 test "a selection lists its cards part by part" {
   table = compile(short_poker(7))
   expect table.shown("9c 9d Tc Td Jc Jd As") == "two pair: Jc Jd Tc Td As"

@@ -19,7 +19,9 @@ pub type Selector {
   entries: List<Entry> = [],
   first_of: List<Int> = [],
   slots: List<Slot> = [],
-  combinations: List<Text>,
+  pub readonly combinations: List<Text>,
+  // By strength, the position of its combination. Strength 0's is just past the last one.
+  pub readonly positions: List<u32>,
   stand_ins: StandIns,
   // By each card's index, where it's sorted. Wild cards come last.
   sort_keys: List<u32>,
@@ -27,7 +29,7 @@ pub type Selector {
 
 // A pattern, whose slots start at `from`. It's simple if no card fits two slots that differ, unless
 // the card is wild.
-data Entry { from: Size, combination: u32, size: u8, is_simple: Bool }
+data Entry { from: Size, size: u8, is_simple: Bool }
 
 const first_wild_key = 1 << 16
 
@@ -50,25 +52,32 @@ pub fn Selector.new(
     u32(index + if stand_ins.is_wild(catalog.card_at(index)) { first_wild_key } else { 0 })
   })
 
-  var selector = Selector { combinations, stand_ins, sort_keys }
+  var selector = Selector {
+    positions: [u32(combinations.size)],
+    combinations,
+    stand_ins,
+    sort_keys,
+  }
+
   for at, pattern in patterns {
     slots = pattern.slots[..]
     is_simple = slots.all(
       a => slots.all(b => a.rank != b.rank or a.suits == b.suits or a.suits & b.suits == 0)
     )
     selector.first_of.grow_to(Int(pattern.strength) + 1, at)
-    selector.entries.push(Entry {
-      from: selector.slots.size,
-      combination: u32(pattern.combination),
-      size: u8(slots.size),
-      is_simple,
-    })
-
+    selector.positions.grow_to(Int(pattern.strength) + 1, u32(pattern.combination))
+    selector.entries.push(Entry { from: selector.slots.size, size: u8(slots.size), is_simple })
     selector.slots.extend(slots)
   }
 
   selector.first_of.push(patterns.size)
   selector
+}
+
+pub fn Selector.name_of(self, strength: Strength) -> Str? {
+  claim never panics
+
+  try @combinations.get(try @positions.get(strength))
 }
 
 pub spec fn Selector.follows(self, wilds: [Wild], catalog: Catalog) -> Bool {
@@ -97,7 +106,7 @@ pub spec fn is_legal(selection: Selection, hand: [Card], wilds: [Wild], catalog:
 // which makes the answer the same for any order of the hand, and fills a pattern with the fewest
 // wild cards. Several patterns may have the same strength, and the one that needs fewest is shown.
 pub simd fn Selector.select(self, catalog: Catalog, hand: [Card], strength: Strength) -> Selection {
-  claim result.strength == strength
+  claim result.strength == strength and @name_of(strength) == result.combination
   claim every wilds: List<Wild> {
     if @follows(wilds, catalog) { is_legal(result, hand, wilds, catalog) }
   }
@@ -105,13 +114,14 @@ pub simd fn Selector.select(self, catalog: Catalog, hand: [Card], strength: Stre
   var all_keys = u32(0), chosen: Chosen = [0; max_cards]
   for card in hand { all_keys |= @sort_keys[card.index] }
 
+  combination = @positions[strength]
   var best: Selection? = none, fewest_wilds = max_cards + 1
   for entry in @entries[@first_of[strength]..@first_of[Int(strength) + 1]] {
     slots = @slots[entry.from..][..entry.size]
     is_filled = if entry.is_simple and all_keys < first_wild_key {
       fill_simply(slots, hand, edit chosen)
     } else {
-      @fill(slots, entry.combination, hand, edit chosen)
+      @fill(slots, combination, hand, edit chosen)
     }
 
     if not is_filled { continue }
@@ -120,7 +130,7 @@ pub simd fn Selector.select(self, catalog: Catalog, hand: [Card], strength: Stre
 
     plays = List.filled_by(
       slots.size,
-      at => @play(catalog, hand[chosen[at]], slots[at], entry.combination, hand),
+      at => @play(catalog, hand[chosen[at]], slots[at], combination, hand),
     )
     prove every play in plays {
       plays.count(other => other.card == play.card) <= hand.count(card => card == play.card)
@@ -128,7 +138,7 @@ pub simd fn Selector.select(self, catalog: Catalog, hand: [Card], strength: Stre
       used_once(plays, chosen, hand, play.card)
     }
 
-    best = Selection { combination: @combinations[entry.combination], strength, plays }
+    best = Selection { combination: @combinations[combination], strength, plays }
     fewest_wilds = wild_count
     if wild_count == 0 { break }
   }

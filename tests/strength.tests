@@ -23,6 +23,8 @@ test "in any game, hands compare as their best selections do" (seed: u32, is_lik
     hand = rng.sample(table.deck(), rules.hand_size)
     (strength, value) = (table.strength(hand), model.best_value(rules, names_of(table, hand)))
     expect (strength == 0) == value.is_empty()
+    expect table.combination(strength)
+      == value.first().map(top => rules.combinations[-top].name[..])
     for (other_strength, other_value) in seen {
       expect (strength < other_strength) == (value < other_value)
       expect (strength == other_strength) == (value == other_value)
