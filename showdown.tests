@@ -293,6 +293,35 @@ test "in any game, there's one row for each future, up to renaming the suits" (
   expect table.row_count() == future_count
 }
 
+test "in any game, states have the same entry just if they have the same future" (
+  seed: u32,
+  has_flushes: Bool,
+) {
+  set_time_limit(120s)
+  var rng = random.new(seed)
+  var game = games.random_game(edit rng, each(Scale.all), has_flushes)
+  game.deck.exceptions = []  // A card that's left out has no name to look it up by.
+  table = compile(game)
+  deck = cards_in_order(table, game.deck, game.deck.suits)
+  if deck.size.pow(game.hand_size) > 20_000 { return }
+
+  var states: List<State> = [table.start()]
+  for missing in reverse 1..=game.hand_size {
+    var futures = Map<u64, List<Strength>>(), nexts = List<State>()
+    for state in states {
+      entry = table.machine.entry_of(state)
+      expect future(table, state, deck) == futures.get_or_insert_by(entry, () => {
+        future(table, table.machine.state_for(entry, missing), deck)
+      })
+
+      nexts.append(deck.map(card => table.add(state, card)))
+    }
+
+    expect Set.of(futures.values()).size == futures.size
+    states = nexts
+  }
+}
+
 test "in any game, a table has no more rows than if a card that's one too many made nothing" (
   seed: u32,
   has_flushes: Bool,

@@ -6,7 +6,7 @@
 import parallel
 import ./budget { Budget }
 import ./errors { RulesError }
-import ./machine { Machine, State, Step, state_of }
+import ./machine { Format, Machine, State, Step, state_of }
 import ./pools { Pool }
 import ./renamings { Renaming, Renamings }
 import ./rows { Batch, Encoding, Entry, Kind, Shape, Symmetry, padding, width_for }
@@ -19,6 +19,7 @@ pub type Builder {
   bytes: List<u8> = [],
   // For each lane, the step from each pose of each level.
   steps: List<List<Step>>,
+  formats: List<Format> = [],
   row_count: Size = 0,
 }
 
@@ -110,7 +111,7 @@ pub fn Builder.finish(take self, root: Entry, hand_size: Size) -> Machine {
 
   @bytes.grow_by(padding, 0)
   first = state_of(root, @link.wide_pose + (u32.wrap(root) & @link.wide_mask), hand_size)
-  Machine(@shape, take @bytes, @steps, first, @row_count)
+  Machine(@shape, take @bytes, @steps, take @formats, first, @row_count)
 }
 
 // Returns the state for an entry of the last level that has forgotten all suits.
@@ -282,6 +283,8 @@ pub fn Builder.add_level(edit self, take level: Level) -> List<Entry> {
     wide: width_for(entry_bits),
     narrow: width_for(narrow_fields.end()),
   }
+
+  @formats.push(Format { encoding: @below, wide_pose: first_pose, narrow_pose })
 
   var records = List<List<u8>>()
   for pool in level.pools.take() { records.push(pool.into_items()) }

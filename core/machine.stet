@@ -8,7 +8,7 @@ import ./cards {
   Card, Catalog, Copies, DeckId, are_from, bit_of, can_supply, lane_count, marks_fewer,
 }
 import ./renamings { Renaming, max_renamings }
-import ./rows { Entry, Shape }
+import ./rows { Encoding, Entry, Shape }
 import ./rules { HandSize }
 import ./suitless { SuitCounter, SuitCounts, any_suit_matters, suits_that_matter }
 
@@ -46,10 +46,15 @@ pub data Step {
 // For one renaming: where each lane's steps start, and what each further renaming makes of it.
 data Frame { steps: [u32; lane_count], next: [Renaming; max_renamings] }
 
+// How the entries for one level's states are written, and where their poses' numbers start.
+pub data Format { encoding: Encoding, wide_pose: u32, narrow_pose: u32 }
+
 pub type Machine {
   entries: List<u8>,
   steps: List<Step>,
   frames: [Frame; max_renamings],
+  // For the states that are missing one card, then two, and so on.
+  formats: List<Format>,
   pub readonly place_count: Int where 1 <= it <= 1 << 16,
   first: State,
   pub readonly suitless: Suitless? = none,
@@ -115,6 +120,7 @@ pub fn Machine.new(
   shape: Shape,
   take entries: List<u8>,
   steps: [List<Step>],
+  take formats: List<Format>,
   first: State,
   row_count: Size,
 ) -> Machine {
@@ -137,6 +143,7 @@ pub fn Machine.new(
     entries,
     steps: steps.flatten(),
     frames,
+    formats,
     place_count: shape.row_size(1),
     first,
     hand_size: first.missing,
@@ -227,6 +234,23 @@ pub spec fn Machine.after(self, state: State, card: Card) -> State {
     renaming: frame.next[step.renaming],
     missing: state.missing - 1,
   }
+}
+
+// Two unfinished hands of one size get the same entry exactly when they have the same future. Their
+// states may still differ, since a state also remembers some of the way to it.
+pub inline fn Machine.entry_of(self, state: State) -> Entry {
+  require state.missing > 0
+
+  Format { encoding, narrow_pose, .. } = @formats[state.missing - 1]
+  is_narrow = state.pose == narrow_pose
+  entry = state.entry & (u64.max_value() >> (64 - 8 * encoding.width(is_narrow)))
+  if is_narrow { entry << encoding.pose_bits } else { encoding.renamed(entry, state.renaming) }
+}
+
+// Returns a state that has the future which `entry_of` gave this entry for.
+pub inline fn Machine.state_for(self, entry: Entry, missing: Size) -> State {
+  Format { encoding, wide_pose, .. } = @formats[missing - 1]
+  state_of(entry, wide_pose + (u32.wrap(entry) & ((u32(1) << encoding.pose_bits) - 1)), missing)
 }
 
 internal spec fn State.final_strength(self) -> Int { @pose }
