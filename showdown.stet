@@ -11,6 +11,7 @@ import ./core/flushes
 import ./core/fractions
 import ./core/machine { Machine }
 import ./core/names { Names }
+import ./core/odds
 import ./core/patterns
 import ./core/pot
 import ./core/rules
@@ -43,6 +44,9 @@ pub type Deal = deals.Deal
 pub type Fraction = fractions.Fraction
 pub type Outcome = deals.Outcome
 pub type Share = pot.Share
+
+pub type Chance = odds.Chance
+pub type Odds = odds.Odds
 
 pub type DealError = errors.DealError
 pub type RulesError = errors.RulesError
@@ -257,6 +261,12 @@ pub inline fn Table.add(self, state: State, card: Card) -> State {
   require state.missing > 0
 
   @machine.add(state, card)
+}
+
+// Counts the ways to finish a hand, by the combination and by the strength that it ends with. Dead
+// cards can't be dealt. It refuses what `shares` would, if this were the only hand.
+pub fn Table.odds(self, held: [Card], dead: [Card] = []) -> Odds fails DealError {
+  odds.of_hand(odds.alone(held, dead), @catalog, @machine, @selector)
 }
 
 // Returns each player's exact share of the prize, over every way to deal the cards still to come.

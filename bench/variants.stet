@@ -1,7 +1,9 @@
 // A designer's run that compares seven variants of a game. It prints a digest of the answers, which
 // no tuning may change, and logs how long each part took.
 import random { Rng }
-import showdown { Card, Combination, Deal, Deck, Part, Rules, Suits, Table, TieBreaker, Wild }
+import showdown {
+  Card, Chance, Combination, Deal, Deck, Part, Rules, Suits, Table, TieBreaker, Wild,
+}
 import ../poker
 
 const hands_each_way = 1_000_000
@@ -24,6 +26,7 @@ fn main() {
     timed("selections", edit times, () => select(table, edit shoe))
     timed("known hands", edit times, () => share_among_known(table, edit shoe))
     timed("unknown cards", edit times, () => share_with_unknown(table, edit shoe))
+    timed("odds", edit times, () => counts(table.odds([]).combinations))
     Log.line("{times} ms, and {table.byte_count()} bytes")
   }
 }
@@ -179,5 +182,7 @@ fn with_shares(earlier: u64, table: Table, deal: Deal) -> u64 {
 
   digest
 }
+
+fn counts(chances: [(Text, Chance)]) -> Text { "{chances.map(((_, chance)) => chance.count)}" }
 
 fn mixed(digest: u64, number: Int) -> u64 { digest *% 1_000_003 +% u64(number) }

@@ -136,7 +136,7 @@ spec fn Deal.unseen(self, catalog: Catalog, index: Int) -> Int {
   (catalog.copies.get(index) else 0) - @known_cards().count(card => card.index == index)
 }
 
-fn undealt_piles(deal: Deal, catalog: Catalog) -> List<Pile> {
+pub fn undealt_piles(deal: Deal, catalog: Catalog) -> List<Pile> {
   claim succeeds
     == (are_from(catalog.id, deal.known_cards()) and can_supply(catalog.copies, deal.known_cards()))
 

@@ -43,3 +43,5 @@ pub fn Fraction.to_float(self) -> F64 {
   @numerator.to_integer().divide_to_float(@denominator.to_integer())
     else panic("a share is at most 1")
 }
+
+pub fn nat(number: Size) -> Nat { Nat.from_u64(u64(number)) }

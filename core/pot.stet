@@ -2,7 +2,7 @@
 part proofs/pot
 
 import big { Nat }
-import ./fractions { Fraction }
+import ./fractions { Fraction, nat }
 import ./machine { Strength }
 
 // One player's result over all of the deals.
@@ -296,5 +296,3 @@ fn scale_and_add(parts: [Nat], scale: Nat, won: [Size], each_win: Nat) -> List<N
 
   sums
 }
-
-fn nat(number: Size) -> Nat { Nat.from_u64(u64(number)) }

@@ -1,7 +1,7 @@
 // Checks tables of real size against published counts, and against each other.
 import random
 import showdown {
-  Card, Combination, Deal, Deck, Part, Rules, RulesError, State, Suits, Table, Wild,
+  Card, Combination, Copies, Deal, Deck, Odds, Part, Rules, RulesError, State, Suits, Table, Wild,
 }
 import tasks
 import ../poker
@@ -16,6 +16,26 @@ fn main() {
     "seven cards",
     census(holdem),
     "4824: 41584 224848 3473184 4047644 6180020 6461620 31433400 58627800 23294460",
+  )
+
+  check(
+    "the odds of seven cards",
+    listed(holdem.odds([])),
+    "133784560 4824: 0 41584 224848 3473184 4047644 6180020 6461620 31433400 58627800 23294460",
+  )
+
+  check(
+    "the odds of two decks",
+    listed(shoe_of(2).odds([])),
+    "21243342120 4837: 3354728 5680000 130020800 920215296 558019136 861289600 1449854720 "
+      + "5559181760 8774035200 2981690880",
+  )
+
+  eight = shoe_of(8).odds([])
+  check(
+    "the odds of eight decks",
+    "{eight.way_count} {eight.combinations[0].1.count} {eight.combinations[4].1.count}",
+    "406615732729440 197076478560 9647776792576",
   )
 
   five = poker.rules(5)
@@ -61,6 +81,17 @@ fn main() {
 
 fn check(what: Str, found: Str, expected: Str) {
   if found != expected { panic("{what}: found {found}, but expected {expected}") }
+}
+
+fn shoe_of(decks: Copies) -> Table {
+  var rules = poker.rules(7)
+  rules.deck.copies = decks
+  showdown.compile(rules)
+}
+
+fn listed(odds: Odds) -> Text {
+  counts = odds.combinations.map(((_, chance)) => "{chance.count}")
+  "{odds.way_count} {odds.strengths.size}: {counts.join(" ")}"
 }
 
 // Looks up every hand, and returns the number of strengths, and then how many hands make each

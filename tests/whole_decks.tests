@@ -53,3 +53,35 @@ test "any deal of up to 2^56 ways is counted, however little of the deck it leav
     expect nat(share.wins + share.ties).add(lows) == all.add(ways(sizes, cards - highs))
   }
 }
+
+test "a hand's odds are counted too, however little of the deck it leaves" (seed: u32) {
+  set_time_limit(120s)
+  var rng = random.new(seed)
+  hand_size = 1 + rng.below(64)
+  cards = hand_size + rng.below(3) * rng.below(10)
+  highs = rng.below(cards + 1)
+
+  // Each rank is one pile, or has a pile for each card.
+  var deck = Deck {
+    ranks: ["L", "H"],
+    suits: [""],
+    exceptions: [("L", cards - highs), ("H", highs)],
+  }
+
+  if cards <= 64 and rng.chance(0.5) {
+    deck.suits = List.filled_by(cards, suit => "{suit}")
+    deck.exceptions =
+      List.filled_by(cards, suit => (if suit < highs { "L{suit}" } else { "H{suit}" }, 0))
+  }
+
+  high = Part { ..Part.singles(1), ranks: :only(["H"]) }
+  table = showdown.compile(Rules { deck, hand_size, combinations: [poker.high("high", [high])] })
+  all = ways([hand_size], cards)
+  if all.compare(nat(1 << 56)) > 0 {
+    expect table.odds([]) fails :too_many_deals
+    return
+  }
+
+  odds = table.odds([])
+  expect nat(odds.way_count) == all and nat(odds.nothing.count) == ways([hand_size], cards - highs)
+}

@@ -1,0 +1,156 @@
+import big { Nat }
+import random { Rng }
+import showdown { Card, Chance, Combination, Deal, Deck, Part, Rules, Strength, Table, Wild }
+import ../poker
+import ./games { Scale }
+
+fn counts(chances: [(Text, Chance)]) -> List<Int> { chances.map(((_, chance)) => chance.count) }
+
+fn with_joker(wild: Wild) -> Rules {
+  usual = poker.rules(5)
+  Rules { ..usual, deck: Deck { ..usual.deck, jokers: ["*"] }, wilds: [wild] }
+}
+
+// This has two pair above three of a kind.
+fn swapped(take rules: Rules) -> Rules {
+  rules.combinations.swap(6, 7)
+  rules
+}
+
+// The higher pair wins, and the joker isn't wild.
+pub fn pairs_only() -> Rules {
+  Rules {
+    deck: Deck { ranks: ["1", "2", "3"], suits: ["r", "g"], jokers: ["x"] },
+    hand_size: 2,
+    combinations: [poker.high("pair", [Part.of_a_kind(2)])],
+  }
+}
+
+test "five-card poker has the well-known odds" {
+  table = showdown.compile(poker.rules(5))
+  odds = table.odds([])
+  expect (odds.way_count, odds.strengths.size, odds.nothing.count) == (2_598_960, 7462, 0)
+  expect odds.combinations.map(each => each.0) == poker.combinations().map(each => each.name)
+  expect counts(odds.combinations)
+    == [0, 40, 624, 3744, 5108, 10_200, 54_912, 123_552, 1_098_240, 1_302_540]
+  expect "{odds.combinations[8].1.fraction} {odds.nothing.fraction}" == "352/833 0"
+
+  (strongest, ways) = odds.strengths[0]
+  expect ways == 4 and table.combination(strongest) == "straight flush"
+
+  full = table.odds(table.cards("Kc Kd 9h 4s 2c"))
+  expect full.way_count == 1 and counts(full.combinations) == [0, 0, 0, 0, 0, 0, 0, 0, 1, 0]
+}
+
+test "with a joker, the higher of two pair and three of a kind is the commoner" {
+  rules = with_joker(Wild { cards: ["*"] })
+  odds = showdown.compile(rules).odds([])
+  expect odds.way_count == 2_869_685
+  expect counts(odds.combinations)
+    == [13, 204, 3120, 6552, 7804, 20_532, 137_280, 123_552, 1_268_088, 1_302_540]
+  expect counts(showdown.compile(swapped(rules)).odds([]).combinations)[6..8] == [205_920, 54_912]
+}
+
+test "held and dead cards aren't dealt" {
+  table = showdown.compile(poker.rules(7))
+  (held, dead) = (table.cards("Ah Kh Qh 7h 2c"), table.cards("Jh Ac"))
+  odds = table.odds(held, dead)
+  expect odds.way_count == 990
+  expect counts(odds.combinations) == [0, 0, 0, 0, 324, 9, 11, 67, 336, 243]
+}
+
+test "a wild card keeps to its combinations" {
+  fills: List<Text> = ["straight flush", "flush", "straight"]
+  table = showdown.compile(with_joker(Wild { cards: ["*"], combinations: :only(fills) }))
+  held = table.cards("Ac Ad Ah *")
+  odds = table.odds(held)
+  expect odds.way_count == 49 and counts(odds.combinations) == [0, 0, 1, 0, 0, 0, 48, 0, 0, 0]
+}
+
+test "hands that make nothing are counted apart, whatever a combination is called" {
+  var rules = pairs_only()
+  rules.combinations[0].name = each("pair", "nothing", "")
+  odds = showdown.compile(rules).odds([])
+  expect (odds.way_count, counts(odds.combinations), odds.nothing.count) == (21, [3], 18)
+  expect odds.strengths == [(3, 1), (2, 1), (1, 1), (0, 18)]
+}
+
+test "odds are refused where shares would be" {
+  table = showdown.compile(poker.rules(5))
+  usual = poker.rules(5).deck
+  short = Rules { deck: Deck { ..usual, ranks: usual.ranks[4..] }, hand_size: 1, combinations: [] }
+  (ace, stranger) = (table.cards("Ac"), showdown.compile(short).cards("Ac"))
+  expect table.odds(table.deck()[..6]) fails :wrong_hand_size(6)
+  expect table.odds(ace, ace) fails :too_many_copies("Ac")
+  expect table.odds([], stranger) fails :from_another_deck
+  expect table.odds([], table.deck()[..48]) fails :too_few_cards
+
+  shoe = showdown.compile(Rules { ..poker.rules(7), deck: Deck { ..usual, copies: 20 } })
+  expect shoe.odds([]) fails :too_many_deals
+}
+
+// A hand that's under way, and the cards that it may still get.
+data Draw { held: List<Card>, dead: List<Card>, undealt: List<Card> }
+
+// Takes cards back from a full hand, and from the dead, while there are few enough ways to finish.
+fn random_draw(edit rng: Rng, table: Table) -> Draw {
+  var dead = table.deck()
+  rng.shuffle(edit dead)
+  var draw = Draw { held: dead.split_off(dead.size - table.hand_size()), dead, undealt: [] }
+  for _ in 0..rng.below(40) {
+    var wider = copy draw
+    card = (if rng.chance(0.25) { wider.held.pop() } else { wider.dead.pop() }) else continue
+    wider.undealt.push(card)
+    if table.deal_count(Deal { hands: [wider.held], board_size: 0, dead: wider.dead }) <= 500 {
+      draw = wider
+    }
+  }
+
+  draw
+}
+
+// Lists each set of the physical cards that finishes the hand.
+fn full_hands(held: [Card], undealt: [Card], hand_size: Int) -> List<List<Card>> {
+  if held.size == hand_size { return [held] }
+
+  var hands = List<List<Card>>()
+  for at, card in undealt {
+    hands.append(full_hands(held + [card], undealt[at + 1..], hand_size))
+  }
+
+  hands
+}
+
+fn expect_chance(chance: Chance, count: Int, way_count: Int) {
+  common = count.gcd(way_count)
+  expect chance.count == count
+  expect chance.fraction.numerator == Nat.from_u64(u64(count / common))
+  expect chance.fraction.denominator == Nat.from_u64(u64(way_count / common))
+}
+
+test "in any game, each way to finish counts once, as the combination that's shown" (
+  seed: u32,
+  is_like_poker: Bool,
+) {
+  set_time_limit(120s)
+  var rng = random.new(seed)
+  rules = games.random_game(edit rng, each(Scale.all), is_like_poker)
+  table = showdown.compile(rules)
+  if table.deck().size < rules.hand_size { return }
+
+  draw = random_draw(edit rng, table)
+  hands = full_hands(draw.held, draw.undealt, rules.hand_size)
+  odds = table.odds(draw.held, draw.dead)
+  expect odds.way_count == hands.size and odds.combinations.size == rules.combinations.size
+
+  shown = hands.map(hand => table.best_selection(hand)?.combination)
+  expect_chance(odds.nothing, shown.count(name => name is none), hands.size)
+  for at, (name, chance) in odds.combinations {
+    expect name == rules.combinations[at].name
+    expect_chance(chance, shown.count(other => other == name), hands.size)
+  }
+
+  var by_strength = Map<Strength, Int>()
+  for hand in hands { by_strength.increment(table.strength(hand)) }
+  expect odds.strengths == by_strength.into_list().sorted().reversed()
+}
