@@ -11,7 +11,7 @@ import ./core/flushes
 import ./core/fractions
 import ./core/machine { Machine }
 import ./core/names { Names }
-import ./core/odds
+import ./core/odds { Drawing }
 import ./core/patterns
 import ./core/pot
 import ./core/rules
@@ -47,6 +47,7 @@ pub type Share = pot.Share
 
 pub type Chance = odds.Chance
 pub type Odds = odds.Odds
+pub type Overlaps = odds.Overlaps
 
 pub type DealError = errors.DealError
 pub type RulesError = errors.RulesError
@@ -266,7 +267,31 @@ pub inline fn Table.add(self, state: State, card: Card) -> State {
 // Counts the ways to finish a hand, by the combination and by the strength that it ends with. Dead
 // cards can't be dealt. It refuses what `shares` would, if this were the only hand.
 pub fn Table.odds(self, held: [Card], dead: [Card] = []) -> Odds fails DealError {
-  odds.of_hand(odds.alone(held, dead), @catalog, @machine, @selector)
+  Drawing(held, dead, @catalog, @machine).odds(@machine, @selector)
+}
+
+// Counts the ways in which a hand can make each combination, even where it has a better one. It
+// refuses what `odds` does. It compiles a table for each combination in turn, and fails with
+// `too_large` once its work on one has taken about `memory_limit` bytes.
+pub fn Table.odds_of_making(
+  self,
+  held: [Card],
+  dead: [Card] = [],
+  memory_limit: Size = default_memory_limit,
+) -> Overlaps fails DealError | RulesError {
+  drawing = Drawing(held, dead, @catalog, @machine)
+  var combinations = List<(Text, Chance)>()
+  for position, name in @selector.combinations {
+    var spending = Budget(memory_limit)
+    var alone = @selector.patterns_of(position, edit spending)
+    alone.push(patterns.worthless(@catalog, position))
+    all_views = views.list_views(alone, @catalog, @selector.stand_ins, edit spending)
+    table = smaller_machine(all_views, @catalog, @selector.stand_ins, @hand_size(), spending)
+    spending.spend(table.byte_count())
+    combinations.push((name, drawing.chance_to_make(table, edit spending)))
+  }
+
+  Overlaps { way_count: drawing.way_count, combinations }
 }
 
 // Returns each player's exact share of the prize, over every way to deal the cards still to come.

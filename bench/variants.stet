@@ -27,6 +27,7 @@ fn main() {
     timed("known hands", edit times, () => share_among_known(table, edit shoe))
     timed("unknown cards", edit times, () => share_with_unknown(table, edit shoe))
     timed("odds", edit times, () => counts(table.odds([]).combinations))
+    timed("making", edit times, () => counts(table.odds_of_making([]).combinations))
     Log.line("{times} ms, and {table.byte_count()} bytes")
   }
 }

@@ -1,5 +1,6 @@
 // Says how often one hand ends as each combination.
-import ./cards { Card, Catalog }
+import ./budget { Budget }
+import ./cards { Card, Catalog, Pile }
 import ./deals { Deal }
 import ./endings { Endings }
 import ./fractions { Fraction, nat }
@@ -20,19 +21,45 @@ pub data Odds {
   strengths: List<(Strength, Int)>,
 }
 
-pub fn alone(held: [Card], dead: [Card]) -> Deal { Deal { hands: [held], board_size: 0, dead } }
+pub data Overlaps {
+  way_count: Int,
+  // Each combination's name, in the rules' order, with the ways in which the hand can make it, even
+  // if it has a better one.
+  combinations: List<(Text, Chance)>,
+}
 
-// The deal has to have one player, and no board.
-pub fn of_hand(deal: Deal, catalog: Catalog, machine: Machine, selector: Selector) -> Odds {
+// A hand that's under way, and the cards that it may still get.
+pub type Drawing { held: List<Card>, piles: List<Pile>, pub readonly way_count: Size }
+
+pub fn Drawing.new(held: [Card], dead: [Card], catalog: Catalog, machine: Machine) -> Drawing {
+  deal = Deal { hands: [held], board_size: 0, dead }
   way_count = deals.count(deal, catalog, machine)
-  piles = endings.in_fastest_order(deals.undealt_piles(deal, catalog))
-  var ends = Endings(machine, selector.positions.size)
-  ends.count(machine, machine.add_all(machine.start(), deal.hands[0]), piles, _ => {})
+  Drawing { held, piles: endings.in_fastest_order(deals.undealt_piles(deal, catalog)), way_count }
+}
+
+pub fn Drawing.odds(self, machine: Machine, selector: Selector) -> Odds {
+  by_combination(@strengths(machine, selector.positions.size, _ => {}), @way_count, selector)
+}
+
+// The table has to give strength 1 to the hands that make a combination, and 0 to the others.
+pub fn Drawing.chance_to_make(self, machine: Machine, edit budget: Budget) -> Chance {
+  strengths = @strengths(machine, 2, bytes => budget.spend(bytes))
+  Chance(strengths.sum(((strength, ways)) => strength * ways), @way_count)
+}
+
+fn Drawing.strengths<E>(
+  self,
+  machine: Machine,
+  strength_count: Size,
+  spend: fn(Int) fails E,
+) -> List<(Strength, Int)> fails E {
+  var ends = Endings(machine, strength_count)
+  ends.count(machine, machine.add_all(machine.start(), @held), @piles, spend)
   strengths = ends.strengths().sorted().reversed().map(each => (each, Int(ends.ways_to(each))))
 
   // The counting isn't proved, and the odds of the wrong hands would look as good as any.
-  if strengths.sum(each => each.1) != way_count { panic("each way is counted once") }
-  by_combination(strengths, way_count, selector)
+  if strengths.sum(each => each.1) != @way_count { panic("each way is counted once") }
+  strengths
 }
 
 fn by_combination(strengths: [(Strength, Int)], way_count: Int, selector: Selector) -> Odds {

@@ -31,7 +31,7 @@ type Counts = List<Int>
 const missing = Int.min_value()
 
 // Roughly what a small list takes besides its items.
-const list_bytes = 48
+pub const list_bytes = 48
 
 // Returns the patterns in order, from the weakest. Of those that tie, the longest come first.
 pub fn list_patterns(rules: Rules, catalog: Catalog, edit budget: Budget) -> List<Pattern> {
@@ -52,6 +52,13 @@ pub fn list_patterns(rules: Rules, catalog: Catalog, edit budget: Budget) -> Lis
   }
 
   patterns
+}
+
+// A pattern that ignores suits, and changes no hand's strength. With it, flushes by themselves are
+// a game like poker, whose table is far quicker to build.
+pub fn worthless(catalog: Catalog, combination: Int) -> Pattern {
+  slot = Slot { rank: 0, suits: suit_set(List.filled(catalog.suits.count(), true)) }
+  Pattern { combination, slots: [slot], strength: 0 }
 }
 
 fn check(combination: Combination, hand_size: Int) {

@@ -2,9 +2,10 @@
 // says which few patterns to try.
 part proofs/selections
 
+import ./budget { Budget }
 import ./cards { Card, Catalog }
 import ./machine { Strength }
-import ./patterns { Pattern, Slot }
+import ./patterns { Pattern, Slot, list_bytes }
 import ./rules { Wild, may_play_as }
 import ./wilds { StandIns, allowed_by_name }
 
@@ -22,7 +23,7 @@ pub type Selector {
   pub readonly combinations: List<Text>,
   // By strength, the position of its combination. Strength 0's is just past the last one.
   pub readonly positions: List<u32>,
-  stand_ins: StandIns,
+  pub readonly stand_ins: StandIns,
   // By each card's index, where it's sorted. Wild cards come last.
   sort_keys: List<u32>,
 }
@@ -78,6 +79,21 @@ pub fn Selector.name_of(self, strength: Strength) -> Str? {
   claim never panics
 
   try @combinations.get(try @positions.get(strength))
+}
+
+// Lists one combination's patterns. They all get strength 1, so a table of them only says whether a
+// hand can make it, and is much smaller for that.
+pub fn Selector.patterns_of(self, combination: Int, edit budget: Budget) -> List<Pattern> {
+  var patterns = List<Pattern>()
+  for strength, position in @positions {
+    if position != combination { continue }
+    for entry in @entries[@first_of[strength]..@first_of[strength + 1]] {
+      budget.spend(list_bytes + 32 * Int(entry.size))
+      patterns.push(Pattern { combination, slots: @slots[entry.from..][..entry.size], strength: 1 })
+    }
+  }
+
+  patterns
 }
 
 pub spec fn Selector.follows(self, wilds: [Wild], catalog: Catalog) -> Bool {

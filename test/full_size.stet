@@ -70,6 +70,13 @@ fn main() {
 
   check("six cards of 64 suits", "{rows_within_seconds(with_64_suits(poker.rules(6)))}", "30213")
 
+  check("making, with little memory", making_within(holdem, 2 << 20), "too large")
+  check("making, with enough memory", making_within(holdem, 32 << 20), "133784560")
+
+  // Each suit has ten straight flushes.
+  making = showdown.compile(with_64_suits(five)).odds_of_making([], memory_limit: 32 << 20)
+  check("the straight flushes of 64 suits", "{making.combinations[1].1.count}", "640")
+
   check_best_five_of_seven(five_suits_and_a_joker())
 
   // These tables are too large for the cache and have no suitless start, so they sort each hand
@@ -92,6 +99,15 @@ fn shoe_of(decks: Copies) -> Table {
 fn listed(odds: Odds) -> Text {
   counts = odds.combinations.map(((_, chance)) => "{chance.count}")
   "{odds.way_count} {odds.strengths.size}: {counts.join(" ")}"
+}
+
+// This fails if it takes more than 2.5 times its limit.
+fn making_within(table: Table, memory_limit: Size) -> Text {
+  tasks.isolated(limits: tasks.Limits { memory: 5 * memory_limit / 2 }, () => {
+    "{table.odds_of_making([], [], memory_limit).way_count}" catch RulesError.too_large(_) {
+      "too large"
+    }
+  })
 }
 
 // Looks up every hand, and returns the number of strengths, and then how many hands make each

@@ -1,6 +1,6 @@
 // Runs the package under a real cap on memory, which fails the test if it's passed.
 import random { Rng }
-import showdown { Combination, Deal, Deck, Part, Rules, Wild }
+import showdown { Combination, Deal, Deck, Part, Rules, RulesError, Wild }
 import tasks
 import ../poker
 
@@ -95,6 +95,24 @@ test "a game whose table is built two ways keeps to the memory limit" (seed: u32
   rules.deck = Deck { ..deck_of(2 + rng.below(12), 2 + rng.below(5)), copies: 1 }
   if rng.chance(0.5) { rules.combinations[0].tie_breakers = [:high(0)] }
   compile_under_cap(rules)
+}
+
+test "counting the ways to make each combination keeps to the memory limit" {
+  set_time_limit(120s)
+
+  deck = Deck { ..deck_of(each(5, 9, 13, 24), each(4, 8)), copies: 2 }
+  (hand_size, combination) = each(
+    (5, poker.high("pair", [Part.of_a_kind(2), Part.kickers(3)])),
+    (5, poker.high("flush", [Part.singles(4)], :same)),
+    (6, poker.high("suited run", [Part.run(3)], :same)),
+  )
+
+  if hand_size > 5 and deck.ranks.size > 9 { return }
+  table = showdown.compile(Rules { deck, hand_size, combinations: [combination, high_card()] })
+  tasks.isolated(limits: tasks.Limits { memory: cap }, () => {
+    making = table.odds_of_making([], [], memory_limit) catch RulesError.too_large(_) { return }
+    expect making.combinations[1].1.count == making.way_count
+  })
 }
 
 test "a deal of many players takes little memory" {

@@ -1,8 +1,11 @@
 import big { Nat }
 import random { Rng }
-import showdown { Card, Chance, Combination, Deal, Deck, Part, Rules, Strength, Table, Wild }
+import showdown {
+  Card, Chance, Deal, DealError, Deck, Part, Rules, RulesError, Strength, Table, Wild,
+}
 import ../poker
 import ./games { Scale }
+import ./model
 
 fn counts(chances: [(Text, Chance)]) -> List<Int> { chances.map(((_, chance)) => chance.count) }
 
@@ -51,12 +54,26 @@ test "with a joker, the higher of two pair and three of a kind is the commoner" 
   expect counts(showdown.compile(swapped(rules)).odds([]).combinations)[6..8] == [205_920, 54_912]
 }
 
+test "the ways to make each combination don't depend on their order" {
+  rules = with_joker(Wild { cards: ["*"] })
+  making = showdown.compile(rules).odds_of_making([])
+  expect making.way_count == 2_869_685
+  expect counts(making.combinations)
+    == [13, 204, 3133, 9048, 8008, 20_736, 146_965, 214_968, 1_551_797, 2_869_685]
+
+  var others = showdown.compile(swapped(rules)).odds_of_making([]).combinations
+  others.swap(6, 7)
+  expect others == making.combinations
+}
+
 test "held and dead cards aren't dealt" {
   table = showdown.compile(poker.rules(7))
   (held, dead) = (table.cards("Ah Kh Qh 7h 2c"), table.cards("Jh Ac"))
   odds = table.odds(held, dead)
   expect odds.way_count == 990
   expect counts(odds.combinations) == [0, 0, 0, 0, 324, 9, 11, 67, 336, 243]
+  expect counts(table.odds_of_making(held, dead).combinations)
+    == [0, 0, 0, 0, 324, 12, 13, 78, 570, 990]
 }
 
 test "a wild card keeps to its combinations" {
@@ -65,6 +82,7 @@ test "a wild card keeps to its combinations" {
   held = table.cards("Ac Ad Ah *")
   odds = table.odds(held)
   expect odds.way_count == 49 and counts(odds.combinations) == [0, 0, 1, 0, 0, 0, 48, 0, 0, 0]
+  expect counts(table.odds_of_making(held).combinations) == [0, 0, 1, 0, 0, 0, 49, 0, 49, 49]
 }
 
 test "hands that make nothing are counted apart, whatever a combination is called" {
@@ -75,18 +93,32 @@ test "hands that make nothing are counted apart, whatever a combination is calle
   expect odds.strengths == [(3, 1), (2, 1), (1, 1), (0, 18)]
 }
 
-test "odds are refused where shares would be" {
+fn expect_refused(table: Table, held: [Card], dead: [Card], reason: DealError) {
+  expect table.odds(held, dead) fails reason
+
+  // The cards are refused first, however little memory there is.
+  for limit in [showdown.default_memory_limit, 0] {
+    expect table.odds_of_making(held, dead, limit) fails DealError(found) and found == reason
+  }
+}
+
+test "odds of either kind are refused where shares would be" {
   table = showdown.compile(poker.rules(5))
   usual = poker.rules(5).deck
   short = Rules { deck: Deck { ..usual, ranks: usual.ranks[4..] }, hand_size: 1, combinations: [] }
   (ace, stranger) = (table.cards("Ac"), showdown.compile(short).cards("Ac"))
-  expect table.odds(table.deck()[..6]) fails :wrong_hand_size(6)
-  expect table.odds(ace, ace) fails :too_many_copies("Ac")
-  expect table.odds([], stranger) fails :from_another_deck
-  expect table.odds([], table.deck()[..48]) fails :too_few_cards
+  expect_refused(table, table.deck()[..6], [], :wrong_hand_size(6))
+  expect_refused(table, ace, ace, :too_many_copies("Ac"))
+  expect_refused(table, [], stranger, :from_another_deck)
+  expect_refused(table, [], table.deck()[..48], :too_few_cards)
 
   shoe = showdown.compile(Rules { ..poker.rules(7), deck: Deck { ..usual, copies: 20 } })
-  expect shoe.odds([]) fails :too_many_deals
+  expect_refused(shoe, [], [], :too_many_deals)
+}
+
+test "the ways to make each combination are refused if they'd take too much memory" {
+  table = showdown.compile(poker.rules(5))
+  expect table.odds_of_making([], memory_limit: 100_000) fails RulesError.too_large(100_000)
 }
 
 // A hand that's under way, and the cards that it may still get.
@@ -153,4 +185,47 @@ test "in any game, each way to finish counts once, as the combination that's sho
   var by_strength = Map<Strength, Int>()
   for hand in hands { by_strength.increment(table.strength(hand)) }
   expect odds.strengths == by_strength.into_list().sorted().reversed()
+}
+
+test "in any game, a combination can be made in the ways that it would get if it were first" (
+  seed: u32,
+  is_like_poker: Bool,
+) {
+  set_time_limit(120s)
+  var rng = random.new(seed)
+  rules = games.random_game(edit rng, each(Scale.all), is_like_poker)
+  table = showdown.compile(rules)
+  if table.deck().size < rules.hand_size { return }
+
+  draw = random_draw(edit rng, table)
+  making = table.odds_of_making(draw.held, draw.dead)
+  expect making.combinations.size == rules.combinations.size
+
+  at = rng.below(rules.combinations.size)
+  var moved = copy rules
+  moved.combinations.swap(0, at)
+  first = showdown.compile(moved).odds(draw.held, draw.dead)
+  expect (making.way_count, making.combinations[at]) == (first.way_count, first.combinations[0])
+}
+
+test "in any small game, the hands that can make a combination are the model's" (seed: u32) {
+  set_time_limit(120s)
+  var rng = random.new(seed)
+  rules = games.random_game(edit rng, :small, false)
+  table = showdown.compile(rules)
+  if table.deck().size < rules.hand_size { return }
+
+  draw = random_draw(edit rng, table)
+  hands = full_hands(draw.held, draw.undealt, rules.hand_size)
+  if hands.size > 60 { return }
+
+  names = hands.map(hand => hand.map(card => copy table.name(card)))
+  for at, (_, chance) in table.odds_of_making(draw.held, draw.dead).combinations {
+    alone = Rules { ..rules, combinations: [rules.combinations[at]] }
+    expect_chance(
+      chance,
+      names.count(hand => not model.best_value(alone, hand).is_empty()),
+      hands.size,
+    )
+  }
 }
