@@ -46,20 +46,35 @@ data Draw {
 // from that pile on.
 data Cursor { pile: Int, taken: Int, available: Int }
 
+// Deals the board, and each short hand but the last.
 type Dealer {
   draws: List<Draw>,
   piles: List<Pile>,
-  // Each player's state now, and each player's strength in the deal that's being counted.
+  // Each player's state now.
   states: List<State>,
-  strengths: List<Strength>,
   // The states to go back to after each draw, and the pile that each draw took from.
   saved: List<State> = [],
   taken: List<Int>,
-  pot: Pot,
   // The first draws after the board's, and for the last hand that needs any.
   hands_start: Int,
   last_start: Int,
-  // How many ways there are to finish that hand.
+}
+
+// What to do with the dealer's deals.
+trait Judge {
+  // The board is finished, and the dealer is about to deal to the hands.
+  see_board(edit self, machine: Machine, dealer: Dealer)
+
+  // At most one hand is still short. There were this many ways to deal the other cards.
+  finish_deal(edit self, machine: Machine, dealer: Dealer, ways: Int)
+}
+
+// Credits each deal to its winners.
+type Sharer {
+  // Each player's strength in the deal that's being counted.
+  strengths: List<Strength>,
+  pot: Pot,
+  // How many ways there are to finish the last hand.
   last_ways: Size,
   pairs: Pairs?,
 }
@@ -122,7 +137,7 @@ pub fn play_out(deal: Deal, catalog: Catalog, machine: Machine) -> Outcome {
     known_hands.deal_boards(machine, held, piles, deal_count)
   } else {
     states = held.map(cards => machine.add_all(machine.start(), cards))
-    deal_all(Dealer(draws, piles, states, board_draws), machine, deal_count)
+    share_out(Dealer(draws, piles, states, board_draws), machine, deal_count)
   }
 
   // The dealers' loops aren't proved, and a share of the wrong deals would look as good as any.
@@ -268,50 +283,39 @@ fn Dealer.new(
 ) -> Dealer {
   hand_draws = draws[board_draws..]
   last_draws = hand_draws.count(draw => draw.from == hand_draws.last()?.from)
-  has_pairs = last_draws == 2 and hand_draws.size > 2 and piles.size <= max_paired_piles
   Dealer {
-    strengths: List.filled(states.size, 0),
     taken: List.filled(draws.size, 0),
-    pot: Pot(states.size),
     hands_start: board_draws,
     last_start: draws.size - last_draws,
-    last_ways: count_ways(draws.last_items(last_draws)) catch _ {
-      panic("the last hand has no more ways than the whole deal")
-    },
-    pairs: if has_pairs { Pairs() } else { none },
     draws,
     piles,
     states,
   }
 }
 
-// Threads divide the piles for the first draw among them.
-fn deal_all(take dealer: Dealer, machine: Machine, deal_count: Int) -> Pot {
-  dealer.look_up_pairs(machine, 0)
-  if dealer.last_start == 0 {
-    dealer.finish_deal(machine, 1)
-    return take dealer.pot
+// Threads divide the piles for the first draw among them. Each part has its own copy of the judge,
+// from which `finish` takes a result.
+fn Dealer.deal_all<J: Judge + Copy, R: Owned>(
+  self,
+  machine: Machine,
+  deal_count: Int,
+  take judge: J,
+  finish: pure fn(take J) -> R,
+) -> List<R> {
+  if @last_start == 0 {
+    judge.finish_deal(machine, self, 1)
+    return [finish(judge)]
   }
 
-  pile_count = dealer.piles.size
-  parts = if deal_count < parallel_deals { 1 } else { min(parallel_parts, pile_count) }
-  pots = parallel.filled_by(parts, part => {
-    var own = copy dealer
-    (from, to) = (pile_count * part / parts, pile_count * (part + 1) / parts)
-    available = own.piles[from..].sum(pile => pile.left)
-    own.deal_from(machine, 0, Cursor { pile: from, taken: 0, available }, to, 1)
-    take own.pot
+  if @hands_start == 0 { judge.see_board(machine, self) }
+  parts = if deal_count < parallel_deals { 1 } else { min(parallel_parts, @piles.size) }
+  parallel.filled_by(parts, part => {
+    var dealer = copy self, own = copy judge
+    (from, to) = (@piles.size * part / parts, @piles.size * (part + 1) / parts)
+    available = @piles[from..].sum(pile => pile.left)
+    dealer.deal_from(machine, 0, Cursor { pile: from, taken: 0, available }, to, 1, edit own)
+    finish(own)
   })
-
-  for pot in pots { dealer.pot.add(pot) }
-  take dealer.pot
-}
-
-// The pairs are looked up as soon as the board is finished.
-inline fn Dealer.look_up_pairs(edit self, machine: Machine, step: Int) {
-  if step == @hands_start and edit @pairs is some(pairs) {
-    pairs.look_up(machine, @states[@draws[@last_start].from], @piles)
-  }
 }
 
 // Makes this draw from each pile before `end`, and all later ones in every way. `ways` is how many
@@ -319,13 +323,14 @@ inline fn Dealer.look_up_pairs(edit self, machine: Machine, step: Int) {
 // have copies.
 // allow(deep-input): a group has at most 64 draws, and each group but the last at least doubles the
 // count of deals, which fits in a Size.
-simd fn Dealer.deal_from(
+simd fn Dealer.deal_from<J: Judge + Copy>(
   edit self,
   machine: Machine,
   step: Int,
   cursor: Cursor,
   end: Int,
   ways: Ways,
+  edit judge: J,
 ) {
   decreases @draws.size - step
 
@@ -347,7 +352,7 @@ simd fn Dealer.deal_from(
     @taken[step] = at
     @piles[at].left -= 1
     if step + 1 == @last_start {
-      @finish_deal(machine, Int(next_ways))
+      judge.finish_deal(machine, self, Int(next_ways))
     } else {
       next = if draw.needed == 1 {
         @draws[step + 1].fresh_cursor()
@@ -355,8 +360,8 @@ simd fn Dealer.deal_from(
         Cursor { pile: at, taken, available: available - 1 }
       }
 
-      @look_up_pairs(machine, step + 1)
-      @deal_from(machine, step + 1, next, @piles.size, next_ways)
+      if step + 1 == @hands_start { judge.see_board(machine, self) }
+      @deal_from(machine, step + 1, next, @piles.size, next_ways, edit judge)
     }
 
     @piles[at].left += 1
@@ -367,27 +372,61 @@ simd fn Dealer.deal_from(
   @saved.truncate(base)
 }
 
-// At most one hand is still short. Its deals can only end in three ways, so they're added up before
-// they go in the pot.
-simd fn Dealer.finish_deal(edit self, machine: Machine, ways: Int) {
-  require @strengths.size == @states.size
+fn share_out(dealer: Dealer, machine: Machine, deal_count: Int) -> Pot {
+  last_draws = dealer.draws[dealer.last_start..]
+  has_pairs = last_draws.size == 2
+    and dealer.hands_start < dealer.last_start
+    and dealer.piles.size <= max_paired_piles
+  sharer = Sharer {
+    strengths: List.filled(dealer.states.size, 0),
+    pot: Pot(dealer.states.size),
+    last_ways: count_ways(last_draws) catch _ {
+      panic("the last hand has no more ways than the whole deal")
+    },
+    pairs: if has_pairs { Pairs() } else { none },
+  }
+
+  var pot = Pot(dealer.states.size)
+  for part in dealer.deal_all(machine, deal_count, sharer, (take done) => take done.pot) {
+    pot.add(part)
+  }
+
+  pot
+}
+
+Sharer is Judge {
+  inline fn see_board(edit self, machine: Machine, dealer: Dealer) {
+    if edit @pairs is some(pairs) {
+      pairs.look_up(machine, dealer.states[dealer.draws[dealer.last_start].from], dealer.piles)
+    }
+  }
+
+  inline fn finish_deal(edit self, machine: Machine, dealer: Dealer, ways: Int) {
+    @record(machine, dealer, ways)
+  }
+}
+
+// The last hand's deals can only end in three ways, so they're added up before they go in the pot.
+simd fn Sharer.record(edit self, machine: Machine, dealer: Dealer, ways: Int) {
+  require @strengths.size == dealer.states.size
 
   spec before = old self
-  claim before.is_recorded_in(@pot, machine, ways)
+  claim before.is_recorded_in(@pot, machine, dealer, ways)
 
-  for player, state in @states {
+  for player, state in dealer.states {
     @strengths[player] = if state.missing == 0 { state.strength() } else { 0 }
   }
 
-  prove @strengths == before.known_strengths()
-  draw = @draws.get(@last_start) else return @pot.record(@strengths, ways)
+  prove @strengths == dealer.known_strengths()
+  draw = dealer.draws.get(dealer.last_start) else return @pot.record(@strengths, ways)
 
-  if @states[draw.from].missing == 0 { panic("the last draws are for a hand that's short") }
+  state = dealer.states[draw.from]
+  if state.missing == 0 { panic("the last draws are for a hand that's short") }
   best = @strengths.max() else 0
   results = if edit @pairs is some(pairs) {
-    pairs.results(@taken[@hands_start..@last_start], best)
+    pairs.results(dealer.taken[dealer.hands_start..dealer.last_start], best)
   } else {
-    finish_hand(machine, @states[draw.from], @piles, draw.fresh_cursor(), best)
+    finish_hand(machine, state, dealer.piles, draw.fresh_cursor(), best)
   }
 
   ahead = @last_ways - results.behind - results.level
@@ -405,22 +444,23 @@ spec fn Dealer.known_strengths(self) -> [Strength] {
   @states.map(state => if state.missing == 0 { u32.wrap(state.final_strength()) } else { u32(0) })
 }
 
-// Whether a pot is this dealer's, with every way to finish its deal credited to the real winners.
-spec fn Dealer.is_recorded_in(self, pot: Pot, machine: Machine, ways: Int) -> Bool {
-  strengths = @known_strengths()
-  draw = @draws.get(@last_start) else return every winners in 1..=strengths.size {
+// Whether a pot is this one, with every way to finish the dealer's deal credited to the real
+// winners.
+spec fn Sharer.is_recorded_in(self, pot: Pot, machine: Machine, dealer: Dealer, ways: Int) -> Bool {
+  strengths = dealer.known_strengths()
+  draw = dealer.draws.get(dealer.last_start) else return every winners in 1..=strengths.size {
     every player in 0..strengths.size {
       pot.won(winners, player)
         == @pot.won(winners, player) + ways * credit_for(strengths, winners, player)
     }
   }
 
-  state = @states.get(draw.from) else return false
-  if @pairs is none and draw.undealt != @piles.sum(pile => pile.left) { return true }
+  state = dealer.states.get(draw.from) else return false
+  if @pairs is none and draw.undealt != dealer.piles.sum(pile => pile.left) { return true }
   every best in strengths {
     if is_unbeaten(strengths, best) {
-      behind = @last_hands(machine, state, :behind, best)
-      level = @last_hands(machine, state, :level, best)
+      behind = @last_hands(machine, dealer, state, :behind, best)
+      level = @last_hands(machine, dealer, state, :level, best)
       pot.adds_last_hand(
         @pot,
         strengths,
@@ -436,17 +476,22 @@ spec fn Dealer.is_recorded_in(self, pot: Pot, machine: Machine, ways: Int) -> Bo
   }
 }
 
-spec fn Dealer.last_hands(
+spec fn Sharer.last_hands(
   self,
   machine: Machine,
+  dealer: Dealer,
   state: State,
   standing: Standing,
   best: Strength,
 ) -> Int {
-  pairs = @pairs
-    else return Finish { machine, piles: @piles, standing, best }.sets(state, state.missing, 0, 0)
-  if 0 <= @hands_start <= @last_start <= @taken.size {
-    pairs.count(@taken[@hands_start..@last_start], standing, best)
+  pairs = @pairs else return Finish { machine, piles: dealer.piles, standing, best }.sets(
+    state,
+    state.missing,
+    0,
+    0,
+  )
+  if 0 <= dealer.hands_start <= dealer.last_start <= dealer.taken.size {
+    pairs.count(dealer.taken[dealer.hands_start..dealer.last_start], standing, best)
   } else {
     0
   }
