@@ -1,11 +1,14 @@
 // Keeps count of who wins each deal, and then divides the prize.
+//
+// A win goes to an account. A player usually has just one, whose number is the player's own, but
+// may have several to tell kinds of win apart.
 part proofs/pot
 
 import big { Nat }
 import ./fractions { Fraction, nat }
 import ./machine { Strength }
 
-// One player's result over all of the deals.
+// One player's or account's result over all of the deals.
 pub data Share {
   // The player's part of the prize, on average. All of the players' parts add up to exactly 1.
   fraction: Fraction,
@@ -14,25 +17,25 @@ pub data Share {
   ties: Int,
 }
 
-// The deals that have one particular number of winners, and how many of them each player is in.
+// The deals that have one particular number of winners, and how many of them each account has.
 // With many players, most numbers never come up, so `won` stays empty until its number does.
 data Tally { deals: Size = 0, won: List<Size> = [] }
 
-fn Tally.of(self, player: Int) -> Size {
-  if @won.is_empty() { 0 } else { @won[player] }
+fn Tally.of(self, account: Int) -> Size {
+  if @won.is_empty() { 0 } else { @won[account] }
 }
 
 // tallies[n] is for the deals that have n + 1 winners. Nothing is divided until the end.
-pub type Pot { tallies: List<Tally> }
+pub type Pot { tallies: List<Tally>, pub readonly account_count: Size }
   claim every n, tally in @tallies {
-    (tally.won.is_empty() or tally.won.size == @tallies.size)
+    (tally.won.is_empty() or tally.won.size == @account_count)
       and tally.won.sum() == (n + 1) * tally.deals
   }
 
-// In how many deals the player is one of this many winners.
-pub spec fn Pot.won(self, winners: Int, player: Int) -> Int {
-  if 1 <= winners <= @tallies.size and 0 <= player < @tallies.size {
-    @tallies[winners - 1].won.get(player) else 0
+// In how many deals the account has one of this many winners.
+pub spec fn Pot.won(self, winners: Int, account: Int) -> Int {
+  if 1 <= winners <= @tallies.size and 0 <= account < @account_count {
+    @tallies[winners - 1].won.get(account) else 0
   } else {
     0
   }
@@ -44,16 +47,16 @@ pub fn Pot.deal_count(self) -> Int { @tallies.sum(tally => tally.deals) }
 
 pub spec fn Pot.player_count(self) -> Int { @tallies.size }
 
-pub fn Pot.new(player_count: Size) -> Pot {
-  claim result.tallies.size == player_count
+pub fn Pot.new(player_count: Size, accounts_each: Size = 1) -> Pot {
+  claim result.tallies.size == player_count and result.account_count == player_count * accounts_each
   claim every tally in result.tallies { tally.deals == 0 and tally.won.is_empty() }
 
-  Pot { tallies: List.filled(player_count, Tally {}) }
+  Pot { tallies: List.filled(player_count, Tally {}), account_count: player_count * accounts_each }
 }
 
 // Counts some deals, in all of which the players have these strengths.
 pub inline fn Pot.record(edit self, strengths: [Strength], deals: Size) {
-  require strengths.size == @tallies.size, strengths.size > 0
+  require strengths.size == @tallies.size, strengths.size == @account_count, strengths.size > 0
 
   // Just the players whom nobody beats are credited, and all of them alike.
   claim every count in 1..=strengths.size {
@@ -63,7 +66,7 @@ pub inline fn Pot.record(edit self, strengths: [Strength], deals: Size) {
     }
   }
 
-  claim @tallies.size == strengths.size
+  claim @tallies.size == strengths.size and @account_count == strengths.size
 
   best = best_of(strengths)
   winners = strengths.count(strength => strength == best)
@@ -72,6 +75,19 @@ pub inline fn Pot.record(edit self, strengths: [Strength], deals: Size) {
   if tally.won.is_empty() { tally.won = List.filled(strengths.size, 0) }
   tally.deals += deals
   credit(edit tally.won, strengths, best, deals)
+}
+
+// Does what `record` does, but each player's wins go to the account that's listed for them.
+pub inline fn Pot.record_in(edit self, accounts: [Int], strengths: [Strength], deals: Size) {
+  require strengths.size == @tallies.size, accounts.size == strengths.size, strengths.size > 0
+
+  best = best_of(strengths)
+  winners = strengths.count(strength => strength == best)
+
+  edit tally = @tallies[winners - 1]
+  if tally.won.is_empty() { tally.won = List.filled(@account_count, 0) }
+  tally.deals += deals
+  for player, strength in strengths { tally.won[accounts[player]] += deals * Int(strength == best) }
 }
 
 // Counts deals that differ only in the strength of the player `last`, which is behind the best of
@@ -85,7 +101,9 @@ pub inline fn Pot.record_last_hand(
   level: Size,
   ahead: Size,
 ) {
-  require strengths.size == @tallies.size, 0 <= last < strengths.size
+  require strengths.size == @tallies.size,
+    strengths.size == @account_count,
+    0 <= last < strengths.size
   proved require strengths[last] == 0 and strengths.has(best) and is_unbeaten(strengths, best)
 
   claim @adds_last_hand(old self, old strengths, last, best, behind, level, ahead)
@@ -133,14 +151,14 @@ pub spec fn Pot.adds_last_hand(
   }
 }
 
-// Adds the deals that another pot has counted, for the same players.
+// Adds the deals that another pot has counted, for the same players and accounts.
 pub fn Pot.add(edit self, other: Pot) {
-  require other.tallies.size == @tallies.size
+  require other.tallies.size == @tallies.size, other.account_count == @account_count
 
-  claim @tallies.size == other.tallies.size
+  claim @tallies.size == other.tallies.size and @account_count == other.account_count
   claim every winners in 1..=@tallies.size {
-    every player in 0..@tallies.size {
-      @won(winners, player) == (old self).won(winners, player) + other.won(winners, player)
+    every account in 0..@account_count {
+      @won(winners, account) == (old self).won(winners, account) + other.won(winners, account)
     }
   }
 
@@ -155,7 +173,7 @@ pub fn Pot.add(edit self, other: Pot) {
 fn added(first: [Size], second: [Size]) -> List<Size> {
   if first.is_empty() { return second }
   if second.is_empty() { return first }
-  List.filled_by(first.size, player => first[player] + second[player])
+  List.filled_by(first.size, account => first[account] + second[account])
 }
 
 inline fn best_of(strengths: [Strength]) -> Strength {
@@ -199,26 +217,26 @@ pub spec fn winner_count(strengths: [Strength]) -> Int {
   strengths.count(strength => is_unbeaten(strengths, strength))
 }
 
-// At least one deal has to have been counted.
+// Returns each account's share. At least one deal has to have been counted.
 pub fn Pot.shares(self) -> List<Share> {
   spec size = @tallies.size
-  claim result.size == size
+  claim result.size == @account_count
 
   // Each deal's prize is split evenly among its winners, and each deal counts alike.
-  claim every player, share in result {
-    share.fraction.equals(@chips_won(player, size), chips_in_prize(size) * @deals())
+  claim every account, share in result {
+    share.fraction.equals(@chips_won(account, size), chips_in_prize(size) * @deals())
   }
 
-  claim every player, share in result {
-    share.wins == @won(1, player)
-      and share.ties == @tallies[1..].sum(tally => tally.won.get(player) else 0)
+  claim every account, share in result {
+    share.wins == @won(1, account)
+      and share.ties == @tallies[1..].sum(tally => tally.won.get(account) else 0)
   }
 
   (parts, whole) = @divide()
-  List.filled_by(parts.size, player => Share {
-    fraction: Fraction(parts[player], whole),
-    wins: @tallies[0].of(player),
-    ties: @tallies[1..].sum(tally => tally.of(player)),
+  List.filled_by(parts.size, account => Share {
+    fraction: Fraction(parts[account], whole),
+    wins: @tallies[0].of(account),
+    ties: @tallies[1..].sum(tally => tally.of(account)),
   })
 }
 
@@ -229,32 +247,32 @@ spec fn chips_in_prize(most: Int) -> Int {
   if most <= 0 { 1 } else { most * chips_in_prize(most - 1) }
 }
 
-// How many of those a player takes, in the deals that have at most that many winners.
-spec fn Pot.chips_won(self, player: Int, most: Int) -> Int {
+// How many of those an account takes, in the deals that have at most that many winners.
+spec fn Pot.chips_won(self, account: Int, most: Int) -> Int {
   if most <= 0 { return 0 }
-  @chips_won(player, most - 1) * most + @won(most, player) * (chips_in_prize(most) / most)
+  @chips_won(account, most - 1) * most + @won(most, account) * (chips_in_prize(most) / most)
 }
 
-// Returns each player's part of the prize, and the whole prize, in a unit that makes all of them
+// Returns each account's part of the prize, and the whole prize, in a unit that makes all of them
 // whole numbers.
 fn Pot.divide(self) -> (List<Nat>, Nat) {
-  claim result.0.size == @tallies.size
+  claim result.0.size == @account_count
   claim result.0.sum(part => part.value()) == result.1.value()
-  claim every player, part in result.0 {
+  claim every account, part in result.0 {
     part.value() * (chips_in_prize(@tallies.size) * @deals())
-      == @chips_won(player, @tallies.size) * result.1.value()
+      == @chips_won(account, @tallies.size) * result.1.value()
   }
 
   claim (result.1.value() > 0) == (@deals() > 0)
 
   // One deal's prize is `units`, which is multiplied by each number of winners that turns up.
-  var parts = List.filled(@tallies.size, Nat.zero()), whole = Nat.zero(), units = nat(1)
+  var parts = List.filled(@account_count, Nat.zero()), whole = Nat.zero(), units = nat(1)
   for n, tally in @tallies {
-    invariant parts.size == @tallies.size and parts.sum(part => part.value()) == whole.value()
+    invariant parts.size == @account_count and parts.sum(part => part.value()) == whole.value()
     invariant units.value() > 0
       and whole.value() == units.value() * @tallies[..n].sum(done => done.deals)
-    invariant every player, part in parts {
-      part.value() * chips_in_prize(n) == @chips_won(player, n) * units.value()
+    invariant every account, part in parts {
+      part.value() * chips_in_prize(n) == @chips_won(account, n) * units.value()
     }
 
     prove chips_in_prize(n + 1) == (n + 1) * chips_in_prize(n)
@@ -274,24 +292,24 @@ fn Pot.divide(self) -> (List<Nat>, Nat) {
   (parts, whole)
 }
 
-// Multiplies each part by `scale`, and adds `each_win` for each of that player's wins.
+// Multiplies each part by `scale`, and adds `each_win` for each of that account's wins.
 fn scale_and_add(parts: [Nat], scale: Nat, won: [Size], each_win: Nat) -> List<Nat> {
   require won.size == parts.size
 
   claim result.size == parts.size
   claim result.sum(part => part.value())
     == parts.sum(part => part.value()) * scale.value() + won.sum() * each_win.value()
-  claim every player, part in result {
-    part.value() == parts[player].value() * scale.value() + won[player] * each_win.value()
+  claim every account, part in result {
+    part.value() == parts[account].value() * scale.value() + won[account] * each_win.value()
   }
 
   var sums = List<Nat>()
-  for player, part in parts {
+  for account, part in parts {
     invariant sums.sum(each => each.value())
-      == parts[..player].sum(each => each.value()) * scale.value()
-        + won[..player].sum() * each_win.value()
+      == parts[..account].sum(each => each.value()) * scale.value()
+        + won[..account].sum() * each_win.value()
 
-    sums.push(part.mul(scale).add(each_win.mul(nat(won[player]))))
+    sums.push(part.mul(scale).add(each_win.mul(nat(won[account]))))
   }
 
   sums

@@ -17,6 +17,14 @@ test "ties of different sizes are each split evenly" {
   expect pot.shares()[1].fraction.to_float() == 2.0 / 9.0
 }
 
+test "a player's wins can go to several accounts" {
+  var pot = Pot(2, accounts_each: 2)
+  pot.record_in([0, 2], [7, 3], 3)
+  pot.record_in([1, 3], [5, 5], 2)
+  pot.record_in([1, 2], [0, 1], 1)
+  expect pot.listing() == "1/2 (3, 0), 1/6 (0, 2), 1/6 (1, 0), 1/6 (0, 2)"
+}
+
 test "shares stay exact when their denominator outgrows any fixed width" {
   var pot = Pot(120)
   for winners in 1..=120 {
