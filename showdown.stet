@@ -3,12 +3,14 @@
 pub module
 
 import parallel
+import ./core/breakdowns
 import ./core/budget { Budget }
 import ./core/cards { Catalog, Screen, are_from, can_supply }
 import ./core/deals
 import ./core/errors
 import ./core/flushes
 import ./core/fractions
+import ./core/ledger
 import ./core/machine { Machine }
 import ./core/names { Names }
 import ./core/odds { Drawing }
@@ -44,6 +46,10 @@ pub type Deal = deals.Deal
 pub type Fraction = fractions.Fraction
 pub type Outcome = deals.Outcome
 pub type Share = pot.Share
+
+pub type Breakdown = breakdowns.Breakdown
+pub type PlayerWinnings = breakdowns.PlayerWinnings
+pub type Winnings = ledger.Winnings
 
 pub type Chance = odds.Chance
 pub type Odds = odds.Odds
@@ -297,6 +303,12 @@ pub fn Table.odds_of_making(
 // Returns each player's exact share of the prize, over every way to deal the cards still to come.
 pub fn Table.shares(self, deal: Deal) -> Outcome fails DealError {
   deals.play_out(deal, @catalog, @machine)
+}
+
+// Splits each player's share, wins and ties by the combination that they end with. It refuses what
+// `shares` does.
+pub fn Table.shares_by_combination(self, deal: Deal) -> Breakdown fails DealError {
+  breakdowns.play_out(deal, @catalog, @machine, @selector)
 }
 
 // Says at once how many deals `shares` would count, which bounds how long it would take.

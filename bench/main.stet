@@ -53,9 +53,16 @@ fn time_hands<E>(title: Str, look_up: fn() -> List<u32> fails E) fails E {
 
 fn time_shares(table: Table, hands: [Str]) {
   start = Clock.monotonic()
-  outcome = table.shares(Deal { hands: hands.map(hand => table.cards(hand)), board_size: 5 })
+  deal = Deal { hands: hands.map(hand => table.cards(hand)), board_size: 5 }
+  outcome = table.shares(deal)
   took = (Clock.monotonic() - start).ms()
   Console.print(
     "{hands}: {outcome.deal_count.with_commas()} deals in {took} ms, and the first hand gets {outcome.shares[0].fraction}"
+  )
+
+  again = Clock.monotonic()
+  (name, won) = table.shares_by_combination(deal).players[0].combinations[3]
+  Console.print(
+    "  by combination in {(Clock.monotonic() - again).ms()} ms, with {won.fraction} for a {name}"
   )
 }

@@ -33,7 +33,7 @@ pub data Outcome {
 
 // One card that's still to come, for the players in from..to. Draws come in groups, one for the
 // board and one for each hand, and order doesn't matter within a group.
-data Draw {
+pub type Draw {
   from: Int,
   to: Int,
   // How many cards its group still needs, and how many the deck still has, both counting this one.
@@ -47,11 +47,11 @@ data Draw {
 data Cursor { pile: Int, taken: Int, available: Int }
 
 // Deals the board, and each short hand but the last.
-type Dealer {
+pub type Dealer {
   draws: List<Draw>,
-  piles: List<Pile>,
+  pub readonly piles: List<Pile>,
   // Each player's state now.
-  states: List<State>,
+  pub readonly states: List<State>,
   // The states to go back to after each draw, and the pile that each draw took from.
   saved: List<State> = [],
   taken: List<Int>,
@@ -61,7 +61,7 @@ type Dealer {
 }
 
 // What to do with the dealer's deals.
-trait Judge {
+pub trait Judge {
   // The board is finished, and the dealer is about to deal to the hands.
   see_board(edit self, machine: Machine, dealer: Dealer)
 
@@ -136,8 +136,7 @@ pub fn play_out(deal: Deal, catalog: Catalog, machine: Machine) -> Outcome {
   pot = if is_only_board and held.size <= boards.max_players and draws.size <= boards.max_draws {
     known_hands.deal_boards(machine, held, piles, deal_count)
   } else {
-    states = held.map(cards => machine.add_all(machine.start(), cards))
-    share_out(Dealer(draws, piles, states, board_draws), machine, deal_count)
+    share_out(Dealer(deal, machine, draws, piles), machine, deal_count)
   }
 
   // The dealers' loops aren't proved, and a share of the wrong deals would look as good as any.
@@ -217,7 +216,7 @@ fn without_empty(take piles: List<Pile>) -> List<Pile> {
   piles
 }
 
-fn plan_draws(deal: Deal, hand_size: Int, piles: [Pile]) -> List<Draw> {
+pub fn plan_draws(deal: Deal, hand_size: Int, piles: [Pile]) -> List<Draw> {
   spec sizes = deal.group_sizes(hand_size)
   spec ways = ways_to_draw(sizes, piles.sum(pile => pile.left))
   claim succeeds == (deal.hands.size > 0 and ways > 0)
@@ -275,12 +274,13 @@ fn count_ways(draws: [Draw]) -> Size {
 
 fn Draw.fresh_cursor(self) -> Cursor { Cursor { pile: 0, taken: 0, available: @undealt } }
 
-fn Dealer.new(
+pub fn Dealer.new(
+  deal: Deal,
+  machine: Machine,
   take draws: List<Draw>,
   take piles: List<Pile>,
-  take states: List<State>,
-  board_draws: Int,
 ) -> Dealer {
+  board_draws = deal.board_size - deal.board.size
   hand_draws = draws[board_draws..]
   last_draws = hand_draws.count(draw => draw.from == hand_draws.last()?.from)
   Dealer {
@@ -289,13 +289,16 @@ fn Dealer.new(
     last_start: draws.size - last_draws,
     draws,
     piles,
-    states,
+    states: deal.hands.map(hand => machine.add_all(machine.start(), hand + deal.board)),
   }
 }
 
+// The player whose hand is left for the judge to finish, if any hand is short.
+pub inline fn Dealer.last_player(self) -> Int? { @draws.get(@last_start)?.from }
+
 // Threads divide the piles for the first draw among them. Each part has its own copy of the judge,
 // from which `finish` takes a result.
-fn Dealer.deal_all<J: Judge + Copy, R: Owned>(
+pub fn Dealer.deal_all<J: Judge + Copy, R: Owned>(
   self,
   machine: Machine,
   deal_count: Int,

@@ -1,0 +1,65 @@
+import showdown { Deal, DealError, PlayerWinnings, Table, Winnings }
+import ../poker
+import ./odds { pairs_only }
+
+fn deal_of(table: Table, hands: [Str], board: Str, board_size: Size) -> Deal {
+  Deal { hands: hands.map(hand => table.cards(hand)), board: table.cards(board), board_size }
+}
+
+// Lists the deals, wins, ties and part of the prize, unless all four are 0.
+fn listing(player: PlayerWinnings) -> Text {
+  (player.combinations + [("nothing", player.nothing)])
+    .map(((name, won)) => "{name} {won.deals} {won.wins} {won.ties} {won.fraction}")
+    .filter(line => not line.ends_with(" 0 0 0 0"))
+    .join("; ")
+}
+
+test "a showdown says what each player wins with each combination" {
+  table = showdown.compile(poker.rules(7))
+  deal = deal_of(table, ["Ah Kh", "As Kd", "9c 9d"], "Qh Jh 9s 2c", 5)
+  breakdown = table.shares_by_combination(deal)
+  expect breakdown.deal_count == 42
+  expect breakdown.players.map(listing) == [
+    "straight flush 1 1 0 1/42; flush 8 6 0 1/7; straight 3 0 3 1/28; pair 12 0 0 0; high card 18 0 0 0",
+    "straight 4 0 3 1/28; pair 14 0 0 0; high card 24 0 0 0",
+    "four of a kind 1 1 0 1/42; full house 9 9 0 3/14; three of a kind 32 22 0 11/21",
+  ]
+
+  expect table.shares(deal).shares.map(share => "{share.fraction}") == ["17/84", "1/28", "16/21"]
+  for player in breakdown.players {
+    expect player.combinations.map(each => each.0) == poker.combinations().map(each => each.name)
+  }
+}
+
+test "short and unknown hands are dealt, and those that make nothing can tie" {
+  table = showdown.compile(pairs_only())
+  breakdown = table.shares_by_combination(deal_of(table, ["3r", ""], "", 0))
+  expect breakdown.deal_count == 60
+  expect breakdown.players.map(listing)
+    == ["pair 10 10 0 1/6; nothing 50 0 44 11/30", "pair 8 6 0 1/10; nothing 52 0 44 11/30"]
+}
+
+test "a lone player wins every deal, even with nothing" {
+  table = showdown.compile(pairs_only())
+  breakdown = table.shares_by_combination(deal_of(table, [""], "", each(0, 1, 2)))
+  expect breakdown.players[0].nothing.wins == breakdown.deal_count * 6 / 7
+}
+
+test "a showdown is refused where its shares are" {
+  table = showdown.compile(poker.rules(5))
+  stranger = showdown.compile(pairs_only()).cards("x")
+  refusals: List<(Deal, DealError)> = [
+    (deal_of(table, [], "", 0), :no_players),
+    (deal_of(table, ["Ac"], "Kc Kd", 1), :board_too_large),
+    (deal_of(table, ["Ac", "Kc Kd"], "", 4), :wrong_hand_size(6)),
+    (deal_of(table, ["Ac", "Ac"], "", 4), :too_many_copies("Ac")),
+    (Deal { hands: [stranger], board_size: 4 }, :from_another_deck),
+    (Deal { hands: List.filled(11, []), board_size: 0 }, :too_few_cards),
+    (Deal { hands: List.filled(3, []), board_size: 0 }, :too_many_deals),
+  ]
+
+  for (deal, reason) in refusals {
+    expect table.shares(deal) fails reason
+    expect table.shares_by_combination(deal) fails reason
+  }
+}
