@@ -63,6 +63,14 @@ fn main() {
     "1712304 1388072 6538 29603/36432",
   )
 
+  unknown = Deal { hands: [hands[0], []], board_size: 5 }
+  parts = holdem.shares_by_combination(unknown).players[0].combinations.map(each => each.1)
+  check(
+    "aces against any hand, by combination",
+    "{parts.sum(part => part.deals)} {parts.sum(part => part.wins)} {parts.sum(part => part.ties)}",
+    "2097572400 1781508418 11402312",
+  )
+
   var unlike = poker.rules(7)
   unlike.combinations.insert(6, poker.high("unlike run", [Part.run(4)], :different))
   refusal = "{showdown.compile(unlike).row_count()}" catch e { "{e}" }

@@ -1,6 +1,9 @@
-import showdown { Deal, DealError, PlayerWinnings, Table, Winnings }
+import big { Nat }
+import random { Rng }
+import showdown { Card, Deal, DealError, PlayerWinnings, Table, Winnings }
 import ../poker
-import ./odds { pairs_only }
+import ./games { Scale }
+import ./odds { full_hands, pairs_only }
 
 fn deal_of(table: Table, hands: [Str], board: Str, board_size: Size) -> Deal {
   Deal { hands: hands.map(hand => table.cards(hand)), board: table.cards(board), board_size }
@@ -62,4 +65,131 @@ test "a showdown is refused where its shares are" {
     expect table.shares(deal) fails reason
     expect table.shares_by_combination(deal) fails reason
   }
+}
+
+fn nat(number: Int) -> Nat { Nat.from_u64(u64(number)) }
+
+// Checks that each player's parts add up to their share, and that they end with each combination as
+// often as the odds of their own cards say.
+pub fn expect_consistent(table: Table, deal: Deal) {
+  (breakdown, outcome) = (table.shares_by_combination(deal), table.shares(deal))
+  expect (breakdown.deal_count, breakdown.players.size) == (outcome.deal_count, deal.hands.size)
+  for at, player in breakdown.players {
+    parts = player.combinations.map(each => each.1) + [player.nothing]
+    share = outcome.shares[at]
+    expect (parts.sum(part => part.wins), parts.sum(part => part.ties)) == (share.wins, share.ties)
+
+    var sum = nat(0), unit = nat(1)
+    for part in parts {
+      sum = sum.mul(part.fraction.denominator).add(part.fraction.numerator.mul(unit))
+      unit = unit.mul(part.fraction.denominator)
+    }
+
+    expect sum.mul(share.fraction.denominator) == share.fraction.numerator.mul(unit)
+
+    others = (deal.hands[..at] + deal.hands[at + 1..]).flatten()
+    odds = table.odds(deal.hands[at] + deal.board, deal.dead + others)
+    for position, chance in odds.combinations.map(each => each.1) + [odds.nothing] {
+      expect i128(parts[position].deals) * odds.way_count == i128(chance.count) * outcome.deal_count
+    }
+  }
+}
+
+fn without(cards: [Card], taken: [Card]) -> List<Card> {
+  var left = copy cards
+  for card in taken {
+    _ = left.remove(left.find(card) else panic("it's one of the cards"))
+  }
+
+  left
+}
+
+// Lists the players' full hands in each way to deal the physical cards.
+fn showdowns(deal: Deal, undealt: [Card], hand_size: Int) -> List<List<List<Card>>> {
+  if deal.board.size < deal.board_size {
+    return full_hands(deal.board, undealt, deal.board_size).flat_map(board => {
+      showdowns(Deal { ..deal, board }, without(undealt, board[deal.board.size..]), hand_size)
+    })
+  }
+
+  first = deal.hands.first() else return [[]]
+  full_hands(first + deal.board, undealt, hand_size).flat_map(hand => {
+    left = without(undealt, hand[first.size + deal.board_size..])
+    showdowns(Deal { ..deal, hands: deal.hands[1..] }, left, hand_size).map(rest => [hand] + rest)
+  })
+}
+
+// Deals everything, and then takes cards back while there are few enough ways to deal them.
+fn random_deal(edit rng: Rng, table: Table, players: Int, board_size: Int) -> (Deal, List<Card>) {
+  var dead = table.deck(), undealt = List<Card>()
+  rng.shuffle(edit dead)
+  hands = List.filled_by(players, _ => dead.split_off(dead.size - (table.hand_size() - board_size)))
+  var deal = Deal { hands, board: dead.split_off(dead.size - board_size), board_size, dead }
+  for _ in 0..rng.below(30) {
+    var wider = copy deal
+    holder = rng.below(players + 4)
+    edit cards = if holder < players {
+      wider.hands[holder]
+    } else if holder == players {
+      wider.board
+    } else {
+      wider.dead
+    }
+
+    card = cards.pop() else continue
+    if table.deal_count(wider) > 300 { continue }
+    deal = wider
+    undealt.push(card)
+  }
+
+  (deal, undealt)
+}
+
+// With at most four players, every share of one deal is a whole number of twelfths.
+data Count { deals: Int = 0, wins: Int = 0, ties: Int = 0, twelfths: Int = 0 }
+
+fn expect_winnings(won: Winnings, count: Count, deal_count: Int) {
+  expect (won.deals, won.wins, won.ties) == (count.deals, count.wins, count.ties)
+  common = count.twelfths.gcd(12 * deal_count)
+  expect won.fraction.numerator == nat(count.twelfths / common)
+  expect won.fraction.denominator == nat(12 * deal_count / common)
+}
+
+test "in any game, each deal counts once, under the combination that each player is shown" (
+  seed: u32,
+  is_like_poker: Bool,
+) {
+  set_time_limit(120s)
+  var rng = random.new(seed)
+  rules = games.random_game(edit rng, each(Scale.all), is_like_poker)
+  table = showdown.compile(rules)
+  (players, board_size) = (1 + rng.below(4), rng.below(rules.hand_size + 1))
+  if table.deck().size < board_size + players * (rules.hand_size - board_size) { return }
+
+  (deal, undealt) = random_deal(edit rng, table, players, board_size)
+  all = showdowns(deal, undealt, rules.hand_size)
+  var counts = Map<(Int, Text?), Count>()
+  for hands in all {
+    strengths = hands.map(hand => table.strength(hand))
+    for player, hand in hands {
+      edit count = counts.get_or_insert((player, table.best_selection(hand)?.combination), Count {})
+      count.deals += 1
+      if strengths.any(other => other > strengths[player]) { continue }
+      equals = strengths.count(other => other == strengths[player])
+      count.twelfths += 12 / equals
+      if equals == 1 { count.wins += 1 } else { count.ties += 1 }
+    }
+  }
+
+  breakdown = table.shares_by_combination(deal)
+  expect breakdown.deal_count == all.size
+  for at, player in breakdown.players {
+    expect player.combinations.map(each => each.0) == rules.combinations.map(each => each.name)
+    expect_winnings(player.nothing, counts.get((at, none)) else Count {}, all.size)
+    for (name, won) in player.combinations {
+      expect_winnings(won, counts.get((at, name)) else Count {}, all.size)
+    }
+  }
+
+  expect_consistent(table, deal)
 }

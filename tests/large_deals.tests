@@ -3,6 +3,7 @@ import random { Rng }
 import showdown { Card, Deal, Deck, Part, Rules, State, Table, Wild }
 import ../poker
 import ../core/pot { Pot }
+import ./breakdowns
 import ./games { Limits, Scale }
 
 // A card that's still to come, for the players in from..to.
@@ -78,6 +79,7 @@ fn compare(
   var pot = Pot(players), left: List<Card?> = undealt.map(card => card)
   deal_plainly(table, states, draws, edit left, 0, edit pot)
   expect table.shares(deal).shares == pot.shares()
+  breakdowns.expect_consistent(table, deal)
 }
 
 test "hands that are short get the plain dealer's shares" (seed: u32) {

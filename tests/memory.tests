@@ -137,4 +137,5 @@ test "whatever is left to deal, the memory only grows in step with the players" 
 
   limits = tasks.Limits { memory: players * 8000 }
   expect tasks.isolated(limits, () => table.shares(deal)).shares.size == players
+  expect tasks.isolated(limits, () => table.shares_by_combination(deal)).players.size == players
 }

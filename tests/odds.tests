@@ -142,7 +142,7 @@ fn random_draw(edit rng: Rng, table: Table) -> Draw {
 }
 
 // Lists each set of the physical cards that finishes the hand.
-fn full_hands(held: [Card], undealt: [Card], hand_size: Int) -> List<List<Card>> {
+pub fn full_hands(held: [Card], undealt: [Card], hand_size: Int) -> List<List<Card>> {
   if held.size == hand_size { return [held] }
 
   var hands = List<List<Card>>()

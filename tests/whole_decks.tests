@@ -4,6 +4,7 @@ import big { Nat }
 import random
 import showdown { Deal, Deck, Part, Rules }
 import ../poker
+import ./breakdowns
 
 fn nat(number: Int) -> Nat { Nat.from_u64(u64(number)) }
 
@@ -41,11 +42,13 @@ test "any deal of up to 2^56 ways is counted, however little of the deck it leav
   all = ways(sizes, cards)
   if all.compare(nat(1 << 56)) > 0 {
     expect table.shares(deal) fails :too_many_deals
+    expect table.shares_by_combination(deal) fails :too_many_deals
     return
   }
 
   outcome = table.shares(deal)
   expect nat(outcome.deal_count) == all and table.deal_count(deal) == outcome.deal_count
+  breakdowns.expect_consistent(table, deal)
 
   // A player whose cards are all low loses, unless everyone's are.
   lows = ways(sizes[..2], cards - highs).mul(ways(sizes[2..], cards - hand_size))
