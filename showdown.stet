@@ -236,6 +236,7 @@ inline fn Table.write_strengths(self, hands: [Card], edit strengths: [Strength])
 // number that no hand has may get any answer.
 pub fn Table.combination(self, strength: Strength) -> Str? {
   claim never panics
+  claim if strength == 0 { result is none }
 
   @selector.name_of(strength)
 }
@@ -273,6 +274,13 @@ pub inline fn Table.add(self, state: State, card: Card) -> State {
 // Counts the ways to finish a hand, by the combination and by the strength that it ends with. Dead
 // cards can't be dealt. It refuses what `shares` would, if this were the only hand.
 pub fn Table.odds(self, held: [Card], dead: [Card] = []) -> Odds fails DealError {
+  claim succeeds == deals.can_be_counted(odds.alone(held, dead), @catalog, @machine.hand_size)
+  claim if succeeds {
+    result.way_count == deals.ways_to_finish(odds.alone(held, dead), @catalog, @machine.hand_size)
+  }
+
+  claim if succeeds { odds.adds_up(result) and odds.follows(result, @selector) }
+
   Drawing(held, dead, @catalog, @machine).odds(@machine, @selector)
 }
 
@@ -285,13 +293,19 @@ pub fn Table.odds_of_making(
   dead: [Card] = [],
   memory_limit: Size = default_memory_limit,
 ) -> Overlaps fails DealError | RulesError {
+  claim (fails DealError(_))
+    == not deals.can_be_counted(odds.alone(held, dead), @catalog, @machine.hand_size)
+  claim if succeeds {
+    result.way_count == deals.ways_to_finish(odds.alone(held, dead), @catalog, @machine.hand_size)
+  }
+
   drawing = Drawing(held, dead, @catalog, @machine)
   var combinations = List<(Text, Chance)>()
   for position, name in @selector.combinations {
     var spending = Budget(memory_limit)
-    var alone = @selector.patterns_of(position, edit spending)
-    alone.push(patterns.worthless(@catalog, position))
-    all_views = views.list_views(alone, @catalog, @selector.stand_ins, edit spending)
+    var own = @selector.patterns_of(position, edit spending)
+    own.push(patterns.worthless(@catalog, position))
+    all_views = views.list_views(own, @catalog, @selector.stand_ins, edit spending)
     table = smaller_machine(all_views, @catalog, @selector.stand_ins, @hand_size(), spending)
     spending.spend(table.byte_count())
     combinations.push((name, drawing.chance_to_make(table, edit spending)))

@@ -42,6 +42,11 @@ Clerk is Judge {
 }
 
 pub fn play_out(deal: Deal, catalog: Catalog, machine: Machine, selector: Selector) -> Breakdown {
+  claim succeeds == deals.can_be_counted(deal, catalog, machine.hand_size)
+  claim if succeeds {
+    result.deal_count == deals.ways_to_finish(deal, catalog, machine.hand_size)
+  }
+
   deal_count = deals.count(deal, catalog, machine)
   piles = endings.in_fastest_order(deals.undealt_piles(deal, catalog))
   dealer = Dealer(deal, machine, deals.plan_draws(deal, machine.hand_size, piles), piles)

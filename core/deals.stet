@@ -87,9 +87,10 @@ const parallel_parts = 64
 const max_paired_piles = 512
 
 // Each group of draws takes any set of the cards that the groups before it left.
-spec fn Deal.ways_to_finish(self, catalog: Catalog, hand_size: Int) -> Int {
-  undealt = catalog.copies.sum() - @hands.sum(hand => hand.size) - @board.size - @dead.size
-  ways_to_draw(@group_sizes(hand_size), undealt)
+pub spec fn ways_to_finish(deal: Deal, catalog: Catalog, hand_size: Int) -> Int {
+  undealt =
+    catalog.copies.sum() - deal.hands.sum(hand => hand.size) - deal.board.size - deal.dead.size
+  ways_to_draw(deal.group_sizes(hand_size), undealt)
 }
 
 spec fn Deal.group_sizes(self, hand_size: Int) -> [Int] {
@@ -106,24 +107,24 @@ spec fn ways_to_draw(sizes: [Int], undealt: Int) -> Int {
   choose(undealt, size) * ways_to_draw(sizes[1..], undealt - size)
 }
 
-spec fn Deal.can_be_counted(self, catalog: Catalog, hand_size: Int) -> Bool {
-  @hands.size > 0
-    and are_from(catalog.id, @known_cards())
-    and can_supply(catalog.copies, @known_cards())
-    and 0 < @ways_to_finish(catalog, hand_size) <= 1 << 56
+pub spec fn can_be_counted(deal: Deal, catalog: Catalog, hand_size: Int) -> Bool {
+  deal.hands.size > 0
+    and are_from(catalog.id, deal.known_cards())
+    and can_supply(catalog.copies, deal.known_cards())
+    and 0 < ways_to_finish(deal, catalog, hand_size) <= 1 << 56
 }
 
 pub fn count(deal: Deal, catalog: Catalog, machine: Machine) -> Int {
-  claim succeeds == deal.can_be_counted(catalog, machine.hand_size)
-  claim if succeeds { result == deal.ways_to_finish(catalog, machine.hand_size) }
+  claim succeeds == can_be_counted(deal, catalog, machine.hand_size)
+  claim if succeeds { result == ways_to_finish(deal, catalog, machine.hand_size) }
 
   count_ways(plan_draws(deal, machine.hand_size, undealt_piles(deal, catalog)))
 }
 
 pub fn play_out(deal: Deal, catalog: Catalog, machine: Machine) -> Outcome {
-  claim succeeds == deal.can_be_counted(catalog, machine.hand_size)
+  claim succeeds == can_be_counted(deal, catalog, machine.hand_size)
   claim if succeeds {
-    result.deal_count == deal.ways_to_finish(catalog, machine.hand_size)
+    result.deal_count == ways_to_finish(deal, catalog, machine.hand_size)
   }
 
   piles = undealt_piles(deal, catalog)
@@ -281,6 +282,7 @@ pub fn Dealer.new(
   take piles: List<Pile>,
 ) -> Dealer {
   board_draws = deal.board_size - deal.board.size
+  on_board = machine.add_all(machine.start(), deal.board)
   hand_draws = draws[board_draws..]
   last_draws = hand_draws.count(draw => draw.from == hand_draws.last()?.from)
   Dealer {
@@ -289,7 +291,7 @@ pub fn Dealer.new(
     last_start: draws.size - last_draws,
     draws,
     piles,
-    states: deal.hands.map(hand => machine.add_all(machine.start(), hand + deal.board)),
+    states: deal.hands.map(hand => machine.add_all(on_board, hand)),
   }
 }
 

@@ -80,6 +80,21 @@ pub inline fn Pot.record(edit self, strengths: [Strength], deals: Size) {
 // Does what `record` does, but each player's wins go to the account that's listed for them.
 pub inline fn Pot.record_in(edit self, accounts: [Int], strengths: [Strength], deals: Size) {
   require strengths.size == @tallies.size, accounts.size == strengths.size, strengths.size > 0
+  proved require every player, account in accounts {
+    0 <= account < @account_count and every earlier in 0..player { accounts[earlier] != account }
+  }
+
+  claim every count in 1..=strengths.size {
+    (every player, account in accounts {
+      @won(count, account)
+        == (old self).won(count, account) + deals * credit_for(strengths, count, player)
+    })
+      and every account in 0..@account_count {
+        accounts.has(account) or @won(count, account) == (old self).won(count, account)
+      }
+  }
+
+  claim @tallies.size == strengths.size and @account_count == old @account_count
 
   best = best_of(strengths)
   winners = strengths.count(strength => strength == best)
@@ -87,7 +102,7 @@ pub inline fn Pot.record_in(edit self, accounts: [Int], strengths: [Strength], d
   edit tally = @tallies[winners - 1]
   if tally.won.is_empty() { tally.won = List.filled(@account_count, 0) }
   tally.deals += deals
-  for player, strength in strengths { tally.won[accounts[player]] += deals * Int(strength == best) }
+  credit_in(edit tally.won, accounts, strengths, best, deals)
 }
 
 // Counts deals that differ only in the strength of the player `last`, which is behind the best of
@@ -198,6 +213,40 @@ inline fn credit(edit won: [Size], strengths: [Strength], best: Strength, deals:
   for player, strength in strengths { won[player] += deals * Int(strength == best) }
 }
 
+inline fn credit_in(
+  edit won: [Size],
+  accounts: [Int],
+  strengths: [Strength],
+  best: Strength,
+  deals: Size,
+) {
+  proved require accounts.size == strengths.size and every player, account in accounts {
+    0 <= account < won.size and every earlier in 0..player { accounts[earlier] != account }
+  }
+
+  spec before = old won
+  claim won.sum() == before.sum() + deals * strengths.count(strength => strength == best)
+  claim every player, account in accounts {
+    won[account] == before[account] + if strengths[player] == best { deals } else { 0 }
+  }
+
+  claim every account in 0..won.size { accounts.has(account) or won[account] == before[account] }
+
+  for player, strength in strengths {
+    invariant won.sum() == before.sum() + deals * strengths[..player].count(each => each == best)
+    invariant every other, account in accounts {
+      won[account]
+        == before[account] + if other < player and strengths[other] == best { deals } else { 0 }
+    }
+
+    invariant every account in 0..won.size {
+      accounts.has(account) or won[account] == before[account]
+    }
+
+    won[accounts[player]] += deals * Int(strength == best)
+  }
+}
+
 // Is 1 if the player is one of exactly this many winners, and otherwise 0.
 pub spec fn credit_for(strengths: [Strength], winners: Int, player: Int) -> Int {
   if strengths.get(player) is some(own)
@@ -228,8 +277,14 @@ pub fn Pot.shares(self) -> List<Share> {
   }
 
   claim every account, share in result {
-    share.wins == @won(1, account)
-      and share.ties == @tallies[1..].sum(tally => tally.won.get(account) else 0)
+    share.wins == @won(1, account) and share.ties == @ties(account, size)
+  }
+
+  prove every account in 0..@account_count {
+    size == 0
+      or @ties(account, size) == @tallies[1..size].sum(tally => tally.won.get(account) else 0)
+  } by {
+    ties_by_tally(self, account, size)
   }
 
   (parts, whole) = @divide()
@@ -240,15 +295,20 @@ pub fn Pot.shares(self) -> List<Share> {
   })
 }
 
+// In how many deals an account has one of several winners, of whom there are at most this many.
+pub spec fn Pot.ties(self, account: Int, most: Int) -> Int {
+  if most <= 1 { 0 } else { @ties(account, most - 1) + @won(most, account) }
+}
+
 // A prize of this many chips can be split evenly among any number of winners, up to `most`.
-spec fn chips_in_prize(most: Int) -> Int {
+pub spec fn chips_in_prize(most: Int) -> Int {
   claim result > 0
 
   if most <= 0 { 1 } else { most * chips_in_prize(most - 1) }
 }
 
 // How many of those an account takes, in the deals that have at most that many winners.
-spec fn Pot.chips_won(self, account: Int, most: Int) -> Int {
+pub spec fn Pot.chips_won(self, account: Int, most: Int) -> Int {
   if most <= 0 { return 0 }
   @chips_won(account, most - 1) * most + @won(most, account) * (chips_in_prize(most) / most)
 }

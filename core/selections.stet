@@ -27,6 +27,7 @@ pub type Selector {
   // By each card's index, where it's sorted. Wild cards come last.
   sort_keys: List<u32>,
 }
+  claim @positions.size > 0 and @positions[0] == @combinations.size
 
 // A pattern, whose slots start at `from`. It's simple if no card fits two slots that differ, unless
 // the card is wild.
@@ -77,6 +78,7 @@ pub fn Selector.new(
 
 pub fn Selector.name_of(self, strength: Strength) -> Str? {
   claim never panics
+  claim if strength == 0 { result is none }
 
   try @combinations.get(try @positions.get(strength))
 }
