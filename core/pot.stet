@@ -233,14 +233,9 @@ inline fn credit_in(
   claim every account in 0..won.size { accounts.has(account) or won[account] == before[account] }
 
   for player, strength in strengths {
-    invariant won.sum() == before.sum() + deals * strengths[..player].count(each => each == best)
     invariant every other, account in accounts {
       won[account]
         == before[account] + if other < player and strengths[other] == best { deals } else { 0 }
-    }
-
-    invariant every account in 0..won.size {
-      accounts.has(account) or won[account] == before[account]
     }
 
     won[accounts[player]] += deals * Int(strength == best)
@@ -278,13 +273,6 @@ pub fn Pot.shares(self) -> List<Share> {
 
   claim every account, share in result {
     share.wins == @won(1, account) and share.ties == @ties(account, size)
-  }
-
-  prove every account in 0..@account_count {
-    size == 0
-      or @ties(account, size) == @tallies[1..size].sum(tally => tally.won.get(account) else 0)
-  } by {
-    ties_by_tally(self, account, size)
   }
 
   (parts, whole) = @divide()

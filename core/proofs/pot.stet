@@ -35,15 +35,6 @@ proof fn chips_add_up(pot: Pot, most: Int, count: Int) {
   if count > 0 { chips_add_up(pot, most, count - 1) }
 }
 
-proof fn ties_by_tally(pot: Pot, account: Int, most: Int) {
-  require 0 <= account < pot.account_count, 0 <= most <= pot.tallies.size
-
-  claim most == 0
-    or pot.ties(account, most) == pot.tallies[1..most].sum(tally => tally.won.get(account) else 0)
-
-  if most > 1 { ties_by_tally(pot, account, most - 1) }
-}
-
 // `marks` has 1 for the best of the other players, and 0, 1 or 2 for the last.
 proof fn same_winners(
   real: [Strength],
