@@ -59,6 +59,8 @@ spec fn Ledger.adds(
 }
 
 pub fn Ledger.new(player_count: Size, combination_count: Size) -> Ledger {
+  claim result.pot.deals() == 0 and every deals in result.deals { deals == 0 }
+
   width = combination_count + 1
   Ledger {
     width,

@@ -37,6 +37,7 @@ test "five-card poker has the well-known odds" {
   expect counts(odds.combinations)
     == [0, 40, 624, 3744, 5108, 10_200, 54_912, 123_552, 1_098_240, 1_302_540]
   expect "{odds.combinations[8].1.fraction} {odds.nothing.fraction}" == "352/833 0"
+  expect odds.nothing.fraction.to_float() == 0.0
 
   (strongest, ways) = odds.strengths[0]
   expect ways == 4 and table.combination(strongest) == "straight flush"
