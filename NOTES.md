@@ -1,7 +1,13 @@
 # Notes
 
 ## Open questions
-None.
+1. **What should be shown when there aren't enough cards to go round?** Five kings of four suits have to
+   repeat one, and rule 2 outranks the ticket on wild cards. So the hand is still five of a kind, with as
+   few repeats as it can have. Kh and four deuces show the deuces as four different kings, one being Kh.
+2. **Is another wild card worth playing to avoid a repeat?** I've assumed so, since the ticket rules out
+   repeats. With two red jokers and no tie-breakers, Kh Kd Qc shows three queens, and not three kings.
+3. **May two copies of a wild card both be shown as themselves?** I've assumed not, since no two wild
+   cards may be the same. If Ah is wild in two decks, Ac Ah Ah shows one Ah as Ad or As.
 
 The owner has settled these, and README.md gives each as a limit:
 - A wild card may stand for a card that the hand holds.
@@ -30,6 +36,7 @@ The owner has settled these, and README.md gives each as a limit:
 12. The odds of a hand, and what wins at a showdown, refuse just what the same deal's shares would,
     with the same errors. The ways to make each combination may also be `too_large`.
 13. No answer depends on the number of cores.
+14. I'm shown the same cards in whatever order I get them.
 
 ## Other rules
 - Hands that make no combination tie with each other, so they split the prize if nobody makes one.
@@ -49,9 +56,10 @@ The owner has settled these, and README.md gives each as a limit:
   rules: a set is whole or missing, and a run is a shorter run, which is compared from its top down.
 - A kicker that the hand holds is left out if that makes it stronger, as it can where a suit breaks
   ties. One that breaks no tie is still shown, unless it's a wild card.
-- `best_selection` gives the same cards for any order of the hand, and no best selection has fewer wild
-  cards. It prefers to show a wild card in a suit that the hand doesn't hold, but may miss one under a
-  rule about suits, and may show two wild cards as the same card.
+- No two wild cards are shown as the same rank and suit, and one that stands in for another card isn't
+  shown as one that the hand holds, played or not. Each breach of either is a repeat. No best selection
+  has fewer repeats than the one that's shown, or as few and fewer wild cards.
+- A card that's in any `Wild` counts as a wild card there, even where it's played as itself.
 - A hand or a deal that has both a card from another deck and too many copies of a card is refused for
   the first reason. A hand of the wrong size is refused for its size.
 - `cards` splits at spaces, so a name such as "Red Joker" can only be found by `card`.
