@@ -5,7 +5,7 @@ part proofs/selections
 import ./budget { Budget }
 import ./cards { Card, Catalog }
 import ./machine { Strength }
-import ./patterns { Pattern, Slot, list_bytes }
+import ./patterns { Pattern, Slot, SuitSet, list_bytes }
 import ./rules { Wild, may_play_as }
 import ./wilds { StandIns, allowed_by_name }
 
@@ -40,6 +40,9 @@ const max_cards = 64
 
 // Has the position in the hand of each slot's card.
 type Chosen = [u8; max_cards]
+
+// Has the suit that each slot's card is shown as.
+type ShownSuits = [u8; max_cards]
 
 // The patterns have to be in order of strength.
 pub fn Selector.new(
@@ -129,7 +132,7 @@ pub simd fn Selector.select(self, catalog: Catalog, hand: [Card], strength: Stre
     if @follows(wilds, catalog) { is_legal(result, hand, wilds, catalog) }
   }
 
-  var all_keys = u32(0), chosen: Chosen = [0; max_cards]
+  var all_keys = u32(0), chosen: Chosen = [0; max_cards], suits: ShownSuits = [0; max_cards]
   for card in hand { all_keys |= @sort_keys[card.index] }
 
   combination = @positions[strength]
@@ -143,12 +146,13 @@ pub simd fn Selector.select(self, catalog: Catalog, hand: [Card], strength: Stre
     }
 
     if not is_filled { continue }
-    wild_count = chosen[..slots.size].count(at => @sort_keys[hand[at].index] >= first_wild_key)
+    wild_count = chosen[..slots.size].count(at => @is_wild(hand[at]))
     if wild_count >= fewest_wilds { continue }
 
+    @choose_suits(slots, combination, hand, chosen, edit suits)
     plays = List.filled_by(
       slots.size,
-      at => @play(catalog, hand[chosen[at]], slots[at], combination, hand),
+      at => @play(catalog, hand[chosen[at]], slots[at].rank, suits[at], combination),
     )
     prove every play in plays {
       plays.count(other => other.card == play.card) <= hand.count(card => card == play.card)
@@ -168,15 +172,16 @@ inline fn Selector.play(
   self,
   catalog: Catalog,
   card: Card,
-  slot: Slot,
+  rank: Int,
+  suit: Int,
   combination: Int,
-  hand: [Card],
 ) -> Play {
   require 0 <= combination < @combinations.size
 
+  spec is_allowed = catalog.has(card) and @stand_ins.allows(card, rank, suit, combination)
   claim result.card == card
   claim every wilds: List<Wild> {
-    if @follows(wilds, catalog) and catalog.has(card) and @stand_ins.fits(card, slot, combination) {
+    if @follows(wilds, catalog) and is_allowed {
       may_play_as(
         wilds,
         catalog.names.list[card.index],
@@ -187,15 +192,9 @@ inline fn Selector.play(
     }
   }
 
-  suit = if slot.takes_as_itself(card) {
-    Int(card.suit)
-  } else {
-    @wild_suit(card, slot, combination, hand)
-  }
-
-  play = Play { card, rank: catalog.ranks.list[slot.rank], suit: catalog.suits.list[suit] }
+  play = Play { card, rank: catalog.ranks.list[rank], suit: catalog.suits.list[suit] }
   prove every wilds: List<Wild> {
-    if @follows(wilds, catalog) and catalog.has(card) and @stand_ins.fits(card, slot, combination) {
+    if @follows(wilds, catalog) and is_allowed {
       may_play_as(
         wilds,
         catalog.names.list[card.index],
@@ -205,11 +204,13 @@ inline fn Selector.play(
       )
     }
   } by {
-    allowed_by_name(@stand_ins, wilds, catalog, @combinations, card, slot.rank, suit, combination)
+    allowed_by_name(@stand_ins, wilds, catalog, @combinations, card, rank, suit, combination)
   }
 
   play
 }
+
+inline fn Selector.is_wild(self, card: Card) -> Bool { @sort_keys[card.index] >= first_wild_key }
 
 // Whether the first `count` slots have different cards of a hand of this size.
 spec fn are_different(chosen: Chosen, count: Int, hand_size: Int) -> Bool {
@@ -302,7 +303,7 @@ simd fn Selector.fill(
     }
 
     var all = own
-    if @sort_keys[card.index] >= first_wild_key {
+    if @is_wild(card) {
       for at, slot in slots {
         invariant every bit in 0..max_cards {
           if has_bit(all, bit) {
@@ -427,19 +428,35 @@ fn Matching.place(edit self, card: u8, edit chosen: Chosen) -> Bool {
   false
 }
 
-// Where a wild card has a choice, it's shown as a card that the hand doesn't hold.
-fn Selector.wild_suit(self, card: Card, slot: Slot, combination: Int, hand: [Card]) -> Int {
-  claim if @stand_ins.fits(card, slot, combination) {
-    @stand_ins.allows(card, slot.rank, result, combination)
+// Shows each card as itself if that fits its slot. Where a wild card has a choice, it's shown as a
+// card that the hand doesn't hold, and that no earlier wild card is shown as.
+inline fn Selector.choose_suits(
+  self,
+  slots: [Slot],
+  combination: Int,
+  hand: [Card],
+  chosen: Chosen,
+  edit suits: ShownSuits,
+) {
+  for at, slot in slots {
+    card = hand[chosen[at]]
+    if slot.takes_as_itself(card) {
+      suits[at] = card.suit
+      continue
+    }
+
+    allowed = @stand_ins.suits_for(card, slot, combination)
+    var free = allowed & ~held_suits(hand, slot.rank)
+    for earlier in 0..at {
+      free &= ~(u64(slots[earlier].rank == slot.rank) << suits[earlier])
+    }
+
+    suits[at] = u8((if free != 0 { free } else { allowed }).trailing_zeros())
   }
+}
 
-  allowed = @stand_ins.suits_for(card, slot, combination)
-  var unheld = allowed
-  for held in hand {
-    invariant unheld & ~allowed == 0
-
-    unheld &= ~(u64(held.place == slot.rank) << held.suit)
-  }
-
-  (if unheld != 0 { unheld } else { allowed }).trailing_zeros()
+fn held_suits(hand: [Card], rank: Int) -> SuitSet {
+  var suits: SuitSet = 0
+  for card in hand { suits |= u64(card.place == rank) << card.suit }
+  suits
 }

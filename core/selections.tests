@@ -23,11 +23,14 @@ fn PlainSelector.select(self, catalog: Catalog, hand: [Card], strength: Strength
   for pattern in @patterns[@patterns.partition_point(each => each.strength < strength)..] {
     if pattern.strength != strength { break }
     chosen = @fill(pattern, cards) else continue
-    plays = List.filled_by(chosen.size, at => {
-      (card, slot) = (chosen[at], pattern.slots[at])
-      suit = @suit_to_play(card, slot, pattern.combination, cards)
-      Play { card, rank: catalog.ranks.list[slot.rank], suit: catalog.suits.list[suit] }
-    })
+    var plays = List<Play>()
+    for at, card in chosen {
+      slot = pattern.slots[at]
+      rank = catalog.ranks.list[slot.rank]
+      shown = plays.filter(play => play.rank == rank).map(play => catalog.suits.position(play.suit))
+      suit = @suit_to_play(card, slot, pattern.combination, cards, shown)
+      plays.push(Play { card, rank, suit: catalog.suits.list[suit] })
+    }
 
     found.push(Selection { combination: @combinations[pattern.combination], strength, plays })
   }
@@ -75,8 +78,15 @@ fn PlainMatching.place(edit self, card: Int, edit is_tried: [Bool]) -> Bool {
   false
 }
 
-// Where a wild card has a choice, it's shown as a card that the hand doesn't hold.
-fn PlainSelector.suit_to_play(self, card: Card, slot: Slot, combination: Int, hand: [Card]) -> Int {
+// Where a wild card has a choice, it's shown as a card that isn't held or already shown.
+fn PlainSelector.suit_to_play(
+  self,
+  card: Card,
+  slot: Slot,
+  combination: Int,
+  hand: [Card],
+  shown: [Int],
+) -> Int {
   if slot.takes_as_itself(card) { return card.suit }
 
   List
@@ -88,7 +98,9 @@ fn PlainSelector.suit_to_play(self, card: Card, slot: Slot, combination: Int, ha
           combination,
         )
       )
-      .min_by(suit => hand.any(held => held.place == slot.rank and held.suit == suit))
+      .min_by(
+        suit => shown.has(suit) or hand.any(held => held.place == slot.rank and held.suit == suit)
+      )
     else panic("a card is only matched with a slot that it can fill")
 }
 
