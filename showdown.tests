@@ -145,7 +145,7 @@ test "a selection says what each wild card stands for" {
   table = with_joker([Wild { cards: ["*", "9c"] }])
   expect table.shown("* Kc Kd Jh Th") == "three of a kind: Kc Kd *=Kh Jh Th"
   expect table.shown("* 9c Kc Qc Jc") == "straight flush: 9c=Ac Kc Qc Jc *=Tc"
-  expect table.shown("9c 9d 9h 9s *") == "five of a kind: 9d 9h 9s 9c *=9c"
+  expect table.shown("9c 9d 9h 9s *") == "five of a kind: 9d 9h 9s 9c *=9d"
 }
 
 test "a wild card gives up a slot that only another can fill" {

@@ -6,6 +6,7 @@ import ./budget { Budget }
 import ./cards { Card, Catalog }
 import ./machine { Strength }
 import ./patterns { Pattern, Slot, SuitSet, list_bytes }
+import ./repeats
 import ./rules { Wild, may_play_as }
 import ./wilds { StandIns, allowed_by_name }
 
@@ -125,7 +126,8 @@ pub spec fn is_legal(selection: Selection, hand: [Card], wilds: [Wild], catalog:
 
 // The strength has to be the hand's own, and not 0. Cards are tried in the order of their keys,
 // which makes the answer the same for any order of the hand, and fills a pattern with the fewest
-// wild cards. Several patterns may have the same strength, and the one that needs fewest is shown.
+// wild cards. Several patterns may have the same strength. The one that's shown has the fewest
+// repeats, as repeats.stet counts them, and then the fewest wild cards.
 pub simd fn Selector.select(self, catalog: Catalog, hand: [Card], strength: Strength) -> Selection {
   claim result.strength == strength and @name_of(strength) == result.combination
   claim every wilds: List<Wild> {
@@ -136,7 +138,7 @@ pub simd fn Selector.select(self, catalog: Catalog, hand: [Card], strength: Stre
   for card in hand { all_keys |= @sort_keys[card.index] }
 
   combination = @positions[strength]
-  var best: Selection? = none, fewest_wilds = max_cards + 1
+  var best: Selection? = none, fewest = (Int.max_value(), 0)
   for entry in @entries[@first_of[strength]..@first_of[Int(strength) + 1]] {
     slots = @slots[entry.from..][..entry.size]
     is_filled = if entry.is_simple and all_keys < first_wild_key {
@@ -146,10 +148,15 @@ pub simd fn Selector.select(self, catalog: Catalog, hand: [Card], strength: Stre
     }
 
     if not is_filled { continue }
-    wild_count = chosen[..slots.size].count(at => @is_wild(hand[at]))
-    if wild_count >= fewest_wilds { continue }
+    var repeat_count = 0, wild_count = @count_wilds(hand, chosen[..slots.size])
+    if (repeat_count, wild_count) >= fewest { continue }
 
-    @choose_suits(slots, combination, hand, chosen, edit suits)
+    if not @choose_suits(slots, combination, hand, chosen, edit suits) {
+      repeat_count = @rearrange(slots, combination, hand, edit chosen, edit suits)
+      wild_count = @count_wilds(hand, chosen[..slots.size])
+      if (repeat_count, wild_count) >= fewest { continue }
+    }
+
     plays = List.filled_by(
       slots.size,
       at => @play(catalog, hand[chosen[at]], slots[at].rank, suits[at], combination),
@@ -161,7 +168,7 @@ pub simd fn Selector.select(self, catalog: Catalog, hand: [Card], strength: Stre
     }
 
     best = Selection { combination: @combinations[combination], strength, plays }
-    fewest_wilds = wild_count
+    fewest = (repeat_count, wild_count)
     if wild_count == 0 { break }
   }
 
@@ -211,6 +218,10 @@ inline fn Selector.play(
 }
 
 inline fn Selector.is_wild(self, card: Card) -> Bool { @sort_keys[card.index] >= first_wild_key }
+
+inline fn Selector.count_wilds(self, hand: [Card], positions: [u8]) -> Int {
+  positions.count(at => @is_wild(hand[at]))
+}
 
 // Whether the first `count` slots have different cards of a hand of this size.
 spec fn are_different(chosen: Chosen, count: Int, hand_size: Int) -> Bool {
@@ -428,8 +439,8 @@ fn Matching.place(edit self, card: u8, edit chosen: Chosen) -> Bool {
   false
 }
 
-// Shows each card as itself if that fits its slot. Where a wild card has a choice, it's shown as a
-// card that the hand doesn't hold, and that no earlier wild card is shown as.
+// Shows each card as itself if that fits its slot, and otherwise in the lowest suit that isn't a
+// repeat. That does for most hands, and this returns false where it doesn't.
 inline fn Selector.choose_suits(
   self,
   slots: [Slot],
@@ -437,26 +448,53 @@ inline fn Selector.choose_suits(
   hand: [Card],
   chosen: Chosen,
   edit suits: ShownSuits,
-) {
+) -> Bool {
   for at, slot in slots {
     card = hand[chosen[at]]
-    if slot.takes_as_itself(card) {
+    if not @is_wild(card) {
       suits[at] = card.suit
       continue
     }
 
-    allowed = @stand_ins.suits_for(card, slot, combination)
-    var free = allowed & ~held_suits(hand, slot.rank)
-    for earlier in 0..at {
-      free &= ~(u64(slots[earlier].rank == slot.rank) << suits[earlier])
+    var free = if slot.takes_as_itself(card) {
+      u64(1) << card.suit
+    } else {
+      @stand_ins.suits_for(card, slot, combination) & ~held_suits(hand, slot.rank)
     }
 
-    suits[at] = u8((if free != 0 { free } else { allowed }).trailing_zeros())
+    for earlier in 0..at {
+      is_rival = slots[earlier].rank == slot.rank and @is_wild(hand[chosen[earlier]])
+      free &= ~(u64(is_rival) << suits[earlier])
+    }
+
+    if free == 0 { return false }
+    suits[at] = u8(free.trailing_zeros())
   }
+
+  true
 }
 
 fn held_suits(hand: [Card], rank: Int) -> SuitSet {
   var suits: SuitSet = 0
   for card in hand { suits |= u64(card.place == rank) << card.suit }
   suits
+}
+
+// Chooses both the cards and their suits again, and returns how many repeats couldn't be helped.
+fn Selector.rearrange(
+  self,
+  slots: [Slot],
+  combination: Int,
+  hand: [Card],
+  edit chosen: Chosen,
+  edit suits: ShownSuits,
+) -> Int {
+  arrangement = repeats.arrange(slots, combination, hand, @stand_ins)
+  for at in 0..slots.size {
+    showing = arrangement.showings[at]
+    chosen[at] = u8(showing.position)
+    suits[at] = u8(showing.suit)
+  }
+
+  arrangement.repeats
 }

@@ -1,6 +1,8 @@
-// Compares the selector with a plain one, which has to show the very same cards.
+// Compares the selector with a plain one, which has to show the very same cards unless it would
+// repeat one. tests/strength.tests checks those hands against the model.
 import random
 import ../tests/games { Scale }
+import ../tests/model { Face }
 import ./budget { Budget }
 import ./names { Names }
 import ./patterns { list_patterns }
@@ -104,7 +106,7 @@ fn PlainSelector.suit_to_play(
     else panic("a card is only matched with a slot that it can fill")
 }
 
-test "in any game, the cards that are shown are the plain selector's" (
+test "in any game, the cards that are shown are the plain selector's, unless it repeats one" (
   seed: u32,
   has_flushes: Bool,
 ) {
@@ -127,7 +129,17 @@ test "in any game, the cards that are shown are the plain selector's" (
   for _ in 0..20 {
     hand = rng.sample(catalog.all_cards(), rules.hand_size)
     best = plain.patterns.last_where(pattern => plain.fill(pattern, hand) is not none) else continue
-    expect selector.select(catalog, hand, best.strength)
-      == plain.select(catalog, hand, best.strength)
+    found = selector.select(catalog, hand, best.strength)
+    expected = plain.select(catalog, hand, best.strength)
+    expect found.combination == expected.combination and found.strength == expected.strength
+
+    plays = expected.plays.map(play => model.Play {
+      card: catalog.name(play.card),
+      face: Face { rank: play.rank, suit: play.suit },
+    })
+
+    if model.repeat_count(rules, hand.map(card => copy catalog.name(card)), plays) == 0 {
+      expect found == expected
+    }
   }
 }

@@ -85,6 +85,22 @@ fn may_follow(
   true
 }
 
+// A card of the hand, and what it's played as.
+pub data Play { card: Text, face: Face }
+
+// Counts the times that a wild card is shown as the same card as an earlier one, or stands in for a
+// card that the hand holds.
+pub fn repeat_count(rules: Rules, hand: [Text], plays: [Play]) -> Int {
+  wilds = plays.filter(play => is_wild(rules, play.card))
+  twins = wilds.size - Set.of(wilds.map(play => copy play.face)).size
+  twins + wilds.count(play => {
+    shown = play.face.rank + play.face.suit
+    shown != play.card and hand.has(shown)
+  })
+}
+
+pub fn is_wild(rules: Rules, card: Text) -> Bool { rules.wilds.any(wild => wild.cards.has(card)) }
+
 // Everything that a card may be played as.
 pub fn faces_of(rules: Rules, combination: Combination, card: Text) -> List<Face> {
   all_faces(rules.deck).filter(face => {

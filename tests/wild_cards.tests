@@ -1,5 +1,5 @@
 // Each wild card is shown as a card of its own.
-import showdown { Card, Copies, Deck, HandSize, Rules, Table, Wild }
+import showdown { Card, Combination, Copies, Deck, HandSize, Part, Rules, Table, Wild }
 import ../poker
 
 fn deuces_wild(copies: Copies) -> Table {
@@ -61,4 +61,59 @@ test "a second deck doesn't make room for twins" {
 test "two copies of a joker are shown as different cards" {
   expect shown(poker_with(7, [Wild { cards: ["*"] }]), "8d 8s * * Ad Ts 5h")
     == "four of a kind: 8d 8s *=8c *=8h Ad"
+}
+
+test "a wild card leaves a suit for one that has no other" {
+  table = poker_with(5, [Wild { cards: ["*"] }, Wild { cards: ["B"], suits: :only(["c", "s"]) }])
+  expect shown(table, "Kh Ks * B 7d") == "four of a kind: Kh Ks *=Kd B=Kc 7d"
+}
+
+test "a wild card takes another rank where that's as strong" {
+  table = showdown.compile(Rules {
+    deck: Deck { ranks: ["1", "2", "3", "4", "5"], suits: ["r", "g", "b", "y"], jokers: ["*"] },
+    hand_size: 3,
+    combinations: [
+      Combination { name: "flush", parts: [Part.any_cards(3)], suits: :same, tie_breakers: [] },
+    ],
+    wilds: [Wild { cards: ["*"] }],
+  })
+
+  expect shown(table, "1r 2r *") == "flush: *=3r 2r 1r"
+}
+
+test "a wild card that could only be a repeat is left out for one that needn't be" {
+  table = showdown.compile(Rules {
+    deck: Deck { ..poker.rules(3).deck, jokers: ["H", "*"] },
+    hand_size: 3,
+    combinations: [poker.high("pair", [Part.of_a_kind(2)])],
+    wilds: [Wild { cards: ["H"], suits: :only(["h"]) }, Wild { cards: ["*"], suits: :only(["s"]) }],
+  })
+
+  expect shown(table, "Ah H *") == "pair: Ah *=As"
+}
+
+test "five of a kind from four suits is still shown, with just one repeat" {
+  table = deuces_wild(1)
+  expect shown(table, "Kc Kd Kh Ks 2c") == "five of a kind: Kc Kd Kh Ks 2c=Kc"
+  expect shown(table, "Kh 2c 2d 2h 2s") == "five of a kind: Kh 2c=Kc 2d=Kd 2h=Ks 2s=Kh"
+  expect shown(deuces_wild(2), "2c 2c 2d 2h 2s") == "five of a kind: 2c=Ac 2c=Ad 2d=Ah 2h=As 2s=Ac"
+}
+
+test "another wild card is played if that avoids a repeat" {
+  table = showdown.compile(Rules {
+    deck: Deck { ..poker.rules(5).deck, jokers: ["R"], exceptions: [("R", 2)] },
+    hand_size: 5,
+    combinations: [Combination { name: "three", parts: [Part.of_a_kind(3)], tie_breakers: [] }],
+    wilds: [Wild { cards: ["R"], suits: :only(["d", "h"]) }],
+  })
+
+  expect shown(table, "Kh Kd Qc R R") == "three: Qc R=Qd R=Qh"
+}
+
+test "two copies of a wild card are only both themselves if nothing else is free" {
+  var rules = Rules { ..poker.rules(5), wilds: [Wild { cards: ["Ah"] }] }
+  rules.deck.copies = 2
+  table = showdown.compile(rules)
+  expect shown(table, "Ac Ah Ah 9s 4d") == "three of a kind: Ac Ah Ah=Ad 9s 4d"
+  expect shown(table, "Ac Ad As Ah Ah") == "five of a kind: Ac Ad As Ah Ah"
 }

@@ -1,0 +1,143 @@
+// Fills a pattern so that its wild cards repeat as few cards as they can. It's a repeat for a wild
+// card to be shown as the same card as an earlier one, or to stand in for one that the hand holds.
+//
+// Which cards are played, in which slots and as which suits all affect each other. So this finds
+// the cheapest flow from the cards, through the faces that they may be shown as, to the slots.
+import graph { Network }
+import ./cards { Card }
+import ./patterns { Slot }
+import ./wilds { StandIns }
+
+// The card at a position in the hand, and the suit that it's shown as.
+pub data Showing { position: Int, suit: Int }
+
+// Has a showing for each slot.
+pub data Arrangement { showings: List<Showing>, repeats: Int }
+
+// A hand has at most 64 cards, so each of these outweighs all that are below it. Where a repeat
+// can't be helped, the last two choose a wild card as itself, and then as a card that's held.
+const repeat_cost: u32 = 1 << 21
+const wild_cost: u32 = 1 << 14
+const stand_in_cost: u32 = 1 << 7
+const twin_cost: u32 = 1
+
+const source = 0
+const sink = 1
+
+// A rank and a suit. Wild cards reach its node through a gate, where only the first goes free.
+data Face { rank: Int, suit: Int, gate: Int, node: Int }
+
+// An edge between a face and a card or a slot, which is given by its position.
+data Link { edge: Int, face: Int, position: Int }
+
+// A network that's being built.
+type Routes {
+  node_count: Size = sink + 1,
+  edges: List<(Int, Int)> = [],
+  capacities: List<u32> = [],
+  costs: List<u32> = [],
+}
+
+fn Routes.add_node(edit self) -> Int {
+  @node_count += 1
+  @node_count - 1
+}
+
+// Returns the edge's number.
+fn Routes.add_edge(edit self, from: Int, to: Int, capacity: Int, cost: u32 = 0) -> Int {
+  @edges.push((from, to))
+  @capacities.push(u32(capacity))
+  @costs.push(cost)
+  @edges.size - 1
+}
+
+// The hand has to be able to fill the slots. Its order doesn't affect which cards are shown.
+pub fn arrange(slots: [Slot], combination: Int, hand: [Card], stand_ins: StandIns) -> Arrangement {
+  var routes = Routes {}
+  (faces, to_slots) = routes.add_slots(slots)
+  from_cards = routes.add_cards(faces, combination, hand, stand_ins)
+  network = Network.from_edges(routes.node_count, routes.edges) else panic("each end is a node")
+  flow = network.min_cost_flow(source, sink, routes.capacities, routes.costs, slots.size)
+
+  // Each card that flows into a face takes the first empty slot that the face flows on to.
+  var left = copy flow.edge_flows, showings = List<Showing?>.filled(slots.size, none)
+  for card in from_cards {
+    if left[card.edge] == 0 { continue }
+    slot = to_slots.first_where(
+      link => link.face == card.face and left[link.edge] > 0 and showings[link.position] is none
+    ) else panic("what flows into a face flows out")
+
+    left[slot.edge] -= 1
+    showings[slot.position] = Showing { position: card.position, suit: faces[card.face].suit }
+  }
+
+  Arrangement {
+    showings: showings.map(showing => showing else panic("the hand can fill the slots")),
+    repeats: Int(flow.cost(routes.costs) / repeat_cost),
+  }
+}
+
+// Adds the slots and the faces that they take. Slots that are alike share their edges, so that they
+// can be filled in order, with the wild cards last.
+fn Routes.add_slots(edit self, slots: [Slot]) -> (List<Face>, List<Link>) {
+  var faces = List<Face>(), links = List<Link>()
+  for position, slot in slots {
+    if slots[..position].find(slot) is some(first) {
+      alike = links.filter(link => link.position == first)
+      links.append(alike.map(link => Link { ..link, position }))
+      continue
+    }
+
+    node = @add_node()
+    _ = @add_edge(node, sink, slots.count(other => other == slot))
+    for suit in 0..64 {
+      if not slot.takes(suit) { continue }
+      face = faces.find_where(each => each.rank == slot.rank and each.suit == suit) else faces.size
+      if face == faces.size { faces.push(@add_face(slot.rank, suit, slots.size)) }
+      links.push(Link { edge: @add_edge(faces[face].node, node, slots.size), face, position })
+    }
+  }
+
+  (faces, links)
+}
+
+fn Routes.add_face(edit self, rank: Int, suit: Int, capacity: Int) -> Face {
+  face = Face { rank, suit, gate: @add_node(), node: @add_node() }
+  _ = @add_edge(face.gate, face.node, 1)
+  _ = @add_edge(face.gate, face.node, capacity, repeat_cost + twin_cost)
+  face
+}
+
+// Adds the cards in an order that isn't the hand's, with the wild ones last.
+fn Routes.add_cards(
+  edit self,
+  faces: [Face],
+  combination: Int,
+  hand: [Card],
+  stand_ins: StandIns,
+) -> List<Link> {
+  var positions = List.filled_by(hand.size, position => position), links = List<Link>()
+  positions.sort_by(position => (stand_ins.is_wild(hand[position]), hand[position].index))
+  for position in positions {
+    (card, node) = (hand[position], @add_node())
+    is_wild = stand_ins.is_wild(card)
+    _ = @add_edge(source, node, 1, if is_wild { wild_cost } else { 0 })
+    for at, face in faces {
+      exactly = Slot { rank: face.rank, suits: u64(1) << face.suit }
+      if not stand_ins.can_fill(card, exactly, combination) { continue }
+
+      cost: u32 = if exactly.takes_as_itself(card) {
+        0
+      } else if hand.any(held => exactly.takes_as_itself(held)) {
+        stand_in_cost + repeat_cost
+      } else {
+        stand_in_cost
+      }
+
+      edge = @add_edge(node, if is_wild { face.gate } else { face.node }, 1, cost)
+      links.push(Link { edge, face: at, position })
+    }
+  }
+
+  links
+}
