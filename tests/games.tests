@@ -77,6 +77,24 @@ pub fn random_rules(edit rng: Rng, limits: Limits = Limits {}) -> Rules {
   rules
 }
 
+// A small game in which most hands have several wild cards, which compete for the same few suits.
+pub fn random_wild_game(edit rng: Rng) -> Rules {
+  limits = Limits { ranks: (1, 3), suits: (2, 4), hand_size: (2, 4), cards_per_rank: 4 }
+  var rules = random_rules(edit rng, limits)
+  rules.deck.jokers.push("wild")
+  rules.deck.exceptions.push(("wild", 1 + rng.below(3)))
+  for card in rules.deck.jokers + rng.sample(card_names(rules.deck), 2) {
+    rules.wilds.push(Wild {
+      cards: [card],
+      ranks: random_allowed(edit rng, rules.deck.ranks, 0.2),
+      suits: random_allowed(edit rng, rules.deck.suits, 0.5),
+    })
+  }
+
+  rules.hand_size += rng.below(2)
+  rules
+}
+
 // Each combination either ignores suits or needs one, and whole ranks are wild, as in poker.
 pub fn random_flush_rules(edit rng: Rng, limits: Limits = Limits {}) -> Rules {
   var rules = random_rules(edit rng, limits)

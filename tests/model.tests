@@ -99,6 +99,52 @@ pub fn repeat_count(rules: Rules, hand: [Text], plays: [Play]) -> Int {
   })
 }
 
+// A selection's repeats, and then its wild cards. The least is the one to show.
+pub fn clutter(rules: Rules, hand: [Text], plays: [Play]) -> (Int, Int) {
+  (repeat_count(rules, hand, plays), plays.count(play => is_wild(rules, play.card)))
+}
+
+// What a search for a tidier selection has to match, and has to beat.
+data Goal { hand: List<Text>, value: Value, clutter: (Int, Int) }
+
+// Whether the hand has a selection that's just as good as this one, and has less clutter.
+pub fn has_tidier(rules: Rules, combination: Combination, hand: [Text], plays: [Play]) -> Bool {
+  value = value_of(rules, combination, plays.map(play => copy play.face)) else panic("it's legal")
+  goal = Goal { hand, value, clutter: clutter(rules, hand, plays) }
+  options = hand.map(card => faces_of(rules, combination, card).map(face => Play { card, face }))
+  allowed_counts(combination.parts)
+    .any(counts => can_reach(rules, combination, counts, goal, [], options))
+}
+
+// `unused` has the ways to play each card that's left. Another card never takes clutter away.
+fn can_reach(
+  rules: Rules,
+  combination: Combination,
+  counts: Counts,
+  goal: Goal,
+  chosen: [Play],
+  unused: [List<Play>],
+) -> Bool {
+  if clutter(rules, goal.hand, chosen) >= goal.clutter { return false }
+  faces = chosen.map(play => copy play.face)
+  if chosen.size == card_count(combination, counts) {
+    return value_with(rules, combination, counts, faces) == goal.value
+  }
+
+  for at, plays in unused {
+    if unused[..at].has(plays) { continue }
+    others = unused[..at] + unused[at + 1..]
+    for play in plays {
+      if may_follow(rules, combination, counts, faces, play.face)
+          and can_reach(rules, combination, counts, goal, chosen + [play], others) {
+        return true
+      }
+    }
+  }
+
+  false
+}
+
 pub fn is_wild(rules: Rules, card: Text) -> Bool { rules.wilds.any(wild => wild.cards.has(card)) }
 
 // Everything that a card may be played as.

@@ -1,7 +1,7 @@
-import random
-import showdown { Card, Rules, State, Strength, Table }
+import random { Rng }
+import showdown { Card, Combination, Rules, Selection, State, Strength, Table }
 import ./games { Scale }
-import ./model { Face, Value }
+import ./model { Face, Play, Value }
 
 fn names_of(table: Table, cards: [Card]) -> List<Text> { cards.map(card => copy table.name(card)) }
 
@@ -66,13 +66,19 @@ test "looking up many hands at once gives each its own strength" (
   expect table.strengths(hands.join([])) == hands.map(hand => table.strength(hand))
 }
 
-test "in any game, the cards that are shown are a best legal selection" (
-  seed: u32,
-  is_like_poker: Bool,
-) {
-  set_time_limit(120s)  // The model is slow on a hand of wild cards.
-  var rng = random.new(seed)
-  rules = games.random_game(edit rng, each(Scale.all), is_like_poker)
+fn plays_of(table: Table, selection: Selection) -> List<Play> {
+  selection.plays.map(play => Play {
+    card: table.name(play.card),
+    face: Face { rank: play.rank, suit: play.suit },
+  })
+}
+
+fn combination_of(rules: Rules, selection: Selection) -> Combination {
+  rules.combinations.first_where(each => each.name == selection.combination)
+    else panic("the combination is one of the game's")
+}
+
+fn expect_best_and_legal(rules: Rules, edit rng: Rng) {
   table = showdown.compile(rules)
   if table.deck().size < rules.hand_size { return }
 
@@ -85,8 +91,7 @@ test "in any game, the cards that are shown are a best legal selection" (
       continue
     }
 
-    combination = rules.combinations.first_where(each => each.name == selection.combination)
-      else panic("the combination is one of the game's")
+    combination = combination_of(rules, selection)
     faces = selection.plays.map(play => Face { rank: play.rank, suit: play.suit })
     expect model.value_of(rules, combination, faces) == best
     expect selection.strength == table.strength(hand)
@@ -98,51 +103,54 @@ test "in any game, the cards that are shown are a best legal selection" (
   }
 }
 
-fn is_wild(rules: Rules, card: Text) -> Bool { rules.wilds.any(wild => wild.cards.has(card)) }
-
-// Lists each different way to choose this many of the cards, which have to be sorted.
-fn choices_of(cards: [Text], count: Int) -> List<List<Text>> {
-  if count == 0 { return [[]] }
-
-  var choices = List<List<Text>>()
-  for at, card in cards {
-    if at > 0 and cards[at - 1] == card { continue }
-    for rest in choices_of(cards[at + 1..], count - 1) { choices.push([card] + rest) }
-  }
-
-  choices
-}
-
-test "in any game, no best selection has fewer wild cards than the one that's shown" (
+test "in any game, the cards that are shown are a best legal selection" (
   seed: u32,
   is_like_poker: Bool,
 ) {
   set_time_limit(120s)  // The model is slow on a hand of wild cards.
   var rng = random.new(seed)
-  rules = games.random_game(edit rng, each(Scale.all), is_like_poker)
+  expect_best_and_legal(games.random_game(edit rng, each(Scale.all), is_like_poker), edit rng)
+}
+
+test "with many wild cards, those that are shown are a best legal selection" (seed: u32) {
+  set_time_limit(120s)
+  var rng = random.new(seed)
+  expect_best_and_legal(games.random_wild_game(edit rng), edit rng)
+}
+
+fn expect_tidiest(rules: Rules, edit rng: Rng) {
   table = showdown.compile(rules)
   if table.deck().size < rules.hand_size { return }
 
   for _ in 0..12 {
     hand = rng.sample(table.deck(), rules.hand_size)
     selection = table.best_selection(hand) else continue
-    used = selection.plays.count(play => is_wild(rules, table.name(play.card)))
-    if used == 0 { continue }
+    expect table.best_selection(rng.sample(hand, hand.size)) == selection
 
     // No other combination could be as strong, so the model needn't try them.
-    alone = Rules {
-      ..rules,
-      combinations: rules.combinations.filter(each => each.name == selection.combination),
-    }
-
-    faces = selection.plays.map(play => Face { rank: play.rank, suit: play.suit })
-    best = model.value_of(alone, alone.combinations[0], faces) else panic("it's a combination")
-    names = names_of(table, hand).sorted()
-    others = names.filter(card => not is_wild(rules, card))
-    for fewer in choices_of(names.filter(card => is_wild(rules, card)), used - 1) {
-      expect model.best_value(alone, others + fewer) < best
-    }
+    combination = combination_of(rules, selection)
+    expect not model.has_tidier(
+      rules,
+      combination,
+      names_of(table, hand),
+      plays_of(table, selection),
+    )
   }
+}
+
+test "in any game, no best selection has fewer repeats, or as few and fewer wild cards" (
+  seed: u32,
+  is_like_poker: Bool,
+) {
+  set_time_limit(120s)  // The model is slow on a hand of wild cards.
+  var rng = random.new(seed)
+  expect_tidiest(games.random_game(edit rng, each(Scale.all), is_like_poker), edit rng)
+}
+
+test "with many wild cards, no best selection is tidier than the one that's shown" (seed: u32) {
+  set_time_limit(120s)
+  var rng = random.new(seed)
+  for _ in 0..4 { expect_tidiest(games.random_wild_game(edit rng), edit rng) }
 }
 
 // Deals every sequence of cards, and keeps the strength of each hand by its sorted cards.
