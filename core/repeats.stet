@@ -5,7 +5,7 @@
 // the cheapest flow from the cards, through the faces that they may be shown as, to the slots.
 import graph { Network }
 import ./cards { Card }
-import ./patterns { Slot }
+import ./patterns { Slot, SuitSet }
 import ./wilds { StandIns }
 
 // The card at a position in the hand, and the suit that it's shown as.
@@ -140,4 +140,43 @@ fn Routes.add_cards(
   }
 
   links
+}
+
+// Returns a number of repeats that no arrangement gets below, far sooner than `arrange` could. That
+// matters where thousands of patterns tie, and all of them have a repeat.
+pub fn at_least(slots: [Slot], combination: Int, hand: [Card], stand_ins: StandIns) -> Int {
+  var repeats = 0
+  for at, slot in slots {
+    if slots[..at].any(earlier => earlier.rank == slot.rank) { continue }
+
+    // Treats all the slots of a rank as one that takes any of their suits.
+    var merged = copy slot, unfilled = 0
+    for other in slots {
+      if other.rank != slot.rank { continue }
+      merged.suits |= other.suits
+      unfilled += 1
+    }
+
+    held = held_suits(hand, slot.rank)
+    var free: SuitSet = 0
+    for card in hand {
+      is_own = merged.takes_as_itself(card)
+      if stand_ins.is_wild(card) {
+        free |= (stand_ins.suits_for(card, merged, combination) & ~held)
+          | (u64(is_own) << card.suit)
+      } else if is_own {
+        unfilled -= 1
+      }
+    }
+
+    repeats += max(unfilled - free.count_ones(), 0)
+  }
+
+  repeats
+}
+
+pub fn held_suits(hand: [Card], rank: Int) -> SuitSet {
+  var suits: SuitSet = 0
+  for card in hand { suits |= u64(card.place == rank) << card.suit }
+  suits
 }

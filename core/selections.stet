@@ -5,8 +5,8 @@ part proofs/selections
 import ./budget { Budget }
 import ./cards { Card, Catalog }
 import ./machine { Strength }
-import ./patterns { Pattern, Slot, SuitSet, list_bytes }
-import ./repeats
+import ./patterns { Pattern, Slot, list_bytes }
+import ./repeats { held_suits }
 import ./rules { Wild, may_play_as }
 import ./wilds { StandIns, allowed_by_name }
 
@@ -152,6 +152,9 @@ pub simd fn Selector.select(self, catalog: Catalog, hand: [Card], strength: Stre
     if (repeat_count, wild_count) >= fewest { continue }
 
     if not @choose_suits(slots, combination, hand, chosen, edit suits) {
+      unavoidable = repeats.at_least(slots, combination, hand, @stand_ins)
+      if (unavoidable, wild_count) >= fewest { continue }
+
       repeat_count = @rearrange(slots, combination, hand, edit chosen, edit suits)
       wild_count = @count_wilds(hand, chosen[..slots.size])
       if (repeat_count, wild_count) >= fewest { continue }
@@ -472,12 +475,6 @@ inline fn Selector.choose_suits(
   }
 
   true
-}
-
-fn held_suits(hand: [Card], rank: Int) -> SuitSet {
-  var suits: SuitSet = 0
-  for card in hand { suits |= u64(card.place == rank) << card.suit }
-  suits
 }
 
 // Chooses both the cards and their suits again, and returns how many repeats couldn't be helped.
