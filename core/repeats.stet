@@ -11,6 +11,16 @@ import ./wilds { StandIns }
 // The card at a position in the hand, and the suit that it's shown as.
 pub data Showing { position: Int, suit: Int }
 
+pub spec fn Showing.is_allowed(
+  self,
+  rank: Int,
+  combination: Int,
+  hand: [Card],
+  stand_ins: StandIns,
+) -> Bool {
+  0 <= @position < hand.size and stand_ins.allows(hand[@position], rank, @suit, combination)
+}
+
 // Has a showing for each slot.
 pub data Arrangement { showings: List<Showing>, repeats: Int }
 
@@ -29,6 +39,24 @@ data Face { rank: Int, suit: Int, gate: Int, node: Int }
 
 // An edge between a face and a card or a slot, which is given by its position.
 data Link { edge: Int, face: Int, position: Int }
+
+spec fn Link.has_rank_of(self, faces: [Face], slots: [Slot]) -> Bool {
+  0 <= @face < faces.size
+    and 0 <= @position < slots.size
+    and faces[@face].rank == slots[@position].rank
+}
+
+spec fn Link.is_allowed(
+  self,
+  faces: [Face],
+  combination: Int,
+  hand: [Card],
+  stand_ins: StandIns,
+) -> Bool {
+  0 <= @face < faces.size
+    and 0 <= @position < hand.size
+    and stand_ins.allows(hand[@position], faces[@face].rank, faces[@face].suit, combination)
+}
 
 // A network that's being built.
 type Routes {
@@ -53,6 +81,12 @@ fn Routes.add_edge(edit self, from: Int, to: Int, capacity: Int, cost: u32 = 0) 
 
 // The hand has to be able to fill the slots. Its order doesn't affect which cards are shown.
 pub fn arrange(slots: [Slot], combination: Int, hand: [Card], stand_ins: StandIns) -> Arrangement {
+  // Each slot has a card of its own, which the designer lets be played that way.
+  claim result.showings.size == slots.size and every at, showing in result.showings {
+    showing.is_allowed(slots[at].rank, combination, hand, stand_ins)
+      and every earlier in 0..at { result.showings[earlier].position != showing.position }
+  }
+
   var routes = Routes {}
   (faces, to_slots) = routes.add_slots(slots)
   from_cards = routes.add_cards(faces, combination, hand, stand_ins)
@@ -62,7 +96,17 @@ pub fn arrange(slots: [Slot], combination: Int, hand: [Card], stand_ins: StandIn
   // Each card that flows into a face takes the first empty slot that the face flows on to.
   var left = copy flow.edge_flows, showings = List<Showing?>.filled(slots.size, none)
   for card in from_cards {
+    invariant showings.size == slots.size and every at, each in showings {
+      if each is some(showing) {
+        showing.is_allowed(slots[at].rank, combination, hand, stand_ins)
+          and every other in 0..showings.size {
+            other == at or showings[other]?.position != showing.position
+          }
+      }
+    }
+
     if left[card.edge] == 0 { continue }
+    if showings.any(each => each?.position == card.position) { panic("a card flows to one face") }
     slot = to_slots.first_where(
       link => link.face == card.face and left[link.edge] > 0 and showings[link.position] is none
     ) else panic("what flows into a face flows out")
@@ -80,8 +124,12 @@ pub fn arrange(slots: [Slot], combination: Int, hand: [Card], stand_ins: StandIn
 // Adds the slots and the faces that they take. Slots that are alike share their edges, so that they
 // can be filled in order, with the wild cards last.
 fn Routes.add_slots(edit self, slots: [Slot]) -> (List<Face>, List<Link>) {
+  claim every link in result.1 { link.has_rank_of(result.0, slots) }
+
   var faces = List<Face>(), links = List<Link>()
   for position, slot in slots {
+    invariant every link in links { link.has_rank_of(faces, slots) }
+
     if slots[..position].find(slot) is some(first) {
       alike = links.filter(link => link.position == first)
       links.append(alike.map(link => Link { ..link, position }))
@@ -91,6 +139,8 @@ fn Routes.add_slots(edit self, slots: [Slot]) -> (List<Face>, List<Link>) {
     node = @add_node()
     _ = @add_edge(node, sink, slots.count(other => other == slot))
     for suit in 0..64 {
+      invariant every link in links { link.has_rank_of(faces, slots) }
+
       if not slot.takes(suit) { continue }
       face = faces.find_where(each => each.rank == slot.rank and each.suit == suit) else faces.size
       if face == faces.size { faces.push(@add_face(slot.rank, suit, slots.size)) }
@@ -116,13 +166,19 @@ fn Routes.add_cards(
   hand: [Card],
   stand_ins: StandIns,
 ) -> List<Link> {
+  claim every link in result { link.is_allowed(faces, combination, hand, stand_ins) }
+
   var positions = List.filled_by(hand.size, position => position), links = List<Link>()
   positions.sort_by(position => (stand_ins.is_wild(hand[position]), hand[position].index))
   for position in positions {
+    invariant every link in links { link.is_allowed(faces, combination, hand, stand_ins) }
+
     (card, node) = (hand[position], @add_node())
     is_wild = stand_ins.is_wild(card)
     _ = @add_edge(source, node, 1, if is_wild { wild_cost } else { 0 })
     for at, face in faces {
+      invariant every link in links { link.is_allowed(faces, combination, hand, stand_ins) }
+
       exactly = Slot { rank: face.rank, suits: u64(1) << face.suit }
       if not stand_ins.can_fill(card, exactly, combination) { continue }
 

@@ -442,6 +442,21 @@ fn Matching.place(edit self, card: u8, edit chosen: Chosen) -> Bool {
   false
 }
 
+// Whether each slot's card may be played as the slot's rank, in the suit that it's shown as.
+spec fn Selector.allows(
+  self,
+  slots: [Slot],
+  combination: Int,
+  hand: [Card],
+  chosen: Chosen,
+  suits: ShownSuits,
+) -> Bool {
+  slots.size <= max_cards and every at, slot in slots {
+    chosen[at] < hand.size
+      and @stand_ins.allows(hand[chosen[at]], slot.rank, suits[at], combination)
+  }
+}
+
 // Shows each card as itself if that fits its slot, and otherwise in the lowest suit that isn't a
 // repeat. That does for most hands, and this returns false where it doesn't.
 inline fn Selector.choose_suits(
@@ -452,9 +467,15 @@ inline fn Selector.choose_suits(
   chosen: Chosen,
   edit suits: ShownSuits,
 ) -> Bool {
+  require slots.size <= max_cards
+
+  claim if result { @allows(slots, combination, hand, chosen, suits) }
+
   for at, slot in slots {
+    invariant @allows(slots[..at], combination, hand, chosen, suits)
+
     card = hand[chosen[at]]
-    if not @is_wild(card) {
+    if slot.takes_as_itself(card) and not @is_wild(card) {
       suits[at] = card.suit
       continue
     }
@@ -466,6 +487,10 @@ inline fn Selector.choose_suits(
     }
 
     for earlier in 0..at {
+      invariant every suit in 0..64 {
+        if has_bit(free, suit) { @stand_ins.allows(card, slot.rank, suit, combination) }
+      }
+
       is_rival = slots[earlier].rank == slot.rank and @is_wild(hand[chosen[earlier]])
       free &= ~(u64(is_rival) << suits[earlier])
     }
@@ -486,9 +511,18 @@ fn Selector.rearrange(
   edit chosen: Chosen,
   edit suits: ShownSuits,
 ) -> Int {
+  require hand.size <= max_cards, slots.size <= max_cards
+
+  claim are_different(chosen, slots.size, hand.size)
+    and @allows(slots, combination, hand, chosen, suits)
+
   arrangement = repeats.arrange(slots, combination, hand, @stand_ins)
-  for at in 0..slots.size {
-    showing = arrangement.showings[at]
+  for at, showing in arrangement.showings {
+    invariant every done in 0..at {
+      chosen[done] == arrangement.showings[done].position
+        and suits[done] == arrangement.showings[done].suit
+    }
+
     chosen[at] = u8(showing.position)
     suits[at] = u8(showing.suit)
   }
