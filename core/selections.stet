@@ -151,7 +151,8 @@ pub simd fn Selector.select(self, catalog: Catalog, hand: [Card], strength: Stre
     var repeat_count = 0, wild_count = @count_wilds(hand, chosen[..slots.size])
     if (repeat_count, wild_count) >= fewest { continue }
 
-    if not @choose_suits(slots, combination, hand, chosen, edit suits) {
+    has_wilds = wild_count > 0
+    if has_wilds and not @choose_suits(slots, combination, hand, chosen, edit suits) {
       unavoidable = repeats.at_least(slots, combination, hand, @stand_ins)
       if (unavoidable, wild_count) >= fewest { continue }
 
@@ -160,10 +161,17 @@ pub simd fn Selector.select(self, catalog: Catalog, hand: [Card], strength: Stre
       if (repeat_count, wild_count) >= fewest { continue }
     }
 
-    plays = List.filled_by(
-      slots.size,
-      at => @play(catalog, hand[chosen[at]], slots[at].rank, suits[at], combination),
-    )
+    plays = List.filled_by(slots.size, at => {
+      card = hand[chosen[at]]
+      @play(
+        catalog,
+        card,
+        slots[at].rank,
+        if has_wilds { suits[at] } else { card.suit },
+        combination,
+      )
+    })
+
     prove every play in plays {
       plays.count(other => other.card == play.card) <= hand.count(card => card == play.card)
     } by {
@@ -273,6 +281,13 @@ spec fn is_own(card: Card, slot: Slot) -> Bool {
   card.place == slot.rank and has_bit(slot.suits, card.suit)
 }
 
+// Only a wild card fits as anything but itself.
+spec fn Selector.fits(self, card: Card, slot: Slot, combination: Int) -> Bool {
+  card.index < @sort_keys.size
+    and @stand_ins.fits(card, slot, combination)
+    and (@is_wild(card) or is_own(card, slot))
+}
+
 // Gives each slot a different card of the hand.
 type Matching {
   // For each card, the slots that it fills as itself, which it prefers, and then all that it fills.
@@ -292,7 +307,7 @@ simd fn Selector.fill(
 
   claim if result {
     are_different(chosen, slots.size, hand.size)
-      and every at, slot in slots { @stand_ins.fits(hand[chosen[at]], slot, combination) }
+      and every at, slot in slots { @fits(hand[chosen[at]], slot, combination) }
   }
 
   var matching = Matching {}, fillable = u64(0)
@@ -300,9 +315,7 @@ simd fn Selector.fill(
     invariant every other in 0..max_cards {
       every at in 0..max_cards {
         if may_take(matching.options, other, at) {
-          other < position
-            and at < slots.size
-            and @stand_ins.fits(hand[other], slots[at], combination)
+          other < position and at < slots.size and @fits(hand[other], slots[at], combination)
         }
       }
     }
