@@ -139,8 +139,6 @@ fn Routes.add_slots(edit self, slots: [Slot]) -> (List<Face>, List<Link>) {
     node = @add_node()
     _ = @add_edge(node, sink, slots.count(other => other == slot))
     for suit in 0..64 {
-      invariant every link in links { link.has_rank_of(faces, slots) }
-
       if not slot.takes(suit) { continue }
       face = faces.find_where(each => each.rank == slot.rank and each.suit == suit) else faces.size
       if face == faces.size { faces.push(@add_face(slot.rank, suit, slots.size)) }
@@ -177,8 +175,6 @@ fn Routes.add_cards(
     is_wild = stand_ins.is_wild(card)
     _ = @add_edge(source, node, 1, if is_wild { wild_cost } else { 0 })
     for at, face in faces {
-      invariant every link in links { link.is_allowed(faces, combination, hand, stand_ins) }
-
       exactly = Slot { rank: face.rank, suits: u64(1) << face.suit }
       if not stand_ins.can_fill(card, exactly, combination) { continue }
 

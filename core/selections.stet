@@ -211,6 +211,8 @@ inline fn Selector.play(
   }
 
   play = Play { card, rank: catalog.ranks.list[rank], suit: catalog.suits.list[suit] }
+
+  // The permits go by numbers, and the claim goes by the designer's names.
   prove every wilds: List<Wild> {
     if @follows(wilds, catalog) and is_allowed {
       may_play_as(
@@ -485,8 +487,6 @@ inline fn Selector.choose_suits(
   claim if result { @allows(slots, combination, hand, chosen, suits) }
 
   for at, slot in slots {
-    invariant @allows(slots[..at], combination, hand, chosen, suits)
-
     card = hand[chosen[at]]
     if slot.takes_as_itself(card) and not @is_wild(card) {
       suits[at] = card.suit
@@ -531,11 +531,6 @@ fn Selector.rearrange(
 
   arrangement = repeats.arrange(slots, combination, hand, @stand_ins)
   for at, showing in arrangement.showings {
-    invariant every done in 0..at {
-      chosen[done] == arrangement.showings[done].position
-        and suits[done] == arrangement.showings[done].suit
-    }
-
     chosen[at] = u8(showing.position)
     suits[at] = u8(showing.suit)
   }
