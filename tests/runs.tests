@@ -1,0 +1,64 @@
+// A rank is never kept out of a run just because the run order doesn't list it.
+import showdown { Rules, Table }
+import ../poker
+
+fn names(text: Str) -> List<Text> { text.words().map(name => copy name) }
+
+fn poker_with_order(run_order: Str) -> Rules {
+  Rules { ..poker.rules(5), run_order: names(run_order) }
+}
+
+fn verdict(rules: Rules) -> Text {
+  _ = showdown.compile(rules) catch e { return "{e}" }
+  "compiles"
+}
+
+fn lacks(rank: Str) -> Text {
+  "the run order lacks the rank \"{rank}\", which a run allows"
+}
+
+fn made_by(table: Table, hand: Str) -> Str? { table.combination(table.strength(table.cards(hand))) }
+
+// Counts the straights and the straight flushes of a fresh deck.
+fn straights(table: Table) -> (Int, Int) {
+  odds = table.odds([])
+  (odds.combinations[5].1.count, odds.combinations[1].1.count)
+}
+
+test "a rank that's added to poker has to be put in the run order" {
+  var rules = poker.rules(5)
+  rules.deck.ranks.insert(10, "C")
+  expect verdict(rules) == lacks("C")
+
+  rules.run_order = ["A"] + rules.deck.ranks
+  table = showdown.compile(rules)
+  expect made_by(table, "9c Td Jh Cs Qc") == "straight"
+  expect made_by(table, "9c Td Jh Qs Kc") == "high card"
+  expect straights(table) == (11_220, 44)
+}
+
+test "a rank may be left out of the run order once no run allows it" {
+  order = "3 4 5 6 7 8 9 T J Q K A"
+  var rules = poker_with_order(order)
+  expect verdict(rules) == lacks("2")
+
+  (first, second) = each((1, 5), (5, 1))
+  rules.combinations[first].parts[0].ranks = :only(names(order))
+  expect verdict(rules) == lacks("2")
+
+  rules.combinations[second].parts[0].ranks = :only(names(order))
+  expect straights(showdown.compile(rules)) == (8160, 32)
+}
+
+test "a rank that the deck has no card of may be left out of the run order" {
+  var rules = poker_with_order("A 2 3 4 5 6 7 J Q K A")
+  rules.deck.exceptions =
+    names("8 9 T").flat_map(rank => { rules.deck.suits.map(suit => (rank + suit, 0)) })
+
+  table = showdown.compile(rules)
+  expect made_by(table, "5c 6d 7h Js Qc") == "straight"
+  expect straights(table) == (7140, 28)
+
+  _ = rules.deck.exceptions.pop()
+  expect verdict(rules) == lacks("T")
+}
