@@ -84,6 +84,7 @@ pub fn compile(game: Rules, memory_limit: Size = default_memory_limit) -> Table 
   }
 
   claim if succeeds { result.catalog.lists(game.deck) }
+  claim if succeeds { rules.forgets_no_rank(game, result.catalog) }
 
   var spending = Budget(memory_limit)
   catalog = Catalog(game.deck)

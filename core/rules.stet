@@ -1,5 +1,5 @@
 // What a designer writes to say which hands beat which.
-import ./cards { Deck }
+import ./cards { Card, Catalog, Deck }
 import ./names { Names }
 
 // Compiling and dealing both recurse once for each card, so this bounds their stack.
@@ -15,6 +15,22 @@ pub data Rules {
   // twice, as an ace that's both low and high is, but no run uses it twice.
   run_order: List<Text>? = none,
   wilds: List<Wild> = [],
+}
+
+// Whether the run order has the rank of each card in the deck that some run allows.
+pub spec fn forgets_no_rank(rules: Rules, catalog: Catalog) -> Bool {
+  order = rules.run_order else return true
+  every card: Card {
+    if catalog.has(card)
+        and catalog.copies[card.index] > 0
+        and catalog.ranks.list.get(card.place) is some(rank) {
+      order.has(rank) or not any combination in rules.combinations { combination.has_run_of(rank) }
+    }
+  }
+}
+
+internal spec fn Combination.has_run_of(self, rank: Text) -> Bool {
+  any part in @parts { part.arrangement == :consecutive and part.ranks.allows(rank) }
 }
 
 // Lets some cards stand in for any card of these ranks and suits, within these combinations. A card

@@ -235,6 +235,22 @@ fn heights_of(rules: Rules, part: Part, ranks: [Text], is_low: Bool) -> List<Int
   List.filled_by(ranks.size, step => bottom + step).reversed()
 }
 
+// From the lowest, the ranks that the deck has a card of and some run allows, but that the run order
+// leaves out.
+pub fn forgotten_ranks(rules: Rules) -> List<Text> {
+  parts = rules.combinations.flat_map(combination => copy combination.parts)
+  rules.deck.ranks.filter(rank => {
+    rules.deck.suits.any(suit => is_in_deck(rules.deck, Face { rank, suit }))
+      and parts.any(part => part.arrangement == :consecutive and allows(part.ranks, rank))
+      and not (rules.run_order else rules.deck.ranks).has(rank)
+  })
+}
+
+fn is_in_deck(deck: Deck, face: Face) -> Bool {
+  name = face.rank + face.suit
+  (deck.exceptions.first_where(((other, _)) => other == name)?.1 else deck.copies) > 0
+}
+
 fn prefers_low(combination: Combination, part: Size) -> Bool {
   first = combination.tie_breakers.first_where(by => by == :high(part) or by == :low(part))
   first == TieBreaker.low(part)

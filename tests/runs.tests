@@ -1,6 +1,9 @@
 // A rank is never kept out of a run just because the run order doesn't list it.
+import random
 import showdown { Rules, Table }
 import ../poker
+import ./games { Limits }
+import ./model
 
 fn names(text: Str) -> List<Text> { text.words().map(name => copy name) }
 
@@ -61,4 +64,20 @@ test "a rank that the deck has no card of may be left out of the run order" {
 
   _ = rules.deck.exceptions.pop()
   expect verdict(rules) == lacks("T")
+}
+
+test "in any game, a run order is refused just if it forgets a rank, and the lowest is named" (
+  seed: u32,
+) {
+  var rng = random.new(seed)
+  for _ in 0..10 {
+    var rules = games.random_rules(edit rng, Limits { ranks: (1, 5), suits: (1, 2) })
+    rules.deck.exceptions =
+      rules.deck.ranks.flat_map(rank => rules.deck.suits.map(suit => (rank + suit, rng.below(2))))
+    listed = rng.below(rules.deck.ranks.size + 1)
+    rules.run_order = rng.sample(rules.deck.ranks, listed)
+
+    forgotten = model.forgotten_ranks(rules)
+    expect verdict(rules) == if forgotten.first() is some(rank) { lacks(rank) } else { "compiles" }
+  }
 }
