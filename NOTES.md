@@ -37,6 +37,7 @@ The owner has settled these, and README.md gives each as a limit:
     with the same errors. The ways to make each combination may also be `too_large`.
 13. No answer depends on the number of cores.
 14. I'm shown the same cards in whatever order I get them.
+15. A rank is never kept out of a run just because I forgot to list it.
 
 ## Other rules
 - Hands that make no combination tie with each other, so they split the prize if nobody makes one.
@@ -49,6 +50,8 @@ The owner has settled these, and README.md gives each as a limit:
 - A combination that the deck can never make is accepted, such as five of a kind without wild cards.
   One with more cards than a hand is refused, even if some are kickers, and so is a misspelled or
   repeated name.
+- Any part whose ranks are consecutive is a run that needs them in the run order, even one of kickers
+  or of a single rank.
 - A wild card may stand for a card that was left out of the deck, but that card can't itself be named
   in a hand.
 - A joker that isn't wild is a blank. It can't even be a kicker.

@@ -90,6 +90,7 @@ pub fn compile(game: Rules, memory_limit: Size = default_memory_limit) -> Table 
   catalog = Catalog(game.deck)
   combinations = Names(game.combinations.map(combination => copy combination.name))
   stand_ins = StandIns(game, catalog, combinations)
+  rules.check_run_order(game, catalog)
   ranked = patterns.list_patterns(game, catalog, edit spending)
   all_views = views.list_views(ranked, catalog, stand_ins, edit spending)
   table = smaller_machine(all_views, catalog, stand_ins, game.hand_size, spending)

@@ -7,6 +7,8 @@ pub type RulesError =
   | bad_deck(Text)
   // Holds the combination's name, and what's wrong with it.
   | bad_combination(Text, Text)
+  // Holds the lowest rank that's in the deck and that a run allows, but that the run order lacks.
+  | not_in_run_order(Text)
   // Holds the memory limit that compiling would have passed.
   | too_large(Int)
   // Only a memory limit of several gigabytes lets compiling get this far.
@@ -19,6 +21,7 @@ RulesError is Shown {
       :repeated_name(name) => "the rules list \"{name}\" twice"
       :bad_deck(reason) => "the deck {reason}"
       :bad_combination(name, reason) => "the combination \"{name}\" {reason}"
+      :not_in_run_order(rank) => "the run order lacks the rank \"{rank}\", which a run allows"
       :too_large(limit) => "these rules need more than the memory_limit of {limit} bytes"
       :too_many_states => "these rules need more states than a table can number"
     }

@@ -1,5 +1,6 @@
 // What a designer writes to say which hands beat which.
 import ./cards { Card, Catalog, Deck }
+import ./errors { RulesError }
 import ./names { Names }
 
 // Compiling and dealing both recurse once for each card, so this bounds their stack.
@@ -12,7 +13,8 @@ pub data Rules {
   // From the best to the worst.
   combinations: List<Combination>,
   // The order of the ranks in a run, from low to high, if it isn't the deck's. A rank may be listed
-  // twice, as an ace that's both low and high is, but no run uses it twice.
+  // twice, as an ace that's both low and high is, but no run uses it twice. One may only be left
+  // out if the deck has no card of it, or no run's part allows it.
   run_order: List<Text>? = none,
   wilds: List<Wild> = [],
 }
@@ -31,6 +33,40 @@ pub spec fn forgets_no_rank(rules: Rules, catalog: Catalog) -> Bool {
 
 internal spec fn Combination.has_run_of(self, rank: Text) -> Bool {
   any part in @parts { part.arrangement == :consecutive and part.ranks.allows(rank) }
+}
+
+pub fn check_run_order(rules: Rules, catalog: Catalog) {
+  claim if succeeds { forgets_no_rank(rules, catalog) }
+
+  order = rules.run_order else return
+  is_listed = Allowed.only(order).flags(catalog.ranks)
+  var is_in_run = List.filled(is_listed.size, false)
+  for at, combination in rules.combinations {
+    invariant is_in_run.size == is_listed.size and every rank, name in catalog.ranks.list {
+      is_in_run[rank] or not any done in rules.combinations[..at] { done.has_run_of(name) }
+    }
+
+    combination.mark_run_ranks(catalog.ranks, edit is_in_run)
+  }
+
+  for rank, name in catalog.ranks.list {
+    if is_in_run[rank] and not is_listed[rank] and catalog.most_copies(rank) > 0 {
+      fail RulesError.not_in_run_order(name)
+    }
+  }
+}
+
+fn Combination.mark_run_ranks(self, ranks: Names, edit marks: [Bool]) {
+  require marks.size == ranks.list.size
+
+  claim if succeeds {
+    every rank, name in ranks.list { marks[rank] == ((old marks)[rank] or @has_run_of(name)) }
+  }
+
+  for part in @parts {
+    if part.arrangement != :consecutive { continue }
+    for rank, is_allowed in part.ranks.flags(ranks) { marks[rank] |= is_allowed }
+  }
 }
 
 // Lets some cards stand in for any card of these ranks and suits, within these combinations. A card

@@ -235,8 +235,8 @@ fn heights_of(rules: Rules, part: Part, ranks: [Text], is_low: Bool) -> List<Int
   List.filled_by(ranks.size, step => bottom + step).reversed()
 }
 
-// From the lowest, the ranks that the deck has a card of and some run allows, but that the run order
-// leaves out.
+// From the lowest, the ranks that the deck has a card of and some run allows, but that the run
+// order leaves out.
 pub fn forgotten_ranks(rules: Rules) -> List<Text> {
   parts = rules.combinations.flat_map(combination => copy combination.parts)
   rules.deck.ranks.filter(rank => {
