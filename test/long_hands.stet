@@ -1,5 +1,6 @@
 // Checks that a showdown against a long, unknown hand doesn't take much longer than it has to.
-import showdown { Copies, Deal, HandSize, Part, Rules, Table }
+import random { Rng }
+import showdown { Card, Copies, Deal, Deck, HandSize, Part, Rules, Table }
 import tasks
 import ../poker
 
@@ -14,6 +15,12 @@ fn main() {
 
   (ten, ties) = ("Ac Ad Ah Kc Kd Qc Jd 9h 8s 7c", 68_360_835_800)
   check_deal(sets(10, 2), [(ten, (8_660_268_225_610, ties)), ("", (312_627_780_493, ties))], 3s)
+
+  var rng = random.new(1)
+  for _ in 0..30 {
+    table = showdown.compile(random_game(edit rng))
+    check_times(table, random_deal(edit rng, table))
+  }
 }
 
 // The largest set wins, and then the highest.
@@ -50,4 +57,46 @@ fn time_on_one_core(table: Table, deal: Deal, kind: Kind, limit: Duration) -> Du
   start = Clock.monotonic()
   _ = tasks.isolated(limits: tasks.Limits { cpu: :total(limit) }, () => records(table, deal, kind))
   Clock.monotonic() - start
+}
+
+// The shares by combination set the pace.
+fn check_times(table: Table, deal: Deal) {
+  pace = time_on_one_core(table, deal, :by_combination, 20s)
+  _ = time_on_one_core(table, deal, :plain, pace * 5 + 200ms)
+}
+
+// Most of these have few states, and far more ways to deal a hand.
+fn random_game(edit rng: Rng) -> Rules {
+  deck = Deck {
+    ranks: List.filled_by(6 + rng.below(4), rank => "{rank}"),
+    suits: List.filled_by(4 + rng.below(2), suit => "/{suit}"),
+    copies: 1 + rng.below(2),
+  }
+
+  options = [
+    poker.high("suited run", [Part.run(5)], :same),
+    poker.high("four", [Part.of_a_kind(4)]),
+    poker.high("run", [Part.run(4)]),
+    poker.high("two pair", [Part.sets(2, 2)]),
+    poker.high("pair", [Part.of_a_kind(2), Part.kickers(1)]),
+  ]
+
+  combinations = rng.sample(options, 1 + rng.below(3))
+  has_flushes = combinations.any(each => each.suits == :same)
+  Rules { deck, hand_size: 6 + rng.below(if has_flushes { 2 } else { 5 }), combinations }
+}
+
+// The last hand is unknown. The board and the other hands may have two cards to come between them.
+fn random_deal(edit rng: Rng, table: Table) -> Deal {
+  var deck = table.deck()
+  rng.shuffle(edit deck)
+  board_size = rng.below(3)
+  own_size = table.hand_size() - board_size
+  var groups: List<List<Card>> = [deck.split_off(deck.size - board_size)]
+  for _ in 0..1 + rng.below(2) {
+    if deck.size >= 2 * own_size { groups.push(deck.split_off(deck.size - own_size)) }
+  }
+
+  for _ in 0..rng.below(3) { _ = groups[rng.below(groups.size)].pop() }
+  Deal { hands: groups[1..] + [[]], board: groups[0], board_size }
 }
