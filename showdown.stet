@@ -318,7 +318,7 @@ pub fn Table.odds_of_making(
 
 // Returns each player's exact share of the prize, over every way to deal the cards still to come.
 pub fn Table.shares(self, deal: Deal) -> Outcome fails DealError {
-  deals.play_out(deal, @catalog, @machine)
+  deals.play_out(deal, @catalog, @machine, @selector.positions.size)
 }
 
 // Splits each player's share, wins and ties by the combination that they end with. It refuses what

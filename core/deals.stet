@@ -7,10 +7,14 @@ import ./cards {
   Card, Catalog, Pile, Ways, are_from, can_supply, choose, one_more_card, one_more_copy, with_copy,
 }
 import ./known_hands
+import ./endings { Endings }
 import ./errors { DealError }
-import ./last_hand { Pairs, Results, Standing, stands, with_one_card }
+import ./last_hand {
+  Pairs, Results, Standing, from_endings, stands, ways_that_stand, with_one_card,
+}
 import ./machine { Machine, State, Strength }
 import ./pot { Pot, Share, credit_for, is_unbeaten }
+import ./tactics { Method, Situation }
 
 // A game in progress. Each player ends with a full hand, made of the board and their own cards.
 pub data Deal {
@@ -76,15 +80,14 @@ type Sharer {
   pot: Pot,
   // How many ways there are to finish the last hand.
   last_ways: Size,
+  // With neither of these, the last hand's cards are dealt one by one.
   pairs: Pairs?,
+  endings: Endings?,
 }
 
 // Fewer deals than this aren't worth sharing among threads.
 const parallel_deals = 20_000
 const parallel_parts = 64
-
-// `Pairs` takes four bytes for each two piles, which should fit in the cache.
-const max_paired_piles = 512
 
 // Each group of draws takes any set of the cards that the groups before it left.
 pub spec fn ways_to_finish(deal: Deal, catalog: Catalog, hand_size: Int) -> Int {
@@ -121,7 +124,7 @@ pub fn count(deal: Deal, catalog: Catalog, machine: Machine) -> Int {
   count_ways(plan_draws(deal, machine.hand_size, undealt_piles(deal, catalog)))
 }
 
-pub fn play_out(deal: Deal, catalog: Catalog, machine: Machine) -> Outcome {
+pub fn play_out(deal: Deal, catalog: Catalog, machine: Machine, strength_count: Size) -> Outcome {
   claim succeeds == can_be_counted(deal, catalog, machine.hand_size)
   claim if succeeds {
     result.deal_count == ways_to_finish(deal, catalog, machine.hand_size)
@@ -137,7 +140,7 @@ pub fn play_out(deal: Deal, catalog: Catalog, machine: Machine) -> Outcome {
   pot = if is_only_board and held.size <= boards.max_players and draws.size <= boards.max_draws {
     known_hands.deal_boards(machine, held, piles, deal_count)
   } else {
-    share_out(Dealer(deal, machine, draws, piles), machine, deal_count)
+    share_out(Dealer(deal, machine, draws, piles), machine, strength_count, deal_count)
   }
 
   // The dealers' loops aren't proved, and a share of the wrong deals would look as good as any.
@@ -298,6 +301,8 @@ pub fn Dealer.new(
 // The player whose hand is left for the judge to finish, if any hand is short.
 pub inline fn Dealer.last_player(self) -> Int? { @draws.get(@last_start)?.from }
 
+inline fn Dealer.last_state(self) -> State { @states[@draws[@last_start].from] }
+
 // Threads divide the piles for the first draw among them. Each part has its own copy of the judge,
 // from which `finish` takes a result.
 pub fn Dealer.deal_all<J: Judge + Copy, R: Owned>(
@@ -377,18 +382,28 @@ simd fn Dealer.deal_from<J: Judge + Copy>(
   @saved.truncate(base)
 }
 
-fn share_out(dealer: Dealer, machine: Machine, deal_count: Int) -> Pot {
+fn share_out(take dealer: Dealer, machine: Machine, strength_count: Size, deal_count: Int) -> Pot {
   last_draws = dealer.draws[dealer.last_start..]
-  has_pairs = last_draws.size == 2
-    and dealer.hands_start < dealer.last_start
-    and dealer.piles.size <= max_paired_piles
+  situation = Situation {
+    machine,
+    strength_count,
+    states: dealer.states,
+    board_draws: dealer.hands_start,
+    piles: dealer.piles,
+    deal_count,
+  }
+
+  method = dealer.last_player().map(last => situation.quickest_method(last))
+  if method == Method.by_state { dealer.piles = endings.in_fastest_order(dealer.piles) }
+
   sharer = Sharer {
     strengths: List.filled(dealer.states.size, 0),
     pot: Pot(dealer.states.size),
     last_ways: count_ways(last_draws) catch _ {
       panic("the last hand has no more ways than the whole deal")
     },
-    pairs: if has_pairs { Pairs() } else { none },
+    pairs: if method == Method.by_pairs { Pairs() } else { none },
+    endings: if method == Method.by_state { Endings(machine, strength_count) } else { none },
   }
 
   var pot = Pot(dealer.states.size)
@@ -401,12 +416,18 @@ fn share_out(dealer: Dealer, machine: Machine, deal_count: Int) -> Pot {
 
 Sharer is Judge {
   inline fn see_board(edit self, machine: Machine, dealer: Dealer) {
-    if edit @pairs is some(pairs) {
-      pairs.look_up(machine, dealer.states[dealer.draws[dealer.last_start].from], dealer.piles)
-    }
+    if edit @pairs is some(pairs) { pairs.look_up(machine, dealer.last_state(), dealer.piles) }
   }
 
   inline fn finish_deal(edit self, machine: Machine, dealer: Dealer, ways: Int) {
+    if edit @endings is some(endings) {
+      endings.count(machine, dealer.last_state(), dealer.piles, _ => {})
+
+      // The ways that don't lose or tie are taken to win, so a way that's lost would go unnoticed.
+      counted = endings.strengths().sum(strength => endings.ways_to(strength))
+      if counted != @last_ways { panic("each way is counted once") }
+    }
+
     @record(machine, dealer, ways)
   }
 }
@@ -430,6 +451,8 @@ simd fn Sharer.record(edit self, machine: Machine, dealer: Dealer, ways: Int) {
   best = @strengths.max() else 0
   results = if edit @pairs is some(pairs) {
     pairs.results(dealer.taken[dealer.hands_start..dealer.last_start], best)
+  } else if @endings is some(endings) {
+    from_endings(endings, best)
   } else {
     finish_hand(machine, state, dealer.piles, draw.fresh_cursor(), best)
   }
@@ -489,6 +512,10 @@ spec fn Sharer.last_hands(
   standing: Standing,
   best: Strength,
 ) -> Int {
+  if @pairs is none and @endings is some(endings) {
+    return ways_that_stand(endings, standing, best)
+  }
+
   pairs = @pairs else return Finish { machine, piles: dealer.piles, standing, best }.sets(
     state,
     state.missing,

@@ -12,6 +12,8 @@ pub type Endings {
   // For the states that are missing one card, then two, and so on.
   unfinished: List<Map<Entry, Size>>,
   finished: Counts,
+  // How many lookups all of its counts have made.
+  pub readonly lookup_count: Size = 0,
 }
 
 // `ways` has an item for every strength, and `found` lists those that aren't 0.
@@ -35,6 +37,8 @@ pub fn Endings.strengths(self) -> [Strength] { @finished.found }
 
 pub fn Endings.ways_to(self, strength: Strength) -> Size { @finished.ways[strength] }
 
+pub spec fn Endings.counted(self, strength: Strength) -> Int { @finished.ways.get(strength) else 0 }
+
 // There have to be at most 2^56 ways. `spend` is given the bytes that each new state takes.
 pub simd fn Endings.count<E>(
   edit self,
@@ -57,6 +61,7 @@ pub simd fn Endings.count<E>(
 
     // The fullest hands go first, so that none takes from this pile twice.
     for at in 0..min(state.missing, pile.left + later) {
+      @lookup_count += levels[at].size * min(at + 1, pile.left)
       take_copies(machine, levels[at], pile, later, edit levels[..at], edit @finished, spend)
     }
   }

@@ -2,6 +2,7 @@
 part proofs/last_hand
 
 import ./cards { Pile }
+import ./endings { Endings }
 import ./machine { Machine, State, Strength }
 
 // In how many ways the player's hand ends up behind or level with the best.
@@ -45,6 +46,23 @@ pub inline fn with_one_card(
   for pile in piles {
     results.add(machine.add(state, pile.card).strength(), best, pile.left)
   }
+
+  results
+}
+
+// How many of the ways in the last count have this standing.
+pub spec fn ways_that_stand(endings: Endings, standing: Standing, best: Strength) -> Int {
+  endings.strengths().sum(strength => endings.counted(strength) * stands(strength, standing, best))
+}
+
+// Adds up the ways in the last count.
+pub fn from_endings(endings: Endings, best: Strength) -> Results {
+  claim every standing: Standing {
+    result.of(standing) == ways_that_stand(endings, standing, best)
+  }
+
+  var results = Results {}
+  for strength in endings.strengths() { results.add(strength, best, endings.ways_to(strength)) }
 
   results
 }
