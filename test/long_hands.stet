@@ -16,6 +16,15 @@ fn main() {
   (ten, ties) = ("Ac Ad Ah Kc Kd Qc Jd 9h 8s 7c", 68_360_835_800)
   check_deal(sets(10, 2), [(ten, (8_660_268_225_610, ties)), ("", (312_627_780_493, ties))], 3s)
 
+  (aces, queens) = ("Ac Ad Ah Kc Kd Qc Jd 9h 8s", "Ks Kh Qd Qh Qs 7c 5d 4h 2s")
+  table_of_ten = sets(10, 1)
+  check_deal(table_of_ten, [("", (733_940_592, 0)), (aces, (62_538_107_247, 0))], 5s)
+  check_deal(
+    table_of_ten,
+    [("", (949_997_520, 0)), (aces, (71_432_735_760, 0)), (queens, (0, 0))],
+    30s,
+  )
+
   var rng = random.new(1)
   for _ in 0..30 {
     table = showdown.compile(random_game(edit rng))
@@ -31,14 +40,28 @@ fn sets(hand_size: HandSize, copies: Copies) -> Table {
   showdown.compile(rules)
 }
 
-// The limit is about ten times what the work should take.
+// The limit is for the order that's given, and is about ten times what the work should take.
 fn check_deal(table: Table, players: [(Str, Record)], limit: Duration) {
   deal = Deal { hands: players.map(((hand, _)) => table.cards(hand)), board_size: 0 }
   for kind in Kind.all {
     _ = time_on_one_core(table, deal, kind, limit)
-    found = records(table, deal, kind)
-    if found != players.map(((_, record)) => record) { panic("{players}, {kind}: found {found}") }
+    for seats in orders(players.size) {
+      found = records(table, seated(deal, seats), kind)
+      if found != seats.map(at => players[at].1) { panic("{players}, {seats}, {kind}: {found}") }
+    }
   }
+}
+
+// Lists every order of this many seats.
+// allow(may-not-terminate): each deeper call has one seat fewer.
+fn orders(count: Size) -> List<List<Int>> {
+  if count == 0 { return [[]] }
+  orders(count - 1)
+    .flat_map(rest => List.filled_by(count, at => rest[..at] + [count - 1] + rest[at..]))
+}
+
+fn seated(deal: Deal, seats: [Int]) -> Deal {
+  Deal { ..deal, hands: seats.map(at => copy deal.hands[at]) }
 }
 
 fn records(table: Table, deal: Deal, kind: Kind) -> List<Record> {
