@@ -38,6 +38,7 @@ The owner has settled these, and README.md gives each as a limit:
 13. No answer depends on the number of cores.
 14. I'm shown the same cards in whatever order I get them.
 15. A rank is never kept out of a run just because I forgot to list it.
+16. Moving the players to other seats changes nobody's share, wins or ties.
 
 ## Other rules
 - Hands that make no combination tie with each other, so they split the prize if nobody makes one.

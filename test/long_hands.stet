@@ -82,10 +82,14 @@ fn time_on_one_core(table: Table, deal: Deal, kind: Kind, limit: Duration) -> Du
   Clock.monotonic() - start
 }
 
-// The shares by combination set the pace.
+// The shares by combination set the pace, with the unknown hand last.
 fn check_times(table: Table, deal: Deal) {
   pace = time_on_one_core(table, deal, :by_combination, 20s)
-  _ = time_on_one_core(table, deal, :plain, pace * 5 + 200ms)
+  for seats in orders(deal.hands.size) {
+    for kind in Kind.all {
+      _ = time_on_one_core(table, seated(deal, seats), kind, pace * 5 + 200ms)
+    }
+  }
 }
 
 // Most of these have few states, and far more ways to deal a hand.

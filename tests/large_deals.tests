@@ -80,6 +80,17 @@ fn compare(
   deal_plainly(table, states, draws, edit left, 0, edit pot)
   expect table.shares(deal).shares == pot.shares()
   breakdowns.expect_consistent(table, deal)
+  expect_same_in_other_seats(edit rng, table, deal)
+}
+
+fn expect_same_in_other_seats(edit rng: Rng, table: Table, deal: Deal) {
+  var seats = List.filled_by(deal.hands.size, at => at)
+  rng.shuffle(edit seats)
+  moved = Deal { ..deal, hands: seats.map(at => copy deal.hands[at]) }
+
+  (shares, players) = (table.shares(deal).shares, table.shares_by_combination(deal).players)
+  expect table.shares(moved).shares == seats.map(at => copy shares[at])
+  expect table.shares_by_combination(moved).players == seats.map(at => copy players[at])
 }
 
 test "hands that are short get the plain dealer's shares" (seed: u32) {
