@@ -48,8 +48,10 @@ pub fn play_out(deal: Deal, catalog: Catalog, machine: Machine, selector: Select
   }
 
   deal_count = deals.count(deal, catalog, machine)
-  piles = endings.in_fastest_order(deals.undealt_piles(deal, catalog))
-  dealer = Dealer(deal, machine, deals.plan_draws(deal, machine.hand_size, piles), piles)
+  piles = deals.undealt_piles(deal, catalog)
+  var dealer = Dealer(deal, machine, deals.plan_draws(deal, machine.hand_size, piles), piles)
+  situation = dealer.situation(machine, selector.positions.size, deal_count)
+  if situation.quickest_by_state() is some(tactic) { dealer.follow(tactic) }
 
   names = selector.combinations[..]
   var total = Ledger(deal.hands.size, names.size)

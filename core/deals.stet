@@ -14,7 +14,7 @@ import ./last_hand {
 }
 import ./machine { Machine, State, Strength }
 import ./pot { Pot, Share, credit_for, is_unbeaten }
-import ./tactics { Method, Situation }
+import ./tactics { Method, Situation, Tactic }
 
 // A game in progress. Each player ends with a full hand, made of the board and their own cards.
 pub data Deal {
@@ -50,7 +50,7 @@ pub type Draw {
 // from that pile on.
 data Cursor { pile: Int, taken: Int, available: Int }
 
-// Deals the board, and each short hand but the last.
+// Deals the board, and each short hand but the one that a tactic leaves until last.
 pub type Dealer {
   draws: List<Draw>,
   pub readonly piles: List<Pile>,
@@ -59,7 +59,7 @@ pub type Dealer {
   // The states to go back to after each draw, and the pile that each draw took from.
   saved: List<State> = [],
   taken: List<Int>,
-  // The first draws after the board's, and for the last hand that needs any.
+  // The first draws after the board's, and for that last hand.
   hands_start: Int,
   last_start: Int,
 }
@@ -286,16 +286,44 @@ pub fn Dealer.new(
 ) -> Dealer {
   board_draws = deal.board_size - deal.board.size
   on_board = machine.add_all(machine.start(), deal.board)
-  hand_draws = draws[board_draws..]
-  last_draws = hand_draws.count(draw => draw.from == hand_draws.last()?.from)
   Dealer {
     taken: List.filled(draws.size, 0),
     hands_start: board_draws,
-    last_start: draws.size - last_draws,
+    last_start: draws.size,
     draws,
     piles,
     states: deal.hands.map(hand => machine.add_all(on_board, hand)),
   }
+}
+
+pub fn Dealer.situation(
+  self,
+  machine: Machine,
+  strength_count: Size,
+  deal_count: Int,
+) -> Situation {
+  Situation {
+    machine,
+    strength_count,
+    states: @states,
+    board_draws: @hands_start,
+    piles: @piles,
+    deal_count,
+  }
+}
+
+// Leaves the tactic's hand for the judge, and deals the others from the one that needs the fewest
+// cards. The players keep their seats.
+pub fn Dealer.follow(edit self, tactic: Tactic) {
+  undealt = @draws[0].undealt
+  var order = copy @draws[@hands_start..]
+  order.sort_by(draw => (draw.from == tactic.last, @states[draw.from].missing))
+  for at, draw in order {
+    @draws[@hands_start + at] = Draw { ..draw, undealt: undealt - @hands_start - at }
+  }
+
+  @last_start = @draws.size - order.count(draw => draw.from == tactic.last)
+  if tactic.method == :by_state { @piles = endings.in_fastest_order(@piles) }
 }
 
 // The player whose hand is left for the judge to finish, if any hand is short.
@@ -383,19 +411,10 @@ simd fn Dealer.deal_from<J: Judge + Copy>(
 }
 
 fn share_out(take dealer: Dealer, machine: Machine, strength_count: Size, deal_count: Int) -> Pot {
-  last_draws = dealer.draws[dealer.last_start..]
-  situation = Situation {
-    machine,
-    strength_count,
-    states: dealer.states,
-    board_draws: dealer.hands_start,
-    piles: dealer.piles,
-    deal_count,
-  }
+  tactic = dealer.situation(machine, strength_count, deal_count).quickest()
+  if tactic is some(chosen) { dealer.follow(chosen) }
 
-  method = dealer.last_player().map(last => situation.quickest_method(last))
-  if method == Method.by_state { dealer.piles = endings.in_fastest_order(dealer.piles) }
-
+  (last_draws, method) = (dealer.draws[dealer.last_start..], tactic?.method)
   sharer = Sharer {
     strengths: List.filled(dealer.states.size, 0),
     pot: Pot(dealer.states.size),

@@ -1,5 +1,5 @@
-// Chooses how to count the last short hand's cards. Every choice gives the same answer, but one may
-// take thousands of times as long as another.
+// Chooses which short hand to leave until last, and how to count its cards. Every choice gives the
+// same answer, but one may take thousands of times as long as another. Seats play no part in it.
 //
 // Counting by state pays where many sets of cards lead to the same state. That depends on the game
 // and on the cards that the hand has, so it's tried on a small part of one made-up deal.
@@ -10,6 +10,8 @@ import ./machine { Machine, State }
 
 // Deal each set of cards, use last_hand.stet's `Pairs`, or use endings.stet's `Endings`.
 pub type Method = one_by_one | by_pairs | by_state
+
+pub data Tactic { last: Int, method: Method }
 
 // A deal that's under way. The board's cards to come are among those that each state is missing.
 pub data Situation {
@@ -30,9 +32,11 @@ const least_deals_to_choose = 2000
 // These are rough times in nanoseconds. Counts are floats too, since only their rough size matters.
 const deal_time = 50.0
 const lookup_time = 5.0
-const state_lookup_time = 20.0
 const paired_card_time = 1.5
 const strength_time = 1.0
+
+// It's nearer 20, but a trial has fewer sets to count together, and so finds too small a saving.
+const state_lookup_time = 14.0
 
 // A trial takes at most about this part of the time that the deal would without it.
 const trial_part = 1.0 / 16.0
@@ -40,16 +44,52 @@ const trial_part = 1.0 / 16.0
 // Dealing a set of cards one by one, in every way. Copies of a card count as the same.
 data Effort { sets: F64, lookups: F64 }
 
-// The last hand's position in one way to deal the other cards, of which there are about `deals`.
-data Sample { state: State, piles: List<Pile>, boards: F64, deals: F64, hand_draws: Int }
+// One way to deal all of the cards but the player `last`'s, of which there are about `deals`.
+data Sample { last: Int, state: State, piles: List<Pile>, boards: F64, deals: F64, hand_draws: Int }
 
-pub fn Situation.quickest_method(self, last: Int) -> Method {
-  if @deal_count < least_deals_to_choose { return :one_by_one }
+data Estimate { tactic: Tactic, time: F64 }
 
-  sample = @sample(last)
-  (method, time) = sample.quickest_without_states()
-  by_state = @time_by_state(sample, time * trial_part) else return method
-  if by_state < time { :by_state } else { method }
+// Returns none if no hand is short.
+pub fn Situation.quickest(self) -> Tactic? {
+  candidates = @candidates()
+  longest = try candidates.first()
+  if @deal_count < least_deals_to_choose or @own_draws(longest) == 1 {
+    return Tactic { last: longest, method: :one_by_one }
+  }
+
+  samples = candidates.map(last => @sample(last))
+  plain = try samples.map(sample => sample.without_states()).min_by(each => each.time)
+  by_state = samples.map(sample => @by_state(sample, plain.time * trial_part))
+  ([plain] + by_state).min_by(each => each.time)?.tactic
+}
+
+// Does the same for a caller that needs the last hand's ways to each strength.
+pub fn Situation.quickest_by_state(self) -> Tactic? {
+  candidates = @candidates()
+  if @deal_count < least_deals_to_choose or candidates.size <= 1 {
+    return Tactic { last: try candidates.first(), method: :by_state }
+  }
+
+  samples = candidates.map(last => @sample(last))
+  untried = try samples.map(sample => sample.time_by_state(1.0)).min_by(time => time)
+  samples.map(sample => @by_state(sample, untried * trial_part)).min_by(each => each.time)?.tactic
+}
+
+fn Situation.own_draws(self, player: Int) -> Int { @states[player].missing - @board_draws }
+
+// Lists the players whose hands are short, from the one that needs the most cards.
+fn Situation.short_hands(self) -> List<Int> {
+  var players = List.filled_by(@states.size, player => player)
+  players.retain(player => @own_draws(player) > 0)
+  players.sort_by(player => -@own_draws(player))
+  players
+}
+
+// No method saves anything on a hand that needs just one card, so that's only last if all do.
+fn Situation.candidates(self) -> List<Int> {
+  var players = @short_hands()
+  players.truncate(max(1, players.count(player => @own_draws(player) > 1)))
+  players
 }
 
 fn Situation.sample(self, last: Int) -> Sample {
@@ -58,14 +98,13 @@ fn Situation.sample(self, last: Int) -> Sample {
   state = @machine.add_all(@states[last], draw(edit piles, @board_draws, edit rng))
 
   var deals = boards, hand_draws = 0
-  for player, other in @states {
-    size = other.missing - @board_draws
-    if player == last or size == 0 { continue }
-    deals *= Effort(piles, size).sets
-    hand_draws += draw(edit piles, size, edit rng).size
+  for player in @short_hands() {
+    if player == last { continue }
+    deals *= Effort(piles, @own_draws(player)).sets
+    hand_draws += draw(edit piles, @own_draws(player), edit rng).size
   }
 
-  Sample { state, piles, boards, deals, hand_draws }
+  Sample { last, state, piles, boards, deals, hand_draws }
 }
 
 fn draw(edit piles: List<Pile>, count: Int, edit rng: Rng) -> List<Card> {
@@ -80,31 +119,40 @@ fn draw(edit piles: List<Pile>, count: Int, edit rng: Rng) -> List<Card> {
   cards
 }
 
-fn Sample.quickest_without_states(self) -> (Method, F64) {
-  lookups = Effort(@piles, @state.missing).lookups
+fn Sample.lookups(self) -> F64 { Effort(@piles, @state.missing).lookups }
+
+fn Sample.without_states(self) -> Estimate {
   if @state.missing == 2 and @hand_draws > 0 and @piles.size + @hand_draws <= max_paired_piles {
     each_deal = deal_time + F64(@hand_draws * @piles.size) * paired_card_time
-    return (:by_pairs, @boards * lookups * lookup_time + @deals * each_deal)
+    return @estimate(:by_pairs, @boards * @lookups() * lookup_time + @deals * each_deal)
   }
 
-  (:one_by_one, @deals * (deal_time + lookups * lookup_time))
+  @estimate(:one_by_one, @deals * (deal_time + @lookups() * lookup_time))
+}
+
+// `part` is how much of the lookups is left once the sets that have one state are counted together.
+fn Sample.time_by_state(self, part: F64) -> F64 {
+  @deals * (deal_time + part * @lookups() * state_lookup_time)
+}
+
+fn Sample.estimate(self, method: Method, time: F64) -> Estimate {
+  Estimate { tactic: Tactic { last: @last, method }, time }
 }
 
 // Counts by state from as many of the piles as there's time for, and supposes that all of them
-// would save the same part of the lookups. Returns none if there's no time for any.
-fn Situation.time_by_state(self, sample: Sample, trial_time: F64) -> F64? {
+// would save the same part of the lookups.
+fn Situation.by_state(self, sample: Sample, trial_time: F64) -> Estimate {
   (state, piles) = (sample.state, sample.piles[..])
   most_lookups = (trial_time - F64(@strength_count) * strength_time) / state_lookup_time
   end = List
-    .filled_by(piles.size, last => last)
-    .partition_point(last => Effort(piles[..=last], state.missing).lookups <= most_lookups)
-  part = Effort(piles[..end], state.missing)
-  if part.sets == 0.0 { return none }
+    .filled_by(piles.size, at => at)
+    .partition_point(at => Effort(piles[..=at], state.missing).lookups <= most_lookups)
+  plainly = Effort(piles[..end], state.missing)
+  if plainly.sets == 0.0 { return sample.estimate(:by_state, sample.time_by_state(1.0)) }
 
   var trial = Endings(@machine, @strength_count)
   trial.count(@machine, state, piles[..end], _ => {})
-  lookups = Effort(piles, state.missing).lookups * F64(trial.lookup_count) / part.lookups
-  sample.deals * (deal_time + lookups * state_lookup_time)
+  sample.estimate(:by_state, sample.time_by_state(F64(trial.lookup_count) / plainly.lookups))
 }
 
 // This follows `Endings.count`, as if no two sets led to the same state.

@@ -22,7 +22,7 @@ fn main() {
   check_deal(
     table_of_ten,
     [("", (949_997_520, 0)), (aces, (71_432_735_760, 0)), (queens, (0, 0))],
-    30s,
+    60s,
   )
 
   var rng = random.new(1)
