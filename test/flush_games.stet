@@ -1,21 +1,75 @@
 // Checks that a game in which only flushes count is no harder to compile than it has to be.
-import showdown { Part, Rules }
+import showdown { Combination, Deck, HandSize, Part, Rules, TieBreaker, Wild }
+import tasks
 import ../poker
 
 fn main() {
-  table = showdown.compile(high_card_flush())
+  table = showdown.compile(game(13, 4, 7, high_card_flush(7)))
   check(
     "High Card Flush",
     "{table.odds([]).combinations.map(each => each.1.count)}",
     "[6864, 267696, 3814668, 26137540, 78881088, 24676704, 0]",
   )
+
+  check_against_padded(game(13, 4, 7, high_card_flush(7)))
+  check_against_padded(game(13, 4, 7, [suited(Part.run(3))]))
+  check_against_padded(game(13, 5, 6, [suited(Part.singles(2))]))
+  check_against_padded(game(5, 16, 5, high_card_flush(5)))
+  check_against_padded(with_joker(game(13, 4, 6, high_card_flush(6))))
+
+  // Following each suit would take over 200 MB, though the table only needs the best card of all.
+  highest = Combination { ..suited(Part.singles(1)), tie_breakers: [:high(0), TieBreaker.suit(0)] }
+  rows = tasks.isolated(limits: tasks.Limits { memory: 64 << 20 }, () => {
+    showdown.compile(game(13, 5, 6, [suited(Part.singles(6)), highest])).row_count()
+  })
+
+  check("a flush or the highest card", "{rows}", "12156")
 }
 
 fn check(what: Str, found: Str, expected: Str) {
   if found != expected { panic("{what}: found {found}, but expected {expected}") }
 }
 
-fn high_card_flush() -> Rules {
-  flushes = [7, 6, 5, 4, 3, 2, 1].map(size => poker.high("{size}", [Part.singles(size)], :same))
-  Rules { ..poker.rules(7), combinations: flushes }
+fn suited(part: Part) -> Combination { poker.high("{part.rank_count} cards", [part], :same) }
+
+fn high_card_flush(most: HandSize) -> List<Combination> {
+  List.filled_by(most, fewer => suited(Part.singles(most - fewer)))
+}
+
+fn game(ranks: Size, suits: Size, hand_size: HandSize, combinations: [Combination]) -> Rules {
+  deck = Deck {
+    ranks: List.filled_by(ranks, rank => "{rank}"),
+    suits: List.filled_by(suits, suit => "/{suit}"),
+  }
+
+  Rules { deck, hand_size, combinations }
+}
+
+fn with_joker(take rules: Rules) -> Rules {
+  rules.deck.jokers = ["*"]
+  rules.wilds = [Wild { cards: ["*"] }]
+  rules
+}
+
+// With any one card as a last combination, it's a game like poker, and that sets the pace.
+fn check_against_padded(rules: Rules) {
+  var padded = copy rules
+  padded.combinations.push(Combination {
+    name: "any",
+    parts: [Part.any_cards(1)],
+    tie_breakers: [],
+  })
+
+  start = Clock.monotonic()
+  most_rows = rows_on_one_core(padded, 60s)
+  rows = rows_on_one_core(rules, (Clock.monotonic() - start) * 4 + 200ms)
+  if rows > most_rows { panic("{rows} rows, where {most_rows} would do") }
+}
+
+// The limit is on processor time, so a busy machine doesn't use it up.
+fn rows_on_one_core(rules: Rules, limit: Duration) -> Int {
+  tasks.isolated(
+    limits: tasks.Limits { cpu: :total(limit) },
+    () => showdown.compile(rules).row_count(),
+  )
 }

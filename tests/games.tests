@@ -124,6 +124,16 @@ pub fn random_flush_rules(edit rng: Rng, limits: Limits = Limits {}) -> Rules {
   rules
 }
 
+// Every combination needs all of its cards in one suit.
+pub fn random_game_of_flushes(edit rng: Rng, scale: Scale) -> Rules {
+  var rules = random_game(edit rng, scale, true)
+  for edit combination in rules.combinations {
+    if combination.suits == :unrestricted { combination.suits = :same }
+  }
+
+  rules
+}
+
 fn random_deck(edit rng: Rng, limits: Limits) -> Deck {
   var deck = Deck {
     ranks: List.filled_by(between(edit rng, limits.ranks), rank => "{rank}"),

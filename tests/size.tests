@@ -72,3 +72,30 @@ test "in any game, a table has no more rows than with a hand's worth of each car
 
   expect showdown.compile(rules, limit).row_count() <= plenty.row_count()
 }
+
+test "a game of only flushes compiles wherever it would with any one card as a last combination" (
+  seed: u32,
+) {
+  set_time_limit(120s)
+  var rng = random.new(seed)
+  rules = games.random_game_of_flushes(edit rng, each(Scale.all))
+  var padded = copy rules
+  padded.combinations.push(Combination {
+    name: "any",
+    parts: [Part.any_cards(1)],
+    tie_breakers: [],
+  })
+
+  // This is about the least memory in which that compiles.
+  var limit = 4000
+  while (showdown.compile(padded, limit).row_count() catch :too_large(_) { 0 }) == 0 {
+    limit += limit / 2
+  }
+
+  (table, other) = (showdown.compile(rules, limit), showdown.compile(padded, limit))
+  expect table.row_count() <= other.row_count()
+  for _ in 0..if table.deck().size < rules.hand_size { 0 } else { 20 } {
+    hand = rng.sample(table.deck(), rules.hand_size)
+    expect table.strength(hand) == max(Int(other.strength(hand)) - 1, 0)
+  }
+}
