@@ -14,6 +14,7 @@ import ./core/ledger
 import ./core/machine { Machine }
 import ./core/names { Names }
 import ./core/odds { Drawing }
+import ./core/only_flushes { FlushGame }
 import ./core/patterns
 import ./core/pot
 import ./core/rules
@@ -123,9 +124,11 @@ fn smaller_machine(
   var plenty = copy all_views
   for edit view in plenty { view.supply.fill(hand_size) }
 
+  // Two can be built at once if each fits in half of the memory.
+  half = Budget(left.left / 2)
   var (first, second) = parallel.both_complete(
-    () => small_flush_machine(all_views, catalog, hand_size, left),
-    () => small_flush_machine(plenty, catalog, hand_size, left),
+    () => flush_machine(all_views, catalog, stand_ins, hand_size, half),
+    () => flush_machine(plenty, catalog, stand_ins, hand_size, half),
   )
 
   // A table that needs more room is built by itself.
@@ -144,20 +147,6 @@ fn smaller_machine(
   }
 }
 
-// Returns what `build_machine` would, if the game is like poker and fits in half of the memory, so
-// that two can be built at once.
-fn small_flush_machine(
-  all_views: [View],
-  catalog: Catalog,
-  hand_size: Size,
-  left: Budget,
-) -> Machine? {
-  claim if result is some(machine) { machine.is_for(catalog) and machine.hand_size == hand_size }
-
-  var spending = Budget(left.left / 2)
-  flushes.build(all_views, catalog, hand_size, edit spending) catch _ { none }
-}
-
 // Uses the fastest way that suits the game. They all give the same strengths.
 fn build_machine(
   all_views: [View],
@@ -169,11 +158,42 @@ fn build_machine(
   claim if succeeds { result.is_for(catalog) and result.hand_size == hand_size }
 
   // If a quick way runs out of memory, the next one may still fit.
-  var spending = copy left
-  quick = flushes.build(all_views, catalog, hand_size, edit spending) catch _ { none }
-  if take quick is some(built) { return built }
+  quick = flush_machine(all_views, catalog, stand_ins, hand_size, left)
+  take quick else general_machine(all_views, catalog, stand_ins, hand_size, left)
+}
 
-  spending = left
+// Returns none unless the game is like poker or has only flushes, and fits in the memory.
+fn flush_machine(
+  all_views: [View],
+  catalog: Catalog,
+  stand_ins: StandIns,
+  hand_size: Size,
+  left: Budget,
+) -> Machine? {
+  claim if result is some(machine) { machine.is_for(catalog) and machine.hand_size == hand_size }
+
+  var spending = copy left
+  found = FlushGame.of(all_views, catalog, hand_size, edit spending) catch _ { return none }
+  game = found else {
+    return flushes.build(all_views, catalog, hand_size, edit spending) catch _ { none }
+  }
+
+  room = Budget(min(game.room_for_other_ways(), spending.left))
+  small = general_machine(all_views, catalog, stand_ins, hand_size, room) catch _ { none }
+  take small else (game.build(edit spending) catch _ { none })
+}
+
+// Works for any game.
+fn general_machine(
+  all_views: [View],
+  catalog: Catalog,
+  stand_ins: StandIns,
+  hand_size: Size,
+  left: Budget,
+) -> Machine fails RulesError {
+  claim if succeeds { result.is_for(catalog) and result.hand_size == hand_size }
+
+  var spending = copy left
   visited = dense.build(all_views, catalog, stand_ins, hand_size, edit spending) catch _ { none }
   if take visited is some(built) { return built }
 
@@ -305,8 +325,7 @@ pub fn Table.odds_of_making(
   var combinations = List<(Text, Chance)>()
   for position, name in @selector.combinations {
     var spending = Budget(memory_limit)
-    var own = @selector.patterns_of(position, edit spending)
-    own.push(patterns.worthless(@catalog, position))
+    own = @selector.patterns_of(position, edit spending)
     all_views = views.list_views(own, @catalog, @selector.stand_ins, edit spending)
     table = smaller_machine(all_views, @catalog, @selector.stand_ins, @hand_size(), spending)
     spending.spend(table.byte_count())

@@ -9,6 +9,7 @@ import ./machine { Machine }
 import ./merging
 import ./multisets { Multisets }
 import ./names { Names }
+import ./only_flushes { FlushGame }
 import ./patterns { Pattern, Slot, list_patterns }
 import ./rules { Rules }
 import ./views { View, list_views }
@@ -102,6 +103,17 @@ fn compare_flush_game(seed: u32) {
   by_rank = Multisets(quick.place_count, game.hand_size, 0, edit budget)
   expect quick.row_count - merged.row_count
     <= List.filled_by(game.hand_size, size => by_rank.count(size)).sum()
+  game.compare(edit rng, merged, quick)
+}
+
+test "following only flushes makes the table that merging does" (seed: u32) {
+  set_time_limit(120s)
+  var rng = random.new(seed), budget = Budget(1 << 30)
+  game = Game(games.random_game_of_flushes(edit rng, each(Scale.all)), edit budget)
+  by_suit = FlushGame.of(game.views, game.catalog, game.hand_size, edit budget) else return
+  merged = merging.build(game.views, game.catalog, game.hand_size, edit budget)
+  quick = by_suit.build(edit budget)
+  expect quick.row_count == merged.row_count
   game.compare(edit rng, merged, quick)
 }
 

@@ -24,7 +24,10 @@ pub fn build(
   edit budget: Budget,
 ) -> Machine? {
   alphabet = joint_alphabet(views, catalog, stand_ins)
-  limit = min(views.size * hands_per_view, max_hands)
+
+  // A view that ignores suits is counted even if there's none, so that adding one never helps.
+  view_count = 1 + views.count(view => not view.asks_for(catalog.suits.count()))
+  limit = min(view_count * hands_per_view, max_hands)
   if views.size > 1 and not has_few_hands(alphabet.examples.size, hand_size, limit) { return none }
 
   var hands = Hands(views, alphabet, hand_size, edit budget)

@@ -35,9 +35,7 @@ pub fn build(views: [View], catalog: Catalog, hand_size: Size, edit budget: Budg
   suit_count = catalog.suits.count()
   if views.size < 2 { return none }
   (suited, by_rank) = (views[..views.size - 1], views.last_items(1))
-  if not suited.all(view => asks_for(view, 1)) or not asks_for(by_rank[0], suit_count) {
-    return none
-  }
+  if not suited.all(view => view.asks_for(1)) or not by_rank[0].asks_for(suit_count) { return none }
 
   shape = Shape.of(catalog)
   symbols = try symbols_by_place(by_rank[0], shape)
@@ -103,11 +101,6 @@ pub fn build(views: [View], catalog: Catalog, hand_size: Size, edit budget: Budg
   }
 
   machine
-}
-
-// Whether all of the view's slots take the same suits, and this many.
-fn asks_for(view: View, suit_count: Int) -> Bool {
-  view.suit_sets is [suits] and suits.count_ones() == suit_count
 }
 
 // Returns none if the view tells two suits apart, as it does if only one of their cards is wild.

@@ -54,13 +54,6 @@ pub fn list_patterns(rules: Rules, catalog: Catalog, edit budget: Budget) -> Lis
   patterns
 }
 
-// A pattern that ignores suits, and changes no hand's strength. With it, flushes by themselves are
-// a game like poker, whose table is far quicker to build.
-pub fn worthless(catalog: Catalog, combination: Int) -> Pattern {
-  slot = Slot { rank: 0, suits: suit_set(List.filled(catalog.suits.count(), true)) }
-  Pattern { combination, slots: [slot], strength: 0 }
-}
-
 fn check(combination: Combination, hand_size: Int) {
   name = combination.name
   if combination.parts.is_empty() { fail RulesError.bad_combination(name, "has no parts") }

@@ -89,3 +89,50 @@ fn Tracks.add_view(
 
   below[0]
 }
+
+// Returns roughly how many ways the suits' tracks can go together, over all unfinished hands.
+pub fn Tracks.count_together(self, shape: Shape) -> F64 {
+  var by_first = Map<Track, List<List<Int>>>(), total = 0.0
+  for first in @first_by_suit {
+    _ = by_first.get_or_insert_by(first, () => @count_by_cards(first, shape))
+  }
+
+  for size in 0..@levels.size - 1 {
+    // By how many of the hand's cards the suits so far take.
+    var counts = List.filled_by(size + 1, taken => if taken == 0 { 1.0 } else { 0.0 })
+    for first in @first_by_suit {
+      own = by_first[first][size]
+      counts = List.filled_by(size + 1, taken => {
+        List.filled_by(taken + 1, cards => counts[taken - cards] * F64(own[cards])).sum()
+      })
+    }
+
+    total += counts.sum()
+  }
+
+  total
+}
+
+// For each size of hand, counts one suit's tracks by the fewest of its cards that lead to each. It
+// leaves out jokers, and takes any other suit's card to be like the highest.
+fn Tracks.count_by_cards(self, first: Track, shape: Shape) -> List<List<Int>> {
+  var fewest = Map.of_pairs([(first, 0)]), counts: List<List<Int>> = [[1]]
+  for level in reverse 2..@levels.size {
+    var next = Map<Track, Int>()
+    for track, cards in fewest {
+      row = @levels[level].record(track)[shape.joker_count..]
+      keep_least(edit next, row[row.size - 1], cards)
+      for after in row[..shape.rank_count] { keep_least(edit next, after, cards + 1) }
+    }
+
+    fewest = next
+    counts.push(List.filled_by(counts.size + 1, cards => fewest.count((_, each) => each == cards)))
+  }
+
+  counts
+}
+
+fn keep_least(edit numbers: Map<Track, Int>, track: Track, number: Int) {
+  edit least = numbers.get_or_insert(track, number)
+  least = min(least, number)
+}

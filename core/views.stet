@@ -26,6 +26,11 @@ pub data View {
   fillers: List<List<u16>>,
 }
 
+// Whether all of the view's slots take the same suits, and this many.
+pub fn View.asks_for(self, suit_count: Int) -> Bool {
+  @suit_sets is [suits] and suits.count_ones() == suit_count
+}
+
 // For a view that only asks for one suit, returns that suit.
 pub fn View.suit(self) -> Int { @suit_sets[0].trailing_zeros() }
 

@@ -46,7 +46,7 @@ fn size_up_to(edit rng: Rng, most: Int) -> Int {
 }
 
 // Each of these makes another stage of the compiler the one that takes the most.
-type Growth = suits | ranks | long_combinations | kickers | wild_cards
+type Growth = suits | only_flushes | ranks | long_combinations | kickers | wild_cards
 
 fn large_game(edit rng: Rng, growth: Growth) -> Rules {
   match growth {
@@ -54,6 +54,13 @@ fn large_game(edit rng: Rng, growth: Growth) -> Rules {
       deck: deck_of(5 + rng.below(20), 2 + rng.below(15)),
       hand_size: 4 + rng.below(5),
       combinations: [of_one_suit(2 + rng.below(2)), high_card()],
+    }
+    :only_flushes => Rules {
+      deck: deck_of(3 + rng.below(12), 2 + rng.below(7)),
+      hand_size: 3 + rng.below(5),
+      combinations: [3, 1][..1 + rng.below(2)].map(
+        size => poker.high("{size}", [Part.singles(size)], :same)
+      ),
     }
     :ranks => Rules {
       deck: deck_of(size_up_to(edit rng, 3000), 1 + rng.below(2)),
