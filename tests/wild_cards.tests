@@ -68,17 +68,24 @@ test "a wild card leaves a suit for one that has no other" {
   expect shown(table, "Kh Ks * B 7d") == "four of a kind: Kh Ks *=Kd B=Kc 7d"
 }
 
-test "a wild card takes another rank where that's as strong" {
-  table = showdown.compile(Rules {
-    deck: Deck { ranks: ["1", "2", "3", "4", "5"], suits: ["r", "g", "b", "y"], jokers: ["*"] },
+fn flush_of_three(exceptions: [(Text, Copies)]) -> Table {
+  showdown.compile(Rules {
+    deck: Deck {
+      ranks: ["1", "2", "3", "4", "5"],
+      suits: ["r", "g", "b", "y"],
+      jokers: ["*"],
+      exceptions,
+    },
     hand_size: 3,
     combinations: [
       Combination { name: "flush", parts: [Part.any_cards(3)], suits: :same, tie_breakers: [] },
     ],
     wilds: [Wild { cards: ["*"] }],
   })
+}
 
-  expect shown(table, "1r 2r *") == "flush: *=3r 2r 1r"
+test "a wild card takes another rank where that's as strong" {
+  expect shown(flush_of_three([]), "1r 2r *") == "flush: *=3r 2r 1r"
 }
 
 test "a wild card that could only be a repeat is left out for one that needn't be" {
@@ -116,4 +123,41 @@ test "two copies of a wild card are only both themselves if nothing else is free
   table = showdown.compile(rules)
   expect shown(table, "Ac Ah Ah 9s 4d") == "three of a kind: Ac Ah Ah=Ad 9s 4d"
   expect shown(table, "Ac Ad As Ah Ah") == "five of a kind: Ac Ad As Ah Ah"
+}
+
+fn poker_without(names: Str) -> Table {
+  var rules = Rules { ..poker.rules(5), wilds: [Wild { cards: ["*"] }] }
+  rules.deck.jokers = ["*"]
+  rules.deck.exceptions = names.words().map(name => (copy name, 0))
+  showdown.compile(rules)
+}
+
+test "a wild card isn't shown as a card that was left out of the deck, if a real one is free" {
+  table = poker_without("Kc")
+  expect shown(table, "Kh * 9s 4c 2d") == "pair: Kh *=Kd 9s 4c 2d"
+  expect shown(table, "Kh Kd * 4c 2d") == "three of a kind: Kd Kh *=Ks 4c 2d"
+}
+
+test "a wild card is shown as a card that was left out, rather than be a repeat or weaker" {
+  expect shown(poker_without("Kc"), "Kh Kd Ks * 2d") == "four of a kind: Kd Kh Ks *=Kc 2d"
+  expect shown(poker_without("Tc Td Th Ts"), "Kh Qd Jc * 9s") == "straight: Kh Qd Jc *=Tc 9s"
+}
+
+test "a wild card takes another rank that's as strong, if the deck has that card" {
+  expect shown(flush_of_three([("3r", 0), ("4r", 0)]), "1r 2r *") == "flush: *=5r 2r 1r"
+}
+
+test "another wild card is played if that avoids a card that was left out" {
+  table = showdown.compile(Rules {
+    deck: Deck {
+      ..poker.rules(5).deck,
+      jokers: ["*"],
+      exceptions: [("*", 2), ("Kc", 0), ("Ks", 0)],
+    },
+    hand_size: 5,
+    combinations: [Combination { name: "three", parts: [Part.of_a_kind(3)], tie_breakers: [] }],
+    wilds: [Wild { cards: ["*"] }],
+  })
+
+  expect shown(table, "Kh Kd Qc * *") == "three: Qc *=Qd *=Qh"
 }
