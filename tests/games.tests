@@ -95,6 +95,17 @@ pub fn random_wild_game(edit rng: Rng) -> Rules {
   rules
 }
 
+// Leaves about a third of the cards that aren't jokers out of the deck.
+pub fn with_gaps(edit rng: Rng, take rules: Rules) -> Rules {
+  for name in card_names(Deck { ..rules.deck, jokers: [] }) {
+    if rng.chance(0.35) and not rules.deck.exceptions.any(((other, _)) => other == name) {
+      rules.deck.exceptions.push((name, 0))
+    }
+  }
+
+  rules
+}
+
 // Each combination either ignores suits or needs one, and whole ranks are wild, as in poker.
 pub fn random_flush_rules(edit rng: Rng, limits: Limits = Limits {}) -> Rules {
   var rules = random_rules(edit rng, limits)

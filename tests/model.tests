@@ -99,13 +99,20 @@ pub fn repeat_count(rules: Rules, hand: [Text], plays: [Play]) -> Int {
   })
 }
 
-// A selection's repeats, and then its wild cards. The least is the one to show.
-pub fn clutter(rules: Rules, hand: [Text], plays: [Play]) -> (Int, Int) {
-  (repeat_count(rules, hand, plays), plays.count(play => is_wild(rules, play.card)))
+// Counts the plays that are shown as a card which the deck has no copy of.
+pub fn absent_count(rules: Rules, plays: [Play]) -> Int {
+  plays.count(play => not is_in_deck(rules.deck, play.face))
+}
+
+// A selection's repeats, then its cards that aren't in the deck, and then its wild cards. The least
+// is the one to show.
+pub fn clutter(rules: Rules, hand: [Text], plays: [Play]) -> (Int, Int, Int) {
+  wild_count = plays.count(play => is_wild(rules, play.card))
+  (repeat_count(rules, hand, plays), absent_count(rules, plays), wild_count)
 }
 
 // What a search for a tidier selection has to match, and has to beat.
-data Goal { hand: List<Text>, value: Value, clutter: (Int, Int) }
+data Goal { hand: List<Text>, value: Value, clutter: (Int, Int, Int) }
 
 // Whether the hand has a selection that's just as good as this one, and has less clutter.
 pub fn has_tidier(rules: Rules, combination: Combination, hand: [Text], plays: [Play]) -> Bool {

@@ -138,7 +138,7 @@ fn expect_tidiest(rules: Rules, edit rng: Rng) {
   }
 }
 
-test "in any game, no best selection has fewer repeats, or as few and fewer wild cards" (
+test "in any game, no best selection is tidier than the one that's shown" (
   seed: u32,
   is_like_poker: Bool,
 ) {
@@ -151,6 +151,19 @@ test "with many wild cards, no best selection is tidier than the one that's show
   set_time_limit(120s)
   var rng = random.new(seed)
   for _ in 0..4 { expect_tidiest(games.random_wild_game(edit rng), edit rng) }
+}
+
+test "with cards left out of the deck, the selection that's shown is a best one, and the tidiest" (
+  seed: u32,
+) {
+  set_time_limit(120s)
+  var rng = random.new(seed)
+  for _ in 0..4 {
+    drawn = games.random_wild_game(edit rng)
+    rules = games.with_gaps(edit rng, drawn)
+    expect_tidiest(rules, edit rng)
+    expect_best_and_legal(rules, edit rng)
+  }
 }
 
 // Deals every sequence of cards, and keeps the strength of each hand by its sorted cards.
