@@ -1,13 +1,7 @@
 # Notes
 
 ## Open questions
-1. **What should be shown when there aren't enough cards to go round?** Five kings of four suits have to
-   repeat one, and rule 2 outranks the ticket on wild cards. So the hand is still five of a kind, with as
-   few repeats as it can have. Kh and four deuces show the deuces as four different kings, one being Kh.
-2. **Is another wild card worth playing to avoid a repeat?** I've assumed so, since the ticket rules out
-   repeats. With two red jokers and no tie-breakers, Kh Kd Qc shows three queens, and not three kings.
-3. **May two copies of a wild card both be shown as themselves?** I've assumed not, since no two wild
-   cards may be the same. If Ah is wild in two decks, Ac Ah Ah shows one Ah as Ad or As.
+None.
 
 The owner has settled these, and README.md gives each as a limit:
 - A wild card may stand for a card that the hand holds.
@@ -39,6 +33,8 @@ The owner has settled these, and README.md gives each as a limit:
 14. I'm shown the same cards in whatever order I get them.
 15. A rank is never kept out of a run just because I forgot to list it.
 16. Moving the players to other seats changes nobody's share, wins or ties.
+17. A wild card is shown as a card that isn't in my deck only where every best selection with as few
+    repeats has one.
 
 ## Other rules
 - Hands that make no combination tie with each other, so they split the prize if nobody makes one.
@@ -53,16 +49,21 @@ The owner has settled these, and README.md gives each as a limit:
   repeated name.
 - Any part whose ranks are consecutive is a run that needs them in the run order, even one of kickers
   or of a single rank.
-- A wild card may stand for a card that was left out of the deck, but that card can't itself be named
-  in a hand.
+- A card that was left out of the deck can't be named in a hand.
 - A joker that isn't wild is a blank. It can't even be a kicker.
 - Any part can be marked as kickers. It may then have fewer ranks, but those that are there obey its
   rules: a set is whole or missing, and a run is a shorter run, which is compared from its top down.
 - A kicker that the hand holds is left out if that makes it stronger, as it can where a suit breaks
   ties. One that breaks no tie is still shown, unless it's a wild card.
 - No two wild cards are shown as the same rank and suit, and one that stands in for another card isn't
-  shown as one that the hand holds, played or not. Each breach of either is a repeat. No best selection
-  has fewer repeats than the one that's shown, or as few and fewer wild cards.
+  shown as one that the hand holds, played or not. Each breach of either is a repeat.
+- A hand that can't avoid a repeat keeps its strength, and shows as few as it can. Kh and four deuces
+  show the deuces as four different kings, one being Kh.
+- Another wild card is played if that avoids a repeat, or a card that isn't in the deck. With two red
+  jokers and no tie-breakers, Kh Kd Qc shows three queens, and not three kings.
+- Two copies of a wild card aren't both shown as themselves if one can be something else, even a card
+  that isn't in the deck. If Ah is wild in two decks, Ac Ah Ah shows one Ah as Ad or As.
+- Two wild cards that are shown as the same card that isn't in the deck count as two such cards.
 - A card that's in any `Wild` counts as a wild card there, even where it's played as itself.
 - A hand or a deal that has both a card from another deck and too many copies of a card is refused for
   the first reason. A hand of the wrong size is refused for its size.

@@ -1,5 +1,6 @@
 // Fills a pattern so that its wild cards repeat as few cards as they can. It's a repeat for a wild
 // card to be shown as the same card as an earlier one, or to stand in for one that the hand holds.
+// After that, it shows as few absent cards as it can, which are those that the deck has no copy of.
 //
 // Which cards are played, in which slots and as which suits all affect each other. So this finds
 // the cheapest flow from the cards, through the faces that they may be shown as, to the slots.
@@ -26,7 +27,8 @@ pub data Arrangement { showings: List<Showing>, repeats: Int }
 
 // A hand has at most 64 cards, so each of these outweighs all that are below it. Where a repeat
 // can't be helped, the last two choose a wild card as itself, and then as a card that's held.
-const repeat_cost: u32 = 1 << 21
+const repeat_cost: u32 = 1 << 28
+const absent_cost: u32 = 1 << 21
 const wild_cost: u32 = 1 << 14
 const stand_in_cost: u32 = 1 << 7
 const twin_cost: u32 = 1
@@ -80,7 +82,14 @@ fn Routes.add_edge(edit self, from: Int, to: Int, capacity: Int, cost: u32 = 0) 
 }
 
 // The hand has to be able to fill the slots. Its order doesn't affect which cards are shown.
-pub fn arrange(slots: [Slot], combination: Int, hand: [Card], stand_ins: StandIns) -> Arrangement {
+// `deck_suits` has the suits that aren't absent, for each rank.
+pub fn arrange(
+  slots: [Slot],
+  combination: Int,
+  hand: [Card],
+  stand_ins: StandIns,
+  deck_suits: [SuitSet],
+) -> Arrangement {
   // Each slot has a card of its own, which the designer lets be played that way.
   claim result.showings.size == slots.size and every at, showing in result.showings {
     showing.is_allowed(slots[at].rank, combination, hand, stand_ins)
@@ -88,7 +97,7 @@ pub fn arrange(slots: [Slot], combination: Int, hand: [Card], stand_ins: StandIn
   }
 
   var routes = Routes {}
-  (faces, to_slots) = routes.add_slots(slots)
+  (faces, to_slots) = routes.add_slots(slots, deck_suits)
   from_cards = routes.add_cards(faces, combination, hand, stand_ins)
   network = Network.from_edges(routes.node_count, routes.edges) else panic("each end is a node")
   flow = network.min_cost_flow(source, sink, routes.capacities, routes.costs, slots.size)
@@ -123,7 +132,7 @@ pub fn arrange(slots: [Slot], combination: Int, hand: [Card], stand_ins: StandIn
 
 // Adds the slots and the faces that they take. Slots that are alike share their edges, so that they
 // can be filled in order, with the wild cards last.
-fn Routes.add_slots(edit self, slots: [Slot]) -> (List<Face>, List<Link>) {
+fn Routes.add_slots(edit self, slots: [Slot], deck_suits: [SuitSet]) -> (List<Face>, List<Link>) {
   claim every link in result.1 { link.has_rank_of(result.0, slots) }
 
   var faces = List<Face>(), links = List<Link>()
@@ -142,7 +151,8 @@ fn Routes.add_slots(edit self, slots: [Slot]) -> (List<Face>, List<Link>) {
       if not slot.takes(suit) { continue }
       face = faces.find_where(each => each.rank == slot.rank and each.suit == suit) else faces.size
       if face == faces.size { faces.push(@add_face(slot.rank, suit, slots.size)) }
-      links.push(Link { edge: @add_edge(faces[face].node, node, slots.size), face, position })
+      cost = if (deck_suits[slot.rank] >> suit) & 1 == 0 { absent_cost } else { 0 }
+      links.push(Link { edge: @add_edge(faces[face].node, node, slots.size, cost), face, position })
     }
   }
 
@@ -194,10 +204,16 @@ fn Routes.add_cards(
   links
 }
 
-// Returns a number of repeats that no arrangement gets below, far sooner than `arrange` could. That
-// matters where thousands of patterns tie, and all of them have a repeat.
-pub fn at_least(slots: [Slot], combination: Int, hand: [Card], stand_ins: StandIns) -> Int {
-  var repeats = 0
+// Returns a number of repeats that no arrangement gets below, and of absent cards for one that has
+// just that many. It's far quicker than `arrange`, which matters where thousands of patterns tie.
+pub fn at_least(
+  slots: [Slot],
+  combination: Int,
+  hand: [Card],
+  stand_ins: StandIns,
+  deck_suits: [SuitSet],
+) -> (Int, Int) {
+  var repeats = 0, absent = 0
   for at, slot in slots {
     if slots[..at].any(earlier => earlier.rank == slot.rank) { continue }
 
@@ -210,21 +226,25 @@ pub fn at_least(slots: [Slot], combination: Int, hand: [Card], stand_ins: StandI
     }
 
     held = held_suits(hand, slot.rank)
-    var free: SuitSet = 0
+    var reached: SuitSet = 0, own: SuitSet = 0
     for card in hand {
       is_own = merged.takes_as_itself(card)
       if stand_ins.is_wild(card) {
-        free |= (stand_ins.suits_for(card, merged, combination) & ~held)
-          | (u64(is_own) << card.suit)
+        reached |= stand_ins.suits_for(card, merged, combination)
+        own |= u64(is_own) << card.suit
       } else if is_own {
         unfilled -= 1
       }
     }
 
+    // Each free suit takes one wild card, and the rest are repeats, of a real card if there's any.
+    (free, real) = ((reached & ~held) | own, reached & deck_suits[slot.rank])
     repeats += max(unfilled - free.count_ones(), 0)
+    placed = if real == 0 { unfilled } else { min(unfilled, free.count_ones()) }
+    absent += max(placed - (free & real).count_ones(), 0)
   }
 
-  repeats
+  (repeats, absent)
 }
 
 pub fn held_suits(hand: [Card], rank: Int) -> SuitSet {

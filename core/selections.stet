@@ -5,7 +5,7 @@ part proofs/selections
 import ./budget { Budget }
 import ./cards { Card, Catalog }
 import ./machine { Strength }
-import ./patterns { Pattern, Slot, list_bytes }
+import ./patterns { Pattern, Slot, SuitSet, list_bytes, suit_set }
 import ./repeats { held_suits }
 import ./rules { Wild, may_play_as }
 import ./wilds { StandIns, allowed_by_name }
@@ -27,6 +27,8 @@ pub type Selector {
   pub readonly stand_ins: StandIns,
   // By each card's index, where it's sorted. Wild cards come last.
   sort_keys: List<u32>,
+  // By rank, the suits that the deck has a copy of it in. Any other card is absent.
+  deck_suits: List<SuitSet>,
 }
   claim @positions.size > 0 and @positions[0] == @combinations.size
 
@@ -58,11 +60,19 @@ pub fn Selector.new(
     u32(index + if stand_ins.is_wild(catalog.card_at(index)) { first_wild_key } else { 0 })
   })
 
+  rank_count = catalog.ranks.count()
+  deck_suits = List.filled_by(rank_count, rank => {
+    suit_set(
+      List.filled_by(catalog.suits.count(), suit => catalog.copies[suit * rank_count + rank] > 0)
+    )
+  })
+
   var selector = Selector {
     positions: [u32(combinations.size)],
     combinations,
     stand_ins,
     sort_keys,
+    deck_suits,
   }
 
   for at, pattern in patterns {
@@ -127,7 +137,8 @@ pub spec fn is_legal(selection: Selection, hand: [Card], wilds: [Wild], catalog:
 // The strength has to be the hand's own, and not 0. Cards are tried in the order of their keys,
 // which makes the answer the same for any order of the hand, and fills a pattern with the fewest
 // wild cards. Several patterns may have the same strength. The one that's shown has the fewest
-// repeats, as repeats.stet counts them, and then the fewest wild cards.
+// repeats, as repeats.stet counts them, then the fewest absent cards, and then the fewest wild
+// cards.
 pub simd fn Selector.select(self, catalog: Catalog, hand: [Card], strength: Strength) -> Selection {
   claim result.strength == strength and @name_of(strength) == result.combination
   claim every wilds: List<Wild> {
@@ -138,7 +149,7 @@ pub simd fn Selector.select(self, catalog: Catalog, hand: [Card], strength: Stre
   for card in hand { all_keys |= @sort_keys[card.index] }
 
   combination = @positions[strength]
-  var best: Selection? = none, fewest = (Int.max_value(), 0)
+  var best: Selection? = none, fewest = (Int.max_value(), 0, 0)
   for entry in @entries[@first_of[strength]..@first_of[Int(strength) + 1]] {
     slots = @slots[entry.from..][..entry.size]
     is_filled = if entry.is_simple and all_keys < first_wild_key {
@@ -148,17 +159,23 @@ pub simd fn Selector.select(self, catalog: Catalog, hand: [Card], strength: Stre
     }
 
     if not is_filled { continue }
-    var repeat_count = 0, wild_count = @count_wilds(hand, chosen[..slots.size])
-    if (repeat_count, wild_count) >= fewest { continue }
+    var repeat_count = 0, absent_count = 0, wild_count = @count_wilds(hand, chosen[..slots.size])
+    if (repeat_count, absent_count, wild_count) >= fewest { continue }
 
     has_wilds = wild_count > 0
-    if has_wilds and not @choose_suits(slots, combination, hand, chosen, edit suits) {
-      unavoidable = repeats.at_least(slots, combination, hand, @stand_ins)
-      if (unavoidable, wild_count) >= fewest { continue }
+    has_repeats = has_wilds and not @choose_suits(slots, combination, hand, chosen, edit suits)
+    if has_wilds and not has_repeats { absent_count = @count_absent(slots, suits) }
+    if has_repeats or absent_count > 0 {
+      (least_repeats, least_absent) =
+        repeats.at_least(slots, combination, hand, @stand_ins, @deck_suits)
+      if (least_repeats, least_absent, wild_count) >= fewest { continue }
 
-      repeat_count = @rearrange(slots, combination, hand, edit chosen, edit suits)
-      wild_count = @count_wilds(hand, chosen[..slots.size])
-      if (repeat_count, wild_count) >= fewest { continue }
+      if has_repeats or absent_count > least_absent {
+        repeat_count = @rearrange(slots, combination, hand, edit chosen, edit suits)
+        absent_count = @count_absent(slots, suits)
+        wild_count = @count_wilds(hand, chosen[..slots.size])
+        if (repeat_count, absent_count, wild_count) >= fewest { continue }
+      }
     }
 
     plays = List.filled_by(slots.size, at => {
@@ -179,7 +196,7 @@ pub simd fn Selector.select(self, catalog: Catalog, hand: [Card], strength: Stre
     }
 
     best = Selection { combination: @combinations[combination], strength, plays }
-    fewest = (repeat_count, wild_count)
+    fewest = (repeat_count, absent_count, wild_count)
     if wild_count == 0 { break }
   }
 
@@ -234,6 +251,12 @@ inline fn Selector.is_wild(self, card: Card) -> Bool { @sort_keys[card.index] >=
 
 inline fn Selector.count_wilds(self, hand: [Card], positions: [u8]) -> Int {
   positions.count(at => @is_wild(hand[at]))
+}
+
+inline fn Selector.count_absent(self, slots: [Slot], suits: ShownSuits) -> Int {
+  var count = 0
+  for at, slot in slots { count += Int((@deck_suits[slot.rank] >> suits[at]) & 1 == 0) }
+  count
 }
 
 // Whether the first `count` slots have different cards of a hand of this size.
@@ -473,7 +496,7 @@ spec fn Selector.allows(
 }
 
 // Shows each card as itself if that fits its slot, and otherwise in the lowest suit that isn't a
-// repeat. That does for most hands, and this returns false where it doesn't.
+// repeat, and if it can, isn't absent. This returns false where that leaves a card no suit.
 inline fn Selector.choose_suits(
   self,
   slots: [Slot],
@@ -509,6 +532,7 @@ inline fn Selector.choose_suits(
     }
 
     if free == 0 { return false }
+    if free & @deck_suits[slot.rank] != 0 { free &= @deck_suits[slot.rank] }
     suits[at] = u8(free.trailing_zeros())
   }
 
@@ -529,7 +553,7 @@ fn Selector.rearrange(
   claim are_different(chosen, slots.size, hand.size)
     and @allows(slots, combination, hand, chosen, suits)
 
-  arrangement = repeats.arrange(slots, combination, hand, @stand_ins)
+  arrangement = repeats.arrange(slots, combination, hand, @stand_ins, @deck_suits)
   for at, showing in arrangement.showings {
     chosen[at] = u8(showing.position)
     suits[at] = u8(showing.suit)

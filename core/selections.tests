@@ -1,5 +1,6 @@
 // Compares the selector with a plain one, which has to show the very same cards unless it would
-// repeat one. tests/strength.tests checks those hands against the model.
+// repeat one, or show one that isn't in the deck. tests/strength.tests checks those hands against
+// the model.
 import random
 import ../tests/games { Scale }
 import ../tests/model { Face }
@@ -106,7 +107,7 @@ fn PlainSelector.suit_to_play(
     else panic("a card is only matched with a slot that it can fill")
 }
 
-test "in any game, the cards that are shown are the plain selector's, unless it repeats one" (
+test "in any game, the cards that are shown are the plain selector's, unless those are untidy" (
   seed: u32,
   has_flushes: Bool,
 ) {
@@ -138,8 +139,7 @@ test "in any game, the cards that are shown are the plain selector's, unless it 
       face: Face { rank: play.rank, suit: play.suit },
     })
 
-    if model.repeat_count(rules, hand.map(card => copy catalog.name(card)), plays) == 0 {
-      expect found == expected
-    }
+    repeat_count = model.repeat_count(rules, hand.map(card => copy catalog.name(card)), plays)
+    if repeat_count == 0 and model.absent_count(rules, plays) == 0 { expect found == expected }
   }
 }
