@@ -254,6 +254,8 @@ pub fn Catalog.check_supply(self, cards: [Card]) {
   var seen = u64(0)
   for at, card in cards {
     invariant every earlier in cards[..at] { seen & bit_of(earlier) != 0 }
+
+    // The deck can supply the cards so far.
     invariant every earlier in cards[..at] {
       cards[..at].count(other => other == earlier) <= @copies[earlier.index]
     }

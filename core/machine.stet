@@ -433,6 +433,7 @@ simd fn Machine.suited_strength(
     spec order = Order { positions: order.positions + [at] }
   }
 
+  // The order that was used is the one that the claim asks for.
   proof in_this_order(self, hand, order)
   state.strength()
 }

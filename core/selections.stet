@@ -357,6 +357,7 @@ simd fn Selector.fill(
     var all = own
     if @is_wild(card) {
       for at, slot in slots {
+        // The card fits each slot that's marked so far.
         invariant every bit in 0..max_cards {
           if has_bit(all, bit) {
             bit < slots.size and @stand_ins.fits(card, slots[bit], combination)
