@@ -9,10 +9,7 @@ import ./rows { Entry, Shape }
 import ./tracks { Tracks }
 import ./views { View }
 
-pub type FlushGame { shape: Shape, hand_size: Size, by_suit: Tracks, lone_cards: LoneCards }
-
-// Whether one card can make a combination, and if so, whether its suit affects its strength.
-type LoneCards = worthless | ranked_alike | ranked_by_suit
+pub type FlushGame { shape: Shape, hand_size: Size, by_suit: Tracks, ranks_lone_suits: Bool }
 
 // Roughly what a prospect's move takes, with its part of the row that it's turned into.
 const bytes_per_move = 6
@@ -31,31 +28,30 @@ pub fn FlushGame.of(
     by_suit: try tracks.follow(views, shape, hand_size, edit budget),
     shape,
     hand_size,
-    lone_cards: lone_cards(views),
+    ranks_lone_suits: ranks_lone_suits(views),
   }
 }
 
-fn lone_cards(views: [View]) -> LoneCards {
+// Whether the strength of a combination of one card depends on its suit.
+fn ranks_lone_suits(views: [View]) -> Bool {
   by_view = views.map(view => {
     view.goals.filter(goal => goal.to - goal.from == 1).map(goal => goal.strength)
   })
 
-  if by_view.all(strengths => strengths.is_empty()) { return :worthless }
-  if by_view.all(strengths => strengths == by_view[0]) { :ranked_alike } else { :ranked_by_suit }
+  by_view.any(strengths => strengths != by_view[0])
 }
 
-// A prospect keeps each suit's best card, even once another suit has beaten it, so the other ways
+// A prospect keeps what each suit has made, even once another suit has beaten it, so the other ways
 // to build a table may need far less memory. But they take several times as long for each byte.
 // This says how many bytes they're worth trying with first, as a part of the prospects' own.
 pub fn FlushGame.room_for_other_ways(self) -> Size {
   renamings = @shape.renamings
   are_alike = @by_suit.first_by_suit.all(track => track == @by_suit.first_by_suit[0])
   count = @by_suit.count_together(@shape) / F64(if are_alike { renamings.count } else { 1 })
-  part = match @lone_cards {
-    :ranked_by_suit => 1.0
-    :ranked_alike if not (are_alike and renamings.has_every_order()) => 1.0 / 4.0
-    else => 1.0 / 32.0
-  }
+
+  // Prospects waste least where the suits can be sorted, and most where suits rank lone cards.
+  can_be_sorted = are_alike and renamings.has_every_order()
+  part = if @ranks_lone_suits { 1.0 } else if can_be_sorted { 1.0 / 32.0 } else { 1.0 / 4.0 }
 
   bytes = count * F64(bytes_per_move * @shape.row_size(renamings.suit_count))
   (part * bytes).to_int_clamped(0, 1 << 56)

@@ -17,13 +17,21 @@ fn main() {
   check_against_padded(game(5, 16, 5, high_card_flush(5)))
   check_against_padded(with_joker(game(13, 4, 6, high_card_flush(6))))
 
-  // Following each suit would take over 200 MB, though the table only needs the best card of all.
+  // Following each suit would take far more memory than these games need.
   highest = Combination { ..suited(Part.singles(1)), tie_breakers: [:high(0), TieBreaker.suit(0)] }
-  rows = tasks.isolated(limits: tasks.Limits { memory: 64 << 20 }, () => {
-    showdown.compile(game(13, 5, 6, [suited(Part.singles(6)), highest])).row_count()
-  })
+  flush_or_highest = game(13, 5, 6, [suited(Part.singles(6)), highest])
+  check("a flush or the highest card", "{rows_in_little_memory(flush_or_highest)}", "12156")
 
-  check("a flush or the highest card", "{rows}", "12156")
+  var sure_thing = game(2, 12, 20, [Combination { ..suited(Part.any_cards(2)), tie_breakers: [] }])
+  sure_thing.deck.copies = 20
+  check("a flush that every hand has", "{rows_in_little_memory(sure_thing)}", "20")
+}
+
+fn rows_in_little_memory(rules: Rules) -> Int {
+  tasks.isolated(
+    limits: tasks.Limits { memory: 32 << 20 },
+    () => showdown.compile(rules).row_count(),
+  )
 }
 
 fn check(what: Str, found: Str, expected: Str) {
