@@ -1,15 +1,12 @@
 import random
 import ./core/building { Game }
 import ./poker
+import ./test/common/samples { short_poker, with_joker }
+import ./test/common/tools { orders }
 import ./tests/games { Scale }
+import ./tests/helpers { deal_of, shown }
 
 fn Table.strength_of(self, names: Str) -> Strength { @strength(@cards(names)) }
-
-// Poker with only the ranks from nine up, which is quick to compile.
-fn short_poker(hand_size: HandSize) -> Rules {
-  deck = Deck { ranks: ["9", "T", "J", "Q", "K", "A"], suits: ["c", "d", "h", "s"] }
-  Rules { deck, hand_size, combinations: poker.combinations() }
-}
 
 test "poker's hands come in the usual order" {
   table = compile(poker.rules(5))
@@ -38,10 +35,10 @@ test "a larger hand is as strong as its best five cards" {
 test "the supplied flush needs five ranks, and README.md's flush for two decks doesn't" {
   var rules = short_poker(5)
   rules.deck.copies = 2
-  expect compile(rules).shown("Ah Ah Qh Jh 9h") == "pair: Ah Ah Qh Jh 9h"
+  expect shown(compile(rules), "Ah Ah Qh Jh 9h") == "pair: Ah Ah Qh Jh 9h"
 
   rules.combinations[4] = poker.high("flush", [Part.any_cards(5)], :same)
-  expect compile(rules).shown("Ah Ah Qh Jh 9h") == "flush: Ah Ah Qh Jh 9h"
+  expect shown(compile(rules), "Ah Ah Qh Jh 9h") == "flush: Ah Ah Qh Jh 9h"
 }
 
 test "a hand can be dealt a card at a time" {
@@ -70,13 +67,10 @@ test "rules that would take too much memory are refused" {
   expect compile(short_poker(64)) fails :too_large(default_memory_limit)
 }
 
-fn with_joker(wilds: [Wild]) -> Table {
-  rules = short_poker(5)
-  compile(Rules { ..rules, deck: Deck { ..rules.deck, jokers: ["*"] }, wilds })
-}
+fn joker_table(wilds: [Wild]) -> Table { compile(with_joker(short_poker(5), wilds)) }
 
 test "a wild card is whatever helps most, even a card that the hand has" {
-  table = with_joker([Wild { cards: ["*", "9c"] }])
+  table = joker_table([Wild { cards: ["*", "9c"] }])
   expect table.strength_of("* Kh Qh Jh Th") == table.strength_of("Ah Kh Qh Jh Th")
   expect table.strength_of("* 9c Qd Kh Kd") == table.strength_of("Kc Ks Qd Kh Kd")
   expect table.strength_of("* Tc Td Th Ts") > table.strength_of("Ah Kh Qh Jh Th")
@@ -85,27 +79,27 @@ test "a wild card is whatever helps most, even a card that the hand has" {
 test "a wild card keeps to its ranks, suits and combinations" {
   // This is the bug of California draw poker: an ace, or any card in a straight or a flush.
   fills = Allowed.only(["straight flush", "flush", "straight"])
-  bug = with_joker([
+  bug = joker_table([
     Wild { cards: ["*"], ranks: :only(["A"]) },
     Wild { cards: ["*"], combinations: fills },
   ])
   expect bug.strength_of("* Kh Kd Jh Th") == bug.strength_of("Ac Kh Kd Jh Th")
   expect bug.strength_of("* Ad Kh Jh Th") == bug.strength_of("Qc Ad Kh Jh Th")
 
-  red = with_joker([Wild { cards: ["*"], suits: :only(["d", "h"]) }])
+  red = joker_table([Wild { cards: ["*"], suits: :only(["d", "h"]) }])
   expect red.strength_of("* Kh Qh Jh Th") == red.strength_of("Ah Kh Qh Jh Th")
   expect red.strength_of("* Ks Qs Js Ts") == red.strength_of("Ah Ks Qs Js Ts")
 }
 
 test "a joker that isn't wild stands for nothing" {
-  table = with_joker([])
+  table = joker_table([])
   expect table.strength_of("* Kh Qh Jh Th") < table.strength_of("Ac Kd Qh Jh 9s")
-  expect table.shown("* Kh Qh Jh Th") == "high card: Kh Qh Jh Th"
+  expect shown(table, "* Kh Qh Jh Th") == "high card: Kh Qh Jh Th"
 }
 
 test "a wild card's misspelled name is refused" {
-  expect with_joker([Wild { cards: ["?"] }]) fails :unknown_name("?")
-  expect with_joker([Wild { cards: ["*"], combinations: :only(["flash"]) }]) fails :unknown_name(
+  expect joker_table([Wild { cards: ["?"] }]) fails :unknown_name("?")
+  expect joker_table([Wild { cards: ["*"], combinations: :only(["flash"]) }]) fails :unknown_name(
     "flash"
   )
 }
@@ -115,18 +109,8 @@ test "two combinations can't share a name" {
   expect compile(rules) fails :repeated_name("five of a kind")
 }
 
-fn Table.shown(self, names: Str) -> Text {
-  selection = @best_selection(@cards(names)) else return "nothing"
-  plays = selection.plays.map(play => {
-    (name, face) = (@name(play.card), play.rank + play.suit)
-    if name == face { face } else { "{name}={face}" }
-  })
-
-  "{selection.combination}: {plays.join(" ")}"
-}
-
 test "a strength alone gives its combination's name" {
-  table = with_joker([])
+  table = joker_table([])
   expect table.combination(table.strength_of("Ac Kc Qc Jc Tc")) == "straight flush"
   expect table.combination(table.strength_of("Ac Ad * Jc Tc")) == "pair"
   expect table.combination(1) == "high card"
@@ -136,21 +120,21 @@ test "a strength alone gives its combination's name" {
 
 test "a selection lists its cards part by part" {
   table = compile(short_poker(7))
-  expect table.shown("9c 9d Tc Td Jc Jd As") == "two pair: Jc Jd Tc Td As"
-  expect table.shown("9c 9d 9h Ac Ad Th Js") == "full house: 9c 9d 9h Ac Ad"
-  expect table.shown("9c Tc Jc Qc Kc Ad Kd") == "straight flush: Kc Qc Jc Tc 9c"
+  expect shown(table, "9c 9d Tc Td Jc Jd As") == "two pair: Jc Jd Tc Td As"
+  expect shown(table, "9c 9d 9h Ac Ad Th Js") == "full house: 9c 9d 9h Ac Ad"
+  expect shown(table, "9c Tc Jc Qc Kc Ad Kd") == "straight flush: Kc Qc Jc Tc 9c"
 }
 
 test "a selection says what each wild card stands for" {
-  table = with_joker([Wild { cards: ["*", "9c"] }])
-  expect table.shown("* Kc Kd Jh Th") == "three of a kind: Kc Kd *=Kh Jh Th"
-  expect table.shown("* 9c Kc Qc Jc") == "straight flush: 9c=Ac Kc Qc Jc *=Tc"
-  expect table.shown("9c 9d 9h 9s *") == "five of a kind: 9d 9h 9s 9c *=9d"
+  table = joker_table([Wild { cards: ["*", "9c"] }])
+  expect shown(table, "* Kc Kd Jh Th") == "three of a kind: Kc Kd *=Kh Jh Th"
+  expect shown(table, "* 9c Kc Qc Jc") == "straight flush: 9c=Ac Kc Qc Jc *=Tc"
+  expect shown(table, "9c 9d 9h 9s *") == "five of a kind: 9d 9h 9s 9c *=9d"
 }
 
 test "a wild card gives up a slot that only another can fill" {
-  table = with_joker([Wild { cards: ["9c"] }, Wild { cards: ["*"], ranks: :only(["A"]) }])
-  expect table.shown("* 9c Kh Qh Jh") == "straight flush: *=Ah Kh Qh Jh 9c=Th"
+  table = joker_table([Wild { cards: ["9c"] }, Wild { cards: ["*"], ranks: :only(["A"]) }])
+  expect shown(table, "* 9c Kh Qh Jh") == "straight flush: *=Ah Kh Qh Jh 9c=Th"
 }
 
 test "a selection leaves out a wild card that it can do without" {
@@ -164,17 +148,8 @@ test "a selection leaves out a wild card that it can do without" {
     wilds: [Wild { cards: ["*"] }],
   })
 
-  expect table.shown("Kd Kh Ks *") == "rainbow: Kd Kh Ks"
-  expect table.shown("Ac Kd Qh *") == "run: Ac Kd Qh"
-}
-
-fn Table.deal_of(self, hands: [Str], board: Str, board_size: Size, dead: Str = "") -> Deal {
-  Deal {
-    hands: hands.map(hand => @cards(hand)),
-    board: @cards(board),
-    board_size,
-    dead: @cards(dead),
-  }
+  expect shown(table, "Kd Kh Ks *") == "rainbow: Kd Kh Ks"
+  expect shown(table, "Ac Kd Qh *") == "run: Ac Kd Qh"
 }
 
 fn Table.fractions(self, deal: Deal) -> Text {
@@ -184,25 +159,25 @@ fn Table.fractions(self, deal: Deal) -> Text {
 test "a share is over the cards that nobody has seen" {
   // Of the 16 cards that are left, only the last two kings save the second hand.
   table = compile(short_poker(7))
-  expect table.fractions(table.deal_of(["Ac Ad", "Kc Kd"], "9c 9d Th Ts", 5)) == "7/8 1/8"
-  expect table.fractions(table.deal_of(["Ac Ad", "Kc Kd"], "9c 9d Th Ts", 5, "Kh")) == "14/15 1/15"
+  expect table.fractions(deal_of(table, ["Ac Ad", "Kc Kd"], "9c 9d Th Ts", 5)) == "7/8 1/8"
+  expect table.fractions(deal_of(table, ["Ac Ad", "Kc Kd"], "9c 9d Th Ts", 5, "Kh")) == "14/15 1/15"
 }
 
 test "players who all play the board split the prize" {
   table = compile(short_poker(7))
-  deal = table.deal_of(["Ac Ad", "Kc Kd", "9c 9d"], "Ah Kh Qh Jh Th", 5)
+  deal = deal_of(table, ["Ac Ad", "Kc Kd", "9c 9d"], "Ah Kh Qh Jh Th", 5)
   expect table.fractions(deal) == "1/3 1/3 1/3"
   expect table.deal_count(deal) == 1
 }
 
 test "a deal that can't be finished is refused" {
   table = compile(short_poker(5))
-  expect table.shares(table.deal_of([], "", 0)) fails :no_players
-  expect table.shares(table.deal_of(["Ac"], "Kc Kd", 1)) fails :board_too_large
-  expect table.shares(table.deal_of(["Ac", "Kc Kd"], "", 4)) fails :wrong_hand_size(6)
-  expect table.shares(table.deal_of(["Ac", "Ac"], "", 4)) fails :too_many_copies("Ac")
-  expect table.shares(table.deal_of(["Ac"], "Kc", 4, "Kc")) fails :too_many_copies("Kc")
-  expect table.shares(table.deal_of(["", "", "", "", ""], "", 0)) fails :too_few_cards
+  expect table.shares(deal_of(table, [], "", 0)) fails :no_players
+  expect table.shares(deal_of(table, ["Ac"], "Kc Kd", 1)) fails :board_too_large
+  expect table.shares(deal_of(table, ["Ac", "Kc Kd"], "", 4)) fails :wrong_hand_size(6)
+  expect table.shares(deal_of(table, ["Ac", "Ac"], "", 4)) fails :too_many_copies("Ac")
+  expect table.shares(deal_of(table, ["Ac"], "Kc", 4, "Kc")) fails :too_many_copies("Kc")
+  expect table.shares(deal_of(table, ["", "", "", "", ""], "", 0)) fails :too_few_cards
 }
 
 // The higher of two ranks wins, however many cards a hand has.
@@ -213,31 +188,31 @@ fn high_card(hand_size: HandSize, suit_count: Size, copies: Copies) -> Table {
 
 test "copies of a card are counted without being dealt one by one" {
   table = high_card(1, 1, 1_000_000)
-  outcome = table.shares(table.deal_of(["H0", ""], "", 0))
+  outcome = table.shares(deal_of(table, ["H0", ""], "", 0))
   expect outcome.deal_count == 1_999_999 and outcome.shares[0].ties == 999_999
   expect "{outcome.shares[1].fraction}" == "999999/3999998"
-  expect table.shares(table.deal_of(["", "", ""], "", 0)) fails :too_many_deals
+  expect table.shares(deal_of(table, ["", "", ""], "", 0)) fails :too_many_deals
 }
 
 test "the most copies that a deck can have don't overflow a count" {
   table = high_card(2, 64, (1 << 32) - 1)
-  expect table.deal_count(table.deal_of(["H0"], "", 0)) == 128 * ((1 << 32) - 1) - 1
-  expect table.shares(table.deal_of([""], "", 0)) fails :too_many_deals
+  expect table.deal_count(deal_of(table, ["H0"], "", 0)) == 128 * ((1 << 32) - 1) - 1
+  expect table.shares(deal_of(table, [""], "", 0)) fails :too_many_deals
 }
 
 test "dealing out the whole deck doesn't try the sets that would run short" {
   table = high_card(40, 20, 1)
-  expect table.fractions(table.deal_of(["", ""], "", 40)) == "1/2 1/2"
+  expect table.fractions(deal_of(table, ["", ""], "", 40)) == "1/2 1/2"
 }
 
 test "a deal isn't too large just because part of it could be dealt in too many ways" {
   // The whole deck is one board, though there are more than 2^56 ways to deal half of it.
   whole = high_card(60, 30, 1)
-  expect whole.shares(whole.deal_of([""], "", 60)).deal_count == 1
+  expect whole.shares(deal_of(whole, [""], "", 60)).deal_count == 1
 
   // Two players split a deck of 48. One only loses if the other gets all 24 high cards.
   halves = high_card(24, 1, 24)
-  outcome = halves.shares(halves.deal_of(["", ""], "", 0))
+  outcome = halves.shares(deal_of(halves, ["", ""], "", 0))
   expect outcome.deal_count == 32_247_603_683_100
   expect outcome.shares.all(share => share.wins == 1 and "{share.fraction}" == "1/2")
 }
@@ -246,11 +221,6 @@ test "a deal isn't too large just because part of it could be dealt in too many 
 fn future(table: Table, state: State, deck: [Card]) -> List<Strength> {
   if state.missing == 0 { return [state.strength()] }
   deck.flat_map(card => future(table, table.add(state, card), deck))
-}
-
-fn orders(suits: [Text]) -> List<List<Text>> {
-  if suits.is_empty() { return [[]] }
-  suits.flat_map(first => orders(suits.filter(suit => suit != first)).map(rest => [first] + rest))
 }
 
 // More than five suits can only be moved along.

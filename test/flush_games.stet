@@ -1,7 +1,9 @@
 // Checks that a game in which only flushes count is no harder to compile than it has to be.
-import showdown { Combination, Deck, HandSize, Part, Rules, TieBreaker, Wild }
+import showdown { Combination, HandSize, Part, Rules, TieBreaker }
 import tasks
 import ../poker
+import ./common/samples { numbered_deck, padded, with_joker }
+import ./common/tools { check }
 
 fn main() {
   table = showdown.compile(game(13, 4, 7, high_card_flush(7)))
@@ -34,10 +36,6 @@ fn rows_in_little_memory(rules: Rules) -> Int {
   )
 }
 
-fn check(what: Str, found: Str, expected: Str) {
-  if found != expected { panic("{what}: found {found}, but expected {expected}") }
-}
-
 fn suited(part: Part) -> Combination { poker.high("{part.rank_count} cards", [part], :same) }
 
 fn high_card_flush(most: HandSize) -> List<Combination> {
@@ -45,31 +43,13 @@ fn high_card_flush(most: HandSize) -> List<Combination> {
 }
 
 fn game(ranks: Size, suits: Size, hand_size: HandSize, combinations: [Combination]) -> Rules {
-  deck = Deck {
-    ranks: List.filled_by(ranks, rank => "{rank}"),
-    suits: List.filled_by(suits, suit => "/{suit}"),
-  }
-
-  Rules { deck, hand_size, combinations }
-}
-
-fn with_joker(take rules: Rules) -> Rules {
-  rules.deck.jokers = ["*"]
-  rules.wilds = [Wild { cards: ["*"] }]
-  rules
+  Rules { deck: numbered_deck(ranks, suits), hand_size, combinations }
 }
 
 // With any one card as a last combination, it's a game like poker, and that sets the pace.
 fn check_against_padded(rules: Rules) {
-  var padded = copy rules
-  padded.combinations.push(Combination {
-    name: "any",
-    parts: [Part.any_cards(1)],
-    tie_breakers: [],
-  })
-
   start = Clock.monotonic()
-  most_rows = rows_on_one_core(padded, 60s)
+  most_rows = rows_on_one_core(padded(rules), 60s)
   rows = rows_on_one_core(rules, (Clock.monotonic() - start) * 4 + 200ms)
   if rows > most_rows { panic("{rows} rows, where {most_rows} would do") }
 }

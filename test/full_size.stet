@@ -1,9 +1,11 @@
 // Checks tables of real size against published counts.
 import showdown {
-  Card, Combination, Copies, Deal, Deck, Odds, Part, Rules, RulesError, State, Table, Wild,
+  Card, Combination, Copies, Deal, Deck, Odds, Part, Rules, RulesError, State, Table,
 }
 import tasks
 import ../poker
+import ./common/samples { deuces_wild }
+import ./common/tools { check }
 
 // How many hands have one strength, and the first of them.
 data Class { count: Int = 0, example: List<Card> = [] }
@@ -44,10 +46,9 @@ fn main() {
     "7462: 40 624 3744 5108 10200 54912 123552 1098240 1302540",
   )
 
-  deuces = Rules { ..five, wilds: [Wild { cards: ["2c", "2d", "2h", "2s"] }] }
   check(
     "deuces wild",
-    census(showdown.compile(deuces)).cut(' ').1 else "",
+    census(showdown.compile(deuces_wild())).cut(' ').1 else "",
     "672 2552 31552 12672 14472 62232 355080 95040 1225008 799680",
   )
 
@@ -83,10 +84,6 @@ fn main() {
   // Each suit has ten straight flushes.
   making = showdown.compile(with_64_suits(five)).odds_of_making([], memory_limit: 32 << 20)
   check("the straight flushes of 64 suits", "{making.combinations[1].1.count}", "640")
-}
-
-fn check(what: Str, found: Str, expected: Str) {
-  if found != expected { panic("{what}: found {found}, but expected {expected}") }
 }
 
 fn shoe_of(decks: Copies) -> Table {

@@ -1,7 +1,9 @@
 // Checks tables of real size against each other, and by each kind of lookup.
 import random
-import showdown { Card, Deck, Part, Rules, Suits, Wild }
+import showdown { Card, Deck, Rules }
 import ../poker
+import ./common/samples { with_colors, with_joker }
+import ./common/tools { state_after }
 
 fn main() {
   check_best_five_of_seven(five_suits_and_a_joker())
@@ -14,20 +16,13 @@ fn main() {
 }
 
 fn five_suits_and_a_joker() -> Rules {
-  usual = poker.rules(7)
-  deck = Deck { ..usual.deck, suits: ["c", "d", "h", "s", "x"], jokers: ["*"] }
-  Rules { ..usual, deck, wilds: [Wild { cards: ["*"] }] }
+  var rules = with_joker(poker.rules(7))
+  rules.deck.suits.push("x")
+  rules
 }
 
 fn short_deck() -> Deck {
   Deck { ranks: ["7", "8", "9", "T", "J", "Q", "K", "A"], suits: ["c", "d", "h", "s"] }
-}
-
-// Five cards of one color rank just below a straight.
-fn with_colors(take rules: Rules) -> Rules {
-  colors = Suits.one_of([["d", "h"], ["c", "s"]])
-  rules.combinations.insert(6, poker.high("one color", [Part.any_cards(5)], colors))
-  rules
 }
 
 // Each way to look up a hand deals its cards in its own order.
@@ -39,8 +34,7 @@ fn check_every_lookup(rules: Rules) {
   cards = table.deck()
   for _ in 0..100_000 {
     hand = rng.sample(cards, table.hand_size())
-    var state = table.start()
-    for card in hand { state = table.add(state, card) }
+    state = state_after(table, hand)
     if table.strength(hand) != state.strength() or table.strengths(hand) != [state.strength()] {
       panic("{hand.map(card => table.name(card))} has two strengths")
     }

@@ -1,8 +1,10 @@
 // Checks that a showdown against a long, unknown hand doesn't take much longer than it has to.
 import random { Rng }
-import showdown { Card, Copies, Deal, Deck, HandSize, Part, Rules, Table }
+import showdown { Card, Copies, Deal, HandSize, Part, Rules, Table }
 import tasks
 import ../poker
+import ./common/samples { numbered_deck }
+import ./common/tools { orders }
 
 // How many deals a player wins alone, and in how many they tie.
 type Record = (Int, Int)
@@ -45,20 +47,14 @@ fn check_deal(table: Table, players: [(Str, Record)], limit: Duration) {
   deal = Deal { hands: players.map(((hand, _)) => table.cards(hand)), board_size: 0 }
   for kind in Kind.all {
     _ = time_on_one_core(table, deal, kind, limit)
-    for seats in orders(players.size) {
+    for seats in seatings(deal) {
       found = records(table, seated(deal, seats), kind)
       if found != seats.map(at => players[at].1) { panic("{players}, {seats}, {kind}: {found}") }
     }
   }
 }
 
-// Lists every order of this many seats.
-// allow(may-not-terminate): each deeper call has one seat fewer.
-fn orders(count: Size) -> List<List<Int>> {
-  if count == 0 { return [[]] }
-  orders(count - 1)
-    .flat_map(rest => List.filled_by(count, at => rest[..at] + [count - 1] + rest[at..]))
-}
+fn seatings(deal: Deal) -> List<List<Int>> { orders(List.filled_by(deal.hands.size, at => at)) }
 
 fn seated(deal: Deal, seats: [Int]) -> Deal {
   Deal { ..deal, hands: seats.map(at => copy deal.hands[at]) }
@@ -85,7 +81,7 @@ fn time_on_one_core(table: Table, deal: Deal, kind: Kind, limit: Duration) -> Du
 // The shares by combination set the pace, with the unknown hand last.
 fn check_times(table: Table, deal: Deal) {
   pace = time_on_one_core(table, deal, :by_combination, 20s)
-  for seats in orders(deal.hands.size) {
+  for seats in seatings(deal) {
     for kind in Kind.all {
       _ = time_on_one_core(table, seated(deal, seats), kind, pace * 5 + 200ms)
     }
@@ -94,12 +90,7 @@ fn check_times(table: Table, deal: Deal) {
 
 // Most of these have few states, and far more ways to deal a hand.
 fn random_game(edit rng: Rng) -> Rules {
-  deck = Deck {
-    ranks: List.filled_by(6 + rng.below(4), rank => "{rank}"),
-    suits: List.filled_by(4 + rng.below(2), suit => "/{suit}"),
-    copies: 1 + rng.below(2),
-  }
-
+  deck = numbered_deck(6 + rng.below(4), 4 + rng.below(2), 1 + rng.below(2))
   options = [
     poker.high("suited run", [Part.run(5)], :same),
     poker.high("four", [Part.of_a_kind(4)]),

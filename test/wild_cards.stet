@@ -1,18 +1,14 @@
 // Checks how wild cards are shown in every hand of a real game, and in the largest hand.
 import showdown { Card, Deck, Part, Rules, Table, Wild }
 import ../poker
+import ./common/samples { deuces_wild }
+import ./common/tools { check }
 
 fn main() {
-  deuces = Rules { ..poker.rules(5), wilds: [Wild { cards: ["2c", "2d", "2h", "2s"] }] }
-
   // Only five of a kind needs a card twice, and 672 hands make it.
-  check("repeats in deuces wild", repeats_in_every_hand(deuces), "672 of five of a kind")
+  check("repeats in deuces wild", repeats_in_every_hand(deuces_wild()), "672 of five of a kind")
   check("64 wild cards in 64 suits", "{faces_of_64_jokers(64)}", "64")
   check("64 wild cards in 63 suits", "{faces_of_64_jokers(63)}", "63")
-}
-
-fn check(what: Str, found: Str, expected: Str) {
-  if found != expected { panic("{what}: found {found}, but expected {expected}") }
 }
 
 // Counts the cards that are shown twice, or as another that's held, over all hands of five from one

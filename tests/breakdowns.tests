@@ -1,13 +1,10 @@
-import big { Nat }
 import random { Rng }
 import showdown { Card, Deal, DealError, PlayerWinnings, Table, Winnings }
 import ../poker
+import ../test/common/samples { pairs_only }
 import ./games { Scale }
-import ./odds { full_hands, pairs_only }
-
-fn deal_of(table: Table, hands: [Str], board: Str, board_size: Size) -> Deal {
-  Deal { hands: hands.map(hand => table.cards(hand)), board: table.cards(board), board_size }
-}
+import ./helpers { deal_of, nat }
+import ./odds { full_hands }
 
 // Lists the deals, wins, ties and part of the prize, unless all four are 0.
 fn listing(player: PlayerWinnings) -> Text {
@@ -66,8 +63,6 @@ test "a showdown is refused where its shares are" {
     expect table.shares_by_combination(deal) fails reason
   }
 }
-
-fn nat(number: Int) -> Nat { Nat.from_u64(u64(number)) }
 
 // Checks that each player's parts add up to their share, and that they end with each combination as
 // often as the odds of their own cards say.

@@ -216,9 +216,3 @@ fn between(edit rng: Rng, limits: (Int, Int)) -> Int {
   (least, most) = limits
   least + rng.below(most - least + 1)
 }
-
-// Five cards of one color, for a deck that has poker's suits.
-pub fn one_color() -> Combination {
-  suits = Suits.one_of([["d", "h"], ["c", "s"]])
-  Combination { name: "one color", parts: [Part.any_cards(5)], tie_breakers: [:high(0)], suits }
-}

@@ -2,20 +2,13 @@
 import random
 import showdown { Combination, Deal, Deck, Part, Rules, Table, TieBreaker, Wild }
 import ../poker
+import ../test/common/samples { with_joker }
+import ./helpers { shown }
 
 // The joker can't be a kicker, since it's only wild where there are none.
 fn poker_with_a_bug() -> Table {
-  usual = poker.rules(5)
-  showdown.compile(Rules {
-    ..usual,
-    deck: Deck { ..usual.deck, jokers: ["*"] },
-    wilds: [Wild { cards: ["*"], combinations: :only(["straight flush", "flush", "straight"]) }],
-  })
-}
-
-fn shown(table: Table, hand: Str) -> Text {
-  selection = table.best_selection(table.cards(hand)) else return "nothing"
-  "{selection.combination}: {selection.plays.map(play => play.rank + play.suit).join(" ")}"
+  bug = Wild { cards: ["*"], combinations: :only(["straight flush", "flush", "straight"]) }
+  showdown.compile(with_joker(poker.rules(5), [bug]))
 }
 
 // Each hand has to beat the next.
@@ -29,7 +22,7 @@ test "four aces need no kicker" {
   table = poker_with_a_bug()
   expect shown(table, "Ac Ad Ah As *") == "four of a kind: Ac Ad Ah As"
   expect_falling(table, ["Ac Ad Ah As 2c", "Ac Ad Ah As *", "Kc Kd Kh Ks Qc", "7c 5d 4h 3s 2c"])
-  expect shown(table, "9c 8d 7h 6s *") == "straight: Tc 9c 8d 7h 6s"
+  expect shown(table, "9c 8d 7h 6s *") == "straight: *=Tc 9c 8d 7h 6s"
 }
 
 test "a missing kicker in poker is below every rank" {

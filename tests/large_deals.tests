@@ -1,8 +1,9 @@
 // Tries deals that are large enough for each shortcut that `shares` has, against a plain dealer.
 import random { Rng }
 import showdown { Card, Deal, Deck, Part, Rules, State, Table, Wild }
-import ../poker
 import ../core/pot { Pot }
+import ../poker
+import ../test/common/tools { state_after }
 import ./breakdowns
 import ./games { Limits, Scale }
 
@@ -70,11 +71,7 @@ fn compare(
     }
   }
 
-  states = deal.hands.map(hand => {
-    var state = table.start()
-    for card in hand + deal.board { state = table.add(state, card) }
-    state
-  })
+  states = deal.hands.map(hand => state_after(table, hand + deal.board))
 
   var pot = Pot(players), left: List<Card?> = undealt.map(card => card)
   deal_plainly(table, states, draws, edit left, 0, edit pot)

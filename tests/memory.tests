@@ -3,6 +3,7 @@ import random { Rng }
 import showdown { Combination, Deal, Deck, Part, Rules, RulesError, Wild }
 import tasks
 import ../poker
+import ../test/common/samples { numbered_deck }
 
 const memory_limit = 4 << 20
 
@@ -16,13 +17,8 @@ fn compile_under_cap(rules: Rules) {
   })
 }
 
-fn deck_of(rank_count: Int, suit_count: Int) -> Deck {
-  Deck {
-    ranks: List.filled_by(rank_count, rank => "{rank}"),
-    suits: List.filled_by(suit_count, suit => "/{suit}"),
-    copies: 64,
-  }
-}
+// It never runs short of a card.
+fn deck_of(rank_count: Int, suit_count: Int) -> Deck { numbered_deck(rank_count, suit_count, 64) }
 
 fn of_one_suit(cards: Int) -> Combination {
   Combination { name: "one suit", parts: [Part.any_cards(cards)], suits: :same, tie_breakers: [] }

@@ -1,32 +1,17 @@
-import big { Nat }
 import random { Rng }
-import showdown {
-  Card, Chance, Deal, DealError, Deck, Part, Rules, RulesError, Strength, Table, Wild,
-}
+import showdown { Card, Chance, Deal, DealError, Deck, Rules, RulesError, Strength, Table, Wild }
 import ../poker
+import ../test/common/samples { pairs_only, with_joker }
 import ./games { Scale }
+import ./helpers { names_of, nat }
 import ./model
 
 fn counts(chances: [(Text, Chance)]) -> List<Int> { chances.map(((_, chance)) => chance.count) }
-
-fn with_joker(wild: Wild) -> Rules {
-  usual = poker.rules(5)
-  Rules { ..usual, deck: Deck { ..usual.deck, jokers: ["*"] }, wilds: [wild] }
-}
 
 // This has two pair above three of a kind.
 fn swapped(take rules: Rules) -> Rules {
   rules.combinations.swap(6, 7)
   rules
-}
-
-// The higher pair wins, and the joker isn't wild.
-pub fn pairs_only() -> Rules {
-  Rules {
-    deck: Deck { ranks: ["1", "2", "3"], suits: ["r", "g"], jokers: ["x"] },
-    hand_size: 2,
-    combinations: [poker.high("pair", [Part.of_a_kind(2)])],
-  }
 }
 
 test "five-card poker has the well-known odds" {
@@ -47,7 +32,7 @@ test "five-card poker has the well-known odds" {
 }
 
 test "with a joker, the higher of two pair and three of a kind is the commoner" {
-  rules = with_joker(Wild { cards: ["*"] })
+  rules = with_joker(poker.rules(5))
   odds = showdown.compile(rules).odds([])
   expect odds.way_count == 2_869_685
   expect counts(odds.combinations)
@@ -56,7 +41,7 @@ test "with a joker, the higher of two pair and three of a kind is the commoner" 
 }
 
 test "the ways to make each combination don't depend on their order" {
-  rules = with_joker(Wild { cards: ["*"] })
+  rules = with_joker(poker.rules(5))
   making = showdown.compile(rules).odds_of_making([])
   expect making.way_count == 2_869_685
   expect counts(making.combinations)
@@ -79,7 +64,8 @@ test "held and dead cards aren't dealt" {
 
 test "a wild card keeps to its combinations" {
   fills: List<Text> = ["straight flush", "flush", "straight"]
-  table = showdown.compile(with_joker(Wild { cards: ["*"], combinations: :only(fills) }))
+  wild = Wild { cards: ["*"], combinations: :only(fills) }
+  table = showdown.compile(with_joker(poker.rules(5), [wild]))
   held = table.cards("Ac Ad Ah *")
   odds = table.odds(held)
   expect odds.way_count == 49 and counts(odds.combinations) == [0, 0, 1, 0, 0, 0, 48, 0, 0, 0]
@@ -157,8 +143,8 @@ pub fn full_hands(held: [Card], undealt: [Card], hand_size: Int) -> List<List<Ca
 fn expect_chance(chance: Chance, count: Int, way_count: Int) {
   common = count.gcd(way_count)
   expect chance.count == count
-  expect chance.fraction.numerator == Nat.from_u64(u64(count / common))
-  expect chance.fraction.denominator == Nat.from_u64(u64(way_count / common))
+  expect chance.fraction.numerator == nat(count / common)
+  expect chance.fraction.denominator == nat(way_count / common)
 }
 
 test "in any game, each way to finish counts once, as the combination that's shown" (
@@ -220,7 +206,7 @@ test "in any small game, the hands that can make a combination are the model's" 
   hands = full_hands(draw.held, draw.undealt, rules.hand_size)
   if hands.size > 60 { return }
 
-  names = hands.map(hand => hand.map(card => copy table.name(card)))
+  names = hands.map(hand => names_of(table, hand))
   for at, (_, chance) in table.odds_of_making(draw.held, draw.dead).combinations {
     alone = Rules { ..rules, combinations: [rules.combinations[at]] }
     expect_chance(

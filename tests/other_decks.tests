@@ -3,6 +3,7 @@ import random { Rng }
 import showdown { Card, Deal, Deck, Rules, Table }
 import ../poker
 import ./games { Scale }
+import ./helpers { each_kind }
 
 // Each of the five calls has to refuse a full hand.
 fn expect_refused(table: Table, hand: [Card]) {
@@ -70,11 +71,6 @@ fn changed(edit rng: Rng, take deck: Deck, change: Change) -> Deck {
   deck
 }
 
-fn cards_of(deck: Deck) -> List<Card> {
-  whole = Deck { ..deck, copies: 1, exceptions: [] }
-  showdown.compile(Rules { deck: whole, hand_size: 1, combinations: [] }).deck()
-}
-
 test "in any game, one card from any other deck is refused, wherever it is" (
   seed: u32,
   is_like_poker: Bool,
@@ -86,7 +82,7 @@ test "in any game, one card from any other deck is refused, wherever it is" (
   if table.deck().size < size { return }
 
   for change in Change.all {
-    other = rng.sample(cards_of(changed(edit rng, copy rules.deck, change)), 1)
+    other = rng.sample(each_kind(changed(edit rng, copy rules.deck, change)), 1)
     own = rng.sample(table.deck(), size)
     var hand = own[1..] + other
     rng.shuffle(edit hand)

@@ -3,7 +3,9 @@
 import random
 import showdown { Card, Deal, Deck, Rules, Table }
 import ../poker
+import ../test/common/samples { with_colors }
 import ./games { Scale }
+import ./helpers { each_kind }
 
 // Returns the first card that's one too many.
 fn first_extra(table: Table, deck: Deck, hand: [Card]) -> Text? {
@@ -21,12 +23,6 @@ fn expect_refused(table: Table, hand: [Card], extra: Str) {
   expect table.strengths(hand) fails :too_many_copies(extra)
   expect table.best_selection(hand) fails :too_many_copies(extra)
   expect table.shares(Deal { hands: [hand], board_size: 0 }) fails :too_many_copies(extra)
-}
-
-// A card that's left out has no name, but a caller can get it from a table of the whole deck.
-fn each_kind(deck: Deck) -> List<Card> {
-  whole = Deck { ..deck, copies: 1, exceptions: [] }
-  showdown.compile(Rules { deck: whole, hand_size: 1, combinations: [] }).deck()
 }
 
 test "in any game, a hand is refused just if the deck hasn't enough of a card" (
@@ -47,11 +43,9 @@ test "in any game, a hand is refused just if the deck hasn't enough of a card" (
   }
 }
 
-// With five cards of one color as a combination, the table has no suitless start.
 fn five_card_game(has_colors: Bool, deck: Deck) -> Table {
-  var combinations = poker.combinations()
-  if has_colors { combinations.insert(6, games.one_color()) }
-  showdown.compile(Rules { deck, hand_size: 5, combinations })
+  rules = Rules { deck, hand_size: 5, combinations: poker.combinations() }
+  showdown.compile(if has_colors { with_colors(rules) } else { rules })
 }
 
 fn short_deck() -> Deck {

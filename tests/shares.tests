@@ -1,7 +1,7 @@
-import big { Nat }
 import random { Rng }
 import showdown { Card, Deal, Table }
 import ./games
+import ./helpers { nat }
 
 // With at most three players, every share of one deal is a whole number of sixths.
 const sixths = 6
@@ -59,8 +59,6 @@ fn random_deal(edit rng: Rng, table: Table, players: Int, board_size: Int) -> (D
 fn factorial(n: Int) -> Int {
   if n == 0 { 1 } else { n * factorial(n - 1) }
 }
-
-fn nat(n: Int) -> Nat { Nat.from_u64(u64(n)) }
 
 test "in any game, shares are those of dealing every card in turn" (seed: u32) {
   var rng = random.new(seed)

@@ -1,6 +1,7 @@
 import random
 import showdown { Combination, Copies, Deal, Deck, Part, Rules, Table }
 import ../poker
+import ../test/common/samples
 import ./games { Scale }
 
 fn five_card_poker(ranks: [Text], exceptions: [(Text, Copies)] = []) -> Table {
@@ -79,12 +80,7 @@ test "a game of only flushes compiles wherever it would with any one card as a l
   set_time_limit(120s)
   var rng = random.new(seed)
   rules = games.random_game_of_flushes(edit rng, each(Scale.all))
-  var padded = copy rules
-  padded.combinations.push(Combination {
-    name: "any",
-    parts: [Part.any_cards(1)],
-    tie_breakers: [],
-  })
+  padded = samples.padded(rules)
 
   // This is about the least memory in which that compiles.
   var limit = 4000

@@ -1,15 +1,9 @@
 import random { Rng }
 import showdown { Card, Combination, Rules, Selection, State, Strength, Table }
+import ../test/common/tools { state_after }
 import ./games { Scale }
+import ./helpers { names_of }
 import ./model { Face, Play, Value }
-
-fn names_of(table: Table, cards: [Card]) -> List<Text> { cards.map(card => copy table.name(card)) }
-
-fn by_card(table: Table, hand: [Card]) -> Strength {
-  var state = table.start()
-  for card in hand { state = table.add(state, card) }
-  state.strength()
-}
 
 test "in any game, hands compare as their best selections do" (seed: u32, is_like_poker: Bool) {
   set_time_limit(120s)  // The model is slow on a hand of wild cards.
@@ -46,7 +40,7 @@ test "in any game, the order of a hand's cards doesn't matter" (seed: u32, is_li
     for _ in 0..6 {
       rng.shuffle(edit hand)
       expect table.strength(hand) == strength
-      expect by_card(table, hand) == strength
+      expect state_after(table, hand).strength() == strength
     }
   }
 }

@@ -1,7 +1,9 @@
 // Up to eight suits are counted in the bytes of one word, and a deck may have 64. Made-up games are
 // unlikely to hit those limits in just the right way, so these do.
-import showdown { Card, Deal, Deck, HandSize, Part, Rules, Table }
+import showdown { Card, Deal, HandSize, Part, Rules, Table }
 import ../poker
+import ../test/common/samples { numbered_deck }
+import ../test/common/tools { state_after }
 
 fn flush_game(
   suit_count: Int,
@@ -10,10 +12,7 @@ fn flush_game(
   flush_size: HandSize,
 ) -> Rules {
   Rules {
-    deck: Deck {
-      ranks: List.filled_by(rank_count, rank => "{rank}"),
-      suits: List.filled_by(suit_count, suit => "/{suit}"),
-    },
+    deck: numbered_deck(rank_count, suit_count),
     hand_size,
     combinations: [
       poker.high("flush", [Part.singles(flush_size)], :same),
@@ -24,8 +23,7 @@ fn flush_game(
 
 // Looks the hand up in each way.
 fn combination_of(table: Table, hand: [Card]) -> Text? {
-  var state = table.start()
-  for card in hand { state = table.add(state, card) }
+  state = state_after(table, hand)
   expect table.strength(hand) == state.strength() and table.strengths(hand) == [state.strength()]
   table.best_selection(hand)?.combination
 }

@@ -5,8 +5,7 @@ import random
 import showdown { Deal, Deck, Part, Rules }
 import ../poker
 import ./breakdowns
-
-fn nat(number: Int) -> Nat { Nat.from_u64(u64(number)) }
+import ./helpers { nat }
 
 fn factorial(number: Int) -> Nat {
   var product = nat(1)

@@ -1,15 +1,8 @@
 // Each wild card is shown as a card of its own.
-import showdown { Card, Combination, Copies, Deck, HandSize, Part, Rules, Table, Wild }
+import showdown { Combination, Copies, Deck, HandSize, Part, Rules, Table, Wild }
 import ../poker
-
-fn deuces_wild(copies: Copies) -> Table {
-  usual = poker.rules(5)
-  showdown.compile(Rules {
-    ..usual,
-    deck: Deck { ..usual.deck, copies },
-    wilds: [Wild { cards: ["2c", "2d", "2h", "2s"] }],
-  })
-}
+import ../test/common/samples { deuces_wild, with_joker }
+import ./helpers { shown }
 
 // There are two copies of each joker.
 fn poker_with(hand_size: HandSize, jokers: [Wild]) -> Table {
@@ -19,43 +12,19 @@ fn poker_with(hand_size: HandSize, jokers: [Wild]) -> Table {
   showdown.compile(rules)
 }
 
-fn orders(cards: [Card]) -> List<List<Card>> {
-  if cards.is_empty() { return [[]] }
-
-  var all = List<List<Card>>()
-  for at, card in cards {
-    for rest in orders(cards[..at] + cards[at + 1..]) { all.push([card] + rest) }
-  }
-
-  all
-}
-
-// Every order of the hand has to be shown in the same way.
-fn shown(table: Table, names: Str) -> Text {
-  hand = table.cards(names)
-  selection = table.best_selection(hand) else return "nothing"
-  for order in orders(hand) { expect table.best_selection(order) == selection }
-
-  plays = selection.plays.map(play => {
-    (name, face) = (table.name(play.card), play.rank + play.suit)
-    if name == face { face } else { "{name}={face}" }
-  })
-
-  "{selection.combination}: {plays.join(" ")}"
-}
-
 test "deuces are shown as different cards that the hand doesn't hold" {
-  table = deuces_wild(1)
+  table = showdown.compile(deuces_wild())
   expect shown(table, "Kh 2h 2s 9s 4c") == "three of a kind: Kh 2h=Kc 2s=Kd 9s 4c"
   expect shown(table, "Jh 2c 2d 2s 9d") == "four of a kind: Jh 2c=Jc 2d=Jd 2s=Js 9d"
 }
 
 test "a deuce that's played as itself is shown as itself" {
-  expect shown(deuces_wild(1), "Ac 2d 3h 4s 5c") == "straight: 5c 4s 3h 2d Ac"
+  expect shown(showdown.compile(deuces_wild()), "Ac 2d 3h 4s 5c") == "straight: 5c 4s 3h 2d Ac"
 }
 
 test "a second deck doesn't make room for twins" {
-  expect shown(deuces_wild(2), "Qc 2h 2h 9s 4d") == "three of a kind: Qc 2h=Qd 2h=Qh 9s 4d"
+  expect shown(showdown.compile(deuces_wild(copies: 2)), "Qc 2h 2h 9s 4d")
+    == "three of a kind: Qc 2h=Qd 2h=Qh 9s 4d"
 }
 
 test "two copies of a joker are shown as different cards" {
@@ -100,10 +69,11 @@ test "a wild card that could only be a repeat is left out for one that needn't b
 }
 
 test "five of a kind from four suits is still shown, with just one repeat" {
-  table = deuces_wild(1)
+  table = showdown.compile(deuces_wild())
   expect shown(table, "Kc Kd Kh Ks 2c") == "five of a kind: Kc Kd Kh Ks 2c=Kc"
   expect shown(table, "Kh 2c 2d 2h 2s") == "five of a kind: Kh 2c=Kc 2d=Kd 2h=Ks 2s=Kh"
-  expect shown(deuces_wild(2), "2c 2c 2d 2h 2s") == "five of a kind: 2c=Ac 2c=Ad 2d=Ah 2h=As 2s=Ac"
+  expect shown(showdown.compile(deuces_wild(copies: 2)), "2c 2c 2d 2h 2s")
+    == "five of a kind: 2c=Ac 2c=Ad 2d=Ah 2h=As 2s=Ac"
 }
 
 test "another wild card is played if that avoids a repeat" {
@@ -126,8 +96,7 @@ test "two copies of a wild card are only both themselves if nothing else is free
 }
 
 fn poker_without(names: Str) -> Table {
-  var rules = Rules { ..poker.rules(5), wilds: [Wild { cards: ["*"] }] }
-  rules.deck.jokers = ["*"]
+  var rules = with_joker(poker.rules(5))
   rules.deck.exceptions = names.words().map(name => (copy name, 0))
   showdown.compile(rules)
 }
