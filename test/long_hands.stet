@@ -1,8 +1,9 @@
 // Checks that a showdown against a long, unknown hand doesn't take much longer than it has to.
 import random { Rng }
-import showdown { Card, Copies, Deal, HandSize, Part, Rules, Table }
+import showdown { Copies, Deal, HandSize, Part, Rules, Table }
 import tasks
 import ../poker
+import ./common/random_deals { DealLimits, random_deal }
 import ./common/samples { numbered_deck }
 import ./common/tools { orders }
 
@@ -10,6 +11,14 @@ import ./common/tools { orders }
 type Record = (Int, Int)
 
 type Kind = plain | by_combination
+
+// The board and the known hands may have two cards to come between them.
+const against_unknown = DealLimits {
+  players: (1, 2),
+  board_size: (0, 2),
+  unknown_hands: 1,
+  take_backs: (0, 2),
+}
 
 fn main() {
   thirteen = "Ac Ad Ah Kc Kd Qc Jd 9h 8s 7c 5d 4h 2s"
@@ -30,7 +39,8 @@ fn main() {
   var rng = random.new(1)
   for _ in 0..30 {
     table = showdown.compile(random_game(edit rng))
-    check_times(table, random_deal(edit rng, table))
+    (deal, _) = random_deal(edit rng, table, against_unknown) else panic("the deck has enough")
+    check_times(table, deal)
   }
 }
 
@@ -102,19 +112,4 @@ fn random_game(edit rng: Rng) -> Rules {
   combinations = rng.sample(options, 1 + rng.below(3))
   has_flushes = combinations.any(each => each.suits == :same)
   Rules { deck, hand_size: 6 + rng.below(if has_flushes { 2 } else { 5 }), combinations }
-}
-
-// The last hand is unknown. The board and the other hands may have two cards to come between them.
-fn random_deal(edit rng: Rng, table: Table) -> Deal {
-  var deck = table.deck()
-  rng.shuffle(edit deck)
-  board_size = rng.below(3)
-  own_size = table.hand_size() - board_size
-  var groups: List<List<Card>> = [deck.split_off(deck.size - board_size)]
-  for _ in 0..1 + rng.below(2) {
-    if deck.size >= 2 * own_size { groups.push(deck.split_off(deck.size - own_size)) }
-  }
-
-  for _ in 0..rng.below(3) { _ = groups[rng.below(groups.size)].pop() }
-  Deal { hands: groups[1..] + [[]], board: groups[0], board_size }
 }

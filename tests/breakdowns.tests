@@ -1,10 +1,11 @@
-import random { Rng }
-import showdown { Card, Deal, DealError, PlayerWinnings, Table, Winnings }
+import random
+import showdown { Deal, DealError, PlayerWinnings, Winnings }
 import ../poker
+import ../test/common/random_deals { DealLimits, random_deal }
 import ../test/common/samples { pairs_only }
+import ./dealers { showdowns }
 import ./games { Scale }
-import ./helpers { deal_of, nat }
-import ./odds { full_hands }
+import ./helpers { deal_of, expect_consistent, nat }
 
 // Lists the deals, wins, ties and part of the prize, unless all four are 0.
 fn listing(player: PlayerWinnings) -> Text {
@@ -64,82 +65,6 @@ test "a showdown is refused where its shares are" {
   }
 }
 
-// Checks that each player's parts add up to their share, and that they end with each combination as
-// often as the odds of their own cards say.
-pub fn expect_consistent(table: Table, deal: Deal) {
-  (breakdown, outcome) = (table.shares_by_combination(deal), table.shares(deal))
-  expect (breakdown.deal_count, breakdown.players.size) == (outcome.deal_count, deal.hands.size)
-  for at, player in breakdown.players {
-    parts = player.combinations.map(each => each.1) + [player.nothing]
-    share = outcome.shares[at]
-    expect (parts.sum(part => part.wins), parts.sum(part => part.ties)) == (share.wins, share.ties)
-
-    var sum = nat(0), unit = nat(1)
-    for part in parts {
-      sum = sum.mul(part.fraction.denominator).add(part.fraction.numerator.mul(unit))
-      unit = unit.mul(part.fraction.denominator)
-    }
-
-    expect sum.mul(share.fraction.denominator) == share.fraction.numerator.mul(unit)
-
-    others = (deal.hands[..at] + deal.hands[at + 1..]).flatten()
-    odds = table.odds(deal.hands[at] + deal.board, deal.dead + others)
-    for position, chance in odds.combinations.map(each => each.1) + [odds.nothing] {
-      expect i128(parts[position].deals) * odds.way_count == i128(chance.count) * outcome.deal_count
-    }
-  }
-}
-
-fn without(cards: [Card], taken: [Card]) -> List<Card> {
-  var left = copy cards
-  for card in taken {
-    _ = left.remove(left.find(card) else panic("it's one of the cards"))
-  }
-
-  left
-}
-
-// Lists the players' full hands in each way to deal the physical cards.
-fn showdowns(deal: Deal, undealt: [Card], hand_size: Int) -> List<List<List<Card>>> {
-  if deal.board.size < deal.board_size {
-    return full_hands(deal.board, undealt, deal.board_size).flat_map(board => {
-      showdowns(Deal { ..deal, board }, without(undealt, board[deal.board.size..]), hand_size)
-    })
-  }
-
-  first = deal.hands.first() else return [[]]
-  full_hands(first + deal.board, undealt, hand_size).flat_map(hand => {
-    left = without(undealt, hand[first.size + deal.board_size..])
-    showdowns(Deal { ..deal, hands: deal.hands[1..] }, left, hand_size).map(rest => [hand] + rest)
-  })
-}
-
-// Deals everything, and then takes cards back while there are few enough ways to deal them.
-fn random_deal(edit rng: Rng, table: Table, players: Int, board_size: Int) -> (Deal, List<Card>) {
-  var dead = table.deck(), undealt = List<Card>()
-  rng.shuffle(edit dead)
-  hands = List.filled_by(players, _ => dead.split_off(dead.size - (table.hand_size() - board_size)))
-  var deal = Deal { hands, board: dead.split_off(dead.size - board_size), board_size, dead }
-  for _ in 0..rng.below(30) {
-    var wider = copy deal
-    holder = rng.below(players + 4)
-    edit cards = if holder < players {
-      wider.hands[holder]
-    } else if holder == players {
-      wider.board
-    } else {
-      wider.dead
-    }
-
-    card = cards.pop() else continue
-    if table.deal_count(wider) > 300 { continue }
-    deal = wider
-    undealt.push(card)
-  }
-
-  (deal, undealt)
-}
-
 // With at most four players, every share of one deal is a whole number of twelfths.
 data Count { deals: Int = 0, wins: Int = 0, ties: Int = 0, twelfths: Int = 0 }
 
@@ -158,10 +83,15 @@ test "in any game, each deal counts once, under the combination that each player
   var rng = random.new(seed)
   rules = games.random_game(edit rng, each(Scale.all), is_like_poker)
   table = showdown.compile(rules)
-  (players, board_size) = (1 + rng.below(4), rng.below(rules.hand_size + 1))
-  if table.deck().size < board_size + players * (rules.hand_size - board_size) { return }
+  (deal, undealt) = random_deal(edit rng, table, DealLimits {
+    players: (1, 4),
+    board_size: (0, rules.hand_size),
+    spare_cards: (0, 0),
+    take_backs: (0, 29),
+    dead_weight: 3,
+    most_ways: 300,
+  }) else return
 
-  (deal, undealt) = random_deal(edit rng, table, players, board_size)
   all = showdowns(deal, undealt, rules.hand_size)
   var counts = Map<(Int, Text?), Count>()
   for hands in all {

@@ -1,6 +1,7 @@
 // Makes up games that use every feature of the rules.
 import random { Rng }
 import showdown { Allowed, Arrangement, Combination, Deck, Part, Rules, Suits, TieBreaker, Wild }
+import ../test/common/tools { between }
 
 // The least and the most of each thing that a game may have. A game that's like poker may have one
 // more card in a hand.
@@ -210,9 +211,4 @@ fn random_allowed(edit rng: Rng, names: [Text], chance: F64) -> Allowed {
 fn some_of(edit rng: Rng, names: [Text]) -> List<Text> {
   count = rng.below(names.size + 1)
   rng.sample(names, count)
-}
-
-fn between(edit rng: Rng, limits: (Int, Int)) -> Int {
-  (least, most) = limits
-  least + rng.below(most - least + 1)
 }

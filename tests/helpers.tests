@@ -39,3 +39,29 @@ pub fn shown(table: Table, names: Str) -> Text {
 
   "{selection.combination}: {plays.join(" ")}"
 }
+
+// Checks that each player's parts add up to their share, and that they end with each combination as
+// often as the odds of their own cards say.
+pub fn expect_consistent(table: Table, deal: Deal) {
+  (breakdown, outcome) = (table.shares_by_combination(deal), table.shares(deal))
+  expect (breakdown.deal_count, breakdown.players.size) == (outcome.deal_count, deal.hands.size)
+  for at, player in breakdown.players {
+    parts = player.combinations.map(each => each.1) + [player.nothing]
+    share = outcome.shares[at]
+    expect (parts.sum(part => part.wins), parts.sum(part => part.ties)) == (share.wins, share.ties)
+
+    var sum = nat(0), unit = nat(1)
+    for part in parts {
+      sum = sum.mul(part.fraction.denominator).add(part.fraction.numerator.mul(unit))
+      unit = unit.mul(part.fraction.denominator)
+    }
+
+    expect sum.mul(share.fraction.denominator) == share.fraction.numerator.mul(unit)
+
+    others = (deal.hands[..at] + deal.hands[at + 1..]).flatten()
+    odds = table.odds(deal.hands[at] + deal.board, deal.dead + others)
+    for position, chance in odds.combinations.map(each => each.1) + [odds.nothing] {
+      expect i128(parts[position].deals) * odds.way_count == i128(chance.count) * outcome.deal_count
+    }
+  }
+}

@@ -1,82 +1,26 @@
 // Tries deals that are large enough for each shortcut that `shares` has, against a plain dealer.
 import random { Rng }
-import showdown { Card, Deal, Deck, Part, Rules, State, Table, Wild }
-import ../core/pot { Pot }
+import showdown { Deal, Deck, Part, Rules, Table, Wild }
 import ../poker
-import ../test/common/tools { state_after }
-import ./breakdowns
+import ../test/common/random_deals { DealLimits, random_deal }
+import ./dealers { plain_shares }
 import ./games { Limits, Scale }
+import ./helpers { expect_consistent }
 
-// A card that's still to come, for the players in from..to.
-data Draw { from: Int, to: Int, starts_group: Bool }
-
-// Deals the physical cards. Each group takes its own in the deck's order, from `first` on.
-fn deal_plainly(
-  table: Table,
-  states: [State],
-  draws: [Draw],
-  edit undealt: [Card?],
-  first: Int,
-  edit pot: Pot,
-) {
-  draw = draws.first() else return pot.record(states.map(state => state.strength()), 1)
-  for at in (if draw.starts_group { 0 } else { first })..undealt.size {
-    card = undealt[at].take() else continue
-    var next = copy states
-    for edit state in next[draw.from..draw.to] { state = table.add(state, card) }
-    deal_plainly(table, next, draws[1..], edit undealt, at + 1, edit pot)
-    undealt[at] = card
-  }
+// Only the board is short.
+fn known_hands(players: (Int, Int), board_size: (Int, Int), most_ways: Int) -> DealLimits {
+  DealLimits { players, board_size, take_backs: (12, 12), hand_weight: 0, most_ways }
 }
 
-// Deals everything, and then takes cards back while there are at most `most` ways to deal them.
-fn compare(
-  edit rng: Rng,
-  table: Table,
-  players: Int,
-  board_size: Int,
-  hand_chance: F64,
-  most: Int,
-) {
-  var undealt = table.deck()
-  own_size = table.hand_size() - board_size
-  if undealt.size < board_size + players * own_size { return }
+// Most of the deck is dead, so that there's room for several hands to be short.
+fn short_hands(players: (Int, Int), board_size: (Int, Int), most_ways: Int) -> DealLimits {
+  DealLimits { players, board_size, spare_cards: (3, 12), take_backs: (12, 12), most_ways }
+}
 
-  rng.shuffle(edit undealt)
-  var deal = Deal { hands: [], board: undealt.split_off(undealt.size - board_size), board_size }
-  for _ in 0..players { deal.hands.push(undealt.split_off(undealt.size - own_size)) }
-  if hand_chance > 0.0 {
-    deal.dead = undealt.split_off(min(undealt.size, 3 + rng.below(10)))
-  }
-
-  for _ in 0..12 {
-    var shorter = copy deal
-    player = players - 1 - rng.below(min(players, 3))
-    edit cards = if rng.chance(hand_chance) { shorter.hands[player] } else { shorter.board }
-    card = cards.pop() else continue
-    if table.deal_count(shorter) > most { break }
-    deal = shorter
-    undealt.push(card)
-  }
-
-  var draws = List.filled_by(board_size - deal.board.size, at => Draw {
-    from: 0,
-    to: players,
-    starts_group: at == 0,
-  })
-
-  for player, hand in deal.hands {
-    for at in 0..own_size - hand.size {
-      draws.push(Draw { from: player, to: player + 1, starts_group: at == 0 })
-    }
-  }
-
-  states = deal.hands.map(hand => state_after(table, hand + deal.board))
-
-  var pot = Pot(players), left: List<Card?> = undealt.map(card => card)
-  deal_plainly(table, states, draws, edit left, 0, edit pot)
-  expect table.shares(deal).shares == pot.shares()
-  breakdowns.expect_consistent(table, deal)
+fn compare(edit rng: Rng, table: Table, limits: DealLimits) {
+  (deal, undealt) = random_deal(edit rng, table, limits) else return
+  expect table.shares(deal).shares == plain_shares(table, deal, undealt)
+  expect_consistent(table, deal)
   expect_same_in_other_seats(edit rng, table, deal)
 }
 
@@ -94,8 +38,7 @@ test "hands that are short get the plain dealer's shares" (seed: u32) {
   set_time_limit(120s)
   var rng = random.new(seed)
   table = showdown.compile(games.random_flush_rules(edit rng))
-  (players, board_size) = (2 + rng.below(3), rng.below(table.hand_size()))
-  compare(edit rng, table, players, board_size, 0.8, 40_000)
+  compare(edit rng, table, short_hands((2, 4), (0, table.hand_size() - 1), 40_000))
 }
 
 test "known hands get the plain dealer's shares" (seed: u32, has_flushes: Bool) {
@@ -108,9 +51,9 @@ test "known hands get the plain dealer's shares" (seed: u32, has_flushes: Bool) 
   }
 
   table = showdown.compile(rules)
-  board_size = max(1, table.hand_size() - 1 - rng.below(2))
-  players = if rng.chance(0.1) { 12 + rng.below(2) } else { 1 + rng.below(4) }
-  compare(edit rng, table, players, board_size, 0.0, 40_000)
+  board_size = (max(1, table.hand_size() - 2), max(1, table.hand_size() - 1))
+  players = if rng.chance(0.1) { (12, 13) } else { (1, 4) }
+  compare(edit rng, table, known_hands(players, board_size, 40_000))
 }
 
 test "boards on which several suits matter are each counted once" {
@@ -128,7 +71,7 @@ test "boards on which several suits matter are each counted once" {
   })
 
   var rng = random.new(each(0..3))
-  compare(edit rng, table, 3, 4, 0.0, 40_000)
+  compare(edit rng, table, known_hands((3, 3), (4, 4), 40_000))
 }
 
 test "deals of larger games get the plain dealer's shares" (seed: u32, is_like_poker: Bool) {
@@ -136,7 +79,12 @@ test "deals of larger games get the plain dealer's shares" (seed: u32, is_like_p
   var rng = random.new(seed)
   scale = each(Scale.long_hands, :many_ranks, :many_suits)
   table = showdown.compile(games.random_game(edit rng, scale, is_like_poker))
-  board_size = max(0, table.hand_size() - 1 - rng.below(3))
-  (players, hand_chance) = (1 + rng.below(4), if rng.chance(0.5) { 0.0 } else { 0.6 })
-  compare(edit rng, table, players, board_size, hand_chance, 10_000)
+  board_size = (max(0, table.hand_size() - 3), table.hand_size() - 1)
+  limits = if rng.chance(0.5) {
+    known_hands((1, 4), board_size, 10_000)
+  } else {
+    short_hands((1, 4), board_size, 10_000)
+  }
+
+  compare(edit rng, table, limits)
 }

@@ -1,7 +1,9 @@
 import random { Rng }
-import showdown { Card, Chance, Deal, DealError, Deck, Rules, RulesError, Strength, Table, Wild }
+import showdown { Card, Chance, DealError, Deck, Rules, RulesError, Strength, Table, Wild }
 import ../poker
+import ../test/common/random_deals { DealLimits, random_deal }
 import ../test/common/samples { pairs_only, with_joker }
+import ./dealers { full_hands }
 import ./games { Scale }
 import ./helpers { names_of, nat }
 import ./model
@@ -108,36 +110,23 @@ test "the ways to make each combination are refused if they'd take too much memo
   expect table.odds_of_making([], memory_limit: 100_000) fails RulesError.too_large(100_000)
 }
 
-// A hand that's under way, and the cards that it may still get.
-data Draw { held: List<Card>, dead: List<Card>, undealt: List<Card> }
+// A hand that's under way, and each way to finish it.
+data Draw { held: List<Card>, dead: List<Card>, hands: List<List<Card>> }
 
-// Takes cards back from a full hand, and from the dead, while there are few enough ways to finish.
-fn random_draw(edit rng: Rng, table: Table) -> Draw {
-  var dead = table.deck()
-  rng.shuffle(edit dead)
-  var draw = Draw { held: dead.split_off(dead.size - table.hand_size()), dead, undealt: [] }
-  for _ in 0..rng.below(40) {
-    var wider = copy draw
-    card = (if rng.chance(0.25) { wider.held.pop() } else { wider.dead.pop() }) else continue
-    wider.undealt.push(card)
-    if table.deal_count(Deal { hands: [wider.held], board_size: 0, dead: wider.dead }) <= 500 {
-      draw = wider
-    }
-  }
+// Returns none if the deck has too few cards for a hand.
+fn random_draw(edit rng: Rng, table: Table) -> Draw? {
+  (deal, undealt) = try random_deal(edit rng, table, DealLimits {
+    players: (1, 1),
+    board_size: (0, 0),
+    spare_cards: (0, 0),
+    take_backs: (0, 39),
+    board_weight: 0,
+    dead_weight: 3,
+    most_ways: 500,
+  })
 
-  draw
-}
-
-// Lists each set of the physical cards that finishes the hand.
-pub fn full_hands(held: [Card], undealt: [Card], hand_size: Int) -> List<List<Card>> {
-  if held.size == hand_size { return [held] }
-
-  var hands = List<List<Card>>()
-  for at, card in undealt {
-    hands.append(full_hands(held + [card], undealt[at + 1..], hand_size))
-  }
-
-  hands
+  held = deal.hands[0]
+  Draw { held, dead: deal.dead, hands: full_hands(held, undealt, table.hand_size()) }
 }
 
 fn expect_chance(chance: Chance, count: Int, way_count: Int) {
@@ -155,11 +144,8 @@ test "in any game, each way to finish counts once, as the combination that's sho
   var rng = random.new(seed)
   rules = games.random_game(edit rng, each(Scale.all), is_like_poker)
   table = showdown.compile(rules)
-  if table.deck().size < rules.hand_size { return }
-
-  draw = random_draw(edit rng, table)
-  hands = full_hands(draw.held, draw.undealt, rules.hand_size)
-  odds = table.odds(draw.held, draw.dead)
+  Draw { held, dead, hands } = random_draw(edit rng, table) else return
+  odds = table.odds(held, dead)
   expect odds.way_count == hands.size and odds.combinations.size == rules.combinations.size
 
   shown = hands.map(hand => table.best_selection(hand)?.combination)
@@ -182,16 +168,14 @@ test "in any game, a combination can be made in the ways that it would get if it
   var rng = random.new(seed)
   rules = games.random_game(edit rng, each(Scale.all), is_like_poker)
   table = showdown.compile(rules)
-  if table.deck().size < rules.hand_size { return }
-
-  draw = random_draw(edit rng, table)
-  making = table.odds_of_making(draw.held, draw.dead)
+  Draw { held, dead, .. } = random_draw(edit rng, table) else return
+  making = table.odds_of_making(held, dead)
   expect making.combinations.size == rules.combinations.size
 
   at = rng.below(rules.combinations.size)
   var moved = copy rules
   moved.combinations.swap(0, at)
-  first = showdown.compile(moved).odds(draw.held, draw.dead)
+  first = showdown.compile(moved).odds(held, dead)
   expect (making.way_count, making.combinations[at]) == (first.way_count, first.combinations[0])
 }
 
@@ -200,14 +184,11 @@ test "in any small game, the hands that can make a combination are the model's" 
   var rng = random.new(seed)
   rules = games.random_game(edit rng, :small, false)
   table = showdown.compile(rules)
-  if table.deck().size < rules.hand_size { return }
-
-  draw = random_draw(edit rng, table)
-  hands = full_hands(draw.held, draw.undealt, rules.hand_size)
+  Draw { held, dead, hands } = random_draw(edit rng, table) else return
   if hands.size > 60 { return }
 
   names = hands.map(hand => names_of(table, hand))
-  for at, (_, chance) in table.odds_of_making(draw.held, draw.dead).combinations {
+  for at, (_, chance) in table.odds_of_making(held, dead).combinations {
     alone = Rules { ..rules, combinations: [rules.combinations[at]] }
     expect_chance(
       chance,

@@ -1,5 +1,6 @@
-import random { Rng }
+import random
 import showdown { Card, Deal, Table }
+import ../test/common/random_deals { DealLimits, random_deal }
 import ./games
 import ./helpers { nat }
 
@@ -37,25 +38,6 @@ fn Totals.add_showdown(edit self, strengths: [u32]) {
   }
 }
 
-// Returns a deal that's a few cards short, and the cards that aren't in it.
-fn random_deal(edit rng: Rng, table: Table, players: Int, board_size: Int) -> (Deal, List<Card>) {
-  var undealt = table.deck()
-  rng.shuffle(edit undealt)
-  var deal = Deal { hands: [], board: undealt.split_off(undealt.size - board_size), board_size }
-  for _ in 0..players {
-    deal.hands.push(undealt.split_off(undealt.size - (table.hand_size() - board_size)))
-  }
-
-  deal.dead = undealt.split_off(min(undealt.size, rng.below(5)))
-  for _ in 0..rng.below(5) {
-    holder = rng.below(players + 1)
-    edit cards = if holder == players { deal.board } else { deal.hands[holder] }
-    if cards.pop() is some(card) { undealt.push(card) }
-  }
-
-  (deal, undealt)
-}
-
 fn factorial(n: Int) -> Int {
   if n == 0 { 1 } else { n * factorial(n - 1) }
 }
@@ -63,20 +45,23 @@ fn factorial(n: Int) -> Int {
 test "in any game, shares are those of dealing every card in turn" (seed: u32) {
   var rng = random.new(seed)
   table = showdown.compile(games.random_rules(edit rng))
-  (players, board_size) = (1 + rng.below(3), rng.below(table.hand_size() + 1))
-  if table.deck().size < board_size + players * (table.hand_size() - board_size) { return }
+  (deal, undealt) = random_deal(edit rng, table, DealLimits {
+    players: (1, 3),
+    board_size: (0, table.hand_size()),
+    spare_cards: (0, 4),
+    take_backs: (0, 4),
+  }) else return
 
-  (deal, undealt) = random_deal(edit rng, table, players, board_size)
-  var totals = Totals {}, orders = factorial(board_size - deal.board.size)
+  var totals = Totals {}, orders = factorial(deal.board_size - deal.board.size)
   totals.add_deals(table, deal, undealt)
   for hand in deal.hands {
-    orders *= factorial(table.hand_size() - board_size - hand.size)
+    orders *= factorial(table.hand_size() - deal.board_size - hand.size)
   }
 
   outcome = table.shares(deal)
   expect outcome.deal_count * orders == totals.deals
     and table.deal_count(deal) == outcome.deal_count
-  expect outcome.shares.size == players
+  expect outcome.shares.size == deal.hands.size
   for player, share in outcome.shares {
     expect (share.wins * orders, share.ties * orders) == (totals.wins[player], totals.ties[player])
     common = totals.sixths[player].gcd(sixths * totals.deals)

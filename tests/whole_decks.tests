@@ -4,8 +4,7 @@ import big { Nat }
 import random
 import showdown { Deal, Deck, Part, Rules }
 import ../poker
-import ./breakdowns
-import ./helpers { nat }
+import ./helpers { expect_consistent, nat }
 
 fn factorial(number: Int) -> Nat {
   var product = nat(1)
@@ -47,7 +46,7 @@ test "any deal of up to 2^56 ways is counted, however little of the deck it leav
 
   outcome = table.shares(deal)
   expect nat(outcome.deal_count) == all and table.deal_count(deal) == outcome.deal_count
-  breakdowns.expect_consistent(table, deal)
+  expect_consistent(table, deal)
 
   // A player whose cards are all low loses, unless everyone's are.
   lows = ways(sizes[..2], cards - highs).mul(ways(sizes[2..], cards - hand_size))

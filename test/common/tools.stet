@@ -1,4 +1,5 @@
 // Small helpers for both the scripts in test/ and the tests in tests/.
+import random { Rng }
 import showdown { Card, State, Table }
 
 // A script has no `expect`, so it fails by this.
@@ -24,4 +25,9 @@ pub fn state_after(table: Table, cards: [Card]) -> State {
   var state = table.start()
   for card in cards { state = table.add(state, card) }
   state
+}
+
+pub fn between(edit rng: Rng, limits: (Int, Int)) -> Int {
+  (least, most) = limits
+  least + rng.below(most - least + 1)
 }
