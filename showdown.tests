@@ -3,7 +3,7 @@ import ./core/building { Game }
 import ./poker
 import ./test/common/samples { short_poker, with_joker }
 import ./test/common/tools { orders }
-import ./tests/games { Scale }
+import ./tests/games { Pick }
 import ./tests/helpers { deal_of, shown }
 
 fn Table.strength_of(self, names: Str) -> Strength { @strength(@cards(names)) }
@@ -235,13 +235,9 @@ fn cards_in_order(table: Table, deck: Deck, suits: [Text]) -> List<Card> {
   faces.map(name => table.card(name))
 }
 
-test "in any game, there's one row for each future, up to renaming the suits" (
-  seed: u32,
-  has_flushes: Bool,
-) {
+test "in any game, there's one row for each future, up to renaming the suits" (pick: Pick) {
   set_time_limit(120s)
-  var rng = random.new(seed)
-  var game = games.random_game(edit rng, each(Scale.all), has_flushes)
+  var (_, game) = pick.game()
   game.deck.exceptions = []  // A card that's left out has no name to look it up by.
   table = compile(game)
   decks = renamed_suits(game.deck.suits).map(suits => cards_in_order(table, game.deck, suits))
@@ -263,13 +259,9 @@ test "in any game, there's one row for each future, up to renaming the suits" (
   expect table.row_count() == future_count
 }
 
-test "in any game, states have the same entry just if they have the same future" (
-  seed: u32,
-  has_flushes: Bool,
-) {
+test "in any game, states have the same entry just if they have the same future" (pick: Pick) {
   set_time_limit(120s)
-  var rng = random.new(seed)
-  var game = games.random_game(edit rng, each(Scale.all), has_flushes)
+  var (_, game) = pick.game()
   game.deck.exceptions = []  // A card that's left out has no name to look it up by.
   table = compile(game)
   deck = cards_in_order(table, game.deck, game.deck.suits)
@@ -293,12 +285,11 @@ test "in any game, states have the same entry just if they have the same future"
 }
 
 test "in any game, a table has no more rows than if a card that's one too many made nothing" (
-  seed: u32,
-  has_flushes: Bool,
+  pick: Pick,
 ) {
   set_time_limit(120s)
-  var rng = random.new(seed), spending = Budget(default_memory_limit)
-  drawn = games.random_game(edit rng, each(Scale.all), has_flushes)
+  (_, drawn) = pick.game()
+  var spending = Budget(default_memory_limit)
   game = Game(drawn, edit spending)
   scarce = build_machine(game.views, game.catalog, game.stand_ins, game.hand_size, spending)
   expect compile(drawn).row_count() <= scarce.row_count

@@ -1,6 +1,6 @@
 // Compares each way to build a table with a plain reading of the patterns.
 import random { Rng }
-import ../tests/games { Limits, Scale }
+import ../tests/games { Limits, Pick, Scale }
 import ./budget { Budget }
 import ./cards { Card, Catalog }
 import ./dense
@@ -117,14 +117,11 @@ test "following only flushes makes the table that merging does" (seed: u32) {
   game.compare(edit rng, merged, quick)
 }
 
-test "in larger games too, each way to build a table gives the patterns' strengths" (
-  seed: u32,
-  is_like_poker: Bool,
-) {
+test "in larger games too, each way to build a table gives the patterns' strengths" (pick: Pick) {
   set_time_limit(120s)
-  var rng = random.new(seed), budget = Budget(1 << 30)
-  scale = each(Scale.long_hands, :many_ranks, :many_suits)
-  game = Game(games.random_game(edit rng, scale, is_like_poker), edit budget)
+  var (rng, rules) = pick.game(games.larger_scales)
+  var budget = Budget(1 << 30)
+  game = Game(rules, edit budget)
   merged = merging.build(game.views, game.catalog, game.hand_size, edit budget)
   if dense.build(game.views, game.catalog, game.stand_ins, game.hand_size, edit budget)
       is some(quick) {

@@ -1,13 +1,12 @@
-import random
-import ../tests/games { Scale }
+import ../tests/games { Pick }
 import ./budget { Budget }
 import ./building { Game }
 import ./merging
 
-test "sorting a hand doesn't change its strength" (seed: u32, is_like_poker: Bool) {
+test "sorting a hand doesn't change its strength" (pick: Pick) {
   set_time_limit(120s)
-  var rng = random.new(seed), budget = Budget(1 << 30)
-  var rules = games.random_game(edit rng, each(Scale.all), is_like_poker)
+  var (rng, rules) = pick.game()
+  var budget = Budget(1 << 30)
   rules.hand_size = min(rules.hand_size, max_sorted_cards)
   game = Game(rules, edit budget)
   table = merging.build(game.views, game.catalog, game.hand_size, edit budget)

@@ -1,8 +1,7 @@
 // Compares the selector with a plain one, which has to show the very same cards unless it would
 // repeat one, or show one that isn't in the deck. tests/strength.tests checks those hands against
 // the model.
-import random
-import ../tests/games { Scale }
+import ../tests/games { Pick }
 import ../tests/model { Face }
 import ./budget { Budget }
 import ./names { Names }
@@ -108,12 +107,11 @@ fn PlainSelector.suit_to_play(
 }
 
 test "in any game, the cards that are shown are the plain selector's, unless those are untidy" (
-  seed: u32,
-  has_flushes: Bool,
+  pick: Pick,
 ) {
   set_time_limit(120s)
-  var rng = random.new(seed), budget = Budget(1 << 30)
-  var rules = games.random_game(edit rng, each(Scale.all), has_flushes)
+  var (rng, rules) = pick.game()
+  var budget = Budget(1 << 30)
   rules.hand_size += rng.below(3)
   catalog = Catalog(rules.deck)
   if catalog.all_cards().size < rules.hand_size { return }

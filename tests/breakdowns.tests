@@ -1,10 +1,9 @@
-import random
 import showdown { Deal, DealError, PlayerWinnings, Winnings }
 import ../poker
 import ../test/common/random_deals { DealLimits, random_deal }
 import ../test/common/samples { pairs_only }
 import ./dealers { showdowns }
-import ./games { Scale }
+import ./games { Pick }
 import ./helpers { deal_of, expect_consistent, nat }
 
 // Lists the deals, wins, ties and part of the prize, unless all four are 0.
@@ -76,12 +75,10 @@ fn expect_winnings(won: Winnings, count: Count, deal_count: Int) {
 }
 
 test "in any game, each deal counts once, under the combination that each player is shown" (
-  seed: u32,
-  is_like_poker: Bool,
+  pick: Pick,
 ) {
   set_time_limit(120s)
-  var rng = random.new(seed)
-  rules = games.random_game(edit rng, each(Scale.all), is_like_poker)
+  var (rng, rules) = pick.game()
   table = showdown.compile(rules)
   (deal, undealt) = random_deal(edit rng, table, DealLimits {
     players: (1, 4),

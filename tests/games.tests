@@ -1,6 +1,8 @@
 // Makes up games that use every feature of the rules.
 import random { Rng }
-import showdown { Allowed, Arrangement, Combination, Deck, Part, Rules, Suits, TieBreaker, Wild }
+import showdown {
+  Allowed, Arrangement, Combination, Deck, Part, Rules, Suits, Table, TieBreaker, Wild,
+}
 import ../test/common/tools { between }
 
 // The least and the most of each thing that a game may have. A game that's like poker may have one
@@ -27,8 +29,28 @@ const long_hands = Limits {
 const many_ranks = Limits { ranks: (5, 17), suits: (2, 3), hand_size: (2, 3) }
 const many_suits = Limits { ranks: (1, 3), suits: (5, 10), hand_size: (2, 3), cards_per_rank: 3 }
 
-// A test takes one of these, so that a failure says what kind of game it was.
+// A test tries each of these, so that a failure says what kind of game it was.
 pub type Scale = small | long_hands | many_ranks | many_suits
+
+pub const larger_scales = [Scale.long_hands, :many_ranks, :many_suits]
+
+// A test of any game takes one of these as its parameter.
+pub data Pick { seed: u32, is_like_poker: Bool }
+
+// Starts such a test, which then runs once for each scale. Returns a game, and the generator for
+// whatever else the test makes up.
+pub fn Pick.game(self, scales: [Scale] = Scale.all) -> (Rng, Rules) {
+  var rng = random.new(@seed)
+  rules = random_game(edit rng, each(scales), @is_like_poker)
+  (rng, rules)
+}
+
+// Does the same, and compiles the game. Returns none if its deck has too few cards for a hand.
+pub fn Pick.playable_game(self) -> (Rng, Rules, Table)? {
+  (rng, rules) = @game()
+  table = showdown.compile(rules)
+  if table.deck().size < rules.hand_size { none } else { (rng, rules, table) }
+}
 
 pub fn random_game(edit rng: Rng, scale: Scale, is_like_poker: Bool) -> Rules {
   limits = match scale {

@@ -4,7 +4,7 @@ import showdown { Deal, Deck, Part, Rules, Table, Wild }
 import ../poker
 import ../test/common/random_deals { DealLimits, random_deal }
 import ./dealers { plain_shares }
-import ./games { Limits, Scale }
+import ./games { Limits, Pick }
 import ./helpers { expect_consistent }
 
 // Only the board is short.
@@ -41,10 +41,10 @@ test "hands that are short get the plain dealer's shares" (seed: u32) {
   compare(edit rng, table, short_hands((2, 4), (0, table.hand_size() - 1), 40_000))
 }
 
-test "known hands get the plain dealer's shares" (seed: u32, has_flushes: Bool) {
+test "known hands get the plain dealer's shares" (seed: u32, is_like_poker: Bool) {
   set_time_limit(120s)
   var rng = random.new(seed)
-  rules = if has_flushes {
+  rules = if is_like_poker {
     games.random_flush_rules(edit rng, Limits { suits: (1, 6) })
   } else {
     games.random_rules(edit rng, Limits { suits: (1, 6) })
@@ -74,11 +74,10 @@ test "boards on which several suits matter are each counted once" {
   compare(edit rng, table, known_hands((3, 3), (4, 4), 40_000))
 }
 
-test "deals of larger games get the plain dealer's shares" (seed: u32, is_like_poker: Bool) {
+test "deals of larger games get the plain dealer's shares" (pick: Pick) {
   set_time_limit(120s)
-  var rng = random.new(seed)
-  scale = each(Scale.long_hands, :many_ranks, :many_suits)
-  table = showdown.compile(games.random_game(edit rng, scale, is_like_poker))
+  var (rng, rules) = pick.game(games.larger_scales)
+  table = showdown.compile(rules)
   board_size = (max(0, table.hand_size() - 3), table.hand_size() - 1)
   limits = if rng.chance(0.5) {
     known_hands((1, 4), board_size, 10_000)

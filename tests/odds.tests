@@ -4,7 +4,7 @@ import ../poker
 import ../test/common/random_deals { DealLimits, random_deal }
 import ../test/common/samples { pairs_only, with_joker }
 import ./dealers { full_hands }
-import ./games { Scale }
+import ./games { Pick }
 import ./helpers { names_of, nat }
 import ./model
 
@@ -136,13 +136,9 @@ fn expect_chance(chance: Chance, count: Int, way_count: Int) {
   expect chance.fraction.denominator == nat(way_count / common)
 }
 
-test "in any game, each way to finish counts once, as the combination that's shown" (
-  seed: u32,
-  is_like_poker: Bool,
-) {
+test "in any game, each way to finish counts once, as the combination that's shown" (pick: Pick) {
   set_time_limit(120s)
-  var rng = random.new(seed)
-  rules = games.random_game(edit rng, each(Scale.all), is_like_poker)
+  var (rng, rules) = pick.game()
   table = showdown.compile(rules)
   Draw { held, dead, hands } = random_draw(edit rng, table) else return
   odds = table.odds(held, dead)
@@ -161,12 +157,10 @@ test "in any game, each way to finish counts once, as the combination that's sho
 }
 
 test "in any game, a combination can be made in the ways that it would get if it were first" (
-  seed: u32,
-  is_like_poker: Bool,
+  pick: Pick,
 ) {
   set_time_limit(120s)
-  var rng = random.new(seed)
-  rules = games.random_game(edit rng, each(Scale.all), is_like_poker)
+  var (rng, rules) = pick.game()
   table = showdown.compile(rules)
   Draw { held, dead, .. } = random_draw(edit rng, table) else return
   making = table.odds_of_making(held, dead)

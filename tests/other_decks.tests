@@ -2,7 +2,7 @@
 import random { Rng }
 import showdown { Card, Deal, Deck, Rules, Table }
 import ../poker
-import ./games { Scale }
+import ./games { Pick }
 import ./helpers { each_kind }
 
 // Each of the five calls has to refuse a full hand.
@@ -71,19 +71,12 @@ fn changed(edit rng: Rng, take deck: Deck, change: Change) -> Deck {
   deck
 }
 
-test "in any game, one card from any other deck is refused, wherever it is" (
-  seed: u32,
-  is_like_poker: Bool,
-) {
+test "in any game, one card from any other deck is refused, wherever it is" (pick: Pick) {
   set_time_limit(120s)
-  var rng = random.new(seed)
-  rules = games.random_game(edit rng, each(Scale.all), is_like_poker)
-  (table, size) = (showdown.compile(rules), rules.hand_size)
-  if table.deck().size < size { return }
-
+  var (rng, rules, table) = pick.playable_game() else return
   for change in Change.all {
     other = rng.sample(each_kind(changed(edit rng, copy rules.deck, change)), 1)
-    own = rng.sample(table.deck(), size)
+    own = rng.sample(table.deck(), rules.hand_size)
     var hand = own[1..] + other
     rng.shuffle(edit hand)
     expect_refused(table, hand)

@@ -1,10 +1,9 @@
 // Each way to look up a hand has its own quick check of the hand's copies, and so does each kind of
 // table. All of them have to refuse just what the deck can't deal.
-import random
 import showdown { Card, Deal, Deck, Rules, Table }
 import ../poker
 import ../test/common/samples { with_colors }
-import ./games { Scale }
+import ./games { Pick }
 import ./helpers { each_kind }
 
 // Returns the first card that's one too many.
@@ -25,13 +24,9 @@ fn expect_refused(table: Table, hand: [Card], extra: Str) {
   expect table.shares(Deal { hands: [hand], board_size: 0 }) fails :too_many_copies(extra)
 }
 
-test "in any game, a hand is refused just if the deck hasn't enough of a card" (
-  seed: u32,
-  is_like_poker: Bool,
-) {
+test "in any game, a hand is refused just if the deck hasn't enough of a card" (pick: Pick) {
   set_time_limit(120s)
-  var rng = random.new(seed)
-  rules = games.random_game(edit rng, each(Scale.all), is_like_poker)
+  var (rng, rules) = pick.game()
   (table, kinds) = (showdown.compile(rules), each_kind(rules.deck))
   for _ in 0..30 {
     hand = List.filled_by(rules.hand_size, _ => kinds[rng.below(kinds.size)])

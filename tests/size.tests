@@ -2,7 +2,7 @@ import random
 import showdown { Combination, Copies, Deal, Deck, Part, Rules, Table }
 import ../poker
 import ../test/common/samples
-import ./games { Scale }
+import ./games { Pick, Scale }
 
 fn five_card_poker(ranks: [Text], exceptions: [(Text, Copies)] = []) -> Table {
   deck = Deck { ranks, suits: ["c", "d", "h", "s"], exceptions }
@@ -53,13 +53,9 @@ fn with_copies(take rules: Rules, copies: Copies) -> Rules {
   rules
 }
 
-test "in any game, a table has no more rows than with a hand's worth of each card" (
-  seed: u32,
-  is_like_poker: Bool,
-) {
+test "in any game, a table has no more rows than with a hand's worth of each card" (pick: Pick) {
   set_time_limit(120s)
-  var rng = random.new(seed)
-  var rules = games.random_game(edit rng, each(Scale.all), is_like_poker)
+  var (rng, rules) = pick.game()
   if rng.chance(0.5) { rules.deck.copies = 1 }
 
   // The lower limits decide which way a table is built, and whether it is at all.

@@ -1,17 +1,13 @@
 import random { Rng }
 import showdown { Card, Combination, Rules, Selection, State, Strength, Table }
 import ../test/common/tools { state_after }
-import ./games { Scale }
+import ./games { Pick }
 import ./helpers { names_of }
 import ./model { Face, Play, Value }
 
-test "in any game, hands compare as their best selections do" (seed: u32, is_like_poker: Bool) {
+test "in any game, hands compare as their best selections do" (pick: Pick) {
   set_time_limit(120s)  // The model is slow on a hand of wild cards.
-  var rng = random.new(seed)
-  rules = games.random_game(edit rng, each(Scale.all), is_like_poker)
-  table = showdown.compile(rules)
-  if table.deck().size < rules.hand_size { return }
-
+  var (rng, rules, table) = pick.playable_game() else return
   var seen = List<(Strength, Value)>()
   for _ in 0..12 {
     hand = rng.sample(table.deck(), rules.hand_size)
@@ -28,12 +24,9 @@ test "in any game, hands compare as their best selections do" (seed: u32, is_lik
   }
 }
 
-test "in any game, the order of a hand's cards doesn't matter" (seed: u32, is_like_poker: Bool) {
+test "in any game, the order of a hand's cards doesn't matter" (pick: Pick) {
   set_time_limit(120s)
-  var rng = random.new(seed)
-  table = showdown.compile(games.random_game(edit rng, each(Scale.all), is_like_poker))
-  if table.deck().size < table.hand_size() { return }
-
+  var (rng, _, table) = pick.playable_game() else return
   for _ in 0..20 {
     var hand = rng.sample(table.deck(), table.hand_size())
     strength = table.strength(hand)
@@ -45,16 +38,9 @@ test "in any game, the order of a hand's cards doesn't matter" (seed: u32, is_li
   }
 }
 
-test "looking up many hands at once gives each its own strength" (
-  seed: u32,
-  is_like_poker: Bool,
-  count: u8,
-) {
+test "looking up many hands at once gives each its own strength" (pick: Pick, count: u8) {
   set_time_limit(120s)
-  var rng = random.new(seed)
-  table = showdown.compile(games.random_game(edit rng, each(Scale.all), is_like_poker))
-  if table.deck().size < table.hand_size() { return }
-
+  var (rng, _, table) = pick.playable_game() else return
   var hands = List<List<Card>>()
   for _ in 0..count { hands.push(rng.sample(table.deck(), table.hand_size())) }
   expect table.strengths(hands.join([])) == hands.map(hand => table.strength(hand))
@@ -97,13 +83,10 @@ fn expect_best_and_legal(rules: Rules, edit rng: Rng) {
   }
 }
 
-test "in any game, the cards that are shown are a best legal selection" (
-  seed: u32,
-  is_like_poker: Bool,
-) {
+test "in any game, the cards that are shown are a best legal selection" (pick: Pick) {
   set_time_limit(120s)  // The model is slow on a hand of wild cards.
-  var rng = random.new(seed)
-  expect_best_and_legal(games.random_game(edit rng, each(Scale.all), is_like_poker), edit rng)
+  var (rng, rules) = pick.game()
+  expect_best_and_legal(rules, edit rng)
 }
 
 test "with many wild cards, those that are shown are a best legal selection" (seed: u32) {
@@ -132,13 +115,10 @@ fn expect_tidiest(rules: Rules, edit rng: Rng) {
   }
 }
 
-test "in any game, no best selection is tidier than the one that's shown" (
-  seed: u32,
-  is_like_poker: Bool,
-) {
+test "in any game, no best selection is tidier than the one that's shown" (pick: Pick) {
   set_time_limit(120s)  // The model is slow on a hand of wild cards.
-  var rng = random.new(seed)
-  expect_tidiest(games.random_game(edit rng, each(Scale.all), is_like_poker), edit rng)
+  var (rng, rules) = pick.game()
+  expect_tidiest(rules, edit rng)
 }
 
 test "with many wild cards, no best selection is tidier than the one that's shown" (seed: u32) {
@@ -178,13 +158,10 @@ fn deal_every_order(
   }
 }
 
-test "in a game that has few hands, every order of every hand is as strong" (
-  seed: u32,
-  is_like_poker: Bool,
-) {
+test "in a game that has few hands, every order of every hand is as strong" (pick: Pick) {
   set_time_limit(120s)
-  var rng = random.new(seed)
-  table = showdown.compile(games.random_game(edit rng, each(Scale.all), is_like_poker))
+  (_, rules) = pick.game()
+  table = showdown.compile(rules)
   var kinds = table.deck(), seen = Map<List<u16>, Strength>()
   kinds.dedup()
   if kinds.size.pow(table.hand_size()) > 20_000 { return }
