@@ -2,9 +2,14 @@ import random
 import ./core/building { Game }
 import ./poker
 import ./test/common/samples { short_poker, with_joker }
-import ./test/common/tools { orders }
-import ./tests/games { Pick }
 import ./tests/helpers { deal_of, shown }
+
+// These two are for tests/size.tests, which has to look inside a table.
+pub fn machine_of(table: Table) -> read Machine { table.machine }
+
+pub fn scarce_row_count(game: Game, left: Budget) -> Int fails errors.RulesError {
+  build_machine(game.views, game.catalog, game.stand_ins, game.hand_size, left).row_count
+}
 
 fn Table.strength_of(self, names: Str) -> Strength { @strength(@cards(names)) }
 
@@ -215,84 +220,6 @@ test "a deal isn't too large just because part of it could be dealt in too many 
   outcome = halves.shares(deal_of(halves, ["", ""], "", 0))
   expect outcome.deal_count == 32_247_603_683_100
   expect outcome.shares.all(share => share.wins == 1 and "{share.fraction}" == "1/2")
-}
-
-// Lists the strength that each sequence of further cards leads to.
-fn future(table: Table, state: State, deck: [Card]) -> List<Strength> {
-  if state.missing == 0 { return [state.strength()] }
-  deck.flat_map(card => future(table, table.add(state, card), deck))
-}
-
-// More than five suits can only be moved along.
-fn renamed_suits(suits: [Text]) -> List<List<Text>> {
-  if suits.size <= 5 { return orders(suits) }
-  List.filled_by(suits.size, first => suits[first..] + suits[..first])
-}
-
-// Lists each card once, with the suits in this order.
-fn cards_in_order(table: Table, deck: Deck, suits: [Text]) -> List<Card> {
-  faces = suits.flat_map(suit => deck.ranks.map(rank => rank + suit)) + deck.jokers
-  faces.map(name => table.card(name))
-}
-
-test "in any game, there's one row for each future, up to renaming the suits" (pick: Pick) {
-  set_time_limit(120s)
-  var (_, game) = pick.game()
-  game.deck.exceptions = []  // A card that's left out has no name to look it up by.
-  table = compile(game)
-  decks = renamed_suits(game.deck.suits).map(suits => cards_in_order(table, game.deck, suits))
-  if decks.size * decks[0].size.pow(game.hand_size) > 120_000 { return }
-
-  var states: List<State> = [table.start()], future_count = 0
-  if table.machine.suitless is some(suitless) { states.push(suitless.first) }
-  for _ in 0..game.hand_size {
-    futures = states.map(state => decks.map(deck => future(table, state, deck)).sorted()[0])
-    future_count += Set.of(futures).size
-
-    // States that have the same future lead to the same futures, so one can stand for the others.
-    states = Map
-      .of(states, state => (future(table, state, decks[0]), state))
-      .values()
-      .flat_map(state => decks[0].map(card => table.add(state, card)))
-  }
-
-  expect table.row_count() == future_count
-}
-
-test "in any game, states have the same entry just if they have the same future" (pick: Pick) {
-  set_time_limit(120s)
-  var (_, game) = pick.game()
-  game.deck.exceptions = []  // A card that's left out has no name to look it up by.
-  table = compile(game)
-  deck = cards_in_order(table, game.deck, game.deck.suits)
-  if deck.size.pow(game.hand_size) > 20_000 { return }
-
-  var states: List<State> = [table.start()]
-  for missing in reverse 1..=game.hand_size {
-    var futures = Map<u64, List<Strength>>(), nexts = List<State>()
-    for state in states {
-      entry = table.machine.entry_of(state)
-      expect future(table, state, deck) == futures.get_or_insert_by(entry, () => {
-        future(table, table.machine.state_for(entry, missing), deck)
-      })
-
-      nexts.append(deck.map(card => table.add(state, card)))
-    }
-
-    expect Set.of(futures.values()).size == futures.size
-    states = nexts
-  }
-}
-
-test "in any game, a table has no more rows than if a card that's one too many made nothing" (
-  pick: Pick,
-) {
-  set_time_limit(120s)
-  (_, drawn) = pick.game()
-  var spending = Budget(default_memory_limit)
-  game = Game(drawn, edit spending)
-  scarce = build_machine(game.views, game.catalog, game.stand_ins, game.hand_size, spending)
-  expect compile(drawn).row_count() <= scarce.row_count
 }
 
 test "a large batch gives each hand its strength, and fails at its first bad hand" {

@@ -95,7 +95,7 @@ fn compare_flush_game(seed: u32) {
   merged = merging.build(game.views, game.catalog, game.hand_size, edit budget)
   quick = flushes.build(game.views, game.catalog, game.hand_size, edit budget) else return
 
-  // Only the quick table may have a second start. showdown.tests counts its rows too.
+  // Only the quick table may have a second start. tests/size.tests counts its rows too.
   expect quick.row_count == merged.row_count
     or (quick.suitless is not none and quick.row_count > merged.row_count)
 

@@ -1,8 +1,79 @@
+// Tests rules 6 and 8 of NOTES.md, which say how small a table has to be.
 import random
-import showdown { Combination, Copies, Deal, Deck, Part, Rules, Table }
+import showdown { Card, Combination, Copies, Deal, Deck, Part, Rules, State, Strength, Table }
+import ../core/budget { Budget }
+import ../core/building { Game }
 import ../poker
 import ../test/common/samples
+import ../test/common/tools { orders }
 import ./games { Pick, Scale }
+
+// Lists the strength that each sequence of further cards leads to.
+fn future(table: Table, state: State, deck: [Card]) -> List<Strength> {
+  if state.missing == 0 { return [state.strength()] }
+  deck.flat_map(card => future(table, table.add(state, card), deck))
+}
+
+// More than five suits can only be moved along.
+fn renamed_suits(suits: [Text]) -> List<List<Text>> {
+  if suits.size <= 5 { return orders(suits) }
+  List.filled_by(suits.size, first => suits[first..] + suits[..first])
+}
+
+// Lists each card once, with the suits in this order.
+fn cards_in_order(table: Table, deck: Deck, suits: [Text]) -> List<Card> {
+  faces = suits.flat_map(suit => deck.ranks.map(rank => rank + suit)) + deck.jokers
+  faces.map(name => table.card(name))
+}
+
+test "in any game, there's one row for each future, up to renaming the suits" (pick: Pick) {
+  set_time_limit(120s)
+  var (_, game) = pick.game()
+  game.deck.exceptions = []  // A card that's left out has no name to look it up by.
+  table = showdown.compile(game)
+  decks = renamed_suits(game.deck.suits).map(suits => cards_in_order(table, game.deck, suits))
+  if decks.size * decks[0].size.pow(game.hand_size) > 120_000 { return }
+
+  var states: List<State> = [table.start()], future_count = 0
+  if showdown.machine_of(table).suitless is some(suitless) { states.push(suitless.first) }
+  for _ in 0..game.hand_size {
+    futures = states.map(state => decks.map(deck => future(table, state, deck)).sorted()[0])
+    future_count += Set.of(futures).size
+
+    // States that have the same future lead to the same futures, so one can stand for the others.
+    states = Map
+      .of(states, state => (future(table, state, decks[0]), state))
+      .values()
+      .flat_map(state => decks[0].map(card => table.add(state, card)))
+  }
+
+  expect table.row_count() == future_count
+}
+
+test "in any game, states have the same entry just if they have the same future" (pick: Pick) {
+  set_time_limit(120s)
+  var (_, game) = pick.game()
+  game.deck.exceptions = []  // A card that's left out has no name to look it up by.
+  table = showdown.compile(game)
+  deck = cards_in_order(table, game.deck, game.deck.suits)
+  if deck.size.pow(game.hand_size) > 20_000 { return }
+
+  var states: List<State> = [table.start()]
+  for missing in reverse 1..=game.hand_size {
+    var futures = Map<u64, List<Strength>>(), nexts = List<State>()
+    for state in states {
+      entry = showdown.machine_of(table).entry_of(state)
+      expect future(table, state, deck) == futures.get_or_insert_by(entry, () => {
+        future(table, showdown.machine_of(table).state_for(entry, missing), deck)
+      })
+
+      nexts.append(deck.map(card => table.add(state, card)))
+    }
+
+    expect Set.of(futures.values()).size == futures.size
+    states = nexts
+  }
+}
 
 fn five_card_poker(ranks: [Text], exceptions: [(Text, Copies)] = []) -> Table {
   deck = Deck { ranks, suits: ["c", "d", "h", "s"], exceptions }
@@ -68,6 +139,16 @@ test "in any game, a table has no more rows than with a hand's worth of each car
   }
 
   expect showdown.compile(rules, limit).row_count() <= plenty.row_count()
+}
+
+test "in any game, a table has no more rows than if a card that's one too many made nothing" (
+  pick: Pick,
+) {
+  set_time_limit(120s)
+  (_, rules) = pick.game()
+  var spending = Budget(showdown.default_memory_limit)
+  game = Game(rules, edit spending)
+  expect showdown.compile(rules).row_count() <= showdown.scarce_row_count(game, spending)
 }
 
 test "a game of only flushes compiles wherever it would with any one card as a last combination" (
