@@ -1,7 +1,7 @@
 import random
 import ./core/building { Game }
 import ./poker
-import ./test/common/samples { short_poker, with_joker }
+import ./test/common/samples { poker_with_red_joker, short_poker, with_joker }
 import ./tests/helpers { deal_of, shown }
 
 // These two are for tests/size.tests, which has to look inside a table.
@@ -44,6 +44,13 @@ test "the supplied flush needs five ranks, and README.md's flush for two decks d
 
   rules.combinations[4] = poker.high("flush", [Part.any_cards(5)], :same)
   expect shown(compile(rules), "Ah Ah Qh Jh 9h") == "flush: Ah Ah Qh Jh 9h"
+}
+
+test "a set and a run don't share a rank" {
+  both = poker.high("set and run", [Part.of_a_kind(3), Part.run(3)])
+  table = compile(Rules { deck: poker.rules(6).deck, hand_size: 6, combinations: [both] })
+  expect shown(table, "7c 7d 7h 8s 9s Td") == "set and run: 7c 7d 7h Td 9s 8s"
+  expect shown(table, "7c 7d 7h 6s 7s 8s") == "nothing"
 }
 
 test "a hand can be dealt a card at a time" {
@@ -100,6 +107,13 @@ test "a joker that isn't wild stands for nothing" {
   table = joker_table([])
   expect table.strength_of("* Kh Qh Jh Th") < table.strength_of("Ac Kd Qh Jh 9s")
   expect shown(table, "* Kh Qh Jh Th") == "high card: Kh Qh Jh Th"
+}
+
+test "a name that has a space can only be found by itself" {
+  table = compile(poker_with_red_joker())
+  hand = [table.card("Red Joker")] + table.cards("Kh Kd 9s 4c")
+  expect table.combination(table.strength(hand)) == "three of a kind"
+  expect table.cards("Red Joker") fails :unknown_card("Red")
 }
 
 test "a wild card's misspelled name is refused" {

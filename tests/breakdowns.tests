@@ -1,4 +1,4 @@
-import showdown { Deal, DealError, PlayerWinnings, Winnings }
+import showdown { Deal, DealError, PlayerWinnings, Rules, Winnings }
 import ../poker
 import ../test/common/random_deals { DealLimits, random_deal }
 import ../test/common/samples { pairs_only }
@@ -37,6 +37,17 @@ test "short and unknown hands are dealt, and those that make nothing can tie" {
   expect breakdown.deal_count == 60
   expect breakdown.players.map(listing)
     == ["pair 10 10 0 1/6; nothing 50 0 44 11/30", "pair 8 6 0 1/10; nothing 52 0 44 11/30"]
+}
+
+test "in a game that has no combinations, everyone ties with nothing" {
+  table = showdown.compile(Rules { ..pairs_only(), combinations: [] })
+  deal = deal_of(table, ["3r", "1g", ""], "", 0)
+  outcome = table.shares(deal)
+  expect outcome.deal_count == 60
+  expect outcome.shares.map(share => "{share.fraction} {share.wins} {share.ties}")
+    == ["1/3 0 60", "1/3 0 60", "1/3 0 60"]
+  expect table.shares_by_combination(deal).players.map(listing)
+    == List.filled(3, "nothing 60 0 60 1/3")
 }
 
 test "a lone player wins every deal, even with nothing" {

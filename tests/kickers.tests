@@ -115,3 +115,9 @@ test "a combination that's all kickers still takes a card" {
   expect shown(table, "1r x") == "high card: 1r"
   expect shown(table, "x y") == "nothing" and table.strength(table.cards("x y")) == 0
 }
+
+test "a hand has to have room for all of a combination's kickers" {
+  pair = poker.high("pair", [Part.of_a_kind(2), Part.kickers(3)])
+  rules = Rules { deck: poker.rules(4).deck, hand_size: 4, combinations: [pair] }
+  expect showdown.compile(rules) fails :bad_combination("pair", "has more cards than a hand")
+}

@@ -1,5 +1,5 @@
 import random { Rng }
-import showdown { Card, Chance, DealError, Deck, Rules, RulesError, Strength, Table, Wild }
+import showdown { Card, Chance, DealError, Deck, Part, Rules, RulesError, Strength, Table, Wild }
 import ../poker
 import ../test/common/random_deals { DealLimits, random_deal }
 import ../test/common/samples { pairs_only, with_joker }
@@ -108,6 +108,17 @@ test "odds of either kind are refused where shares would be" {
 test "the ways to make each combination are refused if they'd take too much memory" {
   table = showdown.compile(poker.rules(5))
   expect table.odds_of_making([], memory_limit: 100_000) fails RulesError.too_large(100_000)
+}
+
+test "counting the ways to make a combination takes from the same memory as its table" {
+  suited_run = poker.high("suited run", [Part.run(2)], :same)
+  table =
+    showdown.compile(Rules { deck: poker.rules(5).deck, hand_size: 5, combinations: [suited_run] })
+  making = table.odds_of_making([], memory_limit: 16 << 20)
+  expect (making.way_count, counts(making.combinations)) == (2_598_960, [840_852])
+
+  // This is enough for the table alone.
+  expect table.odds_of_making([], memory_limit: 7_000_000) fails RulesError.too_large(7_000_000)
 }
 
 // A hand that's under way, and each way to finish it.

@@ -2,6 +2,7 @@
 import random { Rng }
 import showdown { Card, Deal, Deck, Rules, Table }
 import ../poker
+import ../test/common/samples { poker_with_red_joker }
 import ./games { Pick }
 import ./helpers { each_kind }
 
@@ -33,6 +34,16 @@ test "poker of 52 cards and of 36 refuse each other's cards" {
 
   hands = [full.cards("Ac Ad"), full.cards("Kh Ks")]
   expect_deal_refused(full, Deal { hands, board_size: 3, dead: short.cards("6c") })
+}
+
+test "a card from another deck is refused after a hand's size, and before too many copies" {
+  table = showdown.compile(poker.rules(5))
+  stranger = showdown.compile(poker_with_red_joker()).cards("2c")
+  expect table.strength(table.cards("Ac Ac Kd Qh") + stranger) fails :from_another_deck
+  expect table.strength(table.cards("Ac Ac Kd") + stranger) fails :wrong_hand_size(4)
+
+  hands = [table.cards("Ac"), table.cards("Ac")]
+  expect_deal_refused(table, Deal { hands, board_size: 4, dead: stranger })
 }
 
 test "cards work in any table of their deck, whatever its hands and copies" {

@@ -1,8 +1,9 @@
 // A rank is never kept out of a run just because the run order doesn't list it.
 import random
-import showdown { Rules, Table }
+import showdown { Deck, Part, Rules, Table }
 import ../poker
 import ./games { Limits }
+import ./helpers { shown }
 import ./model
 
 fn names(text: Str) -> List<Text> { text.words().map(name => copy name) }
@@ -64,6 +65,21 @@ test "a rank that the deck has no card of may be left out of the run order" {
 
   _ = rules.deck.exceptions.pop()
   expect verdict(rules) == lacks("T")
+}
+
+test "a run of kickers needs its ranks in the run order too" {
+  kickers = Part { ..Part.run(2), is_kickers: true }
+  var rules = Rules {
+    deck: Deck { ranks: names("1 2 3 4"), suits: ["r", "g"] },
+    hand_size: 4,
+    combinations: [poker.high("pair", [Part.of_a_kind(2), kickers])],
+    run_order: names("1 2 3"),
+  }
+
+  expect showdown.compile(rules) fails :not_in_run_order("4")
+
+  rules.combinations[0].parts[1].ranks = :only(names("1 2 3"))
+  expect shown(showdown.compile(rules), "1r 1g 4r 3r") == "pair: 1r 1g 3r"
 }
 
 test "in any game, a run order is refused just if it forgets a rank, and the lowest is named" (

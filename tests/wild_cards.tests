@@ -95,6 +95,12 @@ test "two copies of a wild card are only both themselves if nothing else is free
   expect shown(table, "Ac Ad As Ah Ah") == "five of a kind: Ac Ad As Ah Ah"
 }
 
+test "the second copy of a wild card is shown as a card that was left out, rather than as itself" {
+  var rules = Rules { ..poker.rules(5), wilds: [Wild { cards: ["Ah"] }] }
+  rules.deck = Deck { ..rules.deck, copies: 2, exceptions: [("Ad", 0), ("As", 0)] }
+  expect shown(showdown.compile(rules), "Ac Ah Ah 9s 4d") == "three of a kind: Ac Ah Ah=Ad 9s 4d"
+}
+
 fn poker_without(names: Str) -> Table {
   var rules = with_joker(poker.rules(5))
   rules.deck.exceptions = names.words().map(name => (copy name, 0))

@@ -32,6 +32,12 @@ pub fn deuces_wild(copies: Copies = 1) -> Rules {
   rules
 }
 
+pub fn poker_with_red_joker() -> Rules {
+  var rules = Rules { ..poker.rules(5), wilds: [Wild { cards: ["Red Joker"] }] }
+  rules.deck.jokers = ["Red Joker"]
+  rules
+}
+
 // Adds a joker named "*". Unless other wilds are given, it can stand for anything.
 pub fn with_joker(take rules: Rules, wilds: [Wild] = [Wild { cards: ["*"] }]) -> Rules {
   rules.deck.jokers.push("*")
