@@ -7,11 +7,13 @@ import ./core/breakdowns
 import ./core/budget { Budget }
 import ./core/cards { Catalog, Screen, are_from, can_supply }
 import ./core/deals
+import ./core/dense
 import ./core/errors
 import ./core/flushes
 import ./core/fractions
 import ./core/ledger
 import ./core/machine { Machine }
+import ./core/merging
 import ./core/names { Names }
 import ./core/odds { Drawing }
 import ./core/only_flushes { FlushGame }
@@ -19,8 +21,7 @@ import ./core/patterns
 import ./core/pot
 import ./core/rules
 import ./core/selections { Selector, is_legal }
-import ./core/merging
-import ./core/dense
+import ./core/shares
 import ./core/views { View }
 import ./core/wilds { StandIns }
 
@@ -45,7 +46,7 @@ pub type Strength = machine.Strength
 
 pub type Deal = deals.Deal
 pub type Fraction = fractions.Fraction
-pub type Outcome = deals.Outcome
+pub type Outcome = shares.Outcome
 pub type Share = pot.Share
 
 pub type Breakdown = breakdowns.Breakdown
@@ -337,7 +338,7 @@ pub fn Table.odds_of_making(
 
 // Returns each player's exact share of the prize, over every way to deal the cards still to come.
 pub fn Table.shares(self, deal: Deal) -> Outcome fails DealError {
-  deals.play_out(deal, @catalog, @machine, @selector.positions.size)
+  shares.play_out(deal, @catalog, @machine, @selector.strength_count())
 }
 
 // Splits each player's share, wins and ties by the combination that they end with. It refuses what

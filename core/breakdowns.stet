@@ -1,6 +1,7 @@
 // Says what each player wins with each combination, over every way to deal the rest of the cards.
 import ./cards { Catalog }
-import ./deals { Deal, Dealer, Judge }
+import ./dealer { Dealer, Judge }
+import ./deals { Deal, Plan }
 import ./endings { Endings }
 import ./ledger { Ledger, Winnings }
 import ./machine { Machine, Strength }
@@ -47,11 +48,9 @@ pub fn play_out(deal: Deal, catalog: Catalog, machine: Machine, selector: Select
     result.deal_count == deals.ways_to_finish(deal, catalog, machine.hand_size)
   }
 
-  deal_count = deals.count(deal, catalog, machine)
-  piles = deals.undealt_piles(deal, catalog)
-  var dealer = Dealer(deal, machine, deals.plan_draws(deal, machine.hand_size, piles), piles)
-  situation = dealer.situation(machine, selector.positions.size, deal_count)
-  if situation.quickest_by_state() is some(tactic) { dealer.follow(tactic) }
+  plan = Plan(deal, catalog, machine.hand_size)
+  (deal_count, strength_count) = (plan.deal_count, selector.strength_count())
+  dealer = Dealer(deal, plan, machine, strength_count, situation => situation.quickest_by_state())
 
   names = selector.combinations[..]
   var total = Ledger(deal.hands.size, names.size)
@@ -59,12 +58,10 @@ pub fn play_out(deal: Deal, catalog: Catalog, machine: Machine, selector: Select
     ledger: total,
     positions: selector.positions,
     strengths: List.filled(deal.hands.size, 0),
-    last_hand: Endings(machine, selector.positions.size),
+    last_hand: Endings(machine, strength_count),
   }
 
-  for part in dealer.deal_all(machine, deal_count, clerk, (take done) => take done.ledger) {
-    total.add(part)
-  }
+  for part in dealer.deal_all(machine, clerk, (take done) => take done.ledger) { total.add(part) }
 
   // The dealer's loops aren't proved, and the winnings of the wrong deals would look as good as
   // any.

@@ -63,6 +63,15 @@ Card is Equal
 // The undealt copies of a card.
 pub data Pile { card: Card, left: Size }
 
+// A group takes its cards in the order of the piles, so that each set of cards comes up once. This
+// has the pile that it last took from, how many it has taken from that, and how many cards are left
+// from that pile on.
+pub data Cursor { pile: Int, taken: Int, available: Int }
+
+pub inline fn Cursor.taken_from(self, pile: Int) -> Int {
+  if pile == @pile { @taken } else { 0 }
+}
+
 // How many sets of `size` cards there are among `count`. Each either has the last card or hasn't.
 pub spec fn choose(count: Int, size: Int) -> Int {
   claim result >= 0 and (result > 0) == (size == 0 or 0 < size <= count)

@@ -1,7 +1,7 @@
 // Counts how the last player to be dealt does against the best of the others.
 part proofs/last_hand
 
-import ./cards { Pile }
+import ./cards { Cursor, Pile, Ways, choose, one_more_copy, with_copy }
 import ./endings { Endings }
 import ./machine { Machine, State, Strength }
 
@@ -29,13 +29,102 @@ pub inline fn Results.add_times(edit self, other: Results, times: Int) {
   @level += other.level * times
 }
 
-// Deals the last card from each of the piles.
-pub inline fn with_one_card(
+// Asks how many sets of undealt cards give a hand one standing.
+pub spec data Finish { machine: Machine, piles: List<Pile>, standing: Standing, best: Strength }
+
+// Counts the sets that have at least `taken` copies from this pile, and otherwise only later cards.
+// The state has those copies already, and needs `missing` cards more.
+pub spec fn Finish.sets(self, state: State, missing: Int, pile: Int, taken: Int) -> Int {
+  decreases (missing, @piles.size - pile)
+
+  Pile { card, left } = @piles.get(pile) else return 0
+  if missing <= 0 {
+    return choose(left, taken) * stands(state.final_strength(), @standing, @best)
+  }
+
+  @sets(@machine.after(state, card), missing - 1, pile, taken + 1)
+    + choose(left, taken) * @sets(state, missing, pile + 1, 0)
+}
+
+// allow(deep-input): it recurses once for each card, and a hand has at most 64.
+pub simd fn finish_hand(
   machine: Machine,
   state: State,
   piles: [Pile],
+  cursor: Cursor,
   best: Strength,
+  ways: Ways = 1,
 ) -> Results {
+  require state.missing > 0,
+    0 <= cursor.pile < piles.size,
+    0 <= cursor.taken <= piles[cursor.pile].left
+
+  // `ways` includes the choice of the copies that the cursor has taken.
+  spec copies = choose(piles[cursor.pile].left, cursor.taken)
+  spec earlier = ways / copies
+  spec is_valid = ways == earlier * copies
+    and cursor.available == piles[cursor.pile..].sum(pile => pile.left) - cursor.taken
+  claim every standing: Standing {
+    if is_valid {
+      result.of(standing)
+        == earlier * Finish { machine, piles, standing, best }.sets(
+          state, state.missing, cursor.pile, cursor.taken,
+        )
+    }
+  }
+
+  decreases state.missing
+
+  spec behind = Finish { machine, piles, standing: :behind, best }
+  spec level = Finish { machine, piles, standing: :level, best }
+  proof one_more_copy(earlier, piles[cursor.pile].left, cursor.taken)
+  var results = Results {}, available = cursor.available
+  if state.missing == 1 {
+    same = piles[cursor.pile]
+    if same.left > cursor.taken {
+      results.add(
+        machine.add(state, same.card).strength(),
+        best,
+        Int(with_copy(ways, same.left - cursor.taken, cursor.taken + 1)),
+      )
+    }
+
+    results.add_times(with_one_card(machine, state, piles[cursor.pile + 1..], best), Int(ways))
+    proof last_card(behind, state, cursor.pile, cursor.taken)
+    proof last_card(level, state, cursor.pile, cursor.taken)
+    return results
+  }
+
+  for at in cursor.pile..piles.size {
+    invariant if is_valid {
+      available == piles[at..].sum(pile => pile.left) - cursor.taken_from(at)
+        and behind.has_reached(at, results, state, cursor, earlier, ways)
+        and level.has_reached(at, results, state, cursor, earlier, ways)
+    }
+
+    proof no_sets(behind, state, at, cursor.taken_from(at))
+    proof no_sets(level, state, at, cursor.taken_from(at))
+    if available < state.missing { break }
+    left = piles[at].left - cursor.taken_from(at)
+    if left == 0 { continue }
+
+    next = Cursor { pile: at, taken: cursor.taken_from(at) + 1, available: available - 1 }
+    after = machine.add(state, piles[at].card)
+    spec before = if at == cursor.pile { earlier } else { ways }
+    proof one_more_copy(before, piles[at].left, cursor.taken_from(at))
+    prove before * choose(piles[at].left, next.taken) / choose(piles[at].left, next.taken) == before
+    results.add_times(
+      finish_hand(machine, after, piles, next, best, with_copy(ways, left, next.taken)),
+      1,
+    )
+    available -= left
+  }
+
+  results
+}
+
+// Deals the last card from each of the piles.
+inline fn with_one_card(machine: Machine, state: State, piles: [Pile], best: Strength) -> Results {
   claim every standing: Standing {
     result.of(standing) == piles.sum(
       pile => pile.left * stands(machine.strength_with(state, pile.card), standing, best)

@@ -1,7 +1,7 @@
 // Says how often one hand ends as each combination.
 import ./budget { Budget }
 import ./cards { Card, Catalog, Pile }
-import ./deals { Deal }
+import ./deals { Deal, Plan }
 import ./endings { Endings }
 import ./fractions { Fraction, nat }
 import ./machine { Machine, Strength }
@@ -67,15 +67,14 @@ pub fn Drawing.new(held: [Card], dead: [Card], catalog: Catalog, machine: Machin
     result.way_count == deals.ways_to_finish(alone(held, dead), catalog, machine.hand_size)
   }
 
-  deal = alone(held, dead)
-  way_count = deals.count(deal, catalog, machine)
-  Drawing { held, piles: endings.in_fastest_order(deals.undealt_piles(deal, catalog)), way_count }
+  plan = Plan(alone(held, dead), catalog, machine.hand_size)
+  Drawing { held, piles: endings.in_fastest_order(plan.piles), way_count: plan.deal_count }
 }
 
 pub fn Drawing.odds(self, machine: Machine, selector: Selector) -> Odds {
   claim result.way_count == @way_count and adds_up(result) and follows(result, selector)
 
-  by_combination(@strengths(machine, selector.positions.size, _ => {}), @way_count, selector)
+  by_combination(@strengths(machine, selector.strength_count(), _ => {}), @way_count, selector)
 }
 
 // The table has to give strength 1 to the hands that make a combination, and 0 to the others.

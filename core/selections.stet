@@ -90,6 +90,9 @@ pub fn Selector.new(
   selector
 }
 
+// Every strength, including 0, is less than this.
+pub fn Selector.strength_count(self) -> Size { @positions.size }
+
 pub fn Selector.name_of(self, strength: Strength) -> Str? {
   claim never panics
   claim if strength == 0 { result is none }
