@@ -4,8 +4,10 @@ import ./poker
 import ./test/common/samples { poker_with_red_joker, short_poker, with_joker }
 import ./tests/helpers { deal_of, shown }
 
-// These two are for tests/size.tests, which has to look inside a table.
+// These are for the other files' tests that have to look inside a table.
 pub fn machine_of(table: Table) -> read Machine { table.machine }
+
+pub fn strength_count_of(table: Table) -> Size { table.selector.strength_count() }
 
 pub fn scarce_row_count(game: Game, left: Budget) -> Int fails errors.RulesError {
   build_machine(game.views, game.catalog, game.stand_ins, game.hand_size, left).row_count

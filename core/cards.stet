@@ -68,6 +68,10 @@ pub data Pile { card: Card, left: Size }
 // from that pile on.
 pub data Cursor { pile: Int, taken: Int, available: Int }
 
+pub inline fn Cursor.fresh(undealt: Int) -> Cursor {
+  Cursor { pile: 0, taken: 0, available: undealt }
+}
+
 pub inline fn Cursor.taken_from(self, pile: Int) -> Int {
   if pile == @pile { @taken } else { 0 }
 }

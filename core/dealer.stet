@@ -3,8 +3,9 @@ import parallel
 import ./cards { Cursor, Pile, Ways, with_copy }
 import ./deals { Deal, Draw, Plan }
 import ./endings
+import ./last_hand { Method }
 import ./machine { Machine, State }
-import ./tactics { Method, Situation, Tactic }
+import ./tactics { Situation, Tactic }
 
 // Deals the board, and each short hand but the one that a tactic leaves until last.
 pub type Dealer {
@@ -82,8 +83,6 @@ fn Dealer.follow(edit self, tactic: Tactic) {
 // The player whose hand is left for the judge to finish, if any hand is short.
 pub inline fn Dealer.last_player(self) -> Int? { @draws.get(@last_start)?.from }
 
-pub inline fn Dealer.last_state(self) -> State { @states[@draws[@last_start].from] }
-
 // Threads divide the piles for the first draw among them. Each part has its own copy of the judge,
 // from which `finish` takes a result.
 pub fn Dealer.deal_all<J: Judge + Copy, R: Owned>(
@@ -145,7 +144,7 @@ simd fn Dealer.deal_from<J: Judge + Copy>(
       judge.finish_deal(machine, self, Int(next_ways))
     } else {
       next = if draw.needed == 1 {
-        @draws[step + 1].fresh_cursor()
+        Cursor.fresh(@draws[step + 1].undealt)
       } else {
         Cursor { pile: at, taken, available: available - 1 }
       }

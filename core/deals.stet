@@ -1,7 +1,7 @@
 // Checks a deal, lists the cards that are still to come, and counts the ways to deal them.
 part proofs/deals
 
-import ./cards { Card, Catalog, Cursor, Pile, are_from, can_supply, choose, one_more_card }
+import ./cards { Card, Catalog, Pile, are_from, can_supply, choose, one_more_card }
 import ./errors { DealError }
 import ./machine { Machine }
 
@@ -26,8 +26,6 @@ pub data Draw {
   needed: Int,
   undealt: Int,
 } where 1 <= needed <= undealt
-
-pub fn Draw.fresh_cursor(self) -> Cursor { Cursor { pile: 0, taken: 0, available: @undealt } }
 
 // What's left to do in a deal that has been checked.
 pub data Plan { piles: List<Pile>, draws: List<Draw>, deal_count: Size }

@@ -3,10 +3,9 @@ import ./boards
 import ./cards { Catalog }
 import ./dealer { Dealer, Judge }
 import ./deals { Deal, Plan, can_be_counted, count_ways, ways_to_finish }
-import ./endings { Endings }
 import ./known_hands
-import ./last_hand { Finish, Pairs, Standing, finish_hand, from_endings, ways_that_stand }
-import ./machine { Machine, State, Strength }
+import ./last_hand { LastHand }
+import ./machine { Machine, Strength }
 import ./pot { Pot, Share, credit_for, is_unbeaten }
 
 pub data Outcome {
@@ -21,11 +20,7 @@ type Sharer {
   // Each player's strength in the deal that's being counted.
   strengths: List<Strength>,
   pot: Pot,
-  // How many ways there are to finish the last hand.
-  last_ways: Size,
-  // With neither of these, the last hand's cards are dealt one by one.
-  pairs: Pairs?,
-  endings: Endings?,
+  last_hand: LastHand,
 }
 
 pub fn play_out(deal: Deal, catalog: Catalog, machine: Machine, strength_count: Size) -> Outcome {
@@ -57,14 +52,14 @@ pub fn play_out(deal: Deal, catalog: Catalog, machine: Machine, strength_count: 
 }
 
 fn share_out(dealer: Dealer, machine: Machine, strength_count: Size) -> Pot {
+  last_ways = count_ways(dealer.draws[dealer.last_start..]) catch _ {
+    panic("the last hand has no more ways than the whole deal")
+  }
+
   sharer = Sharer {
     strengths: List.filled(dealer.states.size, 0),
     pot: Pot(dealer.states.size),
-    last_ways: count_ways(dealer.draws[dealer.last_start..]) catch _ {
-      panic("the last hand has no more ways than the whole deal")
-    },
-    pairs: if dealer.method == :by_pairs { Pairs() } else { none },
-    endings: if dealer.method == :by_state { Endings(machine, strength_count) } else { none },
+    last_hand: LastHand(dealer.method, last_ways, machine, strength_count),
   }
 
   var pot = Pot(dealer.states.size)
@@ -74,18 +69,11 @@ fn share_out(dealer: Dealer, machine: Machine, strength_count: Size) -> Pot {
 
 Sharer is Judge {
   inline fn see_board(edit self, machine: Machine, dealer: Dealer) {
-    if edit @pairs is some(pairs) { pairs.look_up(machine, dealer.last_state(), dealer.piles) }
+    last = dealer.last_player() else return
+    @last_hand.see_board(machine, dealer.states[last], dealer.piles)
   }
 
   inline fn finish_deal(edit self, machine: Machine, dealer: Dealer, ways: Int) {
-    if edit @endings is some(endings) {
-      endings.count(machine, dealer.last_state(), dealer.piles, _ => {})
-
-      // The ways that don't lose or tie are taken to win, so a way that's lost would go unnoticed.
-      counted = endings.strengths().sum(strength => endings.ways_to(strength))
-      if counted != @last_ways { panic("each way is counted once") }
-    }
-
     @record(machine, dealer, ways)
   }
 }
@@ -107,15 +95,9 @@ simd fn Sharer.record(edit self, machine: Machine, dealer: Dealer, ways: Int) {
   state = dealer.states[draw.from]
   if state.missing == 0 { panic("the last draws are for a hand that's short") }
   best = @strengths.max() else 0
-  results = if edit @pairs is some(pairs) {
-    pairs.results(dealer.taken[dealer.hands_start..dealer.last_start], best)
-  } else if @endings is some(endings) {
-    from_endings(endings, best)
-  } else {
-    finish_hand(machine, state, dealer.piles, draw.fresh_cursor(), best)
-  }
-
-  ahead = @last_ways - results.behind - results.level
+  taken = dealer.taken[dealer.hands_start..dealer.last_start]
+  results = @last_hand.results(machine, state, dealer.piles, draw.undealt, taken, best)
+  ahead = @last_hand.way_count - results.behind - results.level
   @pot.record_last_hand(
     edit @strengths,
     draw.from,
@@ -146,11 +128,12 @@ spec fn Sharer.is_recorded_in(self, pot: Pot, machine: Machine, dealer: Dealer, 
   }
 
   state = dealer.states.get(draw.from) else return false
-  if @pairs is none and draw.undealt != dealer.piles.sum(pile => pile.left) { return true }
+  taken = dealer.taken.slice(dealer.hands_start, dealer.last_start) else return false
+  if not @last_hand.can_count(machine, state, dealer.piles, draw.undealt) { return true }
   every best in strengths {
     if is_unbeaten(strengths, best) {
-      behind = @last_hands(machine, dealer, state, :behind, best)
-      level = @last_hands(machine, dealer, state, :level, best)
+      behind = @last_hand.sets(machine, state, dealer.piles, taken, :behind, best)
+      level = @last_hand.sets(machine, state, dealer.piles, taken, :level, best)
       pot.adds_last_hand(
         @pot,
         strengths,
@@ -158,35 +141,10 @@ spec fn Sharer.is_recorded_in(self, pot: Pot, machine: Machine, dealer: Dealer, 
         best,
         ways * behind,
         ways * level,
-        ways * (@last_ways - behind - level),
+        ways * (@last_hand.way_count - behind - level),
       )
     } else {
       true
     }
-  }
-}
-
-spec fn Sharer.last_hands(
-  self,
-  machine: Machine,
-  dealer: Dealer,
-  state: State,
-  standing: Standing,
-  best: Strength,
-) -> Int {
-  if @pairs is none and @endings is some(endings) {
-    return ways_that_stand(endings, standing, best)
-  }
-
-  pairs = @pairs else return Finish { machine, piles: dealer.piles, standing, best }.sets(
-    state,
-    state.missing,
-    0,
-    0,
-  )
-  if 0 <= dealer.hands_start <= dealer.last_start <= dealer.taken.size {
-    pairs.count(dealer.taken[dealer.hands_start..dealer.last_start], standing, best)
-  } else {
-    0
   }
 }

@@ -6,10 +6,8 @@
 import random { Rng }
 import ./cards { Card, Pile }
 import ./endings { Endings }
+import ./last_hand { Method }
 import ./machine { Machine, State }
-
-// Deal each set of cards, use last_hand.stet's `Pairs`, or use endings.stet's `Endings`.
-pub type Method = one_by_one | by_pairs | by_state
 
 pub data Tactic { last: Int, method: Method }
 
