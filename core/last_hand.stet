@@ -56,6 +56,8 @@ pub inline fn LastHand.results(
   taken: [Int],
   best: Strength,
 ) -> Results {
+  require state.missing > 0
+
   claim @way_count == old @way_count
   claim every standing: Standing {
     if (old self).can_count(machine, state, piles, undealt) {
@@ -94,15 +96,15 @@ pub spec fn LastHand.sets(
 // What each method relies on.
 pub spec fn LastHand.can_count(
   self,
-  _machine: Machine,
-  _state: State,
+  machine: Machine,
+  state: State,
   piles: [Pile],
   undealt: Int,
 ) -> Bool {
   match @counter {
     :one_by_one => undealt == piles.sum(pile => pile.left)
     :by_pairs(_) => true
-    :by_state(_) => false
+    :by_state(_) => machine.entries_keep_futures(state, state.missing, piles)
   }
 }
 
@@ -199,15 +201,10 @@ inline fn with_one_card(machine: Machine, state: State, piles: [Pile], best: Str
   results
 }
 
-// How many of the ways in the last count have this standing.
-spec fn ways_that_stand(endings: Endings, standing: Standing, best: Strength) -> Int {
-  endings.strengths().sum(strength => endings.counted(strength) * stands(strength, standing, best))
-}
-
 // Adds up the ways in the last count.
 fn from_endings(endings: Endings, best: Strength) -> Results {
   claim every standing: Standing {
-    result.of(standing) == ways_that_stand(endings, standing, best)
+    result.of(standing) == endings.ways_that_stand(standing, best)
   }
 
   var results = Results {}

@@ -5,7 +5,7 @@
 part proofs/machine
 
 import ./cards {
-  Card, Catalog, Copies, DeckId, are_from, bit_of, can_supply, lane_count, marks_fewer,
+  Card, Catalog, Copies, DeckId, Pile, are_from, bit_of, can_supply, lane_count, marks_fewer,
 }
 import ./renamings { Renaming, max_renamings }
 import ./rows { Encoding, Entry, Shape }
@@ -241,6 +241,8 @@ pub spec fn Machine.after(self, state: State, card: Card) -> State {
 pub inline fn Machine.entry_of(self, state: State) -> Entry {
   require state.missing > 0
 
+  claim result == @entry_at(state)
+
   Format { encoding, narrow_pose, .. } = @formats[state.missing - 1]
   is_narrow = state.pose == narrow_pose
   entry = state.entry & (u64.max_value() >> (64 - 8 * encoding.width(is_narrow)))
@@ -249,8 +251,57 @@ pub inline fn Machine.entry_of(self, state: State) -> Entry {
 
 // Returns a state that has the future which `entry_of` gave this entry for.
 pub inline fn Machine.state_for(self, entry: Entry, missing: Size) -> State {
+  claim result == @state_at(entry, missing) and result.missing == missing
+
   Format { encoding, wide_pose, .. } = @formats[missing - 1]
   state_of(entry, wide_pose + (u32.wrap(entry) & ((u32(1) << encoding.pose_bits) - 1)), missing)
+}
+
+// What `entry_of` and `state_for` return. Like `after`, these can't panic.
+pub spec fn Machine.entry_at(self, state: State) -> Int {
+  opaque
+
+  Format { encoding, narrow_pose, .. } = @formats.get(state.missing - 1) else return 0
+  width = encoding.width(state.pose == narrow_pose)
+  if width < 1 or width > 8 { return 0 }
+
+  entry = state.entry & (u64.max_value() >> (64 - 8 * width))
+  if state.pose == narrow_pose { return entry << encoding.pose_bits }
+
+  pose = entry & ((u64(1) << encoding.pose_bits) - 1)
+  renamed = encoding.renamed_poses.get((state.renaming << encoding.pose_bits) + pose) else return 0
+  entry ^ pose ^ renamed
+}
+
+pub spec fn Machine.state_at(self, entry: Int, missing: Int) -> State {
+  opaque
+
+  Format { encoding, wide_pose, .. } = @formats.get(missing - 1) else return @first
+  pose = wide_pose + (u32.wrap(entry) & ((u32(1) << encoding.pose_bits) - 1))
+  State { entry: u64.wrap(entry), pose, renaming: 0, missing }
+}
+
+// Whether any `missing` cards from these piles, even repeats, give the two states one strength.
+pub spec fn Machine.have_one_future(self, a: State, b: State, missing: Int, piles: [Pile]) -> Bool {
+  decreases missing
+
+  if missing <= 0 { return a.final_strength() == b.final_strength() }
+  every pile in piles {
+    @have_one_future(@after(a, pile.card), @after(b, pile.card), missing - 1, piles)
+  }
+}
+
+// Whether a state has the future of the one for its entry, and the same goes for each state that
+// either leads to. That isn't proved of a compiled table, but tests/size.tests tests it.
+pub spec fn Machine.entries_keep_futures(self, state: State, missing: Int, piles: [Pile]) -> Bool {
+  decreases missing
+
+  if missing <= 0 { return true }
+  twin = @state_at(@entry_at(state), missing)
+  @have_one_future(state, twin, missing, piles) and every pile in piles {
+    @entries_keep_futures(@after(state, pile.card), missing - 1, piles)
+      and @entries_keep_futures(@after(twin, pile.card), missing - 1, piles)
+  }
 }
 
 internal spec fn State.final_strength(self) -> Int { @pose }

@@ -31,6 +31,10 @@ pub inline fn Results.add_times(edit self, other: Results, times: Int) {
 // Asks how many sets of undealt cards give a hand one standing.
 pub spec data Finish { machine: Machine, piles: List<Pile>, standing: Standing, best: Strength }
 
+pub spec fn Finish.is_about(self, machine: Machine, piles: [Pile]) -> Bool {
+  identical(@machine, machine) and @piles == piles
+}
+
 // Counts the sets that have at least `taken` copies from this pile, and otherwise only later cards.
 // The state has those copies already, and needs `missing` cards more.
 pub spec fn Finish.sets(self, state: State, missing: Int, pile: Int, taken: Int) -> Int {

@@ -7,6 +7,7 @@ import ../poker
 import ../test/common/samples
 import ../test/common/tools { orders }
 import ./games { Pick, Scale }
+import ./helpers { each_kind }
 
 // Lists the strength that each sequence of further cards leads to.
 fn future(table: Table, state: State, deck: [Card]) -> List<Strength> {
@@ -50,28 +51,27 @@ test "in any game, there's one row for each future, up to renaming the suits" (p
   expect table.row_count() == future_count
 }
 
+// The proof of counting by state assumes this, as `Machine.entries_keep_futures`.
 test "in any game, states have the same entry just if they have the same future" (pick: Pick) {
   set_time_limit(120s)
-  var (_, game) = pick.game()
-  game.deck.exceptions = []  // A card that's left out has no name to look it up by.
-  table = showdown.compile(game)
-  deck = cards_in_order(table, game.deck, game.deck.suits)
+  (_, game) = pick.game()
+  (table, deck) = (showdown.compile(game), each_kind(game.deck))
   if deck.size.pow(game.hand_size) > 20_000 { return }
 
+  machine = showdown.machine_of(table)
   var states: List<State> = [table.start()]
   for missing in reverse 1..=game.hand_size {
-    var futures = Map<u64, List<Strength>>(), nexts = List<State>()
+    var futures = Map<u64, List<Strength>>(), twins = List<State>()
     for state in states {
-      entry = showdown.machine_of(table).entry_of(state)
+      entry = machine.entry_of(state)
       expect future(table, state, deck) == futures.get_or_insert_by(entry, () => {
-        future(table, showdown.machine_of(table).state_for(entry, missing), deck)
+        twins.push(machine.state_for(entry, missing))
+        future(table, twins[twins.size - 1], deck)
       })
-
-      nexts.append(deck.map(card => table.add(state, card)))
     }
 
     expect Set.of(futures.values()).size == futures.size
-    states = nexts
+    states = (states + twins).flat_map(state => deck.map(card => table.add(state, card)))
   }
 }
 

@@ -1,6 +1,6 @@
 part of standings
 
-proof fn too_many_copies(finish: Finish, state: State, missing: Int, pile: Int, taken: Int) {
+pub proof fn too_many_copies(finish: Finish, state: State, missing: Int, pile: Int, taken: Int) {
   require 0 <= pile < finish.piles.size
 
   claim if taken > finish.piles[pile].left { finish.sets(state, missing, pile, taken) == 0 }
@@ -17,7 +17,7 @@ proof fn too_many_copies(finish: Finish, state: State, missing: Int, pile: Int, 
   }
 }
 
-proof fn too_few_cards(finish: Finish, state: State, missing: Int, pile: Int, taken: Int) {
+pub proof fn too_few_cards(finish: Finish, state: State, missing: Int, pile: Int, taken: Int) {
   require 0 <= pile <= finish.piles.size, 0 <= taken
 
   claim if finish.piles[pile..].sum(each => each.left) - taken < missing {
@@ -77,4 +77,21 @@ pub proof fn no_sets(finish: Finish, state: State, pile: Int, taken: Int) {
 
   too_few_cards(finish, state, state.missing, pile, taken)
   too_many_copies(finish, next, state.missing - 1, pile, taken + 1)
+}
+
+pub proof fn same_sets(finish: Finish, a: State, b: State, missing: Int, pile: Int, taken: Int) {
+  require 0 <= pile <= finish.piles.size
+
+  claim if finish.machine.have_one_future(a, b, missing, finish.piles) {
+    finish.sets(a, missing, pile, taken) == finish.sets(b, missing, pile, taken)
+  }
+
+  decreases (missing, finish.piles.size - pile)
+
+  if missing > 0 and pile < finish.piles.size {
+    card = finish.piles[pile].card
+    (next_a, next_b) = (finish.machine.after(a, card), finish.machine.after(b, card))
+    same_sets(finish, next_a, next_b, missing - 1, pile, taken + 1)
+    same_sets(finish, a, b, missing, pile + 1, 0)
+  }
 }
