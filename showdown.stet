@@ -2,27 +2,23 @@
 
 pub module
 
-import parallel
 import ./core/breakdowns
 import ./core/budget { Budget }
+import ./core/building { Job }
 import ./core/cards { Catalog, Screen, are_from, can_supply }
 import ./core/deals
-import ./core/dense
 import ./core/errors
-import ./core/flushes
 import ./core/fractions
 import ./core/ledger
 import ./core/machine { Machine }
-import ./core/merging
 import ./core/names { Names }
 import ./core/odds { Drawing }
-import ./core/only_flushes { FlushGame }
 import ./core/patterns
 import ./core/pot
 import ./core/rules
 import ./core/selections { Selector, is_legal }
 import ./core/shares
-import ./core/views { View }
+import ./core/views
 import ./core/wilds { StandIns }
 
 pub type Card = cards.Card
@@ -95,7 +91,8 @@ pub fn compile(game: Rules, memory_limit: Size = default_memory_limit) -> Table 
   rules.check_run_order(game, catalog)
   ranked = patterns.list_patterns(game, catalog, edit spending)
   all_views = views.list_views(ranked, catalog, stand_ins, edit spending)
-  table = smaller_machine(all_views, catalog, stand_ins, game.hand_size, spending)
+  job = Job { views: all_views, catalog, stand_ins, hand_size: game.hand_size }
+  table = job.smaller_machine(spending)
   selector = Selector(ranked, combinations.list, catalog, stand_ins)
   Table {
     screen: Screen(catalog),
@@ -104,102 +101,6 @@ pub fn compile(game: Rules, memory_limit: Size = default_memory_limit) -> Table 
     selector,
     wilds: proof_only(game.wilds),
   }
-}
-
-// A hand that the deck can't deal may have any strength. If its extra cards fill no slot, the table
-// is spared the combinations that they would make. If they count like any other, it needn't
-// remember which cards it has seen. Either may be smaller, and only building both tells which.
-fn smaller_machine(
-  all_views: [View],
-  catalog: Catalog,
-  stand_ins: StandIns,
-  hand_size: Size,
-  left: Budget,
-) -> Machine fails RulesError {
-  claim if succeeds { result.is_for(catalog) and result.hand_size == hand_size }
-
-  if not all_views.any(view => view.runs_short()) {
-    return build_machine(all_views, catalog, stand_ins, hand_size, left)
-  }
-
-  var plenty = copy all_views
-  for edit view in plenty { view.supply.fill(hand_size) }
-
-  // Two can be built at once if each fits in half of the memory.
-  half = Budget(left.left / 2)
-  var (first, second) = parallel.both_complete(
-    () => flush_machine(all_views, catalog, stand_ins, hand_size, half),
-    () => flush_machine(plenty, catalog, stand_ins, hand_size, half),
-  )
-
-  // A table that needs more room is built by itself.
-  if first is none {
-    first = build_machine(all_views, catalog, stand_ins, hand_size, left) catch _ { none }
-  }
-
-  plentiful = take second else (build_machine(plenty, catalog, stand_ins, hand_size, left) catch e {
-    return take first else fail e
-  })
-
-  if take first is some(scarce) and scarce.row_count <= plentiful.row_count {
-    scarce
-  } else {
-    plentiful
-  }
-}
-
-// Uses the fastest way that suits the game. They all give the same strengths.
-fn build_machine(
-  all_views: [View],
-  catalog: Catalog,
-  stand_ins: StandIns,
-  hand_size: Size,
-  left: Budget,
-) -> Machine fails RulesError {
-  claim if succeeds { result.is_for(catalog) and result.hand_size == hand_size }
-
-  // If a quick way runs out of memory, the next one may still fit.
-  quick = flush_machine(all_views, catalog, stand_ins, hand_size, left)
-  take quick else general_machine(all_views, catalog, stand_ins, hand_size, left)
-}
-
-// Returns none unless the game is like poker or has only flushes, and fits in the memory.
-fn flush_machine(
-  all_views: [View],
-  catalog: Catalog,
-  stand_ins: StandIns,
-  hand_size: Size,
-  left: Budget,
-) -> Machine? {
-  claim if result is some(machine) { machine.is_for(catalog) and machine.hand_size == hand_size }
-
-  var spending = copy left
-  found = FlushGame.of(all_views, catalog, hand_size, edit spending) catch _ { return none }
-  game = found else {
-    return flushes.build(all_views, catalog, hand_size, edit spending) catch _ { none }
-  }
-
-  room = Budget(min(game.room_for_other_ways(), spending.left))
-  small = general_machine(all_views, catalog, stand_ins, hand_size, room) catch _ { none }
-  take small else (game.build(edit spending) catch _ { none })
-}
-
-// Works for any game.
-fn general_machine(
-  all_views: [View],
-  catalog: Catalog,
-  stand_ins: StandIns,
-  hand_size: Size,
-  left: Budget,
-) -> Machine fails RulesError {
-  claim if succeeds { result.is_for(catalog) and result.hand_size == hand_size }
-
-  var spending = copy left
-  visited = dense.build(all_views, catalog, stand_ins, hand_size, edit spending) catch _ { none }
-  if take visited is some(built) { return built }
-
-  spending = left
-  merging.build(all_views, catalog, hand_size, edit spending)
 }
 
 // Finds a card by its name, such as "Qh".
@@ -328,7 +229,14 @@ pub fn Table.odds_of_making(
     var spending = Budget(memory_limit)
     own = @selector.patterns_of(position, edit spending)
     all_views = views.list_views(own, @catalog, @selector.stand_ins, edit spending)
-    table = smaller_machine(all_views, @catalog, @selector.stand_ins, @hand_size(), spending)
+    job = Job {
+      views: all_views,
+      catalog: @catalog,
+      stand_ins: @selector.stand_ins,
+      hand_size: @hand_size(),
+    }
+
+    table = job.smaller_machine(spending)
     spending.spend(table.byte_count())
     combinations.push((name, drawing.chance_to_make(table, edit spending)))
   }

@@ -1,5 +1,4 @@
 import random
-import ./core/building { Game }
 import ./poker
 import ./test/common/samples { poker_with_red_joker, short_poker, with_joker }
 import ./tests/helpers { deal_of, shown }
@@ -8,10 +7,6 @@ import ./tests/helpers { deal_of, shown }
 pub fn machine_of(table: Table) -> read Machine { table.machine }
 
 pub fn strength_count_of(table: Table) -> Size { table.selector.strength_count() }
-
-pub fn scarce_row_count(game: Game, left: Budget) -> Int fails errors.RulesError {
-  build_machine(game.views, game.catalog, game.stand_ins, game.hand_size, left).row_count
-}
 
 fn Table.strength_of(self, names: Str) -> Strength { @strength(@cards(names)) }
 

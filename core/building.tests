@@ -1,19 +1,12 @@
 // Compares each way to build a table with a plain reading of the patterns.
 import random { Rng }
 import ../tests/games { Limits, Pick, Scale }
-import ./budget { Budget }
-import ./cards { Card, Catalog }
-import ./dense
-import ./flushes
-import ./machine { Machine }
-import ./merging
+import ./cards { Card }
 import ./multisets { Multisets }
 import ./names { Names }
-import ./only_flushes { FlushGame }
 import ./patterns { Pattern, Slot, list_patterns }
 import ./rules { Rules }
-import ./views { View, list_views }
-import ./wilds { StandIns }
+import ./views { list_views }
 
 pub data Game {
   catalog: Catalog,
@@ -29,6 +22,24 @@ pub fn Game.new(rules: Rules, edit budget: Budget) -> Game {
   patterns = list_patterns(rules, catalog, edit budget)
   views = list_views(patterns, catalog, stand_ins, edit budget)
   Game { catalog, stand_ins, patterns, views, hand_size: rules.hand_size }
+}
+
+// How many rows the table has if a card that's one too many makes nothing.
+pub fn Game.scarce_row_count(self, left: Budget) -> Int {
+  Job { views: @views, catalog: @catalog, stand_ins: @stand_ins, hand_size: @hand_size }.build(
+    left
+  ).row_count
+}
+
+// These two return none if the way doesn't suit the game.
+fn Game.by_visiting(self, edit budget: Budget) -> Machine? {
+  small = try SmallGame.of(@views, @catalog, @stand_ins, @hand_size)
+  small.build(@views, @catalog, @hand_size, edit budget)
+}
+
+fn Game.by_ranks_and_flushes(self, edit budget: Budget) -> Machine? {
+  like_poker = try PokerGame.of(@views, @catalog, @hand_size, edit budget)
+  like_poker.build(@views, @catalog, @hand_size, edit budget)
 }
 
 fn Game.fills(self, cards: [Card], slots: [Slot], combination: Int) -> Bool {
@@ -73,8 +84,7 @@ test "visiting every hand makes the table that merging does" (seed: u32) {
   var rng = random.new(seed), budget = Budget(1 << 30)
   game = Game(games.random_rules(edit rng, Limits { suits: (1, 7) }), edit budget)
   merged = merging.build(game.views, game.catalog, game.hand_size, edit budget)
-  quick = dense.build(game.views, game.catalog, game.stand_ins, game.hand_size, edit budget)
-    else panic("a made-up game is small")
+  quick = game.by_visiting(edit budget) else panic("a made-up game is small")
 
   expect (quick.row_count, quick.hand_size) == (merged.row_count, game.hand_size)
   game.compare(edit rng, merged, quick)
@@ -93,7 +103,7 @@ fn compare_flush_game(seed: u32) {
   var rng = random.new(seed), budget = Budget(1 << 30)
   game = Game(games.random_flush_rules(edit rng, Limits { suits: (1, 7) }), edit budget)
   merged = merging.build(game.views, game.catalog, game.hand_size, edit budget)
-  quick = flushes.build(game.views, game.catalog, game.hand_size, edit budget) else return
+  quick = game.by_ranks_and_flushes(edit budget) else return
 
   // Only the quick table may have a second start. tests/size.tests counts its rows too.
   expect quick.row_count == merged.row_count
@@ -112,7 +122,7 @@ test "following only flushes makes the table that merging does" (seed: u32) {
   game = Game(games.random_game_of_flushes(edit rng, each(Scale.all)), edit budget)
   by_suit = FlushGame.of(game.views, game.catalog, game.hand_size, edit budget) else return
   merged = merging.build(game.views, game.catalog, game.hand_size, edit budget)
-  quick = by_suit.build(edit budget)
+  quick = by_suit.build(game.hand_size, edit budget)
   expect quick.row_count == merged.row_count
   game.compare(edit rng, merged, quick)
 }
@@ -123,13 +133,10 @@ test "in larger games too, each way to build a table gives the patterns' strengt
   var budget = Budget(1 << 30)
   game = Game(rules, edit budget)
   merged = merging.build(game.views, game.catalog, game.hand_size, edit budget)
-  if dense.build(game.views, game.catalog, game.stand_ins, game.hand_size, edit budget)
-      is some(quick) {
+  if game.by_visiting(edit budget) is some(quick) {
     expect quick.row_count == merged.row_count
     game.compare(edit rng, merged, quick)
   }
 
-  if flushes.build(game.views, game.catalog, game.hand_size, edit budget) is some(quick) {
-    game.compare(edit rng, merged, quick)
-  }
+  if game.by_ranks_and_flushes(edit budget) is some(quick) { game.compare(edit rng, merged, quick) }
 }

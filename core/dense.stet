@@ -7,7 +7,7 @@ import ./hands { Hands }
 import ./machine { Machine }
 import ./multisets { Multisets }
 import ./rows { Entry, Shape }
-import ./views { View, joint_alphabet }
+import ./views { Alphabet, View, joint_alphabet }
 import ./wilds { StandIns }
 
 // Merging gets slower with each view, so a game that has more is worth more hands. Past six of 54
@@ -15,24 +15,35 @@ import ./wilds { StandIns }
 const hands_per_view = 2_000_000
 const max_hands = 50_000_000
 
+// The alphabet tells two cards apart if any of the game's views does.
+pub type SmallGame { alphabet: Alphabet }
+
 // Returns none if the game has too many hands.
-pub fn build(
+pub fn SmallGame.of(
   views: [View],
   catalog: Catalog,
   stand_ins: StandIns,
   hand_size: Size,
-  edit budget: Budget,
-) -> Machine? {
+) -> SmallGame? {
   alphabet = joint_alphabet(views, catalog, stand_ins)
 
   // A view that ignores suits is counted even if there's none, so that adding one never helps.
   view_count = 1 + views.count(view => not view.asks_for(catalog.suits.count()))
   limit = min(view_count * hands_per_view, max_hands)
   if views.size > 1 and not has_few_hands(alphabet.examples.size, hand_size, limit) { return none }
+  SmallGame { alphabet }
+}
 
-  var hands = Hands(views, alphabet, hand_size, edit budget)
+pub fn SmallGame.build(
+  self,
+  views: [View],
+  catalog: Catalog,
+  hand_size: Size,
+  edit budget: Budget,
+) -> Machine {
+  var hands = Hands(views, @alphabet, hand_size, edit budget)
   var builder = Builder(Shape.of(catalog), hands.highest)
-  columns = builder.shape.columns().map(card => alphabet.symbol_of[card])
+  columns = builder.shape.columns().map(card => @alphabet.symbol_of[card])
   var entries = add_level(
     edit builder,
     hands.numbers,

@@ -11,7 +11,7 @@ import ./multisets { Multisets }
 import ./prospects { Prospects, prospect_of, renaming_of }
 import ./rows { Batch, Encoding, Entry, Shape }
 import ./suitless { SuitCounter }
-import ./tracks { Track }
+import ./tracks { Track, Tracks }
 import ./views { View }
 
 // One level's states. Hand n's prospects are in starts[n]..starts[n + 1].
@@ -26,20 +26,39 @@ inline fn States.of_next_hand(self, hand: Int) -> [u32] {
 // `symbols` has the symbol for each entry of a row of one block.
 data Ranks { shape: Shape, numbers: Multisets, symbols: List<u16> }
 
+// `symbols` is as in `Ranks`.
+pub type PokerGame { shape: Shape, symbols: List<u16>, by_suit: Tracks }
+
 // Returns none if the game isn't of this kind.
-pub fn build(views: [View], catalog: Catalog, hand_size: Size, edit budget: Budget) -> Machine? {
-  claim if succeeds and result is some(machine) {
-    machine.is_for(catalog) and machine.hand_size == hand_size
+pub fn PokerGame.of(
+  views: [View],
+  catalog: Catalog,
+  hand_size: Size,
+  edit budget: Budget,
+) -> PokerGame? {
+  if views.size < 2 { return none }
+  (suited, by_rank) = (views[..views.size - 1], views[views.size - 1])
+  if not suited.all(view => view.asks_for(1)) or not by_rank.asks_for(catalog.suits.count()) {
+    return none
   }
 
-  suit_count = catalog.suits.count()
-  if views.size < 2 { return none }
-  (suited, by_rank) = (views[..views.size - 1], views.last_items(1))
-  if not suited.all(view => view.asks_for(1)) or not by_rank[0].asks_for(suit_count) { return none }
-
   shape = Shape.of(catalog)
-  symbols = try symbols_by_place(by_rank[0], shape)
-  by_suit = try tracks.follow(suited, shape, hand_size, edit budget)
+  symbols = try symbols_by_place(by_rank, shape)
+  PokerGame { by_suit: try tracks.follow(suited, shape, hand_size, edit budget), shape, symbols }
+}
+
+pub fn PokerGame.build(
+  self,
+  views: [View],
+  catalog: Catalog,
+  hand_size: Size,
+  edit budget: Budget,
+) -> Machine {
+  claim if succeeds { result.is_for(catalog) and result.hand_size == hand_size }
+
+  PokerGame { shape, symbols, by_suit } = self
+  (suited, by_rank) = (views[..views.size - 1], views.last_items(1))
+  suit_count = catalog.suits.count()
   var starts: List<List<Track>> = [by_suit.first_by_suit]
   if suit_count <= suitless.max_suits { starts.push(List.filled(suit_count, tracks.dead)) }
 

@@ -1,5 +1,5 @@
-// Builds the table for any game, by making a diagram for each view and merging them. That's slower
-// than the other two ways, but it never has to visit all of the game's hands.
+// Builds the table for any game, by making a diagram for each view and merging them. It never has
+// to visit all of the game's hands. building.stet says when it's used.
 import ./budget { Budget }
 import ./builder { Builder }
 import ./cards { Catalog }

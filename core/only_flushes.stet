@@ -9,7 +9,7 @@ import ./rows { Entry, Shape }
 import ./tracks { Tracks }
 import ./views { View }
 
-pub type FlushGame { shape: Shape, hand_size: Size, by_suit: Tracks, ranks_lone_suits: Bool }
+pub type FlushGame { shape: Shape, by_suit: Tracks, ranks_lone_suits: Bool }
 
 // Roughly what a prospect's move takes, with its part of the row that it's turned into.
 const bytes_per_move = 6
@@ -27,7 +27,6 @@ pub fn FlushGame.of(
   FlushGame {
     by_suit: try tracks.follow(views, shape, hand_size, edit budget),
     shape,
-    hand_size,
     ranks_lone_suits: ranks_lone_suits(views),
   }
 }
@@ -57,15 +56,15 @@ pub fn FlushGame.room_for_other_ways(self) -> Size {
   (part * bytes).to_int_clamped(0, 1 << 56)
 }
 
-pub fn FlushGame.build(self, edit budget: Budget) -> Machine {
-  claim if succeeds { result.hand_size == @hand_size and result.suitless is none }
+pub fn FlushGame.build(self, hand_size: Size, edit budget: Budget) -> Machine {
+  claim if succeeds { result.hand_size == hand_size and result.suitless is none }
 
   var (levels, first_moves) =
     prospects.follow(@by_suit, [@by_suit.first_by_suit], @shape, edit budget)
 
   // The entries for the last level's prospects, by their numbers.
   var builder = Builder(@shape, @by_suit.highest), entries = List<Entry>()
-  for missing in 1..=@hand_size {
+  for missing in 1..=hand_size {
     var level = levels.remove(1)
     count = level.blocks.size
     gathered = builder.gather(count, count, edit budget, (from, to, edit batch) => {
@@ -89,5 +88,5 @@ pub fn FlushGame.build(self, edit budget: Budget) -> Machine {
   }
 
   root = builder.below.renamed(entries[0], renaming_of(first_moves[0]))
-  builder.finish(root, @hand_size)
+  builder.finish(root, hand_size)
 }

@@ -148,7 +148,7 @@ test "in any game, a table has no more rows than if a card that's one too many m
   (_, rules) = pick.game()
   var spending = Budget(showdown.default_memory_limit)
   game = Game(rules, edit spending)
-  expect showdown.compile(rules).row_count() <= showdown.scarce_row_count(game, spending)
+  expect showdown.compile(rules).row_count() <= game.scarce_row_count(spending)
 }
 
 test "a game of only flushes compiles wherever it would with any one card as a last combination" (
