@@ -5,6 +5,7 @@ part proofs/selections
 import ./budget { Budget }
 import ./cards { Card, Catalog }
 import ./machine { Strength }
+import ./matching { Chosen, Matcher, are_different, fill_simply, max_cards }
 import ./patterns { Pattern, Slot, SuitSet, list_bytes, suit_set }
 import ./repeats { held_suits }
 import ./rules { Wild, may_play_as }
@@ -25,8 +26,7 @@ pub type Selector {
   // By strength, the position of its combination. Strength 0's is just past the last one.
   pub readonly positions: List<u32>,
   pub readonly stand_ins: StandIns,
-  // By each card's index, where it's sorted. Wild cards come last.
-  sort_keys: List<u32>,
+  matcher: Matcher,
   // By rank, the suits that the deck has a copy of it in. Any other card is absent.
   deck_suits: List<SuitSet>,
 }
@@ -35,14 +35,6 @@ pub type Selector {
 // A pattern, whose slots start at `from`. It's simple if no card fits two slots that differ, unless
 // the card is wild.
 data Entry { from: Size, size: u8, is_simple: Bool }
-
-const first_wild_key = 1 << 16
-
-// A hand has at most 64 cards, so a set of its cards or of a pattern's slots has a bit for each.
-const max_cards = 64
-
-// Has the position in the hand of each slot's card.
-type Chosen = [u8; max_cards]
 
 // Has the suit that each slot's card is shown as.
 type ShownSuits = [u8; max_cards]
@@ -56,10 +48,6 @@ pub fn Selector.new(
 ) -> Selector {
   claim result.combinations == old combinations and identical(result.stand_ins, old stand_ins)
 
-  sort_keys = List.filled_by(catalog.kind_count(), index => {
-    u32(index + if stand_ins.is_wild(catalog.card_at(index)) { first_wild_key } else { 0 })
-  })
-
   rank_count = catalog.ranks.count()
   deck_suits = List.filled_by(rank_count, rank => {
     suit_set(
@@ -69,9 +57,9 @@ pub fn Selector.new(
 
   var selector = Selector {
     positions: [u32(combinations.size)],
+    matcher: Matcher(catalog, stand_ins),
     combinations,
     stand_ins,
-    sort_keys,
     deck_suits,
   }
 
@@ -148,17 +136,17 @@ pub simd fn Selector.select(self, catalog: Catalog, hand: [Card], strength: Stre
     if @follows(wilds, catalog) { is_legal(result, hand, wilds, catalog) }
   }
 
-  var all_keys = u32(0), chosen: Chosen = [0; max_cards], suits: ShownSuits = [0; max_cards]
-  for card in hand { all_keys |= @sort_keys[card.index] }
+  has_wild_card = @matcher.has_wild_card(hand)
+  var chosen: Chosen = [0; max_cards], suits: ShownSuits = [0; max_cards]
 
   combination = @positions[strength]
   var best: Selection? = none, fewest = (Int.max_value(), 0, 0)
   for entry in @entries[@first_of[strength]..@first_of[Int(strength) + 1]] {
     slots = @slots[entry.from..][..entry.size]
-    is_filled = if entry.is_simple and all_keys < first_wild_key {
+    is_filled = if entry.is_simple and not has_wild_card {
       fill_simply(slots, hand, edit chosen)
     } else {
-      @fill(slots, combination, hand, edit chosen)
+      @matcher.fill(@stand_ins, slots, combination, hand, edit chosen)
     }
 
     if not is_filled { continue }
@@ -250,238 +238,14 @@ inline fn Selector.play(
   play
 }
 
-inline fn Selector.is_wild(self, card: Card) -> Bool { @sort_keys[card.index] >= first_wild_key }
-
 inline fn Selector.count_wilds(self, hand: [Card], positions: [u8]) -> Int {
-  positions.count(at => @is_wild(hand[at]))
+  positions.count(at => @matcher.is_wild(hand[at]))
 }
 
 inline fn Selector.count_absent(self, slots: [Slot], suits: ShownSuits) -> Int {
   var count = 0
   for at, slot in slots { count += Int((@deck_suits[slot.rank] >> suits[at]) & 1 == 0) }
   count
-}
-
-// Whether the first `count` slots have different cards of a hand of this size.
-spec fn are_different(chosen: Chosen, count: Int, hand_size: Int) -> Bool {
-  count <= max_cards and every at in 0..count {
-    chosen[at] < hand_size and every earlier in 0..at { chosen[earlier] != chosen[at] }
-  }
-}
-
-// Gives each slot the lowest card that fits and is free. Which cards fit is hard to predict, so
-// this takes the least of some keys where it could have branched.
-inline fn fill_simply(slots: [Slot], hand: [Card], edit chosen: Chosen) -> Bool {
-  require hand.size <= max_cards, slots.size <= max_cards
-
-  claim if result {
-    are_different(chosen, slots.size, hand.size)
-      and every at, slot in slots { is_own(hand[chosen[at]], slot) }
-  }
-
-  var free = u64.max_value()
-  for at, slot in slots {
-    invariant every done in 0..at {
-      is_own(hand[chosen[done]], slots[done]) and not has_bit(free, chosen[done])
-    }
-
-    var least = u64.max_value()
-    for position, card in hand {
-      invariant if least >> 16 == 0 {
-        u8.wrap(least) < position
-          and has_bit(free, u8.wrap(least))
-          and is_own(hand[u8.wrap(least)], slot)
-      }
-
-      fits = u64(card.place == slot.rank) & (slot.suits >> card.suit) & (free >> position)
-      least = min(least, ((fits ^ 1) << 16) | (u64(card.suit) << 8) | u64(position))
-    }
-
-    if least >> 16 != 0 { return false }
-    chosen[at] = u8.wrap(least)
-    free ^= u64(1) << chosen[at]
-  }
-
-  true
-}
-
-spec fn is_own(card: Card, slot: Slot) -> Bool {
-  card.place == slot.rank and has_bit(slot.suits, card.suit)
-}
-
-// Only a wild card fits as anything but itself.
-spec fn Selector.fits(self, card: Card, slot: Slot, combination: Int) -> Bool {
-  card.index < @sort_keys.size
-    and @stand_ins.fits(card, slot, combination)
-    and (@is_wild(card) or is_own(card, slot))
-}
-
-// Gives each slot a different card of the hand.
-type Matching {
-  // For each card, the slots that it fills as itself, which it prefers, and then all that it fills.
-  options: [[u64; 2]; max_cards] = [[0, 0]; max_cards],
-  filled: u64 = 0,
-  tried: u64 = 0,
-}
-
-simd fn Selector.fill(
-  self,
-  slots: [Slot],
-  combination: Int,
-  hand: [Card],
-  edit chosen: Chosen,
-) -> Bool {
-  require hand.size <= max_cards, slots.size <= max_cards
-
-  claim if result {
-    are_different(chosen, slots.size, hand.size)
-      and every at, slot in slots { @fits(hand[chosen[at]], slot, combination) }
-  }
-
-  var matching = Matching {}, fillable = u64(0)
-  for position, card in hand {
-    invariant every other in 0..max_cards {
-      every at in 0..max_cards {
-        if may_take(matching.options, other, at) {
-          other < position and at < slots.size and @fits(hand[other], slots[at], combination)
-        }
-      }
-    }
-
-    var own = u64(0)
-    for at, slot in slots {
-      invariant every bit in 0..max_cards {
-        if has_bit(own, bit) { bit < at and is_own(card, slots[bit]) }
-      }
-
-      own |= (u64(card.place == slot.rank) & (slot.suits >> card.suit)) << at
-    }
-
-    var all = own
-    if @is_wild(card) {
-      for at, slot in slots {
-        // The card fits each slot that's marked so far.
-        invariant every bit in 0..max_cards {
-          if has_bit(all, bit) {
-            bit < slots.size and @stand_ins.fits(card, slots[bit], combination)
-          }
-        }
-
-        all |= u64(@stand_ins.can_fill(card, slot, combination)) << at
-      }
-    }
-
-    matching.options[position] = [own, all]
-    fillable |= all
-  }
-
-  if fillable.count_ones() < slots.size { return false }
-  prove every at in 0..slots.size { has_bit(fillable, at) } by { all_bits(fillable, slots.size) }
-
-  var in_order = [u8(0); max_cards]
-  for position, card in hand {
-    key = (u64(@sort_keys[card.index]) << 8) | u64(position)
-    var earlier = 0
-    for at, other in hand {
-      earlier += Int((u64(@sort_keys[other.index]) << 8) | u64(at) < key)
-    }
-
-    in_order[earlier] = u8(position)
-  }
-
-  var placed = u64(0)
-  for position in in_order[..hand.size] {
-    invariant every slot in 0..max_cards {
-      if has_bit(matching.filled, slot) { has_bit(placed, chosen[slot]) }
-    }
-
-    if (placed >> position) & 1 == 1 { panic("the cards' keys differ") }
-    placed |= u64(1) << position
-    matching.tried = 0
-    _ = matching.place(position, edit chosen)
-    if matching.filled == fillable { return true }
-  }
-
-  false
-}
-
-spec fn may_take(options: [[u64; 2]; max_cards], card: Int, slot: Int) -> Bool {
-  0 <= card < max_cards and (has_bit(options[card][0], slot) or has_bit(options[card][1], slot))
-}
-
-// Whether each filled slot has a card that may take it, and those that aren't `skipped` differ.
-spec fn Matching.is_sound(self, chosen: Chosen, skipped: u64) -> Bool {
-  every slot in 0..max_cards {
-    if has_bit(@filled, slot) {
-      may_take(@options, chosen[slot], slot) and every other in 0..max_cards {
-        if other != slot
-            and has_bit(@filled, other)
-            and not has_bit(skipped, slot)
-            and not has_bit(skipped, other) {
-          chosen[other] != chosen[slot]
-        }
-      }
-    }
-  }
-}
-
-// Whether a card is in a filled slot that isn't `skipped`.
-spec fn Matching.holds(self, chosen: Chosen, skipped: u64, card: u8) -> Bool {
-  any slot in 0..max_cards {
-    has_bit(@filled, slot) and not has_bit(skipped, slot) and chosen[slot] == card
-  }
-}
-
-// Finds a slot for one more card, by moving others along if it has to.
-// allow(may-not-terminate): each deeper call marks another slot as tried, and there are at most 64.
-fn Matching.place(edit self, card: u8, edit chosen: Chosen) -> Bool {
-  proved require @is_sound(chosen, @tried) and not @holds(chosen, @tried, card)
-  proved require @tried & ~@filled == 0
-
-  spec skipped = old @tried
-  spec before = old chosen
-  claim @options == old @options
-    and skipped & ~@tried == 0
-    and @tried & ~@filled == 0
-    and old @filled & ~@filled == 0
-  claim result or (@filled == old @filled and chosen == before)
-  claim @is_sound(chosen, skipped)
-  claim every slot in 0..max_cards {
-    if has_bit(skipped, slot) {
-      chosen[slot] == before[slot]
-    } else if has_bit(@filled, slot) {
-      chosen[slot] == card or (old self).holds(before, skipped, chosen[slot])
-    } else {
-      true
-    }
-  }
-
-  options = @options[card]
-  for at, slots in options {
-    invariant every done in 0..at { options[done] & ~@filled == 0 }
-
-    free = slots & ~@filled
-    if free == 0 { continue }
-    chosen[free.trailing_zeros()] = card
-    @filled |= u64(1) << free.trailing_zeros()
-    return true
-  }
-
-  for slots in options {
-    while slots & ~@tried != 0 {
-      invariant @options == old @options and @filled == old @filled and chosen == before
-      invariant skipped & ~@tried == 0 and @tried & ~@filled == 0
-
-      slot = (slots & ~@tried).trailing_zeros()
-      @tried |= u64(1) << slot
-      if @place(chosen[slot], edit chosen) {
-        chosen[slot] = card
-        return true
-      }
-    }
-  }
-
-  false
 }
 
 // Whether each slot's card may be played as the slot's rank, in the suit that it's shown as.
@@ -515,7 +279,7 @@ inline fn Selector.choose_suits(
 
   for at, slot in slots {
     card = hand[chosen[at]]
-    if slot.takes_as_itself(card) and not @is_wild(card) {
+    if slot.takes_as_itself(card) and not @matcher.is_wild(card) {
       suits[at] = card.suit
       continue
     }
@@ -531,7 +295,7 @@ inline fn Selector.choose_suits(
         if has_bit(free, suit) { @stand_ins.allows(card, slot.rank, suit, combination) }
       }
 
-      is_rival = slots[earlier].rank == slot.rank and @is_wild(hand[chosen[earlier]])
+      is_rival = slots[earlier].rank == slot.rank and @matcher.is_wild(hand[chosen[earlier]])
       free &= ~(u64(is_rival) << suits[earlier])
     }
 

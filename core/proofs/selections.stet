@@ -35,11 +35,3 @@ proof fn one_slot(plays: [Play], chosen: Chosen, hand: [Card], card: Card, end: 
 
   if count > 0 { one_slot(plays, chosen, hand, card, end, count - 1) }
 }
-
-proof fn all_bits(bits: u64, count: Int) {
-  require 0 <= count <= 64,
-    bits.count_ones() >= count,
-    every at in count..64 { not has_bit(bits, at) }
-
-  claim every at in 0..count { has_bit(bits, at) }
-}
