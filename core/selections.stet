@@ -4,10 +4,10 @@ part proofs/selections
 
 import ./budget { Budget }
 import ./cards { Card, Catalog }
+import ./clutter { Clutter, held_suits }
 import ./machine { Strength }
-import ./matching { Chosen, Matcher, are_different, fill_simply, max_cards }
+import ./matching { Chosen, Matcher, are_different, fill_simply, is_own, max_cards }
 import ./patterns { Pattern, Slot, SuitSet, list_bytes, suit_set }
-import ./repeats { held_suits }
 import ./rules { Wild, may_play_as }
 import ./wilds { StandIns, allowed_by_name }
 
@@ -125,22 +125,17 @@ pub spec fn is_legal(selection: Selection, hand: [Card], wilds: [Wild], catalog:
   }
 }
 
-// The strength has to be the hand's own, and not 0. Cards are tried in the order of their keys,
-// which makes the answer the same for any order of the hand, and fills a pattern with the fewest
-// wild cards. Several patterns may have the same strength. The one that's shown has the fewest
-// repeats, as repeats.stet counts them, then the fewest absent cards, and then the fewest wild
-// cards.
+// The strength has to be the hand's own, and not 0. Several patterns may have that strength, and
+// the one that's shown is the first that can be filled with the least clutter.
 pub simd fn Selector.select(self, catalog: Catalog, hand: [Card], strength: Strength) -> Selection {
   claim result.strength == strength and @name_of(strength) == result.combination
   claim every wilds: List<Wild> {
     if @follows(wilds, catalog) { is_legal(result, hand, wilds, catalog) }
   }
 
-  has_wild_card = @matcher.has_wild_card(hand)
+  (combination, has_wild_card) = (@positions[strength], @matcher.has_wild_card(hand))
   var chosen: Chosen = [0; max_cards], suits: ShownSuits = [0; max_cards]
-
-  combination = @positions[strength]
-  var best: Selection? = none, fewest = (Int.max_value(), 0, 0)
+  var best: Selection? = none, least = Clutter { repeats: Int.max_value() }
   for entry in @entries[@first_of[strength]..@first_of[Int(strength) + 1]] {
     slots = @slots[entry.from..][..entry.size]
     is_filled = if entry.is_simple and not has_wild_card {
@@ -149,49 +144,69 @@ pub simd fn Selector.select(self, catalog: Catalog, hand: [Card], strength: Stre
       @matcher.fill(@stand_ins, slots, combination, hand, edit chosen)
     }
 
-    if not is_filled { continue }
-    var repeat_count = 0, absent_count = 0, wild_count = @count_wilds(hand, chosen[..slots.size])
-    if (repeat_count, absent_count, wild_count) >= fewest { continue }
-
-    has_wilds = wild_count > 0
-    has_repeats = has_wilds and not @choose_suits(slots, combination, hand, chosen, edit suits)
-    if has_wilds and not has_repeats { absent_count = @count_absent(slots, suits) }
-    if has_repeats or absent_count > 0 {
-      (least_repeats, least_absent) =
-        repeats.at_least(slots, combination, hand, @stand_ins, @deck_suits)
-      if (least_repeats, least_absent, wild_count) >= fewest { continue }
-
-      if has_repeats or absent_count > least_absent {
-        repeat_count = @rearrange(slots, combination, hand, edit chosen, edit suits)
-        absent_count = @count_absent(slots, suits)
-        wild_count = @count_wilds(hand, chosen[..slots.size])
-        if (repeat_count, absent_count, wild_count) >= fewest { continue }
-      }
-    }
-
-    plays = List.filled_by(slots.size, at => {
-      card = hand[chosen[at]]
-      @play(
-        catalog,
-        card,
-        slots[at].rank,
-        if has_wilds { suits[at] } else { card.suit },
-        combination,
+    if is_filled and @tidy(slots, combination, hand, least, edit chosen, edit suits) is some(less) {
+      plays = List.filled_by(
+        slots.size,
+        at => @play(catalog, hand[chosen[at]], slots[at].rank, suits[at], combination),
       )
-    })
+      prove every play in plays {
+        plays.count(other => other.card == play.card) <= hand.count(card => card == play.card)
+      } by {
+        used_once(plays, chosen, hand, play.card)
+      }
 
-    prove every play in plays {
-      plays.count(other => other.card == play.card) <= hand.count(card => card == play.card)
-    } by {
-      used_once(plays, chosen, hand, play.card)
+      best = Selection { combination: @combinations[combination], strength, plays }
+      least = less
+      if least == (Clutter {}) { break }
     }
-
-    best = Selection { combination: @combinations[combination], strength, plays }
-    fewest = (repeat_count, absent_count, wild_count)
-    if wild_count == 0 { break }
   }
 
   best else panic("a hand's strength comes from a pattern that it can fill")
+}
+
+// Shows a filled pattern with as little clutter as it can, and returns that, or none if it isn't
+// less than `to_beat`. The slots have to have the fewest wild cards that can fill them. Each step
+// is far slower than the last, so it stops at the first that settles the answer.
+inline fn Selector.tidy(
+  self,
+  slots: [Slot],
+  combination: Int,
+  hand: [Card],
+  to_beat: Clutter,
+  edit chosen: Chosen,
+  edit suits: ShownSuits,
+) -> Clutter? {
+  require hand.size <= max_cards, slots.size <= max_cards
+  proved require are_different(chosen, slots.size, hand.size) and every at, slot in slots {
+    @matcher.is_wild(hand[chosen[at]]) or is_own(hand[chosen[at]], slot)
+  }
+
+  claim if result is not none {
+    are_different(chosen, slots.size, hand.size)
+      and @allows(slots, combination, hand, chosen, suits)
+  }
+
+  ideal = Clutter { wilds: chosen[..slots.size].count(at => @matcher.is_wild(hand[at])) }
+  if ideal >= to_beat { return none }
+  if ideal.wilds == 0 {
+    for at in 0..slots.size { suits[at] = hand[chosen[at]].suit }
+    return ideal
+  }
+
+  quick: Clutter? = if @choose_suits(slots, combination, hand, chosen, edit suits) {
+    Clutter { ..ideal, absent: @count_absent(slots, suits) }
+  } else {
+    none
+  }
+
+  if quick == ideal { return quick }
+
+  floor = clutter.at_least(slots, combination, hand, @stand_ins, @deck_suits, ideal.wilds)
+  if floor >= to_beat { return none }
+  if quick == floor { return quick }
+
+  tidiest = @rearrange(slots, combination, hand, edit chosen, edit suits)
+  if tidiest < to_beat { tidiest } else { none }
 }
 
 inline fn Selector.play(
@@ -236,10 +251,6 @@ inline fn Selector.play(
   }
 
   play
-}
-
-inline fn Selector.count_wilds(self, hand: [Card], positions: [u8]) -> Int {
-  positions.count(at => @matcher.is_wild(hand[at]))
 }
 
 inline fn Selector.count_absent(self, slots: [Slot], suits: ShownSuits) -> Int {
@@ -307,7 +318,7 @@ inline fn Selector.choose_suits(
   true
 }
 
-// Chooses both the cards and their suits again, and returns how many repeats couldn't be helped.
+// Chooses both the cards and their suits again, and returns the clutter that couldn't be helped.
 fn Selector.rearrange(
   self,
   slots: [Slot],
@@ -315,17 +326,17 @@ fn Selector.rearrange(
   hand: [Card],
   edit chosen: Chosen,
   edit suits: ShownSuits,
-) -> Int {
+) -> Clutter {
   require hand.size <= max_cards, slots.size <= max_cards
 
   claim are_different(chosen, slots.size, hand.size)
     and @allows(slots, combination, hand, chosen, suits)
 
-  arrangement = repeats.arrange(slots, combination, hand, @stand_ins, @deck_suits)
+  arrangement = clutter.arrange(slots, combination, hand, @stand_ins, @deck_suits)
   for at, showing in arrangement.showings {
     chosen[at] = u8(showing.position)
     suits[at] = u8(showing.suit)
   }
 
-  arrangement.repeats
+  arrangement.clutter
 }

@@ -87,6 +87,27 @@ test "another wild card is played if that avoids a repeat" {
   expect shown(table, "Kh Kd Qc R R") == "three: Qc R=Qd R=Qh"
 }
 
+test "a wild card that fits as itself is left out, even while another has to be a repeat" {
+  king = Part { ..Part.any_cards(1), ranks: :only(["K"]) }
+  parts = [
+    Part { ..king, suits: :one_of([["c", "d"]]) },
+    Part { ..king, suits: :one_of([["c", "s"]]) },
+    Part { ..Part.of_a_kind(2), ranks: :only(["Q"]), suits: :same },
+  ]
+
+  table = showdown.compile(Rules {
+    deck: Deck { ranks: ["Q", "K"], suits: ["c", "d", "h", "s"], jokers: ["*"] },
+    hand_size: 5,
+    combinations: [Combination { name: "court", parts, tie_breakers: [] }],
+    wilds: [
+      Wild { cards: ["Ks"], ranks: :only(["K"]) },
+      Wild { cards: ["*"], ranks: :only(["Q"]) },
+    ],
+  })
+
+  expect shown(table, "Kc Kd Ks Qc *") == "court: Kd Kc Qc *=Qc"
+}
+
 test "two copies of a wild card are only both themselves if nothing else is free" {
   var rules = Rules { ..poker.rules(5), wilds: [Wild { cards: ["Ah"] }] }
   rules.deck.copies = 2

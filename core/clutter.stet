@@ -1,6 +1,4 @@
-// Fills a pattern so that its wild cards repeat as few cards as they can. It's a repeat for a wild
-// card to be shown as the same card as an earlier one, or to stand in for one that the hand holds.
-// After that, it shows as few absent cards as it can, which are those that the deck has no copy of.
+// Says which of a hand's best selections is the tidiest, and fills a pattern in the tidiest way.
 //
 // Which cards are played, in which slots and as which suits all affect each other. So this finds
 // the cheapest flow from the cards, through the faces that they may be shown as, to the slots.
@@ -8,6 +6,46 @@ import graph { Network }
 import ./cards { Card }
 import ./patterns { Slot, SuitSet }
 import ./wilds { StandIns }
+
+// What counts against a selection, from the worst down. The one that's shown has the least.
+pub data Clutter {
+  // Wild cards that are shown as the same card as an earlier one, or stand in for one that's held.
+  repeats: Int = 0,
+  // Cards that are shown as one which the deck has no copy of.
+  absent: Int = 0,
+  // Wild cards that are played at all, even as themselves.
+  wilds: Int = 0,
+}
+
+Clutter is Ordered
+
+// A flow's cost has a digit for each of those, in the same order. A hand has at most 64 cards, so
+// none carries into the next. That leaves two digits below, to choose between equal clutters.
+const digit = 128
+
+fn Clutter.cost(self) -> u32 {
+  u32(((@repeats * digit + @absent) * digit + @wilds) * digit * digit)
+}
+
+fn Clutter.of_cost(cost: Int) -> Clutter {
+  digits = cost / (digit * digit)
+  Clutter {
+    repeats: digits / (digit * digit),
+    absent: digits / digit % digit,
+    wilds: digits % digit,
+  }
+}
+
+const repeat_cost = Clutter { repeats: 1 }.cost()
+const absent_cost = Clutter { absent: 1 }.cost()
+
+// Without this, a wild card that fits as itself could take the place of a card that isn't wild.
+const wild_cost = Clutter { wilds: 1 }.cost()
+
+// Where a repeat can't be helped, these choose a wild card as itself, and then as a card that's
+// held.
+const stand_in_cost: u32 = digit
+const twin_cost: u32 = 1
 
 // The card at a position in the hand, and the suit that it's shown as.
 pub data Showing { position: Int, suit: Int }
@@ -23,15 +61,7 @@ pub spec fn Showing.is_allowed(
 }
 
 // Has a showing for each slot.
-pub data Arrangement { showings: List<Showing>, repeats: Int }
-
-// A hand has at most 64 cards, so each of these outweighs all that are below it. Where a repeat
-// can't be helped, the last two choose a wild card as itself, and then as a card that's held.
-const repeat_cost: u32 = 1 << 28
-const absent_cost: u32 = 1 << 21
-const wild_cost: u32 = 1 << 14
-const stand_in_cost: u32 = 1 << 7
-const twin_cost: u32 = 1
+pub data Arrangement { showings: List<Showing>, clutter: Clutter }
 
 const source = 0
 const sink = 1
@@ -126,7 +156,7 @@ pub fn arrange(
 
   Arrangement {
     showings: showings.map(showing => showing else panic("the hand can fill the slots")),
-    repeats: Int(flow.cost(routes.costs) / repeat_cost),
+    clutter: Clutter.of_cost(Int(flow.cost(routes.costs))),
   }
 }
 
@@ -204,15 +234,16 @@ fn Routes.add_cards(
   links
 }
 
-// Returns a number of repeats that no arrangement gets below, and of absent cards for one that has
-// just that many. It's far quicker than `arrange`, which matters where thousands of patterns tie.
+// Returns a clutter that no arrangement gets below, given the fewest wild cards that fill the
+// slots. It's far quicker than `arrange`, which matters where thousands of patterns tie.
 pub fn at_least(
   slots: [Slot],
   combination: Int,
   hand: [Card],
   stand_ins: StandIns,
   deck_suits: [SuitSet],
-) -> (Int, Int) {
+  wilds: Int,
+) -> Clutter {
   var repeats = 0, absent = 0
   for at, slot in slots {
     if slots[..at].any(earlier => earlier.rank == slot.rank) { continue }
@@ -244,7 +275,7 @@ pub fn at_least(
     absent += max(placed - (free & real).count_ones(), 0)
   }
 
-  (repeats, absent)
+  Clutter { repeats, absent, wilds }
 }
 
 pub fn held_suits(hand: [Card], rank: Int) -> SuitSet {
