@@ -220,17 +220,6 @@ pub fn Catalog.most_copies(self, place: Int) -> Copies {
   most
 }
 
-// Lists each place of each suit. A joker is in every suit, so that renaming suits leaves it alone.
-pub fn Catalog.columns(self) -> List<Card> {
-  var columns = List<Card>()
-  for suit in 0..@suits.count() {
-    for rank in 0..@ranks.count() { columns.push(@card_at(suit * @ranks.count() + rank)) }
-    for joker in @suits.count() * @ranks.count()..@kind_count() { columns.push(@card_at(joker)) }
-  }
-
-  columns
-}
-
 pub fn Catalog.card(self, name: Str) -> Card {
   if @names.find(name) is some(index) and @copies[index] > 0 { return @card_at(index) }
   fail DealError.unknown_card(name)

@@ -23,7 +23,7 @@ inline fn States.of_next_hand(self, hand: Int) -> [u32] {
   if hand + 2 < @starts.size { @of_hand(hand + 1) } else { [] }
 }
 
-// `symbols` has the symbol for each entry of a row of one block.
+// `symbols` has the symbol for each column of a row of one block.
 data Ranks { shape: Shape, numbers: Multisets, symbols: List<u16> }
 
 // `symbols` is as in `Ranks`.
@@ -43,7 +43,7 @@ pub fn PokerGame.of(
   }
 
   shape = Shape.of(catalog)
-  symbols = try symbols_by_place(by_rank, shape)
+  symbols = try symbols_of_one_block(by_rank, shape)
   PokerGame { by_suit: try tracks.follow(suited, shape, hand_size, edit budget), shape, symbols }
 }
 
@@ -60,7 +60,7 @@ pub fn PokerGame.build(
   (suited, by_rank) = (views[..views.size - 1], views.last_items(1))
   suit_count = catalog.suits.count()
   var starts: List<List<Track>> = [by_suit.first_by_suit]
-  if suit_count <= suitless.max_suits { starts.push(List.filled(suit_count, tracks.dead)) }
+  if suit_count <= suitless.max_counted_suits { starts.push(List.filled(suit_count, tracks.dead)) }
 
   var (levels, first_moves) = prospects.follow(by_suit, starts, shape, edit budget)
   var Hands { numbers, strengths, highest } =
@@ -123,7 +123,7 @@ pub fn PokerGame.build(
 }
 
 // Returns none if the view tells two suits apart, as it does if only one of their cards is wild.
-fn symbols_by_place(view: View, shape: Shape) -> List<u16>? {
+fn symbols_of_one_block(view: View, shape: Shape) -> List<u16>? {
   symbols = shape.columns().map(card => view.alphabet.symbol_of[card])
   blocks = symbols[shape.joker_count..]
   if not blocks.chunks(shape.rank_count).all(block => blocks.starts_with(block)) { return none }
@@ -174,19 +174,20 @@ inline fn Ranks.each_next(
   symbol: Int,
   visit: fn(Int, u32),
 ) {
-  places = List.filled_by(@symbols.size, place => place).filter(place => @symbols[place] == symbol)
+  columns =
+    List.filled_by(@symbols.size, column => column).filter(column => @symbols[column] == symbol)
   var last_seen_in = List.filled(prospect_count, u32(0))
   for hand in 0..@numbers.term(size - 1, symbol + 1) {
     moves.prefetch(
       smaller.of_next_hand(hand),
-      places[0],
-      places[0] + moves.stride - @symbols.size + 1,
+      columns[0],
+      columns[0] + moves.stride - @symbols.size + 1,
     )
     for prospect in smaller.of_hand(hand) {
       row = moves.moves[Int(prospect) * moves.stride..]
-      for place in places {
-        for suit in 0..if place < @shape.joker_count { 1 } else { Int(moves.blocks[prospect]) } {
-          next = prospect_of(row[suit * @shape.rank_count + place])
+      for column in columns {
+        for suit in 0..if column < @shape.joker_count { 1 } else { Int(moves.blocks[prospect]) } {
+          next = prospect_of(row[suit * @shape.rank_count + column])
           if replace(edit last_seen_in[next], u32(hand + 1)) <= hand { visit(hand, next) }
         }
       }
@@ -211,7 +212,7 @@ simd fn Ranks.push_last_rows(
   stride = Int(level.prospects.stride)
   var by_rank = List.filled(stride, u32(0)), row = List.filled(stride, Entry(0))
   @numbers.each(level.size, from, to, (hand, successors) => {
-    for place, symbol in @symbols { by_rank[place] = strengths[successors[symbol]] }
+    for column, symbol in @symbols { by_rank[column] = strengths[successors[symbol]] }
     for column in @symbols.size..stride { by_rank[column] = by_rank[column - @shape.rank_count] }
 
     level.prospects.prefetch(level.states.of_next_hand(hand), 0, stride)
@@ -224,7 +225,7 @@ simd fn Ranks.push_last_rows(
   })
 }
 
-// Fills all of a hand's rows together, a place at a time. Each place leads to one larger hand,
+// Fills all of a hand's rows together, a column at a time. Each column leads to one larger hand,
 // whose few states can then be found directly by their prospects.
 simd fn Ranks.push_rows(
   self,
@@ -240,25 +241,25 @@ simd fn Ranks.push_rows(
   @numbers.each(level.size, from, to, (hand, successors) => {
     own = level.states.of_hand(hand)
     rows.grow_to(own.size * stride, 0)
-    for place, symbol in @symbols {
+    for column, symbol in @symbols {
       entries = below.entries[below.states.starts[successors[symbol]]..]
       for at, prospect in below.states.of_hand(successors[symbol]) {
         by_prospect[prospect] = u32(at)
       }
 
       for at, prospect in own {
-        var column = place
-        end = if place < @shape.joker_count {
-          place + 1
+        var suited_column = column
+        end = if column < @shape.joker_count {
+          column + 1
         } else {
           @shape.row_size(level.prospects.blocks[prospect])
         }
 
-        while column < end {
-          move = moves[prospect * stride + column]
-          rows[at * stride + column] =
+        while suited_column < end {
+          move = moves[prospect * stride + suited_column]
+          rows[at * stride + suited_column] =
             encoding.renamed(entries[by_prospect[prospect_of(move)]], renaming_of(move))
-          column += @shape.rank_count
+          suited_column += @shape.rank_count
         }
       }
     }

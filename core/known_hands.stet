@@ -11,7 +11,7 @@ import ./cards { Card, Pile }
 import ./machine { Machine, State, Suitless }
 import ./multisets { Multisets }
 import ./pot { Pot, is_unbeaten, winner_count }
-import ./suitless { SuitCounts, max_suits, one_of, suits_that_matter }
+import ./suitless { SuitCounts, max_counted_suits, one_of, suits_that_matter }
 
 // With fewer boards, it's as fast to deal them all.
 const least_boards_by_rank = 300
@@ -223,7 +223,7 @@ fn suited_families(
   }
 
   var families = List<Family>()
-  for suit in 0..max_suits { splitter.split(all, one_of(suit), edit families) }
+  for suit in 0..max_counted_suits { splitter.split(all, one_of(suit), edit families) }
   families
 }
 

@@ -2,7 +2,7 @@
 // to visit all of the game's hands. building.stet says when it's used.
 import ./budget { Budget }
 import ./builder { Builder }
-import ./cards { Catalog }
+import ./cards { Card, Catalog }
 import ./diagram { Diagram, Node, id_of, node_of, turn_of }
 import ./hands { Hands }
 import ./machine { Machine }
@@ -12,6 +12,31 @@ import ./views { View }
 pub fn build(views: [View], catalog: Catalog, hand_size: Size, edit budget: Budget) -> Machine {
   (diagram, root) = build_diagram(views, catalog, hand_size, edit budget)
   copy_out(diagram, root, Shape.of(catalog), hand_size)
+}
+
+// Lists the card for each entry of a diagram's row. That has each place of each suit, with the
+// jokers in every suit, so that moving the suits along just rotates the row.
+fn diagram_cards(catalog: Catalog) -> List<Card> {
+  (rank_count, suit_count) = (catalog.ranks.count(), catalog.suits.count())
+  var cards = List<Card>()
+  for suit in 0..suit_count {
+    for rank in 0..rank_count { cards.push(catalog.card_at(suit * rank_count + rank)) }
+    for joker in suit_count * rank_count..catalog.kind_count() {
+      cards.push(catalog.card_at(joker))
+    }
+  }
+
+  cards
+}
+
+// Lays a diagram's row out in the table's columns, which have the jokers just once, before the
+// suits.
+inline fn to_columns(nexts: [Node], block_size: Size, shape: Shape, edit row: List<Entry>) {
+  row.clear()
+  for next in nexts[shape.rank_count..block_size] { row.push(next) }
+  for block in nexts.chunks(block_size) {
+    for next in block[..shape.rank_count] { row.push(next) }
+  }
 }
 
 // Returns the diagram, and its state for a hand that has no cards yet.
@@ -27,21 +52,22 @@ fn build_diagram(
     root = diagram.node(level, edit row, edit budget)
   }
 
+  cards = diagram_cards(catalog)
   for at, view in views {
-    columns = catalog.columns().map(card => view.alphabet.symbol_of[card.index])
+    symbols = cards.map(card => view.alphabet.symbol_of[card.index])
     hands = Hands(views[at..][..1], view.alphabet, hand_size, edit budget)
-    node = add_view(edit diagram, hands, columns, hand_size, edit budget)
+    node = add_view(edit diagram, hands, symbols, hand_size, edit budget)
     root = diagram.better_of(hand_size, root, node, edit budget)
   }
 
   (diagram, root)
 }
 
-// `columns` has the symbol for each entry of a row.
+// `symbols` has one for each entry of a diagram's row.
 fn add_view(
   edit diagram: Diagram,
   take hands: Hands,
-  columns: [u16],
+  symbols: [u16],
   hand_size: Size,
   edit budget: Budget,
 ) -> Node {
@@ -51,7 +77,7 @@ fn add_view(
     size = hand_size - level
     var nodes = List<Node>()
     hands.numbers.each(size, 0, hands.numbers.count(size), (_, successors) => {
-      for column, symbol in columns { row[column] = below[successors[symbol]] }
+      for at, symbol in symbols { row[at] = below[successors[symbol]] }
       nodes.push(diagram.node(level, edit row, edit budget))
     })
 
@@ -77,12 +103,7 @@ fn copy_out(diagram: Diagram, root: Node, shape: Shape, hand_size: Size) -> Mach
       var nexts = List.filled(diagram.width, Node(0)), row = List<Entry>()
       for node in nodes[from..to] {
         diagram.read_row(level, node, edit nexts)
-        row.clear()
-        for next in nexts[shape.rank_count..diagram.block_size] { row.push(next) }
-        for block in nexts.chunks(diagram.block_size) {
-          for next in block[..shape.rank_count] { row.push(next) }
-        }
-
+        to_columns(nexts, diagram.block_size, shape, edit row)
         if level > 1 {
           for edit next in row {
             next = builder.below.renamed(entries[id_of(u32(next))], turns[turn_of(u32(next))])

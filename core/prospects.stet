@@ -56,8 +56,8 @@ pub fn follow(
 }
 
 // A hand can be dealt in any order, so it's enough to search by dealing each one in the order of
-// its places. `first_places` has the lowest place that may follow each prospect.
-data Found { pool: Pool<Track>, first_places: List<u16> = [] }
+// its columns, in a row of one block. `first_columns` has the lowest that may follow each prospect.
+data Found { pool: Pool<Track>, first_columns: List<u16> = [] }
 
 // A prospect of fewer than five suits is padded with dead tracks.
 fn Found.new(shape: Shape) -> Found {
@@ -68,21 +68,21 @@ inline fn prospect_in(pool: Pool<Track>, number: Int, shape: Shape) -> [Track] {
   pool.record(u32(number))[..shape.renamings.suit_count]
 }
 
-inline fn Found.add(edit self, prospect: [Track], place: u16) -> u32 {
+inline fn Found.add(edit self, prospect: [Track], column: u16) -> u32 {
   number = @pool.add(prospect, hash_of(prospect))
-  if number == @first_places.size { @first_places.push(place) }
-  @first_places[number] = min(@first_places[number], place)
+  if number == @first_columns.size { @first_columns.push(column) }
+  @first_columns[number] = min(@first_columns[number], column)
   number
 }
 
 simd fn find_next(found: Found, rows: Pool<Track>, shape: Shape, edit budget: Budget) -> Found {
   var next = Found(shape)
-  for number, first_place in found.first_places {
+  for number, first_column in found.first_columns {
     prospect = prospect_in(found.pool, number, shape)
     (blocks, count_before) = (block_count(prospect), next.pool.count)
-    for place in first_place..shape.row_size(1) {
-      for suit in 0..if place < shape.joker_count { 1 } else { blocks } {
-        _ = deal(prospect, rows, shape, suit, place, sorted => next.add(sorted, u16(place)))
+    for column in first_column..shape.row_size(1) {
+      for suit in 0..if column < shape.joker_count { 1 } else { blocks } {
+        _ = deal(prospect, rows, shape, suit, column, sorted => next.add(sorted, u16(column)))
       }
     }
 
@@ -129,16 +129,16 @@ simd fn write_moves(
   edit moves: [Move],
 ) {
   for suit in 0..block_count(prospect) {
-    for place in (if suit == 0 { 0 } else { Int(shape.joker_count) })..shape.row_size(1) {
-      moves[suit * shape.rank_count + place] = if is_last_card {
+    for column in (if suit == 0 { 0 } else { Int(shape.joker_count) })..shape.row_size(1) {
+      moves[suit * shape.rank_count + column] = if is_last_card {
         var best = dead
         for at, track in prospect {
-          best = max(best, next_track(track, rows, shape, place, at == suit))
+          best = max(best, next_track(track, rows, shape, column, at == suit))
         }
 
         best
       } else {
-        deal(prospect, rows, shape, suit, place, sorted => {
+        deal(prospect, rows, shape, suit, column, sorted => {
           below.find(sorted, hash_of(sorted))
             else panic("every prospect that can be reached was found")
         })
@@ -147,16 +147,16 @@ simd fn write_moves(
   }
 }
 
-// A place here is a position in a row of one block, so the jokers come first.
+// `column` is for a row of one block. A track's row has a second block, for the other suits' cards.
 inline fn next_track(
   track: Track,
   rows: Pool<Track>,
   shape: Shape,
-  place: Int,
+  column: Int,
   is_own_suit: Bool,
 ) -> Track {
-  column = if is_own_suit or place < shape.joker_count { place } else { place + shape.rank_count }
-  rows.items[Int(track) * rows.record_size + column]
+  at = if is_own_suit or column < shape.joker_count { column } else { column + shape.rank_count }
+  rows.items[Int(track) * rows.record_size + at]
 }
 
 inline fn deal(
@@ -164,12 +164,12 @@ inline fn deal(
   rows: Pool<Track>,
   shape: Shape,
   suit: Int,
-  place: Int,
+  column: Int,
   number_of: fn([Track]) -> u32,
 ) -> Move {
   move_to(
     shape.renamings,
-    at => next_track(prospect[at], rows, shape, place, at == suit),
+    at => next_track(prospect[at], rows, shape, column, at == suit),
     number_of,
   )
 }

@@ -4,6 +4,9 @@
 // A row has an entry for each joker, and then a block for each suit, with an entry for each rank.
 // Suits that can't matter any more have equal blocks. The standard form puts those last and keeps
 // one of them, which is called the rest. What comes before that is the row's own part.
+//
+// A position in a row is a column. It isn't a card's `place`, where the jokers come after the
+// ranks.
 import ./cards { Catalog }
 import ./pools { mixed }
 import ./renamings { Renaming, Renamings, max_shuffled_suits }

@@ -7,7 +7,8 @@ import ./views { View }
 // Has a byte for each suit, whose top bit is set once the suit has enough cards to matter.
 pub type SuitCounts = u64
 
-pub const max_suits = 8
+// That many bytes fit. A deck may have more suits, but its table then has no second start.
+pub const max_counted_suits = 8
 const enough = 128
 const top_bits: SuitCounts = 0x8080_8080_8080_8080
 

@@ -17,7 +17,8 @@ test "a card's suits in a slot are those that its permits allow" (seed: u32, sui
   stand_ins = StandIns(game, catalog, Names(game.combinations.map(each => copy each.name)))
   slot = Slot { rank: rng.below(catalog.ranks.count()), suits }
   combination = rng.below(game.combinations.size)
-  for card in catalog.columns() {
+  for index in 0..catalog.kind_count() {
+    card = catalog.card_at(index)
     allowed = List.filled_by(catalog.suits.count(), suit => {
       slot.takes(suit) and stand_ins.has_permit(card, slot.rank, suit, combination)
     })
