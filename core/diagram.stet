@@ -11,6 +11,7 @@
 // of any game, and one that favors a suit just shares less.
 import ./budget { Budget }
 import ./errors { RulesError }
+import ./pools { Pool }
 
 // Above level 0, this has a stored row's id, and below that its turn.
 pub type Node = u32
@@ -22,13 +23,10 @@ const max_rows = 1 << (32 - turn_bits)
 data Bounds { lowest: u32, highest: u32 }
 
 type Layer {
-  rows: List<Node> = [],
+  rows: Pool<Node>,
   bounds: List<Bounds> = [],
   // The smallest turn that leaves each row's future as it is. A node's turn is always less.
   periods: List<u8> = [],
-  // A hash table with open addressing, which is at most half full. An entry has a row's hash in its
-  // top half and one more than its id in its bottom half, so that 0 is free to mean empty.
-  index: List<u64> = List.filled(16, u64(0)),
 }
 
 // A row has a block for each suit, and a block has an entry for each place. layers[0] stays empty.
@@ -54,18 +52,19 @@ pub inline fn node_of(id: Int, turn: Int) -> Node { u32((id << turn_bits) | turn
 pub fn Diagram.new(suit_count: Size, block_size: Size, top_level: Size) -> Diagram {
   require suit_count <= 1 << turn_bits
 
-  layers = List.filled(top_level + 1, Layer {})
-  Diagram { suit_count, block_size, width: suit_count * block_size, layers }
+  width = suit_count * block_size
+  layers = List.filled(top_level + 1, Layer { rows: Pool(width) })
+  Diagram { suit_count, block_size, width, layers }
 }
 
-pub fn Diagram.row_count(self, level: Int) -> Size { @layers[level].bounds.size }
+pub fn Diagram.row_count(self, level: Int) -> Size { @layers[level].rows.count }
 
 pub fn Diagram.highest_strength(self, level: Int, node: Node) -> Int {
   @layers[level].bounds[id_of(node)].highest
 }
 
 inline fn Diagram.stored_row(self, level: Int, id: Int) -> [Node] {
-  @layers[level].rows[id * @width..][..@width]
+  @layers[level].rows.record(u32(id))
 }
 
 // Returns the state that's like this one after each later card has moved `turn` suits along.
@@ -128,26 +127,16 @@ fn Diagram.compare_turns(self, level: Int, row: [Node], a: Int, b: Int) -> Int {
 
 // Returns the row's id.
 fn Diagram.store(edit self, level: Int, row: [Node], period: u8, edit budget: Budget) -> Int {
-  hash = hash_of(row)
-  mask = @layers[level].index.size - 1
-  var at = Int(hash) & mask
-  while @layers[level].index[at] != 0 {
-    entry = @layers[level].index[at]
-    id = Int(u32.wrap(entry)) - 1
-    if entry >> 32 == hash and @stored_row(level, id) == row { return id }
-    at = (at + 1) & mask
-  }
+  hash = row_hash(row)
+  if @layers[level].rows.find(row, hash) is some(id) { return id }
 
   if @row_count(level) == max_rows { fail RulesError.too_many_states }
   budget.spend(4 * @width + bytes_per_row)
   bounds = @row_bounds(level, row)
   edit layer = @layers[level]
-  layer.rows.extend(row)
   layer.bounds.push(bounds)
   layer.periods.push(period)
-  layer.index[at] = (hash << 32) | u64(layer.bounds.size)
-  if 2 * layer.bounds.size > layer.index.size { layer.grow_index() }
-  layer.bounds.size - 1
+  layer.rows.add(row, hash)
 }
 
 // Returns the state that ends every hand with the greater of the strengths that a and b give it.
@@ -226,27 +215,14 @@ fn Diagram.row_bounds(self, level: Int, row: [Node]) -> Bounds {
   Bounds { lowest, highest }
 }
 
-fn Layer.grow_index(edit self) {
-  var larger = List.filled(2 * @index.size, u64(0))
-  mask = larger.size - 1
-  for entry in @index {
-    if entry == 0 { continue }
-    var at = Int(entry >> 32) & mask
-    while larger[at] != 0 { at = (at + 1) & mask }
-    larger[at] = entry
-  }
-
-  @index = larger
-}
-
-// Returns 32 bits. Each item is mixed with its position and not with the last item's result, so
-// that the loop can run in vectors.
-simd fn hash_of(row: [Node]) -> u64 {
+// A row is far longer than what pools.stet's hash is for. So each item is mixed with its position
+// and not with the last item's result, and the loop can run in vectors.
+simd fn row_hash(row: [Node]) -> u32 {
   var sum = u32(0)
   for at, node in row {
     mixed = (node +% u32.wrap(at) *% 0x9e37_79b9) *% 0x85eb_ca6b
     sum +%= (mixed ^ (mixed >> 15)) *% 0xc2b2_ae35
   }
 
-  u64(sum ^ (sum >> 16))
+  sum ^ (sum >> 16)
 }

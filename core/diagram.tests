@@ -65,16 +65,16 @@ test "rows are still found after the index has grown" {
 }
 
 test "rows whose hashes collide are kept apart" {
-  var seen = Map<u64, List<Node>>(), n = u32(0)
-  while not seen.has(hash_of([n / 1000, n % 1000])) {
-    seen[hash_of([n / 1000, n % 1000])] = [n / 1000, n % 1000]
+  var seen = Map<u32, List<Node>>(), n = u32(0)
+  while not seen.has(row_hash([n / 1000, n % 1000])) {
+    seen[row_hash([n / 1000, n % 1000])] = [n / 1000, n % 1000]
     n += 1
   }
 
   row = [n / 1000, n % 1000]
   var diagram = Diagram(1, 2, 1)
   expect id_of(diagram.node_with(1, row)) == 0
-  expect id_of(diagram.node_with(1, seen[hash_of(row)])) == 1
+  expect id_of(diagram.node_with(1, seen[row_hash(row)])) == 1
 }
 
 test "a new row has to fit in the budget" {
