@@ -75,8 +75,12 @@ pub inline fn fill_simply(slots: [Slot], hand: [Card], edit chosen: Chosen) -> B
   true
 }
 
-pub spec fn is_own(card: Card, slot: Slot) -> Bool {
+spec fn is_own(card: Card, slot: Slot) -> Bool {
   card.place == slot.rank and has_bit(slot.suits, card.suit)
+}
+
+pub spec fn Matcher.is_own_or_wild(self, card: Card, slot: Slot) -> Bool {
+  is_own(card, slot) or (card.index < @sort_keys.size and @is_wild(card))
 }
 
 // Only a wild card fits as anything but itself.
@@ -89,7 +93,7 @@ pub spec fn Matcher.fits(
 ) -> Bool {
   card.index < @sort_keys.size
     and stand_ins.fits(card, slot, combination)
-    and (@is_wild(card) or is_own(card, slot))
+    and @is_own_or_wild(card, slot)
 }
 
 // A matching that's under way.

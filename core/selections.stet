@@ -6,7 +6,7 @@ import ./budget { Budget }
 import ./cards { Card, Catalog }
 import ./clutter { Clutter, held_suits }
 import ./machine { Strength }
-import ./matching { Chosen, Matcher, are_different, fill_simply, is_own, max_cards }
+import ./matching { Chosen, Matcher, are_different, fill_simply, max_cards }
 import ./patterns { Pattern, Slot, SuitSet, list_bytes, suit_set }
 import ./rules { Wild, may_play_as }
 import ./wilds { StandIns, allowed_by_name }
@@ -157,7 +157,9 @@ pub simd fn Selector.select(self, catalog: Catalog, hand: [Card], strength: Stre
 
       best = Selection { combination: @combinations[combination], strength, plays }
       least = less
-      if least == (Clutter {}) { break }
+
+      // Only a wild card makes clutter, so nothing beats a selection that has none.
+      if least.wilds == 0 { break }
     }
   }
 
@@ -177,9 +179,8 @@ inline fn Selector.tidy(
   edit suits: ShownSuits,
 ) -> Clutter? {
   require hand.size <= max_cards, slots.size <= max_cards
-  proved require are_different(chosen, slots.size, hand.size) and every at, slot in slots {
-    @matcher.is_wild(hand[chosen[at]]) or is_own(hand[chosen[at]], slot)
-  }
+  proved require are_different(chosen, slots.size, hand.size)
+    and every at, slot in slots { @matcher.is_own_or_wild(hand[chosen[at]], slot) }
 
   claim if result is not none {
     are_different(chosen, slots.size, hand.size)
