@@ -83,8 +83,6 @@ pub simd fn Endings.count<E>(
   for edit level in levels { level.clear() }
   prove every finish: Finish {
     are_sound(finish, levels) and pending(finish, levels, 0) == 0
-  } by {
-    nothing_pending(finish, levels, 0)
   }
 
   add_ways(machine, state, 1, edit levels, _ => {})

@@ -45,14 +45,6 @@ spec fn is_ready(finish: Finish, machine: Machine, piles: [Pile], levels: [Level
   finish.is_about(machine, piles) and are_sound(finish, levels)
 }
 
-proof fn nothing_pending(finish: Finish, levels: [Level], pile: Int) {
-  require every level in levels { level.is_empty() }
-
-  claim pending(finish, levels, pile) == 0
-
-  if not levels.is_empty() { nothing_pending(finish, levels[..levels.size - 1], pile) }
-}
-
 // The hands that need more cards than are left add nothing.
 proof fn out_of_reach(finish: Finish, levels: [Level], end: Int, pile: Int, cards: Int) {
   require 0 <= end <= levels.size, 0 <= pile <= finish.piles.size
@@ -95,8 +87,6 @@ proof fn one_level_changes(
   last = levels.size - 1
   if missing <= last {
     one_level_changes(finish, levels[..last], before[..last], missing, pile)
-  } else {
-    prove identical(levels[..last], before[..last])
   }
 }
 
