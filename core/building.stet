@@ -1,13 +1,13 @@
-// Chooses how to build a game's table. There are four ways, which all give the same strengths:
+// Chooses how to build a game's table. There are four ways, which all give the same strengths. From
+// the fastest to the slowest, they are:
+// 1. only_flushes.stet, for a game in which every combination needs all of its cards in one suit.
+// 2. flushes.stet, for a game like poker, which also has combinations that ignore suits.
+// 3. dense.stet, for a game that has few enough hands to visit them all.
+// 4. merging.stet, for any game.
 //
-//   Way                 Suits a game                               Why it's tried
-//   only_flushes.stet   whose combinations all need one suit       It never visits a hand of ranks.
-//   flushes.stet        like poker, where some ignore suits        It has few more states than rows.
-//   dense.stet          of few enough hands to visit them all      More views don't slow it down.
-//   merging.stet        of any kind                                It's the slowest, but suits all.
-//
-// They're tried in that order, since one that runs out of memory may leave room for the next. The
-// exception is that a game of only flushes first tries the last two with a little of the memory.
+// Those that suit a game are tried in that order, since if one runs out of memory, the next may
+// still fit. But a game of only flushes first tries 3 and 4 with a little of the memory, since they
+// sometimes need far less than 1 does.
 import parallel
 import ./budget { Budget }
 import ./cards { Catalog }
@@ -79,7 +79,6 @@ fn Job.flush_attempts(self, left: Budget) -> List<Attempt> {
   var room = copy left
   all_suited = FlushGame.of(@views, @catalog, @hand_size, edit room) catch _ { return [] }
   if take all_suited is some(game) {
-    // The general ways may need far less memory for such a game, but are slower for each byte.
     little = Budget(min(game.room_for_other_ways(), room.left))
     var attempts = @dense_attempts(little)
     attempts.push(Attempt { way: :merging, room: little })
